@@ -1,0 +1,50 @@
+// These tests run the real main on a simulated network and clock.
+import tasks
+import server/scenarios { checkpoint, send_sigterm, write_bytes }
+
+with scenarios
+
+fn with_server(scenario: fn()) {
+  scenarios.run(main, settings: ["--listen", "127.0.0.1:8090"], scenario)
+}
+
+// Sends text on the named connection, which stays open, and returns what arrives within a second.
+fn send(connection: Str, text: Str) -> Text {
+  write_bytes(connection, text, 1s).bytes().utf8_lossy()
+}
+
+test "the director's patterns are listed, and a new one replaces the old" {
+  with_server(() => {
+    expect send("director", "SECTION surdo x.\nSECTION caixa xxxx\nSECTION surdo .x\n")
+      == "OK\nOK\nOK\n"
+    expect send("crew", "PLAN\n") == "OK 2\nSECTION caixa xxxx\nSECTION surdo .x\n"
+  })
+}
+
+test "a bad value is refused, and a line that isn't a command closes the connection" {
+  with_server(() => {
+    expect send("director", "SECTION Surdo x.\nSECTION surdo ..\n")
+      == "ERR bad_name\nERR bad_pattern\n"
+
+    reply = write_bytes("director", "DANCE\nPLAN\n", 1s)
+    expect reply.bytes() == "ERR unknown_command\n"
+    expect reply.is_closed()
+  })
+}
+
+test "when several clients ask for the last place at once, one gets it" {
+  with_server(() => {
+    _ = send("director", List.filled_by(63, i => "SECTION s{i} x\n").join(""))
+    replies = simulate(only: [], () => tasks.map_index(3, i => send("d{i}", "SECTION t{i} x\n")))
+    expect replies.sorted() == ["ERR full\n", "ERR full\n", "OK\n"]
+  })
+}
+
+test "a shutdown doesn't wait for an idle client" {
+  with_server(() => {
+    expect send("crew", "PLAN\n") == "OK 0\n"
+    since = checkpoint()
+    send_sigterm()
+    expect since.exit_codes() == [0] and checkpoint().at - since.at < 1000
+  })
+}

@@ -1,0 +1,45 @@
+// A section's repeating rhythm, written as bars of equal steps, such as "x..x..x.|x.x.x...".
+//
+// A "place" is one step of the whole parade. Bars count from 1, so bar b begins at place
+// b * steps_per_bar. A "slot" is a step of the pattern, which comes round again in each cycle.
+
+const max_bars = 4
+const max_steps_per_bar = 16
+
+pub type Pattern {
+  pub readonly bars: Int,
+  pub readonly steps_per_bar: Int,
+  strokes: List<Bool>,  // for each slot, whether it's struck
+}
+  where 1 <= bars <= max_bars
+    and 1 <= steps_per_bar <= max_steps_per_bar
+    and strokes.size == bars * steps_per_bar
+    and strokes.has(true)
+
+pub fn parse(text: Str) -> Pattern? {
+  bars = text.split('|').list()
+  steps_per_bar = (try bars.first()).size
+  if bars.size > max_bars or steps_per_bar > max_steps_per_bar { return none }
+
+  var strokes = List<Bool>()
+  for bar in bars {
+    if bar.size != steps_per_bar { return none }
+    for step in bar.bytes {
+      if step is not 'x' | '.' { return none }
+      strokes.push(step == 'x')
+    }
+  }
+
+  if not strokes.has(true) { return none }
+  Pattern { bars: bars.size, steps_per_bar, strokes }
+}
+
+pub fn Pattern.notation(self) -> Text {
+  var text = ""
+  for slot, is_struck in @strokes {
+    if slot > 0 and slot % @steps_per_bar == 0 { text.push('|') }
+    text.push(if is_struck { 'x' } else { '.' })
+  }
+
+  text
+}

@@ -1,0 +1,57 @@
+// Handles one connection from the director or the sound crew.
+import net
+import shared_state
+import tasks
+import server/listener
+import ./parade { Parade, Shared }
+import ./protocol { Change, Request }
+import ./report
+
+const max_line_size = 512
+
+pub const options: listener.Options = listener.Options {
+  shutdown_timeout: 4s,
+  limits: tasks.Limits { cpu: :per_slice(10s), memory: 16 << 20 },
+}
+
+pub fn handle_connection(edit connection: listener.Connection) {
+  loop {
+    connection.mark_idle()  // A shutdown doesn't wait for a connection that is between requests.
+    line = connection.read_line(max_line_size).utf8_lossy()
+    request = protocol.parse(line) catch mistake {
+      connection.send("ERR {mistake.name}\n")
+      if mistake is :unknown_command { return }
+      continue
+    }
+
+    connection.send(reply_to(request) catch refusal { "ERR {refusal.name}\n" })
+  }
+}
+
+fn reply_to(request: Request) -> Text {
+  match request {
+    :change(change) => {
+      shared_state.change(Shared, (parade, _) => apply(edit parade, change))
+      "OK\n"
+    }
+    :query(query) => {
+      lines = shared_state.read(Shared, parade => report.answer(parade, query))
+      "OK {lines.size}\n" + lines.map(line => "{line}\n").join("")
+    }
+  }
+}
+
+fn apply(edit parade: Parade, change: Change) {
+  match change {
+    :section(name, pattern) => parade.set_section(name, pattern)
+  }
+}
+
+// The listener calls this whenever a connection ends, unless handle_connection returned normally.
+pub fn send_goodbye(socket: net.Conn, reason: listener.EndReason) {
+  match reason {
+    :full => _ = Net.write(socket, "ERR busy\n")
+    :too_long => _ = Net.write(socket, "ERR too_long\n")
+    :draining | :idle | :stopped(_) | :closed | :aborted => {}
+  }
+}
