@@ -4,8 +4,17 @@ import server/scenarios { checkpoint, send_sigterm, write_bytes }
 
 with scenarios
 
+const director_token = "director-0123456789abcdef"
+const crew_token = "crew-0123456789abcdef"
+
+// Starts the server, and signs in the connections "director" and "crew".
 fn with_server(scenario: fn()) {
-  scenarios.run(main, settings: ["--listen", "127.0.0.1:8090"], scenario)
+  tokens = "TOKENS=director:{director_token},crew:{crew_token}"
+  scenarios.run(main, settings: ["--listen", "127.0.0.1:8090", tokens], () => {
+    expect send("director", "AUTH {director_token}\n") == "OK director\n"
+    expect send("crew", "AUTH {crew_token}\n") == "OK crew\n"
+    scenario()
+  })
 }
 
 // Sends text on the named connection, which stays open, and returns what arrives within a second.
@@ -35,8 +44,21 @@ test "a bad value is refused, and a line that isn't a command closes the connect
 test "when several clients ask for the last place at once, one gets it" {
   with_server(() => {
     _ = send("director", List.filled_by(63, i => "SECTION s{i} x\n").join(""))
+    for i in 0..3 { _ = send("d{i}", "AUTH {director_token}\n") }
+
     replies = simulate(only: [], () => tasks.map_index(3, i => send("d{i}", "SECTION t{i} x\n")))
     expect replies.sorted() == ["ERR full\n", "ERR full\n", "OK\n"]
+  })
+}
+
+test "a stranger is turned away, and the crew can't change the plan" {
+  with_server(() => {
+    for greeting in ["PLAN", "AUTH guess", "AUTH", ""] {
+      reply = write_bytes("stranger {greeting}", "{greeting}\nSECTION surdo x\n", 1s)
+      expect reply.bytes() == "ERR bad_token\n" and reply.is_closed()
+    }
+
+    expect send("crew", "SECTION surdo x\nPLAN\n") == "ERR forbidden\nOK 0\n"
   })
 }
 

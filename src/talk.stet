@@ -2,19 +2,30 @@
 import net
 import shared_state
 import tasks
+import server/config
 import server/listener
+import ./access { Role }
 import ./parade { Parade, Shared }
 import ./protocol { Change, Request }
 import ./report
 
 const max_line_size = 512
+const signed_in_idle_timeout = 6h  // The director may have nothing to say for a whole parade.
 
 pub const options: listener.Options = listener.Options {
   shutdown_timeout: 4s,
   limits: tasks.Limits { cpu: :per_slice(10s), memory: 16 << 20 },
 }
 
-pub fn handle_connection(edit connection: listener.Connection) {
+pub fn handle_connection(edit connection: listener.Connection, tokens: config.Tokens) {
+  connection.mark_idle()
+  greeting = connection.read_line(max_line_size).utf8_lossy()
+  role = access.sign_in(connection.socket, greeting, tokens) catch e {
+    return connection.send("ERR {e.name}\n")
+  }
+
+  connection.send("OK {role.name}\n")
+  connection.idle_timeout = signed_in_idle_timeout
   loop {
     connection.mark_idle()  // A shutdown doesn't wait for a connection that is between requests.
     line = connection.read_line(max_line_size).utf8_lossy()
@@ -24,11 +35,14 @@ pub fn handle_connection(edit connection: listener.Connection) {
       continue
     }
 
-    connection.send(reply_to(request) catch refusal { "ERR {refusal.name}\n" })
+    connection.send(reply_to(role, request) catch refusal { "ERR {refusal.name}\n" })
   }
 }
 
-fn reply_to(request: Request) -> Text {
+fn reply_to(role: Role, request: Request) -> Text {
+  claim if role is not :director { apply never called }
+
+  if not role.may(request) { return "ERR forbidden\n" }
   match request {
     :change(change) => {
       shared_state.change(Shared, (parade, _) => apply(edit parade, change))
