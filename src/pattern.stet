@@ -43,3 +43,34 @@ pub fn Pattern.notation(self) -> Text {
 
   text
 }
+
+pub fn Pattern.slots(self) -> Size { @strokes.size }
+
+pub fn Pattern.slot_of(self, place: Int) -> Int { (place - @steps_per_bar).floor_mod(@slots()) }
+
+pub fn Pattern.is_struck(self, place: Int) -> Bool { @strokes[@slot_of(place)] }
+
+pub fn Pattern.bar_of(self, place: Int) -> Int { place.floor_div(@steps_per_bar) }
+
+// Where a place is on a Grid.
+pub fn Pattern.position_of(self, place: Int) -> F64 { F64(place) / F64(@steps_per_bar) }
+
+pub fn Pattern.silent_bars(self) -> Int {
+  @strokes.chunks(@steps_per_bar).list().count(bar => not bar.has(true))
+}
+
+// How far swing may move a stroke, in bars. Any further than half a step, and it's another step.
+pub fn Pattern.max_swing(self) -> F64 { min(0.5 / F64(@steps_per_bar), 0.125) }
+
+// How far a strike may be from where its stroke is usually played, in bars.
+pub fn Pattern.reach(self) -> F64 {
+  last = @strokes.find_last_where(is_struck => is_struck) else panic("a pattern has a stroke")
+  var shortest_gap: Int = @slots(), previous = last - @slots()
+  for slot, is_struck in @strokes {
+    if not is_struck { continue }
+    shortest_gap = min(shortest_gap, slot - previous)
+    previous = slot
+  }
+
+  min(@position_of(shortest_gap) / 3.0, 0.1)
+}

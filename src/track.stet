@@ -1,0 +1,160 @@
+// Follows one section's beat once it has been found. Each strike is matched to a place, and a Grid
+// is fitted to the latest places with their swing taken out, so swing doesn't move the beat.
+import ./breaks { Breaks }
+import ./grid { Grid, nearest }
+import ./pattern { Pattern }
+
+// The fit is short enough to follow a change of tempo, and long enough to smooth out human timing.
+const fitted_bars = 3
+const min_fitted_places = 4
+
+const coasting_bars = 3   // how long a Grid is trusted after its last good bar
+const swing_memory = 8.0  // in cycles of the pattern
+
+// The strikes that matched one place, which several drummers may play.
+pub data Hit { place: Int, strikes: Int, total_time: Int }
+
+pub fn Hit.time(self) -> F64 { F64(@total_time) / F64(@strikes) }
+
+// A bar that the section played as written, and the time of its downbeat.
+pub data Downbeat { bar: Int, time: Int }
+
+pub type Match = matched(Int) | stray | in_break | late
+
+data Tally { matched: Int = 0, strays: Int = 0 }
+
+pub type Track {
+  pattern: Pattern,
+  pub readonly grid: Grid,
+  swing: List<F64?>,  // for each slot, how late it's played in bars, or none until it's been heard
+  hits: List<Hit>,
+  open_bars: Map<Int, Tally> = Map(),  // the bars whose strikes may still be on their way
+  closed_through: Int,
+  pub readonly last_good_bar: Int,
+}
+
+// Begins to follow a beat that was found in `bar`.
+pub fn Track.new(pattern: Pattern, grid: Grid, swing: [F64?], hits: [Hit], bar: Int) -> Track {
+  Track { pattern, grid, swing, hits, closed_through: bar - 1, last_good_bar: bar }
+}
+
+pub fn Track.is_trusted_at(self, time: Int) -> Bool {
+  @grid.bar_at(time) - @last_good_bar <= coasting_bars + @pattern.silent_bars()
+}
+
+pub fn Track.add(edit self, time: Int, breaks: Breaks) -> Match {
+  place = @place_of(time)
+  bar = if place is some(found) { @pattern.bar_of(found) } else { @grid.bar_at(time) }
+  if breaks.covers(bar) { return :in_break }
+  if bar <= @closed_through { return :late }
+
+  edit tally = @open_bars.get_or_insert(bar, Tally {})
+  matched = place else {
+    tally.strays += 1
+    return :stray
+  }
+
+  tally.matched += 1
+  count_strike(edit @hits, matched, time)
+  @learn_new_stroke(matched, time)
+  @refit()
+  :matched(matched)
+}
+
+// The nearest place that's struck, if it's within reach.
+fn Track.place_of(self, time: Int) -> Int? {
+  position = @grid.position_at(time)
+  step = nearest(position * F64(@pattern.steps_per_bar))
+  var best: Int? = none, least_error = F64.infinity()
+  for place in step - 2..=step + 2 {
+    if not @pattern.is_struck(place) { continue }
+    swing = @swing[@pattern.slot_of(place)]
+    error = (position - @pattern.position_of(place) - (swing else 0.0)).abs()
+    reach = if swing is none { @pattern.max_swing() } else { @pattern.reach() }
+    if error <= reach and error < least_error {
+      best = place
+      least_error = error
+    }
+  }
+
+  best
+}
+
+pub spec fn strikes_at(hits: [Hit], place: Int) -> Int {
+  hits.sum(hit => if hit.place == place { hit.strikes } else { 0 })
+}
+
+// This is the only way that a strike comes to count for a place.
+pub fn count_strike(edit hits: List<Hit>, place: Int, time: Int) {
+  // **One place.** The strike counts once at that place, and at no other.
+  claim every each: Int {
+    strikes_at(hits, each) == strikes_at(old hits, each) + if each == place { 1 } else { 0 }
+  }
+
+  if hits.find_where(hit => hit.place == place) is some(at) {
+    hits[at] = Hit { place, strikes: hits[at].strikes + 1, total_time: hits[at].total_time + time }
+  } else {
+    hits.push(Hit { place, strikes: 1, total_time: time })
+  }
+}
+
+// A stroke that wasn't heard while the beat was being found gets its swing from its first strike.
+fn Track.learn_new_stroke(edit self, place: Int, time: Int) {
+  slot = @pattern.slot_of(place)
+  if @swing[slot] is none {
+    @swing[slot] = @grid.position_at(time) - @pattern.position_of(place)
+  }
+}
+
+fn Track.swung_position(self, place: Int) -> F64 {
+  swing = @swing[@pattern.slot_of(place)] else panic("a place that was hit has its swing")
+  @pattern.position_of(place) + swing
+}
+
+// Forgets the older hits, and draws the least-squares line through the rest.
+fn Track.refit(edit self) {
+  @hits.sort_by(hit => hit.place)
+  newest = @hits[@hits.size - 1].place
+  window = (fitted_bars + @pattern.silent_bars()) * @pattern.steps_per_bar
+  kept = max(@hits.count(hit => hit.place > newest - window), min_fitted_places)
+  if @hits.size > kept { @hits.remove_range(0, @hits.size - kept) }
+
+  points = @hits.map(hit => (@swung_position(hit.place), hit.time()))
+  position = points.sum(point => point.0) / F64(points.size)
+  time = points.sum(point => point.1) / F64(points.size)
+  bar_length = points.sum(((x, y)) => (x - position) * (y - time))
+    / points.sum(((x, _)) => (x - position) * (x - position))
+  fitted = Grid.through(position, time, bar_length)
+  if fitted.is_playable() { @grid = fitted }
+}
+
+// Closes the bars that ended at least a bar before `time`, and returns the good ones in order.
+pub fn Track.close_bars(edit self, time: Int) -> List<Downbeat> {
+  @closed_through = max(@closed_through, @grid.bar_at(time) - 2)
+  var downbeats = List<Downbeat>()
+  for bar in @open_bars.keys().sorted() {
+    if bar > @closed_through { break }
+    tally = @open_bars.swap_remove(bar) else panic("its key was just listed")
+    if tally.matched < 3 * tally.strays { continue }
+    @last_good_bar = max(@last_good_bar, bar)
+    @learn_swing(bar)
+    downbeats.push(Downbeat { bar, time: nearest(@grid.time_at(F64(bar))) })
+  }
+
+  downbeats
+}
+
+// Moves each stroke's swing toward how it was played in this bar. The total swing is kept the same,
+// or a section that rushed could have that learned as swing.
+fn Track.learn_swing(edit self, bar: Int) {
+  heard = F64(@swing.count(swing => swing is not none))
+  for hit in @hits {
+    if @pattern.bar_of(hit.place) != bar { continue }
+    error = (hit.time() - @grid.time_at(@swung_position(hit.place))) / @grid.bar_length
+    change = error / swing_memory
+    for slot in 0..@swing.size {
+      own = if slot == @pattern.slot_of(hit.place) { change } else { 0.0 }
+      @swing[slot] = @swing[slot].map(swing => swing + own - change / heard)
+    }
+  }
+}
