@@ -55,12 +55,15 @@ pub fn Pattern.bar_of(self, place: Int) -> Int { place.floor_div(@steps_per_bar)
 // Where a place is on a Grid.
 pub fn Pattern.position_of(self, place: Int) -> F64 { F64(place) / F64(@steps_per_bar) }
 
+pub fn Pattern.strokes_per_cycle(self) -> Int { @strokes.count(is_struck => is_struck) }
+
 pub fn Pattern.silent_bars(self) -> Int {
   @strokes.chunks(@steps_per_bar).list().count(bar => not bar.has(true))
 }
 
 // How far swing may move a stroke, in bars. Any further than half a step, and it's another step.
-pub fn Pattern.max_swing(self) -> F64 { min(0.5 / F64(@steps_per_bar), 0.125) }
+// A step counts as a third of a bar at most, or a sparse pattern would fit almost anything.
+pub fn Pattern.max_swing(self) -> F64 { 0.5 / F64(max(@steps_per_bar, 3)) }
 
 // How far a strike may be from where its stroke is usually played, in bars.
 pub fn Pattern.reach(self) -> F64 {

@@ -1,0 +1,128 @@
+// Finds a section's beat from nothing but one sensor's latest strikes.
+//
+// Two strikes that are a whole number of cycles apart are the same stroke, so the time between them
+// gives the tempo whatever the swing. The search tries each earlier strike as the newest one's
+// twin, and each stroke as the one that they both played, and keeps the reading that fits best.
+import ./grid { Grid, nearest }
+import ./pattern { Pattern }
+import ./track { Hit, Track }
+
+const tempo_range = 0.1  // how far the tempo may be from what's expected
+
+// One way to read the strikes. `misses` counts the stray strikes and the empty places.
+data Reading { grid: Grid, swing: List<F64?>, hits: List<Hit>, misses: Int }
+
+// How many bars a search needs: whole cycles, at least two of them and at least four bars.
+pub fn bars_needed(pattern: Pattern) -> Int { max(2 * pattern.bars, 4) }
+
+// `times` are in order. A pattern sounds the same a cycle later, and sometimes a step later, so of
+// the readings that fit equally well this takes the one that's nearest to `expected`.
+pub fn find_beat(pattern: Pattern, times: [Int], expected: Grid) -> Track? {
+  newest = try times.last()
+  bars = bars_needed(pattern)
+  var readings = List<Reading>()
+  for at, twin in times {
+    bar_length = F64(newest - twin) / F64(bars)
+    if (bar_length / expected.bar_length - 1.0).abs() > tempo_range { continue }
+
+    step = nearest(expected.position_at(twin) * F64(pattern.steps_per_bar))
+    earliest = step - pattern.slots() / 2
+    for first_place in earliest..earliest + pattern.slots() {
+      if not pattern.is_struck(first_place) { continue }
+
+      // The twins have a swing of their own, which may be early or late.
+      for lean in [0.0, -0.6, 0.6] {
+        position = pattern.position_of(first_place) + lean * pattern.max_swing()
+        guess = Grid.through(position, F64(twin), bar_length)
+        if read_strikes(pattern, times[at..], guess) is some(reading) { readings.push(reading) }
+      }
+    }
+  }
+
+  best = try readings.min_by(reading => (reading.misses, reading.distance_from(pattern, expected)))
+
+  // A flawed reading has to wait until the slowest tempo has had its chance too.
+  has_tried_all = F64(newest - times[0]) >= F64(bars) * expected.bar_length * (1.0 + tempo_range)
+  if best.misses > 0 and not has_tried_all { return none }
+  Track.new(pattern, best.grid, best.swing, best.hits, best.grid.bar_at(newest))
+}
+
+// It's measured at the first hit, before a difference in tempo has had time to add up.
+fn Reading.distance_from(self, pattern: Pattern, expected: Grid) -> F64 {
+  position = pattern.position_of(@hits[0].place)
+  (@grid.time_at(position) - expected.time_at(position)).abs()
+}
+
+// Gives each strike to the nearest step of `guess`, and returns none if too many of them miss.
+fn read_strikes(pattern: Pattern, times: [Int], guess: Grid) -> Reading? {
+  due = pattern.strokes_per_cycle() * bars_needed(pattern) / pattern.bars + 1
+  max_misses = due / 4
+  if (times.size - due).abs() > max_misses { return none }
+
+  var hits = List<Hit>(), strays = 0
+  for time in times {
+    position = guess.position_at(time)
+    place = nearest(position * F64(pattern.steps_per_bar))
+    is_near = (position - pattern.position_of(place)).abs() <= pattern.max_swing()
+    if is_near and pattern.is_struck(place) and hits.last()?.place != place {
+      hits.push(Hit { place, strikes: 1, total_time: time })
+    } else {
+      strays += 1
+    }
+
+    // Even if all the remaining strikes match, each stray leaves one more place empty.
+    if 2 * strays + due - times.size > max_misses { return none }
+  }
+
+  (grid, swing) = try fit(pattern, hits)
+  Reading { grid, swing, hits, misses: strays + due - hits.size }
+}
+
+// The sums of one stroke's hits.
+data Stroke { hits: F64 = 0.0, positions: F64 = 0.0, times: F64 = 0.0 }
+
+// Fits parallel lines, one for each stroke. Their slope is the tempo, the middle of them is the
+// beat, and a line's distance from the middle is that stroke's swing. Returns none if the hits
+// scatter too much to be a rhythm.
+fn fit(pattern: Pattern, hits: [Hit]) -> (Grid, List<F64?>)? {
+  var strokes = List.filled(pattern.slots(), Stroke {})
+  for hit in hits {
+    edit stroke = strokes[pattern.slot_of(hit.place)]
+    stroke.hits += 1.0
+    stroke.positions += pattern.position_of(hit.place)
+    stroke.times += hit.time()
+  }
+
+  heard = strokes.filter(stroke => stroke.hits > 0.0)
+  spare_hits = hits.size - heard.size - 1
+  if spare_hits < 1 { return none }
+
+  points = hits.map(hit => {
+    stroke = strokes[pattern.slot_of(hit.place)]
+    (
+      pattern.position_of(hit.place) - stroke.positions / stroke.hits,
+      hit.time() - stroke.times / stroke.hits,
+    )
+  })
+
+  bar_length = points.sum(((x, y)) => x * y) / points.sum(((x, _)) => x * x)
+  scatter = (points.sum(((x, y)) => (y - x * bar_length).powi(2)) / F64(spare_hits)).sqrt()
+  if scatter > pattern.reach() * bar_length / 2.0 { return none }
+
+  origin = heard.sum(stroke => stroke.origin(bar_length)) / F64(heard.size)
+  grid = Grid { origin, bar_length }
+  if not grid.is_playable() { return none }
+
+  // Even strokes at another tempo, such as seven to the bar, would pass for a swing that sweeps
+  // through nearly a whole step.
+  swings = strokes.filter_map(stroke => stroke.swing(grid))
+  if (try swings.max()) - (try swings.min()) > 1.5 * pattern.max_swing() { return none }
+  (grid, strokes.map(stroke => stroke.swing(grid)))
+}
+
+fn Stroke.origin(self, bar_length: F64) -> F64 { (@times - @positions * bar_length) / @hits }
+
+fn Stroke.swing(self, grid: Grid) -> F64? {
+  if @hits == 0.0 { return none }
+  (@origin(grid.bar_length) - grid.origin) / grid.bar_length
+}

@@ -1,0 +1,56 @@
+import random
+import ./band { Drummer, steady }
+
+const planned = Grid.through(1.0, F64(band.start), band.bar_ms)
+
+// Searches after each strike, as the server does, and returns the first beat that's found.
+fn first_found(pattern: Pattern, times: [Int]) -> Track? {
+  for count in 1..=times.size {
+    if find_beat(pattern, times[..count], planned) is some(found) { return found }
+  }
+
+  none
+}
+
+fn Drummer.times(self, bars: Int, time_at: fn(F64) -> F64) -> List<Int> {
+  @play(1, bars, time_at).map(played => played.time)
+}
+
+test "the beat is found at once, at a tempo that's 7% out, whatever the swing" {
+  swing = each([0.0], band.samba_swing, [0.0, 0.33], [0.3, -0.3])
+  drummer = Drummer { rhythm: each(band.rhythms), swing }
+  pace = each(0.93, 1.0, 1.07)
+  times = drummer.times(bars_needed(drummer.pattern()) + 1, at => steady(1.0 + (at - 1.0) / pace))
+  found = first_found(drummer.pattern(), times) else panic("no beat was found")
+  expect (found.grid.tempo() - 140.0 * pace).abs() < 0.1
+  expect (found.grid.position_at(band.start) - 1.0).abs() < drummer.pattern().max_swing()
+}
+
+test "the beat is found through human timing and lost datagrams" {
+  rhythm = each(band.rhythms)
+  drummer = Drummer { rhythm, swing: band.samba_swing, jitter: 6.0, loss: 0.05, seed: each(0..20) }
+  found = first_found(drummer.pattern(), drummer.times(16, steady)) else panic("no beat was found")
+  expect (found.grid.tempo() - 140.0).abs() < 1.5
+  expect (found.grid.position_at(band.start) - 1.0).abs() < drummer.pattern().max_swing()
+}
+
+test "a pattern with a shape of its own is placed right when it's far from where it's expected" {
+  drummer = Drummer { rhythm: each(band.surdo, band.tamborim) }
+  late = each(-350, 350)
+  times = drummer.times(6, at => steady(at) + F64(late))
+  found = first_found(drummer.pattern(), times) else panic("no beat was found")
+  expect (found.grid.time_at(1.0) - F64(band.start + late)).abs() < 2.0
+}
+
+test "no beat is found in noise" {
+  pattern = Drummer { rhythm: each(band.caixa, band.tamborim) }.pattern()
+  var rng = random.new(each(0..10))
+  count = 20 * pattern.strokes_per_cycle() / pattern.bars
+  times = List.filled_by(count, _ => band.start + rng.below(nearest(20.0 * band.bar_ms))).sorted()
+  expect first_found(pattern, times) is none
+}
+
+test "no beat is found in another section's rhythm" {
+  times = Drummer { rhythm: each(band.caixa, band.surdo, "x.x.x.x.") }.times(12, steady)
+  expect first_found(Drummer { rhythm: band.tamborim }.pattern(), times) is none
+}
