@@ -21,3 +21,21 @@ pub fn Breaks.add(edit self, added: Break) -> Bool {
 pub fn Breaks.covers(self, bar: Int) -> Bool {
   @planned.any(each => each.first <= bar <= each.last)
 }
+
+// How many bars have gone by at `bar`, counting from `since` or from the latest bar of a break.
+pub fn Breaks.bars_without_break(self, since: Int, bar: Int) -> Int {
+  claim result <= bar - since
+  claim every each in @planned {
+    if each.first <= bar { result <= max(bar - each.last, 0) }
+  }
+
+  claim if @planned.all(each => each.first > bar or each.last <= since) { result == bar - since }
+
+  bar - max(since, @latest_bar_up_to(bar) else since)
+}
+
+// The latest bar of any break, no later than `bar`.
+pub fn Breaks.latest_bar_up_to(self, bar: Int) -> Int? {
+  latest = try @planned.filter(each => each.first <= bar).max_by(each => each.last)
+  min(latest.last, bar)
+}

@@ -23,6 +23,8 @@ pub type Match = matched(Int) | stray | in_break | late
 
 data Tally { matched: Int = 0, strays: Int = 0 }
 
+fn Tally.is_good(self) -> Bool { @matched >= 3 * @strays }
+
 pub type Track {
   pattern: Pattern,
   pub readonly grid: Grid,
@@ -30,7 +32,7 @@ pub type Track {
   hits: List<Hit>,
   open_bars: Map<Int, Tally> = Map(),  // the bars whose strikes may still be on their way
   closed_through: Int,
-  pub readonly last_good_bar: Int,
+  last_good_bar: Int,
 }
 
 // Begins to follow a beat that was found in `bar`.
@@ -39,7 +41,8 @@ pub fn Track.new(pattern: Pattern, grid: Grid, swing: [F64?], hits: [Hit], bar: 
 }
 
 pub fn Track.is_trusted_at(self, time: Int) -> Bool {
-  @grid.bar_at(time) - @last_good_bar <= coasting_bars + @pattern.silent_bars()
+  earliest = @grid.bar_at(time) - coasting_bars - @pattern.silent_bars()
+  @last_good_bar >= earliest or @open_bars.any((bar, tally) => bar >= earliest and tally.is_good())
 }
 
 pub fn Track.add(edit self, time: Int, breaks: Breaks) -> Match {
@@ -135,7 +138,7 @@ pub fn Track.close_bars(edit self, time: Int) -> List<Downbeat> {
   for bar in @open_bars.keys().sorted() {
     if bar > @closed_through { break }
     tally = @open_bars.swap_remove(bar) else panic("its key was just listed")
-    if tally.matched < 3 * tally.strays { continue }
+    if not tally.is_good() { continue }
     @last_good_bar = max(@last_good_bar, bar)
     @learn_swing(bar)
     downbeats.push(Downbeat { bar, time: nearest(@grid.time_at(F64(bar))) })

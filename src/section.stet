@@ -1,0 +1,108 @@
+// One section of the parade: its plan, and whether it has the beat.
+import ./breaks { Break, Breaks }
+import ./grid { Grid }
+import ./pattern { Pattern }
+import ./search
+import ./track { Downbeat, Track }
+
+const remembered_downbeats = 16
+const grace_bars = 8  // how long a section may go without the beat, beyond what a search takes
+
+// What became of a strike.
+pub type Fate = matched | stray | in_break | searched | late
+
+pub type Footing = playing | on_break | finding | lost
+
+pub type Section {
+  pub readonly pattern: Pattern,
+  pub readonly breaks: Breaks = Breaks.new(),
+  pub readonly downbeats: List<Downbeat> = [],  // of the latest good bars, in order
+  track: Track? = none,
+  last_good_bar: Int,      // or the bar before it was first due to play
+  matched_until: Int = 0,  // the time of the latest strike that has been given a place
+}
+
+// A section that's due to play from `first_bar` on.
+pub fn Section.new(pattern: Pattern, breaks: Breaks, first_bar: Int) -> Section {
+  Section { pattern, breaks, last_good_bar: first_bar - 1 }
+}
+
+pub fn Section.add_break(edit self, added: Break) -> Bool { @breaks.add(added) }
+
+pub fn Section.clear_breaks(edit self) { @breaks = Breaks.new() }
+
+// The section's own beat, if it has one at this time.
+pub fn Section.beat_at(self, time: Int) -> Grid? {
+  if @track is some(track) and track.is_trusted_at(time) { track.grid } else { none }
+}
+
+// How long it has been due to play without a good bar.
+pub fn Section.bars_missed(self, bar: Int) -> Int {
+  @breaks.bars_without_break(@last_good_bar, bar)
+}
+
+pub fn Section.footing(self, bar: Int, has_beat: Bool) -> Footing {
+  // **Breaks.** A section is never lost in a planned break, or in the twelve bars after one.
+  claim every each in @breaks.planned {
+    if each.first <= bar <= each.last + 12 { result is not :lost }
+  }
+
+  claim (result is :on_break) == @breaks.planned.any(each => each.first <= bar <= each.last)
+
+  // A break doesn't hide a later loss.
+  claim if not has_beat
+      and bar > @last_good_bar + 16
+      and @breaks.planned.all(each => each.first > bar or each.last < bar - 16) {
+    result is :lost
+  }
+
+  if @breaks.covers(bar) { return :on_break }
+  if has_beat { return :playing }
+  if @bars_missed(bar) > search.bars_needed(@pattern) + grace_bars { :lost } else { :finding }
+}
+
+// Takes a strike if the section has the beat. If it returns none, call `search` instead.
+pub fn Section.follow(edit self, time: Int) -> Fate? {
+  edit track = @track else return none
+  for downbeat in track.close_bars(time) {
+    @last_good_bar = max(@last_good_bar, downbeat.bar)
+    @downbeats.retain(earlier => downbeat.bar - remembered_downbeats < earlier.bar < downbeat.bar)
+    @downbeats.push(downbeat)
+  }
+
+  if not track.is_trusted_at(time) {
+    @track = none
+    return none
+  }
+
+  match track.add(time, @breaks) {
+    :matched(_) => {
+      @matched_until = max(@matched_until, time)
+      :matched
+    }
+    :stray => :stray
+    :in_break => :in_break
+    :late => :late
+  }
+}
+
+// Looks for the beat in a sensor's `times`, which include the strike at `time`.
+pub fn Section.search(edit self, time: Int, times: [Int], expected: Grid) -> Fate {
+  // **No second place.** A search never reads a strike that's already been given a place.
+  claim before search.find_beat(_, given, _) {
+    every each in given { each > old @matched_until }
+  }
+
+  bar = expected.bar_at(time)
+  if @breaks.covers(bar) { return :in_break }
+
+  // What's played in a break isn't the pattern. The first stroke after it may come a little early.
+  resumed = F64((@breaks.latest_bar_up_to(bar) else 0) + 1) - @pattern.max_swing()
+  usable = times.filter(each => each > @matched_until and expected.position_at(each) >= resumed)
+  if search.find_beat(@pattern, usable, expected) is some(found) {
+    @track = found
+    @matched_until = usable[usable.size - 1]
+  }
+
+  :searched
+}
