@@ -1,6 +1,6 @@
 // These tests run the real main on a simulated network and clock.
 import tasks
-import server/scenarios { checkpoint, send_sigterm, write_bytes }
+import server/scenarios { checkpoint, send_sigterm, wait, write_bytes }
 
 with scenarios
 
@@ -22,11 +22,77 @@ fn send(connection: Str, text: Str) -> Text {
   write_bytes(connection, text, 1s).bytes().utf8_lossy()
 }
 
+// Sends the director's commands, each of which has to succeed.
+fn direct(commands: [Str]) {
+  expect send("director", commands.join("\n") + "\n") == "OK\n".repeat(commands.size)
+}
+
+// The lines of the answer to one of the crew's queries.
+fn ask(query: Str) -> List<Text> {
+  reply = send("crew", "{query}\n")
+  lines = reply.lines()
+  expect lines[0] == "OK {lines.size - 1}"
+  lines[1..].map(line => "{line}")
+}
+
 test "the director's patterns are listed, and a new one replaces the old" {
   with_server(() => {
     expect send("director", "SECTION surdo x.\nSECTION caixa xxxx\nSECTION surdo .x\n")
       == "OK\nOK\nOK\n"
-    expect send("crew", "PLAN\n") == "OK 2\nSECTION caixa xxxx\nSECTION surdo .x\n"
+    expect send("crew", "PLAN\n") == "OK 3\nSECTION caixa xxxx\nSECTION surdo .x\nLEAD surdo\n"
+  })
+}
+
+test "the plan lists the breaks, the lead and the start" {
+  with_server(() => {
+    start = Clock.now().ms() + 60_000
+    direct(["SECTION surdo x.", "SECTION caixa xx", "SECTION cuica .x", "BREAK * 9 12"])
+    direct(["UNBREAK surdo", "BREAK caixa 3 3", "SECTION caixa xxxx", "LEAD caixa", "REMOVE cuica"])
+    direct(["START {start} 140", "TEMPO 142.5"])
+    expect ask("PLAN") == [
+      "SECTION caixa xxxx",
+      "BREAK caixa 9 12",
+      "BREAK caixa 3 3",
+      "SECTION surdo x.",
+      "LEAD caixa",
+      "START {start} 142.5",
+    ]
+  })
+}
+
+test "a command that can't be carried out says why, and changes nothing" {
+  with_server(() => {
+    direct(["SECTION surdo x."])
+    refused = [
+      ("REMOVE surdo", "is_lead"),
+      ("REMOVE caixa", "unknown_name"),
+      ("LEAD caixa", "unknown_name"),
+      ("BREAK caixa 1 2", "unknown_name"),
+      ("BREAK surdo 2 1", "bad_bars"),
+      ("BREAK surdo 0 1", "bad_bars"),
+      ("START 5 140", "bad_time"),
+      ("START 9223372036854775807 140", "bad_time"),
+      ("START now 0", "bad_tempo"),
+      ("START now NaN", "bad_tempo"),
+      ("TEMPO 140", "not_started"),
+      ("STATUS", "not_started"),
+    ]
+    for (command, reason) in refused { expect send("director", "{command}\n") == "ERR {reason}\n" }
+
+    expect ask("PLAN") == ["SECTION surdo x.", "LEAD surdo"]
+  })
+}
+
+test "a silent section is lost, unless it's on a break" {
+  with_server(() => {
+    direct(["SECTION surdo x.", "SECTION caixa xxxx", "BREAK caixa 1 20", "START now 120"])
+    wait(15s)
+    expect ask("STATUS")
+      == ["parade bar=16 planned=120", "section caixa on_break", "section surdo lost"]
+    wait(10s)
+    expect ask("STATUS")[1] == "section caixa finding"
+    wait(10s)
+    expect ask("STATUS")[1] == "section caixa lost"
   })
 }
 

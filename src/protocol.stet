@@ -1,21 +1,55 @@
 // Parses the lines that the director and the sound crew send. README.md describes them.
+import ./breaks { BarNumber, Break }
+import ./grid { Tempo }
 import ./parade { Name }
 import ./pattern { Pattern }
 
 pub type Request = change(Change) | query(Query)
-pub type Change = section(Name, Pattern)
-pub type Query = plan
+
+pub type Change =
+  | section(Name, Pattern)
+  | remove(Name)
+  | lead(Name)
+  | add_break(Name?, Break)  // none stands for every section
+  | clear_breaks(Name?)
+  | start(Int?, Tempo)  // none stands for now
+  | tempo(Tempo)
+
+pub type Query = plan | status
 
 // After `:unknown_command` the connection closes, since the client may speak another protocol.
-pub type Mistake = unknown_command | bad_name | bad_pattern
+pub type Mistake = unknown_command | bad_name | bad_pattern | bad_bars | bad_time | bad_tempo
 
 pub fn parse(line: Str) -> Request fails Mistake {
   match line.words().list() {
     ["SECTION", name, rhythm] =>
       :change(:section(parse_name(name), pattern.parse(rhythm) else fail :bad_pattern))
+    ["REMOVE", name] => :change(:remove(parse_name(name)))
+    ["LEAD", name] => :change(:lead(parse_name(name)))
+    ["BREAK", name, first, last] =>
+      :change(:add_break(parse_name_or_all(name), parse_break(first, last) else fail :bad_bars))
+    ["UNBREAK", name] => :change(:clear_breaks(parse_name_or_all(name)))
+    ["START", "now", tempo] => :change(:start(none, parse_tempo(tempo)))
+    ["START", time, tempo] => :change(:start(time.to_int() else fail :bad_time, parse_tempo(tempo)))
+    ["TEMPO", tempo] => :change(:tempo(parse_tempo(tempo)))
     ["PLAN"] => :query(:plan)
+    ["STATUS"] => :query(:status)
     else => fail :unknown_command
   }
 }
 
 fn parse_name(word: Str) -> Name fails Mistake { Name.of(word) else fail :bad_name }
+
+fn parse_name_or_all(word: Str) -> Name? fails Mistake {
+  if word == "*" { none } else { parse_name(word) }
+}
+
+fn parse_break(first_word: Str, last_word: Str) -> Break? {
+  first = try BarNumber.of(try first_word.to_int())
+  last = try BarNumber.of(try last_word.to_int())
+  if first <= last { Break { first, last } } else { none }
+}
+
+fn parse_tempo(word: Str) -> Tempo fails Mistake {
+  Tempo.of(word.to_float() else fail :bad_tempo) else fail :bad_tempo
+}

@@ -23,8 +23,12 @@ pub type Section {
 }
 
 // A section that's due to play from `first_bar` on.
-pub fn Section.new(pattern: Pattern, breaks: Breaks, first_bar: Int) -> Section {
+pub fn Section.new(take pattern: Pattern, take breaks: Breaks, first_bar: Int) -> Section {
   Section { pattern, breaks, last_good_bar: first_bar - 1 }
+}
+
+pub fn Section.change_pattern(edit self, pattern: Pattern, first_bar: Int) {
+  self = Section { ..Section.new(pattern, @breaks, first_bar), matched_until: @matched_until }
 }
 
 pub fn Section.add_break(edit self, added: Break) -> Bool { @breaks.add(added) }

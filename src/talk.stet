@@ -43,21 +43,28 @@ fn reply_to(role: Role, request: Request) -> Text {
   claim if role is not :director { apply never called }
 
   if not role.may(request) { return "ERR forbidden\n" }
+  now = Clock.now().ms()
   match request {
     :change(change) => {
-      shared_state.change(Shared, (parade, _) => apply(edit parade, change))
+      shared_state.change(Shared, (parade, _) => apply(edit parade, change, now))
       "OK\n"
     }
     :query(query) => {
-      lines = shared_state.read(Shared, parade => report.answer(parade, query))
+      lines = shared_state.read(Shared, parade => report.answer(parade, query, now))
       "OK {lines.size}\n" + lines.map(line => "{line}\n").join("")
     }
   }
 }
 
-fn apply(edit parade: Parade, change: Change) {
+fn apply(edit parade: Parade, change: Change, now: Int) {
   match change {
-    :section(name, pattern) => parade.set_section(name, pattern)
+    :section(name, pattern) => parade.set_section(name, pattern, now)
+    :remove(name) => parade.remove(name)
+    :lead(name) => parade.set_lead(name)
+    :add_break(name, added) => parade.add_break(name, added)
+    :clear_breaks(name) => parade.clear_breaks(name)
+    :start(time, tempo) => parade.start(time else now, tempo, now)
+    :tempo(tempo) => parade.set_tempo(tempo, now)
   }
 }
 
