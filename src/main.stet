@@ -1,23 +1,40 @@
-// TOKENS=director:TOKEN,crew:TOKEN parade --listen HOST:PORT
+// TOKENS=director:TOKEN,crew:TOKEN SENSOR_KEY=KEY parade --listen HOST:PORT
 //
 // Tracks the beat of each section of a samba parade. README.md describes the protocol.
 
 import cli
+import keys
 import net
 import tasks
+import server/config
 import server/listener
 import ./access
+import ./datagrams
 import ./parade { Shared }
 import ./talk
 
 data Options is cli.Cli {
-  listen: net.Address,  // where the director and the sound crew connect, over TCP
+  listen: net.Address,  // for the sensors' UDP, and for the director's and the crew's TCP
+}
+
+fn receive_strikes(socket: net.Socket, key: keys.Key) {
+  datagrams.serve(socket, key)
+  if not tasks.is_canceled() {
+    Log.line("the sensors' socket failed")
+    tasks.quit(1)
+  }
 }
 
 // The exit code is 2 for a bad option, and 1 for any other failure.
 fn main() {
   Options { listen: address } = cli.read<Options>("parade")
   tokens = access.read_tokens()
+  key = config.key("SENSOR_KEY")
+  if not keys.has_min_size(key, 16) {
+    fail config.invalid("SENSOR_KEY", "it needs 16 bytes or more")
+  }
+
+  socket = net.listen_udp(address.host, address.port)
   with Shared = parade.new() {
     has_listened = listener.serve(
       address.host,
@@ -26,6 +43,7 @@ fn main() {
       port => Console.line("listening on {address.line_with_port(port)}"),
       connection => talk.handle_connection(edit connection, tokens),
       talk.send_goodbye,
+      background: () => receive_strikes(socket, key),
     )
     if not has_listened { tasks.quit(1) }
   }

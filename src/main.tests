@@ -1,20 +1,29 @@
 // These tests run the real main on a simulated network and clock.
+import codec
+import sha256
 import tasks
-import server/scenarios { checkpoint, send_sigterm, wait, write_bytes }
+import server/scenarios { checkpoint, send_sigterm, udp_connect_to, wait, write_bytes }
+import ./band { Drummer }
 
 with scenarios
 
 const director_token = "director-0123456789abcdef"
 const crew_token = "crew-0123456789abcdef"
+const sensor_key = "sensor-key-0123456789abcdef0123456789"
 
 // Starts the server, and signs in the connections "director" and "crew".
 fn with_server(scenario: fn()) {
   tokens = "TOKENS=director:{director_token},crew:{crew_token}"
-  scenarios.run(main, settings: ["--listen", "127.0.0.1:8090", tokens], () => {
-    expect send("director", "AUTH {director_token}\n") == "OK director\n"
-    expect send("crew", "AUTH {crew_token}\n") == "OK crew\n"
-    scenario()
-  })
+  scenarios.run(
+    main,
+    settings: ["--listen", "127.0.0.1:8090", tokens, "SENSOR_KEY={sensor_key}"],
+    () => {
+      udp_connect_to("sensors", 8090)
+      expect send("director", "AUTH {director_token}\n") == "OK director\n"
+      expect send("crew", "AUTH {crew_token}\n") == "OK crew\n"
+      scenario()
+    },
+  )
 }
 
 // Sends text on the named connection, which stays open, and returns what arrives within a second.
@@ -34,6 +43,29 @@ fn ask(query: Str) -> List<Text> {
   expect lines[0] == "OK {lines.size - 1}"
   lines[1..].map(line => "{line}")
 }
+
+fn signed(body: Str, key: Str = sensor_key) -> Text {
+  "{codec.hex(sha256.hmac_bytes(key, body))}\n{body}"
+}
+
+fn send_datagram(name: Str, datagram: [u8]) {
+  expect write_bytes(name, datagram, 10ms).bytes().is_empty()
+}
+
+// Starts a parade at 120 beats a minute, so that a bar is a second, and returns its start.
+fn start_bars_ago(bars: Int) -> Int {
+  start = Clock.now().ms() - 1000 * bars
+  direct(["START {start} 120"])
+  start
+}
+
+// The lines that a sensor would send as a section plays these bars in time, `x` meters along.
+fn strikes(section: Str, rhythm: Str, start: Int, first: Int, last: Int, x: Int = 0) -> Text {
+  played = Drummer { rhythm }.play(first, last, at => F64(start) + 1000.0 * (at - 1.0))
+  played.map(each => "STRIKE {section} a {each.time} {x} 0\n").join("")
+}
+
+fn counts() -> List<Text> { ask("COUNTS").filter(line => not line.ends_with(" 0")) }
 
 test "the director's patterns are listed, and a new one replaces the old" {
   with_server(() => {
@@ -93,6 +125,53 @@ test "a silent section is lost, unless it's on a break" {
     expect ask("STATUS")[1] == "section caixa finding"
     wait(10s)
     expect ask("STATUS")[1] == "section caixa lost"
+  })
+}
+
+test "strikes give a section its beat, and datagrams that come again at once change nothing" {
+  with_server(() => {
+    direct(["SECTION surdo x...x..x"])
+    datagram = signed(strikes("surdo", band.surdo, start_bars_ago(10), 1, 10, x: 25))
+    for i in 0..3 { udp_connect_to("relay{i}", 8090) }
+
+    _ = simulate(only: [], () => tasks.map_index(3, i => send_datagram("relay{i}", datagram)))
+    expect ask("STATUS")[1] == "section surdo playing at=25.0,0.0 tempo=120.0"
+    expect counts() == ["matched 17", "searched 13", "repeated 60"]
+  })
+}
+
+test "a datagram without the right signature is only counted" {
+  with_server(() => {
+    direct(["SECTION surdo x...x..x"])
+    body = strikes("surdo", band.surdo, start_bars_ago(10), 1, 10)
+    for datagram in [body, "x", "\n{body}", signed(body, "another key"), signed(body) + "\n"] {
+      send_datagram("sensors", datagram)
+    }
+
+    expect ask("STATUS")[1] == "section surdo finding"
+    expect counts() == ["unsigned 5"]
+  })
+}
+
+test "a line that can't be used is counted, and doesn't spoil the rest" {
+  with_server(() => {
+    direct(["SECTION surdo x...x..x"])
+    start = start_bars_ago(10)
+    odd = [
+      "STRIKE surdo a 9223372036854775807 0 0",
+      "STRIKE surdo a {start + 20_000} 0 0",
+      "STRIKE surdo a -9223372036854775808 0 0",
+      "STRIKE cuica a {start} 0 0",
+      "STRIKE surdo a {start} NaN 0",
+      "HELLO",
+    ]
+    send_datagram(
+      "sensors",
+      signed(odd.join("\n") + "\n" + strikes("surdo", band.surdo, start, 1, 10)),
+    )
+    expect counts() == [
+      "matched 17", "searched 13", "in_future 2", "not_started 1", "unknown_name 1", "malformed 2",
+    ]
   })
 }
 

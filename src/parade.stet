@@ -2,11 +2,16 @@
 // leaves the parade as it was. Times are Unix milliseconds.
 import shared_state { SharedState, Table, Visitor }
 import ./breaks { Break, Breaks }
+import ./fate { Fate }
 import ./grid { Grid, Tempo }
 import ./pattern { Pattern }
+import ./position { Position }
 import ./section { Footing, Section }
+import ./sensor { Sensor }
 
 const max_sections = 64
+const max_sensors = 4096
+const max_clock_lead = 500                 // how far a sensor's clock may be ahead of the server's
 const max_start_distance = 24 * 3_600_000  // how far a start may be from now
 
 pub shared port Shared = SharedState<Parade>
@@ -19,6 +24,8 @@ fn is_name(text: Str) -> Bool {
 
 pub type Refusal = full | unknown_name | is_lead | not_started | bad_time
 
+pub data Strike { section: Name, sensor: Name, time: Int, position: Position }
+
 // A parade that has been started.
 pub data Run {
   start: Int,    // the downbeat of bar 1
@@ -30,9 +37,14 @@ pub type Parade {
   pub readonly sections: Table<Name, Section> = Table(),
   pub readonly lead: Name? = none,  // none only while there are no sections
   pub readonly run: Run? = none,
+  pub readonly counts: Map<Fate, Int> = Map(),
+  sensors: Table<(Name, Name), Sensor> = Table(),  // by section and sensor
 }
 
-fn Parade.visit_tables(edit self, edit visitor: Visitor) { @sections.visit(edit visitor) }
+fn Parade.visit_tables(edit self, edit visitor: Visitor) {
+  @sections.visit(edit visitor)
+  @sensors.visit(edit visitor)
+}
 
 pub fn new() -> SharedState<Parade> { shared_state.new(Parade {}, Parade.visit_tables) }
 
@@ -54,6 +66,7 @@ pub fn Parade.remove(edit self, name: Name) {
   if @lead == name { fail Refusal.is_lead }
   if not @sections.has(name) { fail Refusal.unknown_name }
   @sections.remove(name)
+  @sensors.retain((key, _) => key.0 != name)
 }
 
 pub fn Parade.set_lead(edit self, name: Name) {
@@ -82,6 +95,8 @@ fn Parade.sections_named(self, name: Name?) -> List<Name> {
 pub fn Parade.start(edit self, start: Int, tempo: Tempo, now: Int) {
   if not (now - max_start_distance <= start <= now + max_start_distance) { fail Refusal.bad_time }
   @run = Run { start, tempo, pulse: Grid.through(1.0, F64(start), grid.bar_length_at(tempo)) }
+  @counts.clear()
+  @sensors.retain((_, _) => false)
   for name in @sections.keys() {
     edit section = @sections.at_to_edit(name)
     section = Section.new(section.pattern, section.breaks, 1)
@@ -97,6 +112,47 @@ pub fn Parade.set_tempo(edit self, tempo: Tempo, now: Int) {
 }
 
 // ## Playing
+
+pub fn Parade.count(edit self, fate: Fate) { @counts.increment(fate) }
+
+pub fn Parade.hear(edit self, strike: Strike, now: Int) -> Fate {
+  // A section hears a strike only if its sensor has never reported it before.
+  claim before Section.follow(_, time) { Sensor.admit(time: time) returned true }
+  claim Section.follow.calls.size <= 1
+
+  Strike { section: name, time, .. } = strike
+  if not @sections.has(name) { return :unknown_name }
+  if time > now + max_clock_lead { return :in_future }
+  @sections.at_to_edit(name).locator.report(time, strike.position)
+
+  // The first stroke may come before the downbeat that the director gave.
+  run = @run else return :not_started
+  if F64(time) < F64(run.start) - grid.bar_length_at(run.tempo) { return :not_started }
+
+  key = (name, strike.sensor)
+  if @sensors.size() >= max_sensors and not @sensors.has(key) { return :full }
+  if not @sensors.get_or_insert(key, Sensor.new()).admit(time) { return :repeated }
+
+  fate = @sections.at_to_edit(name).follow(time) else @search(run, strike)
+  if @lead == name and @sections.at(name).beat_at(time) is some(pulse) {
+    @run = Run { ..run, pulse }
+  }
+
+  fate
+}
+
+fn Parade.search(edit self, run: Run, strike: Strike) -> Fate {
+  Strike { section: name, time, .. } = strike
+  expected = @expected_beat(run, name)
+
+  // The others find their place from the lead's, so they wait for it when all come in together.
+  lead = @sections.at(@lead else panic("a parade with sections has a lead"))
+  bar = expected.bar_at(time)
+  is_waiting = @lead != name and lead.beat_at(time) is none and lead.is_coming_in(bar)
+  if is_waiting and not @sections.at(name).breaks.covers(bar) { return :searched }
+
+  @sections.at_to_edit(name).search(time, @sensors.at((name, strike.sensor)).times, expected)
+}
 
 // Where a section's beat should be, going by the rest of the parade.
 fn Parade.expected_beat(self, run: Run, _name: Name) -> Grid { run.pulse }

@@ -15,7 +15,7 @@ pub type Change =
   | start(Int?, Tempo)  // none stands for now
   | tempo(Tempo)
 
-pub type Query = plan | status
+pub type Query = plan | status | counts
 
 // After `:unknown_command` the connection closes, since the client may speak another protocol.
 pub type Mistake = unknown_command | bad_name | bad_pattern | bad_bars | bad_time | bad_tempo
@@ -34,6 +34,7 @@ pub fn parse(line: Str) -> Request fails Mistake {
     ["TEMPO", tempo] => :change(:tempo(parse_tempo(tempo)))
     ["PLAN"] => :query(:plan)
     ["STATUS"] => :query(:status)
+    ["COUNTS"] => :query(:counts)
     else => fail :unknown_command
   }
 }

@@ -1,4 +1,5 @@
 // Words the answers to queries, as lists of lines.
+import ./fate { Fate }
 import ./parade { Name, Parade, Refusal, Run }
 import ./protocol { Query }
 
@@ -6,6 +7,7 @@ pub fn answer(parade: Parade, query: Query, now: Int) -> List<Text> {
   match query {
     :plan => plan(parade)
     :status => status(parade, now)
+    :counts => Fate.all.map(fate => "{fate.name} {parade.counts.get(fate) else 0}")
   }
 }
 
@@ -33,5 +35,13 @@ fn status(parade: Parade, now: Int) -> List<Text> {
 }
 
 fn section_line(parade: Parade, run: Run, name: Name, now: Int) -> Text {
-  "section {name} {parade.footing(run, name, now).name}"
+  section = parade.sections.at(name)
+  footing = parade.footing(run, name, now)
+  var line = "section {name} {footing.name}"
+  if section.locator.position() is some(position) { line.add(" at={position.notation()}") }
+  if footing is :playing and section.beat_at(now) is some(beat) {
+    line.add(" tempo={beat.tempo().to_fixed(1)}")
+  }
+
+  line
 }

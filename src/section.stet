@@ -1,15 +1,14 @@
 // One section of the parade: its plan, and whether it has the beat.
 import ./breaks { Break, Breaks }
+import ./fate { Fate }
 import ./grid { Grid }
 import ./pattern { Pattern }
+import ./position { Locator }
 import ./search
 import ./track { Downbeat, Track }
 
 const remembered_downbeats = 16
 const grace_bars = 8  // how long a section may go without the beat, beyond what a search takes
-
-// What became of a strike.
-pub type Fate = matched | stray | in_break | searched | late
 
 pub type Footing = playing | on_break | finding | lost
 
@@ -17,6 +16,7 @@ pub type Section {
   pub readonly pattern: Pattern,
   pub readonly breaks: Breaks = Breaks.new(),
   pub readonly downbeats: List<Downbeat> = [],  // of the latest good bars, in order
+  pub locator: Locator = Locator.new(),
   track: Track? = none,
   last_good_bar: Int,      // or the bar before it was first due to play
   matched_until: Int = 0,  // the time of the latest strike that has been given a place
@@ -28,7 +28,11 @@ pub fn Section.new(take pattern: Pattern, take breaks: Breaks, first_bar: Int) -
 }
 
 pub fn Section.change_pattern(edit self, pattern: Pattern, first_bar: Int) {
-  self = Section { ..Section.new(pattern, @breaks, first_bar), matched_until: @matched_until }
+  self = Section {
+    ..Section.new(pattern, @breaks, first_bar),
+    locator: @locator,
+    matched_until: @matched_until,
+  }
 }
 
 pub fn Section.add_break(edit self, added: Break) -> Bool { @breaks.add(added) }
@@ -40,10 +44,13 @@ pub fn Section.beat_at(self, time: Int) -> Grid? {
   if @track is some(track) and track.is_trusted_at(time) { track.grid } else { none }
 }
 
-// How long it has been due to play without a good bar.
-pub fn Section.bars_missed(self, bar: Int) -> Int {
-  @breaks.bars_without_break(@last_good_bar, bar)
+// Whether a search that began when the section was last due to come in could still be going on.
+pub fn Section.is_coming_in(self, bar: Int) -> Bool {
+  not @breaks.covers(bar) and @bars_missed(bar) <= search.bars_needed(@pattern) + 3
 }
+
+// How long it has been due to play without a good bar.
+fn Section.bars_missed(self, bar: Int) -> Int { @breaks.bars_without_break(@last_good_bar, bar) }
 
 pub fn Section.footing(self, bar: Int, has_beat: Bool) -> Footing {
   // **Breaks.** A section is never lost in a planned break, or in the twelve bars after one.

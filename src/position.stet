@@ -1,0 +1,38 @@
+// Places along the avenue, in meters on a flat map.
+
+pub type Coordinate = F64 where -10_000.0 <= it <= 10_000.0
+
+pub data Position { x: F64, y: F64 }
+
+pub fn parse(x: Str, y: Str) -> Position? {
+  Position { x: try Coordinate.of(try x.to_float()), y: try Coordinate.of(try y.to_float()) }
+}
+
+pub fn Position.notation(self) -> Text { "{@x.to_fixed(1)},{@y.to_fixed(1)}" }
+
+data Total { x: F64 = 0.0, y: F64 = 0.0, reports: Int = 0 }
+
+// Where a moving group is: the average of what it reported in its latest second and the one before.
+// That's the middle of a section with many sensors, and it smooths out a wandering fix.
+pub type Locator { second: Int = 0, latest: Total = Total {}, before: Total = Total {} }
+
+pub fn Locator.new() -> Locator { Locator {} }
+
+pub fn Locator.report(edit self, time: Int, position: Position) {
+  second = time.floor_div(1000)
+  if second < @second - 1 { return }
+  if second > @second {
+    @before = if second == @second + 1 { @latest } else { Total {} }
+    @latest = Total {}
+    @second = second
+  }
+
+  edit total = if second == @second { @latest } else { @before }
+  total = Total { x: total.x + position.x, y: total.y + position.y, reports: total.reports + 1 }
+}
+
+pub fn Locator.position(self) -> Position? {
+  reports = F64(@latest.reports + @before.reports)
+  if reports == 0.0 { return none }
+  Position { x: (@latest.x + @before.x) / reports, y: (@latest.y + @before.y) / reports }
+}
