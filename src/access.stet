@@ -28,6 +28,6 @@ pub fn sign_in(socket: net.Conn, line: Str, tokens: config.Tokens) -> Role fails
 pub fn Role.may(self, request: Request) -> Bool {
   match request {
     :change(_) => self is :director
-    :query(_) => true
+    :set_delay(_, _) | :query(_) => true
   }
 }

@@ -72,6 +72,8 @@ fn apply(edit parade: Parade, line: Str, now: Int) -> Fate? {
 
       parade.hear(strike, now)
     }
+    ["AT", name, time, x, y] =>
+      parade.locate(try Name.of(name), try time.to_int(), try position.parse(x, y), now)
     else => none
   }
 }

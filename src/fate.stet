@@ -4,6 +4,7 @@ pub type Fate =
   | stray  // It's near no stroke of the pattern.
   | in_break
   | searched  // Its section's beat was still being found.
+  | located   // It gave only a position.
   | repeated
   | late       // Its bar had been closed.
   | in_future  // Its sensor's clock is ahead of the server's.

@@ -71,7 +71,8 @@ test "the director's patterns are listed, and a new one replaces the old" {
   with_server(() => {
     expect send("director", "SECTION surdo x.\nSECTION caixa xxxx\nSECTION surdo .x\n")
       == "OK\nOK\nOK\n"
-    expect send("crew", "PLAN\n") == "OK 3\nSECTION caixa xxxx\nSECTION surdo .x\nLEAD surdo\n"
+    expect send("crew", "PLAN\n")
+      == "OK 4\nSECTION caixa xxxx\nSECTION surdo .x\nAIR 25\nLEAD surdo\n"
   })
 }
 
@@ -80,12 +81,15 @@ test "the plan lists the breaks, the lead and the start" {
     start = Clock.now().ms() + 60_000
     direct(["SECTION surdo x.", "SECTION caixa xx", "SECTION cuica .x", "BREAK * 9 12"])
     direct(["UNBREAK surdo", "BREAK caixa 3 3", "SECTION caixa xxxx", "LEAD caixa", "REMOVE cuica"])
-    direct(["START {start} 140", "TEMPO 142.5"])
+    direct(["START {start} 140", "TEMPO 142.5", "TRUCK front", "DELAY front 80", "AIR 31.5"])
     expect ask("PLAN") == [
       "SECTION caixa xxxx",
       "BREAK caixa 9 12",
       "BREAK caixa 3 3",
       "SECTION surdo x.",
+      "TRUCK front",
+      "DELAY front 80",
+      "AIR 31.5",
       "LEAD caixa",
       "START {start} 142.5",
     ]
@@ -106,12 +110,17 @@ test "a command that can't be carried out says why, and changes nothing" {
       ("START 9223372036854775807 140", "bad_time"),
       ("START now 0", "bad_tempo"),
       ("START now NaN", "bad_tempo"),
+      ("TRUCK surdo", "name_taken"),
+      ("DELAY surdo 5", "unknown_name"),
+      ("DELAY front -1", "bad_delay"),
+      ("AIR -300", "bad_air"),
+      ("HEARS surdo", "no_position"),
       ("TEMPO 140", "not_started"),
       ("STATUS", "not_started"),
     ]
     for (command, reason) in refused { expect send("director", "{command}\n") == "ERR {reason}\n" }
 
-    expect ask("PLAN") == ["SECTION surdo x.", "LEAD surdo"]
+    expect ask("PLAN") == ["SECTION surdo x.", "AIR 25", "LEAD surdo"]
   })
 }
 
@@ -175,6 +184,31 @@ test "a line that can't be used is counted, and doesn't spoil the rest" {
   })
 }
 
+test "the crew sees what a section hears, and the delay that would take away its echo" {
+  with_server(() => {
+    direct(["SECTION surdo x...x..x", "SECTION caixa xxxxxxxx", "AIR 20"])
+    direct(["TRUCK back", "TRUCK front", "TRUCK spare"])
+    start = start_bars_ago(10)
+    send_datagram("sensors", signed("AT back {start} 100 0\nAT front {start} -60 0"))
+    send_datagram("sensors", signed(strikes("surdo", band.surdo, start, 1, 10)))
+    send_datagram("sensors", signed(strikes("caixa", band.caixa, start + 58, 1, 10, x: 120)))
+    expect ask("HEARS caixa") == [
+      "cue back",
+      "section surdo meters=120.0 sound=350 lands=292",
+      "truck back meters=20.0 sound=58 lands=0",
+      "truck front meters=180.0 sound=524 lands=466",
+    ]
+    expect ask("DELAYS") == [
+      "truck back delay=0 echo=292 suggest=292 echo_then=0",
+      "truck front delay=0 no_listeners",
+      "truck spare delay=0 no_position",
+    ]
+
+    expect send("crew", "DELAY back 292\n") == "OK\n"
+    expect ask("DELAYS")[0] == "truck back delay=292 echo=0 suggest=292 echo_then=0"
+  })
+}
+
 test "a bad value is refused, and a line that isn't a command closes the connection" {
   with_server(() => {
     expect send("director", "SECTION Surdo x.\nSECTION surdo ..\n")
@@ -203,13 +237,13 @@ test "a stranger is turned away, and the crew can't change the plan" {
       expect reply.bytes() == "ERR bad_token\n" and reply.is_closed()
     }
 
-    expect send("crew", "SECTION surdo x\nPLAN\n") == "ERR forbidden\nOK 0\n"
+    expect send("crew", "SECTION surdo x\nPLAN\n") == "ERR forbidden\nOK 1\nAIR 25\n"
   })
 }
 
 test "a shutdown doesn't wait for an idle client" {
   with_server(() => {
-    expect send("crew", "PLAN\n") == "OK 0\n"
+    expect send("crew", "PLAN\n") == "OK 1\nAIR 25\n"
     since = checkpoint()
     send_sigterm()
     expect since.exit_codes() == [0] and checkpoint().at - since.at < 1000

@@ -1,15 +1,17 @@
 // The state that every connection shares. A change runs on a draft, so one that's refused or panics
 // leaves the parade as it was. Times are Unix milliseconds.
 import shared_state { SharedState, Table, Visitor }
+import ./acoustics { Celsius, Delay, Soundscape, Source }
 import ./breaks { Break, Breaks }
 import ./fate { Fate }
 import ./grid { Grid, Tempo }
 import ./pattern { Pattern }
-import ./position { Position }
+import ./position { Locator, Position }
 import ./section { Footing, Section }
 import ./sensor { Sensor }
 
 const max_sections = 64
+const max_trucks = 64
 const max_sensors = 4096
 const max_clock_lead = 500                 // how far a sensor's clock may be ahead of the server's
 const max_start_distance = 24 * 3_600_000  // how far a start may be from now
@@ -22,9 +24,11 @@ fn is_name(text: Str) -> Bool {
   1 <= text.size <= 32 and text.bytes.all(byte => byte is 'a'..='z' | '0'..='9' | '_' | '-')
 }
 
-pub type Refusal = full | unknown_name | is_lead | not_started | bad_time
+pub type Refusal = full | unknown_name | name_taken | is_lead | not_started | no_position | bad_time
 
 pub data Strike { section: Name, sensor: Name, time: Int, position: Position }
+
+pub data Truck { delay: Delay = 0, locator: Locator = Locator.new() }
 
 // A parade that has been started.
 pub data Run {
@@ -35,6 +39,8 @@ pub data Run {
 
 pub type Parade {
   pub readonly sections: Table<Name, Section> = Table(),
+  pub readonly trucks: Table<Name, Truck> = Table(),
+  pub readonly air: Celsius = 25.0,
   pub readonly lead: Name? = none,  // none only while there are no sections
   pub readonly run: Run? = none,
   pub readonly counts: Map<Fate, Int> = Map(),
@@ -43,6 +49,7 @@ pub type Parade {
 
 fn Parade.visit_tables(edit self, edit visitor: Visitor) {
   @sections.visit(edit visitor)
+  @trucks.visit(edit visitor)
   @sensors.visit(edit visitor)
 }
 
@@ -57,12 +64,28 @@ pub fn Parade.set_section(edit self, name: Name, pattern: Pattern, now: Int) {
     return section.change_pattern(pattern, first_bar)
   }
 
+  if @trucks.has(name) { fail Refusal.name_taken }
   if @sections.size() >= max_sections { fail Refusal.full }
   @sections.put(name, Section.new(pattern, Breaks.new(), first_bar))
   if @lead is none { @lead = name }
 }
 
+pub fn Parade.add_truck(edit self, name: Name) {
+  if @trucks.has(name) { return }
+  if @sections.has(name) { fail Refusal.name_taken }
+  if @trucks.size() >= max_trucks { fail Refusal.full }
+  @trucks.put(name, Truck {})
+}
+
+pub fn Parade.set_delay(edit self, name: Name, delay: Delay) {
+  edit truck = @trucks.get_to_edit(name) else fail Refusal.unknown_name
+  truck.delay = delay
+}
+
+pub fn Parade.set_air(edit self, air: Celsius) { @air = air }
+
 pub fn Parade.remove(edit self, name: Name) {
+  if @trucks.has(name) { return @trucks.remove(name) }
   if @lead == name { fail Refusal.is_lead }
   if not @sections.has(name) { fail Refusal.unknown_name }
   @sections.remove(name)
@@ -99,7 +122,7 @@ pub fn Parade.start(edit self, start: Int, tempo: Tempo, now: Int) {
   @sensors.retain((_, _) => false)
   for name in @sections.keys() {
     edit section = @sections.at_to_edit(name)
-    section = Section.new(section.pattern, section.breaks, 1)
+    section.start_again()
   }
 }
 
@@ -115,6 +138,19 @@ pub fn Parade.set_tempo(edit self, tempo: Tempo, now: Int) {
 
 pub fn Parade.count(edit self, fate: Fate) { @counts.increment(fate) }
 
+// Records where a section or a truck was at `time`.
+pub fn Parade.locate(edit self, name: Name, time: Int, position: Position, now: Int) -> Fate {
+  if time > now + max_clock_lead { return :in_future }
+  if edit @trucks.get_to_edit(name) is some(truck) {
+    truck.locator.report(time, position)
+  } else {
+    edit section = @sections.get_to_edit(name) else return :unknown_name
+    section.locator.report(time, position)
+  }
+
+  :located
+}
+
 pub fn Parade.hear(edit self, strike: Strike, now: Int) -> Fate {
   // A section hears a strike only if its sensor has never reported it before.
   claim before Section.follow(_, time) { Sensor.admit(time: time) returned true }
@@ -122,8 +158,7 @@ pub fn Parade.hear(edit self, strike: Strike, now: Int) -> Fate {
 
   Strike { section: name, time, .. } = strike
   if not @sections.has(name) { return :unknown_name }
-  if time > now + max_clock_lead { return :in_future }
-  @sections.at_to_edit(name).locator.report(time, strike.position)
+  if @locate(name, time, strike.position, now) is :in_future { return :in_future }
 
   // The first stroke may come before the downbeat that the director gave.
   run = @run else return :not_started
@@ -154,11 +189,37 @@ fn Parade.search(edit self, run: Run, strike: Strike) -> Fate {
   @sections.at_to_edit(name).search(time, @sensors.at((name, strike.sensor)).times, expected)
 }
 
+// It's none until the lead has reported a position, and it leaves out the trucks that haven't.
+pub fn Parade.soundscape(self) -> Soundscape? {
+  name = try @lead
+  lead = Source { name, position: try @sections.at(name).locator.position(), delay: 0 }
+  trucks = @trucks.keys().filter_map(each => {
+    truck = @trucks.at(each)
+    Source { name: each, position: try truck.locator.position(), delay: truck.delay }
+  })
+
+  Soundscape { air: @air, lead, trucks }
+}
+
+// How late a section hears the lead.
+pub fn Parade.sound_delay(self, name: Name) -> Int? {
+  sound = try @soundscape()
+  listener = try @sections.at(name).locator.position()
+  sound.arrival(sound.cue(listener), listener)
+}
+
 // Where a section's beat should be, going by the rest of the parade.
-fn Parade.expected_beat(self, run: Run, _name: Name) -> Grid { run.pulse }
+fn Parade.expected_beat(self, run: Run, name: Name) -> Grid {
+  run.pulse.later_by(@sound_delay(name) else return run.pulse)
+}
 
 pub fn Parade.footing(self, run: Run, name: Name, time: Int) -> Footing {
   section = @sections.at(name)
   own = section.beat_at(time)
   section.footing((own else @expected_beat(run, name)).bar_at(time), own is not none)
+}
+
+// The beat that a section is sounding, which is none in a break.
+pub fn Parade.playing_beat(self, name: Name, time: Int) -> Grid? {
+  if @footing(try @run, name, time) is :playing { @sections.at(name).beat_at(time) } else { none }
 }

@@ -8,6 +8,8 @@ pub fn parse(x: Str, y: Str) -> Position? {
   Position { x: try Coordinate.of(try x.to_float()), y: try Coordinate.of(try y.to_float()) }
 }
 
+pub fn Position.distance_to(self, other: Position) -> F64 { (@x - other.x).hypot(@y - other.y) }
+
 pub fn Position.notation(self) -> Text { "{@x.to_fixed(1)},{@y.to_fixed(1)}" }
 
 data Total { x: F64 = 0.0, y: F64 = 0.0, reports: Int = 0 }

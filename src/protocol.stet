@@ -1,13 +1,16 @@
 // Parses the lines that the director and the sound crew send. README.md describes them.
+import ./acoustics { Celsius, Delay }
 import ./breaks { BarNumber, Break }
 import ./grid { Tempo }
 import ./parade { Name }
 import ./pattern { Pattern }
 
-pub type Request = change(Change) | query(Query)
+pub type Request = change(Change) | set_delay(Name, Delay) | query(Query)
 
 pub type Change =
   | section(Name, Pattern)
+  | truck(Name)
+  | air(Celsius)
   | remove(Name)
   | lead(Name)
   | add_break(Name?, Break)  // none stands for every section
@@ -15,15 +18,26 @@ pub type Change =
   | start(Int?, Tempo)  // none stands for now
   | tempo(Tempo)
 
-pub type Query = plan | status | counts
+pub type Query = plan | status | hears(Name) | delays | counts
 
 // After `:unknown_command` the connection closes, since the client may speak another protocol.
-pub type Mistake = unknown_command | bad_name | bad_pattern | bad_bars | bad_time | bad_tempo
+pub type Mistake =
+  | unknown_command
+  | bad_name
+  | bad_pattern
+  | bad_bars
+  | bad_time
+  | bad_tempo
+  | bad_delay
+  | bad_air
 
 pub fn parse(line: Str) -> Request fails Mistake {
   match line.words().list() {
     ["SECTION", name, rhythm] =>
       :change(:section(parse_name(name), pattern.parse(rhythm) else fail :bad_pattern))
+    ["TRUCK", name] => :change(:truck(parse_name(name)))
+    ["AIR", celsius] =>
+      :change(:air(Celsius.of(celsius.to_float() else fail :bad_air) else fail :bad_air))
     ["REMOVE", name] => :change(:remove(parse_name(name)))
     ["LEAD", name] => :change(:lead(parse_name(name)))
     ["BREAK", name, first, last] =>
@@ -32,8 +46,12 @@ pub fn parse(line: Str) -> Request fails Mistake {
     ["START", "now", tempo] => :change(:start(none, parse_tempo(tempo)))
     ["START", time, tempo] => :change(:start(time.to_int() else fail :bad_time, parse_tempo(tempo)))
     ["TEMPO", tempo] => :change(:tempo(parse_tempo(tempo)))
+    ["DELAY", name, ms] =>
+      :set_delay(parse_name(name), Delay.of(ms.to_int() else fail :bad_delay) else fail :bad_delay)
     ["PLAN"] => :query(:plan)
     ["STATUS"] => :query(:status)
+    ["HEARS", name] => :query(:hears(parse_name(name)))
+    ["DELAYS"] => :query(:delays)
     ["COUNTS"] => :query(:counts)
     else => fail :unknown_command
   }

@@ -1,12 +1,16 @@
 // Words the answers to queries, as lists of lines.
 import ./fate { Fate }
+import ./grid { Grid, nearest }
 import ./parade { Name, Parade, Refusal, Run }
+import ./position { Position }
 import ./protocol { Query }
 
 pub fn answer(parade: Parade, query: Query, now: Int) -> List<Text> {
   match query {
     :plan => plan(parade)
     :status => status(parade, now)
+    :hears(name) => hears(parade, name, now)
+    :delays => delays(parade)
     :counts => Fate.all.map(fate => "{fate.name} {parade.counts.get(fate) else 0}")
   }
 }
@@ -20,6 +24,12 @@ fn plan(parade: Parade) -> List<Text> {
     for each in section.breaks.planned { lines.push("BREAK {name} {each.first} {each.last}") }
   }
 
+  for name in parade.trucks.keys().sorted() {
+    lines.push("TRUCK {name}")
+    lines.push("DELAY {name} {parade.trucks.at(name).delay}")
+  }
+
+  lines.push("AIR {parade.air}")
   if parade.lead is some(lead) { lines.push("LEAD {lead}") }
   if parade.run is some(run) { lines.push("START {run.start} {run.tempo}") }
   lines
@@ -36,12 +46,62 @@ fn status(parade: Parade, now: Int) -> List<Text> {
 
 fn section_line(parade: Parade, run: Run, name: Name, now: Int) -> Text {
   section = parade.sections.at(name)
-  footing = parade.footing(run, name, now)
-  var line = "section {name} {footing.name}"
+  var line = "section {name} {parade.footing(run, name, now).name}"
   if section.locator.position() is some(position) { line.add(" at={position.notation()}") }
-  if footing is :playing and section.beat_at(now) is some(beat) {
-    line.add(" tempo={beat.tempo().to_fixed(1)}")
-  }
+  if parade.playing_beat(name, now) is some(beat) { line.add(" tempo={beat.tempo().to_fixed(1)}") }
 
   line
+}
+
+// What reaches a section: its cue, and then each other section and each truck that has a position.
+fn hears(parade: Parade, name: Name, now: Int) -> List<Text> {
+  section = parade.sections.get(name) else fail Refusal.unknown_name
+  listener = section.locator.position() else fail Refusal.no_position
+  sound = parade.soundscape() else fail Refusal.no_position
+  own = parade.playing_beat(name, now)
+
+  var lines: List<Text> = ["cue {sound.cue(listener).name}"]
+  for other in parade.sections.keys().sorted() {
+    if other == name { continue }
+    position = parade.sections.at(other).locator.position() else continue
+    arrival = sound.travel(position, listener)
+    landing = landing_field(parade.playing_beat(other, now), arrival, own, now)
+    lines.push("section {other} {path_fields(position, listener, arrival)}{landing}")
+  }
+
+  relayed = parade.playing_beat(parade.lead else panic("a soundscape has a lead"), now)
+  for truck in sound.trucks.sorted_by(each => each.name[..]) {
+    arrival = sound.arrival(truck, listener)
+    landing = landing_field(relayed, arrival, own, now)
+    lines.push("truck {truck.name} {path_fields(truck.position, listener, arrival)}{landing}")
+  }
+
+  lines
+}
+
+fn path_fields(from: Position, to: Position, arrival: Int) -> Text {
+  "meters={from.distance_to(to).to_fixed(1)} sound={arrival}"
+}
+
+// How long after a section's own beat it hears that same beat from elsewhere, if both are playing.
+fn landing_field(played: Grid?, arrival: Int, own: Grid?, now: Int) -> Text {
+  (some(theirs), some(ours)) = (played, own) else return ""
+  " lands={nearest(theirs.time_at(ours.position_at(now))) + arrival - now}"
+}
+
+fn delays(parade: Parade) -> List<Text> {
+  parade.trucks.keys().sorted().map(name => {
+    "truck {name} delay={parade.trucks.at(name).delay} {advice_fields(parade, name) else "no_position"}"
+  })
+}
+
+// A truck is tuned for the sections that follow it.
+fn advice_fields(parade: Parade, name: Name) -> Text? {
+  sound = try parade.soundscape()
+  truck = try sound.trucks.first_where(each => each.name == name)
+  listeners = parade.sections.keys()
+    .filter_map(each => parade.sections.at(each).locator.position())
+    .filter(listener => sound.cue(listener).name == name)
+  advice = sound.advise(truck, listeners) else return "no_listeners"
+  "echo={advice.echo_now} suggest={advice.delay} echo_then={advice.echo_then}"
 }

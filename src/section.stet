@@ -27,6 +27,10 @@ pub fn Section.new(take pattern: Pattern, take breaks: Breaks, first_bar: Int) -
   Section { pattern, breaks, last_good_bar: first_bar - 1 }
 }
 
+pub fn Section.start_again(edit self) {
+  self = Section { ..Section.new(@pattern, @breaks, 1), locator: @locator }
+}
+
 pub fn Section.change_pattern(edit self, pattern: Pattern, first_bar: Int) {
   self = Section {
     ..Section.new(pattern, @breaks, first_bar),

@@ -49,6 +49,10 @@ fn reply_to(role: Role, request: Request) -> Text {
       shared_state.change(Shared, (parade, _) => apply(edit parade, change, now))
       "OK\n"
     }
+    :set_delay(truck, delay) => {
+      shared_state.change(Shared, (parade, _) => parade.set_delay(truck, delay))
+      "OK\n"
+    }
     :query(query) => {
       lines = shared_state.read(Shared, parade => report.answer(parade, query, now))
       "OK {lines.size}\n" + lines.map(line => "{line}\n").join("")
@@ -59,6 +63,8 @@ fn reply_to(role: Role, request: Request) -> Text {
 fn apply(edit parade: Parade, change: Change, now: Int) {
   match change {
     :section(name, pattern) => parade.set_section(name, pattern, now)
+    :truck(name) => parade.add_truck(name)
+    :air(celsius) => parade.set_air(celsius)
     :remove(name) => parade.remove(name)
     :lead(name) => parade.set_lead(name)
     :add_break(name, added) => parade.add_break(name, added)
