@@ -1,0 +1,123 @@
+// Decides whether a section is rushing or dragging, from one reading for each bar.
+// Amounts are milliseconds. "Lateness" is how long after the lead a section plays its downbeat, and
+// "delay" is how long the lead's sound takes to reach it.
+import ./position { Position }
+
+const tolerance = 40  // about where two strikes begin to sound like two
+const slight = 20     // A drift begins when it passes this, and ends when it's back within it.
+const learning_bars = 3
+
+pub type Verdict = in_time | rushing | dragging
+
+// When and where a reading was taken.
+pub data Spot { bar: Int, time: Int, position: Position }
+
+// How a section has been going. `onset` is where it last left the beat, if it's still off it.
+pub data Trend { verdict: Verdict, ahead: Int, onset: Spot?, bar: Int }
+
+fn next_trend(before: Trend?, ahead: Int, spot: Spot) -> Trend {
+  claim result.ahead == ahead
+  claim if ahead > 40 { result.verdict is :rushing }
+  claim if ahead < -40 { result.verdict is :dragging }
+  claim if -20 <= ahead <= 20 { result.verdict is :in_time }
+
+  if ahead.abs() <= slight {
+    return Trend { verdict: :in_time, ahead, onset: none, bar: spot.bar }
+  }
+
+  var trend = Trend { verdict: :in_time, ahead, onset: spot, bar: spot.bar }
+  if before is some(earlier) and earlier.onset is not none and (earlier.ahead > 0) == (ahead > 0) {
+    trend.verdict = earlier.verdict
+    trend.onset = earlier.onset
+  }
+
+  if ahead > tolerance { trend.verdict = :rushing }
+  if ahead < -tolerance { trend.verdict = :dragging }
+  trend
+}
+
+// Where a section sits when it's in time. `feel` is how long after hearing the lead it plays, which
+// takes in its swing. `kept` is the lateness that it has been keeping. They part when the delay
+// changes, since a section may follow the sound or watch the conductor, and either is in time.
+pub data Stance { feel: Int, kept: Int }
+
+// Returns how far ahead the section is, after allowing for as much as sound can explain.
+fn Stance.read(edit self, lateness: Int, delay: Int) -> Int {
+  by_ear = @feel + delay
+  excused = lateness.clamp(min(@kept, by_ear), max(@kept, by_ear))
+
+  // Once it has followed the sound, going back is drift. Human wobble doesn't count as following.
+  @kept = @kept.clamp(excused - slight, excused + slight)
+  excused - lateness
+}
+
+pub type Judge {
+  first_feels: List<Int> = [],
+  pub readonly stance: Stance? = none,
+  pub readonly trend: Trend? = none,
+  pub readonly read_through: Int = 0,  // the bar of the latest reading
+}
+
+pub fn Judge.new() -> Judge {
+  claim every feel: Int { result.has_only_seen(feel) }
+
+  Judge {}
+}
+
+// True of a judge whose section has always played `feel` after what it hears.
+pub spec fn Judge.has_only_seen(self, feel: Int) -> Bool {
+  @first_feels.all(each => each == feel)
+    and (if @stance is some(stance) { stance.feel == feel } else { true })
+    and (if @trend is some(trend) { trend.verdict is :in_time and trend.ahead == 0 } else { true })
+}
+
+// Takes a reading of a section against the lead. `max_feel` is the most that swing can account for.
+pub fn Judge.compare(edit self, lateness: Int, delay: Int, max_feel: Int, spot: Spot) {
+  require delay >= 0 and max_feel >= 0
+
+  // **Steady swing.** However the delay changes, a section that keeps its feel is always in time.
+  claim if (old self).has_only_seen(lateness - delay) and (lateness - delay).abs() <= max_feel {
+    @has_only_seen(lateness - delay)
+  }
+
+  // **Sound isn't blamed.** Keeping its lateness, or following the sound, is in time.
+  claim if old @stance is some(stance)
+      and (lateness == stance.kept or lateness == stance.feel + delay) {
+    @trend?.verdict == :in_time
+  }
+
+  // **Sound hides nothing.** Being well ahead of both is rushing, and well behind both is dragging.
+  claim if old @stance is some(stance) and lateness < min(stance.kept, stance.feel + delay) - 40 {
+    @trend?.verdict == :rushing
+  }
+
+  claim if old @stance is some(stance) and lateness > max(stance.kept, stance.feel + delay) + 40 {
+    @trend?.verdict == :dragging
+  }
+
+  @read_through = spot.bar
+  if edit @stance is some(stance) {
+    @trend = next_trend(@trend, stance.read(lateness, delay), spot)
+    return
+  }
+
+  @first_feels.push(lateness - delay)
+  if @first_feels.size < learning_bars { return }
+
+  // A section that comes in before the lead plays, or long after it's heard, isn't just swinging.
+  feel = (@first_feels.sum() / @first_feels.size).clamp(-delay - max_feel, max_feel)
+  @stance = Stance { feel, kept: feel + delay }
+}
+
+// Takes a reading of the lead, which is how much it has lately gained on the director's tempo.
+pub fn Judge.compare_tempo(edit self, gain: Int, spot: Spot) {
+  @read_through = spot.bar
+  @trend = next_trend(@trend, gain, spot)
+}
+
+// The lateness to look for when the section comes in again. Halfway between the two that are in
+// time is near enough to either.
+pub fn Judge.expected_lateness(self, delay: Int) -> Int {
+  stance = @stance else return delay
+  (stance.kept + stance.feel + delay) / 2
+}
