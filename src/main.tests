@@ -209,6 +209,28 @@ test "the crew sees what a section hears, and the delay that would take away its
   })
 }
 
+test "the crew reads who is pulling ahead, and where it began" {
+  with_server(() => {
+    direct(["SECTION surdo x...x..x", "SECTION caixa xxxxxxxx", "SECTION agogo x.x..x..", "AIR 20"])
+    start = start_bars_ago(24)
+    for bar in 1..=24 {
+      gained = 15 * max(bar - 14, 0)
+      lines = strikes("surdo", band.surdo, start, bar, bar)
+        + strikes("agogo", "x.x..x..", start + 292, bar, bar, x: -100)
+        + strikes("caixa", band.caixa, start + 292 - gained, bar, bar, x: 100)
+      send_datagram("sensors", signed(lines))
+    }
+
+    expect ask("STATUS") == [
+      "parade bar=25 planned=120",
+      "section agogo in_time at=-100.0,0.0 tempo=120.0 sound=291 ahead=0",
+      "section caixa rushing at=100.0,0.0 tempo=121.8 sound=291 ahead=114 since_bar=16 since_at=100.0,0.0",
+      "section surdo in_time at=0.0,0.0 tempo=120.0 gain=0",
+      "began caixa bar=16 at=100.0,0.0",
+    ]
+  })
+}
+
 test "a bad value is refused, and a line that isn't a command closes the connection" {
   with_server(() => {
     expect send("director", "SECTION Surdo x.\nSECTION surdo ..\n")

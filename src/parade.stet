@@ -1,8 +1,11 @@
 // The state that every connection shares. A change runs on a draft, so one that's refused or panics
 // leaves the parade as it was. Times are Unix milliseconds.
+part judging
+
 import shared_state { SharedState, Table, Visitor }
 import ./acoustics { Celsius, Delay, Soundscape, Source }
 import ./breaks { Break, Breaks }
+import ./drift { Judge, Spot, Trend }
 import ./fate { Fate }
 import ./grid { Grid, Tempo }
 import ./pattern { Pattern }
@@ -34,7 +37,8 @@ pub data Truck { delay: Delay = 0, locator: Locator = Locator.new() }
 pub data Run {
   start: Int,    // the downbeat of bar 1
   tempo: Tempo,  // what the director wants
-  pulse: Grid,   // the parade's count of bars, as the lead plays it
+  tempo_since: Int,
+  pulse: Grid,  // the parade's count of bars, as the lead plays it
 }
 
 pub type Parade {
@@ -43,6 +47,7 @@ pub type Parade {
   pub readonly air: Celsius = 25.0,
   pub readonly lead: Name? = none,  // none only while there are no sections
   pub readonly run: Run? = none,
+  pub readonly origin: Origin? = none,
   pub readonly counts: Map<Fate, Int> = Map(),
   sensors: Table<(Name, Name), Sensor> = Table(),  // by section and sensor
 }
@@ -59,6 +64,7 @@ pub fn new() -> SharedState<Parade> { shared_state.new(Parade {}, Parade.visit_t
 
 // A section that's already there keeps its breaks, and its beat is found afresh.
 pub fn Parade.set_section(edit self, name: Name, pattern: Pattern, now: Int) {
+  if @lead == name { @judge_afresh() }
   first_bar = max(@run?.pulse.bar_at(now) else 1, 1)
   if edit @sections.get_to_edit(name) is some(section) {
     return section.change_pattern(pattern, first_bar)
@@ -94,6 +100,7 @@ pub fn Parade.remove(edit self, name: Name) {
 
 pub fn Parade.set_lead(edit self, name: Name) {
   if not @sections.has(name) { fail Refusal.unknown_name }
+  if @lead != name { @judge_afresh() }
   @lead = name
 }
 
@@ -117,7 +124,14 @@ fn Parade.sections_named(self, name: Name?) -> List<Name> {
 // Keeps the plan, and forgets all that has been played.
 pub fn Parade.start(edit self, start: Int, tempo: Tempo, now: Int) {
   if not (now - max_start_distance <= start <= now + max_start_distance) { fail Refusal.bad_time }
-  @run = Run { start, tempo, pulse: Grid.through(1.0, F64(start), grid.bar_length_at(tempo)) }
+  @run = Run {
+    start,
+    tempo,
+    tempo_since: start,
+    pulse: Grid.through(1.0, F64(start), grid.bar_length_at(tempo)),
+  }
+
+  @origin = none
   @counts.clear()
   @sensors.retain((_, _) => false)
   for name in @sections.keys() {
@@ -131,6 +145,7 @@ pub fn Parade.set_tempo(edit self, tempo: Tempo, now: Int) {
   edit run = @run else fail Refusal.not_started
   from = max(now, run.start)
   run.tempo = tempo
+  run.tempo_since = from
   run.pulse = Grid.through(run.pulse.position_at(from), F64(from), grid.bar_length_at(tempo))
 }
 
@@ -169,24 +184,32 @@ pub fn Parade.hear(edit self, strike: Strike, now: Int) -> Fate {
   if not @sensors.get_or_insert(key, Sensor.new()).admit(time) { return :repeated }
 
   fate = @sections.at_to_edit(name).follow(time) else @search(run, strike)
-  if @lead == name and @sections.at(name).beat_at(time) is some(pulse) {
-    @run = Run { ..run, pulse }
-  }
-
+  @keep_pulse(name, time)
+  @judge(run, name, time)
   fate
 }
 
 fn Parade.search(edit self, run: Run, strike: Strike) -> Fate {
   Strike { section: name, time, .. } = strike
   expected = @expected_beat(run, name)
+  is_lead_out = @lead != name and @lead_section().beat_at(time) is none
+  bar = expected.bar_at(time)
+  if @sections.at(name).breaks.covers(bar) { return :in_break }
 
   // The others find their place from the lead's, so they wait for it when all come in together.
-  lead = @sections.at(@lead else panic("a parade with sections has a lead"))
-  bar = expected.bar_at(time)
-  is_waiting = @lead != name and lead.beat_at(time) is none and lead.is_coming_in(bar)
-  if is_waiting and not @sections.at(name).breaks.covers(bar) { return :searched }
+  if is_lead_out and @lead_section().is_coming_in(bar) { return :searched }
 
-  @sections.at_to_edit(name).search(time, @sensors.at((name, strike.sensor)).times, expected)
+  times = @sensors.at((name, strike.sensor)).times
+  is_found = @sections.at_to_edit(name).search(time, times, expected, is_provisional: is_lead_out)
+  if is_found and @lead == name {
+    for other in @sections.keys() { @sections.at_to_edit(other).drop_provisional_beat() }
+  }
+
+  :searched
+}
+
+fn Parade.lead_section(self) -> read Section {
+  @sections.at(@lead else panic("a parade with sections has a lead"))
 }
 
 // It's none until the lead has reported a position, and it leaves out the trucks that haven't.
@@ -210,7 +233,8 @@ pub fn Parade.sound_delay(self, name: Name) -> Int? {
 
 // Where a section's beat should be, going by the rest of the parade.
 fn Parade.expected_beat(self, run: Run, name: Name) -> Grid {
-  run.pulse.later_by(@sound_delay(name) else return run.pulse)
+  delay = @sound_delay(name) else return run.pulse
+  run.pulse.later_by(@sections.at(name).judge.expected_lateness(delay))
 }
 
 pub fn Parade.footing(self, run: Run, name: Name, time: Int) -> Footing {

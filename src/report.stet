@@ -1,7 +1,8 @@
 // Words the answers to queries, as lists of lines.
+import ./drift { Trend }
 import ./fate { Fate }
 import ./grid { Grid, nearest }
-import ./parade { Name, Parade, Refusal, Run }
+import ./parade { Name, Parade, Refusal }
 import ./position { Position }
 import ./protocol { Query }
 
@@ -38,19 +39,44 @@ fn plan(parade: Parade) -> List<Text> {
 fn status(parade: Parade, now: Int) -> List<Text> {
   run = parade.run else fail Refusal.not_started
   if now < run.start { fail Refusal.not_started }
-  var lines: List<Text> = ["parade bar={run.pulse.bar_at(now)} planned={run.tempo}"]
-  for name in parade.sections.keys().sorted() { lines.push(section_line(parade, run, name, now)) }
+  bar = run.pulse.bar_at(now)
+  var lines: List<Text> = ["parade bar={bar} planned={run.tempo}"], is_anyone_rushing = false
+  for name in parade.sections.keys().sorted() {
+    footing = parade.footing(run, name, now)
+    trend = if footing is :playing { parade.trend(name, bar) } else { none }
+    state = trend?.verdict.name else footing.name
+    lines.push("section {name} {state}{section_fields(parade, name, trend, now)}")
+    if trend?.verdict == :rushing { is_anyone_rushing = true }
+  }
+
+  if is_anyone_rushing and parade.origin is some(origin) {
+    lines.push("began {origin.section} bar={origin.spot.bar} at={origin.spot.position.notation()}")
+  }
 
   lines
 }
 
-fn section_line(parade: Parade, run: Run, name: Name, now: Int) -> Text {
-  section = parade.sections.at(name)
-  var line = "section {name} {parade.footing(run, name, now).name}"
-  if section.locator.position() is some(position) { line.add(" at={position.notation()}") }
-  if parade.playing_beat(name, now) is some(beat) { line.add(" tempo={beat.tempo().to_fixed(1)}") }
+fn section_fields(parade: Parade, name: Name, trend: Trend?, now: Int) -> Text {
+  var fields = ""
+  if parade.sections.at(name).locator.position() is some(position) {
+    fields.add(" at={position.notation()}")
+  }
 
-  line
+  if parade.playing_beat(name, now) is some(beat) {
+    fields.add(" tempo={beat.tempo().to_fixed(1)}")
+  }
+
+  if parade.lead != name and parade.sound_delay(name) is some(delay) {
+    fields.add(" sound={delay}")
+  }
+
+  latest = trend else return fields
+  fields.add(if parade.lead == name { " gain={latest.ahead}" } else { " ahead={latest.ahead}" })
+  if latest.verdict is not :in_time and latest.onset is some(onset) {
+    fields.add(" since_bar={onset.bar} since_at={onset.position.notation()}")
+  }
+
+  fields
 }
 
 // What reaches a section: its cue, and then each other section and each truck that has a position.

@@ -1,5 +1,6 @@
 // One section of the parade: its plan, and whether it has the beat.
 import ./breaks { Break, Breaks }
+import ./drift { Judge }
 import ./fate { Fate }
 import ./grid { Grid }
 import ./pattern { Pattern }
@@ -8,6 +9,7 @@ import ./search
 import ./track { Downbeat, Track }
 
 const remembered_downbeats = 16
+const max_downbeat_gap = 4  // as in a pattern that strikes in one bar of four
 const grace_bars = 8  // how long a section may go without the beat, beyond what a search takes
 
 pub type Footing = playing | on_break | finding | lost
@@ -17,9 +19,11 @@ pub type Section {
   pub readonly breaks: Breaks = Breaks.new(),
   pub readonly downbeats: List<Downbeat> = [],  // of the latest good bars, in order
   pub locator: Locator = Locator.new(),
+  pub judge: Judge = Judge.new(),
   track: Track? = none,
-  last_good_bar: Int,      // or the bar before it was first due to play
-  matched_until: Int = 0,  // the time of the latest strike that has been given a place
+  is_provisional: Bool = false,  // The beat was found with no lead to place it by.
+  last_good_bar: Int,            // or the bar before it was first due to play
+  matched_until: Int = 0,        // the time of the latest strike that has been given a place
 }
 
 // A section that's due to play from `first_bar` on.
@@ -101,23 +105,42 @@ pub fn Section.follow(edit self, time: Int) -> Fate? {
   }
 }
 
-// Looks for the beat in a sensor's `times`, which include the strike at `time`.
-pub fn Section.search(edit self, time: Int, times: [Int], expected: Grid) -> Fate {
+// Looks for the beat in a sensor's `times`, which include the strike at `time`. Returns whether
+// it was found.
+pub fn Section.search(
+  edit self,
+  time: Int,
+  times: [Int],
+  expected: Grid,
+  is_provisional: Bool = false,
+) -> Bool {
   // **No second place.** A search never reads a strike that's already been given a place.
   claim before search.find_beat(_, given, _) {
     every each in given { each > old @matched_until }
   }
 
-  bar = expected.bar_at(time)
-  if @breaks.covers(bar) { return :in_break }
-
   // What's played in a break isn't the pattern. The first stroke after it may come a little early.
-  resumed = F64((@breaks.latest_bar_up_to(bar) else 0) + 1) - @pattern.max_swing()
+  resumed = F64((@breaks.latest_bar_up_to(expected.bar_at(time)) else 0) + 1) - @pattern.max_swing()
   usable = times.filter(each => each > @matched_until and expected.position_at(each) >= resumed)
-  if search.find_beat(@pattern, usable, expected) is some(found) {
-    @track = found
-    @matched_until = usable[usable.size - 1]
-  }
+  found = search.find_beat(@pattern, usable, expected) else return false
+  @track = found
+  @is_provisional = is_provisional
+  @matched_until = usable[usable.size - 1]
+  true
+}
 
-  :searched
+// An even pattern that was placed without the lead may be out by whole steps, which would look like
+// drift. So it's found again once the lead is back.
+pub fn Section.drop_provisional_beat(edit self) {
+  if @is_provisional { @track = none }
+}
+
+// When a recent bar began. A few bars without a downbeat are filled in from those on either side.
+pub fn Section.downbeat_of(self, bar: Int) -> Int? {
+  before = try @downbeats.last_where(each => each.bar <= bar)
+  if before.bar == bar { return before.time }
+  after = try @downbeats.first_where(each => each.bar > bar)
+  gap = after.bar - before.bar
+  if gap > max_downbeat_gap { return none }
+  before.time + (after.time - before.time) * (bar - before.bar) / gap
 }

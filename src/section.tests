@@ -16,7 +16,9 @@ fn Rehearsal.play(edit self, drummer: Drummer, bars: Int, late: F64 = 0.0) {
     bar = @footings.size + 1
     for played in drummer.play(bar, bar, at => steady(at) + late) {
       _ = @sensor.admit(played.time)
-      _ = @section.follow(played.time) else @section.search(played.time, @sensor.times, planned)
+      if @section.follow(played.time) is none {
+        _ = @section.search(played.time, @sensor.times, planned)
+      }
     }
 
     has_beat = @section.beat_at(nearest(steady(F64(bar) + 0.9))) is not none

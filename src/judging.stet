@@ -1,0 +1,79 @@
+// Sets each section's finished bars beside the lead's, and keeps track of where a rush began.
+part of parade
+
+const tempo_bars = 4    // The lead's tempo is measured over this many bars.
+const verdict_bars = 6  // how long a verdict stands without a new reading
+
+// The section that began the present rush. It keeps that name even if the others catch up with it.
+pub data Origin { section: Name, spot: Spot }
+
+// Takes a reading of each of a section's new bars that has something to be compared with.
+fn Parade.judge(edit self, run: Run, name: Name, time: Int) {
+  section = @sections.at(name)
+  unread = section.downbeats.filter(each => each.bar > section.judge.read_through)
+  position = section.locator.position() else panic("a section that has played has a position")
+  for downbeat in unread {
+    spot = Spot { bar: downbeat.bar, time: downbeat.time, position }
+    if @lead == name { @judge_tempo(run, name, spot) } else { @judge_lateness(run, name, spot) }
+  }
+
+  if not unread.is_empty() { @update_origin(run.pulse.bar_at(time)) }
+}
+
+fn Parade.judge_tempo(edit self, run: Run, name: Name, spot: Spot) {
+  earlier = @sections.at(name).downbeat_of(spot.bar - tempo_bars) else return
+  if earlier < run.tempo_since { return }
+  planned = grid.nearest(F64(tempo_bars) * grid.bar_length_at(run.tempo))
+  @sections.at_to_edit(name).judge.compare_tempo(planned - (spot.time - earlier), spot)
+}
+
+fn Parade.judge_lateness(edit self, run: Run, name: Name, spot: Spot) {
+  lead = @lead_section()
+  played = lead.downbeat_of(spot.bar) else return
+  delay = @sound_delay(name) else panic("sections that have played have positions")
+  swing = lead.pattern.max_swing() + @sections.at(name).pattern.max_swing()
+  max_feel = grid.nearest(swing * run.pulse.bar_length)
+  @sections.at_to_edit(name).judge.compare(spot.time - played, delay, max_feel, spot)
+}
+
+// A section's trend, unless it's too old to say anything about `bar`.
+pub fn Parade.trend(self, name: Name, bar: Int) -> Trend? {
+  section = @sections.at(name)
+  trend = try section.judge.trend
+
+  // Patterns with silent bars are read later, and less often.
+  silent = section.pattern.silent_bars() + @lead_section().pattern.silent_bars()
+  if bar - trend.bar <= verdict_bars + 2 * silent { trend } else { none }
+}
+
+fn Parade.update_origin(edit self, bar: Int) {
+  var rushing = @sections.keys().filter_map(name => {
+    trend = try @trend(name, bar)
+    if trend.verdict is not :rushing { return none }
+    Origin { section: name, spot: trend.onset else panic("a drift has an onset") }
+  })
+
+  if not rushing.is_empty() and @origin is some(earlier) { rushing.insert(0, earlier) }
+  @origin = rushing.min_by(each => each.spot.bar)
+}
+
+// What was learned of each section was measured against the lead, as it played then.
+fn Parade.judge_afresh(edit self) {
+  @origin = none
+  for name in @sections.keys() { @sections.at_to_edit(name).judge = Judge.new() }
+}
+
+// The pulse is the lead's beat. While the lead is out, any section that isn't drifting carries it.
+fn Parade.keep_pulse(edit self, name: Name, time: Int) {
+  section = @sections.at(name)
+  beat = section.beat_at(time) else return
+  lateness = if @lead == name {
+    0
+  } else {
+    if @lead_section().beat_at(time) is not none { return }
+    if section.judge.trend is some(trend) and trend.verdict is not :in_time { return }
+    section.judge.stance?.kept else @sound_delay(name) else 0
+  }
+
+  if edit @run is some(run) { run.pulse = beat.later_by(-lateness) }
+}
