@@ -10,6 +10,7 @@ import ./fate { Fate }
 import ./grid { Grid, Tempo }
 import ./pattern { Pattern }
 import ./position { Locator, Position }
+import ./search { Expected }
 import ./section { Footing, Section }
 import ./sensor { Sensor }
 
@@ -191,9 +192,14 @@ pub fn Parade.hear(edit self, strike: Strike, now: Int) -> Fate {
 
 fn Parade.search(edit self, run: Run, strike: Strike) -> Fate {
   Strike { section: name, time, .. } = strike
-  expected = @expected_beat(run, name)
-  is_lead_out = @lead != name and @lead_section().beat_at(time) is none
-  bar = expected.bar_at(time)
+  is_live = @lead_section().beat_at(time) is not none
+  is_lead_out = @lead != name and not is_live
+  expected = Expected {
+    grid: @expected_beat(run, name),
+    kind: if is_live { :live } else { :coasting },
+  }
+
+  bar = expected.grid.bar_at(time)
   if @sections.at(name).breaks.covers(bar) { return :in_break }
 
   // The others find their place from the lead's, so they wait for it when all come in together.

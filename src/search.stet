@@ -9,23 +9,28 @@ import ./track { Hit, Track }
 
 const tempo_range = 0.1  // how far the tempo may be from what's expected
 
+// Where the beat should be. A `:live` Grid is being played now, so it's truest at the latest
+// strike. A `:coasting` one is truest at the earliest, before a difference in tempo has added up.
+pub data Expected { grid: Grid, kind: ExpectedKind }
+pub type ExpectedKind = live | coasting
+
 // One way to read the strikes. `misses` counts the stray strikes and the empty places.
-data Reading { grid: Grid, swing: List<F64?>, hits: List<Hit>, misses: Int }
+data Reading { grid: Grid, swing: List<F64?>, hits: List<Hit>, misses: Int, scatter: F64 }
 
 // How many bars a search needs: whole cycles, at least two of them and at least four bars.
 pub fn bars_needed(pattern: Pattern) -> Int { max(2 * pattern.bars, 4) }
 
 // `times` are in order. A pattern sounds the same a cycle later, and sometimes a step later, so of
 // the readings that fit equally well this takes the one that's nearest to `expected`.
-pub fn find_beat(pattern: Pattern, times: [Int], expected: Grid) -> Track? {
+pub fn find_beat(pattern: Pattern, times: [Int], expected: Expected) -> Track? {
   newest = try times.last()
   bars = bars_needed(pattern)
   var readings = List<Reading>()
   for at, twin in times {
     bar_length = F64(newest - twin) / F64(bars)
-    if (bar_length / expected.bar_length - 1.0).abs() > tempo_range { continue }
+    if (bar_length / expected.grid.bar_length - 1.0).abs() > tempo_range { continue }
 
-    step = nearest(expected.position_at(twin) * F64(pattern.steps_per_bar))
+    step = nearest(expected.grid.position_at(twin) * F64(pattern.steps_per_bar))
     earliest = step - pattern.slots() / 2
     for first_place in earliest..earliest + pattern.slots() {
       if not pattern.is_struck(first_place) { continue }
@@ -41,16 +46,28 @@ pub fn find_beat(pattern: Pattern, times: [Int], expected: Grid) -> Track? {
 
   best = try readings.min_by(reading => (reading.misses, reading.distance_from(pattern, expected)))
 
+  // Wait if the best isn't good enough. The next best may be the same pattern in the wrong place.
+  if not best.is_convincing(pattern) { return none }
+
   // A flawed reading has to wait until the slowest tempo has had its chance too.
-  has_tried_all = F64(newest - times[0]) >= F64(bars) * expected.bar_length * (1.0 + tempo_range)
+  has_tried_all =
+    F64(newest - times[0]) >= F64(bars) * expected.grid.bar_length * (1.0 + tempo_range)
   if best.misses > 0 and not has_tried_all { return none }
   Track.new(pattern, best.grid, best.swing, best.hits, best.grid.bar_at(newest))
 }
 
-// It's measured at the first hit, before a difference in tempo has had time to add up.
-fn Reading.distance_from(self, pattern: Pattern, expected: Grid) -> F64 {
-  position = pattern.position_of(@hits[0].place)
-  (@grid.time_at(position) - expected.time_at(position)).abs()
+fn Reading.is_convincing(self, pattern: Pattern) -> Bool {
+  // Even strokes at another tempo, such as seven to the bar, would pass for a swing that sweeps
+  // through nearly a whole step.
+  swings = @swing.filter_map(each => each).sorted_by(each => each)
+  sweep = swings[swings.size - 1] - swings[0]
+  sweep <= 1.5 * pattern.max_swing() and @scatter <= pattern.reach() * @grid.bar_length / 2.0
+}
+
+fn Reading.distance_from(self, pattern: Pattern, expected: Expected) -> F64 {
+  hit = if expected.kind is :live { @hits[@hits.size - 1] } else { @hits[0] }
+  position = pattern.position_of(hit.place)
+  (@grid.time_at(position) - expected.grid.time_at(position)).abs()
 }
 
 // Gives each strike to the nearest step of `guess`, and returns none if too many of them miss.
@@ -74,17 +91,16 @@ fn read_strikes(pattern: Pattern, times: [Int], guess: Grid) -> Reading? {
     if 2 * strays + due - times.size > max_misses { return none }
   }
 
-  (grid, swing) = try fit(pattern, hits)
-  Reading { grid, swing, hits, misses: strays + due - hits.size }
+  fit(pattern, hits, misses: strays + due - hits.size)
 }
 
 // The sums of one stroke's hits.
 data Stroke { hits: F64 = 0.0, positions: F64 = 0.0, times: F64 = 0.0 }
 
 // Fits parallel lines, one for each stroke. Their slope is the tempo, the middle of them is the
-// beat, and a line's distance from the middle is that stroke's swing. Returns none if the hits
-// scatter too much to be a rhythm.
-fn fit(pattern: Pattern, hits: [Hit]) -> (Grid, List<F64?>)? {
+// beat, and a line's distance from the middle is that stroke's swing. `scatter` is the standard
+// deviation of the hits from their lines, in milliseconds.
+fn fit(pattern: Pattern, hits: [Hit], misses: Int) -> Reading? {
   var strokes = List.filled(pattern.slots(), Stroke {})
   for hit in hits {
     edit stroke = strokes[pattern.slot_of(hit.place)]
@@ -107,17 +123,11 @@ fn fit(pattern: Pattern, hits: [Hit]) -> (Grid, List<F64?>)? {
 
   bar_length = points.sum(((x, y)) => x * y) / points.sum(((x, _)) => x * x)
   scatter = (points.sum(((x, y)) => (y - x * bar_length).powi(2)) / F64(spare_hits)).sqrt()
-  if scatter > pattern.reach() * bar_length / 2.0 { return none }
 
   origin = heard.sum(stroke => stroke.origin(bar_length)) / F64(heard.size)
   grid = Grid { origin, bar_length }
   if not grid.is_playable() { return none }
-
-  // Even strokes at another tempo, such as seven to the bar, would pass for a swing that sweeps
-  // through nearly a whole step.
-  swings = strokes.filter_map(stroke => stroke.swing(grid))
-  if (try swings.max()) - (try swings.min()) > 1.5 * pattern.max_swing() { return none }
-  (grid, strokes.map(stroke => stroke.swing(grid)))
+  Reading { grid, swing: strokes.map(stroke => stroke.swing(grid)), hits, misses, scatter }
 }
 
 fn Stroke.origin(self, bar_length: F64) -> F64 { (@times - @positions * bar_length) / @hits }

@@ -1,7 +1,7 @@
 import random
 import ./band { Drummer, steady }
 
-const planned = Grid.through(1.0, F64(band.start), band.bar_ms)
+const planned = Expected { grid: Grid.through(1.0, F64(band.start), band.bar_ms), kind: :coasting }
 
 // Searches after each strike, as the server does, and returns the first beat that's found.
 fn first_found(pattern: Pattern, times: [Int]) -> Track? {
@@ -42,6 +42,13 @@ test "a pattern with a shape of its own is placed right when it's far from where
   expect (found.grid.time_at(1.0) - F64(band.start + late)).abs() < 2.0
 }
 
+test "an even pattern is placed by where a live beat is now, though its tempo reads a little off" {
+  drummer = Drummer { rhythm: band.caixa }
+  live = Expected { grid: Grid.through(5.0, steady(5.0), band.bar_ms * 1.02), kind: :live }
+  found = find_beat(drummer.pattern(), drummer.times(5, steady)[..33], live) else panic("no beat")
+  expect (found.grid.time_at(5.0) - steady(5.0)).abs() < 2.0
+}
+
 test "no beat is found in noise" {
   pattern = Drummer { rhythm: each(band.caixa, band.tamborim) }.pattern()
   var rng = random.new(each(0..10))
@@ -53,4 +60,20 @@ test "no beat is found in noise" {
 test "no beat is found in another section's rhythm" {
   times = Drummer { rhythm: each(band.caixa, band.surdo, "x.x.x.x.") }.times(12, steady)
   expect first_found(Drummer { rhythm: band.tamborim }.pattern(), times) is none
+}
+
+test "a loosely played pattern isn't placed at a part of itself that sounds nearly the same" {
+  rhythm = "x.xxx.xxx.xxx.xx|x.xxx.xxx.xxx.xx|x.xxx.xxx.xxx.xx|x.x.x.x.x.x.x.x."
+  drummer = Drummer {
+    rhythm,
+    swing: band.samba_swing,
+    jitter: 12.0,
+    loss: 0.05,
+    seed: each(77..83),
+  }
+
+  times = drummer.times(20, steady)
+  if first_found(drummer.pattern(), times) is some(found) {
+    expect (found.grid.position_at(nearest(steady(10.0))) - 10.0).abs() < 0.05
+  }
 }

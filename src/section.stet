@@ -5,7 +5,7 @@ import ./fate { Fate }
 import ./grid { Grid }
 import ./pattern { Pattern }
 import ./position { Locator }
-import ./search
+import ./search { Expected }
 import ./track { Downbeat, Track }
 
 const remembered_downbeats = 16
@@ -111,7 +111,7 @@ pub fn Section.search(
   edit self,
   time: Int,
   times: [Int],
-  expected: Grid,
+  expected: Expected,
   is_provisional: Bool = false,
 ) -> Bool {
   // **No second place.** A search never reads a strike that's already been given a place.
@@ -120,8 +120,10 @@ pub fn Section.search(
   }
 
   // What's played in a break isn't the pattern. The first stroke after it may come a little early.
-  resumed = F64((@breaks.latest_bar_up_to(expected.bar_at(time)) else 0) + 1) - @pattern.max_swing()
-  usable = times.filter(each => each > @matched_until and expected.position_at(each) >= resumed)
+  resumed =
+    F64((@breaks.latest_bar_up_to(expected.grid.bar_at(time)) else 0) + 1) - @pattern.max_swing()
+  usable =
+    times.filter(each => each > @matched_until and expected.grid.position_at(each) >= resumed)
   found = search.find_beat(@pattern, usable, expected) else return false
   @track = found
   @is_provisional = is_provisional

@@ -2,7 +2,7 @@ import ./band { Drummer, steady }
 import ./grid { nearest }
 import ./sensor { Sensor }
 
-const planned = Grid.through(1.0, F64(band.start), band.bar_ms)
+const planned = Expected { grid: Grid.through(1.0, F64(band.start), band.bar_ms), kind: :coasting }
 
 // A section with one sensor, and its footing in the middle of each bar so far.
 data Rehearsal { section: Section, sensor: Sensor = Sensor.new(), footings: List<Footing> = [] }
