@@ -145,7 +145,7 @@ test "strikes give a section its beat, and datagrams that come again at once cha
 
     _ = simulate(only: [], () => tasks.map_index(3, i => send_datagram("relay{i}", datagram)))
     expect ask("STATUS")[1] == "section surdo playing at=25.0,0.0 tempo=120.0"
-    expect counts() == ["matched 17", "searched 13", "repeated 60"]
+    expect counts() == ["matched 16", "searched 14", "repeated 60"]
   })
 }
 
@@ -179,7 +179,7 @@ test "a line that can't be used is counted, and doesn't spoil the rest" {
       signed(odd.join("\n") + "\n" + strikes("surdo", band.surdo, start, 1, 10)),
     )
     expect counts() == [
-      "matched 17", "searched 13", "in_future 2", "not_started 1", "unknown_name 1", "malformed 2",
+      "matched 16", "searched 14", "in_future 2", "not_started 1", "unknown_name 1", "malformed 2",
     ]
   })
 }

@@ -205,6 +205,8 @@ fn Parade.search(edit self, run: Run, strike: Strike) -> Fate {
   // The others find their place from the lead's, so they wait for it when all come in together.
   if is_lead_out and @lead_section().is_coming_in(bar) { return :searched }
 
+  if not @sections.at_to_edit(name).turns.grant(strike.sensor, time) { return :searched }
+
   times = @sensors.at((name, strike.sensor)).times
   is_found = @sections.at_to_edit(name).search(time, times, expected, is_provisional: is_lead_out)
   if is_found and @lead == name {

@@ -7,6 +7,7 @@ import ./pattern { Pattern }
 import ./position { Locator }
 import ./search { Expected }
 import ./track { Downbeat, Track }
+import ./turns { Turns }
 
 const remembered_downbeats = 16
 const max_downbeat_gap = 4  // as in a pattern that strikes in one bar of four
@@ -20,6 +21,7 @@ pub type Section {
   pub readonly downbeats: List<Downbeat> = [],  // of the latest good bars, in order
   pub locator: Locator = Locator.new(),
   pub judge: Judge = Judge.new(),
+  pub turns: Turns = Turns.new(),
   track: Track? = none,
   is_provisional: Bool = false,  // The beat was found with no lead to place it by.
   last_good_bar: Int,            // or the bar before it was first due to play

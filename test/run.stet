@@ -1,27 +1,139 @@
-// Checks the built server over real sockets.
+// Plays the largest parade through the built server, over real sockets: 64 sections of 64 sensors,
+// and 64 trucks. One section rushes, and eight stumble all the time, which
+// keeps them searching. It begins with a backlog, and the server has to catch up with the clock.
+import codec
 import exec
 import net
+import random
 import settings
+import sha256
+import server/listener
 
 const token: Literal = "director-0123456789abcdef"
 const sensor_key: Literal = "sensor-key-0123456789abcdef0123456789"
 
+const sections = 64
+const sensors = 64
+const backlog_bars = 24  // at 120 beats a minute, so each is a second
+const max_bars = 120
+const rusher = 5
+const first_confused = 56
+const longest_pattern = "x.xxx.xxx.xxx.xx|xx.xx.xxx.xxx.xx|x.xxx.xxx.xxxx.x|xxx.xx.xx.xx.xxx"
+
 fn main() {
-  program = Env.get("PROGRAM") else panic("PROGRAM isn't set")
   port = settings.port("PORT") else panic("PORT isn't set")
-  command = exec.any_program(program, ["--listen", "127.0.0.1:{port}"])
+  server = start_server(port)
+  socket = net.connect("127.0.0.1", port)
+  var director = listener.wrap_outgoing(socket.id(), 30s)
+  :ok(udp) = Udp.connect("127.0.0.1", port) else panic("there's no UDP socket")
+
+  command(edit director, "AUTH {token}")
+  start = Clock.now().ms() - 1000 * backlog_bars
+  plan(edit director, udp, start)
+
+  began = Clock.monotonic()
+  var sent = sections, bar = 1
+  while start + 1000 * bar <= Clock.now().ms() {
+    if bar > max_bars { panic("the server never caught up with the parade") }
+    for section in 0..sections {
+      sent += play_bar(edit director, udp, start, section, bar, sent)
+    }
+
+    bar += 1
+  }
+
+  Log.line("{sent} reports in {Clock.monotonic() - began}")
+  check_answers(edit director)
+  if exec.stop(server, :term, 10s) is not :exited(0) { panic("the server didn't stop cleanly") }
+}
+
+fn start_server(port: net.Port) -> exec.Child {
+  program = Env.get("PROGRAM") else panic("PROGRAM isn't set")
   variables: List<exec.EnvVar> = [
     exec.EnvVar { name: "TOKENS", value: "director:{token}" },
     exec.EnvVar { name: "SENSOR_KEY", value: "{sensor_key}" },
   ]
-  start = exec.Start { output: :pipe, error: :inherit, settings: variables }
-  :started(server) = exec.start(command, start) else panic("the server didn't start")
+  :started(server) = exec.start(
+    exec.any_program(program, ["--listen", "127.0.0.1:{port}"]),
+    exec.Start { output: :pipe, error: :inherit, settings: variables },
+  ) else panic("the server didn't start")
   if Exec.stream(server, :output)?.next() is none { panic("the server didn't start") }
+  server
+}
 
-  director = net.connect("127.0.0.1", port)
-  director.add("AUTH {token}\n".bytes)
-  if (director.next() else []) != "OK director\n".bytes { panic("the token was refused") }
-  director.add("SECTION surdo x.\n".bytes)
-  if (director.next() else []) != "OK\n".bytes { panic("the section was refused") }
-  if exec.stop(server, :term, 10s) is not :exited(0) { panic("the server didn't stop cleanly") }
+// Each section has a truck beside it.
+fn plan(edit director: listener.Connection, udp: net.Socket, start: Int) {
+  var positions = ""
+  for section in 0..sections {
+    rhythm = if section >= first_confused { longest_pattern } else { "xxxxxxxx" }
+    command(edit director, "SECTION s{section} {rhythm}")
+    command(edit director, "TRUCK t{section}")
+    positions.add("AT t{section} {start} {10 * section} 1\n")
+  }
+
+  command(edit director, "START {start} 120")
+  send(udp, positions)
+}
+
+// Returns how many strikes it sent. It waits for the server to count them, so none are dropped.
+fn play_bar(
+  edit director: listener.Connection,
+  udp: net.Socket,
+  start: Int,
+  section: Int,
+  bar: Int,
+  sent_before: Int,
+) -> Int {
+  steps = if section >= first_confused { 12 } else { 8 }
+  gained = if section == rusher { 15 * max(bar - 12, 0) } else { 0 }
+  var rng = random.stream(section, bar)
+  for step in 0..steps {
+    stumble = if section >= first_confused { rng.below(70) } else { 0 }
+    time = start + 1000 * (bar - 1) + 1000 * step / steps + stumble - gained
+    lines =
+      List.filled_by(sensors, it => "STRIKE s{section} d{it} {time + it % 7} {10 * section} 0")
+    send(udp, lines.join("\n"))
+  }
+
+  deadline = Clock.monotonic() + 10s
+  while counted(edit director) < sent_before + steps * sensors {
+    if Clock.monotonic() > deadline { panic("some strikes were never counted") }
+  }
+
+  steps * sensors
+}
+
+fn check_answers(edit director: listener.Connection) {
+  status = ask(edit director, "STATUS")
+  if status.count(line => line.contains(" in_time ")) != first_confused - 1
+      or status.count(line => line.contains(" lost ")) != sections - first_confused
+      or not status.any(line => line.starts_with("section s{rusher} rushing "))
+      or not status.any(line => line.starts_with("began s{rusher} ")) {
+    panic("the status is wrong: {status}")
+  }
+
+  if ask(edit director, "HEARS s1").size != 2 * sections { panic("a source is missing") }
+  if ask(edit director, "DELAYS").count(line => line.contains("suggest=")) != sections - 1 {
+    panic("a truck has no suggestion")
+  }
+}
+
+fn send(udp: net.Socket, body: Str) {
+  signature = codec.hex(sha256.hmac_bytes("{sensor_key}", body))
+  if Udp.write(udp, "{signature}\n{body}") is not :sent { panic("a datagram wasn't sent") }
+}
+
+fn counted(edit director: listener.Connection) -> Int {
+  ask(edit director, "COUNTS").sum(line => line.cut(' ').1?.to_int() else panic("not a count"))
+}
+
+fn command(edit director: listener.Connection, line: Str) {
+  director.send("{line}\n")
+  if not director.read_line(512).starts_with("OK") { panic("a command was refused") }
+}
+
+fn ask(edit director: listener.Connection, query: Str) -> List<Text> {
+  director.send("{query}\n")
+  count = director.read_line(512).strip_prefix("OK ")?.to_int() else panic("a query was refused")
+  List.filled_by(count, _ => director.read_line(512).utf8_lossy())
 }
