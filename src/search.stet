@@ -20,12 +20,17 @@ data Reading { grid: Grid, swing: List<F64?>, hits: List<Hit>, misses: Int, scat
 // How many bars a search needs: whole cycles, at least two of them and at least four bars.
 pub fn bars_needed(pattern: Pattern) -> Int { max(2 * pattern.bars, 4) }
 
+// From one twin to the other, counting both.
+fn strokes_due(pattern: Pattern) -> Int {
+  pattern.strokes_per_cycle() * bars_needed(pattern) / pattern.bars + 1
+}
+
 // `times` are in order. A pattern sounds the same a cycle later, and sometimes a step later, so of
 // the readings that fit equally well this takes the one that's nearest to `expected`.
 pub fn find_beat(pattern: Pattern, times: [Int], expected: Expected) -> Track? {
   newest = try times.last()
   bars = bars_needed(pattern)
-  var readings = List<Reading>()
+  var readings = List<Reading>(), max_misses = strokes_due(pattern) / 4
   for at, twin in times {
     bar_length = F64(newest - twin) / F64(bars)
     if (bar_length / expected.grid.bar_length - 1.0).abs() > tempo_range { continue }
@@ -39,7 +44,9 @@ pub fn find_beat(pattern: Pattern, times: [Int], expected: Expected) -> Track? {
       for lean in [0.0, -0.6, 0.6] {
         position = pattern.position_of(first_place) + lean * pattern.max_swing()
         guess = Grid.through(position, F64(twin), bar_length)
-        if read_strikes(pattern, times[at..], guess) is some(reading) { readings.push(reading) }
+        reading = read_strikes(pattern, times[at..], guess, max_misses) else continue
+        max_misses = reading.misses  // There's no use in fitting a worse one.
+        readings.push(reading)
       }
     }
   }
@@ -71,9 +78,8 @@ fn Reading.distance_from(self, pattern: Pattern, expected: Expected) -> F64 {
 }
 
 // Gives each strike to the nearest step of `guess`, and returns none if too many of them miss.
-fn read_strikes(pattern: Pattern, times: [Int], guess: Grid) -> Reading? {
-  due = pattern.strokes_per_cycle() * bars_needed(pattern) / pattern.bars + 1
-  max_misses = due / 4
+fn read_strikes(pattern: Pattern, times: [Int], guess: Grid, max_misses: Int) -> Reading? {
+  due = strokes_due(pattern)
   if (times.size - due).abs() > max_misses { return none }
 
   var hits = List<Hit>(), strays = 0
