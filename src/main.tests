@@ -259,6 +259,13 @@ test "a stranger is turned away, and the crew can't change the plan" {
       expect reply.bytes() == "ERR bad_token\n" and reply.is_closed()
     }
 
+    for change in [
+      "TRUCK t", "REMOVE t", "LEAD t", "BREAK * 1 2", "UNBREAK *", "AIR 9", "TEMPO 99",
+      "START now 99",
+    ] {
+      expect send("crew", "{change}\n") == "ERR forbidden\n"
+    }
+
     expect send("crew", "SECTION surdo x\nPLAN\n") == "ERR forbidden\nOK 1\nAIR 25\n"
   })
 }

@@ -185,3 +185,67 @@ test "the others keep the count while the lead sits out and the tempo wanders" {
   expect parade.play(wings, 1, 110, surging) == []
   expect wings.all(wing => parade.is_in_time(wing.name, 110))
 }
+
+test "a new lead is the one that the others are judged against" {
+  var wings = bateria(1)
+  wings[1].by_eye = true
+  wings[2].by_eye = true
+  var parade = lined_up(wings)
+  _ = parade.play(wings, 1, 20, steady)
+  parade.set_lead("tamborim")
+  wings[0].pushes_from = 30
+  expect parade.play(wings, 21, 50, steady) == [("surdo", :rushing)]
+}
+
+test "a section isn't lost when breaks leave it too few bars to be found in" {
+  wings = bateria(1)
+  var parade = lined_up(wings)
+  for first in 20..80 by 7 { parade.add_break("caixa", Break { first, last: first + 3 }) }
+
+  expect parade.play(wings, 1, 95, steady) == []
+  expect parade.is_in_time("caixa", 95)
+}
+
+type Bars = Int where 1 <= it <= 12
+type Pace = Int where 60 <= it <= 160  // percent of the planned bar
+
+type Mishap =
+  | play(bars: Bars, pace: Pace, rhythm: Choice, meters: Meters)
+  | pause(Bars)
+  | plan_break(Bars)
+  | change_pattern(Choice)
+  | change_lead(Bool)
+  | change_tempo(Pace)
+
+test "whatever is played and planned, no strike is taken twice" (mishaps: [Mishap; 8]) {
+  set_time_limit(120s)
+  wings = bateria(1)[..2].map(wing => Wing { ..wing, sensors: 1 })
+  var parade = lined_up(wings), heard = List<Strike>(), now = grid.nearest(steady(11.0))
+  _ = parade.play(wings, 1, 10, steady)
+  for mishap in mishaps {
+    match mishap {
+      :play(bars, pace, rhythm, meters) => {
+        bar_ms = band.bar_ms * F64(pace) / 100.0
+        drummer = Drummer { rhythm: band.rhythms[rhythm] }
+        for played in drummer.play(1, bars, at => F64(now + 1000) + (at - 1.0) * bar_ms) {
+          for wing in wings {
+            position = Position { x: wing.x + F64(meters), y: 0.0 }
+            strike = Strike { section: wing.name, sensor: "s0", time: played.time, position }
+            expect parade.hear(strike, strike.time) is not :repeated
+            heard.push(strike)
+          }
+        }
+
+        now += 1000 + grid.nearest(F64(bars) * bar_ms)
+      }
+      :pause(bars) => now += 1000 * bars
+      :plan_break(bars) => parade.add_break(none, Break { first: 12 + bars, last: 12 + 2 * bars })
+      :change_pattern(rhythm) =>
+        parade.set_section("caixa", human(band.rhythms[rhythm], 1).pattern(), now)
+      :change_lead(is_surdo) => parade.set_lead(if is_surdo { "surdo" } else { "caixa" })
+      :change_tempo(pace) => parade.set_tempo(14_000.0 / F64(pace), now)
+    }
+  }
+
+  for strike in heard { expect parade.hear(strike, now) == :repeated }
+}

@@ -44,6 +44,7 @@ fn main() {
 
   Log.line("{sent} reports in {Clock.monotonic() - began}")
   check_answers(edit director)
+  check_largest_plan(edit director)
   if exec.stop(server, :term, 10s) is not :exited(0) { panic("the server didn't stop cleanly") }
 }
 
@@ -116,6 +117,18 @@ fn check_answers(edit director: listener.Connection) {
   if ask(edit director, "DELAYS").count(line => line.contains("suggest=")) != sections - 1 {
     panic("a truck has no suggestion")
   }
+}
+
+// Every section but the lead gets the longest name, and all get the most breaks.
+fn check_largest_plan(edit director: listener.Connection) {
+  for section in 1..sections {
+    command(edit director, "REMOVE s{section}")
+    command(edit director, "SECTION {section.zero_pad(32)} {longest_pattern}")
+  }
+
+  for bar in 999_001..=1_000_000 { command(edit director, "BREAK * {bar} {bar}") }
+
+  if ask(edit director, "PLAN").size != 1003 * sections + 3 { panic("the plan is incomplete") }
 }
 
 fn send(udp: net.Socket, body: Str) {
