@@ -12,3 +12,16 @@
 4. A suggested loudspeaker delay is never negative.
 5. We aren't blamed for the time that sound takes to reach us, and it doesn't hide our rushing.
 6. Only the director changes the plan, and only our own sensors report strikes.
+
+## Other rules
+- A section rushes or drags once it's over 40 ms out, and until it's back within 20 ms. Its drift began in the bar where it passed 20 ms. Verdicts run two or three bars behind the playing.
+- A section follows the nearest of the lead and the trucks. Its position is the average of its last two seconds of reports.
+- Its first three bars beside the lead set its feel, so a steady offset isn't drift, unless it's earlier than the lead plays or later than it's heard by more than swing explains. Sending its SECTION again learns the feel afresh. A new lead, or a new pattern for the lead, does that for everyone.
+- When the sound's delay changes, a section may follow it or keep its place.
+- `began` names the section whose rush started first, for as long as anyone is rushing.
+- Swing may move a stroke by up to half a step, and two strokes by three quarters of a step from each other. Write heavier swing with fewer steps to the bar.
+- A beat is found from four bars of one sensor's strikes, or two cycles if that's longer. Its tempo has to be within 10% of the lead's, and at the start the lead's within 10% of the director's.
+- Patterns count from bar 1, and go on counting through breaks. Whatever is played in a break is ignored. After more than two bars of break, the beat is found afresh.
+- An even pattern sounds the same a step later, so it's taken to come in on the beat that it hears. The lead should have a pattern with a shape, or the count can slip by a step in a long break.
+- A strike that arrives after its section has played on into the second bar after it is dropped. So is one that's older than its sensor's latest 200.
+- Sensors that are new when 4,096 are known are refused, until a START or a REMOVE makes room.

@@ -1,2 +1,119 @@
 # Is the Parade in Time
 A server that tracks the beat of each section of a samba parade, and tells rushing from the delay of traveling sound.
+
+Sensors send drum strikes over UDP. Over TCP, the director gives each section's rhythm, and the sound crew reads who is pulling ahead, where it began, and what delay each sound truck should have. A section 100 meters from the lead hears it 290 ms late. If it plays 290 ms late it's in time, and if it creeps up to 200 it's rushing, though it's still behind.
+
+## Running it
+Build it with `stet build`, and then:
+
+    export TOKENS=director:change-this-director-token,crew:change-this-crew-token
+    export SENSOR_KEY=change-this-sensor-key
+    tmp/main --listen 127.0.0.1:9000
+
+It takes UDP and TCP on that one port, and keeps everything in memory. Neither is encrypted, so use a private network. With the same variables set, this plays a short parade in which the caixas begin to push at bar 14:
+
+```python
+import hmac, os, socket, time
+
+server = ("127.0.0.1", 9000)
+director = socket.create_connection(server).makefile("rw")
+sensors = socket.socket(socket.AF_INET, socket.SOCK_DGRAM)
+
+def say(line):
+    print(line, file=director, flush=True)
+    reply = director.readline().split()
+    for _ in range(int(reply[-1]) if reply[-1].isdigit() else 0):
+        print(director.readline(), end="")
+
+def report(lines):
+    body = "\n".join(lines).encode()
+    signature = hmac.new(os.environ["SENSOR_KEY"].encode(), body, "sha256").hexdigest()
+    sensors.sendto(signature.encode() + b"\n" + body, server)
+
+start = int(time.time() * 1000) - 25_000
+for line in ["AUTH change-this-director-token", "SECTION surdo x...x...",
+             "SECTION caixa xxxxxxxx", "TRUCK back", f"START {start} 120"]:
+    say(line)
+
+report([f"AT back {start} 80 0"])
+for bar in range(24):
+    downbeat, gained = start + 1000 * bar, 12 * max(bar - 12, 0)
+    report([f"STRIKE surdo s1 {downbeat + ms} 0 0" for ms in (0, 500)]
+           + [f"STRIKE caixa c1 {downbeat + 58 - gained + 125 * n} 100 0" for n in range(8)])
+
+time.sleep(0.2)
+for query in ["STATUS", "HEARS caixa", "DELAYS"]:
+    say(query)
+```
+
+```
+parade bar=26 planned=120
+section caixa rushing at=100.0,0.0 tempo=121.4 sound=58 ahead=103 since_bar=16 since_at=100.0,0.0
+section surdo in_time at=0.0,0.0 tempo=120.0 gain=0
+began caixa bar=16 at=100.0,0.0
+cue back
+section surdo meters=100.0 sound=289 lands=384
+truck back meters=20.0 sound=58 lands=153
+truck back delay=0 echo=231 suggest=231 echo_then=0
+```
+
+## The protocol
+Times are Unix milliseconds, delays are milliseconds, and positions are meters on a flat map, within 10 km of its origin. A name has up to 32 of `a-z`, `0-9`, `_` and `-`. A bar is two beats, and the first is bar 1.
+
+### Sensors, over UDP
+A datagram of up to 8,192 bytes begins with a line that has the HMAC-SHA-256 of the rest, in hex, under SENSOR_KEY. Each line after it is a report. Nothing is sent back, and it's safe to send a datagram twice. Sensors' clocks have to agree with each other to a few milliseconds, and with the server's to half a second.
+
+| Report | Meaning |
+|-|-|
+| `STRIKE section sensor time x y` | A drum was struck. A sensor is on one drum, and a section may have many |
+| `AT name time x y` | Where a truck is, or a section that isn't playing |
+
+### The director and the crew, over TCP
+Send `AUTH token`, and then one command on each line. The reply is `OK` or `ERR reason`, and a query's is `OK n` followed by n lines. A bad token, or a line that isn't a command, closes the connection.
+
+| The director's command | Meaning |
+|-|-|
+| `SECTION name pattern` | Adds a section, or changes its rhythm. A pattern such as `x..x..x.\|x.x.x...` has 1 to 4 bars, each of the same 1 to 16 steps, and `x` is a stroke |
+| `LEAD name` | The section that sets the beat, and that the trucks carry. At first it's the first section |
+| `TRUCK name` | Adds a sound truck |
+| `REMOVE name` | Removes a truck, or a section other than the lead |
+| `BREAK name first last` | The section leaves its pattern for these bars. `*` is every section that there is now |
+| `UNBREAK name` | Cancels its breaks, or with `*` everyone's |
+| `AIR celsius` | Sets the speed of sound. At first it's 25 |
+| `START time tempo` | Gives the downbeat of bar 1, or `now`, and 40 to 240 beats a minute. It forgets what was played before |
+| `TEMPO tempo` | Changes the tempo that the director wants |
+
+| Anyone's command | Meaning |
+|-|-|
+| `STATUS` | Each section's state, and where a rush `began` |
+| `HEARS section` | Its `cue`, and for each other section and truck, how long the `sound` takes and how long after its own beat that one `lands` |
+| `DELAYS` | For each truck, the worst `echo` between it and the lead among the sections that follow it, the delay to `suggest`, and the `echo_then` |
+| `DELAY truck ms` | Records the delay that the crew has set on a truck |
+| `PLAN` | The commands that would set this parade up again |
+| `COUNTS` | What became of the sensors' reports (src/fate.stet) |
+
+| A section's state | Meaning |
+|-|-|
+| `in_time`, `rushing`, `dragging` | Its verdict. `ahead` is how far it's ahead of where it should be, after allowing for its swing and for `sound`. The lead has `gain` instead, which is what it has gained on the director's tempo in four bars |
+| `playing` | It has the beat, but no recent verdict, as in its first bars or while the lead is out |
+| `finding` | It's due to play, and its beat is being looked for |
+| `lost` | That has gone on for 12 bars, or up to 16 with a long pattern |
+| `on_break` | It's in a planned break |
+
+There's room for 64 sections, 64 trucks, 4,096 sensors and 1,000 breaks in each section.
+
+## How it works
+**search.stet** finds a section's beat and swing, and **track.stet** then matches strikes and follows the tempo. **acoustics.stet** works out when the lead's sound reaches each section. **judging.stet** sets each finished bar beside the lead's, and **drift.stet** gives the verdict. **parade.stet** holds the state, which **datagrams.stet** and **talk.stet** change.
+
+## How sure it is
+These are proved:
+- **Swing.** A section whose downbeats keep the same distance from what it hears, within what swing allows, is never said to drift, however the sound's delay changes. Working out those downbeats from swung strikes is only tested, and so is the lead's own verdict.
+- **Sound.** Once its feel is learned, a section that keeps its lateness or follows the sound is in time. One that's over 40 ms ahead of both is rushing, and over 40 ms behind both is dragging. Working out the sound's delay is only tested.
+- **Breaks.** A section is never lost in a bar of a planned break, or in the 12 bars after it. Working out which bar it is, and finding the beat again, are only tested.
+- **One place.** A sensor admits a strike only once, and only an admitted strike is followed, once. Counting it at a place counts it at no other. A search reads only strikes that are later than a section's mark of its last match. That the mark is kept up, and that a search gives each strike one place, are only tested.
+- **Delays.** A suggested delay is never negative, and no other delay leaves a shorter echo, given the travel times. Those times, and which sections follow a truck, are only tested.
+- **Access.** The crew's requests never reach the code that carries out the director's commands, and a datagram is recorded only after its signature check has passed. The checks of tokens and signatures themselves are only tested.
+
+The rest is only tested, mostly on simulated parades with swing, human timing, and lost and reordered datagrams. It hasn't heard real drums. In those simulations, patterns of eight steps a bar held up to 12 ms of timing error (as a standard deviation), and those of sixteen up to 8 ms. Looser playing gets gaps and an occasional false verdict.
+
+test/run.stet plays the largest parade through the built server, which is 35,000 strikes a second. On one core it took over 200,000 a second, in 25 MB.
