@@ -1,0 +1,141 @@
+// Parades as the director and the crew see them, at 120 beats a minute, so that a bar is a second.
+// The lead is at 0,0. The caixas are at 85,0, and hear the truck at 65,0 after 58 ms.
+import ./band { Drummer }
+import ./grid { nearest }
+import ./parade { Name, Strike }
+import ./position { Position }
+
+// `coming` has the strikes that are yet to be played, and `seen` each state that the caixas had.
+data Avenue {
+  parade: Parade,
+  now: Int = band.start,
+  coming: List<Strike> = [],
+  seen: List<Text> = [],
+}
+
+fn time_at(position: F64) -> F64 { F64(band.start) + 1000.0 * (position - 1.0) }
+
+// The lead plays until bar `last`, and the caixas are silent until they're told to play.
+fn avenue(last: Int, rhythm: Str = band.caixa) -> Avenue {
+  fresh = parade.new()
+  var avenue = Avenue { parade: shared_state.current(fresh) }
+  avenue.say("SECTION surdo {band.surdo}\nSECTION caixa {rhythm}\nTRUCK back")
+  avenue.say("START {band.start} 120")
+  avenue.put("back", 65.0)
+  avenue.play("surdo", Drummer { rhythm: band.surdo }, 1, last, 0.0, _ => 0.0)
+  avenue
+}
+
+fn Avenue.say(edit self, lines: Str) {
+  for line in lines.lines() {
+    match protocol.parse(line) {
+      :change(change) => apply(edit @parade, change, @now)
+      :set_delay(truck, delay) => @parade.set_delay(truck, delay)
+      :query(_) => panic("a query has an answer")
+    }
+  }
+}
+
+fn Avenue.ask(self, line: Str) -> List<Text> {
+  :query(query) = protocol.parse(line) else panic("it isn't a query")
+  report.answer(@parade, query, @now)
+}
+
+fn Avenue.put(edit self, name: Name, x: F64) {
+  expect @parade.locate(name, @now, Position { x, y: 0.0 }, @now) == :located
+}
+
+// Has a section play these bars, `late` milliseconds after the lead.
+fn Avenue.play(
+  edit self,
+  section: Name,
+  drummer: Drummer,
+  first: Int,
+  last: Int,
+  x: F64,
+  late: fn(F64) -> F64,
+) {
+  for played in drummer.play(first, last, at => time_at(at) + late(at)) {
+    @coming.push(Strike {
+      section,
+      sensor: "a",
+      time: played.time,
+      position: Position { x, y: 0.0 },
+    })
+  }
+
+  @coming.sort_by(strike => strike.time)
+}
+
+fn Avenue.play_caixa(edit self, first: Int, last: Int, late: fn(F64) -> F64) {
+  rhythm = @parade.sections.at("caixa").pattern.notation()
+  @play("caixa", Drummer { rhythm }, first, last, 85.0, late)
+}
+
+fn Avenue.go_to(edit self, position: F64) {
+  until = nearest(time_at(position))
+  while @now < until {
+    @now = min(@now + 500, until)
+    due = @coming.partition_point(strike => strike.time < @now)
+    for strike in @coming[..due] { _ = @parade.hear(strike, @now) }
+
+    @coming.remove_range(0, due)
+    _ = @seen.push_unique(@state("caixa"))
+  }
+}
+
+fn Avenue.line(self, query: Str, start: Str) -> Text {
+  @ask(query).first_where(line => line.starts_with(start)) else panic("there's no such line")
+}
+
+fn Avenue.state(self, name: Str) -> Text {
+  @line("STATUS", "section {name} ").words().get(2) else panic("it has no state")
+}
+
+// The caixas' state in the middle of a bar.
+fn Avenue.state_in(edit self, bar: Int) -> Text {
+  @go_to(F64(bar) + 0.5)
+  @state("caixa")
+}
+
+// ## Canceled breaks
+
+test "a section that's called back has as long to be found as after a break that ended then" {
+  (named, called) = each(("caixa", ["caixa"][..]), ("*", ["caixa", "surdo"][..]))
+  var avenue = avenue(if named == "*" { 20 } else { 60 })
+  avenue.play_caixa(1, 20, _ => 58.0)
+  avenue.say("BREAK {named} 21 60")
+  expect avenue.state_in(45) == "on_break"
+
+  avenue.say("UNBREAK {named}")
+  for (position, state) in [(45.5, "finding"), (57.5, "finding"), (58.5, "lost")] {
+    avenue.go_to(position)
+    for name in called { expect avenue.state(name) == state }
+  }
+}
+
+test "canceling a later break doesn't undo one that has ended, and excuses nothing" {
+  var avenue = avenue(100)
+  avenue.play_caixa(1, 20, _ => 58.0)
+  avenue.play_caixa(37, 79, _ => 58.0)
+  avenue.say("BREAK caixa 21 36\nBREAK caixa 80 84")
+  avenue.go_to(39.5)
+  avenue.say("UNBREAK caixa")
+  expect avenue.state("caixa") == "finding"
+  expect not avenue.ask("PLAN").any(line => line.starts_with("BREAK"))
+  expect avenue.state_in(79) == "in_time"
+  expect avenue.state_in(84) == "finding"
+  expect avenue.state_in(96) == "lost"
+}
+
+test "what was played before a section was called back stays ignored, however late it arrives" {
+  var avenue = avenue(60)
+  avenue.play_caixa(1, 43, _ => 58.0)
+  avenue.say("BREAK caixa 21 60")
+  avenue.go_to(45.5)
+  avenue.say("UNBREAK caixa")
+  avenue.play_caixa(44, 60, _ => 58.0)
+  expect avenue.state_in(48) == "finding"
+  expect avenue.line("COUNTS", "in_break") == "in_break {8 * 24 + 4}"
+  expect avenue.state_in(53) == "in_time"
+}
