@@ -139,3 +139,52 @@ test "what was played before a section was called back stays ignored, however la
   expect avenue.line("COUNTS", "in_break") == "in_break {8 * 24 + 4}"
   expect avenue.state_in(53) == "in_time"
 }
+
+type Bars = Int where 0 <= it <= 14
+
+type Order =
+  | wait(Bars)
+  | plan(to_all: Bool, after: Bars, length: Bars)
+  | unbreak(to_all: Bool)
+  | lead(is_caixa: Bool)
+  | restart
+
+test "whatever is sent, a silent section is lost just when it has been due for 12 bars" (
+  orders: [Order; 12],
+) {
+  var avenue = avenue(0), bar = 1, planned = Set<Int>(), last_excused = 0
+  avenue.go_to(1.5)
+  for order in orders {
+    var waited = 0
+    match order {
+      :wait(bars) => waited = bars
+      :plan(to_all, after, length) => {
+        avenue.say(
+          "BREAK {if to_all { "*" } else { "caixa" }} {bar + after} {bar + after + length}"
+        )
+        for each in bar + after..=bar + after + length { _ = planned.add(each) }
+      }
+      :unbreak(to_all) => {
+        avenue.say(if to_all { "UNBREAK *" } else { "UNBREAK caixa" })
+        planned.clear()
+      }
+      :lead(is_caixa) => avenue.say(if is_caixa { "LEAD caixa" } else { "LEAD surdo" })
+      :restart => {
+        avenue.say("START {avenue.now - 500} 120")
+        bar = 1
+        last_excused = 0
+      }
+    }
+
+    for step in 0..=waited {
+      if step > 0 {
+        avenue.now += 1000
+        bar += 1
+      }
+
+      if planned.has(bar) { last_excused = bar }
+      due = if bar - last_excused > 12 { "lost" } else { "finding" }
+      expect avenue.state("caixa") == if planned.has(bar) { "on_break" } else { due }
+    }
+  }
+}
