@@ -7,7 +7,7 @@
 
 ## Rules that must always hold
 1. Our steady swing is never reported as drift.
-2. A planned break never counts as losing the beat.
+2. A planned break never counts as losing the beat, whatever the director sends afterwards.
 3. Each strike matches at most one place in the pattern, however often the network delivers it.
 4. A suggested loudspeaker delay is never negative.
 5. We aren't blamed for the time that sound takes to reach us, and it doesn't hide our rushing.
@@ -22,6 +22,7 @@
 - Swing may move a stroke by up to half a step, and two strokes by three quarters of a step from each other. Write heavier swing with fewer steps to the bar.
 - A beat is found from four bars of one sensor's strikes, or two cycles if that's longer. Its tempo has to be within 10% of the lead's, and at the start the lead's within 10% of the director's.
 - Patterns count from bar 1, and go on counting through breaks. Whatever is played in a break is ignored. After more than two bars of break, the beat is found afresh.
+- UNBREAK takes effect at once, in the middle of a bar. The bars of a break that have gone by, up to the one that the section is in, stay excused until the next START, even if the BREAK was sent late.
 - An even pattern sounds the same a step later, so it's taken to come in on the beat that it hears. The lead should have a pattern with a shape, or the count can slip by a step in a long break.
 - A strike that arrives after its section has played on into the second bar after it is dropped. So is one that's older than its sensor's latest 200.
 - Sensors that are new when 4,096 are known are refused, until a START or a REMOVE makes room.

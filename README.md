@@ -78,7 +78,7 @@ Send `AUTH token`, and then one command on each line. The reply is `OK` or `ERR 
 | `TRUCK name` | Adds a sound truck |
 | `REMOVE name` | Removes a truck, or a section other than the lead |
 | `BREAK name first last` | The section leaves its pattern for these bars. `*` is every section that there is now |
-| `UNBREAK name` | Cancels its breaks, or with `*` everyone's |
+| `UNBREAK name` | Cancels its breaks, or with `*` everyone's. One that has begun ends in this bar, and the bars that have gone by stay excused |
 | `AIR celsius` | Sets the speed of sound. At first it's 25 |
 | `START time tempo` | Gives the downbeat of bar 1, or `now`, and 40 to 240 beats a minute. It forgets what was played before |
 | `TEMPO tempo` | Changes the tempo that the director wants |
@@ -109,7 +109,7 @@ There's room for 64 sections, 64 trucks, 4,096 sensors and 1,000 breaks in each 
 These are proved:
 - **Swing.** A section whose downbeats keep the same distance from what it hears, within what swing allows, is never said to drift, however the sound's delay changes. Working out those downbeats from swung strikes is only tested, and so is the lead's own verdict.
 - **Sound.** Once its feel is learned, a section that keeps its lateness or follows the sound is in time. One that's over 40 ms ahead of both is rushing, and over 40 ms behind both is dragging. Working out the sound's delay is only tested.
-- **Breaks.** A section is never lost in a bar of a planned break, or in the 12 bars after it. Working out which bar it is, and finding the beat again, are only tested.
+- **Breaks.** A section is never lost in a bar of a planned break, or in the 12 bars after it. That still holds for the bars that had gone by when a break was canceled, and canceling excuses no others. Working out which bar it is, and finding the beat again, are only tested.
 - **One place.** A sensor admits a strike only once, and only an admitted strike is followed, once. Counting it at a place counts it at no other. A search reads only strikes that are later than a section's mark of its last match. That the mark is kept up, and that a search gives each strike one place, are only tested.
 - **Delays.** A suggested delay is never negative, and no other delay leaves a shorter echo, given the travel times. Those times, and which sections follow a truck, are only tested.
 - **Access.** The crew's requests never reach the code that carries out the director's commands, and a datagram is recorded only after its signature check has passed. The checks of tokens and signatures themselves are only tested.

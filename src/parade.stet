@@ -112,8 +112,11 @@ pub fn Parade.add_break(edit self, name: Name?, added: Break) {
   }
 }
 
-pub fn Parade.clear_breaks(edit self, name: Name?) {
-  for each in @sections_named(name) { @sections.at_to_edit(each).clear_breaks() }
+pub fn Parade.clear_breaks(edit self, name: Name?, now: Int) {
+  for each in @sections_named(name) {
+    bar = if @run is some(run) { @bar_of(run, each, now) } else { 0 }
+    @sections.at_to_edit(each).cancel_breaks(bar, now)
+  }
 }
 
 fn Parade.sections_named(self, name: Name?) -> List<Name> {
@@ -200,7 +203,7 @@ fn Parade.search(edit self, run: Run, strike: Strike) -> Fate {
   }
 
   bar = expected.grid.bar_at(time)
-  if @sections.at(name).breaks.covers(bar) { return :in_break }
+  if @sections.at(name).breaks.covers_strike(bar, time) { return :in_break }
 
   // The others find their place from the lead's, so they wait for it when all come in together.
   if is_lead_out and @lead_section().is_coming_in(bar) { return :searched }
@@ -245,10 +248,14 @@ fn Parade.expected_beat(self, run: Run, name: Name) -> Grid {
   run.pulse.later_by(@sections.at(name).judge.expected_lateness(delay))
 }
 
+// The bar that a section is in, which may be behind the lead's.
+fn Parade.bar_of(self, run: Run, name: Name, time: Int) -> Int {
+  (@sections.at(name).beat_at(time) else @expected_beat(run, name)).bar_at(time)
+}
+
 pub fn Parade.footing(self, run: Run, name: Name, time: Int) -> Footing {
   section = @sections.at(name)
-  own = section.beat_at(time)
-  section.footing((own else @expected_beat(run, name)).bar_at(time), own is not none)
+  section.footing(@bar_of(run, name, time), section.beat_at(time) is not none)
 }
 
 // The beat that a section is sounding, which is none in a break.

@@ -34,6 +34,7 @@ pub fn Section.new(take pattern: Pattern, take breaks: Breaks, first_bar: Int) -
 }
 
 pub fn Section.start_again(edit self) {
+  @breaks.forget_taken()
   self = Section { ..Section.new(@pattern, @breaks, 1), locator: @locator }
 }
 
@@ -47,7 +48,7 @@ pub fn Section.change_pattern(edit self, pattern: Pattern, first_bar: Int) {
 
 pub fn Section.add_break(edit self, added: Break) -> Bool { @breaks.add(added) }
 
-pub fn Section.clear_breaks(edit self) { @breaks = Breaks.new() }
+pub fn Section.cancel_breaks(edit self, bar: Int, time: Int) { @breaks.cancel(bar, time) }
 
 // The section's own beat, if it has one at this time.
 pub fn Section.beat_at(self, time: Int) -> Grid? {
@@ -63,8 +64,9 @@ pub fn Section.is_coming_in(self, bar: Int) -> Bool {
 fn Section.bars_missed(self, bar: Int) -> Int { @breaks.bars_without_break(@last_good_bar, bar) }
 
 pub fn Section.footing(self, bar: Int, has_beat: Bool) -> Footing {
-  // **Breaks.** A section is never lost in a planned break, or in the twelve bars after one.
-  claim every each in @breaks.planned {
+  // **Breaks.** A section is never lost in a planned break, or in the twelve bars after one, even
+  // if it has since been canceled.
+  claim every each in @breaks.planned + @breaks.taken {
     if each.first <= bar <= each.last + 12 { result is not :lost }
   }
 
@@ -73,7 +75,7 @@ pub fn Section.footing(self, bar: Int, has_beat: Bool) -> Footing {
   // A break doesn't hide a later loss.
   claim if not has_beat
       and bar > @last_good_bar + 16
-      and @breaks.planned.all(each => each.first > bar or each.last < bar - 16) {
+      and (@breaks.planned + @breaks.taken).all(each => each.first > bar or each.last < bar - 16) {
     result is :lost
   }
 

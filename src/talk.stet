@@ -68,7 +68,7 @@ fn apply(edit parade: Parade, change: Change, now: Int) {
     :remove(name) => parade.remove(name)
     :lead(name) => parade.set_lead(name)
     :add_break(name, added) => parade.add_break(name, added)
-    :clear_breaks(name) => parade.clear_breaks(name)
+    :clear_breaks(name) => parade.clear_breaks(name, now)
     :start(time, tempo) => parade.start(time else now, tempo, now)
     :tempo(tempo) => parade.set_tempo(tempo, now)
   }

@@ -77,7 +77,7 @@ fn Avenue.go_to(edit self, position: F64) {
   while @now < until {
     @now = min(@now + 500, until)
     due = @coming.partition_point(strike => strike.time < @now)
-    for strike in @coming[..due] { _ = @parade.hear(strike, @now) }
+    for strike in @coming[..due] { @parade.count(@parade.hear(strike, @now)) }
 
     @coming.remove_range(0, due)
     _ = @seen.push_unique(@state("caixa"))

@@ -48,7 +48,7 @@ pub fn Track.is_trusted_at(self, time: Int) -> Bool {
 pub fn Track.add(edit self, time: Int, breaks: Breaks) -> Match {
   place = @place_of(time)
   bar = if place is some(found) { @pattern.bar_of(found) } else { @grid.bar_at(time) }
-  if breaks.covers(bar) { return :in_break }
+  if breaks.covers_strike(bar, time) { return :in_break }
   if bar <= @closed_through { return :late }
 
   edit tally = @open_bars.get_or_insert(bar, Tally {})
