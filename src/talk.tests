@@ -1,6 +1,6 @@
 // Parades as the director and the crew see them, at 120 beats a minute, so that a bar is a second.
 // The lead is at 0,0. The caixas are at 85,0, and hear the truck at 65,0 after 58 ms.
-import ./band { Drummer }
+import ./band { Drummer, ramp }
 import ./grid { nearest }
 import ./parade { Name, Strike }
 import ./position { Position }
@@ -187,4 +187,33 @@ test "whatever is sent, a silent section is lost just when it has been due for 1
       expect avenue.state("caixa") == if planned.has(bar) { "on_break" } else { due }
     }
   }
+}
+
+// ## A new delay
+
+fn Avenue.figure(self, query: Str, start: Str, field: Str) -> Int {
+  word = @line(query, start).words().first_where(each => each.starts_with("{field}="))
+  word?.cut('=').1?.to_int() else panic("there's no such figure")
+}
+
+// Expects the caixas' state and `ahead` in the middle of a bar. Figures may be 3 ms out.
+fn Avenue.expect_verdict(edit self, bar: Int, state: Str, ahead: Int) {
+  expect @state_in(bar) == state
+  expect (@figure("STATUS", "section caixa ", "ahead") - ahead).abs() <= 3
+}
+
+// The caixas play on the truck's sound for 20 bars, and it's then given the suggested delay.
+fn delayed(last: Int, rhythm: Str = band.caixa) -> Avenue {
+  var avenue = avenue(last, rhythm)
+  avenue.play_caixa(1, 20, _ => 58.0)
+  avenue.go_to(21.0)
+  expect avenue.figure("DELAYS", "truck back ", "suggest") == 188
+  avenue.say("DELAY back 188")
+  avenue
+}
+
+test "a section that has followed a new delay is measured from the new sound" {
+  var avenue = delayed(60, "x..xx..x")
+  avenue.play_caixa(21, 60, at => 246.0 - 55.0 * ramp(at, 41.0, 52.0))
+  avenue.expect_verdict(60, "rushing", 55)
 }
