@@ -42,6 +42,45 @@ test "a section may take its time to follow a new delay, but can't then go back"
   expect verdicts(followed + [(430, 500)]) == [:in_time, :rushing]
 }
 
+type Delay = Int where 0 <= it <= 600
+type Offset = Int where -100 <= it <= 100
+type Bars = Int where 1 <= it <= 10
+
+test "after 12 bars on the sound, it makes no difference what the delay was before" (
+  delays: [(Delay, Bars); 3],
+  feel: Offset,
+  then_ahead: [Offset; 4],
+) {
+  // It takes some bars to ease over to each new delay.
+  var (delay, _) = delays[0]
+  var readings = List.filled(3, (feel + delay, delay))
+  for (next, bars) in delays[1..] {
+    for bar in 1..=bars {
+      readings.push((feel + delay + (next - delay) * bar / bars, next))
+    }
+
+    delay = next
+  }
+
+  sitting = List.filled(12, (feel + delay, delay))
+  playing = then_ahead.map(ahead => (feel + delay - ahead, delay))
+  expect judged(readings + sitting + playing)
+      .last_items(4)
+      .map(trend => (trend.verdict, trend.ahead))
+    == judged(sitting + playing).last_items(4).map(trend => (trend.verdict, trend.ahead))
+}
+
+type Wobble = Int where -16 <= it <= 16
+
+test "a section that keeps its place is in time, however long it wobbles toward the new sound" (
+  change: Offset,
+  wobbles: [(Wobble, Bars); 8],
+) {
+  readings =
+    wobbles.flat_map(((wobble, bars)) => List.filled(2 * bars, (300 + wobble, 300 + change)))
+  expect verdicts(settled + readings) == [:in_time]
+}
+
 test "a section that watches the conductor is in time through an hour of wobble" {
   var rng = random.new(1)
   readings = List.filled_by(4000, bar => (rng.between(-18, 18), 100 + bar / 20))
