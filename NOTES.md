@@ -17,7 +17,7 @@
 - A section rushes or drags once it's over 40 ms out, and until it's back within 20 ms. Its drift began in the bar where it passed 20 ms. Verdicts run two or three bars behind the playing.
 - A section follows the nearest of the lead and the trucks. Its position is the average of its last two seconds of reports.
 - Its first three bars beside the lead set its feel, so a steady offset isn't drift, unless it's earlier than the lead plays or later than it's heard by more than swing explains. Sending its SECTION again learns the feel afresh. A new lead, or a new pattern for the lead, does that for everyone.
-- When the sound's delay changes, a section may follow it or keep its place.
+- When the sound's delay changes, a section may follow it or keep its place, and is in time anywhere between the two. Once it has sat on the new sound for 12 bars, it's measured from there alone. Within 20 ms counts as on the sound, or for a section that hasn't moved by more than that, within a third of the change.
 - `began` names the section whose rush started first, for as long as anyone is rushing.
 - Swing may move a stroke by up to half a step, and two strokes by three quarters of a step from each other. Write heavier swing with fewer steps to the bar.
 - A beat is found from four bars of one sensor's strikes, or two cycles if that's longer. Its tempo has to be within 10% of the lead's, and at the start the lead's within 10% of the director's.

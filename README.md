@@ -108,7 +108,7 @@ There's room for 64 sections, 64 trucks, 4,096 sensors and 1,000 breaks in each 
 ## How sure it is
 These are proved:
 - **Swing.** A section whose downbeats keep the same distance from what it hears, within what swing allows, is never said to drift, however the sound's delay changes. Working out those downbeats from swung strikes is only tested, and so is the lead's own verdict.
-- **Sound.** Once its feel is learned, a section that keeps its lateness or follows the sound is in time. One that's over 40 ms ahead of both is rushing, and over 40 ms behind both is dragging. Working out the sound's delay is only tested.
+- **Sound.** Once its feel is learned, a section that keeps its lateness or follows the sound is in time. One that's over 40 ms ahead of both is rushing, and over 40 ms behind both is dragging. Working out the sound's delay is only tested, and so is moving the lateness that a section keeps onto a new sound that it has followed.
 - **Breaks.** A section is never lost in a bar of a planned break, or in the 12 bars after it. That still holds for the bars that had gone by when a break was canceled, and canceling excuses no others. Working out which bar it is, and finding the beat again, are only tested.
 - **One place.** A sensor admits a strike only once, and only an admitted strike is followed, once. Counting it at a place counts it at no other. A search reads only strikes that are later than a section's mark of its last match. That the mark is kept up, and that a search gives each strike one place, are only tested.
 - **Delays.** A suggested delay is never negative, and no other delay leaves a shorter echo, given the travel times. Those times, and which sections follow a truck, are only tested.

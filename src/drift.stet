@@ -7,6 +7,10 @@ const tolerance = 40  // about where two strikes begin to sound like two
 const slight = 20     // A drift begins when it passes this, and ends when it's back within it.
 const learning_bars = 3
 
+// A section has settled on a new sound within 12 bars, of which two may be lost to smoothing.
+const settling_bars = 10
+const max_unread_bars = 8  // A reading also stands for the bars that a search took to find it.
+
 pub type Verdict = in_time | rushing | dragging
 
 // When and where a reading was taken.
@@ -39,17 +43,30 @@ fn next_trend(before: Trend?, ahead: Int, spot: Spot) -> Trend {
 // Where a section sits when it's in time. `feel` is how long after hearing the lead it plays, which
 // takes in its swing. `kept` is the lateness that it has been keeping. They part when the delay
 // changes, since a section may follow the sound or watch the conductor, and either is in time.
-pub data Stance { feel: Int, kept: Int }
+pub data Stance {
+  feel: Int,
+  kept: Int,
+  has_moved: Bool = false,  // since it last settled, and by more than wobble
+  bars_on_sound: Int = 0,
+}
 
 // Returns how far ahead the section is, after allowing for as much as sound can explain.
-fn Stance.read(edit self, lateness: Int, delay: Int) -> Int {
+fn Stance.read(edit self, lateness: Int, delay: Int, bars: Int) -> Int {
   by_ear = @feel + delay
   excused = lateness.clamp(min(@kept, by_ear), max(@kept, by_ear))
 
   // Once it has followed the sound, going back is drift. Human wobble doesn't count as following.
+  if (excused - @kept).abs() > slight { @has_moved = true }
   @kept = @kept.clamp(excused - slight, excused + slight)
+
+  // A section that has only wobbled has to be plainly nearer to the sound than to its own place.
+  reach = if @has_moved { slight } else { (by_ear - @kept).abs() / 3 }
+  @bars_on_sound = if (excused - by_ear).abs() <= reach { @bars_on_sound + bars } else { 0 }
+  if @bars_on_sound >= settling_bars or @kept == by_ear { @settle(delay) }
   excused - lateness
 }
+
+fn Stance.settle(edit self, delay: Int) { self = Stance { feel: @feel, kept: @feel + delay } }
 
 pub type Judge {
   first_feels: List<Int> = [],
@@ -95,9 +112,10 @@ pub fn Judge.compare(edit self, lateness: Int, delay: Int, max_feel: Int, spot: 
     @trend?.verdict == :dragging
   }
 
+  bars = min(spot.bar - @read_through, max_unread_bars)
   @read_through = spot.bar
   if edit @stance is some(stance) {
-    @trend = next_trend(@trend, stance.read(lateness, delay), spot)
+    @trend = next_trend(@trend, stance.read(lateness, delay, bars), spot)
     return
   }
 
