@@ -16,12 +16,12 @@ data Avenue {
 fn time_at(position: F64) -> F64 { F64(band.start) + 1000.0 * (position - 1.0) }
 
 // The lead plays until bar `last`, and the caixas are silent until they're told to play.
-fn avenue(last: Int, rhythm: Str = band.caixa) -> Avenue {
+fn avenue(last: Int, rhythm: Str = band.caixa, truck_x: F64 = 65.0) -> Avenue {
   fresh = parade.new()
   var avenue = Avenue { parade: shared_state.current(fresh) }
   avenue.say("SECTION surdo {band.surdo}\nSECTION caixa {rhythm}\nTRUCK back")
   avenue.say("START {band.start} 120")
-  avenue.put("back", 65.0)
+  avenue.put("back", truck_x)
   avenue.play("surdo", Drummer { rhythm: band.surdo }, 1, last, 0.0, _ => 0.0)
   avenue
 }
@@ -216,4 +216,70 @@ test "a section that has followed a new delay is measured from the new sound" {
   var avenue = delayed(60, "x..xx..x")
   avenue.play_caixa(21, 60, at => 246.0 - 55.0 * ramp(at, 41.0, 52.0))
   avenue.expect_verdict(60, "rushing", 55)
+}
+
+// Expects how long after their own beat the caixas hear the truck's, in the middle of a bar.
+fn Avenue.expect_lands(edit self, bar: Int, lands: Int) {
+  @go_to(F64(bar) + 0.5)
+  expect (@figure("HEARS caixa", "truck back ", "lands") - lands).abs() <= 3
+}
+
+fn Avenue.was_blamed(self) -> Bool { @seen.any(state => state is "rushing" | "dragging" | "lost") }
+
+test "an even pattern that moves onto the new sound is found there" {
+  var avenue = delayed(200)
+  avenue.play_caixa(21, 200, _ => 246.0)
+  for bar in [33, 40, 200] {
+    avenue.expect_verdict(bar, "in_time", 0)
+    avenue.expect_lands(bar, 0)
+  }
+
+  expect not avenue.was_blamed()
+}
+
+test "a move of nearly two steps isn't taken for a small one" {
+  caixa = Drummer { rhythm: band.caixa }
+  var avenue = avenue(200, truck_x: 80.0)
+  avenue.play("caixa", caixa, 1, 200, 100.0, at => if at < 21.0 { 58.0 } else { 289.0 })
+  avenue.go_to(21.0)
+  expect avenue.figure("DELAYS", "truck back ", "suggest") == 231
+  avenue.say("DELAY back 231")
+  for bar in [33, 40, 200] {
+    avenue.expect_verdict(bar, "in_time", 0)
+    avenue.expect_lands(bar, 0)
+  }
+
+  expect not avenue.was_blamed()
+}
+
+test "a move onto the new sound doesn't hide dragging" {
+  var avenue = delayed(60)
+  avenue.play_caixa(21, 60, at => 246.0 + 80.0 * ramp(at, 41.0, 51.0))
+  avenue.expect_verdict(60, "dragging", -80)
+}
+
+test "a section may keep its place, and is then measured from there" {
+  var avenue = delayed(60)
+  avenue.play_caixa(21, 60, at => 58.0 - 80.0 * ramp(at, 41.0, 51.0))
+  avenue.seen.clear()
+  avenue.expect_lands(40, 188)
+  expect avenue.seen == ["in_time"]
+  avenue.expect_verdict(60, "rushing", 80)
+}
+
+test "after a break in which the delay changed, a section may come back at either place" {
+  (late, lands) = each((246.0, 0), (58.0, 188))
+  var avenue = delayed(44)
+  avenue.say("BREAK caixa 21 28")
+  avenue.play_caixa(29, 44, _ => late)
+  avenue.expect_lands(44, lands)
+  expect not avenue.was_blamed()
+}
+
+test "a section that eases over is followed all the way" {
+  var avenue = delayed(44)
+  avenue.play_caixa(21, 44, at => 58.0 + 188.0 * ramp(at, 21.0, 29.0))
+  avenue.seen.clear()
+  avenue.expect_lands(44, 0)
+  expect avenue.seen == ["in_time"]
 }
