@@ -283,3 +283,184 @@ test "a section that eases over is followed all the way" {
   avenue.expect_lands(44, 0)
   expect avenue.seen == ["in_time"]
 }
+
+// Each with how often it repeats, in milliseconds. Some are nearly the same a step or two later.
+const repeating: List<(Text, Int)> = [
+  (band.caixa, 125),
+  ("x.x.x.x.", 250),
+  ("xxxxxxxxxx", 100),
+  ("x..xx..x", 500),
+  ("xxxxxxx.", 1000),
+  (band.tamborim, 2000),
+]
+
+type Rhythm = Int where 0 <= it < 6
+type Setting = Int where 0 <= it <= 400
+type Bar = Int where 10 <= it <= 14
+type Pause = Int where 0 <= it <= 3
+
+type Response =
+  | stays
+  | leaps(after: Pause)
+  | eases(after: Pause)
+  | returns(after: Bars, has_followed: Bool)
+
+// The truck's delay goes from `before` to `after` as `bar` begins. Once that has had time to
+// settle, the caixas drift by 80 ms, away from the place that they didn't take.
+fn check_jump(
+  rhythm: Rhythm,
+  is_swung: Bool,
+  before: Int,
+  after: Int,
+  bar: Int,
+  response: Response,
+) {
+  (notation, period) = repeating[rhythm]
+  jump = after - before
+  has_followed = response is not :stays | :returns(_, false)
+  easing = max(8, jump.abs() / 20)
+  (leaves, arrives, settled) = match response {
+    :stays => (bar, bar, bar + 12)
+    :leaps(pause) => (bar + pause, bar + pause, bar + 12)
+    :eases(pause) => (bar + pause, bar + pause + easing, bar + pause + easing + 4)
+    :returns(length, _) => (bar, bar, bar + length + 13)
+  }
+
+  // This is README's limit: a section that doesn't move at once may be taken to have.
+  slip = min(jump.floor_mod(period), (-jump).floor_mod(period))
+  if jump.abs() > period / 2 and slip <= 5 and (leaves > bar or not has_followed) { return }
+
+  drift = if (jump > 0) == has_followed { 80 } else { -80 }
+  drifts = F64(settled + 12)
+  late = if has_followed { F64(jump) } else { 0.0 }
+  caixa = Drummer { rhythm: notation, swing: if is_swung { band.samba_swing } else { [0.0] } }
+  var avenue = avenue(settled + 28, notation)
+  avenue.say("DELAY back {before}")
+  if response is :returns(length, _) { avenue.say("BREAK caixa {bar} {bar + length}") }
+  avenue.play("caixa", caixa, 1, settled + 28, 85.0, at => {
+    share = ramp(at, F64(leaves) - 0.001, F64(arrives))
+    F64(58 + before) + late * share + F64(drift) * ramp(at, drifts, drifts + 10.0)
+  })
+
+  avenue.go_to(F64(bar))
+  avenue.say("DELAY back {after}")
+  avenue.expect_lands(settled, (if has_followed { 0 } else { jump }) - mean_swing(caixa))
+  avenue.expect_verdict(settled + 11, "in_time", 0)
+  expect not avenue.was_blamed()
+  avenue.expect_verdict(settled + 27, if drift > 0 { "dragging" } else { "rushing" }, -drift)
+}
+
+// A section's beat is the middle of its strokes, so this is how late its swing makes it.
+fn mean_swing(drummer: Drummer) -> Int {
+  straight = Drummer { rhythm: drummer.rhythm }.play(1, 4, time_at)
+  (drummer.play(1, 4, time_at).sum(it => it.time) - straight.sum(it => it.time)) / straight.size
+}
+
+test "however a section answers a jump, it's read where it is, and so is its later drift" (
+  rhythm: Rhythm,
+  is_swung: Bool,
+  settings: (Setting, Setting),
+  bar: Bar,
+  response: Response,
+) {
+  set_time_limit(120s)
+  check_jump(rhythm, is_swung, settings.0, settings.1, bar, response)
+}
+
+test "a jump is the same whatever causes it" {
+  cause = each("REMOVE back", "LEAD agogo", "AIR -40", "the truck moves", "the caixas move")
+  (x, moved_x, before, after) = match cause {
+    "REMOVE back" => (100.0, 100.0, 101.0, 289.0)
+    "LEAD agogo" => (-100.0, -100.0, 289.0, 58.0)
+    "AIR -40" => (-600.0, -600.0, 1733.0, 1960.0)
+    "the truck moves" => (85.0, 85.0, 58.0, 202.0)
+    else => (85.0, 165.0, 58.0, 289.0)
+  }
+
+  has_followed = each(true, false)
+  caixa = Drummer { rhythm: band.caixa }
+  var avenue = avenue(40)
+  avenue.say("SECTION agogo {band.surdo}")
+  avenue.play("agogo", Drummer { rhythm: band.surdo }, 1, 40, -80.0, _ => 0.0)
+  avenue.play("caixa", caixa, 1, 20, x, _ => before)
+  avenue.play("caixa", caixa, 21, 40, moved_x, _ => if has_followed { after } else { before })
+  avenue.go_to(21.0)
+  match cause {
+    "the truck moves" => avenue.put("back", 15.0)
+    "the caixas move" => {}
+    else => avenue.say(cause)
+  }
+
+  avenue.expect_verdict(35, "in_time", 0)
+  cue = avenue.line("HEARS caixa", "cue ").trim_prefix("cue ")
+  lands = avenue.figure(
+    "HEARS caixa",
+    if cue == "back" { "truck back " } else { "section {cue} " },
+    "lands",
+  )
+  expect (lands - if has_followed { 0 } else { nearest(after - before) }).abs() <= 3
+  expect not avenue.was_blamed()
+}
+
+test "a jump before the section's feel is learned doesn't get into its feel" {
+  check_jump(0, false, 0, each(188, 231), each(2..10), each(:stays, :leaps(0)))
+}
+
+test "a section may ease over as soon as its beat has been found" {
+  check_jump(0, false, 0, each(146, 188), each(6..10), :eases(0))
+}
+
+test "a section that has only just followed one jump may stay there through the next" {
+  var avenue = delayed(50)
+  avenue.play_caixa(21, 50, _ => 246.0)
+  avenue.go_to(each(24.0, 26.0, 29.0))
+  avenue.say("DELAY back 0")
+  avenue.expect_verdict(45, "in_time", 0)
+  avenue.expect_lands(45, -188)
+  expect not avenue.was_blamed()
+}
+
+test "when the jump is a whole number of steps, the section is taken to be on the new sound" {
+  var avenue = avenue(33)
+  avenue.play_caixa(1, 33, _ => 58.0)
+  if each(false, true) { avenue.say("BREAK caixa 19 21") }
+  avenue.go_to(21.0)
+  avenue.say("DELAY back {each(125, 250, 1000)}")
+  avenue.expect_lands(33, 0)
+  expect not avenue.was_blamed()
+}
+
+test "a rush that begins at the jump isn't taken for a move, though it ends two steps from the sound" {
+  first = each(21.0, 23.0, 26.0)
+  var avenue = delayed(50)
+  avenue.play_caixa(21, 50, at => 58.0 - 62.0 * ramp(at, first, first + 8.0))
+  avenue.expect_verdict(50, "rushing", 62)
+}
+
+test "a section that's dragging when it moves with the sound is still dragging" {
+  var avenue = avenue(40)
+  avenue.play_caixa(1, 40, at => 80.0 * ramp(at, 10.0, 18.0) + if at < 21.0 { 58.0 } else { 246.0 })
+  avenue.go_to(21.0)
+  avenue.say("DELAY back 188")
+  avenue.expect_verdict(40, "dragging", -80)
+}
+
+test "human drummers are placed right after a jump, and aren't blamed" {
+  set_time_limit(120s)
+  swing = each([0.0], band.samba_swing)
+  caixa = Drummer { rhythm: band.caixa, swing, jitter: 6.0, loss: 0.03, seed: each(0..5) }
+  jump = each(30, 188, 220)
+  moved = each(0, jump)
+  var avenue = avenue(0)
+  avenue.play("surdo", Drummer { ..caixa, rhythm: band.surdo, swing: [0.0] }, 1, 60, 0.0, _ => 0.0)
+  avenue.play("caixa", caixa, 1, 60, 85.0, at => if at < 21.0 { 58.0 } else { F64(58 + moved) })
+  avenue.go_to(21.0)
+  avenue.say("DELAY back {jump}")
+  for bar in [33, 60] {
+    avenue.go_to(F64(bar) + 0.5)
+    lands = jump - moved - mean_swing(Drummer { rhythm: band.caixa, swing })
+    expect (avenue.figure("HEARS caixa", "truck back ", "lands") - lands).abs() <= 20
+  }
+
+  expect avenue.state("caixa") == "in_time" and not avenue.was_blamed()
+}
