@@ -102,13 +102,18 @@ Send `AUTH token`, and then one command on each line. The reply is `OK` or `ERR 
 
 There's room for 64 sections, 64 trucks, 4,096 sensors and 1,000 breaks in each section.
 
+### When the sound's delay jumps
+A DELAY, a change of cue or anything else may make a section's `sound` jump. The section is then in time on the new sound, and where it was. An even pattern sounds the same a step later, so the section is taken to be at whichever of the two its strikes fit better, and on a tie the new sound. That's settled within 12 bars of the change, or of its coming back from a break, and it may be `finding` for some of them. A section that eases over is followed all the way. Once it has sat on the new sound for 12 bars, it's measured from there.
+
+**When the jump is close to a whole number of steps, the two places can't be told apart,** so `lands` may be out by whole steps, and a later drift may be misread. Close is within 2 ms for exact playing, and about 20 ms for human playing. At 120 beats a minute, a step of `xxxxxxxx` is 125 ms.
+
 ## How it works
-**search.stet** finds a section's beat and swing, and **track.stet** then matches strikes and follows the tempo. **acoustics.stet** works out when the lead's sound reaches each section. **judging.stet** sets each finished bar beside the lead's, and **drift.stet** gives the verdict. **parade.stet** holds the state, which **datagrams.stet** and **talk.stet** change.
+**search.stet** finds a section's beat and swing, and **track.stet** then matches strikes and follows the tempo. **acoustics.stet** works out when the lead's sound reaches each section. **judging.stet** sets each finished bar beside the lead's, and **drift.stet** gives the verdict. After a jump in the delay, **jump.stet** checks that a section is being tracked at the right place. **parade.stet** holds the state, which **datagrams.stet** and **talk.stet** change.
 
 ## How sure it is
 These are proved:
-- **Swing.** A section whose downbeats keep the same distance from what it hears, within what swing allows, is never said to drift, however the sound's delay changes. Working out those downbeats from swung strikes is only tested, and so is the lead's own verdict.
-- **Sound.** Once its feel is learned, a section that keeps its lateness or follows the sound is in time. One that's over 40 ms ahead of both is rushing, and over 40 ms behind both is dragging. Working out the sound's delay is only tested, and so is moving the lateness that a section keeps onto a new sound that it has followed.
+- **Swing.** A section whose downbeats keep the same distance from what it hears, within what swing allows, is never said to drift, however the sound's delay changes. Working out those downbeats from swung strikes is only tested, and so are the lead's own verdict, and choosing which sound a section is playing to if the delay jumps before its feel is learned.
+- **Sound.** Once its feel is learned, a section that keeps its lateness or follows the sound is in time. One that's over 40 ms ahead of both is rushing, and over 40 ms behind both is dragging. Working out the sound's delay is only tested, and so are placing a section after a jump, leaving its bars unread while that's in doubt, and moving the lateness that it keeps onto a new sound that it has followed.
 - **Breaks.** A section is never lost in a bar of a planned break, or in the 12 bars after it. That still holds for the bars that had gone by when a break was canceled, and canceling excuses no others. Working out which bar it is, and finding the beat again, are only tested.
 - **One place.** A sensor admits a strike only once, and only an admitted strike is followed, once. Counting it at a place counts it at no other. A search reads only strikes that are later than a section's mark of its last match. That the mark is kept up, and that a search gives each strike one place, are only tested.
 - **Delays.** A suggested delay is never negative, and no other delay leaves a shorter echo, given the travel times. Those times, and which sections follow a truck, are only tested.

@@ -3,8 +3,8 @@
 // "delay" is how long the lead's sound takes to reach it.
 import ./position { Position }
 
-const tolerance = 40  // about where two strikes begin to sound like two
-const slight = 20     // A drift begins when it passes this, and ends when it's back within it.
+const tolerance = 40   // about where two strikes begin to sound like two
+pub const slight = 20  // A drift begins when it passes this, and ends when it's back within it.
 const learning_bars = 3
 
 // A section has settled on a new sound within 12 bars, of which two may be lost to smoothing.
@@ -133,8 +133,23 @@ pub fn Judge.compare_tempo(edit self, gain: Int, spot: Spot) {
   @trend = next_trend(@trend, gain, spot)
 }
 
-// The lateness to look for when the section comes in again. Halfway between the two that are in
-// time is near enough to either.
+// Lets a bar go by without a reading.
+pub fn Judge.skip(edit self, bar: Int) { @read_through = bar }
+
+// A section that has just moved onto a sound has no time to sit there if that `delay` jumps again.
+// So it's settled at once.
+pub fn Judge.settle_early(edit self, lateness: Int, delay: Int) {
+  claim every feel: Int {
+    if (old self).has_only_seen(feel) { @has_only_seen(feel) }
+  }
+
+  edit stance = @stance else return
+  has_moved = stance.has_moved or (lateness - stance.kept).abs() > slight
+  if has_moved and (lateness - stance.feel - delay).abs() <= slight { stance.settle(delay) }
+}
+
+// The lateness to count a section's bars by while it has no beat. Halfway between the two that are
+// in time is near enough to either.
 pub fn Judge.expected_lateness(self, delay: Int) -> Int {
   stance = @stance else return delay
   (stance.kept + stance.feel + delay) / 2

@@ -33,7 +33,7 @@ fn Parade.judge_lateness(edit self, run: Run, name: Name, spot: Spot) {
   delay = @sound_delay(name) else panic("sections that have played have positions")
   swing = lead.pattern.max_swing() + @sections.at(name).pattern.max_swing()
   max_feel = grid.nearest(swing * run.pulse.bar_length)
-  @sections.at_to_edit(name).judge.compare(spot.time - played, delay, max_feel, spot)
+  @sections.at_to_edit(name).compare(spot.time - played, delay, max_feel, spot)
 }
 
 // A section's trend, unless it's too old to say anything about `bar`.
@@ -57,10 +57,9 @@ fn Parade.update_origin(edit self, bar: Int) {
   @origin = rushing.min_by(each => each.spot.bar)
 }
 
-// What was learned of each section was measured against the lead, as it played then.
 fn Parade.judge_afresh(edit self) {
   @origin = none
-  for name in @sections.keys() { @sections.at_to_edit(name).judge = Judge.new() }
+  for name in @sections.keys() { @sections.at_to_edit(name).judge_afresh() }
 }
 
 // The pulse is the lead's beat. While the lead is out, any section that isn't drifting carries it.

@@ -5,7 +5,7 @@ part judging
 import shared_state { SharedState, Table, Visitor }
 import ./acoustics { Celsius, Delay, Soundscape, Source }
 import ./breaks { Break, Breaks }
-import ./drift { Judge, Spot, Trend }
+import ./drift { Spot, Trend }
 import ./fate { Fate }
 import ./grid { Grid, Tempo }
 import ./pattern { Pattern }
@@ -187,6 +187,10 @@ pub fn Parade.hear(edit self, strike: Strike, now: Int) -> Fate {
   if @sensors.size() >= max_sensors and not @sensors.has(key) { return :full }
   if not @sensors.get_or_insert(key, Sensor.new()).admit(time) { return :repeated }
 
+  if @lead_section().beat_at(time) is some(lead) {
+    @sections.at_to_edit(name).check_place(time, lead)
+  }
+
   fate = @sections.at_to_edit(name).follow(time) else @search(run, strike)
   @keep_pulse(name, time)
   @judge(run, name, time)
@@ -197,9 +201,13 @@ fn Parade.search(edit self, run: Run, strike: Strike) -> Fate {
   Strike { section: name, time, .. } = strike
   is_live = @lead_section().beat_at(time) is not none
   is_lead_out = @lead != name and not is_live
-  expected = Expected {
-    grid: @expected_beat(run, name),
-    kind: if is_live { :live } else { :coasting },
+  var expected = Expected { grid: run.pulse, kind: if is_live { :live } else { :coasting } }
+  if @lead != name and @sound_delay(name) is some(delay) {
+    edit section = @sections.at_to_edit(name)
+    section.notice_delay(delay)
+    lateness = section.judge.expected_lateness(delay)
+    expected.grid = run.pulse.later_by(lateness)
+    expected.offsets = section.places(delay).map(place => place - lateness)
   }
 
   bar = expected.grid.bar_at(time)

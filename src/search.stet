@@ -8,10 +8,12 @@ import ./pattern { Pattern }
 import ./track { Hit, Track }
 
 const tempo_range = 0.1  // how far the tempo may be from what's expected
+pub const tie = 1.5      // Fits are equal within this many milliseconds, since times are rounded.
 
 // Where the beat should be. A `:live` Grid is being played now, so it's truest at the latest
 // strike. A `:coasting` one is truest at the earliest, before a difference in tempo has added up.
-pub data Expected { grid: Grid, kind: ExpectedKind }
+// The section may be at any of `offsets`, in milliseconds after the Grid. The first wins a tie.
+pub data Expected { grid: Grid, kind: ExpectedKind, offsets: List<Int> = [0] }
 pub type ExpectedKind = live | coasting
 
 // One way to read the strikes. `misses` counts the stray strikes and the empty places.
@@ -35,11 +37,7 @@ pub fn find_beat(pattern: Pattern, times: [Int], expected: Expected) -> Track? {
     bar_length = F64(newest - twin) / F64(bars)
     if (bar_length / expected.grid.bar_length - 1.0).abs() > tempo_range { continue }
 
-    step = nearest(expected.grid.position_at(twin) * F64(pattern.steps_per_bar))
-    earliest = step - pattern.slots() / 2
-    for first_place in earliest..earliest + pattern.slots() {
-      if not pattern.is_struck(first_place) { continue }
-
+    for first_place in strokes_near(pattern, twin, expected) {
       // The twins have a swing of their own, which may be early or late.
       for lean in [0.0, -0.6, 0.6] {
         position = pattern.position_of(first_place) + lean * pattern.max_swing()
@@ -63,6 +61,20 @@ pub fn find_beat(pattern: Pattern, times: [Int], expected: Expected) -> Track? {
   Track.new(pattern, best.grid, best.swing, best.hits, best.grid.bar_at(newest))
 }
 
+// The struck places of one cycle around each place where a strike is expected.
+fn strokes_near(pattern: Pattern, time: Int, expected: Expected) -> Set<Int> {
+  var places = Set<Int>()
+  for offset in expected.offsets {
+    step = nearest(expected.grid.position_at(time - offset) * F64(pattern.steps_per_bar))
+    earliest = step - pattern.slots() / 2
+    for place in earliest..earliest + pattern.slots() {
+      if pattern.is_struck(place) { _ = places.add(place) }
+    }
+  }
+
+  places
+}
+
 fn Reading.is_convincing(self, pattern: Pattern) -> Bool {
   // Even strokes at another tempo, such as seven to the bar, would pass for a swing that sweeps
   // through nearly a whole step.
@@ -74,7 +86,13 @@ fn Reading.is_convincing(self, pattern: Pattern) -> Bool {
 fn Reading.distance_from(self, pattern: Pattern, expected: Expected) -> F64 {
   hit = if expected.kind is :live { @hits[@hits.size - 1] } else { @hits[0] }
   position = pattern.position_of(hit.place)
-  (@grid.time_at(position) - expected.grid.time_at(position)).abs()
+  late = @grid.time_at(position) - expected.grid.time_at(position)
+  var least = F64.infinity()
+  for at, offset in expected.offsets {
+    least = min(least, (late - F64(offset)).abs() + if at == 0 { 0.0 } else { tie })
+  }
+
+  least
 }
 
 // Gives each strike to the nearest step of `guess`, and returns none if too many of them miss.

@@ -1,8 +1,9 @@
 // One section of the parade: its plan, and whether it has the beat.
 import ./breaks { Break, Breaks }
-import ./drift { Judge }
+import ./drift { Judge, Spot }
 import ./fate { Fate }
 import ./grid { Grid }
+import ./jump { Jump }
 import ./pattern { Pattern }
 import ./position { Locator }
 import ./search { Expected }
@@ -23,6 +24,8 @@ pub type Section {
   pub judge: Judge = Judge.new(),
   pub turns: Turns = Turns.new(),
   track: Track? = none,
+  delay: Int? = none,  // of its sound, when that was last worked out
+  jump: Jump? = none,
   is_provisional: Bool = false,  // The beat was found with no lead to place it by.
   last_good_bar: Int,            // or the bar before it was first due to play
   matched_until: Int = 0,        // the time of the latest strike that has been given a place
@@ -44,6 +47,12 @@ pub fn Section.change_pattern(edit self, pattern: Pattern, first_bar: Int) {
     locator: @locator,
     matched_until: @matched_until,
   }
+}
+
+// What was learned of it was measured against the lead, as that played then.
+pub fn Section.judge_afresh(edit self) {
+  @judge = Judge.new()
+  @jump = none
 }
 
 pub fn Section.add_break(edit self, added: Break) -> Bool { @breaks.add(added) }
@@ -130,6 +139,7 @@ pub fn Section.search(
     times.filter(each => each > @matched_until and expected.grid.position_at(each) >= resumed)
   found = search.find_beat(@pattern, usable, expected) else return false
   @track = found
+  if edit @jump is some(jump) { jump.forget_places() }
   @is_provisional = is_provisional
   @matched_until = usable[usable.size - 1]
   true
@@ -149,4 +159,51 @@ pub fn Section.downbeat_of(self, bar: Int) -> Int? {
   gap = after.bar - before.bar
   if gap > max_downbeat_gap { return none }
   before.time + (after.time - before.time) * (bar - before.bar) / gap
+}
+
+// ## A jump in the delay of its sound
+
+pub fn Section.notice_delay(edit self, delay: Int) {
+  before = replace(edit @delay, delay) else return
+  if (delay - before).abs() <= drift.slight or @jump?.is_recent() == true { return }
+  ahead = @judge.trend?.ahead else 0
+  @jump = Jump.new(before, if ahead.abs() > drift.slight { ahead } else { 0 })
+}
+
+// How long after the lead a search may find it: on the sound, which comes first, or where it was.
+pub fn Section.places(self, delay: Int) -> List<Int> {
+  feel = @judge.stance?.feel else 0
+  kept = @judge.stance?.kept else delay
+  jump = @jump else return [feel + delay, kept]
+
+  // It may have reached the old sound since it was last read, or have taken a drift along.
+  [feel + delay, kept, feel + jump.from, feel + delay - jump.ahead, kept - jump.ahead]
+}
+
+// Gives up the beat if the section has leapt onto a new sound without it, so that it's found again.
+pub fn Section.check_place(edit self, time: Int, lead: Grid) {
+  edit jump = @jump else return
+  track = @track else return
+  if not track.is_trusted_at(time) or @breaks.covers_strike(track.grid.bar_at(time), time) {
+    return
+  }
+
+  jump.try_strike(time, track, lead)
+  if jump.placing is :misplaced { @track = none }
+  if jump.is_over() { @jump = none }
+}
+
+// Takes a reading against the lead, unless the section may not be where it's being tracked.
+pub fn Section.compare(edit self, lateness: Int, delay: Int, max_feel: Int, spot: Spot) {
+  @notice_delay(delay)
+  edit jump = @jump else return @judge.compare(lateness, delay, max_feel, spot)
+  if jump.stayed is none { @judge.settle_early(lateness, jump.from) }
+  is_learning = @judge.stance is none
+  is_moving = not jump.is_still(lateness)
+  jump.set_places(lateness, (@judge.stance?.feel else 0) + delay)
+  if jump.doubts(lateness) or (is_learning and is_moving) { return @judge.skip(spot.bar) }
+
+  // A feel is learned from the sound that the section is playing to.
+  is_on_old = is_learning and (lateness - jump.from).abs() < (lateness - delay).abs()
+  @judge.compare(lateness, if is_on_old { jump.from } else { delay }, max_feel, spot)
 }

@@ -83,6 +83,26 @@ fn Track.place_of(self, time: Int) -> Int? {
   best
 }
 
+// How late a strike is for its nearest stroke, in milliseconds, if the section's beat were `beat`.
+pub fn Track.error_at(self, beat: Grid, time: Int) -> F64 {
+  position = beat.position_at(time)
+  step = nearest(position * F64(@pattern.steps_per_bar))
+  span = @pattern.slots() / 2 + 1
+  var least = F64.infinity()
+  for place in step - span..=step + span {
+    if not @pattern.is_struck(place) { continue }
+    error = position - @pattern.position_of(place) - (@swing[@pattern.slot_of(place)] else 0.0)
+    if error.abs() < least.abs() { least = error }
+  }
+
+  least * beat.bar_length
+}
+
+// Whether it's on the same step as `beat`.
+pub fn Track.is_placed_at(self, beat: Grid, time: Int) -> Bool {
+  (@grid.position_at(time) - beat.position_at(time)).abs() * F64(@pattern.steps_per_bar) < 0.5
+}
+
 pub spec fn strikes_at(hits: [Hit], place: Int) -> Int {
   hits.sum(hit => if hit.place == place { hit.strikes } else { 0 })
 }
