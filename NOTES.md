@@ -1,9 +1,7 @@
 # Notes
 
 ## Open questions about the spec
-- **Ahead of what?** The spec names no reference. The director picks a lead section, whose sound the trucks carry. The others are judged against the lead, and the lead against the director's tempo.
-- **What would "help"?** A suggested delay makes a truck's sound arrive with the lead's own, which removes the echo. It doesn't try to make the whole parade strike at one instant.
-- **Must anything survive a restart?** The spec doesn't say so, and nothing does. The director sends the plan again.
+- **Is a section in time if it stops between the two places?** It is now, since it looks like one that's easing over. So a drift toward the new sound isn't reported until it passes it, and a section that's already dragging when the delay grows is then called in time.
 
 ## Rules that must always hold
 1. Our steady swing is never reported as drift.
@@ -14,6 +12,9 @@
 6. Only the director changes the plan, and only our own sensors report strikes.
 
 ## Other rules
+- The director picks a lead section, whose sound the trucks carry. The others are judged against the lead, and the lead against the director's tempo.
+- A suggested delay makes a truck's sound arrive with the lead's own, which removes the echo. It doesn't try to make the whole parade strike at one instant.
+- Nothing survives a restart. The director sends the plan again.
 - A section rushes or drags once it's over 40 ms out, and until it's back within 20 ms. Its drift began in the bar where it passed 20 ms. Verdicts run two or three bars behind the playing.
 - A section follows the nearest of the lead and the trucks. Its position is the average of its last two seconds of reports.
 - Its first three bars beside the lead set its feel, so a steady offset isn't drift, unless it's earlier than the lead plays or later than it's heard by more than swing explains. Sending its SECTION again learns the feel afresh. A new lead, or a new pattern for the lead, does that for everyone.
