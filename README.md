@@ -103,7 +103,7 @@ Send `AUTH token`, and then one command on each line. The reply is `OK` or `ERR 
 There's room for 64 sections, 64 trucks, 4,096 sensors and 1,000 breaks in each section.
 
 ### When the sound's delay jumps
-A DELAY, a change of cue or anything else may make a section's `sound` jump. The section is then in time on the new sound, and where it was. An even pattern sounds the same a step later, so the section is taken to be at whichever of the two its strikes fit better, and on a tie the new sound. That's settled within 12 bars of the change, or of its coming back from a break, and it may be `finding` for some of them. A section that eases over is followed all the way. Once it has sat on the new sound for 12 bars, it's measured from there.
+A DELAY, a change of cue or anything else may make a section's `sound` jump. The section is then in time on the new sound, and where it was. An even pattern sounds the same a step later, so the section is taken to be at whichever of the two its strikes fit better, and on a tie the new sound. That's settled within 12 bars of the change, or of its coming back from a break, and it may be `finding` for some of them. It can take longer if the section waits more than two bars to move, or has a pattern of over two bars. A section that eases over is followed all the way. Once it has sat on the new sound for 12 bars, it's measured from there.
 
 **When the jump is close to a whole number of steps, the two places can't be told apart,** so `lands` may be out by whole steps, and a later drift may be misread. Close is within 2 ms for exact playing, and about 20 ms for human playing. At 120 beats a minute, a step of `xxxxxxxx` is 125 ms.
 
@@ -119,6 +119,6 @@ These are proved:
 - **Delays.** A suggested delay is never negative, and no other delay leaves a shorter echo, given the travel times. Those times, and which sections follow a truck, are only tested.
 - **Access.** The crew's requests never reach the code that carries out the director's commands, and a datagram is recorded only after its signature check has passed. The checks of tokens and signatures themselves are only tested.
 
-The rest is only tested, mostly on simulated parades with swing, human timing, and lost and reordered datagrams. It hasn't heard real drums. In those simulations, patterns of eight steps a bar held up to 12 ms of timing error (as a standard deviation), and those of sixteen up to 8 ms. Looser playing gets gaps and an occasional false verdict.
+The rest is only tested, mostly on simulated parades with swing, human timing, and lost and reordered datagrams. It hasn't heard real drums. In those simulations, patterns of eight steps a bar held up to 12 ms of timing error (as a standard deviation), and those of sixteen up to 8 ms. Looser playing gets gaps and an occasional false verdict. With 6 ms of error, an even pattern that began to rush or ease over just after a jump was taken to have leapt in up to 5% of trials.
 
 test/run.stet plays the largest parade through the built server, which is 35,000 strikes a second. On one core it took over 200,000 a second, in 25 MB.
