@@ -32,23 +32,7 @@ fn strokes_due(pattern: Pattern) -> Int {
 pub fn find_beat(pattern: Pattern, times: [Int], expected: Expected) -> Track? {
   newest = try times.last()
   bars = bars_needed(pattern)
-  var readings = List<Reading>(), max_misses = strokes_due(pattern) / 4
-  for at, twin in times {
-    bar_length = F64(newest - twin) / F64(bars)
-    if (bar_length / expected.grid.bar_length - 1.0).abs() > tempo_range { continue }
-
-    for first_place in strokes_near(pattern, twin, expected) {
-      // The twins have a swing of their own, which may be early or late.
-      for lean in [0.0, -0.6, 0.6] {
-        position = pattern.position_of(first_place) + lean * pattern.max_swing()
-        guess = Grid.through(position, F64(twin), bar_length)
-        reading = read_strikes(pattern, times[at..], guess, max_misses) else continue
-        max_misses = reading.misses  // There's no use in fitting a worse one.
-        readings.push(reading)
-      }
-    }
-  }
-
+  readings = read_from(times, pattern, times, expected, strokes_due(pattern) / 4)
   best = try readings.min_by(reading => (reading.misses, reading.distance_from(pattern, expected)))
 
   // Wait if the best isn't good enough. The next best may be the same pattern in the wrong place.
@@ -58,7 +42,57 @@ pub fn find_beat(pattern: Pattern, times: [Int], expected: Expected) -> Track? {
   has_tried_all =
     F64(newest - times[0]) >= F64(bars) * expected.grid.bar_length * (1.0 + tempo_range)
   if best.misses > 0 and not has_tried_all { return none }
+  if best.has_rival(pattern, times, expected) { return none }
   Track.new(pattern, best.grid, best.swing, best.hits, best.grid.bar_at(newest))
+}
+
+// Tries each of `twins` as the time when the newest strike's stroke was played before.
+fn read_from(
+  twins: [Int],
+  pattern: Pattern,
+  times: [Int],
+  expected: Expected,
+  allowed_misses: Int,
+) -> List<Reading> {
+  newest = times[times.size - 1]
+  var readings = List<Reading>(), max_misses = allowed_misses
+  for twin in twins {
+    bar_length = F64(newest - twin) / F64(bars_needed(pattern))
+    if (bar_length / expected.grid.bar_length - 1.0).abs() > tempo_range { continue }
+
+    since = times[times.partition_point(time => time < twin)..]
+    for first_place in strokes_near(pattern, twin, expected) {
+      // The twins have a swing of their own, which may be early or late.
+      for lean in [0.0, -0.6, 0.6] {
+        position = pattern.position_of(first_place) + lean * pattern.max_swing()
+        guess = Grid.through(position, F64(twin), bar_length)
+        reading = read_strikes(pattern, since, guess, max_misses) else continue
+        max_misses = reading.misses  // There's no use in fitting a worse one.
+        readings.push(reading)
+      }
+    }
+  }
+
+  readings
+}
+
+// If the true twin was lost on the way, the true tempo hasn't been tried, and eleven even strokes
+// can pass for a cycle of ten with a stray. So this tries the tempos that are whole strokes away.
+fn Reading.has_rival(self, pattern: Pattern, times: [Int], expected: Expected) -> Bool {
+  strokes = pattern.strokes_per_cycle()
+  span = F64(bars_needed(pattern)) * @grid.bar_length
+  var twins = List<Int>()
+  for played in 1..=2 * strokes {
+    if played == strokes { continue }
+    twins.push(times[times.size - 1] - nearest(span * F64(strokes) / F64(played)))
+  }
+
+  // Lost strikes may leave the true tempo too thin to be taken, but they add no strays or swing.
+  rivals = read_from(twins, pattern, times, expected, strokes_due(pattern) / 2)
+  rivals.any(
+    rival => rival.is_convincing(pattern)
+      and (rival.strays(pattern), rival.sweep()) < (@strays(pattern), @sweep())
+  )
 }
 
 // The struck places of one cycle around each place where a strike is expected.
@@ -75,12 +109,18 @@ fn strokes_near(pattern: Pattern, time: Int, expected: Expected) -> Set<Int> {
   places
 }
 
+fn Reading.strays(self, pattern: Pattern) -> Int { @misses - (strokes_due(pattern) - @hits.size) }
+
+// How far apart the earliest stroke's swing and the latest's are, in bars.
+fn Reading.sweep(self) -> F64 {
+  swings = @swing.filter_map(each => each).sorted_by(each => each)
+  swings[swings.size - 1] - swings[0]
+}
+
 fn Reading.is_convincing(self, pattern: Pattern) -> Bool {
   // Even strokes at another tempo, such as seven to the bar, would pass for a swing that sweeps
   // through nearly a whole step.
-  swings = @swing.filter_map(each => each).sorted_by(each => each)
-  sweep = swings[swings.size - 1] - swings[0]
-  sweep <= 1.5 * pattern.max_swing() and @scatter <= pattern.reach() * @grid.bar_length / 2.0
+  @sweep() <= 1.5 * pattern.max_swing() and @scatter <= pattern.reach() * @grid.bar_length / 2.0
 }
 
 fn Reading.distance_from(self, pattern: Pattern, expected: Expected) -> F64 {

@@ -77,3 +77,51 @@ test "a loosely played pattern isn't placed at a part of itself that sounds near
     expect (found.grid.position_at(nearest(steady(10.0))) - 10.0).abs() < 0.05
   }
 }
+
+// Searches after each strike, since any of them may be the one that gets a turn. Returns how many
+// searches found the beat.
+fn expect_true_tempos(drummer: Drummer) -> Int {
+  times = drummer.times(14, steady)
+  var finds = 0
+  for count in 1..=times.size {
+    found = find_beat(drummer.pattern(), times[..count], planned) else continue
+    expect (found.grid.tempo() - 140.0).abs() < 2.0
+    finds += 1
+  }
+
+  finds
+}
+
+test "lost datagrams don't make eleven even strokes pass for ten, or fifteen for sixteen" {
+  drummer = each(
+    Drummer { rhythm: "xxxxxxxxxx", loss: 0.05, seed: 3 },
+    Drummer { rhythm: "xxxxxxxxxx", jitter: 6.0, loss: 0.03, seed: 12 },
+    Drummer { rhythm: "xxxxxxxxxx", jitter: 8.0, loss: 0.1, seed: 264 },
+    Drummer { rhythm: "xxxxxxxxxxx.", jitter: 6.0, loss: 0.03, seed: 25 },
+    Drummer { rhythm: "xxxxxxxxxxxxxxxx", jitter: 6.0, loss: 0.03, seed: 49 },
+    Drummer { rhythm: "xxxxxxxx|xxxxxxxx", loss: 0.05, seed: 240 },
+  )
+  expect expect_true_tempos(drummer) > 0
+}
+
+type Steps = Int where 1 <= it <= 16
+type Bars = Int where 1 <= it <= 2
+type Jitter = Int where 0 <= it <= 8
+type Percent = Int where 0 <= it <= 10
+
+test "an even pattern is only ever found at its own tempo" (
+  steps: Steps,
+  bars: Bars,
+  jitter: Jitter,
+  loss: Percent,
+  seed: u16,
+) {
+  set_time_limit(120s)
+  rhythm = List.filled(bars, "x".repeat(steps)).join("|")
+  _ = expect_true_tempos(Drummer {
+    rhythm,
+    jitter: F64(jitter),
+    loss: F64(loss) / 100.0,
+    seed: Int(seed),
+  })
+}
