@@ -81,18 +81,16 @@ fn read_from(
 fn Reading.has_rival(self, pattern: Pattern, times: [Int], expected: Expected) -> Bool {
   strokes = pattern.strokes_per_cycle()
   span = F64(bars_needed(pattern)) * @grid.bar_length
-  var twins = List<Int>()
   for played in 1..=2 * strokes {
     if played == strokes { continue }
-    twins.push(times[times.size - 1] - nearest(span * F64(strokes) / F64(played)))
+    twin = times[times.size - 1] - nearest(span * F64(strokes) / F64(played))
+
+    // Lost strikes may leave the true tempo too thin to be taken, but it needs less swing to fit.
+    rivals = read_from([twin], pattern, times, expected, strokes_due(pattern) / 2)
+    if rivals.any(rival => rival.roughness() < @roughness()) { return true }
   }
 
-  // Lost strikes may leave the true tempo too thin to be taken, but they add no strays or swing.
-  rivals = read_from(twins, pattern, times, expected, strokes_due(pattern) / 2)
-  rivals.any(
-    rival => rival.is_convincing(pattern)
-      and (rival.strays(pattern), rival.sweep()) < (@strays(pattern), @sweep())
-  )
+  false
 }
 
 // The struck places of one cycle around each place where a strike is expected.
@@ -109,13 +107,14 @@ fn strokes_near(pattern: Pattern, time: Int, expected: Expected) -> Set<Int> {
   places
 }
 
-fn Reading.strays(self, pattern: Pattern) -> Int { @misses - (strokes_due(pattern) - @hits.size) }
-
 // How far apart the earliest stroke's swing and the latest's are, in bars.
 fn Reading.sweep(self) -> F64 {
   swings = @swing.filter_map(each => each).sorted_by(each => each)
   swings[swings.size - 1] - swings[0]
 }
+
+// About how widely its hits are spread around the straight steps, in milliseconds.
+fn Reading.roughness(self) -> F64 { @sweep() * @grid.bar_length + 2.0 * @scatter }
 
 fn Reading.is_convincing(self, pattern: Pattern) -> Bool {
   // Even strokes at another tempo, such as seven to the bar, would pass for a swing that sweeps

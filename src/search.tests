@@ -100,6 +100,11 @@ test "lost datagrams don't make eleven even strokes pass for ten, or fifteen for
     Drummer { rhythm: "xxxxxxxxxxx.", jitter: 6.0, loss: 0.03, seed: 25 },
     Drummer { rhythm: "xxxxxxxxxxxxxxxx", jitter: 6.0, loss: 0.03, seed: 49 },
     Drummer { rhythm: "xxxxxxxx|xxxxxxxx", loss: 0.05, seed: 240 },
+    Drummer { rhythm: "xxxxxxxxxx|xxxxxxxxxx", jitter: 5.0, loss: 0.04, seed: 12 },
+    Drummer { rhythm: "xxxxxxxx|xxxxxxxx", jitter: 8.0, loss: 0.1, seed: 141 },
+    Drummer { rhythm: "xxxxxxxxxxx|xxxxxxxxxxx", jitter: 8.0, loss: 0.09, seed: 18840 },
+    Drummer { rhythm: "xxxxxxxxxxxxxx", jitter: 8.0, loss: 0.03, seed: 29733 },
+    Drummer { rhythm: "xxxxxxxxxxxxxx", jitter: 7.0, loss: 0.1, seed: 29178 },
   )
   expect expect_true_tempos(drummer) > 0
 }
