@@ -9,6 +9,7 @@ import ./track { Track }
 const watched_bars = 12
 const min_landed_bars = 3   // It takes this many to tell a leap from passing by.
 const max_still_change = 5  // in milliseconds a bar
+const min_slip = 8.0        // how badly a bar fits a Track that can't keep up, beyond wobble
 
 // How one bar's strikes fit one place.
 data Fit { strikes: F64 = 0.0, errors: F64 = 0.0, distances: F64 = 0.0 }
@@ -95,6 +96,7 @@ pub fn Jump.try_strike(edit self, time: Int, track: Track, lead: Grid) {
 // its Track is right. One that has leapt was in its old place until then, and has been level since.
 fn placing_after(bars: [Bar]) -> Placing {
   latest = bars.last() else return :trusted
+  if has_slipped_over(bars) { return :misplaced }
   for at in 0..bars.size {
     // The bar between these is left out, since the leap may have come in the middle of it.
     earlier = bars[..max(at - 1, 0)]
@@ -111,6 +113,17 @@ fn placing_after(bars: [Bar]) -> Placing {
   }
 
   :trusted
+}
+
+// An ease that's too quick for a Track to follow may leave it whole steps out. The section is then
+// right on the new sound, after bars that fitted its Track far worse than it plays.
+fn has_slipped_over(bars: [Bar]) -> Bool {
+  if bars.size <= min_landed_bars { return false }
+  landed = bars.last_items(min_landed_bars)
+  wobble = mean(landed, bar => bar.followed.misfit() - bar.followed.lateness().abs())
+  fit_new_sound(landed)
+    and landed.all(bar => bar.followed.lateness().abs() <= 1.5 * wobble + tie)
+    and bars.any(bar => bar.tracked.misfit() > 2.0 * wobble + min_slip)
 }
 
 // A section may land a little off the sound, but its swing has to fit there as it fits its Track.

@@ -284,6 +284,31 @@ test "a section that eases over is followed all the way" {
   expect avenue.seen == ["in_time"]
 }
 
+test "a section that eases over in two bars at 140 beats a minute is found on the new sound" {
+  var avenue = avenue(0)
+  avenue.say("START {band.start} 140")
+  avenue.play(
+    "surdo",
+    Drummer { rhythm: band.surdo },
+    1,
+    70,
+    0.0,
+    at => band.steady(at) - time_at(at),
+  )
+  is_bar_by_bar = each(false, true)
+  avenue.play_caixa(1, 70, at => {
+    share = if is_bar_by_bar { ramp(at.floor(), 21.0, 24.0) } else { ramp(at, 21.0, 23.0) }
+    band.steady(at) - time_at(at) + 58.0 + 375.0 * share
+  })
+
+  // An Avenue counts seconds as bars, so these are bars 21, 36 and 60.
+  avenue.go_to(18.14)
+  avenue.say("DELAY back 375")
+  for second in [31, 52] { avenue.expect_lands(second, 0) }
+
+  expect avenue.state("caixa") == "in_time" and not avenue.was_blamed()
+}
+
 // Each with how often it repeats, in milliseconds. Some are nearly the same a step or two later.
 const repeating: List<(Text, Int)> = [
   (band.caixa, 125),
@@ -298,10 +323,12 @@ type Rhythm = Int where 0 <= it < 6
 type Setting = Int where 0 <= it <= 400
 type Bar = Int where 10 <= it <= 14
 type Pause = Int where 0 <= it <= 3
+type Hurry = Int where 1 <= it <= 3
 
 type Response =
   | stays
   | leaps(after: Pause)
+  | hurries(after: Pause, bars: Hurry)
   | eases(after: Pause)
   | returns(after: Bars, has_followed: Bool)
 
@@ -322,6 +349,7 @@ fn check_jump(
   (leaves, arrives, settled) = match response {
     :stays => (bar, bar, bar + 12)
     :leaps(pause) => (bar + pause, bar + pause, bar + 12)
+    :hurries(pause, bars) => (bar + pause, bar + pause + bars, bar + pause + bars + 12)
     :eases(pause) => (bar + pause, bar + pause + easing, bar + pause + easing + 4)
     :returns(length, _) => (bar, bar, bar + length + 13)
   }
@@ -329,6 +357,9 @@ fn check_jump(
   // This is README's limit: a section that doesn't move at once may be taken to have.
   slip = min(jump.floor_mod(period), (-jump).floor_mod(period))
   if jump.abs() > period / 2 and slip <= 5 and (leaves > bar or not has_followed) { return }
+
+  // A search may catch the end of a hurry, which blurs the two places as human timing does.
+  if jump.abs() > period / 2 and slip <= 20 and response is :hurries(_, _) { return }
 
   drift = if (jump > 0) == has_followed { 80 } else { -80 }
   drifts = F64(settled + 12)
@@ -365,6 +396,32 @@ test "however a section answers a jump, it's read where it is, and so is its lat
 ) {
   set_time_limit(120s)
   check_jump(rhythm, is_swung, settings.0, settings.1, bar, response)
+}
+
+test "a section that hurries over is read where it is, however far it goes" {
+  set_time_limit(120s)
+  far = 50 * each(2..=8) - 15
+  (before, after) = each((0, far), (far, 0))
+  check_jump(each(0, 1, 4), each(false, true), before, after, 12, :hurries(0, 2))
+}
+
+test "a section that hurries over by nearly whole steps isn't blamed, wherever it's placed" {
+  (caixa, jump) = each(
+    (Drummer { rhythm: band.caixa, swing: band.samba_swing }, 362),
+    (Drummer { rhythm: "xxxxxxxxxx" }, 396),
+  )
+  var avenue = avenue(50, caixa.rhythm)
+  avenue.play("caixa", caixa, 1, 50, 85.0, at => 58.0 + F64(jump) * ramp(at, 10.0, 13.0))
+  avenue.go_to(10.0)
+  avenue.say("DELAY back {jump}")
+  expect avenue.state_in(50) == "in_time" and not avenue.was_blamed()
+}
+
+test "a drift toward the new sound is reported once it's 40 ms past it" {
+  var avenue = delayed(100)
+  avenue.play_caixa(21, 100, at => 58.0 + 240.0 * ramp(at, 35.0, 95.0))
+  avenue.expect_verdict(80, "in_time", 0)
+  avenue.expect_verdict(100, "dragging", -52)
 }
 
 test "a jump is the same whatever causes it" {
