@@ -5,7 +5,6 @@ import ./position { Position }
 
 const tolerance = 40   // about where two strikes begin to sound like two
 pub const slight = 20  // A drift begins when it passes this, and ends when it's back within it.
-const learning_bars = 3
 
 // A section has settled on a new sound within 12 bars, of which two may be lost to smoothing.
 const settling_bars = 10
@@ -50,6 +49,22 @@ pub data Stance {
   bars_on_sound: Int = 0,
 }
 
+data Reading { lateness: Int, delay: Int }
+
+fn Stance.learn(first: Reading, second: Reading, third: Reading, max_feel: Int) -> Stance {
+  total = [first, second, third].sum(each => each.lateness - each.delay)
+
+  // A section that comes in before the lead plays, or long after it's heard, isn't just swinging.
+  feel = (total / 3).clamp(-third.delay - max_feel, max_feel)
+  longest_delay = max(first.delay, max(second.delay, third.delay))
+
+  // If the delay changed under a section that stood still, its mean feel isn't where it played.
+  earliest = min(first.lateness, min(second.lateness, third.lateness))
+  latest = max(first.lateness, max(second.lateness, third.lateness))
+  kept = (feel + third.delay).clamp(earliest, latest).clamp(-max_feel, longest_delay + max_feel)
+  Stance { feel, kept }
+}
+
 // Returns how far ahead the section is, after allowing for as much as sound can explain.
 fn Stance.read(edit self, lateness: Int, delay: Int, bars: Int) -> Int {
   by_ear = @feel + delay
@@ -69,7 +84,7 @@ fn Stance.read(edit self, lateness: Int, delay: Int, bars: Int) -> Int {
 fn Stance.settle(edit self, delay: Int) { self = Stance { feel: @feel, kept: @feel + delay } }
 
 pub type Judge {
-  first_feels: List<Int> = [],
+  first_readings: List<Reading> = [],
   pub readonly stance: Stance? = none,
   pub readonly trend: Trend? = none,
   pub readonly read_through: Int = 0,  // the bar of the latest reading
@@ -83,7 +98,7 @@ pub fn Judge.new() -> Judge {
 
 // True of a judge whose section has always played `feel` after what it hears.
 pub spec fn Judge.has_only_seen(self, feel: Int) -> Bool {
-  @first_feels.all(each => each == feel)
+  @first_readings.all(each => each.lateness - each.delay == feel)
     and (if @stance is some(stance) { stance.feel == feel } else { true })
     and (if @trend is some(trend) { trend.verdict is :in_time and trend.ahead == 0 } else { true })
 }
@@ -119,12 +134,10 @@ pub fn Judge.compare(edit self, lateness: Int, delay: Int, max_feel: Int, spot: 
     return
   }
 
-  @first_feels.push(lateness - delay)
-  if @first_feels.size < learning_bars { return }
-
-  // A section that comes in before the lead plays, or long after it's heard, isn't just swinging.
-  feel = (@first_feels.sum() / @first_feels.size).clamp(-delay - max_feel, max_feel)
-  @stance = Stance { feel, kept: feel + delay }
+  @first_readings.push(Reading { lateness, delay })
+  if @first_readings is [first, second, third] {
+    @stance = Stance.learn(first, second, third, max_feel)
+  }
 }
 
 // Takes a reading of the lead, which is how much it has lately gained on the director's tempo.

@@ -463,6 +463,18 @@ test "a jump before the section's feel is learned doesn't get into its feel" {
   check_jump(0, false, 0, each(188, 231), each(2..10), each(:stays, :leaps(0)))
 }
 
+test "a section that never moves isn't blamed for a jump while its feel is being learned" {
+  // One watches the conductor, and one sits behind the sound and so is nearer to the new one.
+  (late, before, after) = each((0.0, 250, 50), (118.0, 0, 100))
+  var avenue = avenue(40, band.tamborim)
+  avenue.say("DELAY back {before}")
+  avenue.play_caixa(1, 40, _ => late)
+  avenue.go_to(F64(each(5..13)))
+  avenue.say("DELAY back {after}")
+  avenue.expect_verdict(40, "in_time", 0)
+  expect not avenue.was_blamed()
+}
+
 test "a section may ease over as soon as its beat has been found" {
   check_jump(0, false, 0, each(146, 188), each(6..10), :eases(0))
 }
