@@ -9,6 +9,7 @@ pub const slight = 20  // A drift begins when it passes this, and ends when it's
 // A section has settled on a new sound within 12 bars, of which two may be lost to smoothing.
 const settling_bars = 10
 const max_unread_bars = 8  // A reading also stands for the bars that a search took to find it.
+const max_skipped = 12     // readings between one verdict and the next
 
 pub type Verdict = in_time | rushing | dragging
 
@@ -88,6 +89,7 @@ pub type Judge {
   pub readonly stance: Stance? = none,
   pub readonly trend: Trend? = none,
   pub readonly read_through: Int = 0,  // the bar of the latest reading
+  pub readonly skipped: Int = 0,  // how many readings it has let go by since the latest verdict
 }
 
 pub fn Judge.new() -> Judge {
@@ -131,6 +133,7 @@ pub fn Judge.compare(edit self, lateness: Int, delay: Int, max_feel: Int, spot: 
   @read_through = spot.bar
   if edit @stance is some(stance) {
     @trend = next_trend(@trend, stance.read(lateness, delay, bars), spot)
+    @skipped = 0
     return
   }
 
@@ -146,8 +149,13 @@ pub fn Judge.compare_tempo(edit self, gain: Int, spot: Spot) {
   @trend = next_trend(@trend, gain, spot)
 }
 
-// Lets a bar go by without a reading.
-pub fn Judge.skip(edit self, bar: Int) { @read_through = bar }
+// Lets a bar go by without a reading. Returns false if too many have, as when jump follows jump.
+pub fn Judge.skip(edit self, bar: Int) -> Bool {
+  if @skipped >= max_skipped { return false }
+  @skipped += 1
+  @read_through = bar
+  true
+}
 
 // A section that has just moved onto a sound has no time to sit there if that `delay` jumps again.
 // So it's settled at once.

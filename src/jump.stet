@@ -34,8 +34,7 @@ data Bar { number: Int, stayed: Fit = Fit {}, followed: Fit = Fit {}, tracked: F
 pub type Placing = trusted | doubted | misplaced
 
 pub type Jump {
-  pub readonly from: Int,   // the delay before it
-  pub readonly ahead: Int,  // how far the section had drifted by then
+  pub readonly ahead: Int,  // how far the section had drifted before it
   pub readonly placing: Placing = :trusted,
   pub readonly stayed: Int? = none,  // none until the section has been read
   followed: Int = 0,
@@ -44,7 +43,7 @@ pub type Jump {
   bars_left: Int = watched_bars,
 }
 
-pub fn Jump.new(from: Int, ahead: Int) -> Jump { Jump { from, ahead } }
+pub fn Jump.new(ahead: Int) -> Jump { Jump { ahead } }
 
 // Positions are averaged, so one jump may arrive in parts, a bar or two apart.
 pub fn Jump.is_recent(self) -> Bool { watched_bars - @bars_left < min_landed_bars }
@@ -64,9 +63,7 @@ pub fn Jump.is_still(self, lateness: Int) -> Bool {
 }
 
 // For when a search has placed the section afresh.
-pub fn Jump.forget_places(edit self) {
-  self = Jump { from: @from, ahead: @ahead, bars_left: @bars_left }
-}
+pub fn Jump.forget_places(edit self) { self = Jump { ahead: @ahead, bars_left: @bars_left } }
 
 // Whether a reading may come from a misplaced Track, and would blame the section.
 pub fn Jump.doubts(self, lateness: Int) -> Bool {

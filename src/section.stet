@@ -24,7 +24,8 @@ pub type Section {
   pub judge: Judge = Judge.new(),
   pub turns: Turns = Turns.new(),
   track: Track? = none,
-  delay: Int? = none,  // of its sound, when that was last worked out
+  delay: Int? = none,      // of its sound, when that was last worked out
+  old_delay: Int? = none,  // before its latest jump
   jump: Jump? = none,
   is_provisional: Bool = false,  // The beat was found with no lead to place it by.
   last_good_bar: Int,            // or the bar before it was first due to play
@@ -52,6 +53,7 @@ pub fn Section.change_pattern(edit self, pattern: Pattern, first_bar: Int) {
 // What was learned of it was measured against the lead, as that played then.
 pub fn Section.judge_afresh(edit self) {
   @judge = Judge.new()
+  @old_delay = none
   @jump = none
 }
 
@@ -167,7 +169,8 @@ pub fn Section.notice_delay(edit self, delay: Int) {
   before = replace(edit @delay, delay) else return
   if (delay - before).abs() <= drift.slight or @jump?.is_recent() == true { return }
   ahead = @judge.trend?.ahead else 0
-  @jump = Jump.new(before, if ahead.abs() > drift.slight { ahead } else { 0 })
+  @old_delay = before
+  @jump = Jump.new(if ahead.abs() > drift.slight { ahead } else { 0 })
 }
 
 // How long after the lead a search may find it: on the sound, which comes first, or where it was.
@@ -177,7 +180,8 @@ pub fn Section.places(self, delay: Int) -> List<Int> {
   jump = @jump else return [feel + delay, kept]
 
   // It may have reached the old sound since it was last read, or have taken a drift along.
-  [feel + delay, kept, feel + jump.from, feel + delay - jump.ahead, kept - jump.ahead]
+  old_sound = feel + (@old_delay else delay)
+  [feel + delay, kept, old_sound, feel + delay - jump.ahead, kept - jump.ahead]
 }
 
 // Gives up the beat if the section has leapt onto a new sound without it, so that it's found again.
@@ -196,14 +200,16 @@ pub fn Section.check_place(edit self, time: Int, lead: Grid) {
 // Takes a reading against the lead, unless the section may not be where it's being tracked.
 pub fn Section.compare(edit self, lateness: Int, delay: Int, max_feel: Int, spot: Spot) {
   @notice_delay(delay)
-  edit jump = @jump else return @judge.compare(lateness, delay, max_feel, spot)
-  if jump.stayed is none { @judge.settle_early(lateness, jump.from) }
+  old_delay = @old_delay else delay
   is_learning = @judge.stance is none
-  is_moving = not jump.is_still(lateness)
-  jump.set_places(lateness, (@judge.stance?.feel else 0) + delay)
-  if jump.doubts(lateness) or (is_learning and is_moving) { return @judge.skip(spot.bar) }
+  if edit @jump is some(jump) {
+    if jump.stayed is none { @judge.settle_early(lateness, old_delay) }
+    is_moving = not jump.is_still(lateness)
+    jump.set_places(lateness, (@judge.stance?.feel else 0) + delay)
+    if (jump.doubts(lateness) or (is_learning and is_moving)) and @judge.skip(spot.bar) { return }
+  }
 
   // A feel is learned from the sound that the section is playing to.
-  is_on_old = is_learning and (lateness - jump.from).abs() < (lateness - delay).abs()
-  @judge.compare(lateness, if is_on_old { jump.from } else { delay }, max_feel, spot)
+  is_on_old = is_learning and (lateness - old_delay).abs() < (lateness - delay).abs()
+  @judge.compare(lateness, if is_on_old { old_delay } else { delay }, max_feel, spot)
 }

@@ -475,6 +475,26 @@ test "a section that never moves isn't blamed for a jump while its feel is being
   expect not avenue.was_blamed()
 }
 
+test "a section that's still nearer the old sound after 12 bars learns its feel from there" {
+  var avenue = avenue(50, band.tamborim)
+  avenue.say("DELAY back 400")
+  avenue.play_caixa(1, 50, at => 458.0 - 150.0 * ramp(at, 3.0, 23.0))
+  avenue.go_to(7.0)
+  avenue.say("DELAY back 0")
+  expect avenue.state_in(50) == "in_time" and not avenue.was_blamed()
+}
+
+test "a delay that keeps jumping doesn't keep a rushing section from being read" {
+  var avenue = avenue(45, band.tamborim)
+  avenue.play_caixa(1, 45, at => 58.0 - 8.0 * at)
+  for bar in 6..42 by 4 {
+    avenue.go_to(F64(bar))
+    avenue.say("DELAY back {if bar % 8 == 6 { 30 } else { 0 }}")
+  }
+
+  expect avenue.state("caixa") == "rushing"
+}
+
 test "a section may ease over as soon as its beat has been found" {
   check_jump(0, false, 0, each(146, 188), each(6..10), :eases(0))
 }
