@@ -19,11 +19,14 @@ pub data Spot { bar: Int, time: Int, position: Position }
 // How a section has been going. `onset` is where it last left the beat, if it's still off it.
 pub data Trend { verdict: Verdict, ahead: Int, onset: Spot?, bar: Int }
 
+pub spec fn is_blameless(trend: Trend?) -> Bool { trend is none or trend?.verdict == :in_time }
+
 fn next_trend(before: Trend?, ahead: Int, spot: Spot) -> Trend {
   claim result.ahead == ahead
   claim if ahead > 40 { result.verdict is :rushing }
   claim if ahead < -40 { result.verdict is :dragging }
   claim if -20 <= ahead <= 20 { result.verdict is :in_time }
+  claim if -40 <= ahead <= 40 and is_blameless(before) { result.verdict is :in_time }
 
   if ahead.abs() <= slight {
     return Trend { verdict: :in_time, ahead, onset: none, bar: spot.bar }
@@ -91,9 +94,12 @@ pub type Judge {
   pub readonly read_through: Int = 0,  // the bar of the latest reading
   pub readonly skipped: Int = 0,  // how many readings it has let go by since the latest verdict
 }
+  claim @stance is not none or @first_readings.size < 3
+  claim 0 <= @skipped <= 12
 
 pub fn Judge.new() -> Judge {
   claim every feel: Int { result.has_only_seen(feel) }
+  claim every middle: Int { result.has_followed(middle) and result.has_stayed(middle) }
 
   Judge {}
 }
@@ -103,6 +109,35 @@ pub spec fn Judge.has_only_seen(self, feel: Int) -> Bool {
   @first_readings.all(each => each.lateness - each.delay == feel)
     and (if @stance is some(stance) { stance.feel == feel } else { true })
     and (if @trend is some(trend) { trend.verdict is :in_time and trend.ahead == 0 } else { true })
+}
+
+// The same, for a section that may have wobbled by 20 ms either way.
+pub spec fn Judge.has_followed(self, feel: Int) -> Bool {
+  is_blameless(@trend) and match @stance {
+    some(stance) => is_within(stance.feel, 20, feel)
+    none => every each in @first_readings { is_within(each.lateness - each.delay, 20, feel) }
+  }
+}
+
+// True of a judge whose section has always played within 5 ms of `lateness` after the lead.
+pub spec fn Judge.has_stayed(self, lateness: Int) -> Bool {
+  is_blameless(@trend) and match @stance {
+    some(stance) => is_within(stance.kept, 15, lateness) and not stance.has_moved
+    none => every each in @first_readings { is_within(each.lateness, 5, lateness) }
+  }
+}
+
+pub spec fn is_within(amount: Int, margin: Int, other: Int) -> Bool {
+  other - margin <= amount <= other + margin
+}
+
+pub spec fn is_between(amount: Int, one: Int, other: Int) -> Bool {
+  one <= amount <= other or other <= amount <= one
+}
+
+// The most readings that can go by before the one that gives the next verdict.
+pub spec fn Judge.wait(self) -> Int {
+  12 - @skipped + if @stance is none { 3 - @first_readings.size } else { 0 }
 }
 
 // Takes a reading of a section against the lead. `max_feel` is the most that swing can account for.
@@ -145,6 +180,14 @@ pub fn Judge.compare(edit self, lateness: Int, delay: Int, max_feel: Int, spot: 
 
 // Takes a reading of the lead, which is how much it has lately gained on the director's tempo.
 pub fn Judge.compare_tempo(edit self, gain: Int, spot: Spot) {
+  // **The lead.** It drifts once it has gained or lost over 40 ms, and until it's back within 20.
+  claim @trend is some(trend) and trend.bar == spot.bar and trend.ahead == gain
+  claim if gain > 40 { @trend?.verdict == :rushing }
+  claim if gain < -40 { @trend?.verdict == :dragging }
+  claim if is_within(gain, if is_blameless(old @trend) { 40 } else { 20 }, 0) {
+    @trend?.verdict == :in_time
+  }
+
   @read_through = spot.bar
   @trend = next_trend(@trend, gain, spot)
 }

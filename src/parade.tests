@@ -111,6 +111,47 @@ test "no steady swing is reported as drift, in any rhythm and at any distance" (
   expect parade.is_in_time("lead", 32) and parade.is_in_time("other", 32)
 }
 
+type Beats = Int where 40 <= it <= 240
+
+test "nor is swing with human timing, at any tempo, for the lead or for the others" (
+  rhythms: (Choice, Choice),
+  swings: ([Percent; 4], [Percent; 4]),
+  tempo: Beats,
+  seed: u8,
+) {
+  set_time_limit(120s)
+  lead = Drummer {
+    rhythm: band.rhythms[rhythms.0],
+    swing: swings.0.map(it => F64(it) / 100.0),
+    jitter: 3.0,
+    seed: Int(seed),
+  }
+
+  other = Drummer {
+    rhythm: band.rhythms[rhythms.1],
+    swing: swings.1.map(it => F64(it) / 100.0),
+    jitter: 3.0,
+    seed: Int(seed) + 1,
+  }
+
+  wings = [Wing { name: "lead", drummer: lead }, Wing { name: "other", drummer: other, x: 100.0 }]
+  var parade = lined_up(wings)
+  parade.start(band.start, F64(tempo), band.start)
+  expect parade.play(wings, 1, 40, at => steady(1.0 + (at - 1.0) * 140.0 / F64(tempo))) == []
+  expect parade.is_in_time("lead", 40) and parade.is_in_time("other", 40)
+}
+
+test "a swinging lead's gain is what it has gained on the director's tempo in four bars" {
+  (push, verdict) =
+    each((-12, Verdict.dragging), (-9, :in_time), (0, :in_time), (9, :in_time), (12, :rushing))
+  drummer = Drummer { rhythm: each(band.rhythms), swing: band.samba_swing }
+  wings = [Wing { name: "lead", drummer, pushes_from: 1, push: F64(push) }]
+  var parade = lined_up(wings)
+  _ = parade.play(wings, 1, 32, steady)
+  trend = parade.trend("lead", 32) else panic("it has no verdict")
+  expect trend.verdict == verdict and (trend.ahead - 4 * push).abs() <= 2
+}
+
 test "a section that falls 80 meters back, or closes up, is in time by ear or by eye" {
   var wings = bateria(each(0..3))
   wings[1].moves = each(80.0, -80.0)

@@ -1,6 +1,6 @@
 // One section of the parade: its plan, and whether it has the beat.
 import ./breaks { Break, Breaks }
-import ./drift { Judge, Spot }
+import ./drift { Judge, Spot, is_between, is_within }
 import ./fate { Fate }
 import ./grid { Grid }
 import ./jump { Jump }
@@ -199,6 +199,26 @@ pub fn Section.check_place(edit self, time: Int, lead: Grid) {
 
 // Takes a reading against the lead, unless the section may not be where it's being tracked.
 pub fn Section.compare(edit self, lateness: Int, delay: Int, max_feel: Int, spot: Spot) {
+  // **Steady swing.** A section that follows the sound with up to 20 ms of wobble is never blamed.
+  // - While its feel is being learned, it has to be no nearer to a sound from before a jump.
+  claim every feel: Int {
+    if (old @judge).has_followed(feel)
+        and is_within(lateness - delay, 20, feel)
+        and (old @judge.stance is not none or @is_on_sound(lateness, delay, max_feel)) {
+      @judge.has_followed(feel)
+    }
+  }
+
+  // **Keeping its place.** Nor is one that ignores the sound, with up to 5 ms of wobble.
+  // - While its feel is being learned, it has to be at a place that sound and swing can explain.
+  claim every place: Int {
+    if (old @judge).has_stayed(place)
+        and is_within(lateness, 5, place)
+        and (old @judge.stance is not none or @can_explain(lateness, delay, max_feel)) {
+      @judge.has_stayed(place)
+    }
+  }
+
   @notice_delay(delay)
   old_delay = @old_delay else delay
   is_learning = @judge.stance is none
@@ -212,4 +232,18 @@ pub fn Section.compare(edit self, lateness: Int, delay: Int, max_feel: Int, spot
   // A feel is learned from the sound that the section is playing to.
   is_on_old = is_learning and (lateness - old_delay).abs() < (lateness - delay).abs()
   @judge.compare(lateness, if is_on_old { old_delay } else { delay }, max_feel, spot)
+}
+
+spec fn Section.is_on_sound(self, lateness: Int, delay: Int, max_feel: Int) -> Bool {
+  is_within(lateness, max_feel, delay)
+    and (lateness - delay).abs() <= (lateness - (@old_delay else delay)).abs()
+}
+
+// It's on either sound, or between the lead and both of them.
+spec fn Section.can_explain(self, lateness: Int, delay: Int, max_feel: Int) -> Bool {
+  old_delay = @old_delay else delay
+  lateness >= -max_feel
+    and (lateness <= min(delay, old_delay)
+      or is_within(lateness, max_feel, delay)
+      or is_within(lateness, max_feel, old_delay))
 }
