@@ -53,6 +53,13 @@ pub data Stance {
   bars_on_sound: Int = 0,
 }
 
+// Of the places from the one that it keeps to the sound, the nearest to `lateness`.
+pub spec fn Stance.nearest_in_time(self, lateness: Int, delay: Int) -> Int {
+  sound = @feel + delay
+  if is_between(lateness, @kept, sound) { return lateness }
+  if (lateness - @kept).abs() < (lateness - sound).abs() { @kept } else { sound }
+}
+
 data Reading { lateness: Int, delay: Int }
 
 fn Stance.learn(first: Reading, second: Reading, third: Reading, max_feel: Int) -> Stance {
@@ -162,6 +169,23 @@ pub fn Judge.compare(edit self, lateness: Int, delay: Int, max_feel: Int, spot: 
 
   claim if old @stance is some(stance) and lateness > max(stance.kept, stance.feel + delay) + 40 {
     @trend?.verdict == :dragging
+  }
+
+  // **What it keeps** moves only toward the sound, and to within 20 ms of as far as it has
+  // followed.
+  claim if old @stance is some(before) {
+    @stance is some(after)
+      and after.feel == before.feel
+      and is_between(after.kept, before.kept, before.feel + delay)
+      and is_within(after.kept, 20, before.nearest_in_time(lateness, delay))
+  }
+
+  // Each new bar on the sound counts, and by the tenth that's all that it keeps.
+  claim if old @stance is some(before)
+      and lateness == before.feel + delay
+      and spot.bar > old @read_through {
+    @stance is some(after)
+      and (after.kept == lateness or before.bars_on_sound < after.bars_on_sound < 10)
   }
 
   bars = min(spot.bar - @read_through, max_unread_bars)

@@ -10,8 +10,15 @@ import server/config
 import server/listener
 import ./access
 import ./datagrams
+import ./drift { Judge }
 import ./parade { Shared }
+import ./section { Section }
 import ./talk
+
+// Every reading of a section goes through the function that has the claims on swing and sound.
+claim never uses Judge.compare except [Section.compare]
+claim never uses Judge.skip except [Section.compare]
+claim never uses Judge.settle_early except [Section.compare]
 
 data Options is cli.Cli {
   listen: net.Address,  // for the sensors' UDP, and for the director's and the crew's TCP

@@ -31,6 +31,7 @@ pub type Section {
   last_good_bar: Int,            // or the bar before it was first due to play
   matched_until: Int = 0,        // the time of the latest strike that has been given a place
 }
+  claim @jump is none or @old_delay is not none
 
 // A section that's due to play from `first_bar` on.
 pub fn Section.new(take pattern: Pattern, take breaks: Breaks, first_bar: Int) -> Section {
@@ -219,6 +220,40 @@ pub fn Section.compare(edit self, lateness: Int, delay: Int, max_feel: Int, spot
     }
   }
 
+  // **Sound isn't blamed.** Anywhere from the place that it keeps to the sound is in time.
+  claim if old @judge.stance is some(stance)
+      and is_between(lateness, stance.kept, stance.feel + delay) {
+    @judge.skipped > 0 or @judge.trend?.verdict == :in_time
+  }
+
+  // **Sound hides nothing.** Over 40 ms outside those is drift, unless it's on the old sound.
+  claim if old @judge.stance is some(stance)
+      and @judge.skipped == 0
+      and not @was_on_old_sound(lateness) {
+    @judge.trend is some(trend)
+      and trend.ahead == stance.nearest_in_time(lateness, delay) - lateness
+      and (trend.ahead <= 40 or trend.verdict is :rushing)
+      and (trend.ahead >= -40 or trend.verdict is :dragging)
+  }
+
+  // **What it keeps** moves only toward the sound, or onto the old one. Its feel never changes.
+  claim if old @judge.stance is some(before) {
+    @judge.stance is some(after)
+      and after.feel == before.feel
+      and (is_between(after.kept, before.kept, before.feel + delay) or @was_on_old_sound(lateness))
+  }
+
+  // **Never long unread.** A reading gives a verdict on its bar, or else leaves the last one alone
+  // and brings the next nearer. That's at most 12 readings away, or 15 until its feel is learned.
+  claim if old @judge.stance is not none and @judge.skipped == 0 {
+    @judge.trend?.bar == spot.bar
+  } else {
+    identical(@judge.trend, old @judge.trend) and @judge.wait() < (old @judge).wait()
+  }
+
+  claim 0 <= @judge.wait() <= if @judge.stance is none { 15 } else { 12 }
+  claim if @jump is none { @judge.skipped <= old @judge.skipped }
+
   @notice_delay(delay)
   old_delay = @old_delay else delay
   is_learning = @judge.stance is none
@@ -246,4 +281,12 @@ spec fn Section.can_explain(self, lateness: Int, delay: Int, max_feel: Int) -> B
     and (lateness <= min(delay, old_delay)
       or is_within(lateness, max_feel, delay)
       or is_within(lateness, max_feel, old_delay))
+}
+
+// Whether a jump that's being watched found it at `lateness`, and that was on the sound before it.
+spec fn Section.was_on_old_sound(self, lateness: Int) -> Bool {
+  @jump?.stayed == lateness
+    and @judge.stance is some(stance)
+    and @old_delay is some(delay)
+    and is_within(lateness, 20, stance.feel + delay)
 }
