@@ -11,14 +11,22 @@ import server/listener
 import ./access
 import ./datagrams
 import ./drift { Judge }
-import ./parade { Shared }
+import ./parade { Parade, Shared }
 import ./section { Section }
 import ./talk
+import ./track { Track, count_strike }
 
 // Every reading of a section goes through the function that has the claims on swing and sound.
 claim never uses Judge.compare except [Section.compare]
 claim never uses Judge.skip except [Section.compare]
 claim never uses Judge.settle_early except [Section.compare]
+
+// A strike is only given a place by the two functions that keep up the mark.
+claim never uses count_strike except [Track.add]
+claim never uses Track.add except [Section.follow]
+claim never uses Track.new except [Section.search]
+claim never uses Section.follow except [Parade.hear]
+claim never uses Section.start_again except [Parade.start]
 
 data Options is cli.Cli {
   listen: net.Address,  // for the sensors' UDP, and for the director's and the crew's TCP

@@ -5,6 +5,7 @@
 // twin, and each stroke as the one that they both played, and keeps the reading that fits best.
 import ./grid { Grid, nearest }
 import ./pattern { Pattern }
+import ./sensor { is_rising }
 import ./track { Hit, Track }
 
 const tempo_range = 0.1  // how far the tempo may be from what's expected
@@ -27,9 +28,19 @@ fn strokes_due(pattern: Pattern) -> Int {
   pattern.strokes_per_cycle() * bars_needed(pattern) / pattern.bars + 1
 }
 
+// Each hit is one of the strikes at `times`, and no two are the same one.
+pub spec fn places_once(hits: [Hit], times: [Int]) -> Bool {
+  (every hit in hits { hit.strikes == 1 and times.has(hit.total_time) })
+    and every later in 0..hits.size {
+      every earlier in 0..later { hits[earlier].total_time < hits[later].total_time }
+    }
+}
+
 // `times` are in order. A pattern sounds the same a cycle later, and sometimes a step later, so of
 // the readings that fit equally well this takes the one that's nearest to `expected`.
 pub fn find_beat(pattern: Pattern, times: [Int], expected: Expected) -> Track? {
+  claim if result is some(track) and is_rising(times) { places_once(track.hits, times) }
+
   newest = try times.last()
   bars = bars_needed(pattern)
   readings = read_from(times, pattern, times, expected, strokes_due(pattern) / 4)
@@ -54,6 +65,10 @@ fn read_from(
   expected: Expected,
   allowed_misses: Int,
 ) -> List<Reading> {
+  claim if is_rising(times) {
+    every reading in result { places_once(reading.hits, times) }
+  }
+
   newest = times[times.size - 1]
   var readings = List<Reading>(), max_misses = allowed_misses
   for twin in twins {
@@ -136,11 +151,15 @@ fn Reading.distance_from(self, pattern: Pattern, expected: Expected) -> F64 {
 
 // Gives each strike to the nearest step of `guess`, and returns none if too many of them miss.
 fn read_strikes(pattern: Pattern, times: [Int], guess: Grid, max_misses: Int) -> Reading? {
+  claim if result is some(reading) and is_rising(times) { places_once(reading.hits, times) }
+
   due = strokes_due(pattern)
   if (times.size - due).abs() > max_misses { return none }
 
   var hits = List<Hit>(), strays = 0
-  for time in times {
+  for at, time in times {
+    invariant if is_rising(times) { places_once(hits, times[..at]) }
+
     position = guess.position_at(time)
     place = nearest(position * F64(pattern.steps_per_bar))
     is_near = (position - pattern.position_of(place)).abs() <= pattern.max_swing()
@@ -164,6 +183,8 @@ data Stroke { hits: F64 = 0.0, positions: F64 = 0.0, times: F64 = 0.0 }
 // beat, and a line's distance from the middle is that stroke's swing. `scatter` is the standard
 // deviation of the hits from their lines, in milliseconds.
 fn fit(pattern: Pattern, hits: [Hit], misses: Int) -> Reading? {
+  claim if result is some(reading) { reading.hits == hits }
+
   var strokes = List.filled(pattern.slots(), Stroke {})
   for hit in hits {
     edit stroke = strokes[pattern.slot_of(hit.place)]

@@ -7,6 +7,7 @@ import ./jump { Jump }
 import ./pattern { Pattern }
 import ./position { Locator }
 import ./search { Expected }
+import ./sensor { is_rising }
 import ./track { Downbeat, Track }
 import ./turns { Turns }
 
@@ -32,6 +33,8 @@ pub type Section {
   matched_until: Int = 0,        // the time of the latest strike that has been given a place
 }
   claim @jump is none or @old_delay is not none
+  // **The mark** never goes back, until a START forgets every strike.
+  claim every method except [start_again] { @matched_until >= old @matched_until }
 
 // A section that's due to play from `first_bar` on.
 pub fn Section.new(take pattern: Pattern, take breaks: Breaks, first_bar: Int) -> Section {
@@ -98,6 +101,10 @@ pub fn Section.footing(self, bar: Int, has_beat: Bool) -> Footing {
 
 // Takes a strike if the section has the beat. If it returns none, call `search` instead.
 pub fn Section.follow(edit self, time: Int) -> Fate? {
+  // A strike is offered to the Track once, and if it's given a place, the mark moves past it.
+  claim Track.add.calls.size <= 1
+  claim if Track.add returned :matched(_) { result == :matched and time <= @matched_until }
+
   edit track = @track else return none
   for downbeat in track.close_bars(time) {
     @last_good_bar = max(@last_good_bar, downbeat.bar)
@@ -130,6 +137,17 @@ pub fn Section.search(
   expected: Expected,
   is_provisional: Bool = false,
 ) -> Bool {
+  proved require is_rising(times)
+
+  // **One place.** A search gives a strike one place at most, and moves the mark past all of them.
+  claim if result {
+    @track is some(track)
+      and search.places_once(track.hits, times)
+      and every hit in track.hits { old @matched_until < hit.total_time <= @matched_until }
+  } else {
+    identical(self, old self)
+  }
+
   // **No second place.** A search never reads a strike that's already been given a place.
   claim before search.find_beat(_, given, _) {
     every each in given { each > old @matched_until }

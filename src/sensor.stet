@@ -3,6 +3,13 @@
 const max_remembered = 200  // more than a search of the densest pattern looks at
 
 pub type Sensor { pub readonly times: List<Int> = [], forgotten_through: Int = 0 }
+  claim is_rising(@times)
+
+pub spec fn is_rising(times: [Int]) -> Bool {
+  every later in 0..times.size {
+    every earlier in 0..later { times[earlier] < times[later] }
+  }
+}
 
 pub fn Sensor.new() -> Sensor { Sensor {} }
 

@@ -29,7 +29,7 @@ pub type Track {
   pattern: Pattern,
   pub readonly grid: Grid,
   swing: List<F64?>,  // for each slot, how late it's played in bars, or none until it's been heard
-  hits: List<Hit>,
+  pub readonly hits: List<Hit>,
   open_bars: Map<Int, Tally> = Map(),  // the bars whose strikes may still be on their way
   closed_through: Int,
   last_good_bar: Int,
@@ -46,6 +46,14 @@ pub fn Track.is_trusted_at(self, time: Int) -> Bool {
 }
 
 pub fn Track.add(edit self, time: Int, breaks: Breaks) -> Match {
+  // **One place.** A strike is counted once, at the place that it matched, or else not at all.
+  claim count_strike.calls.size <= 1
+  claim if result is :matched(place) {
+    count_strike(place: place, time: time) called
+  } else {
+    @hits == old @hits
+  }
+
   place = @place_of(time)
   bar = if place is some(found) { @pattern.bar_of(found) } else { @grid.bar_at(time) }
   if breaks.covers_strike(bar, time) { return :in_break }
