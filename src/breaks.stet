@@ -80,7 +80,15 @@ pub fn Breaks.bars_without_break(self, since: Int, bar: Int) -> Int {
 }
 
 // The latest bar of any break, no later than `bar`.
-pub fn Breaks.latest_bar_up_to(self, bar: Int) -> Int? {
+fn Breaks.latest_bar_up_to(self, bar: Int) -> Int? {
   latest = try (@planned + @taken).filter(each => each.first <= bar).max_by(each => each.last)
   min(latest.last, bar)
+}
+
+// The first and last of the bars without a break that `bar` is in, or else that follow it.
+pub fn Breaks.stretch_at(self, bar: Int) -> (Int, Int) {
+  all = @planned + @taken
+  ended = all.filter(each => each.first <= bar).max_by(each => each.last)?.last else 0
+  next = all.filter(each => each.first > bar).min_by(each => each.first)
+  (ended + 1, if next is some(each) { each.first - 1 } else { Int.max_value() })
 }

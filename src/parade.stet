@@ -210,10 +210,10 @@ fn Parade.search(edit self, run: Run, strike: Strike) -> Fate {
     expected.offsets = section.places(delay).map(place => place - lateness)
   }
 
-  bar = expected.grid.bar_at(time)
-  if @sections.at(name).breaks.covers_strike(bar, time) { return :in_break }
+  if @sections.at(name).is_in_break(expected.grid, time) { return :in_break }
 
   // The others find their place from the lead's, so they wait for it when all come in together.
+  bar = expected.grid.bar_at(time)
   if is_lead_out and @lead_section().is_coming_in(bar) { return :searched }
 
   if not @sections.at_to_edit(name).turns.grant(strike.sensor, time) { return :searched }

@@ -154,16 +154,30 @@ pub fn Section.search(
   }
 
   // What's played in a break isn't the pattern. The first stroke after it may come a little early.
-  resumed =
-    F64((@breaks.latest_bar_up_to(expected.grid.bar_at(time)) else 0) + 1) - @pattern.max_swing()
-  usable =
-    times.filter(each => each > @matched_until and expected.grid.position_at(each) >= resumed)
+  (first, last) = @breaks.stretch_at(expected.grid.bar_at(time))
+  early = @early_grid(expected.grid)
+  usable = times.filter(
+    each => each > @matched_until
+      and early.bar_at(each) >= first
+      and expected.grid.bar_at(each) <= last
+  )
   found = search.find_beat(@pattern, usable, expected) else return false
   @track = found
   if edit @jump is some(jump) { jump.forget_places() }
   @is_provisional = is_provisional
   @matched_until = usable[usable.size - 1]
   true
+}
+
+// Whether a strike is in a break, going by `beat`, and too soon to be the first stroke after it.
+pub fn Section.is_in_break(self, beat: Grid, time: Int) -> Bool {
+  @breaks.covers_strike(beat.bar_at(time), time)
+    and @breaks.covers_strike(@early_grid(beat).bar_at(time), time)
+}
+
+// A beat, as early as swing may put it.
+fn Section.early_grid(self, beat: Grid) -> Grid {
+  Grid { ..beat, origin: beat.time_at(-@pattern.max_swing()) }
 }
 
 // An even pattern that was placed without the lead may be out by whole steps, which would look like

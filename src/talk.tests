@@ -98,6 +98,42 @@ fn Avenue.state_in(edit self, bar: Int) -> Text {
   @state("caixa")
 }
 
+// ## Playing in a break
+
+test "a strike that arrives late doesn't get a search to read what was played in a break" {
+  var avenue = avenue(20)
+  avenue.say("BREAK caixa 4 6")
+  avenue.play_caixa(1, 2, _ => 58.0)
+  avenue.play_caixa(4, 6, _ => 58.0)
+  avenue.go_to(7.0)
+  avenue.play_caixa(3, 3, _ => 58.0)
+  expect avenue.state_in(7) == "finding"
+}
+
+type Length = Int where 1 <= it <= 20
+type Share = Int where 0 <= it <= 1000
+
+test "whatever is played in a break is counted as that, and does the section no harm" (
+  length: Length,
+  strikes: [Share; 40],
+  is_even: Bool,
+) {
+  var avenue = avenue(40 + length, if is_even { band.caixa } else { band.tamborim })
+  avenue.say("BREAK caixa 21 {20 + length}")
+  avenue.play_caixa(1, 20, _ => 58.0)
+  avenue.play_caixa(21 + length, 40 + length, _ => 58.0)
+
+  // These stop half a step short of the next downbeat, which may be played that early.
+  offsets = Set.of(strikes.map(share => (1000 * length - 63) * share / 1000))
+  for offset in offsets {
+    avenue.play("caixa", Drummer { rhythm: "x" }, 21, 21, 85.0, _ => F64(58 + offset))
+  }
+
+  avenue.expect_verdict(40 + length, "in_time", 0)
+  expect avenue.line("COUNTS", "in_break") == "in_break {offsets.size}"
+  expect not avenue.was_blamed()
+}
+
 // ## Canceled breaks
 
 test "a section that's called back has as long to be found as after a break that ended then" {
