@@ -21,6 +21,11 @@ pub fn Breaks.forget_taken(edit self) { @taken.clear() }
 
 // Returns false if there's no room for it.
 pub fn Breaks.add(edit self, added: Break) -> Bool {
+  claim if old @planned.size < 1000 { result }
+  claim every bar: Int {
+    @covers(bar) == ((old self).covers(bar) or (result and added.first <= bar <= added.last))
+  }
+
   if @planned.has(added) { return true }
   if @planned.size >= max_breaks { return false }
   @planned.push(added)
@@ -34,6 +39,15 @@ pub fn Breaks.cancel(edit self, bar: Int, time: Int) {
   // **The past stands.** The bars that have gone by in a break stay excused, and no others are.
   claim every each: Int {
     spans(@taken, each) == (spans(old @taken, each) or (each <= bar and spans(old @planned, each)))
+  }
+
+  // What was played in them before now stays ignored.
+  claim every each: Int {
+    every played: Int {
+      if each <= bar and played < time and (old self).covers_strike(each, played) {
+        @covers_strike(each, played)
+      }
+    }
   }
 
   for each in replace(edit @planned, []) {
@@ -62,6 +76,11 @@ pub fn Breaks.covers(self, bar: Int) -> Bool { spans(@planned, bar) }
 
 // Whether a strike at `time`, which is in `bar`, was played in a break.
 pub fn Breaks.covers_strike(self, bar: Int, time: Int) -> Bool {
+  claim if @planned.any(each => each.first <= bar <= each.last) { result }
+  claim if result {
+    (@planned + @taken).any(each => each.first <= bar <= each.last)
+  }
+
   @covers(bar) or (time < @canceled_at and spans(@taken, bar))
 }
 

@@ -33,6 +33,12 @@ pub type Section {
   matched_until: Int = 0,        // the time of the latest strike that has been given a place
 }
   claim @jump is none or @old_delay is not none
+  // Only UNBREAK takes a bar out of a planned break.
+  claim every method except [cancel_breaks] {
+    every bar: Int {
+      if (old @breaks).covers(bar) { @breaks.covers(bar) }
+    }
+  }
   // **The mark** never goes back, until a START forgets every strike.
   claim every method except [start_again] { @matched_until >= old @matched_until }
 
@@ -105,6 +111,9 @@ pub fn Section.follow(edit self, time: Int) -> Fate? {
   claim Track.add.calls.size <= 1
   claim if Track.add returned :matched(_) { result == :matched and time <= @matched_until }
 
+  // The Track is told of all of the section's breaks.
+  claim before Track.add(_, struck, breaks) { struck == time and breaks == old @breaks }
+
   edit track = @track else return none
   for downbeat in track.close_bars(time) {
     @last_good_bar = max(@last_good_bar, downbeat.bar)
@@ -151,6 +160,16 @@ pub fn Section.search(
   // **No second place.** A search never reads a strike that's already been given a place.
   claim before search.find_beat(_, given, _) {
     every each in given { each > old @matched_until }
+  }
+
+  // **Breaks.** Nor does it read one from a break, canceled or not, up to half a step from its end.
+  claim before search.find_beat(_, given, _) {
+    every each in given {
+      every pause in old @breaks.planned + old @breaks.taken {
+        expected.grid.bar_at(each) < pause.first
+          or (old self).early_grid(expected.grid).bar_at(each) > pause.last
+      }
+    }
   }
 
   // What's played in a break isn't the pattern. The first stroke after it may come a little early.

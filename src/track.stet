@@ -54,6 +54,11 @@ pub fn Track.add(edit self, time: Int, breaks: Breaks) -> Match {
     @hits == old @hits
   }
 
+  // **Breaks.** A strike in a break changes nothing, unless it's for a stroke in a bar outside it.
+  claim (result is :in_break) == breaks.covers_strike((old self).bar_struck(time), time)
+  claim if result is :in_break { identical(self, old self) }
+  claim if result is :matched(place) { not breaks.covers(@pattern.bar_of(place)) }
+
   place = @place_of(time)
   bar = if place is some(found) { @pattern.bar_of(found) } else { @grid.bar_at(time) }
   if breaks.covers_strike(bar, time) { return :in_break }
@@ -70,6 +75,11 @@ pub fn Track.add(edit self, time: Int, breaks: Breaks) -> Match {
   @learn_new_stroke(matched, time)
   @refit()
   :matched(matched)
+}
+
+// The bar of the stroke that a strike is within reach of, or else the bar that it falls in.
+pub spec fn Track.bar_struck(self, time: Int) -> Int {
+  @place_of(time).map(place => place.floor_div(@pattern.steps_per_bar)) else @grid.bar_at(time)
 }
 
 // The nearest place that's struck, if it's within reach.
