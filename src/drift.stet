@@ -239,6 +239,12 @@ pub fn Judge.settle_early(edit self, lateness: Int, delay: Int) {
 // The lateness to count a section's bars by while it has no beat. Halfway between the two that are
 // in time is near enough to either.
 pub fn Judge.expected_lateness(self, delay: Int) -> Int {
+  claim if @stance is some(stance) {
+    is_between(result, stance.kept, stance.feel + delay)
+  } else {
+    result == delay
+  }
+
   stance = @stance else return delay
   (stance.kept + stance.feel + delay) / 2
 }

@@ -17,7 +17,16 @@ pub fn Grid.time_at(self, position: F64) -> F64 { @origin + position * @bar_leng
 
 pub fn Grid.position_at(self, time: Int) -> F64 { (F64(time) - @origin) / @bar_length }
 
-pub fn Grid.bar_at(self, time: Int) -> Int { nearest(@position_at(time).floor()) }
+pub fn Grid.bar_at(self, time: Int) -> Int {
+  // **The bar.** To a millisecond, the time is in that bar, at any playable tempo until 2286.
+  tested claim if 400.0 <= @bar_length <= 4000.0
+      and 0.0 <= @origin <= 1e13
+      and 0.0 <= F64(time) <= 1e13 {
+    -1.0 <= F64(time) - (@origin + F64(result) * @bar_length) <= @bar_length + 1.0
+  }
+
+  nearest(@position_at(time).floor())
+}
 
 pub fn Grid.later_by(self, ms: Int) -> Grid { Grid { ..self, origin: @origin + F64(ms) } }
 

@@ -262,6 +262,23 @@ fn Parade.bar_of(self, run: Run, name: Name, time: Int) -> Int {
 }
 
 pub fn Parade.footing(self, run: Run, name: Name, time: Int) -> Footing {
+  // **Whose bar.** Its breaks go by its own beat, or else by the parade's as late as it should
+  // play.
+  claim if @sections.get(name) is some(section) {
+    lateness = if @sound_delay(name) is some(delay) {
+      section.judge.expected_lateness(delay)
+    } else {
+      none
+    }
+
+    due = if lateness is some(ms) { run.pulse.later_by(ms) } else { run.pulse }
+    bar = (section.beat_at(time) else due).bar_at(time)
+    (result is :on_break) == section.breaks.covers(bar)
+      and every each in section.breaks.planned + section.breaks.taken {
+        if each.first <= bar <= each.last + 12 { result is not :lost }
+      }
+  }
+
   section = @sections.at(name)
   section.footing(@bar_of(run, name, time), section.beat_at(time) is not none)
 }

@@ -110,6 +110,22 @@ test "a strike that arrives late doesn't get a search to read what was played in
   expect avenue.state_in(7) == "finding"
 }
 
+test "a section that hears the lead three bars late takes its break three bars late" {
+  var avenue = avenue(70, band.tamborim)
+  avenue.say("DELAY back 2942\nBREAK caixa 21 40")
+  avenue.play_caixa(1, 20, _ => 3000.0)
+  for (bar, state) in [
+    (23, "in_time"),
+    (24, "on_break"),
+    (43, "on_break"),
+    (44, "finding"),
+    (55, "finding"),
+    (56, "lost"),
+  ] {
+    expect avenue.state_in(bar) == state
+  }
+}
+
 type Length = Int where 1 <= it <= 20
 type Share = Int where 0 <= it <= 1000
 
