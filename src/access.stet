@@ -17,6 +17,13 @@ pub fn read_tokens() -> config.Tokens {
 }
 
 pub fn sign_in(socket: net.Conn, line: Str, tokens: config.Tokens) -> Role fails SignInError {
+  // **Tokens.** A role is the name of the token that the line gave.
+  claim if succeeds {
+    any auth_throttle.verify_token_text(_, token, _) returned outcome {
+      outcome is :valid(name) and name == result.name and line.word_list().get(1) == token
+    }
+  }
+
   ["AUTH", token] = line.words().list() else fail :bad_token
   match auth_throttle.verify_token_text(socket, token, tokens) {
     :valid(name) => Role.from_name(name) else panic("the names were checked at startup")

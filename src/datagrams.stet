@@ -34,6 +34,24 @@ fn next_datagram(socket: net.Socket) -> tasks.Next<List<u8>> {
 fn handle_datagram(datagram: [u8], key: keys.Key) {
   claim before record(body) { is_signed(body: body) returned true }
 
+  // **Signed.** What's recorded is all that follows the first line, which is its HMAC under our
+  // key.
+  claim before record(body) {
+    datagram.cut('\n').1 == body and any keys.verify(used, message, code) returned verified {
+      verified is not none
+        and identical(used, key)
+        and message == body
+        and codec.from_hex(datagram.cut('\n').0) == code
+    }
+  }
+
+  // A good signature is enough.
+  claim if datagram.has('\n') and codec.from_hex(datagram.cut('\n').0) is not none {
+    keys.verify called
+  }
+
+  claim after keys.verify(_, _, _) returned some(_) { record called }
+
   (signature, rest) = datagram.cut('\n')
   if rest is some(body) and is_signed(body, signature, key) { return record(body) }
   shared_state.change(Shared, (parade, _) => parade.count(:unsigned))

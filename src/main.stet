@@ -28,6 +28,22 @@ claim never uses Track.new except [Section.search]
 claim never uses Section.follow except [Parade.hear]
 claim never uses Section.start_again except [Parade.start]
 
+// There's no way around the checks of signatures and roles.
+claim never uses Parade.hear except [datagrams.record]
+claim never uses Parade.locate except [datagrams.record]
+claim never uses datagrams.record except [datagrams.handle_datagram]
+claim never uses talk.apply except [talk.reply_to]
+claim never uses talk.reply_to except [talk.handle_connection]
+claim never uses Parade.set_section except [talk.apply]
+claim never uses Parade.add_truck except [talk.apply]
+claim never uses Parade.set_air except [talk.apply]
+claim never uses Parade.remove except [talk.apply]
+claim never uses Parade.set_lead except [talk.apply]
+claim never uses Parade.add_break except [talk.apply]
+claim never uses Parade.clear_breaks except [talk.apply]
+claim never uses Parade.start except [talk.apply]
+claim never uses Parade.set_tempo except [talk.apply]
+
 data Options is cli.Cli {
   listen: net.Address,  // for the sensors' UDP, and for the director's and the crew's TCP
 }

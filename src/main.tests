@@ -162,6 +162,24 @@ test "a datagram without the right signature is only counted" {
   })
 }
 
+test "a signature has to be whole, and fits no datagram with a byte changed" {
+  with_server(() => {
+    direct(["TRUCK back"])
+    body = "AT back {Clock.now().ms()} 10 0"
+    good = signed(body)
+    for at in 0..good.size {
+      var forged = copy good.bytes
+      forged[at] = if good[at] == '0' { '1' } else { '0' }
+      send_datagram("sensors", forged)
+    }
+
+    for size in 0..64 { send_datagram("sensors", "{good.first_bytes(size)}\n{body}") }
+
+    send_datagram("sensors", good)
+    expect counts() == ["located 1", "unsigned {good.size + 64}"]
+  })
+}
+
 test "a line that can't be used is counted, and doesn't spoil the rest" {
   with_server(() => {
     direct(["SECTION surdo x...x..x"])

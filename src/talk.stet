@@ -18,6 +18,8 @@ pub const options: listener.Options = listener.Options {
 }
 
 pub fn handle_connection(edit connection: listener.Connection, tokens: config.Tokens) {
+  claim before reply_to(role, _) { last access.sign_in returned signed_in and signed_in == role }
+
   connection.mark_idle()
   greeting = connection.read_line(max_line_size).utf8_lossy()
   role = access.sign_in(connection.socket, greeting, tokens) catch e {
