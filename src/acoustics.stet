@@ -21,8 +21,17 @@ pub fn Soundscape.arrival(self, source: Source, listener: Position) -> Int {
   source.delay + @travel(source.position, listener)
 }
 
+spec fn Source.is_nearer(self, other: Source, listener: Position) -> Bool {
+  @position.distance_to(listener) < other.position.distance_to(listener)
+}
+
 // The source that a listener plays along with, which is the nearest, and so the loudest.
 pub fn Soundscape.cue(self, listener: Position) -> Source {
+  // **The cue** is the lead, unless a truck is nearer. No truck is nearer than it.
+  claim identical(result, @lead)
+    or (result.is_nearer(@lead, listener) and any each in @trucks { identical(each, result) })
+  claim every each in @trucks { not each.is_nearer(result, listener) }
+
   truck =
     @trucks.min_by(each => (each.position.distance_to(listener), each.name[..])) else return @lead
   if truck.position.distance_to(listener) < @lead.position.distance_to(listener) {
@@ -32,6 +41,23 @@ pub fn Soundscape.cue(self, listener: Position) -> Source {
   }
 }
 
+// Which of `listeners` play along with the truck that has this name, by their indexes.
+pub fn Soundscape.followers(self, name: Str, listeners: [Position]) -> List<Int> {
+  // **Followers** are those whose cue it is, and all of them.
+  claim every at in result { 0 <= at < listeners.size }
+  claim every at in 0..listeners.size { result.has(at) == (@cue(listeners[at]).name == name) }
+
+  var found = List<Int>()
+  for at, listener in listeners {
+    invariant every each in found { 0 <= each < at }
+    invariant every each in 0..at { found.has(each) == (@cue(listeners[each]).name == name) }
+
+    if @cue(listener).name == name { found.push(at) }
+  }
+
+  found
+}
+
 // An echo is the longest that any listener hears between a truck's sound and the lead's own.
 pub type Advice { pub readonly delay: Int, pub readonly echo_now: Int, pub readonly echo_then: Int }
   // **Never negative.** A loudspeaker can't play a sound before it's made.
@@ -39,6 +65,17 @@ pub type Advice { pub readonly delay: Int, pub readonly echo_now: Int, pub reado
 
 // The delay that's best for these listeners, or none if there aren't any.
 pub fn Soundscape.advise(self, truck: Source, listeners: [Position]) -> Advice? {
+  claim (result is none) == listeners.is_empty()
+
+  // **The echo.** With that delay, no listener hears the truck and the lead further apart than it
+  // says.
+  claim if result is some(advice) {
+    every each in listeners {
+      (advice.delay + @travel(truck.position, each) - @travel(@lead.position, each)).abs()
+        <= advice.echo_then
+    }
+  }
+
   head_starts = listeners.map(each => @travel(@lead.position, each) - @travel(truck.position, each))
   least_echo(head_starts, truck.delay)
 }

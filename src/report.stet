@@ -125,9 +125,8 @@ fn delays(parade: Parade) -> List<Text> {
 fn advice_fields(parade: Parade, name: Name) -> Text? {
   sound = try parade.soundscape()
   truck = try sound.trucks.first_where(each => each.name == name)
-  listeners = parade.sections.keys()
-    .filter_map(each => parade.sections.at(each).locator.position())
-    .filter(listener => sound.cue(listener).name == name)
+  positions = parade.sections.keys().filter_map(each => parade.sections.at(each).locator.position())
+  listeners = sound.followers(name, positions).map(at => positions[at])
   advice = sound.advise(truck, listeners) else return "no_listeners"
   "echo={advice.echo_now} suggest={advice.delay} echo_then={advice.echo_then}"
 }

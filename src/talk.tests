@@ -605,3 +605,35 @@ test "human drummers are placed right after a jump, and aren't blamed" {
 
   expect avenue.state("caixa") == "in_time" and not avenue.was_blamed()
 }
+
+// ## Suggested delays
+
+type Place = Int where -6 <= it <= 6  // Few enough for ties, and 100 ms of sound apart.
+
+test "each truck gets the best delay for the sections that are nearest to it" (
+  lead: Place,
+  sections: [Place; 3],
+  trucks: [Place; 3],
+) {
+  var avenue = avenue(0)
+  avenue.say("REMOVE back")
+  avenue.put("surdo", 34.625 * F64(lead))
+  for at in reverse 0..3 {
+    avenue.say("SECTION s{at} x\nTRUCK t{at}")
+    avenue.put("s{at}", 34.625 * F64(sections[at]))
+    avenue.put("t{at}", 34.625 * F64(trucks[at]))
+  }
+
+  // A tie goes to the lead, and then to the first truck by name.
+  sources = [lead, trucks[0], trucks[1], trucks[2]]
+  for at, truck in trucks {
+    head_starts = sections
+      .filter(place => sources.find_min_by(source => (source - place).abs()) == at + 1)
+      .map(place => 100 * ((lead - place).abs() - (truck - place).abs()))
+    echoes = List.filled_by(1201, delay => head_starts.map(it => (it - delay).abs()).max() else 0)
+    best = echoes.find_min_by(echo => echo) else panic("there are delays to try")
+    advice = "echo={echoes[0]} suggest={best} echo_then={echoes[best]}"
+    expect avenue.ask("DELAYS")[at]
+      == "truck t{at} delay=0 {if head_starts.is_empty() { "no_listeners" } else { advice }}"
+  }
+}
