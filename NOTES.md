@@ -2,6 +2,7 @@
 
 ## Open questions about the spec
 - **Is a section in time if it stops between the two places?** It is now, since it looks like one that's easing over. So a drift toward the new sound isn't reported until it passes it, and a section that's already dragging when the delay grows is then called in time.
+- **Should a quick drift just after a jump be taken for a move?** It is now, if an even pattern then fits the new sound better than its old place, since the rule is to take the better fit. But that hides the drift, against rule 5.
 
 ## Rules that must always hold
 1. Our steady swing is never reported as drift.
@@ -19,13 +20,14 @@
 - A section follows the nearest of the lead and the trucks. Its position is the average of its last two seconds of reports.
 - Its first three bars beside the lead set its feel, so a steady offset isn't drift, unless it's earlier than the lead plays or later than it's heard by more than swing explains. Sending its SECTION again learns the feel afresh. A new lead, or a new pattern for the lead, does that for everyone.
 - When the sound's delay changes, a section may follow it or keep its place, and is in time anywhere between the two. Once it has sat on the new sound for 12 bars, it's measured from there alone. Within 20 ms counts as on the sound, or for a section that hasn't moved by more than that, within a third of the change.
-- A jump is a change of over 20 ms in a section's `sound` from one bar to the next, and changes within three bars count as one jump. For 12 bars of playing beside the lead, a section that leaps and then stays level is moved to the place that fits better. That takes 7 to 10 bars from the leap, or 4 more with a pattern of four bars. A later leap is only placed if it costs the section its beat.
+- A jump is a change of over 20 ms in a section's `sound` from one bar to the next, and changes within three bars count as one jump. For 12 bars of playing beside the lead, a section that leaps and then stays level is moved to the place that fits better. That takes 7 to 10 bars from the leap, or 4 more with a pattern of four bars. So is one that has eased over too fast to be followed, once it has sat on the new sound for three bars. A later leap is only placed if it costs the section its beat.
 - A section that was drifting when the delay jumped may also be found with that drift, at either place.
 - If the delay jumps before a section's feel is learned, as it may with a new lead, the feel is learned from the nearer of the old sound and the new, once the section stands still or 12 bars have passed.
+- No more than 12 of a section's bars are left unread between verdicts, even if its place is still in doubt.
 - `began` names the section whose rush started first, for as long as anyone is rushing.
 - Swing may move a stroke by up to half a step, and two strokes by three quarters of a step from each other. Write heavier swing with fewer steps to the bar.
-- A beat is found from four bars of one sensor's strikes, or two cycles if that's longer. Its tempo has to be within 10% of the lead's, and at the start the lead's within 10% of the director's.
-- Patterns count from bar 1, and go on counting through breaks. Whatever is played in a break is ignored. After more than two bars of break, the beat is found afresh.
+- A beat is found from four bars of one sensor's strikes, or two cycles if that's longer. Its tempo has to be within 10% of the lead's, and at the start the lead's within 10% of the director's. It isn't taken while a tempo with more or fewer strokes to a cycle would fit with less swing and scatter.
+- Patterns count from bar 1, and go on counting through breaks. Whatever is played in a break is ignored, but the first stroke after it may come up to half a step early. After more than two bars of break, the beat is found afresh.
 - UNBREAK takes effect at once, in the middle of a bar. The bars of a break that have gone by, up to the one that the section is in, stay excused until the next START, even if the BREAK was sent late.
 - An even pattern sounds the same a step later, so it's taken to come in on the beat that it hears, or at the place that it kept if that fits better. The lead should have a pattern with a shape, or the count can slip by a step in a long break.
 - A strike that arrives after its section has played on into the second bar after it is dropped. So is one that's older than its sensor's latest 200.

@@ -103,22 +103,30 @@ Send `AUTH token`, and then one command on each line. The reply is `OK` or `ERR 
 There's room for 64 sections, 64 trucks, 4,096 sensors and 1,000 breaks in each section.
 
 ### When the sound's delay jumps
-A DELAY, a change of cue or anything else may make a section's `sound` jump. The section is then in time on the new sound, and where it was. An even pattern sounds the same a step later, so the section is taken to be at whichever of the two its strikes fit better, and on a tie the new sound. That's settled within 12 bars of the change, or of its coming back from a break, and it may be `finding` for some of them. It can take longer if the section waits more than two bars to move, or has a pattern of over two bars. A section that eases over is followed all the way. Once it has sat on the new sound for 12 bars, it's measured from there.
+A DELAY, a change of cue or anything else may make a section's `sound` jump. The section is then in time on the new sound, and where it was. An even pattern sounds the same a step later, so the section is taken to be at whichever of the two its strikes fit better, and on a tie the new sound. That's settled within 12 bars of the change, or of its coming back from a break, and it may be `finding` for some of them. It can take longer if the section waits more than two bars to move, or has a pattern of over two bars. Once it has sat on the new sound for 12 bars, it's measured from there.
 
-**When the jump is close to a whole number of steps, the two places can't be told apart,** so `lands` may be out by whole steps, and a later drift may be misread. Close is within 2 ms for exact playing, and about 20 ms for human playing. At 120 beats a minute, a step of `xxxxxxxx` is 125 ms.
+A section that eases over by up to about 20 ms a bar is followed all the way. A quicker ease may be too fast to follow. The section is then `finding` for a while, and is placed within 12 bars of arriving, if it sits on the new sound by about nine bars after the jump.
+
+**A drift toward the new sound looks like easing over, so it isn't reported until it's 40 ms past that sound.** A quick drift the other way, just after a jump, can be taken for a move onto the new sound if the pattern fits better there than where it was.
+
+**When the jump is close to a whole number of steps, the two places can't be told apart,** so `lands` may be out by whole steps, and a later drift may be misread. Close is within 5 ms for exact playing, and about 20 ms for human playing, for a quick ease, or for swung playing before its feel is learned. At 120 beats a minute, a step of `xxxxxxxx` is 125 ms.
 
 ## How it works
 **search.stet** finds a section's beat and swing, and **track.stet** then matches strikes and follows the tempo. **acoustics.stet** works out when the lead's sound reaches each section. **judging.stet** sets each finished bar beside the lead's, and **drift.stet** gives the verdict. After a jump in the delay, **jump.stet** checks that a section is being tracked at the right place. **parade.stet** holds the state, which **datagrams.stet** and **talk.stet** change.
 
 ## How sure it is
-These are proved:
-- **Swing.** A section whose downbeats keep the same distance from what it hears, within what swing allows, is never said to drift, however the sound's delay changes. Working out those downbeats from swung strikes is only tested, and so are the lead's own verdict, and choosing which sound a section is playing to if the delay jumps before its feel is learned.
-- **Sound.** Once its feel is learned, a section that keeps its lateness or follows the sound is in time. One that's over 40 ms ahead of both is rushing, and over 40 ms behind both is dragging. Working out the sound's delay is only tested, and so are placing a section after a jump, leaving its bars unread while that's in doubt, and moving the lateness that it keeps onto a new sound that it has followed.
-- **Breaks.** A section is never lost in a bar of a planned break, or in the 12 bars after it. That still holds for the bars that had gone by when a break was canceled, and canceling excuses no others. Working out which bar it is, and finding the beat again, are only tested.
-- **One place.** A sensor admits a strike only once, and only an admitted strike is followed, once. Counting it at a place counts it at no other. A search reads only strikes that are later than a section's mark of its last match. That the mark is kept up, and that a search gives each strike one place, are only tested.
-- **Delays.** A suggested delay is never negative, and no other delay leaves a shorter echo, given the travel times. Those times, and which sections follow a truck, are only tested.
-- **Access.** The crew's requests never reach the code that carries out the director's commands, and a datagram is recorded only after its signature check has passed. The checks of tokens and signatures themselves are only tested.
+These are proved. A *reading* is how long after the lead's downbeat a section's came, in one bar.
+- **Swing.** However the sound's delay changes, a section is never said to drift if its readings stay within 20 ms of one distance from the sound, or within 5 ms of one distance from the lead. The readings that its feel is learned from have to be ones that sound and swing explain, and for a section that follows the sound, no nearer to a sound from before a jump. The lead begins to drift just when its `gain` passes 40 ms either way. Taking swing out of strikes to get those readings and that gain is only tested.
+- **Sound.** Once its feel is learned, a section is in time anywhere from the place that it keeps to the sound. `ahead` is exactly how far it's outside those, and over 40 ms is rushing or dragging. The place that it keeps moves only toward the sound, and only to within 20 ms of as far as it has followed, and ten readings in a row that are right on the sound put it there. `ahead` and that movement leave out one case: a section that a jump finds on the sound from before it may be measured from there. That case is only tested, and so are working out the sound's delay and placing a section after a jump.
+- **Waiting for a verdict.** Readings are only skipped after a jump. At most 12 go by between verdicts, or 15 before the first, however many jumps there are. That a section has its beat, and so gets readings, is only tested.
+- **Breaks.** A section is never lost in a bar of a planned break, or in the 12 bars after it. Its bars are counted by its own beat, or else by the parade's, as late as it should play. That still holds for the bars that had gone by when a break was canceled, and canceling excuses no others. While it has the beat, a strike in a break is given no place and doesn't count as a stray. A search reads none from a break either, but for the last half step, where the next stroke may come early. Turning a time into a bar, finding the beat again, and keeping the parade's count are only tested.
+- **One place.** A sensor admits a strike only once, and only an admitted strike is followed, once. Counting it at a place counts it at no other, and a search gives each strike one place at most. Both move the section's mark past the strikes that they place. A search reads only strikes after that mark, and only START moves it back. That a sensor's record lasts until a START or a REMOVE is only tested.
+- **Delays.** A suggested delay is never negative, and no other delay leaves a shorter echo, given the travel times. No truck is nearer to a section than its cue, which is the lead unless a truck is nearer, and a truck's followers are just those whose cue it is. The travel times, and putting these together in the reply to DELAYS, are only tested.
+- **Access.** A connection has the role that its token is named for, and only the director's requests reach the code that carries out the director's commands. A report is recorded only if its datagram's first line passed as the HMAC of all the rest, and every such datagram is read. Stet's libraries do the comparing of tokens and HMACs, which is only tested here, as is reading the secrets at startup.
 
-The rest is only tested, mostly on simulated parades with swing, human timing, and lost and reordered datagrams. It hasn't heard real drums. In those simulations, patterns of eight steps a bar held up to 12 ms of timing error (as a standard deviation), and those of sixteen up to 8 ms. Looser playing gets gaps and an occasional false verdict. With 6 ms of error, an even pattern that began to rush or ease over just after a jump was taken to have leapt in up to 5% of trials.
+The rest is only tested, mostly on simulated parades with swing, human timing, and lost and reordered datagrams. It hasn't heard real drums. In those simulations:
+- Patterns of eight steps a bar held up to 12 ms of timing error (as a standard deviation), and those of sixteen up to 8 ms. Looser playing gets gaps and an occasional false verdict.
+- After a jump of up to 400 ms, with 6 ms of error, up to 0.4% of the sections that stayed, leapt or eased over got a false verdict, and up to 4% ended with `lands` out. With exact playing, up to 0.2% got one.
+- Of the sections that drifted away from the new sound just after a jump, 0.3% were missed if they went 80 ms in eight bars, and a quarter if they went 60 ms in two.
 
 test/run.stet plays the largest parade through the built server, which is 35,000 strikes a second. On one core it took over 200,000 a second, in 25 MB.
