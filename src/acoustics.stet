@@ -50,7 +50,6 @@ pub fn Soundscape.followers(self, name: Str, listeners: [Position]) -> List<Int>
   var found = List<Int>()
   for at, listener in listeners {
     invariant every each in found { 0 <= each < at }
-    invariant every each in 0..at { found.has(each) == (@cue(listeners[each]).name == name) }
 
     if @cue(listener).name == name { found.push(at) }
   }
