@@ -117,7 +117,7 @@ A section that eases over by up to about 20 ms a bar is followed all the way. A 
 ## How sure it is
 These are proved. A *reading* is how long after the lead's downbeat a section's came, in one bar.
 - **Swing.** However the sound's delay changes, a section is never said to drift if its readings stay within 20 ms of one distance from the sound, or within 5 ms of one distance from the lead. The readings that its feel is learned from have to be ones that sound and swing explain, and for a section that follows the sound, no nearer to a sound from before a jump. The lead begins to drift just when its `gain` passes 40 ms either way. Taking swing out of strikes to get those readings and that gain is only tested.
-- **Sound.** Once its feel is learned, a section is in time anywhere from the place that it keeps to the sound. `ahead` is exactly how far it's outside those, and over 40 ms is rushing or dragging. The place that it keeps moves only toward the sound, and only to within 20 ms of as far as it has followed, and ten readings in a row that are right on the sound put it there. `ahead` and that movement leave out one case: a section that a jump finds on the sound from before it may be measured from there. That case is only tested, and so are working out the sound's delay and placing a section after a jump.
+- **Sound.** Once its feel is learned, a section is in time anywhere from the place that it keeps to the sound. `ahead` is exactly how far it's outside those, and over 40 ms is rushing or dragging. The place that it keeps moves only toward the sound, and only to within 20 ms of as far as it has followed, and each verdict that finds it right on the sound counts toward the ten that put it there. `ahead` and that movement leave out one case: a section that a jump finds on the sound from before it may be measured from there. That case is only tested, and so are working out the sound's delay and placing a section after a jump.
 - **Waiting for a verdict.** Readings are only skipped after a jump. At most 12 go by between verdicts, or 15 before the first, however many jumps there are. That a section has its beat, and so gets readings, is only tested.
 - **Breaks.** A section is never lost in a bar of a planned break, or in the 12 bars after it. Its bars are counted by its own beat, or else by the parade's, as late as it should play. That still holds for the bars that had gone by when a break was canceled, and canceling excuses no others. While it has the beat, a strike in a break is given no place and doesn't count as a stray. A search reads none from a break either, but for the last half step, where the next stroke may come early. Turning a time into a bar, finding the beat again, and keeping the parade's count are only tested.
 - **One place.** A sensor admits a strike only once, and only an admitted strike is followed, once. Counting it at a place counts it at no other, and a search gives each strike one place at most. Both move the section's mark past the strikes that they place. A search reads only strikes after that mark, and only START moves it back. That a sensor's record lasts until a START or a REMOVE is only tested.
@@ -126,7 +126,7 @@ These are proved. A *reading* is how long after the lead's downbeat a section's 
 
 The rest is only tested, mostly on simulated parades with swing, human timing, and lost and reordered datagrams. It hasn't heard real drums. In those simulations:
 - Patterns of eight steps a bar held up to 12 ms of timing error (as a standard deviation), and those of sixteen up to 8 ms. Looser playing gets gaps and an occasional false verdict.
-- After a jump of up to 400 ms, with 6 ms of error, up to 0.4% of the sections that stayed, leapt or eased over got a false verdict, and up to 4% ended with `lands` out. With exact playing, up to 0.2% got one.
+- After a jump of up to 400 ms, with 6 ms of error, up to 0.4% of the sections that stayed, leapt or eased over got a false verdict, and up to about 4% ended with `lands` out. With exact playing, up to 0.2% got one.
 - Of the sections that drifted away from the new sound just after a jump, 0.3% were missed if they went 80 ms in eight bars, and a quarter if they went 60 ms in two.
 
 test/run.stet plays the largest parade through the built server, which is 35,000 strikes a second. On one core it took over 200,000 a second, in 25 MB.
