@@ -606,6 +606,24 @@ test "human drummers are placed right after a jump, and aren't blamed" {
   expect avenue.state("caixa") == "in_time" and not avenue.was_blamed()
 }
 
+// ## A new lead
+
+test "the old lead isn't blamed for staying where it was, or for moving onto the new lead's sound" {
+  moved = each(0.0, 492.0)
+  var avenue = avenue(30, band.tamborim)
+  avenue.say("REMOVE back")
+  avenue.play("surdo", Drummer { rhythm: band.surdo }, 31, 60, 0.0, _ => moved)
+  avenue.play_caixa(1, 60, _ => 246.0)
+  avenue.go_to(31.0)
+  avenue.say("LEAD caixa")
+  for bar in 31..=60 {
+    avenue.go_to(F64(bar) + 0.5)
+    expect avenue.state("surdo") is "finding" | "playing" | "in_time"
+  }
+
+  expect avenue.state("surdo") == "in_time"
+}
+
 // ## Suggested delays
 
 type Place = Int where -6 <= it <= 6  // Few enough for ties, and 100 ms of sound apart.
