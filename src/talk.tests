@@ -624,6 +624,49 @@ test "the old lead isn't blamed for staying where it was, or for moving onto the
   expect avenue.state("surdo") == "in_time"
 }
 
+type Meters = Int where -120 <= it <= 120
+type Part = was_lead | listens(Meters) | watches(Meters)
+
+// How long sound takes to go from one place on the avenue to another.
+fn travel(from: F64, to: F64) -> F64 { (to - from).abs() / 0.3461 }
+
+test "wherever the new lead stands, a section may stay or move onto its sound, and drift shows" (
+  role: Part,
+  new_lead: Meters,
+  is_swung: (Bool, Bool),
+  has_followed: Bool,
+  is_lead_resent: Bool,
+) {
+  set_time_limit(120s)
+  (x, before) = match role {
+    :was_lead => (0.0, 0.0)
+    :listens(meters) => (F64(meters), travel(0.0, F64(meters)))
+    :watches(meters) => (F64(meters), 0.0)
+  }
+
+  lead_late = travel(0.0, F64(new_lead))
+  sound = lead_late + travel(F64(new_lead), x)
+  after = if has_followed and role is not :watches(_) { sound } else { before }
+  drift = if after == sound { 100.0 } else { -100.0 }
+  swings = [is_swung.0, is_swung.1].map(it => List.filled(1, if it { 0.25 } else { 0.0 }))
+  agogo = Drummer { rhythm: band.surdo, swing: swings[0] }
+  var avenue = avenue(85, band.tamborim)
+  avenue.say("REMOVE back\nSECTION agogo {band.surdo}")
+  if role is :was_lead { avenue.say("LEAD caixa") }
+  avenue.play("agogo", agogo, 1, 85, F64(new_lead), _ => lead_late)
+  avenue.play("caixa", Drummer { rhythm: band.tamborim, swing: swings[1] }, 1, 85, x, at => {
+    (if at < 21.0 { before } else { after }) + drift * ramp(at, 66.0, 76.0)
+  })
+
+  avenue.go_to(21.0)
+  avenue.say("LEAD agogo")
+  avenue.go_to(48.0)
+  if is_lead_resent { avenue.say("SECTION agogo {band.surdo}") }
+  avenue.expect_verdict(65, "in_time", 0)
+  expect not avenue.was_blamed()
+  expect avenue.state_in(84) == if drift > 0.0 { "dragging" } else { "rushing" }
+}
+
 // ## Suggested delays
 
 type Place = Int where -6 <= it <= 6  // Few enough for ties, and 100 ms of sound apart.
