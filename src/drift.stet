@@ -49,6 +49,7 @@ fn next_trend(before: Trend?, ahead: Int, spot: Spot) -> Trend {
 pub data Stance {
   feel: Int,
   kept: Int,
+  is_by_eye: Bool,          // It came in further ahead of the sound than swing explains.
   has_moved: Bool = false,  // since it last settled, and by more than wobble
   bars_on_sound: Int = 0,
 }
@@ -65,15 +66,16 @@ data Reading { lateness: Int, delay: Int }
 fn Stance.learn(first: Reading, second: Reading, third: Reading, max_feel: Int) -> Stance {
   total = [first, second, third].sum(each => each.lateness - each.delay)
 
-  // A section that comes in before the lead plays, or long after it's heard, isn't just swinging.
-  feel = (total / 3).clamp(-third.delay - max_feel, max_feel)
-  longest_delay = max(first.delay, max(second.delay, third.delay))
+  // A section that comes in before both the lead and its sound, or long after, isn't just swinging.
+  soonest = min(third.delay, 0) - max_feel
+  feel = (total / 3).clamp(soonest - third.delay, max_feel)
+  longest_delay = max(max(first.delay, second.delay), max(third.delay, 0))
 
   // If the delay changed under a section that stood still, its mean feel isn't where it played.
   earliest = min(first.lateness, min(second.lateness, third.lateness))
   latest = max(first.lateness, max(second.lateness, third.lateness))
-  kept = (feel + third.delay).clamp(earliest, latest).clamp(-max_feel, longest_delay + max_feel)
-  Stance { feel, kept }
+  kept = (feel + third.delay).clamp(earliest, latest).clamp(soonest, longest_delay + max_feel)
+  Stance { feel, kept, is_by_eye: third.lateness < third.delay - max_feel }
 }
 
 // Returns how far ahead the section is, after allowing for as much as sound can explain.
@@ -92,7 +94,9 @@ fn Stance.read(edit self, lateness: Int, delay: Int, bars: Int) -> Int {
   excused - lateness
 }
 
-fn Stance.settle(edit self, delay: Int) { self = Stance { feel: @feel, kept: @feel + delay } }
+fn Stance.settle(edit self, delay: Int) {
+  self = Stance { ..self, kept: @feel + delay, has_moved: false, bars_on_sound: 0 }
+}
 
 pub type Judge {
   first_readings: List<Reading> = [],
@@ -148,8 +152,9 @@ pub spec fn Judge.wait(self) -> Int {
 }
 
 // Takes a reading of a section against the lead. `max_feel` is the most that swing can account for.
+// `delay` is negative for the sound of a former lead, if that arrives before this one plays.
 pub fn Judge.compare(edit self, lateness: Int, delay: Int, max_feel: Int, spot: Spot) {
-  require delay >= 0 and max_feel >= 0
+  require max_feel >= 0
 
   // **Steady swing.** However the delay changes, a section that keeps its feel is always in time.
   claim if (old self).has_only_seen(lateness - delay) and (lateness - delay).abs() <= max_feel {

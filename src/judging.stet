@@ -21,6 +21,7 @@ fn Parade.judge(edit self, run: Run, name: Name, time: Int) {
 }
 
 fn Parade.judge_tempo(edit self, run: Run, name: Name, spot: Spot) {
+  @sections.at_to_edit(name).notice_delay(0)  // It follows its own sound, until there's a new lead.
   earlier = @sections.at(name).downbeat_of(spot.bar - tempo_bars) else return
   if earlier < run.tempo_since { return }
   planned = grid.nearest(F64(tempo_bars) * grid.bar_length_at(run.tempo))
@@ -31,8 +32,7 @@ fn Parade.judge_lateness(edit self, run: Run, name: Name, spot: Spot) {
   lead = @lead_section()
   played = lead.downbeat_of(spot.bar) else return
   delay = @sound_delay(name) else panic("sections that have played have positions")
-  swing = lead.pattern.max_swing() + @sections.at(name).pattern.max_swing()
-  max_feel = grid.nearest(swing * run.pulse.bar_length)
+  max_feel = @sections.at(name).max_feel(lead, run.pulse)
   @sections.at_to_edit(name).compare(spot.time - played, delay, max_feel, spot)
 }
 
@@ -57,9 +57,16 @@ fn Parade.update_origin(edit self, bar: Int) {
   @origin = rushing.min_by(each => each.spot.bar)
 }
 
-fn Parade.judge_afresh(edit self) {
+// Call it while the old lead is still the lead.
+fn Parade.judge_afresh(edit self, new_lead: Name) {
+  run = @run else return
+  delay = @sections.at(new_lead).followed_delay() else @sound_delay(new_lead) else 0
+  place = @sections.at(new_lead).kept() else delay
   @origin = none
-  for name in @sections.keys() { @sections.at_to_edit(name).judge_afresh() }
+  for name in @sections.keys() {
+    max_feel = @sections.at(name).max_feel(@sections.at(new_lead), run.pulse)
+    @sections.at_to_edit(name).judge_afresh(place, delay, max_feel)
+  }
 }
 
 // The pulse is the lead's beat. While the lead is out, any section that isn't drifting carries it.
@@ -71,7 +78,7 @@ fn Parade.keep_pulse(edit self, name: Name, time: Int) {
   } else {
     if @lead_section().beat_at(time) is not none { return }
     if section.judge.trend is some(trend) and trend.verdict is not :in_time { return }
-    section.judge.stance?.kept else @sound_delay(name) else 0
+    section.kept() else @sound_delay(name) else 0
   }
 
   if edit @run is some(run) { run.pulse = beat.later_by(-lateness) }

@@ -65,7 +65,7 @@ pub fn new() -> SharedState<Parade> { shared_state.new(Parade {}, Parade.visit_t
 
 // A section that's already there keeps its breaks, and its beat is found afresh.
 pub fn Parade.set_section(edit self, name: Name, pattern: Pattern, now: Int) {
-  if @lead == name { @judge_afresh() }
+  if @lead == name { @judge_afresh(name) }
   first_bar = max(@run?.pulse.bar_at(now) else 1, 1)
   if edit @sections.get_to_edit(name) is some(section) {
     return section.change_pattern(pattern, first_bar)
@@ -101,7 +101,7 @@ pub fn Parade.remove(edit self, name: Name) {
 
 pub fn Parade.set_lead(edit self, name: Name) {
   if not @sections.has(name) { fail Refusal.unknown_name }
-  if @lead != name { @judge_afresh() }
+  if @lead != name { @judge_afresh(name) }
   @lead = name
 }
 

@@ -28,6 +28,8 @@ pub type Section {
   delay: Int? = none,      // of its sound, when that was last worked out
   old_delay: Int? = none,  // before its latest jump
   jump: Jump? = none,
+  former_place: Int? = none,     // the lateness that it kept before it was judged afresh
+  former_feel: Int = 0,          // and its feel then
   is_provisional: Bool = false,  // The beat was found with no lead to place it by.
   last_good_bar: Int,            // or the bar before it was first due to play
   matched_until: Int = 0,        // the time of the latest strike that has been given a place
@@ -60,8 +62,40 @@ pub fn Section.change_pattern(edit self, pattern: Pattern, first_bar: Int) {
   }
 }
 
-// What was learned of it was measured against the lead, as that played then.
-pub fn Section.judge_afresh(edit self) {
+// The most that its swing and the lead's can put between their beats, in milliseconds.
+pub fn Section.max_feel(self, lead: Section, beat: Grid) -> Int {
+  grid.nearest((lead.pattern.max_swing() + @pattern.max_swing()) * beat.bar_length)
+}
+
+// How long after the lead it plays when it's in time.
+pub fn Section.kept(self) -> Int? { @judge.stance?.kept else @former_place }
+
+// How long after it hears the lead it plays.
+fn Section.feel(self) -> Int { @judge.stance?.feel else @former_feel }
+
+// The delay of the sound that it has been playing to, or where it plays if it doesn't go by ear.
+pub fn Section.followed_delay(self) -> Int? {
+  stance = @judge.stance else return (@old_delay else @delay else @former_place)
+  if stance.is_by_eye { stance.kept } else { stance.kept - stance.feel }
+}
+
+// What was learned of it was measured against the lead, as that played then. So were the new lead's
+// `lead_place` and `lead_delay`. The sound that it has followed becomes the one before a jump.
+pub fn Section.judge_afresh(edit self, lead_place: Int, lead_delay: Int, max_feel: Int) {
+  followed = @followed_delay()
+  @former_place = (@kept() else followed).map(place => place - lead_place)
+  @delay = followed.map(delay => delay - lead_delay)
+  @former_feel = 0
+  if (@former_place, @delay) is (some(place), some(delay)) {
+    if @judge.stance?.is_by_eye == true or place < delay - max_feel {
+      // One that doesn't go by that sound only needs an excuse if it's now ahead of the lead.
+      @delay = if place < -drift.slight { place } else { none }
+    } else {
+      @former_feel = place - delay
+    }
+  }
+
+  @downbeats.clear()
   @judge = Judge.new()
   @old_delay = none
   @jump = none
@@ -227,8 +261,8 @@ pub fn Section.notice_delay(edit self, delay: Int) {
 
 // How long after the lead a search may find it: on the sound, which comes first, or where it was.
 pub fn Section.places(self, delay: Int) -> List<Int> {
-  feel = @judge.stance?.feel else 0
-  kept = @judge.stance?.kept else delay
+  feel = @feel()
+  kept = @kept() else delay
   jump = @jump else return [feel + delay, kept]
 
   // It may have reached the old sound since it was last read, or have taken a drift along.
@@ -251,6 +285,8 @@ pub fn Section.check_place(edit self, time: Int, lead: Grid) {
 
 // Takes a reading against the lead, unless the section may not be where it's being tracked.
 pub fn Section.compare(edit self, lateness: Int, delay: Int, max_feel: Int, spot: Spot) {
+  require delay >= 0
+
   // **Steady swing.** A section that follows the sound with up to 20 ms of wobble is never blamed.
   // - While its feel is being learned, it has to be no nearer to a sound from before a jump.
   claim every feel: Int {
@@ -308,30 +344,35 @@ pub fn Section.compare(edit self, lateness: Int, delay: Int, max_feel: Int, spot
   @notice_delay(delay)
   old_delay = @old_delay else delay
   is_learning = @judge.stance is none
+  new_sound = @feel() + delay
   if edit @jump is some(jump) {
     if jump.stayed is none { @judge.settle_early(lateness, old_delay) }
     is_moving = not jump.is_still(lateness)
-    jump.set_places(lateness, (@judge.stance?.feel else 0) + delay)
+    jump.set_places(lateness, new_sound)
     if (jump.doubts(lateness) or (is_learning and is_moving)) and @judge.skip(spot.bar) { return }
   }
 
   // A feel is learned from the sound that the section is playing to.
-  is_on_old = is_learning and (lateness - old_delay).abs() < (lateness - delay).abs()
+  heard = lateness - @former_feel
+  is_on_old = is_learning and (heard - old_delay).abs() < (heard - delay).abs()
   @judge.compare(lateness, if is_on_old { old_delay } else { delay }, max_feel, spot)
 }
 
-spec fn Section.is_on_sound(self, lateness: Int, delay: Int, max_feel: Int) -> Bool {
-  is_within(lateness, max_feel, delay)
-    and (lateness - delay).abs() <= (lateness - (@old_delay else delay)).abs()
+// Whether it's nearer to the sound from before a jump, allowing for the feel that it used to have.
+spec fn Section.is_nearer_old_sound(self, lateness: Int, delay: Int) -> Bool {
+  @old_delay is some(old_delay)
+    and (lateness - @former_feel - old_delay).abs() < (lateness - @former_feel - delay).abs()
 }
 
-// It's on either sound, or between the lead and both of them.
+spec fn Section.is_on_sound(self, lateness: Int, delay: Int, max_feel: Int) -> Bool {
+  is_within(lateness, max_feel, delay) and not @is_nearer_old_sound(lateness, delay)
+}
+
+// It's on the nearer sound, or between the lead and both of them.
 spec fn Section.can_explain(self, lateness: Int, delay: Int, max_feel: Int) -> Bool {
   old_delay = @old_delay else delay
-  lateness >= -max_feel
-    and (lateness <= min(delay, old_delay)
-      or is_within(lateness, max_feel, delay)
-      or is_within(lateness, max_feel, old_delay))
+  nearer = if @is_nearer_old_sound(lateness, delay) { old_delay } else { delay }
+  -max_feel <= lateness <= min(delay, old_delay) or is_within(lateness, max_feel, nearer)
 }
 
 // Whether a jump that's being watched found it at `lateness`, and that was on the sound before it.

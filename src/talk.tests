@@ -624,6 +624,20 @@ test "the old lead isn't blamed for staying where it was, or for moving onto the
   expect avenue.state("surdo") == "in_time"
 }
 
+test "the lead may be handed to a section that's on a break, and then on again at once" {
+  var avenue = avenue(70, band.tamborim)
+  avenue.say("REMOVE back\nSECTION agogo {band.surdo}\nBREAK agogo 21 40")
+  avenue.play_caixa(1, 70, _ => 0.0)
+  for (first, last) in [(1, 20), (41, 70)] {
+    avenue.play("agogo", Drummer { rhythm: band.surdo }, first, last, -120.0, _ => 347.0)
+  }
+
+  avenue.go_to(25.0)
+  avenue.say(each("LEAD agogo", "LEAD caixa\nLEAD agogo"))
+  expect avenue.state_in(70) == "in_time" and not avenue.was_blamed()
+  expect avenue.state("surdo") == "in_time"
+}
+
 type Meters = Int where -120 <= it <= 120
 type Part = was_lead | listens(Meters) | watches(Meters)
 
@@ -662,8 +676,13 @@ test "wherever the new lead stands, a section may stay or move onto its sound, a
   avenue.say("LEAD agogo")
   avenue.go_to(48.0)
   if is_lead_resent { avenue.say("SECTION agogo {band.surdo}") }
-  avenue.expect_verdict(65, "in_time", 0)
-  expect not avenue.was_blamed()
+  expect avenue.state_in(65) == "in_time" and not avenue.was_blamed()
+
+  // A move while the feel is being learned may leave a little of itself in the feel, and so may a
+  // change in the sound that's too small to be a jump.
+  change = nearest(sound - travel(0.0, x))
+  slack = if after != before { 20 } else if change <= 22 { change } else { 0 }
+  expect avenue.figure("STATUS", "section caixa ", "ahead").abs() <= 3 + slack
   expect avenue.state_in(84) == if drift > 0.0 { "dragging" } else { "rushing" }
 }
 
