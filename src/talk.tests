@@ -686,6 +686,45 @@ test "wherever the new lead stands, a section may stay or move onto its sound, a
   expect avenue.state_in(84) == if drift > 0.0 { "dragging" } else { "rushing" }
 }
 
+// ## A new tempo
+
+// Has the lead and the caixas play these bars together, `late` milliseconds after the plan.
+fn Avenue.play_both(edit self, first: Int, last: Int, late: fn(F64) -> F64) {
+  @play("surdo", Drummer { rhythm: band.surdo }, first, last, 0.0, at => late(at))
+  @play_caixa(first, last, at => 58.0 + late(at))
+}
+
+// How late a position is, if the tempo went from 120 to `tempo` at `from`.
+fn retimed(position: F64, from: F64, tempo: Int) -> F64 {
+  max(position - from, 0.0) * (120_000.0 / F64(tempo) - 1000.0)
+}
+
+test "a parade that leaps to the director's new tempo is found there" {
+  var avenue = avenue(0, band.tamborim)
+  avenue.play_both(1, 60, at => retimed(at, 21.0, 136))
+  avenue.go_to(20.5)
+  avenue.say("TEMPO 136")
+  expect avenue.state_in(50) == "in_time" and not avenue.was_blamed()
+}
+
+test "a parade that had rushed is found when it comes back from a break at the director's tempo" {
+  var avenue = avenue(0, band.tamborim)
+  avenue.say("BREAK * 61 64")
+  for (first, last) in [(1, 60), (65, 100)] {
+    avenue.play_both(first, last, at => -(min(at, 61.0) - 1.0).powi(2))
+  }
+
+  expect avenue.state_in(90) == "in_time" and not avenue.was_blamed()
+}
+
+test "what's played in a break doesn't undo a TEMPO" {
+  var avenue = avenue(22)
+  avenue.say("BREAK * 21 60")
+  avenue.go_to(21.5)
+  avenue.say("TEMPO 60")
+  expect avenue.state_in(80) == "on_break"
+}
+
 // ## Suggested delays
 
 type Place = Int where -6 <= it <= 6  // Few enough for ties, and 100 ms of sound apart.
