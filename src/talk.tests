@@ -725,6 +725,31 @@ test "what's played in a break doesn't undo a TEMPO" {
   expect avenue.state_in(80) == "on_break"
 }
 
+type Beats = Int where 60 <= it <= 200
+
+test "a parade that takes up any new tempo, soon after it's called, is found at its true bar" (
+  tempo: Beats,
+  notice: Bars,
+  pause: Bars,
+  rhythm: Rhythm,
+) {
+  set_time_limit(120s)
+  var avenue = avenue(0, repeating[rhythm].0)
+  back = 31 + pause
+  if pause > 0 { avenue.say("BREAK * 31 {back - 1}") }
+  for (first, last) in [(1, 30), (back, back + 30)] {
+    avenue.play_both(first, last, at => retimed(at, F64(back), tempo))
+  }
+
+  avenue.go_to(F64(30 - notice) + 0.5)
+  avenue.say("TEMPO {tempo}")
+  position = F64(back) + 29.5
+  avenue.go_to(position + retimed(position, F64(back), tempo) / 1000.0)
+  expect avenue.figure("STATUS", "parade ", "bar") == back + 29
+  expect avenue.state("surdo") == "in_time" and avenue.state("caixa") == "in_time"
+  expect not avenue.seen.has("lost")
+}
+
 // ## Suggested delays
 
 type Place = Int where -6 <= it <= 6  // Few enough for ties, and 100 ms of sound apart.
