@@ -126,6 +126,7 @@ These are proved. A *reading* is how long after the lead's downbeat a section's 
 
 The rest is only tested, mostly on simulated parades with swing, human timing, and lost and reordered datagrams. It hasn't heard real drums. In those simulations:
 - Patterns of eight steps a bar held up to 12 ms of timing error (as a standard deviation), and those of sixteen up to 8 ms. Looser playing gets gaps and an occasional false verdict.
+- From 120 beats a minute, a parade that leapt to a TEMPO of 75 to 200 was found there, though a section could get a false verdict on the way. A leap to about half the tempo is only seen after a break of four bars.
 - After a jump of up to 400 ms, with 6 ms of error, up to 0.4% of the sections that stayed, leapt or eased over got a false verdict, and up to about 4% ended with `lands` out. With exact playing, up to 0.2% got one.
 - Of the sections that drifted away from the new sound just after a jump, 0.3% were missed if they went 80 ms in eight bars, and a quarter if they went 60 ms in two.
 

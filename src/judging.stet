@@ -69,17 +69,19 @@ fn Parade.judge_afresh(edit self, new_lead: Name) {
   }
 }
 
-// The pulse is the lead's beat. While the lead is out, any section that isn't drifting carries it.
-fn Parade.keep_pulse(edit self, name: Name, time: Int) {
+// The pulse is the lead's beat. While the lead is out, any section that isn't drifting carries it,
+// but not through a leap in tempo, where its Track may slip.
+fn Parade.keep_pulse(edit self, run: Run, name: Name, time: Int) {
   section = @sections.at(name)
   beat = section.beat_at(time) else return
   lateness = if @lead == name {
     0
   } else {
     if @lead_section().beat_at(time) is not none { return }
+    if @may_have_leapt(run, run.pulse.bar_at(time)) { return }
     if section.judge.trend is some(trend) and trend.verdict is not :in_time { return }
     section.kept() else @sound_delay(name) else 0
   }
 
-  if edit @run is some(run) { run.pulse = beat.later_by(-lateness) }
+  if edit @run is some(kept) { kept.pulse = beat.later_by(-lateness) }
 }

@@ -192,7 +192,7 @@ pub fn Parade.hear(edit self, strike: Strike, now: Int) -> Fate {
   }
 
   fate = @sections.at_to_edit(name).follow(time) else @search(run, strike)
-  @keep_pulse(name, time)
+  if fate is not :in_break { @keep_pulse(run, name, time) }
   @judge(run, name, time)
   fate
 }
@@ -202,6 +202,7 @@ fn Parade.search(edit self, run: Run, strike: Strike) -> Fate {
   is_live = @lead_section().beat_at(time) is not none
   is_lead_out = @lead != name and not is_live
   var expected = Expected { grid: run.pulse, kind: if is_live { :live } else { :coasting } }
+  var lateness = 0
   if @lead != name and @sound_delay(name) is some(delay) {
     edit section = @sections.at_to_edit(name)
     section.notice_delay(delay)
@@ -219,12 +220,42 @@ fn Parade.search(edit self, run: Run, strike: Strike) -> Fate {
   if not @sections.at_to_edit(name).turns.grant(strike.sensor, time) { return :searched }
 
   times = @sensors.at((name, strike.sensor)).times
-  is_found = @sections.at_to_edit(name).search(time, times, expected, is_provisional: is_lead_out)
+  var is_found = @sections.at_to_edit(name).search(time, times, expected, is_lead_out)
+  if not is_found and not is_live and run.is_off_tempo() {
+    expected.grid = @called_beat(run, name, bar).later_by(lateness)
+    is_found = @sections.at_to_edit(name).search(time, times, expected, is_lead_out)
+  }
+
   if is_found and @lead == name {
-    for other in @sections.keys() { @sections.at_to_edit(other).drop_provisional_beat() }
+    has_leapt = @lead_section().beat_at(time) is some(beat)
+      and not search.is_close(beat.bar_length, run.pulse)
+    for other in @sections.keys() {
+      if other != name { @sections.at_to_edit(other).drop_doubtful_beat(has_leapt) }
+    }
   }
 
   :searched
+}
+
+// Whether the lead may have no beat because it has leapt to the director's tempo, which a search
+// around the pulse could miss.
+fn Parade.may_have_leapt(self, run: Run, bar: Int) -> Bool {
+  run.is_off_tempo() and @lead_section().footing(bar, false) is :finding
+}
+
+fn Run.is_off_tempo(self) -> Bool { not search.is_close(grid.bar_length_at(@tempo), @pulse) }
+
+// Where the beat is if the parade took up the director's tempo when this section was last heard or
+// came back from a break. If the others have been carrying the pulse, it's no sooner than they
+// were.
+fn Parade.called_beat(self, run: Run, name: Name, bar: Int) -> Grid {
+  var last_bar = bar - @sections.at(name).bars_missed(bar)
+  if not @may_have_leapt(run, bar) {
+    @sections.each((_, section) => { last_bar = max(last_bar, section.last_good_bar) })
+  }
+
+  from = F64(last_bar + 1)
+  Grid.through(from, run.pulse.time_at(from), grid.bar_length_at(run.tempo))
 }
 
 fn Parade.lead_section(self) -> read Section {

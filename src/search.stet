@@ -23,6 +23,11 @@ data Reading { grid: Grid, swing: List<F64?>, hits: List<Hit>, misses: Int, scat
 // How many bars a search needs: whole cycles, at least two of them and at least four bars.
 pub fn bars_needed(pattern: Pattern) -> Int { max(2 * pattern.bars, 4) }
 
+// Whether a bar's length is well within the range that a search around `beat` tries.
+pub fn is_close(bar_length: F64, beat: Grid) -> Bool {
+  (bar_length / beat.bar_length - 1.0).abs() <= tempo_range / 2.0
+}
+
 // From one twin to the other, counting both.
 fn strokes_due(pattern: Pattern) -> Int {
   pattern.strokes_per_cycle() * bars_needed(pattern) / pattern.bars + 1

@@ -28,11 +28,11 @@ pub type Section {
   delay: Int? = none,      // of its sound, when that was last worked out
   old_delay: Int? = none,  // before its latest jump
   jump: Jump? = none,
-  former_place: Int? = none,     // the lateness that it kept before it was judged afresh
-  former_feel: Int = 0,          // and its feel then
-  is_provisional: Bool = false,  // The beat was found with no lead to place it by.
-  last_good_bar: Int,            // or the bar before it was first due to play
-  matched_until: Int = 0,        // the time of the latest strike that has been given a place
+  former_place: Int? = none,        // the lateness that it kept before it was judged afresh
+  former_feel: Int = 0,             // and its feel then
+  is_provisional: Bool = false,     // The beat was found with no lead to place it by.
+  pub readonly last_good_bar: Int,  // or the bar before it was first due to play
+  matched_until: Int = 0,           // the time of the latest strike that has been given a place
 }
   claim @jump is none or @old_delay is not none
   // Only UNBREAK takes a bar out of a planned break.
@@ -116,7 +116,9 @@ pub fn Section.is_coming_in(self, bar: Int) -> Bool {
 }
 
 // How long it has been due to play without a good bar.
-fn Section.bars_missed(self, bar: Int) -> Int { @breaks.bars_without_break(@last_good_bar, bar) }
+pub fn Section.bars_missed(self, bar: Int) -> Int {
+  @breaks.bars_without_break(@last_good_bar, bar)
+}
 
 pub fn Section.footing(self, bar: Int, has_beat: Bool) -> Footing {
   // **Breaks.** A section is never lost in a planned break, or in the twelve bars after one, even
@@ -234,9 +236,9 @@ fn Section.early_grid(self, beat: Grid) -> Grid {
 }
 
 // An even pattern that was placed without the lead may be out by whole steps, which would look like
-// drift. So it's found again once the lead is back.
-pub fn Section.drop_provisional_beat(edit self) {
-  if @is_provisional { @track = none }
+// drift. So may one that was followed through a leap in tempo. It's found again once the lead is.
+pub fn Section.drop_doubtful_beat(edit self, has_tempo_leapt: Bool) {
+  if @is_provisional or has_tempo_leapt { @track = none }
 }
 
 // When a recent bar began. A few bars without a downbeat are filled in from those on either side.
