@@ -754,6 +754,26 @@ test "a parade that takes up any new tempo, soon after it's called, is found at 
   expect not avenue.seen.has("lost")
 }
 
+// ## Coming back from a short break
+
+test "an even pattern isn't blamed when the whole parade comes back from a short break a little late" {
+  var avenue = avenue(0)
+  avenue.say("BREAK * 21 22")
+  avenue.play_both(1, 20, _ => 0.0)
+  avenue.play_both(23, 50, _ => 100.0)
+  avenue.expect_verdict(50, "in_time", 0)
+  expect not avenue.was_blamed()
+}
+
+test "a section that's pulled back in time during a short break stops rushing" {
+  var avenue = avenue(60)
+  avenue.say("BREAK caixa 31 32")
+  avenue.play_caixa(1, 30, at => 58.0 - 100.0 * ramp(at, 12.0, 24.0))
+  avenue.play_caixa(33, 60, _ => 58.0)
+  avenue.expect_verdict(30, "rushing", 100)
+  avenue.expect_verdict(60, "in_time", 0)
+}
+
 // ## Suggested delays
 
 type Place = Int where -6 <= it <= 6  // Few enough for ties, and 100 ms of sound apart.
