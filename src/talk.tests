@@ -774,6 +774,31 @@ test "a section that's pulled back in time during a short break stops rushing" {
   avenue.expect_verdict(60, "in_time", 0)
 }
 
+type Shift = Int where -400 <= it <= 400
+type Drift = Int where -100 <= it <= 100
+
+test "after a short break, a section is read where it comes back, however the parade does" (
+  rhythm: Rhythm,
+  is_two_bars: Bool,
+  shift: Shift,
+  ahead: Drift,
+  is_corrected: Bool,
+) {
+  set_time_limit(120s)
+  back = if is_two_bars { 33 } else { 32 }
+  var avenue = avenue(30, repeating[rhythm].0)
+  avenue.say("BREAK * 31 {back - 1}")
+  avenue.play_caixa(1, 30, at => 58.0 - F64(ahead) * ramp(at, 12.0, 24.0))
+  avenue.play("surdo", Drummer { rhythm: band.surdo }, back, 55, 0.0, _ => F64(shift))
+
+  // A section that's still drifting has nothing but its own beat to say how far, so that's kept.
+  then_ahead = if is_corrected or shift != 0 { 0 } else { ahead }
+  avenue.play_caixa(back, 55, _ => F64(58 + shift - then_ahead))
+  avenue.go_to(54.5)
+  expect (avenue.figure("STATUS", "section caixa ", "ahead") - then_ahead).abs() <= 3
+  if ahead.abs() <= 20 { expect not avenue.was_blamed() }
+}
+
 // ## Suggested delays
 
 type Place = Int where -6 <= it <= 6  // Few enough for ties, and 100 ms of sound apart.
