@@ -13,6 +13,7 @@ fn Parade.judge(edit self, run: Run, name: Name, time: Int) {
   unread = section.downbeats.filter(each => each.bar > section.judge.read_through)
   position = section.locator.position() else panic("a section that has played has a position")
   for downbeat in unread {
+    if not @sections.at(name).downbeats.has(downbeat) { break }  // Its beat has been given up.
     spot = Spot { bar: downbeat.bar, time: downbeat.time, position }
     if @lead == name { @judge_tempo(run, name, spot) } else { @judge_lateness(run, name, spot) }
   }
@@ -33,7 +34,9 @@ fn Parade.judge_lateness(edit self, run: Run, name: Name, spot: Spot) {
   played = lead.downbeat_of(spot.bar) else return
   delay = @sound_delay(name) else panic("sections that have played have positions")
   max_feel = @sections.at(name).max_feel(lead, run.pulse)
-  @sections.at_to_edit(name).compare(spot.time - played, delay, max_feel, spot)
+  edit section = @sections.at_to_edit(name)
+  if section.drop_slipped_beat(spot.bar, spot.time - played, delay) { return }
+  section.compare(spot.time - played, delay, max_feel, spot)
 }
 
 // A section's trend, unless it's too old to say anything about `bar`.

@@ -113,13 +113,12 @@ fn Reading.has_rival(self, pattern: Pattern, times: [Int], expected: Expected) -
   false
 }
 
-// The struck places of one cycle around each place where a strike is expected.
+// The struck places within half a cycle of each place where a strike is expected.
 fn strokes_near(pattern: Pattern, time: Int, expected: Expected) -> Set<Int> {
   var places = Set<Int>()
   for offset in expected.offsets {
     step = nearest(expected.grid.position_at(time - offset) * F64(pattern.steps_per_bar))
-    earliest = step - pattern.slots() / 2
-    for place in earliest..earliest + pattern.slots() {
+    for place in step - pattern.slots() / 2..=step + pattern.slots() / 2 {
       if pattern.is_struck(place) { _ = places.add(place) }
     }
   }

@@ -241,6 +241,34 @@ pub fn Section.drop_doubtful_beat(edit self, has_tempo_leapt: Bool) {
   if @is_provisional or has_tempo_leapt { @track = none }
 }
 
+// An even pattern that comes back from a gap a little off its old beat is tracked whole steps out.
+// If the first reading since fits better at another step, this gives up the beat and returns true.
+pub fn Section.drop_slipped_beat(edit self, bar: Int, lateness: Int, delay: Int) -> Bool {
+  track = @track else return false
+  resumed_in = track.resumed_in else return false
+  if not (@judge.read_through < resumed_in <= bar) { return false }
+
+  // It may have come back in time, or with the drift that it had.
+  in_time = @places(delay)
+  if in_time.any(each => each <= lateness) and in_time.any(each => each >= lateness) {
+    return false
+  }
+
+  ahead = @judge.trend?.ahead else 0
+  step = track.grid.bar_length * @pattern.position_of(1)
+  var as_tracked = F64.infinity(), at_any_step = F64.infinity()
+  for place in in_time + in_time.map(each => each - ahead) {
+    off = F64(lateness - place)
+    as_tracked = min(as_tracked, off.abs())
+    at_any_step = min(at_any_step, (off - step * (off / step).round()).abs())
+  }
+
+  if as_tracked <= at_any_step + search.tie { return false }
+  @track = none
+  @downbeats.retain(each => each.bar < resumed_in)
+  true
+}
+
 // When a recent bar began. A few bars without a downbeat are filled in from those on either side.
 pub fn Section.downbeat_of(self, bar: Int) -> Int? {
   before = try @downbeats.last_where(each => each.bar <= bar)

@@ -785,13 +785,17 @@ test "after a short break, a section is read where it comes back, however the pa
   is_corrected: Bool,
 ) {
   set_time_limit(120s)
+
+  // A section that had drifted by a whole step plays the same strikes whether it's corrected or
+  // not.
+  if (ahead.abs() - repeating[rhythm].1).abs() <= 3 { return }
   back = if is_two_bars { 33 } else { 32 }
   var avenue = avenue(30, repeating[rhythm].0)
   avenue.say("BREAK * 31 {back - 1}")
   avenue.play_caixa(1, 30, at => 58.0 - F64(ahead) * ramp(at, 12.0, 24.0))
   avenue.play("surdo", Drummer { rhythm: band.surdo }, back, 55, 0.0, _ => F64(shift))
 
-  // A section that's still drifting has nothing but its own beat to say how far, so that's kept.
+  // A drift is only carried on at the old beat. Anywhere else, it could be any number of steps.
   then_ahead = if is_corrected or shift != 0 { 0 } else { ahead }
   avenue.play_caixa(back, 55, _ => F64(58 + shift - then_ahead))
   avenue.go_to(54.5)

@@ -33,6 +33,7 @@ pub type Track {
   open_bars: Map<Int, Tally> = Map(),  // the bars whose strikes may still be on their way
   closed_through: Int,
   last_good_bar: Int,
+  pub readonly resumed_in: Int? = none,  // its first good bar after the latest gap
 }
 
 // Begins to follow a beat that was found in `bar`.
@@ -177,6 +178,7 @@ pub fn Track.close_bars(edit self, time: Int) -> List<Downbeat> {
     if bar > @closed_through { break }
     tally = @open_bars.swap_remove(bar) else panic("its key was just listed")
     if not tally.is_good() { continue }
+    if bar > @last_good_bar + 1 + @pattern.silent_bars() { @resumed_in = bar }
     @last_good_bar = max(@last_good_bar, bar)
     @learn_swing(bar)
     downbeats.push(Downbeat { bar, time: nearest(@grid.time_at(F64(bar))) })
