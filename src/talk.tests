@@ -476,6 +476,14 @@ test "a drift toward the new sound is reported once it's 40 ms past it" {
   avenue.expect_verdict(100, "dragging", -52)
 }
 
+test "a truck that draws near doesn't hide the rush of a section that watches the conductor" {
+  var avenue = avenue(90, band.tamborim, truck_x: -500.0)
+  avenue.play_caixa(1, 90, at => -180.0 * ramp(at, 50.0, 80.0))
+  avenue.go_to(21.0)
+  avenue.put("back", 65.0)
+  avenue.expect_verdict(90, "rushing", 180)
+}
+
 test "a jump is the same whatever causes it" {
   cause = each("REMOVE back", "LEAD agogo", "AIR -40", "the truck moves", "the caixas move")
   (x, moved_x, before, after) = match cause {
