@@ -138,6 +138,11 @@ pub spec fn Judge.has_stayed(self, lateness: Int) -> Bool {
   }
 }
 
+// True of a judge that has no place in time before `soonest`, even if sound takes no time at all.
+spec fn Judge.excuses_nothing_before(self, soonest: Int) -> Bool {
+  if @stance is some(stance) { stance.nearest_in_time(soonest - 1, 0) >= soonest } else { true }
+}
+
 pub spec fn is_within(amount: Int, margin: Int, other: Int) -> Bool {
   other - margin <= amount <= other + margin
 }
@@ -174,6 +179,15 @@ pub fn Judge.compare(edit self, lateness: Int, delay: Int, max_feel: Int, spot: 
 
   claim if old @stance is some(stance) and lateness > max(stance.kept, stance.feel + delay) + 40 {
     @trend?.verdict == :dragging
+  }
+
+  // **Never before the lead.** Whatever the delay becomes, it doesn't excuse playing further ahead
+  // of the lead than swing could when the feel was learned.
+  claim if old @stance is none and delay >= 0 { @excuses_nothing_before(-max_feel) }
+  claim every soonest: Int {
+    if old @stance is not none and (old self).excuses_nothing_before(soonest) and delay >= 0 {
+      @excuses_nothing_before(soonest) and (lateness >= soonest - 40 or @trend?.verdict == :rushing)
+    }
   }
 
   // **What it keeps** moves only toward the sound, and to within 20 ms of as far as it has
