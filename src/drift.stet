@@ -50,13 +50,17 @@ pub data Stance {
   feel: Int,
   kept: Int,
   is_by_eye: Bool,          // It came in further ahead of the sound than swing explains.
+  soonest: Int,             // No sound, however near, brings it sooner than this.
   has_moved: Bool = false,  // since it last settled, and by more than wobble
   bars_on_sound: Int = 0,
 }
 
+// Where it plays if it follows a sound with this delay.
+pub fn Stance.on_sound(self, delay: Int) -> Int { max(@feel + delay, @soonest) }
+
 // Of the places from the one that it keeps to the sound, the nearest to `lateness`.
 pub spec fn Stance.nearest_in_time(self, lateness: Int, delay: Int) -> Int {
-  sound = @feel + delay
+  sound = @on_sound(delay)
   if is_between(lateness, @kept, sound) { return lateness }
   if (lateness - @kept).abs() < (lateness - sound).abs() { @kept } else { sound }
 }
@@ -75,12 +79,16 @@ fn Stance.learn(first: Reading, second: Reading, third: Reading, max_feel: Int) 
   earliest = min(first.lateness, min(second.lateness, third.lateness))
   latest = max(first.lateness, max(second.lateness, third.lateness))
   kept = (feel + third.delay).clamp(earliest, latest).clamp(soonest, longest_delay + max_feel)
-  Stance { feel, kept, is_by_eye: third.lateness < third.delay - max_feel }
+  is_by_eye = third.lateness < third.delay - max_feel
+
+  // One that plays with the lead has shown its swing, so none of the rest is allowed for.
+  is_with_lead = is_by_eye and kept <= max_feel
+  Stance { feel, kept, is_by_eye, soonest: if is_with_lead { min(kept, 0) } else { soonest } }
 }
 
 // Returns how far ahead the section is, after allowing for as much as sound can explain.
 fn Stance.read(edit self, lateness: Int, delay: Int, bars: Int) -> Int {
-  by_ear = @feel + delay
+  by_ear = @on_sound(delay)
   excused = lateness.clamp(min(@kept, by_ear), max(@kept, by_ear))
 
   // Once it has followed the sound, going back is drift. Human wobble doesn't count as following.
@@ -95,7 +103,7 @@ fn Stance.read(edit self, lateness: Int, delay: Int, bars: Int) -> Int {
 }
 
 fn Stance.settle(edit self, delay: Int) {
-  self = Stance { ..self, kept: @feel + delay, has_moved: false, bars_on_sound: 0 }
+  self = Stance { ..self, kept: @on_sound(delay), has_moved: false, bars_on_sound: 0 }
 }
 
 pub type Judge {
@@ -118,14 +126,18 @@ pub fn Judge.new() -> Judge {
 // True of a judge whose section has always played `feel` after what it hears.
 pub spec fn Judge.has_only_seen(self, feel: Int) -> Bool {
   @first_readings.all(each => each.lateness - each.delay == feel)
-    and (if @stance is some(stance) { stance.feel == feel } else { true })
+    and (if @stance is some(stance) {
+      stance.feel == feel and stance.soonest <= feel
+    } else {
+      true
+    })
     and (if @trend is some(trend) { trend.verdict is :in_time and trend.ahead == 0 } else { true })
 }
 
 // The same, for a section that may have wobbled by 20 ms either way.
 pub spec fn Judge.has_followed(self, feel: Int) -> Bool {
   is_blameless(@trend) and match @stance {
-    some(stance) => is_within(stance.feel, 20, feel)
+    some(stance) => is_within(stance.feel, 20, feel) and stance.soonest <= feel + 20
     none => every each in @first_readings { is_within(each.lateness - each.delay, 20, feel) }
   }
 }
@@ -159,7 +171,7 @@ pub spec fn Judge.wait(self) -> Int {
 // Takes a reading of a section against the lead. `max_feel` is the most that swing can account for.
 // `delay` is negative for the sound of a former lead, if that arrives before this one plays.
 pub fn Judge.compare(edit self, lateness: Int, delay: Int, max_feel: Int, spot: Spot) {
-  require max_feel >= 0
+  require max_feel >= 0 and (delay >= 0 or @stance is none)
 
   // **Steady swing.** However the delay changes, a section that keeps its feel is always in time.
   claim if (old self).has_only_seen(lateness - delay) and (lateness - delay).abs() <= max_feel {
@@ -168,16 +180,18 @@ pub fn Judge.compare(edit self, lateness: Int, delay: Int, max_feel: Int, spot: 
 
   // **Sound isn't blamed.** Keeping its lateness, or following the sound, is in time.
   claim if old @stance is some(stance)
-      and (lateness == stance.kept or lateness == stance.feel + delay) {
+      and (lateness == stance.kept or lateness == stance.on_sound(delay)) {
     @trend?.verdict == :in_time
   }
 
   // **Sound hides nothing.** Being well ahead of both is rushing, and well behind both is dragging.
-  claim if old @stance is some(stance) and lateness < min(stance.kept, stance.feel + delay) - 40 {
+  claim if old @stance is some(stance)
+      and lateness < min(stance.kept, stance.on_sound(delay)) - 40 {
     @trend?.verdict == :rushing
   }
 
-  claim if old @stance is some(stance) and lateness > max(stance.kept, stance.feel + delay) + 40 {
+  claim if old @stance is some(stance)
+      and lateness > max(stance.kept, stance.on_sound(delay)) + 40 {
     @trend?.verdict == :dragging
   }
 
@@ -194,14 +208,14 @@ pub fn Judge.compare(edit self, lateness: Int, delay: Int, max_feel: Int, spot: 
   // followed.
   claim if old @stance is some(before) {
     @stance is some(after)
-      and after.feel == before.feel
-      and is_between(after.kept, before.kept, before.feel + delay)
+      and (after.feel, after.soonest) == (before.feel, before.soonest)
+      and is_between(after.kept, before.kept, before.on_sound(delay))
       and is_within(after.kept, 20, before.nearest_in_time(lateness, delay))
   }
 
   // Each new bar on the sound counts, and by the tenth that's all that it keeps.
   claim if old @stance is some(before)
-      and lateness == before.feel + delay
+      and lateness == before.on_sound(delay)
       and spot.bar > old @read_through {
     @stance is some(after)
       and (after.kept == lateness or before.bars_on_sound < after.bars_on_sound < 10)
@@ -250,20 +264,26 @@ pub fn Judge.settle_early(edit self, lateness: Int, delay: Int) {
     if (old self).has_only_seen(feel) { @has_only_seen(feel) }
   }
 
+  claim every soonest: Int {
+    if (old self).excuses_nothing_before(soonest) and delay >= 0 {
+      @excuses_nothing_before(soonest)
+    }
+  }
+
   edit stance = @stance else return
   has_moved = stance.has_moved or (lateness - stance.kept).abs() > slight
-  if has_moved and (lateness - stance.feel - delay).abs() <= slight { stance.settle(delay) }
+  if has_moved and (lateness - stance.on_sound(delay)).abs() <= slight { stance.settle(delay) }
 }
 
 // The lateness to count a section's bars by while it has no beat. Halfway between the two that are
 // in time is near enough to either.
 pub fn Judge.expected_lateness(self, delay: Int) -> Int {
   claim if @stance is some(stance) {
-    is_between(result, stance.kept, stance.feel + delay)
+    is_between(result, stance.kept, stance.on_sound(delay))
   } else {
     result == delay
   }
 
   stance = @stance else return delay
-  (stance.kept + stance.feel + delay) / 2
+  (stance.kept + stance.on_sound(delay)) / 2
 }

@@ -70,8 +70,10 @@ pub fn Section.max_feel(self, lead: Section, beat: Grid) -> Int {
 // How long after the lead it plays when it's in time.
 pub fn Section.kept(self) -> Int? { @judge.stance?.kept else @former_place }
 
-// How long after it hears the lead it plays.
-fn Section.feel(self) -> Int { @judge.stance?.feel else @former_feel }
+// How long after the lead it plays if it follows a sound with this delay.
+fn Section.on_sound(self, delay: Int) -> Int {
+  @judge.stance?.on_sound(delay) else (@former_feel + delay)
+}
 
 // The delay of the sound that it has been playing to, or where it plays if it doesn't go by ear.
 pub fn Section.followed_delay(self) -> Int? {
@@ -291,13 +293,13 @@ pub fn Section.notice_delay(edit self, delay: Int) {
 
 // How long after the lead a search may find it: on the sound, which comes first, or where it was.
 pub fn Section.places(self, delay: Int) -> List<Int> {
-  feel = @feel()
+  sound = @on_sound(delay)
   kept = @kept() else delay
-  jump = @jump else return [feel + delay, kept]
+  jump = @jump else return [sound, kept]
 
   // It may have reached the old sound since it was last read, or have taken a drift along.
-  old_sound = feel + (@old_delay else delay)
-  [feel + delay, kept, old_sound, feel + delay - jump.ahead, kept - jump.ahead]
+  old_sound = @on_sound(@old_delay else delay)
+  [sound, kept, old_sound, sound - jump.ahead, kept - jump.ahead]
 }
 
 // Gives up the beat if the section has leapt onto a new sound without it, so that it's found again.
@@ -339,7 +341,7 @@ pub fn Section.compare(edit self, lateness: Int, delay: Int, max_feel: Int, spot
 
   // **Sound isn't blamed.** Anywhere from the place that it keeps to the sound is in time.
   claim if old @judge.stance is some(stance)
-      and is_between(lateness, stance.kept, stance.feel + delay) {
+      and is_between(lateness, stance.kept, stance.on_sound(delay)) {
     @judge.skipped > 0 or @judge.trend?.verdict == :in_time
   }
 
@@ -356,8 +358,9 @@ pub fn Section.compare(edit self, lateness: Int, delay: Int, max_feel: Int, spot
   // **What it keeps** moves only toward the sound, or onto the old one. Its feel never changes.
   claim if old @judge.stance is some(before) {
     @judge.stance is some(after)
-      and after.feel == before.feel
-      and (is_between(after.kept, before.kept, before.feel + delay) or @was_on_old_sound(lateness))
+      and (after.feel, after.soonest) == (before.feel, before.soonest)
+      and (is_between(after.kept, before.kept, before.on_sound(delay))
+        or @was_on_old_sound(lateness))
   }
 
   // **Never long unread.** A reading gives a verdict on its bar, or else leaves the last one alone
@@ -374,7 +377,7 @@ pub fn Section.compare(edit self, lateness: Int, delay: Int, max_feel: Int, spot
   @notice_delay(delay)
   old_delay = @old_delay else delay
   is_learning = @judge.stance is none
-  new_sound = @feel() + delay
+  new_sound = @on_sound(delay)
   if edit @jump is some(jump) {
     if jump.stayed is none { @judge.settle_early(lateness, old_delay) }
     is_moving = not jump.is_still(lateness)
@@ -410,5 +413,5 @@ spec fn Section.was_on_old_sound(self, lateness: Int) -> Bool {
   @jump?.stayed == lateness
     and @judge.stance is some(stance)
     and @old_delay is some(delay)
-    and is_within(lateness, 20, stance.feel + delay)
+    and is_within(lateness, 20, stance.on_sound(delay))
 }
