@@ -614,6 +614,16 @@ test "human drummers are placed right after a jump, and aren't blamed" {
   expect avenue.state("caixa") == "in_time" and not avenue.was_blamed()
 }
 
+// ## Watching the conductor
+
+test "a far section that plays with the conductor isn't taken to be a bar late" {
+  (rhythm, x) = each(("x...x...", 100.0), (band.surdo, 200.0))
+  var avenue = avenue(30, rhythm)
+  avenue.say("REMOVE back")
+  avenue.play("caixa", Drummer { rhythm }, 1, 30, x, _ => 0.0)
+  avenue.expect_verdict(30, "in_time", 0)
+}
+
 // ## A new lead
 
 test "the old lead isn't blamed for staying where it was, or for moving onto the new lead's sound" {
