@@ -624,6 +624,29 @@ test "a far section that plays with the conductor isn't taken to be a bar late" 
   avenue.expect_verdict(30, "in_time", 0)
 }
 
+type Distance = Int where 0 <= it <= 800
+
+test "at any distance, a section is in time with the conductor or the sound, and its rush shows" (
+  rhythm: Rhythm,
+  meters: Distance,
+  is_by_eye: Bool,
+  is_swung: Bool,
+) {
+  set_time_limit(120s)
+  caixa = Drummer {
+    rhythm: repeating[rhythm].0,
+    swing: if is_swung { band.samba_swing } else { [0.0] },
+  }
+
+  late = if is_by_eye { 0.0 } else { travel(0.0, F64(meters)) }
+  var avenue = avenue(45, caixa.rhythm)
+  avenue.say("REMOVE back")
+  avenue.play("caixa", caixa, 1, 45, F64(meters), at => late - 80.0 * ramp(at, 25.0, 35.0))
+  avenue.expect_verdict(24, "in_time", 0)
+  expect not avenue.was_blamed()
+  avenue.expect_verdict(44, "rushing", 80)
+}
+
 // ## A new lead
 
 test "the old lead isn't blamed for staying where it was, or for moving onto the new lead's sound" {
