@@ -33,5 +33,6 @@
 - While nobody plays, bars are counted at the tempo last played, or at a TEMPO sent since. When the lead is found at a tempo over 5% from that, every section is found afresh.
 - UNBREAK takes effect at once, in the middle of a bar. The bars of a break that have gone by, up to the one that the section is in, stay excused until the next START, even if the BREAK was sent late.
 - An even pattern sounds the same a step later, so it's taken to come in on the beat that it hears, or at the place that it kept if that fits better. The lead should have a pattern with a shape, or the count can slip by a step in a long break.
+- Any pattern sounds the same when it repeats. When a section first comes in further from the sound than swing explains, and that could be on the lead's own beat, it's taken to be watching the conductor.
 - A strike that arrives after its section has played on into the second bar after it is dropped. So is one that's older than its sensor's latest 200.
 - Sensors that are new when 4,096 are known are refused, until a START or a REMOVE makes room.

@@ -10,7 +10,7 @@ import ./fate { Fate }
 import ./grid { Grid, Tempo }
 import ./pattern { Pattern }
 import ./position { Locator, Position }
-import ./search { Expected }
+import ./search { ByEye, Expected }
 import ./section { Footing, Section }
 import ./sensor { Sensor }
 
@@ -204,11 +204,15 @@ fn Parade.search(edit self, run: Run, strike: Strike) -> Fate {
   var expected = Expected { grid: run.pulse, kind: if is_live { :live } else { :coasting } }
   var lateness = 0
   if @lead != name and @sound_delay(name) is some(delay) {
+    max_feel = @sections.at(name).max_feel(@lead_section(), run.pulse)
     edit section = @sections.at_to_edit(name)
     section.notice_delay(delay)
     lateness = section.judge.expected_lateness(delay)
     expected.grid = run.pulse.later_by(lateness)
     expected.offsets = section.places(delay).map(place => place - lateness)
+    if is_live and section.kept() is none {
+      expected.by_eye = ByEye { offset: -lateness, max_feel }
+    }
   }
 
   if @sections.at(name).is_in_break(expected.grid, time) { return :in_break }

@@ -14,8 +14,18 @@ pub const tie = 1.5      // Fits are equal within this many milliseconds, since 
 // Where the beat should be. A `:live` Grid is being played now, so it's truest at the latest
 // strike. A `:coasting` one is truest at the earliest, before a difference in tempo has added up.
 // The section may be at any of `offsets`, in milliseconds after the Grid. The first wins a tie.
-pub data Expected { grid: Grid, kind: ExpectedKind, offsets: List<Int> = [0] }
+pub data Expected {
+  grid: Grid,
+  kind: ExpectedKind,
+  offsets: List<Int> = [0],
+  by_eye: ByEye? = none,
+}
+
 pub type ExpectedKind = live | coasting
+
+// A section that hasn't shown where it plays may be with the lead, which is at `offset`. It's only
+// put there if it's within `max_feel` of that, and further than that from the other offsets.
+pub data ByEye { offset: Int, max_feel: Int }
 
 // One way to read the strikes. `misses` counts the stray strikes and the empty places.
 data Reading { grid: Grid, swing: List<F64?>, hits: List<Hit>, misses: Int, scatter: F64 }
@@ -116,7 +126,9 @@ fn Reading.has_rival(self, pattern: Pattern, times: [Int], expected: Expected) -
 // The struck places within half a cycle of each place where a strike is expected.
 fn strokes_near(pattern: Pattern, time: Int, expected: Expected) -> Set<Int> {
   var places = Set<Int>()
-  for offset in expected.offsets {
+  var offsets = copy expected.offsets
+  if expected.by_eye is some(by_eye) { offsets.push(by_eye.offset) }
+  for offset in offsets {
     step = nearest(expected.grid.position_at(time - offset) * F64(pattern.steps_per_bar))
     for place in step - pattern.slots() / 2..=step + pattern.slots() / 2 {
       if pattern.is_struck(place) { _ = places.add(place) }
@@ -148,6 +160,10 @@ fn Reading.distance_from(self, pattern: Pattern, expected: Expected) -> F64 {
   var least = F64.infinity()
   for at, offset in expected.offsets {
     least = min(least, (late - F64(offset)).abs() + if at == 0 { 0.0 } else { tie })
+  }
+
+  if expected.by_eye is some(by_eye) and (late - F64(by_eye.offset)).abs() <= F64(by_eye.max_feel) {
+    return min(least, F64(by_eye.max_feel) + tie)
   }
 
   least
