@@ -844,6 +844,20 @@ test "after a short break, a section is read where it comes back, however the pa
   if ahead.abs() <= 20 { expect not avenue.was_blamed() }
 }
 
+// ## A faulty sensor
+
+test "a sensor that fires twice for each stroke doesn't keep a good one from being searched" {
+  var avenue = avenue(30, each("x...x...", "....x..."))
+  for late in [55.0, 70.0] { avenue.play_caixa(1, 30, _ => late) }
+
+  for edit strike in avenue.coming {
+    if strike.section == "caixa" { strike.sensor = "faulty" }
+  }
+
+  avenue.play_caixa(1, 30, _ => 60.0)
+  expect avenue.state_in(30) == "in_time" and not avenue.was_blamed()
+}
+
 // ## Suggested delays
 
 type Place = Int where -6 <= it <= 6  // Few enough for ties, and 100 ms of sound apart.
