@@ -18,3 +18,29 @@ test "a sensor that fires all the time doesn't shut out one that strikes once a 
 
   expect quiet_turns >= 3
 }
+
+type Gap = Int where 30 <= it <= 4000
+type Wobble = Int where 0 <= it <= 20
+type Latency = Int where 0 <= it <= 1000
+
+test "whatever the gap between strokes, and whoever reports first, every sensor keeps getting turns" (
+  gap: Gap,
+  sensors: [(Wobble, Latency); 4],
+) {
+  var arrivals = List<(Int, Int, Int)>()
+  for struck in 10_000..70_000 by gap {
+    for sensor, (wobble, latency) in sensors {
+      arrivals.push((struck + latency, sensor, struck + wobble))
+    }
+  }
+
+  var turns = Turns.new(), granted = List<Int>(), latest = 0
+  for (_, sensor, time) in arrivals.sorted() {
+    if not turns.grant("s{sensor}", time) { continue }
+    expect time >= latest + 125
+    latest = time
+    granted.push(sensor)
+  }
+
+  for sensor in 0..4 { expect granted.count(each => each == sensor) >= 3 }
+}
