@@ -2,18 +2,40 @@
 // take turns, so that a noisy one can't keep a good one from being searched.
 
 const min_gap = 125    // milliseconds between searches
-const round_gap = 200  // A sensor gets another turn once no new one has asked for this long.
+const round_gap = 200  // and between one round of turns and the next
 
-pub type Turns { latest: Int = 0, had_turn: Set<Text> = Set() }
+// how long a round is kept open for sensors that have asked and not come back
+const patience = 2000
+
+pub type Turns {
+  latest: Int = 0,
+  had_turn: Set<Text> = Set(),
+  waiting: Set<Text> = Set(),  // Those that have asked in this round, and not had a turn.
+  held_since: Int? = none,     // when the next round was first held up for them
+}
 
 pub fn Turns.new() -> Turns { Turns {} }
 
 // Whether `sensor` may have a search for its strike at `time`.
 pub fn Turns.grant(edit self, sensor: Str, time: Int) -> Bool {
-  is_again = @had_turn.has(sensor)
-  if time < @latest + if is_again { round_gap } else { min_gap } { return false }
-  if is_again { @had_turn.clear() }
+  if @had_turn.has(sensor) {
+    if not @may_end_round(time) { return false }
+    self = Turns {}
+  } else if time < @latest + min_gap {
+    @waiting.add(sensor)
+    return false
+  }
+
+  @waiting.swap_remove(sensor)
   @had_turn.add(sensor)
   @latest = time
+  @held_since = none
   true
+}
+
+fn Turns.may_end_round(edit self, time: Int) -> Bool {
+  if time < @latest + round_gap { return false }
+  since = @held_since else time
+  @held_since = since
+  @waiting.is_empty() or time >= since + patience
 }
