@@ -149,6 +149,19 @@ test "strikes give a section its beat, and datagrams that come again at once cha
   })
 }
 
+test "a datagram that comes again doesn't pull its section toward that sensor" {
+  with_server(() => {
+    direct(["SECTION surdo x...x..x"])
+    start = start_bars_ago(1)
+    send_datagram("sensors", signed("STRIKE surdo front {start} 80 0"))
+    for _ in 0..4 {
+      send_datagram("sensors", signed("STRIKE surdo back {start} 120 0"))
+    }
+
+    expect ask("STATUS")[1] == "section surdo finding at=100.0,0.0"
+  })
+}
+
 test "a datagram without the right signature is only counted" {
   with_server(() => {
     direct(["SECTION surdo x...x..x"])
