@@ -17,7 +17,7 @@
 - A suggested delay makes a truck's sound arrive with the lead's own, which removes the echo. It doesn't try to make the whole parade strike at one instant.
 - Nothing survives a restart. The director sends the plan again.
 - A section rushes or drags once it's over 40 ms out, and until it's back within 20 ms. Its drift began in the bar where it passed 20 ms. Verdicts run two or three bars behind the playing.
-- A section follows the nearest of the lead and the trucks. Its position is the average of its last two seconds of reports.
+- A section follows the nearest of the lead and the trucks. Its position is the average of its last two seconds of reports, each counted once. If they stop, it stays where it was.
 - Its first three bars beside the lead set its feel, so a steady offset isn't drift, unless it's earlier than the lead plays or later than it's heard by more than swing explains. Sending its SECTION again learns the feel afresh. A new lead, or a new pattern for the lead, does that for everyone.
 - A new lead counts as a jump, so a section is in time on its sound and where it was, even if that's ahead of the new lead. The feel that it had says which of the two it's on.
 - When the sound's delay changes, a section may follow it or keep its place, and is in time anywhere between the two. Once it has sat on the new sound for 12 bars, it's measured from there alone. Within 20 ms counts as on the sound, or for a section that hasn't moved by more than that, within a third of the change.

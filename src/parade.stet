@@ -161,10 +161,10 @@ pub fn Parade.count(edit self, fate: Fate) { @counts.increment(fate) }
 pub fn Parade.locate(edit self, name: Name, time: Int, position: Position, now: Int) -> Fate {
   if time > now + max_clock_lead { return :in_future }
   if edit @trucks.get_to_edit(name) is some(truck) {
-    truck.locator.report(time, position)
+    truck.locator.report_once(time, position)
   } else {
     edit section = @sections.get_to_edit(name) else return :unknown_name
-    section.locator.report(time, position)
+    section.locator.report_once(time, position)
   }
 
   :located
@@ -173,19 +173,24 @@ pub fn Parade.locate(edit self, name: Name, time: Int, position: Position, now: 
 pub fn Parade.hear(edit self, strike: Strike, now: Int) -> Fate {
   // A section hears a strike only if its sensor has never reported it before.
   claim before Section.follow(_, time) { Sensor.admit(time: time) returned true }
+  claim before Locator.report(_, time, _) { Sensor.admit(time: time) returned true }
   claim Section.follow.calls.size <= 1
 
   Strike { section: name, time, .. } = strike
   if not @sections.has(name) { return :unknown_name }
-  if @locate(name, time, strike.position, now) is :in_future { return :in_future }
+  if time > now + max_clock_lead { return :in_future }
+
+  key = (name, strike.sensor)
+  if @sensors.size() >= max_sensors and not @sensors.has(key) { return :full }
+  is_new = @sensors.get_or_insert(key, Sensor.new()).admit(time)
+  if is_new {
+    @sections.at_to_edit(name).locator.report(time, strike.position)
+  }
 
   // The first stroke may come before the downbeat that the director gave.
   run = @run else return :not_started
   if F64(time) < F64(run.start) - grid.bar_length_at(run.tempo) { return :not_started }
-
-  key = (name, strike.sensor)
-  if @sensors.size() >= max_sensors and not @sensors.has(key) { return :full }
-  if not @sensors.get_or_insert(key, Sensor.new()).admit(time) { return :repeated }
+  if not is_new { return :repeated }
 
   if @lead_section().beat_at(time) is some(lead) {
     @sections.at_to_edit(name).check_place(time, lead)

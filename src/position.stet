@@ -14,12 +14,29 @@ pub fn Position.notation(self) -> Text { "{@x.to_fixed(1)},{@y.to_fixed(1)}" }
 
 data Total { x: F64 = 0.0, y: F64 = 0.0, reports: Int = 0 }
 
+// The time of a report, and the bits of its x and y.
+data Sighting { time: Int, x: u64, y: u64 }
+
 // Where a moving group is: the average of what it reported in its latest second and the one before.
 // That's the middle of a section with many sensors, and it smooths out a wandering fix.
-pub type Locator { second: Int = 0, latest: Total = Total {}, before: Total = Total {} }
+pub type Locator {
+  second: Int = 0,
+  latest: Total = Total {},
+  before: Total = Total {},
+  sightings: Set<Sighting> = Set(),
+}
 
 pub fn Locator.new() -> Locator { Locator {} }
 
+// For a report that names no sensor, and so can only be told from a repeat by what it says.
+pub fn Locator.report_once(edit self, time: Int, position: Position) {
+  if time.floor_div(1000) < @second - 1 { return }
+  if @sightings.add(Sighting { time, x: position.x.bits(), y: position.y.bits() }) {
+    @report(time, position)
+  }
+}
+
+// For a report that's known not to be a repeat.
 pub fn Locator.report(edit self, time: Int, position: Position) {
   second = time.floor_div(1000)
   if second < @second - 1 { return }
@@ -27,6 +44,7 @@ pub fn Locator.report(edit self, time: Int, position: Position) {
     @before = if second == @second + 1 { @latest } else { Total {} }
     @latest = Total {}
     @second = second
+    @sightings.retain(each => each.time.floor_div(1000) >= second - 1)
   }
 
   edit total = if second == @second { @latest } else { @before }
