@@ -858,6 +858,24 @@ test "a sensor that fires twice for each stroke doesn't keep a good one from bei
   expect avenue.state_in(30) == "in_time" and not avenue.was_blamed()
 }
 
+// ## Setting a parade up again
+
+// A server that has just been restarted, and sent this one's PLAN.
+fn Avenue.restarted(self) -> Avenue {
+  fresh = parade.new()
+  var again = Avenue { parade: shared_state.current(fresh), now: @now }
+  again.say(@ask("PLAN").join("\n"))
+  again
+}
+
+test "the plan keeps the count of bars after a TEMPO, so a break is still a break" {
+  var avenue = avenue(0)
+  avenue.say("BREAK caixa 600 620")
+  avenue.go_to(601.5)
+  avenue.say("TEMPO 140")
+  expect avenue.restarted().state("caixa") == "on_break"
+}
+
 // ## Suggested delays
 
 type Place = Int where -6 <= it <= 6  // Few enough for ties, and 100 ms of sound apart.
