@@ -876,6 +876,26 @@ test "the plan keeps the count of bars after a TEMPO, so a break is still a brea
   expect avenue.restarted().state("caixa") == "on_break"
 }
 
+type Push = Int where -30 <= it <= 30
+
+test "whatever was played and called, a server that's sent the plan is at the same bar" (
+  push: Push,
+  calls: [(Bars, Beats?); 5],
+) {
+  var avenue = avenue(0)
+  avenue.play_both(1, 40, at => -F64(push) * (at - 1.0))
+  var position = 1.0
+  for (bars, tempo) in calls {
+    position += F64(bars) + 0.3
+    avenue.go_to(position)
+    if tempo is some(beats) { avenue.say("TEMPO {beats}") }
+    again = avenue.restarted()
+    expect again.ask("PLAN") == avenue.ask("PLAN")
+    (some(run), some(rerun)) = (avenue.parade.run, again.parade.run) else panic("they've started")
+    expect (rerun.pulse.position_at(avenue.now) - run.pulse.position_at(avenue.now)).abs() < 0.001
+  }
+}
+
 // ## Suggested delays
 
 type Place = Int where -6 <= it <= 6  // Few enough for ties, and 100 ms of sound apart.
