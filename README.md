@@ -89,7 +89,7 @@ Send `AUTH token`, and then one command on each line. The reply is `OK` or `ERR 
 | `HEARS section` | Its `cue`, and for each other section and truck, how long the `sound` takes and how long after its own beat that one `lands` |
 | `DELAYS` | For each truck, the worst `echo` between it and the lead among the sections that follow it, the delay to `suggest`, and the `echo_then` |
 | `DELAY truck ms` | Records the delay that the crew has set on a truck |
-| `PLAN` | The commands that would set this parade up again |
+| `PLAN` | The commands that would set this parade up again. The time in its START is moved to keep the present count of bars, as after a TEMPO |
 | `COUNTS` | What became of the sensors' reports (src/fate.stet) |
 
 | A section's state | Meaning |

@@ -42,6 +42,12 @@ pub data Run {
   pulse: Grid,  // the parade's count of bars, as the lead plays it
 }
 
+// When bar 1 would have begun, for the director's tempo to reach the bar that the parade is in.
+pub fn Run.start_as_of(self, now: Int) -> Int {
+  planned = Grid.through(@pulse.position_at(now), F64(now), grid.bar_length_at(@tempo))
+  grid.nearest(planned.time_at(1.0))
+}
+
 pub type Parade {
   pub readonly sections: Table<Name, Section> = Table(),
   pub readonly trucks: Table<Name, Truck> = Table(),

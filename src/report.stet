@@ -8,7 +8,7 @@ import ./protocol { Query }
 
 pub fn answer(parade: Parade, query: Query, now: Int) -> List<Text> {
   match query {
-    :plan => plan(parade)
+    :plan => plan(parade, now)
     :status => status(parade, now)
     :hears(name) => hears(parade, name, now)
     :delays => delays(parade)
@@ -17,7 +17,7 @@ pub fn answer(parade: Parade, query: Query, now: Int) -> List<Text> {
 }
 
 // The commands that would set this parade up again.
-fn plan(parade: Parade) -> List<Text> {
+fn plan(parade: Parade, now: Int) -> List<Text> {
   var lines = List<Text>()
   for name in parade.sections.keys().sorted() {
     section = parade.sections.at(name)
@@ -32,7 +32,7 @@ fn plan(parade: Parade) -> List<Text> {
 
   lines.push("AIR {parade.air}")
   if parade.lead is some(lead) { lines.push("LEAD {lead}") }
-  if parade.run is some(run) { lines.push("START {run.start} {run.tempo}") }
+  if parade.run is some(run) { lines.push("START {run.start_as_of(now)} {run.tempo}") }
   lines
 }
 
