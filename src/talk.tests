@@ -844,6 +844,14 @@ test "after a short break, a section is read where it comes back, however the pa
   if ahead.abs() <= 20 { expect not avenue.was_blamed() }
 }
 
+// ## Far behind
+
+test "a section that keeps to a slower tempo is still dragging when it's six bars behind" {
+  var avenue = avenue(180, band.tamborim)
+  avenue.play_caixa(1, 180, at => 58.0 + 40.0 * max(at - 20.0, 0.0))
+  expect avenue.state_in(180) == "dragging"
+}
+
 // ## A faulty sensor
 
 test "a sensor that fires twice for each stroke doesn't keep a good one from being searched" {
