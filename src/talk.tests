@@ -852,6 +852,22 @@ test "a section that keeps to a slower tempo is still dragging when it's six bar
   expect avenue.state_in(180) == "dragging"
 }
 
+type Lag = Int where 0 <= it <= 12_000
+
+test "however late a section hears the lead, its rush is reported for as long as it plays" (
+  lag: Lag,
+  rhythm: Rhythm,
+) {
+  set_time_limit(120s)
+  var avenue = avenue(70, repeating[rhythm].0)
+  avenue.say("DELAY back {lag}")
+  avenue.play_caixa(1, 55, at => F64(58 + lag) - 80.0 * ramp(at, 20.0, 30.0))
+  avenue.go_to(45.0)
+  avenue.seen.clear()
+  avenue.go_to(55.0)
+  expect avenue.seen == ["rushing"] and avenue.line("STATUS", "began ").starts_with("began caixa ")
+}
+
 // ## A faulty sensor
 
 test "a sensor that fires twice for each stroke doesn't keep a good one from being searched" {
