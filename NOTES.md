@@ -16,7 +16,7 @@
 - The director picks a lead section, whose sound the trucks carry. The others are judged against the lead, and the lead against the director's tempo.
 - A suggested delay makes a truck's sound arrive with the lead's own, which removes the echo. It doesn't try to make the whole parade strike at one instant.
 - Nothing survives a restart. The director sends the plan again.
-- A section rushes or drags once it's over 40 ms out, and until it's back within 20 ms. Its drift began in the bar where it passed 20 ms. Verdicts run two or three bars behind the playing.
+- A section rushes or drags once it's over 40 ms out, and until it's back within 20 ms. Its drift began in the bar where it passed 20 ms. Verdicts run two or three bars behind the playing. A section that's over 12 bars from the lead may get none.
 - A section follows the nearest of the lead and the trucks. Its position is the average of its last two seconds of reports, each counted once. If they stop, it stays where it was.
 - Its first three bars beside the lead set its feel, so a steady offset isn't drift, unless it's earlier than the lead plays or later than it's heard by more than swing explains. Sending its SECTION again learns the feel afresh. A new lead, or a new pattern for the lead, does that for everyone.
 - A new lead counts as a jump, so a section is in time on its sound and where it was, even if that's ahead of the new lead. The feel that it had says which of the two it's on.

@@ -44,9 +44,12 @@ pub fn Parade.trend(self, name: Name, bar: Int) -> Trend? {
   section = @sections.at(name)
   trend = try section.judge.trend
 
+  // A section that's bars behind played that bar when the parade was further on.
+  played_in = max(trend.bar, (try @run).pulse.bar_at(try section.downbeat_of(trend.bar)))
+
   // Patterns with silent bars are read later, and less often.
   silent = section.pattern.silent_bars() + @lead_section().pattern.silent_bars()
-  if bar - trend.bar <= verdict_bars + 2 * silent { trend } else { none }
+  if bar - played_in <= verdict_bars + 2 * silent { trend } else { none }
 }
 
 fn Parade.update_origin(edit self, bar: Int) {
