@@ -90,8 +90,8 @@ pub fn Section.judge_afresh(edit self, lead_place: Int, lead_delay: Int, max_fee
   @former_feel = 0
   if (@former_place, @delay) is (some(place), some(delay)) {
     if @judge.stance?.is_by_eye == true or place < delay - max_feel {
-      // One that doesn't go by that sound only needs an excuse if it's now ahead of the lead.
-      @delay = if place < -drift.slight { place } else { none }
+      // One that doesn't go by that sound only needs an excuse if the change has put it ahead.
+      @delay = if place < -drift.slight and lead_place > drift.slight { place } else { none }
     } else {
       @former_feel = place - delay
     }

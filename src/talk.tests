@@ -679,6 +679,14 @@ test "the lead may be handed to a section that's on a break, and then on again a
   expect avenue.state("surdo") == "in_time"
 }
 
+test "a new pattern for the lead doesn't excuse a section that's far ahead of it" {
+  var avenue = avenue(50, band.tamborim)
+  avenue.play_caixa(1, 50, _ => -200.0)
+  avenue.expect_verdict(20, "rushing", 75)
+  avenue.say("SECTION surdo {band.surdo}")
+  avenue.expect_verdict(50, "rushing", 75)
+}
+
 type Meters = Int where -120 <= it <= 120
 type Part = was_lead | listens(Meters) | watches(Meters)
 

@@ -3,9 +3,7 @@
 
 const min_gap = 125    // milliseconds between searches
 const round_gap = 200  // and between one round of turns and the next
-
-// how long a round is kept open for sensors that have asked and not come back
-const patience = 2000
+const patience = 2000  // how long a round is kept open for a waiting sensor
 
 pub type Turns {
   latest: Int = 0,
