@@ -3,6 +3,9 @@
 ## Open questions about the spec
 - **Is a section in time if it stops between the two places?** It is now, since it looks like one that's easing over. So a drift toward the new sound isn't reported until it passes it, and a section that's already dragging when the delay grows is then called in time.
 - **Should a quick drift just after a jump be taken for a move?** It is now, if an even pattern then fits the new sound better than its old place, since the rule is to take the better fit. But that hides the drift, against rule 5.
+- **When the lead's count is a guess, should the other sections' patterns correct it?** They don't now. At the start and after a break for everyone, the lead is put at the nearest place that its pattern fits. If it came in over half a repeat from there, sections with longer patterns are blamed until the next START. That takes 63 ms with a lead of `xxxxxxxx` at 120, or half a bar with a shaped one. Believing those sections would hide one that really came in a bar out.
+- **Is an even pattern in time when it sits exactly a step out?** Not now, unless it has just come back from a break or a stumble. So a section that snaps back from a rush of over half a step may stay `rushing` until its SECTION is sent again. The alternative is to call it in time, which hides a real rush of one step.
+- **Should a position go stale?** It doesn't now, so a truck whose reports have stopped is used where it was last seen, with no warning.
 
 ## Rules that must always hold
 1. Our steady swing is never reported as drift.
@@ -32,7 +35,7 @@
 - Patterns count from bar 1, and go on counting through breaks. Whatever is played in a break is ignored, but the first stroke after it may come up to half a step early. After more than two bars of break, the beat is found afresh. So it is after a shorter break or a stumble, if the section then fits better at another step, going by its place and the drift that it had.
 - While nobody plays, bars are counted at the tempo last played, or at a TEMPO sent since. When the lead is found at a tempo over 5% from that, every section is found afresh.
 - UNBREAK takes effect at once, in the middle of a bar. The bars of a break that have gone by, up to the one that the section is in, stay excused until the next START, even if the BREAK was sent late.
-- An even pattern sounds the same a step later, so it's taken to come in on the beat that it hears, or at the place that it kept if that fits better. The lead should have a pattern with a shape, or the count can slip by a step in a long break.
+- An even pattern sounds the same a step later, so it's taken to come in on the beat that it hears, or at the place that it kept if that fits better. The lead should have a pattern with a shape, or the count can slip by a step at the start or in a break.
 - Any pattern sounds the same when it repeats. When a section first comes in further from the sound than swing explains, and that could be on the lead's own beat, it's taken to be watching the conductor.
 - A strike that arrives after its section has played on into the second bar after it is dropped. So is one that's older than its sensor's latest 200.
-- Sensors that are new when 4,096 are known are refused, until a START or a REMOVE makes room.
+- Sensors that are new when 4,096 are known are refused, until a START or a REMOVE makes room. That includes their positions, and those heard before the downbeat count too.

@@ -117,15 +117,17 @@ A section that eases over by up to about 20 ms a bar is followed all the way. A 
 ## How sure it is
 These are proved. A *reading* is how long after the lead's downbeat a section's came, in one bar.
 - **Swing.** However the sound's delay changes, a section is never said to drift if its readings stay within 20 ms of one distance from the sound, or within 5 ms of one distance from the lead. The readings that its feel is learned from have to be ones that sound and swing explain, and for a section that follows the sound, no nearer to a sound from before a jump. The lead begins to drift just when its `gain` passes 40 ms either way. Taking swing out of strikes to get those readings and that gain is only tested.
-- **Sound.** Once its feel is learned, a section is in time anywhere from the place that it keeps to the sound. `ahead` is exactly how far it's outside those, and over 40 ms is rushing or dragging. The place that it keeps moves only toward the sound, and only to within 20 ms of as far as it has followed, and each verdict that finds it right on the sound counts toward the ten that put it there. `ahead` and that movement leave out one case: a section that a jump finds on the sound from before it may be measured from there. That case is only tested, and so are working out the sound's delay and placing a section after a jump.
-- **Waiting for a verdict.** Readings are only skipped after a jump. At most 12 go by between verdicts, or 15 before the first, however many jumps there are. That a section has its beat, and so gets readings, is only tested.
+- **Sound.** Once its feel is learned, a section is in time anywhere from the place that it keeps to the sound. `ahead` is exactly how far it's outside those, and over 40 ms is rushing or dragging. However short the delay gets, it excuses no playing before the lead beyond what swing explains, except in a section that a change of lead left there. The place that it keeps moves only toward the sound, and only to within 20 ms of as far as it has followed, and each verdict that finds it right on the sound counts toward the ten that put it there. `ahead` and that movement leave out one case: a section that a jump finds on the sound from before it may be measured from there. That case is only tested, and so are working out the sound's delay, carrying a section's place over to a new lead, and putting its strikes at the right step and bar.
+- **Waiting for a verdict.** Readings are only skipped after a jump. At most 12 go by between verdicts, or 15 before the first, however many jumps there are. That a section has its beat, and so gets readings, and that STATUS shows its verdict, are only tested.
 - **Breaks.** A section is never lost in a bar of a planned break, or in the 12 bars after it. Its bars are counted by its own beat, or else by the parade's, as late as it should play. That still holds for the bars that had gone by when a break was canceled, and canceling excuses no others. While it has the beat, a strike in a break is given no place and doesn't count as a stray. A search reads none from a break either, but for the last half step, where the next stroke may come early. Turning a time into a bar, finding the beat again, and keeping the parade's count are only tested.
-- **One place.** A sensor admits a strike only once, and only an admitted strike is followed, once. Counting it at a place counts it at no other, and a search gives each strike one place at most. Both move the section's mark past the strikes that they place. A search reads only strikes after that mark, and only START moves it back. That a sensor's record lasts until a START or a REMOVE is only tested.
+- **One place.** A sensor admits a strike only once, and only an admitted strike is followed, once, or counts toward a position. Counting it at a place counts it at no other, and a search gives each strike one place at most. Both move the section's mark past the strikes that they place. A search reads only strikes after that mark, and only START moves it back. That a sensor's record lasts until a START or a REMOVE is only tested.
 - **Delays.** A suggested delay is never negative, and no other delay leaves a shorter echo, given the travel times. No truck is nearer to a section than its cue, which is the lead unless a truck is nearer, and a truck's followers are just those whose cue it is. The travel times, and putting these together in the reply to DELAYS, are only tested.
 - **Access.** A connection has the role that its token is named for, and only the director's requests reach the code that carries out the director's commands. A report is recorded only if its datagram's first line passed as the HMAC of all the rest, and every such datagram is read. Stet's libraries do the comparing of tokens and HMACs, which is only tested here, as is reading the secrets at startup.
 
 The rest is only tested, mostly on simulated parades with swing, human timing, and lost and reordered datagrams. It hasn't heard real drums. In those simulations:
 - Patterns of eight steps a bar held up to 12 ms of timing error (as a standard deviation), and those of sixteen up to 8 ms. Looser playing gets gaps and an occasional false verdict.
+- A section's drummers are tracked as one. It held with them playing 60 ms apart from first to last, as they might over 20 meters, and was lost at times with 90 ms. Enter a longer section as two.
+- An even pattern that rushed by 60 to 200 ms and then snapped back in time, with no break, was still blamed in about a quarter of trials. One that went on rushing by about a step through a short break was taken to be back in time. NOTES.md has the question.
 - From 120 beats a minute, a parade that leapt to a TEMPO of 75 to 200 was found there, though a section could get a false verdict on the way. A leap to about half the tempo is only seen after a break of four bars.
 - After a jump of up to 400 ms, with 6 ms of error, up to 0.4% of the sections that stayed, leapt or eased over got a false verdict, and up to about 4% ended with `lands` out. With exact playing, up to 0.2% got one.
 - Of the sections that drifted away from the new sound just after a jump, 0.3% were missed if they went 80 ms in eight bars, and a quarter if they went 60 ms in two.
