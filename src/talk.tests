@@ -852,6 +852,63 @@ test "after a short break, a section is read where it comes back, however the pa
   if ahead.abs() <= 20 { expect not avenue.was_blamed() }
 }
 
+// ## Snapping back in time
+
+// The lead and the caixas stand together, and the caixas play `late` milliseconds after it.
+fn side_by_side(caixa: Drummer, last: Int, late: fn(F64) -> F64) -> Avenue {
+  var avenue = avenue(last, caixa.rhythm)
+  avenue.play("caixa", caixa, 1, last, 0.0, at => late(at))
+  avenue
+}
+
+// A drift that grows by `step` a bar from bar `first`, up to `most`.
+fn creep(position: F64, first: Int, step: Int, most: Int) -> F64 {
+  F64(min(step * max(nearest(position.floor()) - first + 1, 0), most))
+}
+
+fn Avenue.expect_with_lead(edit self, bar: Int) {
+  @expect_verdict(bar, "in_time", 0)
+  expect not @ask("STATUS").any(line => line.starts_with("began "))
+  expect @figure("HEARS caixa", "section surdo ", "lands").abs() <= 3
+}
+
+test "caixas that rushed and then snapped back are in time" {
+  var avenue = side_by_side(Drummer { rhythm: band.caixa }, 200, at => {
+    if at < 41.0 { -creep(at, 21, 10, 100) } else { 0.0 }
+  })
+
+  avenue.expect_verdict(40, "rushing", 100)
+  for bar in [57, 200] { avenue.expect_with_lead(bar) }
+}
+
+test "once they've snapped back, a later drift is measured from there" {
+  var avenue = side_by_side(Drummer { rhythm: band.caixa }, 80, at => {
+    if at < 41.0 { -creep(at, 21, 10, 100) } else { -creep(at, 61, 8, 80) }
+  })
+
+  avenue.expect_verdict(80, "rushing", 80)
+  expect avenue.figure("STATUS", "section caixa ", "since_bar") > 61
+}
+
+test "a pattern that repeats every two steps may snap back from dragging" {
+  var avenue = side_by_side(Drummer { rhythm: "x.x.x.x." }, 57, at => {
+    if at < 41.0 { creep(at, 21, 20, 200) } else { 0.0 }
+  })
+
+  avenue.expect_with_lead(57)
+}
+
+test "a rush that passes through whole steps keeps its verdict" {
+  var avenue = side_by_side(Drummer { rhythm: band.caixa }, 60, at => -creep(at, 21, 8, 1000))
+  for bar in 32..=60 { expect avenue.state_in(bar) == "rushing" }
+}
+
+test "a rush that stops is still a rush, unless it stops at a whole step" {
+  (most, state, ahead) = each((80, "rushing", 80), (125, "in_time", 0))
+  var avenue = side_by_side(Drummer { rhythm: band.caixa }, 100, at => -creep(at, 21, 8, most))
+  avenue.expect_verdict(100, state, ahead)
+}
+
 // ## Far behind
 
 test "a section that keeps to a slower tempo is still dragging when it's six bars behind" {
