@@ -909,6 +909,57 @@ test "a rush that stops is still a rush, unless it stops at a whole step" {
   avenue.expect_verdict(100, state, ahead)
 }
 
+type ShortRhythm = Int where 0 <= it < 4  // those of `repeating` that repeat within the bar
+type Stray = Int where -260 <= it <= 260
+
+test "a section that snaps back from any drift is in time within 16 bars, and is then read there" (
+  rhythm: ShortRhythm,
+  drift: Stray,
+  is_human: Bool,
+  seed: u8,
+  then_rushes: Bool,
+) {
+  set_time_limit(120s)
+  exact = Drummer { rhythm: repeating[rhythm].0, seed: Int(seed) }
+  caixa = if is_human { Drummer { ..exact, swing: band.samba_swing, jitter: 4.0 } } else { exact }
+  later = if then_rushes { -65.0 } else { 65.0 }
+  var avenue = side_by_side(caixa, 80, at => {
+    if at < 41.0 { F64(drift) * ramp(at, 21.0, 37.0) } else { later * ramp(at, 61.0, 71.0) }
+  })
+
+  expect avenue.state_in(57) == "in_time"
+  lands = avenue.figure("HEARS caixa", "section surdo ", "lands")
+    + mean_swing(Drummer { ..caixa, jitter: 0.0 })
+  expect lands.abs() <= if is_human { 20 } else { 3 }
+  expect avenue.state_in(80) == if then_rushes { "rushing" } else { "dragging" }
+}
+
+type Creep = Int where 6 <= it <= 15
+
+test "a drift that never rests for eight bars is always reported, in any pattern" (
+  rhythm: Rhythm,
+  step: Creep,
+  is_rush: Bool,
+) {
+  set_time_limit(120s)
+  late = if is_rush { -F64(step) } else { F64(step) }
+  var avenue =
+    side_by_side(Drummer { rhythm: repeating[rhythm].0 }, 90, at => late * max(at - 21.0, 0.0))
+  avenue.go_to(32.0)
+  avenue.seen.clear()
+  avenue.go_to(90.0)
+  expect avenue.seen == [if is_rush { "rushing" } else { "dragging" }]
+}
+
+test "a pattern that doesn't repeat within the bar is still dragging when it rests a whole bar late" {
+  var avenue = side_by_side(
+    Drummer { rhythm: each("x", band.surdo) },
+    120,
+    at => 1000.0 * ramp(at, 20.0, 90.0),
+  )
+  avenue.expect_verdict(120, "dragging", -1000)
+}
+
 // ## Far behind
 
 test "a section that keeps to a slower tempo is still dragging when it's six bars behind" {
