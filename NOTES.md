@@ -4,7 +4,6 @@
 - **Is a section in time if it stops between the two places?** It is now, since it looks like one that's easing over. So a drift toward the new sound isn't reported until it passes it, and a section that's already dragging when the delay grows is then called in time.
 - **Should a quick drift just after a jump be taken for a move?** It is now, if an even pattern then fits the new sound better than its old place, since the rule is to take the better fit. But that hides the drift, against rule 5.
 - **When the lead's count is a guess, should the other sections' patterns correct it?** They don't now. At the start and after a break for everyone, the lead is put at the nearest place that its pattern fits. If it came in over half a repeat from there, sections with longer patterns are blamed until the next START. That takes 63 ms with a lead of `xxxxxxxx` at 120, or half a bar with a shaped one. Believing those sections would hide one that really came in a bar out.
-- **Is an even pattern in time when it sits exactly a step out?** Not now, unless it has just come back from a break or a stumble. So a section that snaps back from a rush of over half a step may stay `rushing` until its SECTION is sent again. The alternative is to call it in time, which hides a real rush of one step.
 - **Should a position go stale?** It doesn't now, so a truck whose reports have stopped is used where it was last seen, with no warning.
 
 ## Rules that must always hold
@@ -29,6 +28,7 @@
 - A section that was drifting when the delay jumped may also be found with that drift, at either place.
 - If the delay jumps before a section's feel is learned, as it may with a new lead, the feel is learned from the nearer of the old sound and the new, once the section stands still or 12 bars have passed.
 - No more than 12 of a section's bars are left unread between verdicts, even if its place is still in doubt.
+- When a section's pattern repeats within the bar, and its `ahead` has stayed within 20 ms of the same whole number of repeats for eight bars, it's counted that many repeats over. Eight bars are nine readings in a row, so a break only pauses them. A pattern that repeats just once a bar isn't counted over, and nor is the lead, which has no `ahead`.
 - `began` names the section whose rush started first, for as long as anyone is rushing.
 - Swing may move a stroke by up to half a step, and two strokes by three quarters of a step from each other. Write heavier swing with fewer steps to the bar.
 - A beat is found from four bars of one sensor's strikes, or two cycles if that's longer. Its tempo has to be within 10% of the lead's. While the lead has no beat, it has to be within 10% of the tempo last played, or about 5% of the director's. It isn't taken while a tempo with more or fewer strokes to a cycle would fit with less swing and scatter.

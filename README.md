@@ -111,8 +111,13 @@ A section that eases over by up to about 20 ms a bar is followed all the way. A 
 
 **When the jump is close to a whole number of steps, the two places can't be told apart,** so `lands` may be out by whole steps, and a later drift may be misread. Close is within 5 ms for exact playing, and about 20 ms for human playing, for a quick ease, or for swung playing before its feel is learned. At 120 beats a minute, a step of `xxxxxxxx` is 125 ms.
 
+### When a section snaps back in time
+A pattern that repeats within the bar sounds the same a repeat later, so a section that snaps back from a drift may seem to be whole repeats out. Once its `ahead` has stayed within 20 ms of the same whole number of repeats for eight bars, it's counted that many repeats over. It's then `in_time`, and `lands` and any later drift are measured from there. That shows within 16 bars of its getting there. A drift that passes through sooner keeps its verdict.
+
+**So a real drift that stops at a whole repeat is called in time.** At 120 beats a minute, that's 125 ms for `xxxxxxxx` and 250 for `x.x.x.x.`. So is one that's slow enough to spend eight bars there, which is 5 ms a bar or less.
+
 ## How it works
-**search.stet** finds a section's beat and swing, and **track.stet** then matches strikes and follows the tempo. **acoustics.stet** works out when the lead's sound reaches each section. **judging.stet** sets each finished bar beside the lead's, and **drift.stet** gives the verdict. After a jump in the delay, **jump.stet** checks that a section is being tracked at the right place. **parade.stet** holds the state, which **datagrams.stet** and **talk.stet** change.
+**search.stet** finds a section's beat and swing, and **track.stet** then matches strikes and follows the tempo. **acoustics.stet** works out when the lead's sound reaches each section. **judging.stet** sets each finished bar beside the lead's, and **drift.stet** gives the verdict. After a jump in the delay, **jump.stet** checks that a section is being tracked at the right place, and **rest.stet** notices one that has come to rest whole repeats out. **parade.stet** holds the state, which **datagrams.stet** and **talk.stet** change.
 
 ## How sure it is
 These are proved. A *reading* is how long after the lead's downbeat a section's came, in one bar.
@@ -127,7 +132,7 @@ These are proved. A *reading* is how long after the lead's downbeat a section's 
 The rest is only tested, mostly on simulated parades with swing, human timing, and lost and reordered datagrams. It hasn't heard real drums. In those simulations:
 - Patterns of eight steps a bar held up to 12 ms of timing error (as a standard deviation), and those of sixteen up to 8 ms. Looser playing gets gaps and an occasional false verdict.
 - A section's drummers are tracked as one. It held with them playing 60 ms apart from first to last, as they might over 20 meters, and was lost at times with 90 ms. Enter a longer section as two.
-- An even pattern that rushed by 60 to 200 ms and then snapped back in time, with no break, was still blamed in about a quarter of trials. One that went on rushing by about a step through a short break was taken to be back in time. NOTES.md has the question.
+- Sections that drifted by 50 to 130 ms and snapped back were all in time 16 bars later, with samba swing and 6 ms of error. With 10 ms of error, or swing of up to a quarter of a step either way, up to 3% weren't. An even pattern that went on rushing by about a step through a short break was taken to be back in time.
 - From 120 beats a minute, a parade that leapt to a TEMPO of 75 to 200 was found there, though a section could get a false verdict on the way. A leap to about half the tempo is only seen after a break of four bars.
 - After a jump of up to 400 ms, with 6 ms of error, up to 0.4% of the sections that stayed, leapt or eased over got a false verdict, and up to about 4% ended with `lands` out. With exact playing, up to 0.2% got one.
 - Of the sections that drifted away from the new sound just after a jump, 0.3% were missed if they went 80 ms in eight bars, and a quarter if they went 60 ms in two.

@@ -257,6 +257,12 @@ pub fn Judge.skip(edit self, bar: Int) -> Bool {
   true
 }
 
+// For when the section's bars are counted as that many further on.
+pub fn Judge.recount(edit self, bars: Int) {
+  @read_through += bars
+  if edit @trend is some(trend) { trend.bar += bars }
+}
+
 // A section that has just moved onto a sound has no time to sit there if that `delay` jumps again.
 // So it's settled at once.
 pub fn Judge.settle_early(edit self, lateness: Int, delay: Int) {

@@ -30,6 +30,9 @@ pub fn Grid.bar_at(self, time: Int) -> Int {
 
 pub fn Grid.later_by(self, ms: Int) -> Grid { Grid { ..self, origin: @origin + F64(ms) } }
 
+// The same beat, with each position counted as that many `bars` further on.
+pub fn Grid.recounted(self, bars: F64) -> Grid { Grid { ..self, origin: @time_at(-bars) } }
+
 // Whether drummers could be playing this. It allows for straying well outside a planned Tempo.
 pub fn Grid.is_playable(self) -> Bool { 30.0 <= @tempo() <= 300.0 }
 

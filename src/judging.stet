@@ -13,7 +13,7 @@ fn Parade.judge(edit self, run: Run, name: Name, time: Int) {
   unread = section.downbeats.filter(each => each.bar > section.judge.read_through)
   position = section.locator.position() else panic("a section that has played has a position")
   for downbeat in unread {
-    if not @sections.at(name).downbeats.has(downbeat) { break }  // Its beat has been given up.
+    if not @sections.at(name).downbeats.has(downbeat) { break }  // It was dropped or recounted.
     spot = Spot { bar: downbeat.bar, time: downbeat.time, position }
     if @lead == name { @judge_tempo(run, name, spot) } else { @judge_lateness(run, name, spot) }
   }
@@ -35,8 +35,15 @@ fn Parade.judge_lateness(edit self, run: Run, name: Name, spot: Spot) {
   delay = @sound_delay(name) else panic("sections that have played have positions")
   max_feel = @sections.at(name).max_feel(lead, run.pulse)
   edit section = @sections.at_to_edit(name)
-  if section.drop_slipped_beat(spot.bar, spot.time - played, delay) { return }
-  section.compare(spot.time - played, delay, max_feel, spot)
+  lateness = spot.time - played
+  if section.drop_slipped_beat(spot.bar, lateness, delay) { return }
+  section.compare(lateness, delay, max_feel, spot)
+  if section.recount_at_rest(spot.bar) is some(later) {
+    section.compare(lateness + later, delay, max_feel, Spot {
+      ..spot,
+      bar: section.judge.read_through,
+    })
+  }
 }
 
 // A section's trend, unless it's too old to say anything about `bar`.

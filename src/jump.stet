@@ -62,7 +62,7 @@ pub fn Jump.is_still(self, lateness: Int) -> Bool {
   (lateness - (@latest else return false)).abs() <= max_still_change
 }
 
-// For when a search has placed the section afresh.
+// For when the section has been placed afresh.
 pub fn Jump.forget_places(edit self) { self = Jump { ahead: @ahead, bars_left: @bars_left } }
 
 // Whether a reading may come from a misplaced Track, and would blame the section.

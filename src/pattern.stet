@@ -57,6 +57,15 @@ pub fn Pattern.position_of(self, place: Int) -> F64 { F64(place) / F64(@steps_pe
 
 pub fn Pattern.strokes_per_cycle(self) -> Int { @strokes.count(is_struck => is_struck) }
 
+// The fewest steps after which it sounds the same.
+pub fn Pattern.repeat(self) -> Int {
+  for steps in 1..@slots() {
+    if @slots() % steps == 0 and @strokes[steps..] == @strokes[..@slots() - steps] { return steps }
+  }
+
+  @slots()
+}
+
 pub fn Pattern.silent_bars(self) -> Int {
   @strokes.chunks(@steps_per_bar).list().count(bar => not bar.has(true))
 }

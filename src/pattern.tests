@@ -12,3 +12,15 @@ test "any row of strokes, rests and bar lines is read or refused" (marks: List<u
   text = marks.map(mark => ["x", ".", "|"][mark % 3]).join("")
   if parse(text) is some(pattern) { expect pattern.notation() == text }
 }
+
+test "a pattern repeats after the fewest steps that it sounds the same in" {
+  (text, steps) = each(
+    ("xxxx", 1),
+    ("x...x...", 4),
+    ("x..x..x.", 8),
+    ("x.x.|x.x.", 2),
+    ("x..x|..x.|.x..", 3),
+    ("x.|xx", 4),
+  )
+  expect parse(text)?.repeat() == steps
+}

@@ -6,6 +6,7 @@ import ./grid { Grid }
 import ./jump { Jump }
 import ./pattern { Pattern }
 import ./position { Locator }
+import ./rest { Rest }
 import ./search { Expected }
 import ./sensor { is_rising }
 import ./track { Downbeat, Track }
@@ -28,6 +29,7 @@ pub type Section {
   delay: Int? = none,      // of its sound, when that was last worked out
   old_delay: Int? = none,  // before its latest jump
   jump: Jump? = none,
+  rest: Rest = Rest.new(),
   former_place: Int? = none,        // the lateness that it kept before it was judged afresh
   former_feel: Int = 0,             // and its feel then
   is_provisional: Bool = false,     // The beat was found with no lead to place it by.
@@ -99,6 +101,7 @@ pub fn Section.judge_afresh(edit self, lead_place: Int, lead_delay: Int, max_fee
 
   @downbeats.clear()
   @judge = Judge.new()
+  @rest = Rest.new()
   @old_delay = none
   @jump = none
 }
@@ -279,6 +282,33 @@ pub fn Section.downbeat_of(self, bar: Int) -> Int? {
   gap = after.bar - before.bar
   if gap > max_downbeat_gap { return none }
   before.time + (after.time - before.time) * (bar - before.bar) / gap
+}
+
+// ## Correcting its count
+
+// Counts what it has played from bar `since` on as `steps` further on, and forgets the bars before.
+pub fn Section.recount(edit self, steps: Int, since: Int) {
+  edit track = @track else return
+  bars = track.recount(steps)
+  later = grid.nearest((F64(bars) - @pattern.position_of(steps)) * track.grid.bar_length)
+  @downbeats = @downbeats
+    .filter(each => each.bar >= since)
+    .map(each => Downbeat { bar: each.bar + bars, time: each.time + later })
+  @last_good_bar += bars
+  @judge.recount(bars)
+}
+
+// Call it after the reading of `bar`. If the section has come to rest whole repeats from where it
+// should be, this counts it that many over, and returns how many milliseconds later that makes it.
+pub fn Section.recount_at_rest(edit self, bar: Int) -> Int? {
+  trend = try @judge.trend
+  steps = @pattern.repeat()
+  if trend.bar != bar or steps >= @pattern.steps_per_bar { return none }
+  repeat = @pattern.position_of(steps) * (try @track).grid.bar_length
+  repeats = try @rest.read(trend.ahead, repeat)
+  @recount(-repeats * steps, bar)
+  if edit @jump is some(jump) { jump.forget_places() }
+  grid.nearest(F64(repeats) * repeat)
 }
 
 // ## A jump in the delay of its sound

@@ -977,7 +977,7 @@ test "however late a section hears the lead, its rush is reported for as long as
   set_time_limit(120s)
   var avenue = avenue(70, repeating[rhythm].0)
   avenue.say("DELAY back {lag}")
-  avenue.play_caixa(1, 55, at => F64(58 + lag) - 80.0 * ramp(at, 20.0, 30.0))
+  avenue.play_caixa(1, 55, at => F64(58 + lag) - 70.0 * ramp(at, 20.0, 30.0))
   avenue.go_to(45.0)
   avenue.seen.clear()
   avenue.go_to(55.0)

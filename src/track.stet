@@ -140,6 +140,25 @@ pub fn count_strike(edit hits: List<Hit>, place: Int, time: Int) {
   }
 }
 
+// Counts all that has been played as `steps` further on, which is a whole number of the pattern's
+// repeats. Returns how many bars that is, to the nearest.
+pub fn Track.recount(edit self, steps: Int) -> Int {
+  // **One place.** The strikes at each place move together, and none is left behind or added.
+  claim every place: Int {
+    strikes_at(@hits, place + steps) == strikes_at(old @hits, place)
+  }
+
+  bars = nearest(@pattern.position_of(steps))
+  @grid = @grid.recounted(@pattern.position_of(steps))
+  @swing = List.filled_by(@swing.size, slot => @swing[(slot - steps).floor_mod(@swing.size)])
+  @hits = @hits.map(hit => Hit { ..hit, place: hit.place + steps })
+  @open_bars = Map.of_pairs(@open_bars.map((bar, tally) => (bar + bars, tally)))
+  @closed_through += bars
+  @last_good_bar += bars
+  @resumed_in = @resumed_in.map(bar => bar + bars)
+  bars
+}
+
 // A stroke that wasn't heard while the beat was being found gets its swing from its first strike.
 fn Track.learn_new_stroke(edit self, place: Int, time: Int) {
   slot = @pattern.slot_of(place)
