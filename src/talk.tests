@@ -909,6 +909,15 @@ test "a rush that stops is still a rush, unless it stops at a whole step" {
   avenue.expect_verdict(100, state, ahead)
 }
 
+test "a pattern that's only nearly even isn't left a step out when it snaps back" {
+  var avenue = side_by_side(Drummer { rhythm: "xxxxxxx." }, 57, at => {
+    if at < 41.0 { -creep(at, 21, 10, 100) } else { 0.0 }
+  })
+
+  avenue.expect_verdict(40, "rushing", 100)
+  avenue.expect_with_lead(57)
+}
+
 type ShortRhythm = Int where 0 <= it < 4  // those of `repeating` that repeat within the bar
 type Stray = Int where -260 <= it <= 260
 
