@@ -918,11 +918,10 @@ test "a pattern that's only nearly even isn't left a step out when it snaps back
   avenue.expect_with_lead(57)
 }
 
-type ShortRhythm = Int where 0 <= it < 4  // those of `repeating` that repeat within the bar
 type Stray = Int where -260 <= it <= 260
 
 test "a section that snaps back from any drift is in time within 16 bars, and is then read there" (
-  rhythm: ShortRhythm,
+  rhythm: Rhythm,
   drift: Stray,
   is_human: Bool,
   seed: u8,

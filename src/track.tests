@@ -63,6 +63,41 @@ test "a break takes the strikes of its own bars, even at its edges" {
   expect track.add(nearest(steady(10.0)) - 10, planned) == :matched(80)
 }
 
+type Steps = Int where -16 <= it <= 16
+type Slot = Int where 0 <= it < 32
+
+test "a beat is given up if its section leaps by whole steps, unless that sounds the same" (
+  is_long: Bool,
+  rests: [Slot; 3],
+  steps: Steps,
+) {
+  bars = if is_long { 4 } else { 1 }
+  marks = List.filled_by(8 * bars, slot => if rests.any(it => it % (8 * bars) == slot) {
+    "."
+  } else {
+    "x"
+  })
+
+  drummer = Drummer { rhythm: marks.chunks(8).map(bar => bar.join("")).join("|") }
+  var track = following(drummer), was_given_up = false
+  for played in drummer.play(9, 24, at => steady(at + F64(steps) / 8.0)) {
+    if played.time <= nearest(steady(8.9)) { continue }
+    _ = track.close_bars(played.time)
+    if not track.is_trusted_at(played.time) { was_given_up = true }
+    _ = track.add(played.time, Breaks.new())
+  }
+
+  expect was_given_up == (steps % drummer.pattern().repeat() != 0)
+}
+
+test "a section that always plays one stroke too many, or too few, keeps its beat" {
+  var track = following(Drummer { rhythm: "xxx.xxx." })
+  for played in (Drummer { rhythm: each("xxxxxxx.", "xxx.xx..", "xxx.xx.x") }).play(9, 24, steady) {
+    _ = track.hear(played.time)
+    expect track.is_trusted_at(played.time)
+  }
+}
+
 test "a beat that's buried in stray strikes is no longer trusted" {
   var track = following(Drummer { rhythm: "x...x..." })
   for played in (Drummer { rhythm: "x.x.x.x." }).play(9, 12, steady) { _ = track.hear(played.time) }
