@@ -32,6 +32,7 @@
 - `began` names the section whose rush started first, for as long as anyone is rushing.
 - Swing may move a stroke by up to half a step, and two strokes by three quarters of a step from each other. Write heavier swing with fewer steps to the bar.
 - A beat is found from four bars of one sensor's strikes, or two cycles if that's longer. Its tempo has to be within 10% of the lead's. While the lead has no beat, it has to be within 10% of the tempo last played, or about 5% of the director's. It isn't taken while a tempo with more or fewer strokes to a cycle would fit with less swing and scatter.
+- A section that plays a whole cycle of its pattern some steps from where it's being followed has its beat found afresh, even if most of its strokes still fit.
 - Patterns count from bar 1, and go on counting through breaks. Whatever is played in a break is ignored, but the first stroke after it may come up to half a step early. After more than two bars of break, the beat is found afresh. So it is after a shorter break or a stumble, if the section then fits better at another step, going by its place and the drift that it had.
 - While nobody plays, bars are counted at the tempo last played, or at a TEMPO sent since. When the lead is found at a tempo over 5% from that, every section is found afresh.
 - UNBREAK takes effect at once, in the middle of a bar. The bars of a break that have gone by, up to the one that the section is in, stay excused until the next START, even if the BREAK was sent late.

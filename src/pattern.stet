@@ -66,6 +66,21 @@ pub fn Pattern.repeat(self) -> Int {
   @slots()
 }
 
+// Whether the slots that were `sounded` aren't its own, but are the same rhythm some steps away.
+pub fn Pattern.is_displaced(self, sounded: [Bool]) -> Bool {
+  if sounded == @strokes { return false }
+  for steps in 1..@slots() {
+    if sounded == rotated(@strokes, steps) { return true }
+  }
+
+  false
+}
+
+// Moves what's kept for each slot to the one that's `steps` further round.
+pub fn rotated<T: Copy>(slots: [T], steps: Int) -> List<T> {
+  List.filled_by(slots.size, slot => slots[(slot - steps).floor_mod(slots.size)])
+}
+
 pub fn Pattern.silent_bars(self) -> Int {
   @strokes.chunks(@steps_per_bar).list().count(bar => not bar.has(true))
 }

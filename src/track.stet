@@ -2,7 +2,7 @@
 // is fitted to the latest places with their swing taken out, so swing doesn't move the beat.
 import ./breaks { Breaks }
 import ./grid { Grid, nearest }
-import ./pattern { Pattern }
+import ./pattern { Pattern, rotated }
 
 // The fit is short enough to follow a change of tempo, and long enough to smooth out human timing.
 const fitted_bars = 3
@@ -31,6 +31,8 @@ pub type Track {
   swing: List<F64?>,  // for each slot, how late it's played in bars, or none until it's been heard
   pub readonly hits: List<Hit>,
   open_bars: Map<Int, Tally> = Map(),  // the bars whose strikes may still be on their way
+  sounded_in: List<Int?>,  // for each slot, the latest bar in which a strike was nearest to it
+  has_slipped: Bool = false,
   closed_through: Int,
   last_good_bar: Int,
   pub readonly resumed_in: Int? = none,  // its first good bar after the latest gap
@@ -38,10 +40,12 @@ pub type Track {
 
 // Begins to follow a beat that was found in `bar`.
 pub fn Track.new(pattern: Pattern, grid: Grid, swing: [F64?], hits: [Hit], bar: Int) -> Track {
-  Track { pattern, grid, swing, hits, closed_through: bar - 1, last_good_bar: bar }
+  sounded_in = List<Int?>.filled(pattern.slots(), none)
+  Track { pattern, grid, swing, hits, sounded_in, closed_through: bar - 1, last_good_bar: bar }
 }
 
 pub fn Track.is_trusted_at(self, time: Int) -> Bool {
+  if @has_slipped { return false }
   earliest = @grid.bar_at(time) - coasting_bars - @pattern.silent_bars()
   @last_good_bar >= earliest or @open_bars.any((bar, tally) => bar >= earliest and tally.is_good())
 }
@@ -65,6 +69,9 @@ pub fn Track.add(edit self, time: Int, breaks: Breaks) -> Match {
   if breaks.covers_strike(bar, time) { return :in_break }
   if bar <= @closed_through { return :late }
 
+  step = place else @nearest_step(time)
+  @sounded_in[@pattern.slot_of(step)] = @pattern.bar_of(step)
+
   edit tally = @open_bars.get_or_insert(bar, Tally {})
   matched = place else {
     tally.strays += 1
@@ -83,10 +90,14 @@ pub spec fn Track.bar_struck(self, time: Int) -> Int {
   @place_of(time).map(place => place.floor_div(@pattern.steps_per_bar)) else @grid.bar_at(time)
 }
 
+fn Track.nearest_step(self, time: Int) -> Int {
+  nearest(@grid.position_at(time) * F64(@pattern.steps_per_bar))
+}
+
 // The nearest place that's struck, if it's within reach.
 fn Track.place_of(self, time: Int) -> Int? {
   position = @grid.position_at(time)
-  step = nearest(position * F64(@pattern.steps_per_bar))
+  step = @nearest_step(time)
   var best: Int? = none, least_error = F64.infinity()
   for place in step - 2..=step + 2 {
     if not @pattern.is_struck(place) { continue }
@@ -150,9 +161,10 @@ pub fn Track.recount(edit self, steps: Int) -> Int {
 
   bars = nearest(@pattern.position_of(steps))
   @grid = @grid.recounted(@pattern.position_of(steps))
-  @swing = List.filled_by(@swing.size, slot => @swing[(slot - steps).floor_mod(@swing.size)])
+  @swing = rotated(@swing, steps)
   @hits = @hits.map(hit => Hit { ..hit, place: hit.place + steps })
   @open_bars = Map.of_pairs(@open_bars.map((bar, tally) => (bar + bars, tally)))
+  @sounded_in = rotated(@sounded_in, steps).map(latest => latest.map(bar => bar + bars))
   @closed_through += bars
   @last_good_bar += bars
   @resumed_in = @resumed_in.map(bar => bar + bars)
@@ -197,6 +209,13 @@ pub fn Track.close_bars(edit self, time: Int) -> List<Downbeat> {
     if bar > @closed_through { break }
     tally = @open_bars.swap_remove(bar) else panic("its key was just listed")
     if not tally.is_good() { continue }
+
+    // A nearly even pattern still has good bars when it's whole steps out.
+    if @pattern.is_displaced(@sounded_since(bar - @pattern.bars + 1)) {
+      @has_slipped = true
+      break
+    }
+
     if bar > @last_good_bar + 1 + @pattern.silent_bars() { @resumed_in = bar }
     @last_good_bar = max(@last_good_bar, bar)
     @learn_swing(bar)
@@ -204,6 +223,11 @@ pub fn Track.close_bars(edit self, time: Int) -> List<Downbeat> {
   }
 
   downbeats
+}
+
+// For each slot, whether it has had a strike in this bar or a later one.
+fn Track.sounded_since(self, first: Int) -> List<Bool> {
+  @sounded_in.map(latest => latest is some(bar) and bar >= first)
 }
 
 // Moves each stroke's swing toward how it was played in this bar. The total swing is kept the same,
