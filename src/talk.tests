@@ -968,6 +968,86 @@ test "a pattern that doesn't repeat within the bar is still dragging when it res
   avenue.expect_verdict(120, "dragging", -1000)
 }
 
+// ## The lead's count
+
+const followers: List<Name> = ["agogo", "caixa", "tamborim"]
+
+// Four sections that stand together. They're silent until they're told to play.
+fn bateria(lead: Str) -> Avenue {
+  var avenue = avenue(0)
+  avenue.say("SECTION surdo {lead}\nSECTION agogo x.xx.x..\nSECTION tamborim x..x..x.|x.x.x...")
+  avenue
+}
+
+fn Avenue.play_exactly(edit self, names: [Name], first: Int, last: Int, late: fn(F64) -> F64) {
+  for name in names {
+    rhythm = @parade.sections.at(name).pattern.notation()
+    @play(name, Drummer { rhythm }, first, last, 0.0, at => late(at))
+  }
+}
+
+// They've played 20 bars, and have a break until bar 29.
+fn in_break(lead: Str) -> Avenue {
+  var avenue = bateria(lead)
+  avenue.say("BREAK * 21 28")
+  avenue.play_exactly(avenue.parade.sections.keys(), 1, 20, _ => 0.0)
+  avenue
+}
+
+// Each section's state, in order of name.
+fn Avenue.states(self) -> List<Text> { @parade.sections.keys().sorted().map(name => @state(name)) }
+
+fn Avenue.go_unblamed_to(edit self, position: F64) {
+  while @now < nearest(time_at(position)) {
+    @go_to(min(position, F64(@now - band.start) / 1000.0 + 1.5))
+    expect @ask("STATUS")
+        .filter(line => line.words().any(it => it is "rushing" | "dragging" | "lost"))
+      == []
+  }
+}
+
+// Expects everyone to be in time with the lead in the middle of a bar that's played `late`, and
+// nobody to be blamed on the way there.
+fn Avenue.expect_together(edit self, bar: Int, late: Int) {
+  @go_unblamed_to(F64(bar) + 0.5 + F64(late) / 1000.0)
+  expect @states().all(state => state == "in_time")
+  expect @figure("STATUS", "parade ", "bar") == bar
+  for name in followers {
+    expect @figure("HEARS {name}", "section surdo ", "lands").abs() <= 3
+  }
+}
+
+test "nobody is blamed when the whole parade comes back late or early" {
+  (lead, late) = each(("x...x...", 300), ("x...x...", -300), (band.caixa, 70), (band.surdo, 600))
+  var avenue = in_break(lead)
+  avenue.play_exactly(followers + ["surdo"], 29, 60, _ => F64(late))
+  for bar in [48, 60] { avenue.expect_together(bar, late) }
+}
+
+test "a drift after the count has been corrected is measured from there" {
+  var avenue = in_break("x...x...")
+  avenue.play_exactly(["caixa", "surdo", "tamborim"], 29, 80, _ => 300.0)
+  avenue.play_exactly(["agogo"], 29, 80, at => 300.0 - creep(at, 60, 8, 80))
+  avenue.go_to(80.8)
+  expect avenue.states() == ["rushing", "in_time", "in_time", "in_time"]
+  expect (avenue.figure("STATUS", "section agogo ", "ahead") - 80).abs() <= 3
+}
+
+test "nobody is blamed for a START that's a little off" {
+  var avenue = bateria("x...x...")
+  avenue.play_exactly(followers + ["surdo"], 1, 40, _ => 300.0)
+  for bar in [20, 40] { avenue.expect_together(bar, 300) }
+}
+
+test "when the sections disagree about the count, the nearest place stands" {
+  var avenue = in_break("x...x...")
+  avenue.play_exactly(["agogo", "caixa", "surdo"], 29, 60, _ => 0.0)
+  avenue.play_exactly(["tamborim"], 29, 60, _ => 500.0)
+  avenue.go_to(60.5)
+  expect avenue.states() == ["in_time", "in_time", "in_time", "dragging"]
+  expect (avenue.figure("STATUS", "section tamborim ", "ahead") + 500).abs() <= 3
+}
+
 // ## Far behind
 
 test "a section that keeps to a slower tempo is still dragging when it's six bars behind" {
