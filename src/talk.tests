@@ -1048,6 +1048,43 @@ test "when the sections disagree about the count, the nearest place stands" {
   expect (avenue.figure("STATUS", "section tamborim ", "ahead") + 500).abs() <= 3
 }
 
+type Lateness = Int where -900 <= it <= 900
+type Rests = Int where 0 <= it <= 6  // bars of break, or 0 for the start
+
+// The lead, and the agogos 30 meters away, may play any rhythm. Only the tamborins' is fixed.
+fn check_entry(lead: Str, agogo: Str, pause: Int, late: Int, manner: Drummer) {
+  var avenue = bateria(lead)
+  avenue.say("REMOVE back\nSECTION agogo {agogo}")
+  first = if pause == 0 { 1 } else { 17 + pause }
+  if pause > 0 { avenue.say("BREAK * 17 {first - 1}") }
+  for at, name in avenue.parade.sections.keys() {
+    rhythm = avenue.parade.sections.at(name).pattern.notation()
+    drummer = Drummer { ..manner, rhythm, seed: 4 * manner.seed + at }
+    x = if name == "agogo" { 30.0 } else { 0.0 }
+    if pause > 0 { avenue.play(name, drummer, 1, 16, x, _ => travel(0.0, x)) }
+    avenue.play(name, drummer, first, first + 30, x, _ => travel(0.0, x) + F64(late))
+  }
+
+  for bar in [first + 20, first + 30] {
+    avenue.go_unblamed_to(F64(bar) + 0.5 + F64(late) / 1000.0)
+    expect avenue.states().all(state => state == "in_time")
+    expect avenue.figure("STATUS", "parade ", "bar") == bar
+  }
+}
+
+test "sections that come in together aren't blamed, and their bars are counted as they count them" (
+  rhythms: (Rhythm, Rhythm),
+  pause: Rests,
+  late: Lateness,
+  is_human: Bool,
+  seed: u8,
+) {
+  set_time_limit(120s)
+  exact = Drummer { rhythm: "x", seed: Int(seed) }
+  manner = if is_human { Drummer { ..exact, swing: band.samba_swing, jitter: 3.0 } } else { exact }
+  check_entry(repeating[rhythms.0].0, repeating[rhythms.1].0, pause, late, manner)
+}
+
 // ## Far behind
 
 test "a section that keeps to a slower tempo is still dragging when it's six bars behind" {
