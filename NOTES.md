@@ -3,16 +3,17 @@
 ## Open questions about the spec
 - **Is a section in time if it stops between the two places?** It is now, since it looks like one that's easing over. So a drift toward the new sound isn't reported until it passes it, and a section that's already dragging when the delay grows is then called in time.
 - **Should a quick drift just after a jump be taken for a move?** It is now, if an even pattern then fits the new sound better than its old place, since the rule is to take the better fit. But that hides the drift, against rule 5.
-- **When the lead's count is a guess, should the other sections' patterns correct it?** They don't now. At the start and after a break for everyone, the lead is put at the nearest place that its pattern fits. If it came in over half a repeat from there, sections with longer patterns are blamed until the next START. That takes 63 ms with a lead of `xxxxxxxx` at 120, or half a bar with a shaped one. Believing those sections would hide one that really came in a bar out.
+- **At the start, should a count that's out by less than swing explains be corrected?** It isn't now. No section has a feel yet, so the nearest place leaves them all in time, and a tie goes to the nearest. With a lead of `xxxxxxxx` and a START that's 70 ms off, nobody is blamed, but the shaped sections' `lands` is a step out. Correcting it would also move the count for a section that just sits 100 ms behind.
 - **Should a position go stale?** It doesn't now, so a truck whose reports have stopped is used where it was last seen, with no warning.
 
 ## Rules that must always hold
 1. Our steady swing is never reported as drift.
 2. A planned break never counts as losing the beat, whatever the director sends afterwards.
-3. Each strike matches at most one place in the pattern, however often the network delivers it.
+3. Each strike matches at most one place in the pattern, however often the network delivers it, and even when a count is corrected.
 4. A suggested loudspeaker delay is never negative.
 5. We aren't blamed for the time that sound takes to reach us, or for a change in it, and neither hides our rushing or dragging.
 6. Only the director changes the plan, and only our own sensors report strikes.
+7. Sections that come back from a break together, and play in time with each other, aren't blamed.
 
 ## Other rules
 - The director picks a lead section, whose sound the trucks carry. The others are judged against the lead, and the lead against the director's tempo.
@@ -34,9 +35,12 @@
 - A beat is found from four bars of one sensor's strikes, or two cycles if that's longer. Its tempo has to be within 10% of the lead's. While the lead has no beat, it has to be within 10% of the tempo last played, or about 5% of the director's. It isn't taken while a tempo with more or fewer strokes to a cycle would fit with less swing and scatter.
 - A section that plays a whole cycle of its pattern some steps from where it's being followed has its beat found afresh, even if most of its strokes still fit.
 - Patterns count from bar 1, and go on counting through breaks. Whatever is played in a break is ignored, but the first stroke after it may come up to half a step early. After more than two bars of break, the beat is found afresh. So it is after a shorter break or a stumble, if the section then fits better at another step, going by its place and the drift that it had.
+- When the lead comes in, at the start or after a break of any length, it's put at whichever of its repeats leaves the most other sections in time. On a tie it's the one that leaves the most within 20 ms, and then the nearest. A section that has no feel yet is in time wherever sound and swing explain. The others, and the parade's count of bars, move with the lead. A stumble isn't a break, so the lead is then put at the nearest place.
+- A section comes in with the lead if it's due within four bars of it. One that played on through the lead's break counts too, unless it's already drifting. Those that could tell the places apart get no verdict until they've all been heard. A silent one is waited for until 11 bars after the lead came in, or up to 19 with long patterns. The lead's next break, a new lead or a new pattern for it ends the wait.
+- When the lead is back from a short break, it and those that are back with it are found afresh if over one in 17 of a bar's strikes stray in their first cycle. A reading of the lead's `gain` across a break is left out if it differs by over 20 ms from the last.
 - While nobody plays, bars are counted at the tempo last played, or at a TEMPO sent since. When the lead is found at a tempo over 5% from that, every section is found afresh.
 - UNBREAK takes effect at once, in the middle of a bar. The bars of a break that have gone by, up to the one that the section is in, stay excused until the next START, even if the BREAK was sent late.
-- An even pattern sounds the same a step later, so it's taken to come in on the beat that it hears, or at the place that it kept if that fits better. The lead should have a pattern with a shape, or the count can slip by a step at the start or in a break.
+- An even pattern sounds the same a step later, so it's taken to come in on the beat that it hears, or at the place that it kept if that fits better. If no section that comes in with the lead has a pattern that can tell, the count can slip by the lead's repeat at the start or in a break.
 - Any pattern sounds the same when it repeats. When a section first comes in further from the sound than swing explains, and that could be on the lead's own beat, it's taken to be watching the conductor.
 - A strike that arrives after its section has played on into the second bar after it is dropped. So is one that's older than its sensor's latest 200.
 - Sensors that are new when 4,096 are known are refused, until a START or a REMOVE makes room. That includes their positions, and those heard before the downbeat count too.

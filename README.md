@@ -116,8 +116,13 @@ A pattern that repeats within the bar sounds the same a repeat later, so a secti
 
 **So a real drift that stops at a whole repeat is called in time.** At 120 beats a minute, that's 125 ms for `xxxxxxxx` and 250 for `x.x.x.x.`. So is one that's slow enough to spend eight bars there, which is 5 ms a bar or less.
 
+### When the lead comes in
+At the start and after a break, the lead's pattern also fits any whole number of its repeats earlier or later. It's put at the place that leaves the most other sections in time, and on a tie the nearest. The sections that come in with it, or within four bars, decide that once, within 20 bars. Until then they may be `finding` or `playing`. The parade's count of bars follows the choice, so nobody is blamed when everyone comes back late together, or START is a little off.
+
+**If most of the sections that could tell come in wrong by the same amount, they're believed.** That may be a single section. One can tell if it doesn't sound the same a repeat of the lead's later, so `xxxxxxxx` can't with a lead of `x...x...`. At the start, a count that's out by less than swing explains is taken for their feel, and `lands` is out by that much.
+
 ## How it works
-**search.stet** finds a section's beat and swing, and **track.stet** then matches strikes and follows the tempo. **acoustics.stet** works out when the lead's sound reaches each section. **judging.stet** sets each finished bar beside the lead's, and **drift.stet** gives the verdict. After a jump in the delay, **jump.stet** checks that a section is being tracked at the right place, and **rest.stet** notices one that has come to rest whole repeats out. **parade.stet** holds the state, which **datagrams.stet** and **talk.stet** change.
+**search.stet** finds a section's beat and swing, and **track.stet** then matches strikes and follows the tempo. **acoustics.stet** works out when the lead's sound reaches each section. **judging.stet** sets each finished bar beside the lead's, and **drift.stet** gives the verdict. After a jump in the delay, **jump.stet** checks that a section is being tracked at the right place, and **rest.stet** notices one that has come to rest whole repeats out. **counting.stet** has the others correct the lead's count, by a vote that **poll.stet** keeps. **parade.stet** holds the state, which **datagrams.stet** and **talk.stet** change.
 
 ## How sure it is
 These are proved. A *reading* is how long after the lead's downbeat a section's came, in one bar.

@@ -3,8 +3,8 @@
 // "delay" is how long the lead's sound takes to reach it.
 import ./position { Position }
 
-const tolerance = 40   // about where two strikes begin to sound like two
-pub const slight = 20  // A drift begins when it passes this, and ends when it's back within it.
+pub const tolerance = 40  // about where two strikes begin to sound like two
+pub const slight = 20     // A drift begins when it passes this, and ends when it's back within it.
 
 // A section has settled on a new sound within 12 bars, of which two may be lost to smoothing.
 const settling_bars = 10
@@ -255,6 +255,17 @@ pub fn Judge.skip(edit self, bar: Int) -> Bool {
   @skipped += 1
   @read_through = bar
   true
+}
+
+// How far from being in time a section would be if it went on playing at this `lateness`.
+pub fn Judge.miss(self, lateness: Int, delay: Int, max_feel: Int) -> Int {
+  (one, other) = if @stance is some(stance) {
+    (stance.kept, stance.on_sound(delay))
+  } else {
+    (-max_feel, delay + max_feel)
+  }
+
+  (lateness - lateness.clamp(min(one, other), max(one, other))).abs()
 }
 
 // For when the section's bars are counted as that many further on.

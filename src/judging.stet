@@ -10,7 +10,9 @@ pub data Origin { section: Name, spot: Spot }
 // Takes a reading of each of a section's new bars that has something to be compared with.
 fn Parade.judge(edit self, run: Run, name: Name, time: Int) {
   section = @sections.at(name)
-  unread = section.downbeats.filter(each => each.bar > section.judge.read_through)
+  unread = section.downbeats.filter(
+    each => each.bar > section.judge.read_through and not @awaits_count(name, each.bar)
+  )
   position = section.locator.position() else panic("a section that has played has a position")
   for downbeat in unread {
     if not @sections.at(name).downbeats.has(downbeat) { break }  // It was dropped or recounted.
@@ -26,7 +28,17 @@ fn Parade.judge_tempo(edit self, run: Run, name: Name, spot: Spot) {
   earlier = @sections.at(name).downbeat_of(spot.bar - tempo_bars) else return
   if earlier < run.tempo_since { return }
   planned = grid.nearest(F64(tempo_bars) * grid.bar_length_at(run.tempo))
-  @sections.at_to_edit(name).judge.compare_tempo(planned - (spot.time - earlier), spot)
+  gain = planned - (spot.time - earlier)
+
+  // A break that's held a little long, or cut short, isn't a change of tempo. It may blur the
+  // first downbeat after it too.
+  edit section = @sections.at_to_edit(name)
+  is_across_break = section.breaks.bars_without_break(0, spot.bar) <= tempo_bars + 1
+  if is_across_break and (gain - (section.judge.trend?.ahead else 0)).abs() > drift.slight {
+    return
+  }
+
+  section.judge.compare_tempo(gain, spot)
 }
 
 fn Parade.judge_lateness(edit self, run: Run, name: Name, spot: Spot) {
@@ -72,6 +84,7 @@ fn Parade.update_origin(edit self, bar: Int) {
 
 // Call it while the old lead is still the lead.
 fn Parade.judge_afresh(edit self, new_lead: Name) {
+  @decide_count()
   run = @run else return
   delay = @sections.at(new_lead).followed_delay() else @sound_delay(new_lead) else 0
   place = @sections.at(new_lead).kept() else delay

@@ -1,6 +1,6 @@
 // The state that every connection shares. A change runs on a draft, so one that's refused or panics
 // leaves the parade as it was. Times are Unix milliseconds.
-part judging
+part counting, judging
 
 import shared_state { SharedState, Table, Visitor }
 import ./acoustics { Celsius, Delay, Soundscape, Source }
@@ -9,6 +9,7 @@ import ./drift { Spot, Trend }
 import ./fate { Fate }
 import ./grid { Grid, Tempo }
 import ./pattern { Pattern }
+import ./poll { Poll }
 import ./position { Locator, Position }
 import ./search { ByEye, Expected }
 import ./section { Footing, Section }
@@ -57,6 +58,8 @@ pub type Parade {
   pub readonly origin: Origin? = none,
   pub readonly counts: Map<Fate, Int> = Map(),
   sensors: Table<(Name, Name), Sensor> = Table(),  // by section and sensor
+  entry: Entry? = none,
+  counted_from: Int = 0,  // the latest `due_in` of an Entry that has been decided
 }
 
 fn Parade.visit_tables(edit self, edit visitor: Visitor) {
@@ -142,6 +145,8 @@ pub fn Parade.start(edit self, start: Int, tempo: Tempo, now: Int) {
   }
 
   @origin = none
+  @entry = none
+  @counted_from = 0
   @counts.clear()
   @sensors.retain((_, _) => false)
   for name in @sections.keys() {
@@ -193,6 +198,8 @@ pub fn Parade.hear(edit self, strike: Strike, now: Int) -> Fate {
     @sections.at_to_edit(name).locator.report(time, strike.position)
   }
 
+  if is_new { @poll_sections(time) }
+
   // The first stroke may come before the downbeat that the director gave.
   run = @run else return :not_started
   if F64(time) < F64(run.start) - grid.bar_length_at(run.tempo) { return :not_started }
@@ -203,6 +210,10 @@ pub fn Parade.hear(edit self, strike: Strike, now: Int) -> Fate {
   }
 
   fate = @sections.at_to_edit(name).follow(time) else @search(run, strike)
+  if fate is :matched | :stray and @lead == name {
+    @notice_entry(run.pulse, time, was_searched: false)
+  }
+
   if fate is not :in_break { @keep_pulse(run, name, time) }
   @judge(run, name, time)
   fate
@@ -241,7 +252,9 @@ fn Parade.search(edit self, run: Run, strike: Strike) -> Fate {
     is_found = @sections.at_to_edit(name).search(time, times, expected, is_lead_out)
   }
 
+  if is_found and @entry is some(entry) { @sections.at_to_edit(name).forget_bars(entry.due_in) }
   if is_found and @lead == name {
+    @notice_entry(expected.grid, time, was_searched: true)
     has_leapt = @lead_section().beat_at(time) is some(beat)
       and not search.is_close(beat.bar_length, run.pulse)
     for other in @sections.keys() {

@@ -66,6 +66,13 @@ pub fn Pattern.repeat(self) -> Int {
   @slots()
 }
 
+// How many of its repeats last as long as these `steps` of another pattern, if that's a whole
+// number.
+pub fn Pattern.whole_repeats_in(self, other: Pattern, steps: Int) -> Int? {
+  (length, repeat) = (steps * @steps_per_bar, @repeat() * other.steps_per_bar)
+  if length % repeat == 0 { length / repeat } else { none }
+}
+
 // Whether the slots that were `sounded` aren't its own, but are the same rhythm some steps away.
 pub fn Pattern.is_displaced(self, sounded: [Bool]) -> Bool {
   if sounded == @strokes { return false }

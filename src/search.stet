@@ -126,9 +126,7 @@ fn Reading.has_rival(self, pattern: Pattern, times: [Int], expected: Expected) -
 // The struck places within half a cycle of each place where a strike is expected.
 fn strokes_near(pattern: Pattern, time: Int, expected: Expected) -> Set<Int> {
   var places = Set<Int>()
-  var offsets = copy expected.offsets
-  if expected.by_eye is some(by_eye) { offsets.push(by_eye.offset) }
-  for offset in offsets {
+  for offset in expected.all_offsets() {
     step = nearest(expected.grid.position_at(time - offset) * F64(pattern.steps_per_bar))
     for place in step - pattern.slots() / 2..=step + pattern.slots() / 2 {
       if pattern.is_struck(place) { _ = places.add(place) }
@@ -156,13 +154,29 @@ fn Reading.is_convincing(self, pattern: Pattern) -> Bool {
 fn Reading.distance_from(self, pattern: Pattern, expected: Expected) -> F64 {
   hit = if expected.kind is :live { @hits[@hits.size - 1] } else { @hits[0] }
   position = pattern.position_of(hit.place)
-  late = @grid.time_at(position) - expected.grid.time_at(position)
+  expected.distance_of(@grid.time_at(position) - expected.grid.time_at(position))
+}
+
+// A beat that's `late` milliseconds after the Grid is as good any number of repeats earlier. This
+// is the number that a search would take.
+pub fn Expected.repeats_in(self, late: F64, repeat: F64) -> Int {
+  @all_offsets()
+      .map(offset => nearest((late - F64(offset)) / repeat))
+      .min_by(repeats => @distance_of(late - F64(repeats) * repeat))
+    else panic("it has an offset")
+}
+
+fn Expected.all_offsets(self) -> List<Int> {
+  if @by_eye is some(by_eye) { @offsets + [by_eye.offset] } else { @offsets }
+}
+
+fn Expected.distance_of(self, late: F64) -> F64 {
   var least = F64.infinity()
-  for at, offset in expected.offsets {
+  for at, offset in @offsets {
     least = min(least, (late - F64(offset)).abs() + if at == 0 { 0.0 } else { tie })
   }
 
-  if expected.by_eye is some(by_eye) and (late - F64(by_eye.offset)).abs() <= F64(by_eye.max_feel) {
+  if @by_eye is some(by_eye) and (late - F64(by_eye.offset)).abs() <= F64(by_eye.max_feel) {
     return min(least, F64(by_eye.max_feel) + tie)
   }
 

@@ -7,9 +7,9 @@ import ./jump { Jump }
 import ./pattern { Pattern }
 import ./position { Locator }
 import ./rest { Rest }
-import ./search { Expected }
+import ./search { ByEye, Expected }
 import ./sensor { is_rising }
-import ./track { Downbeat, Track }
+import ./track { Comeback, Downbeat, Track }
 import ./turns { Turns }
 
 const remembered_downbeats = 16
@@ -269,8 +269,7 @@ pub fn Section.drop_slipped_beat(edit self, bar: Int, lateness: Int, delay: Int)
   }
 
   if as_tracked <= at_any_step + search.tie { return false }
-  @track = none
-  @downbeats.retain(each => each.bar < resumed_in)
+  @drop_beat(resumed_in)
   true
 }
 
@@ -285,6 +284,34 @@ pub fn Section.downbeat_of(self, bar: Int) -> Int? {
 }
 
 // ## Correcting its count
+
+pub fn Section.comeback(self, bar: Int) -> Comeback { @track?.comeback(bar) else :unsure }
+
+// Gives up the beat, and the bars that it gave from `since` on.
+pub fn Section.drop_beat(edit self, since: Int) {
+  @track = none
+  @forget_bars(since)
+}
+
+pub fn Section.forget_bars(edit self, since: Int) { @downbeats.retain(each => each.bar < since) }
+
+pub fn Section.was_found_since(self, bar: Int) -> Bool {
+  @track is some(track) and track.found_in >= bar
+}
+
+// Where a search would put it if the lead's beat were `lead`. That's how many repeats further on
+// than it's counted, and how long after the lead it would then be.
+pub fn Section.place_by(self, lead: Grid, time: Int, delay: Int, max_feel: Int) -> (Int, Int)? {
+  beat = try @beat_at(time)
+  position = beat.position_at(time) - 1.5  // A Grid is truest in the middle of its strikes.
+  played = beat.time_at(position)
+  late = (lead.position_at(grid.nearest(played)) - position) * lead.bar_length
+  repeat = @pattern.position_of(@pattern.repeat()) * lead.bar_length
+  var expected = Expected { grid: lead, kind: :live, offsets: @places(delay) }
+  if @kept() is none { expected.by_eye = ByEye { offset: 0, max_feel } }
+  repeats = expected.repeats_in(late, repeat)
+  (repeats, grid.nearest(late - F64(repeats) * repeat))
+}
 
 // Counts what it has played from bar `since` on as `steps` further on, and forgets the bars before.
 pub fn Section.recount(edit self, steps: Int, since: Int) {

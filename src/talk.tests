@@ -1085,6 +1085,97 @@ test "sections that come in together aren't blamed, and their bars are counted a
   check_entry(repeating[rhythms.0].0, repeating[rhythms.1].0, pause, late, manner)
 }
 
+test "after a short break, nobody is blamed for a beat that only half fits" {
+  (lead, agogo, pause, late) = each(
+    ("x.x.x.x.", "x...x...", 1, 56),
+    (band.caixa, "xxxxxxx.", 2, 125),
+    ("xxxxxxx.", band.surdo, 2, 125),
+    (band.tamborim, "x...x...", 1, 615),
+  )
+  check_entry(lead, agogo, pause, late, Drummer { rhythm: "x" })
+}
+
+test "if most of those that could tell come in wrong by the same amount, they're believed" {
+  var avenue = in_break("x...x...")
+  avenue.say("SECTION cuica x..x.x..\nBREAK cuica 21 28")
+  avenue.play_exactly(["cuica"], 1, 20, _ => 0.0)
+  avenue.play_exactly(["caixa", "cuica", "surdo"], 29, 50, _ => 0.0)
+  avenue.play_exactly(["agogo", "tamborim"], 29, 50, _ => 500.0)
+  avenue.go_to(50.5)
+  expect avenue.states().count(state => state != "in_time") == 1
+  expect avenue.figure("STATUS", "section cuica ", "ahead").abs() == 500
+}
+
+test "a section that comes in after the lead doesn't move the count" {
+  var avenue = in_break("x...x...")
+  back = each(35, 60)
+  avenue.say("REMOVE agogo\nBREAK tamborim 21 {back - 1}")
+  avenue.play_exactly(["caixa", "surdo"], 29, 80, _ => 0.0)
+  avenue.play_exactly(["tamborim"], back, 80, _ => 500.0)
+  avenue.go_to(80.25)
+  expect avenue.states() == ["in_time", "in_time", "dragging"]
+  expect avenue.figure("STATUS", "parade ", "bar") == 80
+}
+
+test "a section that played on through the lead's break isn't outvoted by one that comes in wrong" {
+  var avenue = bateria("x...x...")
+  avenue.say("BREAK surdo 21 28\nBREAK tamborim 21 28")
+  avenue.play_exactly(["agogo", "caixa", "surdo"], 1, 50, _ => 0.0)
+  avenue.play_exactly(["tamborim"], 1, 50, at => if at < 29.0 { 0.0 } else { 500.0 })
+  avenue.go_to(50.5)
+  expect avenue.states() == ["in_time", "in_time", "in_time", "dragging"]
+}
+
+test "nor is one that was dragging believed when the lead comes back" {
+  var avenue = bateria("x...x...")
+  avenue.say("REMOVE agogo\nBREAK surdo 61 68")
+  avenue.play_exactly(["caixa", "surdo"], 1, 90, _ => 0.0)
+  avenue.play_exactly(["tamborim"], 1, 90, at => 500.0 * ramp(at, 15.0, 55.0))
+  avenue.go_to(90.5)
+  expect avenue.states() == ["in_time", "in_time", "dragging"]
+}
+
+test "a section that never comes back doesn't hold up the count for long" {
+  var avenue = in_break("x...x...")
+  avenue.say("SECTION agogo {each("x.xx.x..", "x...|.x..|..x.|...x")}")
+  avenue.play_exactly(["caixa", "surdo", "tamborim"], 29, 50, _ => 300.0)
+  while avenue.now < nearest(time_at(48.5)) {
+    avenue.go_to(F64(avenue.now - band.start) / 1000.0 + 1.5)
+    expect avenue.state("tamborim") is not "rushing" | "dragging"
+  }
+
+  expect avenue.states() == ["lost", "in_time", "in_time", "in_time"]
+}
+
+test "each break has its own count, even if the next comes before the last is decided" {
+  var avenue = in_break("x...x...")
+  avenue.say("SECTION cuica x..x.x..\nBREAK cuica 1 28\nBREAK * 36 43")
+  avenue.play_exactly(followers + ["surdo"], 29, 35, _ => 400.0)
+  avenue.play_exactly(followers + ["surdo", "cuica"], 44, 70, _ => 1200.0)
+  avenue.expect_together(64, 1200)
+}
+
+test "the director may name a new lead, or change its pattern, while the count is undecided" {
+  var avenue = in_break("x...x...")
+  avenue.say("SECTION cuica x..x.x..\nBREAK cuica 1 28")
+  avenue.play_exactly(followers + ["surdo"], 29, 70, _ => 300.0)
+  avenue.go_unblamed_to(F64(each(30, 33, 36)))
+  avenue.say("REMOVE cuica\n{each("LEAD agogo", "LEAD caixa", "SECTION surdo x...x...")}")
+  avenue.go_unblamed_to(70.8)
+  expect avenue.states().all(state => state == "in_time")
+  expect avenue.figure("STATUS", "parade ", "bar") == 70
+}
+
+test "when the count is corrected, each strike is still taken once" {
+  var avenue = in_break("x...x...")
+  avenue.play_exactly(followers + ["surdo"], 29, 50, _ => 300.0)
+  strikes = copy avenue.coming
+  avenue.expect_together(50, 300)
+  avenue.go_to(52.0)
+  expect avenue.parade.counts.keys().sorted_by(fate => fate.name) == [:matched, :searched]
+  for strike in strikes { expect avenue.parade.hear(strike, avenue.now) == :repeated }
+}
+
 // ## Far behind
 
 test "a section that keeps to a slower tempo is still dragging when it's six bars behind" {

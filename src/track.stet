@@ -21,9 +21,14 @@ pub data Downbeat { bar: Int, time: Int }
 
 pub type Match = matched(Int) | stray | in_break | late
 
+pub type Comeback = sure | unsure | fumbled
+
 data Tally { matched: Int = 0, strays: Int = 0 }
 
 fn Tally.is_good(self) -> Bool { @matched >= 3 * @strays }
+
+// As it is if even one stroke of the fullest bar goes astray.
+fn Tally.is_rough(self) -> Bool { @matched < 16 * @strays }
 
 pub type Track {
   pattern: Pattern,
@@ -35,19 +40,38 @@ pub type Track {
   has_slipped: Bool = false,
   closed_through: Int,
   last_good_bar: Int,
+  last_rough_bar: Int? = none,
+  pub readonly found_in: Int,
   pub readonly resumed_in: Int? = none,  // its first good bar after the latest gap
 }
 
 // Begins to follow a beat that was found in `bar`.
 pub fn Track.new(pattern: Pattern, grid: Grid, swing: [F64?], hits: [Hit], bar: Int) -> Track {
   sounded_in = List<Int?>.filled(pattern.slots(), none)
-  Track { pattern, grid, swing, hits, sounded_in, closed_through: bar - 1, last_good_bar: bar }
+  Track {
+    pattern,
+    grid,
+    swing,
+    hits,
+    sounded_in,
+    closed_through: bar - 1,
+    last_good_bar: bar,
+    found_in: bar,
+  }
 }
 
 pub fn Track.is_trusted_at(self, time: Int) -> Bool {
   if @has_slipped { return false }
   earliest = @grid.bar_at(time) - coasting_bars - @pattern.silent_bars()
   @last_good_bar >= earliest or @open_bars.any((bar, tally) => bar >= earliest and tally.is_good())
+}
+
+// How it has done since a break that ended before `bar`. If it coasted over the break, it has to
+// fit for a whole cycle.
+pub fn Track.comeback(self, bar: Int) -> Comeback {
+  if @found_in >= bar { return :sure }
+  if @last_rough_bar is some(rough) and rough >= bar { return :fumbled }
+  if @last_good_bar >= bar + @pattern.bars - 1 { :sure } else { :unsure }
 }
 
 pub fn Track.add(edit self, time: Int, breaks: Breaks) -> Match {
@@ -167,6 +191,8 @@ pub fn Track.recount(edit self, steps: Int) -> Int {
   @sounded_in = rotated(@sounded_in, steps).map(latest => latest.map(bar => bar + bars))
   @closed_through += bars
   @last_good_bar += bars
+  @last_rough_bar = @last_rough_bar.map(bar => bar + bars)
+  @found_in += bars
   @resumed_in = @resumed_in.map(bar => bar + bars)
   bars
 }
@@ -208,6 +234,7 @@ pub fn Track.close_bars(edit self, time: Int) -> List<Downbeat> {
   for bar in @open_bars.keys().sorted() {
     if bar > @closed_through { break }
     tally = @open_bars.swap_remove(bar) else panic("its key was just listed")
+    if tally.is_rough() { @last_rough_bar = bar }
     if not tally.is_good() { continue }
 
     // A nearly even pattern still has good bars when it's whole steps out.

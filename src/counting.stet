@@ -1,0 +1,163 @@
+// Lets the other sections correct the lead's count, when it comes in at the start or after a break.
+part of parade
+
+const together_bars = 4  // A section that's due within this many bars comes in with the lead.
+const spare_bars = 3     // how long a section is waited for, beyond what its search takes
+const poll_gap = 500     // milliseconds between looks at who has come in
+
+// The lead has come in, and its count is still to be decided.
+data Entry {
+  due_in: Int,    // the bar after its break, or 1
+  since: Int,     // the bar that it's known to have played from
+  found_in: Int,  // and the one in which its beat was picked up
+  poll: Poll,
+  polled_at: Int,
+}
+
+// Call it when the lead has been found by a search around `due`, or a strike of its has been
+// followed.
+fn Parade.notice_entry(edit self, due: Grid, time: Int, was_searched: Bool) {
+  lead = @lead_section()
+  beat = lead.beat_at(time) else return
+  found_in = beat.bar_at(time)
+  (due_in, _) = lead.breaks.stretch_at(found_in)
+  if due_in <= @counted_from { return }
+  if not was_searched and (@entry is not none or lead.last_good_bar >= due_in) { return }
+
+  bars_read = if was_searched { search.bars_needed(lead.pattern) } else { 0 }
+  first = beat.position_at(time) - F64(bars_read)
+  poll = Poll.new(lead.pattern, beat.time_at(first) - due.time_at(first) > search.tie)
+  @entry = Entry {
+    due_in,
+    since: max(due_in, found_in - bars_read),
+    found_in,
+    poll,
+    polled_at: time,
+  }
+}
+
+// Whether some count of the lead's would sound different to this section.
+fn Parade.could_tell(self, name: Name) -> Bool {
+  lead = @lead_section().pattern
+  @sections.at(name).pattern.whole_repeats_in(lead, lead.repeat()) is none
+}
+
+// Whether a section's reading of this bar has to wait, since it may be miscounted, or the lead may.
+fn Parade.awaits_count(self, name: Name, bar: Int) -> Bool {
+  entry = @entry else return false
+  bar >= entry.due_in and (not entry.poll.has_heard(name) or @could_tell(name))
+}
+
+// Takes the votes of those that have come in. The count is decided when there's nobody left to wait
+// for, or the lead has reached another break.
+fn Parade.poll_sections(edit self, time: Int) {
+  (some(run), some(last)) = (@run, @entry) else return
+  if time < last.polled_at + poll_gap { return }
+  bar = run.pulse.bar_at(time)
+  is_over = bar > @lead_section().breaks.stretch_at(last.since).1
+  var entry = Entry { ..last, polled_at: if is_over { last.polled_at } else { time } }
+  @drop_fumbled_beats(entry)
+
+  var is_waiting = not @is_in(entry, @lead else panic("only a lead has an entry"))
+  if not is_waiting {
+    for name in @sections.keys() {
+      if not @take_vote(edit entry, name) and @is_awaited(entry, name, bar) { is_waiting = true }
+    }
+  }
+
+  @entry = entry
+  if is_over or not is_waiting {
+    @counted_from = entry.due_in
+    @decide_count()
+  }
+}
+
+// The bar in which a section is due to come in, or none if it was playing before the lead was due.
+fn Entry.due_bar(self, section: Section) -> Int? {
+  (due_in, _) = section.breaks.stretch_at(@since)
+  if due_in >= @due_in { due_in } else { none }
+}
+
+// A beat that's carried over a short break may half fit a parade that comes back somewhere else.
+fn Parade.drop_fumbled_beats(edit self, entry: Entry) {
+  for name in @sections.keys() {
+    due_in = entry.due_bar(@sections.at(name)) else continue
+    if @sections.at(name).comeback(due_in) is :fumbled {
+      @sections.at_to_edit(name).drop_beat(due_in)
+    }
+  }
+}
+
+fn Parade.is_in(self, entry: Entry, name: Name) -> Bool {
+  section = @sections.at(name)
+  section.beat_at(entry.polled_at) is not none
+    and (if entry.due_bar(section) is some(due_in) {
+      section.comeback(due_in) is :sure
+    } else {
+      true
+    })
+}
+
+fn Entry.is_before(self, section: Section) -> Bool {
+  @due_bar(section) is some(due_in) and due_in > @since + together_bars
+}
+
+// Whether it's worth waiting past this bar for a section that isn't in yet.
+fn Parade.is_awaited(self, entry: Entry, name: Name, bar: Int) -> Bool {
+  section = @sections.at(name)
+  last = max(entry.since + together_bars, entry.found_in)
+    + search.bars_needed(section.pattern)
+    + spare_bars
+  bar <= last
+    and not entry.is_before(section)
+    and (@could_tell(name) or section.beat_at(entry.polled_at) is not none)
+}
+
+// Call it once the lead is in. Returns whether the section has now been heard.
+fn Parade.take_vote(self, edit entry: Entry, name: Name) -> Bool {
+  if entry.poll.has_heard(name) { return true }
+  section = @sections.at(name)
+  if not @is_in(entry, name) { return false }
+  if not @could_tell(name) or entry.is_before(section) {
+    entry.poll.abstain(name)
+    return true
+  }
+
+  lead = @lead_section()
+  beat = lead.beat_at(entry.polled_at) else panic("the lead is in")
+  delay = @sound_delay(name) else panic("sections that have played have positions")
+  max_feel = section.max_feel(lead, beat)
+  misses = entry.poll.places.map(place => {
+    counted = beat.recounted(lead.pattern.position_of(place.steps))
+    placed = section.place_by(counted, entry.polled_at, delay, max_feel) else panic("it's in")
+    section.judge.miss(placed.1, delay, max_feel)
+  })
+
+  came_in = entry.due_bar(section) is not none or section.was_found_since(entry.since)
+  entry.poll.vote(name, misses, came_in)
+  true
+}
+
+// Moves the lead to the place that's winning, and the others and the parade's count along with it.
+fn Parade.decide_count(edit self) {
+  entry = @entry.take() else return
+  steps = entry.poll.places[entry.poll.winner()].steps
+  if steps == 0 { return }
+  lead = @lead_section()
+  rhythm = copy lead.pattern
+  beat = lead.beat_at(entry.polled_at) else return
+  counted = beat.recounted(rhythm.position_of(steps))
+  for name in @sections.keys() {
+    section = @sections.at(name)
+    repeats = section.pattern.whole_repeats_in(rhythm, steps) else {
+      delay = @sound_delay(name) else continue
+      max_feel = section.max_feel(@lead_section(), beat)
+      (section.place_by(counted, entry.polled_at, delay, max_feel) else continue).0
+    }
+
+    own_steps = repeats * section.pattern.repeat()
+    @sections.at_to_edit(name).recount(own_steps, entry.since)
+  }
+
+  if edit @run is some(run) { run.pulse = run.pulse.recounted(rhythm.position_of(steps)) }
+}
