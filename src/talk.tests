@@ -1283,3 +1283,45 @@ test "each truck gets the best delay for the sections that are nearest to it" (
       == "truck t{at} delay=0 {if head_starts.is_empty() { "no_listeners" } else { advice }}"
   }
 }
+
+// ## Stale positions
+
+// Everyone walks along at half a meter a second, with the lead 100 meters before the caixas. The
+// truck reports on each downbeat until bar `last_report`, and the caixas are silent in a break.
+fn walking(last_report: Int, has_break: Bool, until: Int) -> Avenue {
+  var avenue = avenue(0, truck_x: 20.0)
+  if has_break { avenue.say("BREAK caixa 21 60") }
+  for bar in 1..=until {
+    walked = 0.5 * F64(bar - 1)
+    avenue.go_to(F64(bar))
+    if bar <= last_report { avenue.put("back", 20.0 + walked) }
+    avenue.play("surdo", Drummer { rhythm: band.surdo }, bar, bar, 100.0 + walked, _ => 0.0)
+    if not has_break or bar <= 20 {
+      avenue.play("caixa", Drummer { rhythm: band.caixa }, bar, bar, walked, _ => 58.0)
+    }
+  }
+
+  avenue.go_to(F64(until) + 0.5)
+  avenue
+}
+
+// Expects the truck to be advised this delay, and its line to end with these words.
+fn Avenue.expect_advice(self, suggest: Int, ending: Str) {
+  given = @figure("DELAYS", "truck back ", "suggest")
+  expect (given - suggest).abs() <= 3
+  expect @ask("DELAYS") == ["truck back delay=0 echo={given} suggest={given} echo_then=0{ending}"]
+}
+
+test "advice for a truck whose reports have stopped says so, until it reports again" {
+  walking(200, has_break: false, until: 200).expect_advice(231, "")
+  walking(20, has_break: false, until: 27).expect_advice(241, "")
+  var avenue = walking(20, has_break: false, until: 200)
+  avenue.expect_advice(88, " stale=back")
+  avenue.put("back", 119.75)
+  avenue.expect_advice(231, "")
+}
+
+test "so does advice for a section that sends nothing in its break" {
+  (last_report, ending) = each((40, " stale=caixa"), (20, " stale=back,caixa"))
+  expect walking(last_report, has_break: true, until: 40).ask("DELAYS")[0].ends_with(ending)
+}
