@@ -1325,3 +1325,47 @@ test "so does advice for a section that sends nothing in its break" {
   (last_report, ending) = each((40, " stale=caixa"), (20, " stale=back,caixa"))
   expect walking(last_report, has_break: true, until: 40).ask("DELAYS")[0].ends_with(ending)
 }
+
+type Age = Int where -2 <= it <= 2  // A report is 10 seconds old, give or take this much.
+
+test "a truck's line names just the stale positions that it rests on, and is otherwise the same" (
+  places: [Place; 5],
+  ages: [(Age, Age); 5],
+  is_struck: Bool,
+) {
+  names: List<Name> = ["agogo", "back", "caixa", "front", "surdo"]
+  fresh = parade.new()
+  var avenue = Avenue { parade: shared_state.current(fresh) }
+  avenue.say(
+    "SECTION surdo x\nTRUCK spare\nTRUCK front\nSECTION caixa x\nTRUCK back\nSECTION agogo x"
+  )
+
+  // Each reports twice, in either order.
+  for at, name in names {
+    position = Position { x: 10.0 * F64(places[at]), y: 0.0 }
+    for age in [ages[at].0, ages[at].1] {
+      time = band.start - age
+      _ = if is_struck and avenue.parade.sections.has(name) {
+        avenue.parade.hear(Strike { section: name, sensor: "a", time, position }, avenue.now)
+      } else {
+        avenue.parade.locate(name, time, position, avenue.now)
+      }
+    }
+  }
+
+  before = avenue.ask("DELAYS")
+  avenue.now += 10_000
+  for line, truck in ["back", "front"] {
+    var stale = List<Text>()
+    for at, name in names {
+      follows = name is "agogo" | "caixa" and avenue.ask("HEARS {name}")[0] == "cue {truck}"
+      is_used = name == truck or name == "surdo" or follows
+      if is_used and min(ages[at].0, ages[at].1) > 0 { stale.push(name) }
+    }
+
+    mark = if stale.is_empty() { "" } else { " stale={stale.join(",")}" }
+    expect not before[line].contains("stale") and avenue.ask("DELAYS")[line] == before[line] + mark
+  }
+
+  expect avenue.ask("DELAYS")[2] == "truck spare delay=0 no_position"
+}
