@@ -4,7 +4,7 @@
 - **Is a section in time if it stops between the two places?** It is now, since it looks like one that's easing over. So a drift toward the new sound isn't reported until it passes it, and a section that's already dragging when the delay grows is then called in time.
 - **Should a quick drift just after a jump be taken for a move?** It is now, if an even pattern then fits the new sound better than its old place, since the rule is to take the better fit. But that hides the drift, against rule 5.
 - **At the start, should a count that's out by less than swing explains be corrected?** It isn't now. No section has a feel yet, so the nearest place leaves them all in time, and a tie goes to the nearest. With a lead of `xxxxxxxx` and a START that's 70 ms off, nobody is blamed, but the shaped sections' `lands` is a step out. Correcting it would also move the count for a section that just sits 100 ms behind.
-- **Should a position go stale?** It doesn't now, so a truck whose reports have stopped is used where it was last seen, with no warning.
+- **Should a truck's line also name another truck that's stale?** It doesn't now. But where that other truck was last seen decides which sections follow each, so a suggestion may rest on it. Its own line is marked.
 
 ## Rules that must always hold
 1. Our steady swing is never reported as drift.
@@ -14,13 +14,14 @@
 5. We aren't blamed for the time that sound takes to reach us, or for a change in it, and neither hides our rushing or dragging.
 6. Only the director changes the plan, and only our own sensors report strikes.
 7. Sections that come back from a break together, and play in time with each other, aren't blamed.
+8. No delay is suggested from a stale position without saying so.
 
 ## Other rules
 - The director picks a lead section, whose sound the trucks carry. The others are judged against the lead, and the lead against the director's tempo.
 - A suggested delay makes a truck's sound arrive with the lead's own, which removes the echo. It doesn't try to make the whole parade strike at one instant.
 - Nothing survives a restart. The director sends the plan again.
 - A section rushes or drags once it's over 40 ms out, and until it's back within 20 ms. Its drift began in the bar where it passed 20 ms. Verdicts run two or three bars behind the playing. A section that's over 12 bars from the lead may get none.
-- A section follows the nearest of the lead and the trucks. Its position is the average of its last two seconds of reports, each counted once. If they stop, it stays where it was.
+- A section follows the nearest of the lead and the trucks. Its position is the average of its last two seconds of reports, each counted once. If they stop, it stays where it was, and is stale after 10 seconds. Only DELAYS says so.
 - Its first three bars beside the lead set its feel, so a steady offset isn't drift, unless it's earlier than the lead plays or later than it's heard by more than swing explains. Sending its SECTION again learns the feel afresh. A new lead, or a new pattern for the lead, does that for everyone.
 - A new lead counts as a jump, so a section is in time on its sound and where it was, even if that's ahead of the new lead. The feel that it had says which of the two it's on.
 - When the sound's delay changes, a section may follow it or keep its place, and is in time anywhere between the two. Once it has sat on the new sound for 12 bars, it's measured from there alone. Within 20 ms counts as on the sound, or for a section that hasn't moved by more than that, within a third of the change.

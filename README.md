@@ -35,9 +35,9 @@ for line in ["AUTH change-this-director-token", "SECTION surdo x...x...",
              "SECTION caixa xxxxxxxx", "TRUCK back", f"START {start} 120"]:
     say(line)
 
-report([f"AT back {start} 80 0"])
 for bar in range(24):
     downbeat, gained = start + 1000 * bar, 12 * max(bar - 12, 0)
+    report([f"AT back {downbeat} 80 0"])
     report([f"STRIKE surdo s1 {downbeat + ms} 0 0" for ms in (0, 500)]
            + [f"STRIKE caixa c1 {downbeat + 58 - gained + 125 * n} 100 0" for n in range(8)])
 
@@ -87,7 +87,7 @@ Send `AUTH token`, and then one command on each line. The reply is `OK` or `ERR 
 |-|-|
 | `STATUS` | Each section's state, and where a rush `began` |
 | `HEARS section` | Its `cue`, and for each other section and truck, how long the `sound` takes and how long after its own beat that one `lands` |
-| `DELAYS` | For each truck, the worst `echo` between it and the lead among the sections that follow it, the delay to `suggest`, and the `echo_then` |
+| `DELAYS` | For each truck, the worst `echo` between it and the lead among the sections that follow it, the delay to `suggest`, and the `echo_then`. The line may end with `stale` |
 | `DELAY truck ms` | Records the delay that the crew has set on a truck |
 | `PLAN` | The commands that would set this parade up again. The time in its START is moved to keep the present count of bars, as after a TEMPO |
 | `COUNTS` | What became of the sensors' reports (src/fate.stet) |
@@ -99,6 +99,8 @@ Send `AUTH token`, and then one command on each line. The reply is `OK` or `ERR 
 | `finding` | It's due to play, and its beat is being looked for |
 | `lost` | That has gone on for 12 bars, or up to 16 with a long pattern |
 | `on_break` | It's in a planned break |
+
+A position is stale when the time in its latest report is over 10 seconds before the server's clock. It's still used, but a truck's line in DELAYS then ends with the stale ones among that truck, the lead and the truck's followers, as in `stale=back,caixa`. So does a `no_listeners` line, but not a `no_position` one. A fresh report clears the mark, so a section on a break should send AT.
 
 There's room for 64 sections, 64 trucks, 4,096 sensors and 1,000 breaks in each section.
 

@@ -230,11 +230,12 @@ test "the crew sees what a section hears, and the delay that would take away its
       "truck front meters=180.0 sound=524 lands=466",
     ]
     expect ask("DELAYS") == [
-      "truck back delay=0 echo=292 suggest=292 echo_then=0",
-      "truck front delay=0 no_listeners",
+      "truck back delay=0 echo=292 suggest=292 echo_then=0 stale=back",
+      "truck front delay=0 no_listeners stale=front",
       "truck spare delay=0 no_position",
     ]
 
+    send_datagram("sensors", signed("AT back {Clock.now().ms()} 100 0"))
     expect send("crew", "DELAY back 292\n") == "OK\n"
     expect ask("DELAYS")[0] == "truck back delay=292 echo=0 suggest=292 echo_then=0"
   })

@@ -1,5 +1,7 @@
 // Places along the avenue, in meters on a flat map.
 
+const max_fresh_age = 10_000  // in milliseconds
+
 pub type Coordinate = F64 where -10_000.0 <= it <= 10_000.0
 
 pub data Position { x: F64, y: F64 }
@@ -20,6 +22,7 @@ data Sighting { time: Int, x: u64, y: u64 }
 // Where a moving group is: the average of what it reported in its latest second and the one before.
 // That's the middle of a section with many sensors, and it smooths out a wandering fix.
 pub type Locator {
+  reported_at: Int = 0,  // the latest time that a report has given
   second: Int = 0,
   latest: Total = Total {},
   before: Total = Total {},
@@ -38,6 +41,12 @@ pub fn Locator.report_once(edit self, time: Int, position: Position) {
 
 // For a report that's known not to be a repeat.
 pub fn Locator.report(edit self, time: Int, position: Position) {
+  // **Stale.** A report keeps the position fresh for just 10 seconds, in whatever order it comes.
+  claim every now: Int {
+    @is_stale(now) == ((old self).is_stale(now) and now - time > 10_000)
+  }
+
+  @reported_at = max(@reported_at, time)
   second = time.floor_div(1000)
   if second < @second - 1 { return }
   if second > @second {
@@ -50,6 +59,8 @@ pub fn Locator.report(edit self, time: Int, position: Position) {
   edit total = if second == @second { @latest } else { @before }
   total = Total { x: total.x + position.x, y: total.y + position.y, reports: total.reports + 1 }
 }
+
+pub fn Locator.is_stale(self, now: Int) -> Bool { @reported_at < now - max_fresh_age }
 
 pub fn Locator.position(self) -> Position? {
   reports = F64(@latest.reports + @before.reports)

@@ -11,7 +11,7 @@ pub fn answer(parade: Parade, query: Query, now: Int) -> List<Text> {
     :plan => plan(parade, now)
     :status => status(parade, now)
     :hears(name) => hears(parade, name, now)
-    :delays => delays(parade)
+    :delays => delays(parade, now)
     :counts => Fate.all.map(fate => "{fate.name} {parade.counts.get(fate) else 0}")
   }
 }
@@ -115,18 +115,30 @@ fn landing_field(played: Grid?, arrival: Int, own: Grid?, now: Int) -> Text {
   " lands={nearest(theirs.time_at(ours.position_at(now))) + arrival - now}"
 }
 
-fn delays(parade: Parade) -> List<Text> {
+fn delays(parade: Parade, now: Int) -> List<Text> {
   parade.trucks.keys().sorted().map(name => {
-    "truck {name} delay={parade.trucks.at(name).delay} {advice_fields(parade, name) else "no_position"}"
+    "truck {name} delay={parade.trucks.at(name).delay} {advice_fields(parade, name, now) else "no_position"}"
   })
 }
 
 // A truck is tuned for the sections that follow it.
-fn advice_fields(parade: Parade, name: Name) -> Text? {
+fn advice_fields(parade: Parade, name: Name, now: Int) -> Text? {
   sound = try parade.soundscape()
   truck = try sound.trucks.first_where(each => each.name == name)
-  positions = parade.sections.keys().filter_map(each => parade.sections.at(each).locator.position())
-  listeners = sound.followers(name, positions).map(at => positions[at])
-  advice = sound.advise(truck, listeners) else return "no_listeners"
-  "echo={advice.echo_now} suggest={advice.delay} echo_then={advice.echo_then}"
+  located = parade.sections.keys()
+    .filter_map(each => (each, try parade.sections.at(each).locator.position()))
+  followers = sound.followers(name, located.map(each => each.1)).map(at => located[at])
+  stale = stale_field(parade, name, followers.map(each => each.0), now)
+  advice = sound.advise(truck, followers.map(each => each.1)) else return "no_listeners{stale}"
+  "echo={advice.echo_now} suggest={advice.delay} echo_then={advice.echo_then}{stale}"
+}
+
+// Names the stale positions among a truck's, the lead's and its followers'.
+fn stale_field(parade: Parade, truck: Name, followers: [Name], now: Int) -> Text {
+  var stale = parade.sections.keys().filter(
+    each => (parade.lead == each or followers.has(each))
+      and parade.sections.at(each).locator.is_stale(now)
+  )
+  if parade.trucks.at(truck).locator.is_stale(now) { stale.push(truck) }
+  if stale.is_empty() { "" } else { " stale={stale.sorted().join(",")}" }
 }
