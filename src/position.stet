@@ -42,7 +42,7 @@ pub fn Locator.report_once(edit self, time: Int, position: Position) {
 // For a report that's known not to be a repeat.
 pub fn Locator.report(edit self, time: Int, position: Position) {
   // **Stale.** A report keeps the position fresh for just 10 seconds, in whatever order it comes.
-  claim every now: Int {
+  claim every now: Size {
     @is_stale(now) == ((old self).is_stale(now) and now - time > 10_000)
   }
 
