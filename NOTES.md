@@ -1,8 +1,6 @@
 # Notes
 
 ## Open questions about the spec
-- **Is a section in time if it stops between the two places?** It is now, since it looks like one that's easing over. So a drift toward the new sound isn't reported until it passes it, and a section that's already dragging when the delay grows is then called in time.
-- **Should a quick drift just after a jump be taken for a move?** It is now, if an even pattern then fits the new sound better than its old place, since the rule is to take the better fit. But that hides the drift, against rule 5.
 - **At the start, should a count that's out by less than swing explains be corrected?** It isn't now. No section has a feel yet, so the nearest place leaves them all in time, and a tie goes to the nearest. With a lead of `xxxxxxxx` and a START that's 70 ms off, nobody is blamed, but the shaped sections' `lands` is a step out. Correcting it would also move the count for a section that just sits 100 ms behind.
 - **Should a truck's line also name another truck that's stale?** It doesn't now. But where that other truck was last seen decides which sections follow each, so a suggestion may rest on it. Its own line is marked.
 
@@ -11,7 +9,11 @@
 2. A planned break never counts as losing the beat, whatever the director sends afterwards.
 3. Each strike matches at most one place in the pattern, however often the network delivers it, and even when a count is corrected.
 4. A suggested loudspeaker delay is never negative.
-5. We aren't blamed for the time that sound takes to reach us, or for a change in it, and neither hides our rushing or dragging.
+5. We aren't blamed for the time that sound takes to reach us, or for a change in it. Our rushing or dragging is reported, except where it looks just like playing in time:
+   - anywhere between our old place and a new sound, even if we were drifting before
+   - a quick drift just after a jump, if our pattern repeats within the bar and fits the new sound better
+   - a drift that rests for eight bars at a whole number of such a pattern's repeats
+   - coming in with the lead, when most of the sections that could tell are wrong by the same amount.
 6. Only the director changes the plan, and only our own sensors report strikes.
 7. Sections that come back from a break together, and play in time with each other, aren't blamed.
 8. No delay is suggested from a stale position without saying so.
@@ -24,9 +26,10 @@
 - A section follows the nearest of the lead and the trucks. Its position is the average of its last two seconds of reports, each counted once. If they stop, it stays where it was, and is stale after 10 seconds. Only DELAYS says so.
 - Its first three bars beside the lead set its feel, so a steady offset isn't drift, unless it's earlier than the lead plays or later than it's heard by more than swing explains. Sending its SECTION again learns the feel afresh. A new lead, or a new pattern for the lead, does that for everyone.
 - A new lead counts as a jump, so a section is in time on its sound and where it was, even if that's ahead of the new lead. The feel that it had says which of the two it's on.
-- When the sound's delay changes, a section may follow it or keep its place, and is in time anywhere between the two. Once it has sat on the new sound for 12 bars, it's measured from there alone. Within 20 ms counts as on the sound, or for a section that hasn't moved by more than that, within a third of the change.
+- When the sound's delay changes, a section may follow it or keep its place, and is in time anywhere between the two, even if it was drifting before. Once it has sat on the new sound for 12 bars, it's measured from there alone. Within 20 ms counts as on the sound, or for a section that hasn't moved by more than that, within a third of the change.
 - A shorter delay never excuses playing before the lead by more than swing explains. For a section that came in with the lead and well ahead of its sound, that's its own swing.
 - A jump is a change of over 20 ms in a section's `sound` from one bar to the next, and changes within three bars count as one jump. For 12 bars of playing beside the lead, a section that leaps and then stays level is moved to the place that fits better. That takes 7 to 10 bars from the leap, or 4 more with a pattern of four bars. So is one that has eased over too fast to be followed, once it has sat on the new sound for three bars. A later leap is only placed if it costs the section its beat.
+- A quick drift just after a jump is taken for a move onto the new sound if it fits better there. That goes for any pattern that repeats within the bar.
 - A section that was drifting when the delay jumped may also be found with that drift, at either place.
 - If the delay jumps before a section's feel is learned, as it may with a new lead, the feel is learned from the nearer of the old sound and the new, once the section stands still or 12 bars have passed.
 - No more than 12 of a section's bars are left unread between verdicts, even if its place is still in doubt.

@@ -105,11 +105,11 @@ A position is stale when the time in its latest report is over 10 seconds before
 There's room for 64 sections, 64 trucks, 4,096 sensors and 1,000 breaks in each section.
 
 ### When the sound's delay jumps
-A DELAY, a change of cue or anything else may make a section's `sound` jump. The section is then in time on the new sound, and where it was. An even pattern sounds the same a step later, so the section is taken to be at whichever of the two its strikes fit better, and on a tie the new sound. That's settled within 12 bars of the change, or of its coming back from a break, and it may be `finding` for some of them. It can take longer if the section waits more than two bars to move, or has a pattern of over two bars. Once it has sat on the new sound for 12 bars, it's measured from there.
+A DELAY, a change of cue or anything else may make a section's `sound` jump. The section is then in time on the new sound, and where it was. A pattern that repeats within the bar sounds the same a repeat later, so the section is taken to be at whichever of the two its strikes fit better, and on a tie the new sound. That's settled within 12 bars of the change, or of its coming back from a break, and it may be `finding` for some of them. It can take longer if the section waits more than two bars to move, or has a pattern of over two bars. Once it has sat on the new sound for 12 bars, it's measured from there.
 
 A section that eases over by up to about 20 ms a bar is followed all the way. A quicker ease may be too fast to follow. The section is then `finding` for a while, and is placed within 12 bars of arriving, if it sits on the new sound by about nine bars after the jump.
 
-**A drift toward the new sound looks like easing over, so it isn't reported until it's 40 ms past that sound.** A quick drift the other way, just after a jump, can be taken for a move onto the new sound if the pattern fits better there than where it was.
+**A drift toward the new sound looks like easing over, so it isn't reported until it's 40 ms past that sound.** A section anywhere between its old place and the new sound is in time, even if it was drifting before. With a pattern that repeats within the bar, a quick drift the other way, just after a jump, is taken for a move onto the new sound if it fits better there than where it was.
 
 **When the jump is close to a whole number of steps, the two places can't be told apart,** so `lands` may be out by whole steps, and a later drift may be misread. Close is within 5 ms for exact playing, and about 20 ms for human playing, for a quick ease, or for swung playing before its feel is learned. At 120 beats a minute, a step of `xxxxxxxx` is 125 ms.
 

@@ -476,6 +476,22 @@ test "a drift toward the new sound is reported once it's 40 ms past it" {
   avenue.expect_verdict(100, "dragging", -52)
 }
 
+test "a section that was dragging is in time once it's between its old place and a new sound" {
+  var avenue = avenue(50, each(band.caixa, band.tamborim))
+  avenue.play_caixa(1, 50, at => 58.0 + 80.0 * ramp(at, 12.0, 22.0))
+  avenue.expect_verdict(29, "dragging", -80)
+  avenue.say("DELAY back 300")
+  avenue.expect_verdict(50, "in_time", 0)
+}
+
+test "a quick drift just after a jump is taken for a move, if the pattern fits better there" {
+  (rhythm, state, ahead) =
+    each((band.caixa, "in_time", 0), ("x.x.x.x.", "in_time", 0), (band.tamborim, "rushing", 62))
+  var avenue = delayed(50, rhythm)
+  avenue.play_caixa(21, 50, at => 58.0 - 62.0 * ramp(at, 21.0, 23.0))
+  avenue.expect_verdict(50, state, ahead)
+}
+
 test "a truck that draws near doesn't hide the rush of a section that watches the conductor" {
   var avenue = avenue(90, band.tamborim, truck_x: -500.0)
   avenue.play_caixa(1, 90, at => -180.0 * ramp(at, 50.0, 80.0))
