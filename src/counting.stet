@@ -88,6 +88,7 @@ fn Parade.drop_fumbled_beats(edit self, entry: Entry) {
   }
 }
 
+// Whether a section has a beat that can be relied on.
 fn Parade.is_in(self, entry: Entry, name: Name) -> Bool {
   section = @sections.at(name)
   section.beat_at(entry.polled_at) is not none
@@ -98,6 +99,7 @@ fn Parade.is_in(self, entry: Entry, name: Name) -> Bool {
     })
 }
 
+// Whether a section isn't due until too late to come in with the lead.
 fn Entry.is_before(self, section: Section) -> Bool {
   @due_bar(section) is some(due_in) and due_in > @since + together_bars
 }
@@ -123,14 +125,8 @@ fn Parade.take_vote(self, edit entry: Entry, name: Name) -> Bool {
     return true
   }
 
-  lead = @lead_section()
-  beat = lead.beat_at(entry.polled_at) else panic("the lead is in")
-  delay = @sound_delay(name) else panic("sections that have played have positions")
-  max_feel = section.max_feel(lead, beat)
   misses = entry.poll.places.map(place => {
-    counted = beat.recounted(lead.pattern.position_of(place.steps))
-    placed = section.place_by(counted, entry.polled_at, delay, max_feel) else panic("it's in")
-    section.judge.miss(placed.1, delay, max_feel)
+    (@move_of(entry, name, place.steps) else panic("it and the lead are in")).miss
   })
 
   came_in = entry.due_bar(section) is not none or section.was_found_since(entry.since)
@@ -138,26 +134,40 @@ fn Parade.take_vote(self, edit entry: Entry, name: Name) -> Bool {
   true
 }
 
+// A section is counted `steps` of its own further on, and is then `miss` from being in time.
+data Move { steps: Int, miss: Int }
+
+// What becomes of a section if the lead is counted `steps` further on, provided that both have a
+// beat. It moves along if that sounds the same, and otherwise goes where a search would put it.
+fn Parade.move_of(self, entry: Entry, name: Name, steps: Int) -> Move? {
+  (lead, section) = (@lead_section(), @sections.at(name))
+  counted = (try lead.beat_at(entry.polled_at)).recounted(lead.pattern.position_of(steps))
+  beat = try section.beat_at(entry.polled_at)
+  delay = try @sound_delay(name)
+  max_feel = section.max_feel(lead, counted)
+
+  position = beat.position_at(entry.polled_at) - 1.5  // A Grid is truest among its strikes.
+  late = (counted.position_at(grid.nearest(beat.time_at(position))) - position) * counted.bar_length
+  repeat = section.pattern.position_of(section.pattern.repeat()) * counted.bar_length
+  by_eye = if section.kept() is none { ByEye { offset: 0, max_feel } } else { none }
+  expected = Expected { grid: counted, kind: :live, offsets: section.places(delay), by_eye }
+  repeats =
+    section.pattern.whole_repeats_in(lead.pattern, steps) else expected.repeats_in(late, repeat)
+  Move {
+    steps: repeats * section.pattern.repeat(),
+    miss: section.judge.miss(grid.nearest(late - F64(repeats) * repeat), delay, max_feel),
+  }
+}
+
 // Moves the lead to the place that's winning, and the others and the parade's count along with it.
 fn Parade.decide_count(edit self) {
   entry = @entry.take() else return
   steps = entry.poll.places[entry.poll.winner()].steps
   if steps == 0 { return }
-  lead = @lead_section()
-  rhythm = copy lead.pattern
-  beat = lead.beat_at(entry.polled_at) else return
-  counted = beat.recounted(rhythm.position_of(steps))
-  for name in @sections.keys() {
-    section = @sections.at(name)
-    repeats = section.pattern.whole_repeats_in(rhythm, steps) else {
-      delay = @sound_delay(name) else continue
-      max_feel = section.max_feel(@lead_section(), beat)
-      (section.place_by(counted, entry.polled_at, delay, max_feel) else continue).0
-    }
+  moves = @sections.keys().filter_map(name => (name, try @move_of(entry, name, steps)))
+  if moves.is_empty() { return }  // The lead has lost its beat.
+  for (name, move) in moves { @sections.at_to_edit(name).recount(move.steps, entry.since) }
 
-    own_steps = repeats * section.pattern.repeat()
-    @sections.at_to_edit(name).recount(own_steps, entry.since)
-  }
-
-  if edit @run is some(run) { run.pulse = run.pulse.recounted(rhythm.position_of(steps)) }
+  bars = @lead_section().pattern.position_of(steps)
+  if edit @run is some(run) { run.pulse = run.pulse.recounted(bars) }
 }

@@ -7,7 +7,7 @@ import ./jump { Jump }
 import ./pattern { Pattern }
 import ./position { Locator }
 import ./rest { Rest }
-import ./search { ByEye, Expected }
+import ./search { Expected }
 import ./sensor { is_rising }
 import ./track { Comeback, Downbeat, Track }
 import ./turns { Turns }
@@ -297,20 +297,6 @@ pub fn Section.forget_bars(edit self, since: Int) { @downbeats.retain(each => ea
 
 pub fn Section.was_found_since(self, bar: Int) -> Bool {
   @track is some(track) and track.found_in >= bar
-}
-
-// Where a search would put it if the lead's beat were `lead`. That's how many repeats further on
-// than it's counted, and how long after the lead it would then be.
-pub fn Section.place_by(self, lead: Grid, time: Int, delay: Int, max_feel: Int) -> (Int, Int)? {
-  beat = try @beat_at(time)
-  position = beat.position_at(time) - 1.5  // A Grid is truest in the middle of its strikes.
-  played = beat.time_at(position)
-  late = (lead.position_at(grid.nearest(played)) - position) * lead.bar_length
-  repeat = @pattern.position_of(@pattern.repeat()) * lead.bar_length
-  var expected = Expected { grid: lead, kind: :live, offsets: @places(delay) }
-  if @kept() is none { expected.by_eye = ByEye { offset: 0, max_feel } }
-  repeats = expected.repeats_in(late, repeat)
-  (repeats, grid.nearest(late - F64(repeats) * repeat))
 }
 
 // Counts what it has played from bar `since` on as `steps` further on, and forgets the bars before.

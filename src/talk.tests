@@ -1111,6 +1111,18 @@ test "after a short break, nobody is blamed for a beat that only half fits" {
   check_entry(lead, agogo, pause, late, Drummer { rhythm: "x" })
 }
 
+test "a far section that's halfway between two of its places votes from the one that it was put at" {
+  var avenue = bateria("x...x...")
+  avenue.say("REMOVE back")
+  for (name, x) in [("surdo", 0.0), ("caixa", 28.0), ("agogo", 224.0), ("tamborim", 170.0)] {
+    rhythm = avenue.parade.sections.at(name).pattern.notation()
+    avenue.play(name, Drummer { rhythm }, 1, 30, x, _ => travel(0.0, x) - 503.0)
+  }
+
+  avenue.go_unblamed_to(30.0)
+  expect avenue.states().all(state => state == "in_time")
+}
+
 test "if most of those that could tell come in wrong by the same amount, they're believed" {
   var avenue = in_break("x...x...")
   avenue.say("SECTION cuica x..x.x..\nBREAK cuica 21 28")
