@@ -1,7 +1,8 @@
 # Notes
 
 ## Open questions about the spec
-- **At the start, should a count that's out by less than swing explains be corrected?** It isn't now. No section has a feel yet, so the nearest place leaves them all in time, and a tie goes to the nearest. With a lead of `xxxxxxxx` and a START that's 70 ms off, nobody is blamed, but the shaped sections' `lands` is a step out. Correcting it would also move the count for a section that just sits 100 ms behind.
+- **Should the others also correct a lead that leaps with no break?** They don't now, since they only vote at the start and after a break. If a parade with a lead of `xxxxxxxx` leaps by 100 ms as one, the lead is followed a step out, and the shaped sections are blamed until they next come back from a break with it. Voting at any time would let a drift that most of them share move the count.
+- **At the start, should a count that's out by less than sound and swing explain be corrected?** It isn't now. No section has a feel yet, so the nearest place leaves them all in time, and a tie goes to the nearest. With a lead of `xxxxxxxx` and a START that's 70 ms off, nobody is blamed, but the shaped sections' `lands` is a step out. Correcting it would also move the count for a section that just sits 100 ms behind.
 - **Should a truck's line also name another truck that's stale?** It doesn't now. But where that other truck was last seen decides which sections follow each, so a suggestion may rest on it. Its own line is marked.
 
 ## Rules that must always hold
@@ -13,9 +14,10 @@
    - anywhere between our old place and a new sound, even if we were drifting before
    - a quick drift just after a jump, if our pattern repeats within the bar and fits the new sound better
    - a drift that rests for eight bars at a whole number of such a pattern's repeats
+   - a drift of over half a repeat that we come back from a break with, which may be read from a nearer repeat
    - coming in with the lead, when most of the sections that could tell are wrong by the same amount.
 6. Only the director changes the plan, and only our own sensors report strikes.
-7. Sections that come back from a break together, and play in time with each other, aren't blamed.
+7. Sections that come back from a break together, and play in time with each other, aren't blamed. The lead is one of them, since all are judged against it.
 8. No delay is suggested from a stale position without saying so.
 
 ## Other rules
@@ -41,7 +43,7 @@
 - Patterns count from bar 1, and go on counting through breaks. Whatever is played in a break is ignored, but the first stroke after it may come up to half a step early. After more than two bars of break, the beat is found afresh. So it is after a shorter break or a stumble, if the section then fits better at another step, going by its place and the drift that it had.
 - When the lead comes in, at the start or after a break of any length, it's put at whichever of its repeats leaves the most other sections in time. On a tie it's the one that leaves the most within 20 ms, and then the nearest. A section that has no feel yet is in time wherever sound and swing explain. The others, and the parade's count of bars, move with the lead. A stumble isn't a break, so the lead is then put at the nearest place.
 - A section comes in with the lead if it's due within four bars of it. One that played on through the lead's break counts too, unless it's already drifting. Those that could tell the places apart get no verdict until they've all been heard. A silent one is waited for until 11 bars after the lead came in, or up to 19 with long patterns. The lead's next break, a new lead or a new pattern for it ends the wait.
-- When the lead is back from a short break, it and those that are back with it are found afresh if over one in 17 of a bar's strikes stray in their first cycle. A reading of the lead's `gain` across a break is left out if it differs by over 20 ms from the last.
+- When the lead is back from a short break, it and those that are back with it are found afresh if over one in 17 of a bar's strikes stray in their first cycle. A reading of the lead's `gain` across a break is left out if it differs by over 20 ms from the last, since a late return isn't a change of tempo.
 - While nobody plays, bars are counted at the tempo last played, or at a TEMPO sent since. When the lead is found at a tempo over 5% from that, every section is found afresh.
 - UNBREAK takes effect at once, in the middle of a bar. The bars of a break that have gone by, up to the one that the section is in, stay excused until the next START, even if the BREAK was sent late.
 - An even pattern sounds the same a step later, so it's taken to come in on the beat that it hears, or at the place that it kept if that fits better. If no section that comes in with the lead has a pattern that can tell, the count can slip by the lead's repeat at the start or in a break.

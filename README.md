@@ -121,25 +121,27 @@ A pattern that repeats within the bar sounds the same a repeat later, so a secti
 ### When the lead comes in
 At the start and after a break, the lead's pattern also fits any whole number of its repeats earlier or later. It's put at the place that leaves the most other sections in time, and on a tie the nearest. The sections that come in with it, or within four bars, decide that once, within 20 bars. Until then they may be `finding` or `playing`. The parade's count of bars follows the choice, so nobody is blamed when everyone comes back late together, or START is a little off.
 
-**If most of the sections that could tell come in wrong by the same amount, they're believed.** That may be a single section. One can tell if it doesn't sound the same a repeat of the lead's later, so `xxxxxxxx` can't with a lead of `x...x...`. At the start, a count that's out by less than swing explains is taken for their feel, and `lands` is out by that much.
+**If most of the sections that could tell come in wrong by the same amount, they're believed.** That may be a single section. One can tell if it doesn't sound the same a repeat of the lead's later, so `xxxxxxxx` can't with a lead of `x...x...`. At the start nobody has a feel yet, so a count that leaves them all where sound and swing could put them stands, and `lands` may be out by the lead's repeats.
 
 ## How it works
 **search.stet** finds a section's beat and swing, and **track.stet** then matches strikes and follows the tempo. **acoustics.stet** works out when the lead's sound reaches each section. **judging.stet** sets each finished bar beside the lead's, and **drift.stet** gives the verdict. After a jump in the delay, **jump.stet** checks that a section is being tracked at the right place, and **rest.stet** notices one that has come to rest whole repeats out. **counting.stet** has the others correct the lead's count, by a vote that **poll.stet** keeps. **parade.stet** holds the state, which **datagrams.stet** and **talk.stet** change.
 
 ## How sure it is
 These are proved. A *reading* is how long after the lead's downbeat a section's came, in one bar.
-- **Swing.** However the sound's delay changes, a section is never said to drift if its readings stay within 20 ms of one distance from the sound, or within 5 ms of one distance from the lead. The readings that its feel is learned from have to be ones that sound and swing explain, and for a section that follows the sound, no nearer to a sound from before a jump. The lead begins to drift just when its `gain` passes 40 ms either way. Taking swing out of strikes to get those readings and that gain is only tested.
-- **Sound.** Once its feel is learned, a section is in time anywhere from the place that it keeps to the sound. `ahead` is exactly how far it's outside those, and over 40 ms is rushing or dragging. However short the delay gets, it excuses no playing before the lead beyond what swing explains, except in a section that a change of lead left there. The place that it keeps moves only toward the sound, and only to within 20 ms of as far as it has followed, and each verdict that finds it right on the sound counts toward the ten that put it there. `ahead` and that movement leave out one case: a section that a jump finds on the sound from before it may be measured from there. That case is only tested, and so are working out the sound's delay, carrying a section's place over to a new lead, and putting its strikes at the right step and bar.
-- **Waiting for a verdict.** Readings are only skipped after a jump. At most 12 go by between verdicts, or 15 before the first, however many jumps there are. That a section has its beat, and so gets readings, and that STATUS shows its verdict, are only tested.
+- **Swing.** However the sound's delay changes, a section is never said to drift if its readings stay within 20 ms of one distance from the sound, or within 5 ms of one distance from the lead. The readings that its feel is learned from have to be ones that sound and swing explain, and for a section that follows the sound, no nearer to a sound from before a jump. The lead begins to drift just when a `gain` that's read passes 40 ms either way. Taking swing out of strikes to get those readings and that gain is only tested, as is leaving out a gain across a break.
+- **Sound.** Once its feel is learned, a section is in time anywhere from the place that it keeps to the sound. `ahead` is exactly how far it's outside those, and over 40 ms is rushing or dragging. However short the delay gets, it excuses no playing before the lead beyond what swing explains, except in a section that a change of lead left there. The place that it keeps moves only toward the sound, and only to within 20 ms of as far as it has followed, and each verdict that finds it right on the sound counts toward the ten that put it there. `ahead` and that movement leave out one case: a section that a jump finds on the sound from before it may be measured from there. That case is only tested, and so are working out the sound's delay, carrying a section's place over to a new lead, and putting its strikes at the right step and bar, which takes in counting it over when it has rested whole repeats out.
+- **Waiting for a verdict.** Of the readings that a section gets, it only skips some after a jump. At most 12 go by between verdicts, or 15 before the first, however many jumps there are. That a section has its beat, and so gets readings, that they wait no more than 20 bars for the lead's count, and that STATUS shows its verdict, are only tested.
 - **Breaks.** A section is never lost in a bar of a planned break, or in the 12 bars after it. Its bars are counted by its own beat, or else by the parade's, as late as it should play. That still holds for the bars that had gone by when a break was canceled, and canceling excuses no others. While it has the beat, a strike in a break is given no place and doesn't count as a stray. A search reads none from a break either, but for the last half step, where the next stroke may come early. Turning a time into a bar, finding the beat again, and keeping the parade's count are only tested.
-- **One place.** A sensor admits a strike only once, and only an admitted strike is followed, once, or counts toward a position. Counting it at a place counts it at no other, and a search gives each strike one place at most. Both move the section's mark past the strikes that they place. A search reads only strikes after that mark, and only START moves it back. That a sensor's record lasts until a START or a REMOVE is only tested.
-- **Delays.** A suggested delay is never negative, and no other delay leaves a shorter echo, given the travel times. No truck is nearer to a section than its cue, which is the lead unless a truck is nearer, and a truck's followers are just those whose cue it is. The travel times, and putting these together in the reply to DELAYS, are only tested.
+- **One place.** A sensor admits a strike only once, and only an admitted strike is followed, once, or counts toward a position. Counting it at a place counts it at no other, and a search gives each strike one place at most. Both move the section's mark past the strikes that they place. A search reads only strikes after that mark, and only START moves it back. Correcting a count moves the strikes at each place together, and neither adds one nor leaves one behind. That a sensor's record lasts until a START or a REMOVE is only tested.
+- **The lead's count.** No place has more votes than the one that wins, and each one that's listed before it does worse. Listing the places from the nearest, working out who votes for which, and moving the parade there are only tested.
+- **Delays.** A suggested delay is never negative, and no other delay leaves a shorter echo, given the travel times. No truck is nearer to a section than its cue, which is the lead unless a truck is nearer, and a truck's followers are just those whose cue it is. A report keeps a position fresh until 10 seconds after its time and no longer, in whatever order reports come. The travel times, and putting these together in the reply to DELAYS with its `stale`, are only tested.
 - **Access.** A connection has the role that its token is named for, and only the director's requests reach the code that carries out the director's commands. A report is recorded only if its datagram's first line passed as the HMAC of all the rest, and every such datagram is read. Stet's libraries do the comparing of tokens and HMACs, which is only tested here, as is reading the secrets at startup.
 
 The rest is only tested, mostly on simulated parades with swing, human timing, and lost and reordered datagrams. It hasn't heard real drums. In those simulations:
 - Patterns of eight steps a bar held up to 12 ms of timing error (as a standard deviation), and those of sixteen up to 8 ms. Looser playing gets gaps and an occasional false verdict.
 - A section's drummers are tracked as one. It held with them playing 60 ms apart from first to last, as they might over 20 meters, and was lost at times with 90 ms. Enter a longer section as two.
-- Sections that drifted by 50 to 130 ms and snapped back were all in time 16 bars later, with samba swing and 6 ms of error. With 10 ms of error, or swing of up to a quarter of a step either way, up to 3% weren't. An even pattern that went on rushing by about a step through a short break was taken to be back in time.
+- Sections that drifted by 50 to 130 ms and snapped back were all in time 16 bars later, with samba swing and 6 ms of error. With 10 ms of error, or swing of up to a quarter of a step either way, up to about 3% weren't. An even pattern that went on rushing by about a step through a short break was taken to be back in time.
+- Parades that started, or came back from a break, up to 900 ms late or early as one were never blamed or miscounted in 12,000 trials of exact playing. With samba swing and 3 ms of error, one in 2,000 got a false verdict or a wrong count of bars, all after breaks of one or two bars. A sparse or long pattern is slower to find, and may be `lost` for a while first.
 - From 120 beats a minute, a parade that leapt to a TEMPO of 75 to 200 was found there, though a section could get a false verdict on the way. A leap to about half the tempo is only seen after a break of four bars.
 - After a jump of up to 400 ms, with 6 ms of error, up to 0.4% of the sections that stayed, leapt or eased over got a false verdict, and up to about 4% ended with `lands` out. With exact playing, up to 0.2% got one.
 - Of the sections that drifted away from the new sound just after a jump, 0.3% were missed if they went 80 ms in eight bars, and a quarter if they went 60 ms in two.
