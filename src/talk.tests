@@ -864,7 +864,11 @@ test "after a short break, a section is read where it comes back, however the pa
   then_ahead = if is_corrected or shift != 0 { 0 } else { ahead }
   avenue.play_caixa(back, 55, _ => F64(58 + shift - then_ahead))
   avenue.go_to(54.5)
-  expect (avenue.figure("STATUS", "section caixa ", "ahead") - then_ahead).abs() <= 3
+
+  // One that has rested within 20 ms of a repeat is measured from there.
+  past_repeat = then_ahead - then_ahead.sign() * repeating[rhythm].1
+  shown = if past_repeat.abs() <= 20 { past_repeat } else { then_ahead }
+  expect (avenue.figure("STATUS", "section caixa ", "ahead") - shown).abs() <= 3
   if ahead.abs() <= 20 { expect not avenue.was_blamed() }
 }
 
