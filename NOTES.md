@@ -1,14 +1,12 @@
 # Notes
 
 ## Open questions about the spec
-- **Should the others also correct a lead that leaps with no break?** They don't now, since they only vote at the start and after a break. If a parade with a lead of `xxxxxxxx` leaps by 100 ms as one, the lead is followed a step out, and the shaped sections are blamed until they next come back from a break with it. Voting at any time would let a drift that most of them share move the count.
-- **At the start, should a count that's out by less than sound and swing explain be corrected?** It isn't now. No section has a feel yet, so the nearest place leaves them all in time, and a tie goes to the nearest. With a lead of `xxxxxxxx` and a START that's 70 ms off, nobody is blamed, but the shaped sections' `lands` is a step out. Correcting it would also move the count for a section that just sits 100 ms behind.
-- **Should a truck's line also name another truck that's stale?** It doesn't now. But where that other truck was last seen decides which sections follow each, so a suggestion may rest on it. Its own line is marked.
+None.
 
 ## Rules that must always hold
 1. Our steady swing is never reported as drift.
-2. A planned break never counts as losing the beat, whatever the director sends afterwards.
-3. Each strike matches at most one place in the pattern, however often the network delivers it, and even when a count is corrected.
+2. A planned break, or a rest in the song's form, never counts as losing the beat, whatever the director sends afterwards.
+3. Each strike matches at most one place in the pattern, however often the network delivers it, and even when a count is corrected or the pattern changes.
 4. A suggested loudspeaker delay is never negative.
 5. We aren't blamed for the time that sound takes to reach us, or for a change in it. Our rushing or dragging is reported, except where it looks just like playing in time:
    - anywhere between our old place and a new sound, even if we were drifting before
@@ -19,6 +17,7 @@
 6. Only the director changes the plan, and only our own sensors report strikes.
 7. Sections that come back from a break together, and play in time with each other, aren't blamed. The lead is one of them, since all are judged against it.
 8. No delay is suggested from a stale position without saying so.
+9. A written change of pattern never gets us blamed, and never clears a drift that goes on.
 
 ## Other rules
 - The director picks a lead section, whose sound the trucks carry. The others are judged against the lead, and the lead against the director's tempo.
@@ -26,6 +25,7 @@
 - Nothing survives a restart. The director sends the plan again.
 - A section rushes or drags once it's over 40 ms out, and until it's back within 20 ms. Its drift began in the bar where it passed 20 ms. Verdicts run two or three bars behind the playing. A section that's over 12 bars from the lead may get none.
 - A section follows the nearest of the lead and the trucks. Its position is the average of its last two seconds of reports, each counted once. If they stop, it stays where it was, and is stale after 10 seconds. Only DELAYS says so.
+- A truck's line doesn't name another truck that's stale, though where that one was last seen decides which sections follow each. Its own line is marked.
 - Its first three bars beside the lead set its feel, so a steady offset isn't drift, unless it's earlier than the lead plays or later than it's heard by more than swing explains. Sending its SECTION again learns the feel afresh. A new lead, or a new pattern for the lead, does that for everyone.
 - A new lead counts as a jump, so a section is in time on its sound and where it was, even if that's ahead of the new lead. The feel that it had says which of the two it's on.
 - When the sound's delay changes, a section may follow it or keep its place, and is in time anywhere between the two, even if it was drifting before. Once it has sat on the new sound for 12 bars, it's measured from there alone. Within 20 ms counts as on the sound, or for a section that hasn't moved by more than that, within a third of the change.
@@ -42,6 +42,8 @@
 - A section that plays a whole cycle of its pattern some steps from where it's being followed has its beat found afresh, even if most of its strokes still fit.
 - Patterns count from bar 1, and go on counting through breaks. Whatever is played in a break is ignored, but the first stroke after it may come up to half a step early. After more than two bars of break, the beat is found afresh. So it is after a shorter break or a stumble, if the section then fits better at another step, going by its place and the drift that it had.
 - When the lead comes in, at the start or after a break of any length, it's put at whichever of its repeats leaves the most other sections in time. On a tie it's the one that leaves the most within 20 ms, and then the nearest. A section that has no feel yet is in time wherever sound and swing explain. The others, and the parade's count of bars, move with the lead. A stumble isn't a break, so the lead is then put at the nearest place.
+- The others only correct the lead when it comes in. If a parade with an even lead leaps as one with no break, the shaped sections are blamed until they next come back from a break with it.
+- At the start, a count that's out by less than sound and swing explain isn't corrected. Nobody is blamed, but `lands` may be a step out.
 - A section comes in with the lead if it's due within four bars of it. One that played on through the lead's break counts too, unless it's already drifting. Those that could tell the places apart get no verdict until they've all been heard. A silent one is waited for until 11 bars after the lead came in, or up to 19 with long patterns. The lead's next break, a new lead or a new pattern for it ends the wait.
 - When the lead is back from a short break, it and those that are back with it are found afresh if over one in 17 of a bar's strikes stray in their first cycle. A reading of the lead's `gain` across a break is left out if it differs by over 20 ms from the last, since a late return isn't a change of tempo.
 - While nobody plays, bars are counted at the tempo last played, or at a TEMPO sent since. When the lead is found at a tempo over 5% from that, every section is found afresh.
@@ -50,3 +52,12 @@
 - Any pattern sounds the same when it repeats. When a section first comes in further from the sound than swing explains, and that could be on the lead's own beat, it's taken to be watching the conductor.
 - A strike that arrives after its section has played on into the second bar after it is dropped. So is one that's older than its sensor's latest 200.
 - Sensors that are new when 4,096 are known are refused, until a START or a REMOVE makes room. That includes their positions, and those heard before the downbeat count too.
+
+## The song's form
+- The form repeats from the parade's bar 1, and follows its count of bars, also when that's corrected. A part counts from its first bar, and the SECTION pattern from the top of the pass.
+- A section reaches each change by its own beat. Its beat, its feel and its drift carry on, and so do everyone's when the lead reaches one.
+- A section swings a point of the bar the same way in all its patterns. A point that it hasn't struck before takes its swing from how it's first played.
+- A beat is found across parts of any length, and across rests of one or two bars.
+- A rest follows every rule of a planned break, but UNBREAK leaves it alone. A BREAK overrides any part.
+- A rule that depends on a pattern goes by the one that's due. Missing a change is playing a wrong pattern.
+- FORM, PART and UNPART treat the sections that they change as SECTION does.
