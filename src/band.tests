@@ -1,6 +1,7 @@
 // Simulated drummers, for the tests of every module.
 import random
 import ./pattern { Pattern }
+import ./score { Score }
 
 pub const start = 1_800_000_000_000  // the time of bar 1
 pub const bar_ms = 120_000.0 / 140.0
@@ -34,6 +35,8 @@ pub data Drummer {
 pub data Played { place: Int, time: Int }
 
 pub fn Drummer.pattern(self) -> Pattern { pattern.parse(@rhythm) else panic("a bad rhythm") }
+
+pub fn Drummer.score(self) -> Score { Score.plain(@pattern()) }
 
 // Plays from bar `first` through bar `last`. `time_at` gives the time of each position.
 pub fn Drummer.play(self, first: Int, last: Int, time_at: fn(F64) -> F64) -> List<Played> {

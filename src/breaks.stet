@@ -8,6 +8,8 @@ pub data Break { first: BarNumber, last: BarNumber } where first <= last
 
 fn Break.includes(self, other: Break) -> Bool { @first <= other.first and other.last <= @last }
 
+pub fn Break.overlaps(self, other: Break) -> Bool { @first <= other.last and other.first <= @last }
+
 pub type Breaks {
   pub readonly planned: List<Break> = [],
   pub readonly taken: List<Break> = [],  // as much of each canceled break as had gone by

@@ -41,6 +41,9 @@ claim never uses Parade.remove except [talk.apply]
 claim never uses Parade.set_lead except [talk.apply]
 claim never uses Parade.add_break except [talk.apply]
 claim never uses Parade.clear_breaks except [talk.apply]
+claim never uses Parade.set_form except [talk.apply]
+claim never uses Parade.add_part except [talk.apply]
+claim never uses Parade.clear_parts except [talk.apply]
 claim never uses Parade.start except [talk.apply]
 claim never uses Parade.set_tempo except [talk.apply]
 

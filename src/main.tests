@@ -124,6 +124,75 @@ test "a command that can't be carried out says why, and changes nothing" {
   })
 }
 
+test "the plan lists the form and the parts, and one that doesn't fit is refused" {
+  with_server(() => {
+    direct(["SECTION lead x...x..x", "SECTION tamborim x..x..x.|x.x.x..."])
+    for (command, reply) in [
+      ("PART tamborim 1 4 rest", "ERR no_form"),
+      ("FORM 0", "ERR bad_bars"),
+      ("FORM 1001", "ERR bad_bars"),
+      ("FORM 32", "OK"),
+      ("PART tamborim 17 32 xxxxxxxx", "OK"),
+      ("PART lead 30 33 rest", "ERR bad_bars"),
+      ("PART lead 2 1 rest", "ERR bad_bars"),
+      ("FORM 24", "ERR bad_bars"),
+      ("PART tamborim 16 17 rest", "ERR overlap"),
+      ("PART * 29 32 rest", "ERR overlap"),
+      ("PART nobody 1 2 rest", "ERR unknown_name"),
+      ("UNPART nobody", "ERR unknown_name"),
+      ("PART lead 1 2 xyz", "ERR bad_pattern"),
+    ] {
+      expect send("director", "{command}\n") == "{reply}\n"
+    }
+
+    expect send("crew", "FORM 8\nPART lead 1 2 rest\nUNPART *\n") == "ERR forbidden\n".repeat(3)
+
+    direct(["PART tamborim 17 32 x.x.x.x.", "PART tamborim 1 2 rest", "BREAK tamborim 5 6"])
+    planned = ask("PLAN")
+    expect planned == [
+      "FORM 32",
+      "SECTION lead x...x..x",
+      "SECTION tamborim x..x..x.|x.x.x...",
+      "PART tamborim 1 2 rest",
+      "PART tamborim 17 32 x.x.x.x.",
+      "BREAK tamborim 5 6",
+      "AIR 25",
+      "LEAD lead",
+    ]
+
+    direct(["FORM none"])
+    expect ask("PLAN")
+      == planned.filter(line => not line.starts_with("FORM") and not line.starts_with("PART"))
+  })
+}
+
+test "SECTION and START keep the parts, and STATUS says where the song has got to" {
+  with_server(() => {
+    direct(["SECTION surdo x.", "SECTION caixa xx", "FORM 8", "PART * 3 4 xxx", "UNPART surdo"])
+    direct(["SECTION caixa xxxx", "START now 120"])
+    expect ask("PLAN").filter(line => line.starts_with("PART")) == ["PART caixa 3 4 xxx"]
+    wait(15s)
+    expect ask("STATUS")[0] == "parade bar=16 planned=120 pass=2 form_bar=8"
+    wait(1s)
+    expect ask("STATUS")[0] == "parade bar=17 planned=120 pass=3 form_bar=1"
+  })
+}
+
+test "when several clients ask for a section's last part at once, one gets it" {
+  with_server(() => {
+    direct(["SECTION surdo x.", "FORM 1000"])
+    _ = send("director", List.filled_by(63, i => "PART surdo {i + 1} {i + 1} x\n").join(""))
+    for i in 0..3 { _ = send("d{i}", "AUTH {director_token}\n") }
+
+    replies = simulate(only: [], () => {
+      tasks.map_index(3, i => send("d{i}", "PART surdo {998 + i} {998 + i} rest\n"))
+    })
+
+    expect replies.sorted() == ["ERR full\n", "ERR full\n", "OK\n"]
+    direct(["PART surdo 1 1 rest"])
+  })
+}
+
 test "a silent section is lost, unless it's on a break" {
   with_server(() => {
     direct(["SECTION surdo x.", "SECTION caixa xxxx", "BREAK caixa 1 20", "START now 120"])

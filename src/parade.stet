@@ -11,6 +11,7 @@ import ./grid { Grid, Tempo }
 import ./pattern { Pattern }
 import ./poll { Poll }
 import ./position { Locator, Position }
+import ./score { Form, Misfit, Part, Score }
 import ./search { ByEye, Expected }
 import ./section { Footing, Section }
 import ./sensor { Sensor }
@@ -54,6 +55,7 @@ pub type Parade {
   pub readonly trucks: Table<Name, Truck> = Table(),
   pub readonly air: Celsius = 25.0,
   pub readonly lead: Name? = none,  // none only while there are no sections
+  pub readonly form: Form? = none,
   pub readonly run: Run? = none,
   pub readonly origin: Origin? = none,
   pub readonly counts: Map<Fate, Int> = Map(),
@@ -72,18 +74,53 @@ pub fn new() -> SharedState<Parade> { shared_state.new(Parade {}, Parade.visit_t
 
 // ## The director's plan
 
-// A section that's already there keeps its breaks, and its beat is found afresh.
+// A section that's already there keeps its breaks and its parts.
 pub fn Parade.set_section(edit self, name: Name, pattern: Pattern, now: Int) {
-  if @lead == name { @judge_afresh(name) }
-  first_bar = max(@run?.pulse.bar_at(now) else 1, 1)
-  if edit @sections.get_to_edit(name) is some(section) {
-    return section.change_pattern(pattern, first_bar)
+  if @sections.has(name) {
+    return @change_score(name, Score.new(pattern, @form, @sections.at(name).score.parts), now)
   }
 
   if @trucks.has(name) { fail Refusal.name_taken }
   if @sections.size() >= max_sections { fail Refusal.full }
-  @sections.put(name, Section.new(pattern, Breaks.new(), first_bar))
+  @sections.put(name, Section.new(Score.new(pattern, @form, []), Breaks.new(), @first_bar(now)))
   if @lead is none { @lead = name }
+}
+
+// The section's beat is found afresh.
+fn Parade.change_score(edit self, name: Name, take written: Score, now: Int) {
+  if @lead == name { @judge_afresh(name) }
+  first_bar = @first_bar(now)
+  @sections.at_to_edit(name).change_score(written, first_bar)
+}
+
+// The bar from which a section that's changed now is due to play.
+fn Parade.first_bar(self, now: Int) -> Int { max(@run?.pulse.bar_at(now) else 1, 1) }
+
+pub fn Parade.set_form(edit self, form: Form?, now: Int) {
+  @form = form
+  for name in @sections.keys() {
+    @set_parts(name, if form is none { [] } else { @sections.at(name).score.parts }, now)
+  }
+}
+
+// With no name, it's a part for every section.
+pub fn Parade.add_part(edit self, name: Name?, added: Part, now: Int) {
+  names = @sections_named(name)
+  if added.bars.last > (@form else fail Misfit.no_form) { fail Misfit.bad_bars }
+  for each in names {
+    @set_parts(each, score.with_part(@sections.at(each).score.parts, added), now)
+  }
+}
+
+pub fn Parade.clear_parts(edit self, name: Name?, now: Int) {
+  for each in @sections_named(name) { @set_parts(each, [], now) }
+}
+
+// Leaves the section alone if that doesn't change what it's written to play.
+fn Parade.set_parts(edit self, name: Name, take parts: List<Part>, now: Int) {
+  before = @sections.at(name).score
+  after = Score.new(before.pattern, @form, parts)
+  if after != before { @change_score(name, after, now) }
 }
 
 pub fn Parade.add_truck(edit self, name: Name) {

@@ -4,6 +4,7 @@ import ./breaks { BarNumber, Break }
 import ./grid { Tempo }
 import ./parade { Name }
 import ./pattern { Pattern }
+import ./score { Form, Part }
 
 pub type Request = change(Change) | set_delay(Name, Delay) | query(Query)
 
@@ -15,6 +16,9 @@ pub type Change =
   | lead(Name)
   | add_break(Name?, Break)  // none stands for every section
   | clear_breaks(Name?)
+  | form(Form?)
+  | add_part(Name?, Part)
+  | clear_parts(Name?)
   | start(Int?, Tempo)  // none stands for now
   | tempo(Tempo)
 
@@ -33,8 +37,7 @@ pub type Mistake =
 
 pub fn parse(line: Str) -> Request fails Mistake {
   match line.words().list() {
-    ["SECTION", name, rhythm] =>
-      :change(:section(parse_name(name), pattern.parse(rhythm) else fail :bad_pattern))
+    ["SECTION", name, rhythm] => :change(:section(parse_name(name), parse_pattern(rhythm)))
     ["TRUCK", name] => :change(:truck(parse_name(name)))
     ["AIR", celsius] =>
       :change(:air(Celsius.of(celsius.to_float() else fail :bad_air) else fail :bad_air))
@@ -43,6 +46,11 @@ pub fn parse(line: Str) -> Request fails Mistake {
     ["BREAK", name, first, last] =>
       :change(:add_break(parse_name_or_all(name), parse_break(first, last) else fail :bad_bars))
     ["UNBREAK", name] => :change(:clear_breaks(parse_name_or_all(name)))
+    ["FORM", "none"] => :change(:form(none))
+    ["FORM", bars] => :change(:form(Form.of(bars.to_int() else fail :bad_bars) else fail :bad_bars))
+    ["PART", name, first, last, rhythm] =>
+      :change(:add_part(parse_name_or_all(name), parse_part(first, last, rhythm)))
+    ["UNPART", name] => :change(:clear_parts(parse_name_or_all(name)))
     ["START", "now", tempo] => :change(:start(none, parse_tempo(tempo)))
     ["START", time, tempo] => :change(:start(time.to_int() else fail :bad_time, parse_tempo(tempo)))
     ["TEMPO", tempo] => :change(:tempo(parse_tempo(tempo)))
@@ -67,6 +75,13 @@ fn parse_break(first_word: Str, last_word: Str) -> Break? {
   first = try BarNumber.of(try first_word.to_int())
   last = try BarNumber.of(try last_word.to_int())
   if first <= last { Break { first, last } } else { none }
+}
+
+fn parse_pattern(word: Str) -> Pattern fails Mistake { pattern.parse(word) else fail :bad_pattern }
+
+fn parse_part(first: Str, last: Str, rhythm: Str) -> Part fails Mistake {
+  bars = parse_break(first, last) else fail :bad_bars
+  Part { bars, pattern: if rhythm == "rest" { none } else { parse_pattern(rhythm) } }
 }
 
 fn parse_tempo(word: Str) -> Tempo fails Mistake {

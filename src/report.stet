@@ -5,6 +5,7 @@ import ./grid { Grid, nearest }
 import ./parade { Name, Parade, Refusal }
 import ./position { Position }
 import ./protocol { Query }
+import ./score
 
 pub fn answer(parade: Parade, query: Query, now: Int) -> List<Text> {
   match query {
@@ -19,9 +20,15 @@ pub fn answer(parade: Parade, query: Query, now: Int) -> List<Text> {
 // The commands that would set this parade up again.
 fn plan(parade: Parade, now: Int) -> List<Text> {
   var lines = List<Text>()
+  if parade.form is some(form) { lines.push("FORM {form}") }
   for name in parade.sections.keys().sorted() {
     section = parade.sections.at(name)
-    lines.push("SECTION {name} {section.pattern.notation()}")
+    lines.push("SECTION {name} {section.score.pattern.notation()}")
+    for each in section.score.parts {
+      rhythm = each.pattern?.notation() else "rest"
+      lines.push("PART {name} {each.bars.first} {each.bars.last} {rhythm}")
+    }
+
     for each in section.breaks.planned { lines.push("BREAK {name} {each.first} {each.last}") }
   }
 
@@ -41,6 +48,10 @@ fn status(parade: Parade, now: Int) -> List<Text> {
   if now < run.start { fail Refusal.not_started }
   bar = run.pulse.bar_at(now)
   var lines: List<Text> = ["parade bar={bar} planned={run.tempo}"], is_anyone_rushing = false
+  if parade.form is some(form) {
+    lines[0].add(" pass={score.pass_of(form, bar)} form_bar={score.bar_in_pass(form, bar)}")
+  }
+
   for name in parade.sections.keys().sorted() {
     footing = parade.footing(run, name, now)
     trend = if footing is :playing { parade.trend(name, bar) } else { none }

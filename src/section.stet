@@ -7,6 +7,7 @@ import ./jump { Jump }
 import ./pattern { Pattern }
 import ./position { Locator }
 import ./rest { Rest }
+import ./score { Score }
 import ./search { Expected }
 import ./sensor { is_rising }
 import ./track { Comeback, Downbeat, Track }
@@ -19,6 +20,7 @@ const grace_bars = 8  // how long a section may go without the beat, beyond what
 pub type Footing = playing | on_break | finding | lost
 
 pub type Section {
+  pub readonly score: Score,
   pub readonly pattern: Pattern,
   pub readonly breaks: Breaks = Breaks.new(),
   pub readonly downbeats: List<Downbeat> = [],  // of the latest good bars, in order
@@ -47,18 +49,18 @@ pub type Section {
   claim every method except [start_again] { @matched_until >= old @matched_until }
 
 // A section that's due to play from `first_bar` on.
-pub fn Section.new(take pattern: Pattern, take breaks: Breaks, first_bar: Int) -> Section {
-  Section { pattern, breaks, last_good_bar: first_bar - 1 }
+pub fn Section.new(take score: Score, take breaks: Breaks, first_bar: Int) -> Section {
+  Section { pattern: score.pattern, score, breaks, last_good_bar: first_bar - 1 }
 }
 
 pub fn Section.start_again(edit self) {
   @breaks.forget_taken()
-  self = Section { ..Section.new(@pattern, @breaks, 1), locator: @locator }
+  self = Section { ..Section.new(@score, @breaks, 1), locator: @locator }
 }
 
-pub fn Section.change_pattern(edit self, pattern: Pattern, first_bar: Int) {
+pub fn Section.change_score(edit self, take score: Score, first_bar: Int) {
   self = Section {
-    ..Section.new(pattern, @breaks, first_bar),
+    ..Section.new(score, @breaks, first_bar),
     locator: @locator,
     matched_until: @matched_until,
   }

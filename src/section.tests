@@ -8,7 +8,7 @@ const planned = Expected { grid: Grid.through(1.0, F64(band.start), band.bar_ms)
 data Rehearsal { section: Section, sensor: Sensor = Sensor.new(), footings: List<Footing> = [] }
 
 fn rehearse(drummer: Drummer) -> Rehearsal {
-  Rehearsal { section: Section.new(drummer.pattern(), Breaks.new(), 1) }
+  Rehearsal { section: Section.new(drummer.score(), Breaks.new(), 1) }
 }
 
 fn Rehearsal.play(edit self, drummer: Drummer, bars: Int, late: F64 = 0.0) {

@@ -5,9 +5,10 @@ import tasks
 import server/config
 import server/listener
 import ./access { Role }
-import ./parade { Parade, Shared }
+import ./parade { Parade, Refusal, Shared }
 import ./protocol { Change, Request }
 import ./report
+import ./score { Misfit }
 
 const max_line_size = 512
 const signed_in_idle_timeout = 6h  // The director may have nothing to say for a whole parade.
@@ -37,7 +38,12 @@ pub fn handle_connection(edit connection: listener.Connection, tokens: config.To
       continue
     }
 
-    connection.send(reply_to(role, request) catch refusal { "ERR {refusal.name}\n" })
+    connection.send(reply_to(role, request) catch refusal {
+      match refusal {
+        Refusal(reason) => "ERR {reason.name}\n"
+        Misfit(reason) => "ERR {reason.name}\n"
+      }
+    })
   }
 }
 
@@ -71,6 +77,9 @@ fn apply(edit parade: Parade, change: Change, now: Int) {
     :lead(name) => parade.set_lead(name)
     :add_break(name, added) => parade.add_break(name, added)
     :clear_breaks(name) => parade.clear_breaks(name, now)
+    :form(form) => parade.set_form(form, now)
+    :add_part(name, added) => parade.add_part(name, added, now)
+    :clear_parts(name) => parade.clear_parts(name, now)
     :start(time, tempo) => parade.start(time else now, tempo, now)
     :tempo(tempo) => parade.set_tempo(tempo, now)
   }
