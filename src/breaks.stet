@@ -1,10 +1,11 @@
-// The bars in which a section plans not to play its pattern.
+// The bars in which a section plans not to play its pattern: its breaks, which go by the parade's
+// bars, and its rests, which come round in each pass of the song.
 
 const max_breaks = 1000
 
 pub type BarNumber = Int where 1 <= it <= 1_000_000
 
-pub data Break { first: BarNumber, last: BarNumber } where first <= last
+pub data Break { first: Int, last: Int } where first <= last
 
 fn Break.includes(self, other: Break) -> Bool { @first <= other.first and other.last <= @last }
 
@@ -12,7 +13,8 @@ pub fn Break.overlaps(self, other: Break) -> Bool { @first <= other.last and oth
 
 pub type Breaks {
   pub readonly planned: List<Break> = [],
-  pub readonly taken: List<Break> = [],  // as much of each canceled break as had gone by
+  rests: List<Bool> = [],                // for each bar of a pass, or empty if there are none
+  pub readonly taken: List<Break> = [],  // as much of each canceled break or rest as had gone by
   canceled_at: Int = 0,                  // the time of the latest cancellation
 }
 
@@ -34,9 +36,10 @@ pub fn Breaks.add(edit self, added: Break) -> Bool {
   true
 }
 
-// Cancels the plan at `time`, which is in `bar`.
+// Cancels the planned breaks at `time`, which is in `bar`.
 pub fn Breaks.cancel(edit self, bar: Int, time: Int) {
   claim @planned.is_empty()
+  claim every each: Int { @is_rest(each) == (old self).is_rest(each) }
 
   // **The past stands.** The bars that have gone by in a break stay excused, and no others are.
   claim every each: Int {
@@ -61,6 +64,20 @@ pub fn Breaks.cancel(edit self, bar: Int, time: Int) {
   @canceled_at = time
 }
 
+// Changes the rests at `time`, which is in `bar`.
+pub fn Breaks.set_rests(edit self, take rests: List<Bool>, bar: Int, time: Int) {
+  if rests == @rests { return }
+  if @latest_rest(0, bar) is some(last) {
+    var first = last
+    while last - first < @rests.size and @is_rest(first - 1) { first -= 1 }
+
+    keep(edit @taken, Break { first, last })
+    @canceled_at = time
+  }
+
+  @rests = rests
+}
+
 // No break that's kept includes another, so they can't pile up faster than bars go by.
 fn keep(edit breaks: List<Break>, added: Break) {
   claim every bar: Int {
@@ -74,30 +91,51 @@ fn keep(edit breaks: List<Break>, added: Break) {
 
 fn spans(breaks: [Break], bar: Int) -> Bool { breaks.any(each => each.first <= bar <= each.last) }
 
-pub fn Breaks.covers(self, bar: Int) -> Bool { spans(@planned, bar) }
+pub fn Breaks.is_rest(self, bar: Int) -> Bool {
+  bar >= 1 and not @rests.is_empty() and @rests[(bar - 1) % @rests.size]
+}
+
+pub fn Breaks.covers(self, bar: Int) -> Bool { spans(@planned, bar) or @is_rest(bar) }
 
 // Whether a strike at `time`, which is in `bar`, was played in a break.
 pub fn Breaks.covers_strike(self, bar: Int, time: Int) -> Bool {
-  claim if @planned.any(each => each.first <= bar <= each.last) { result }
+  claim if @is_rest(bar) or @planned.any(each => each.first <= bar <= each.last) { result }
   claim if result {
-    (@planned + @taken).any(each => each.first <= bar <= each.last)
+    @is_rest(bar) or (@planned + @taken).any(each => each.first <= bar <= each.last)
   }
 
   @covers(bar) or (time < @canceled_at and spans(@taken, bar))
 }
 
-// How many bars have gone by at `bar`, counting from `since` or from the latest bar of a break.
+// How many bars have gone by at `bar`, counting from `since` or from the latest bar of a break
+// or a rest.
 pub fn Breaks.bars_without_break(self, since: Int, bar: Int) -> Int {
   claim result <= bar - since
   claim every each in @planned + @taken {
     if each.first <= bar { result <= max(bar - each.last, 0) }
   }
 
-  claim if (@planned + @taken).all(each => each.first > bar or each.last <= since) {
+  claim every each: Int {
+    if each <= bar and @is_rest(each) { result <= bar - each }
+  }
+
+  claim if (@planned + @taken).all(each => each.first > bar or each.last <= since)
+      and every each in since + 1..=bar { not @is_rest(each) } {
     result == bar - since
   }
 
-  bar - max(since, @latest_bar_up_to(bar) else since)
+  rested = @latest_rest(since, bar) else since
+  bar - max(rested, @latest_bar_up_to(bar) else since)
+}
+
+// The latest bar of a rest that's after `since`, and no later than `bar`.
+fn Breaks.latest_rest(self, since: Int, bar: Int) -> Int? {
+  if @rests.is_empty() { return none }
+  for each in reverse since + 1..bar + 1 {
+    if @is_rest(each) { return each }
+  }
+
+  none
 }
 
 // The latest bar of any break, no later than `bar`.
@@ -106,8 +144,24 @@ fn Breaks.latest_bar_up_to(self, bar: Int) -> Int? {
   min(latest.last, bar)
 }
 
-// The first and last of the bars without a break that `bar` is in, or else that follow it.
+// The first and last of the bars without a break or a rest that `bar` is in, or else that follow
+// it.
 pub fn Breaks.stretch_at(self, bar: Int) -> (Int, Int) {
+  var (first, last) = @between_breaks(bar)
+  if @rests.is_empty() { return (first, last) }
+
+  // Whatever the form has comes round within a pass.
+  var next = bar
+  while next <= bar + @rests.size and @is_rest(next) { next += 1 }
+
+  first = max(first, (@latest_rest(0, next - 1) else 0) + 1)
+  while next < last and not @is_rest(next + 1) { next += 1 }
+
+  (first, min(next, last))
+}
+
+// The same, leaving the rests out of it.
+pub fn Breaks.between_breaks(self, bar: Int) -> (Int, Int) {
   all = @planned + @taken
   ended = all.filter(each => each.first <= bar).max_by(each => each.last)?.last else 0
   next = all.filter(each => each.first > bar).min_by(each => each.first)

@@ -88,9 +88,9 @@ pub fn Parade.set_section(edit self, name: Name, pattern: Pattern, now: Int) {
 
 // The section's beat is found afresh.
 fn Parade.change_score(edit self, name: Name, take written: Score, now: Int) {
+  (first_bar, bar) = (@first_bar(now), @bar_reached(name, now))
   if @lead == name { @judge_afresh(name) }
-  first_bar = @first_bar(now)
-  @sections.at_to_edit(name).change_score(written, first_bar)
+  @sections.at_to_edit(name).change_score(written, first_bar, bar, now)
 }
 
 // The bar from which a section that's changed now is due to play.
@@ -160,9 +160,13 @@ pub fn Parade.add_break(edit self, name: Name?, added: Break) {
 
 pub fn Parade.clear_breaks(edit self, name: Name?, now: Int) {
   for each in @sections_named(name) {
-    bar = if @run is some(run) { @bar_of(run, each, now) } else { 0 }
+    bar = @bar_reached(each, now)
     @sections.at_to_edit(each).cancel_breaks(bar, now)
   }
+}
+
+fn Parade.bar_reached(self, name: Name, now: Int) -> Int {
+  if @run is some(run) { @bar_of(run, name, now) } else { 0 }
 }
 
 fn Parade.sections_named(self, name: Name?) -> List<Name> {
@@ -372,6 +376,9 @@ pub fn Parade.footing(self, run: Run, name: Name, time: Int) -> Footing {
     (result is :on_break) == section.breaks.covers(bar)
       and every each in section.breaks.planned + section.breaks.taken {
         if each.first <= bar <= each.last + 12 { result is not :lost }
+      }
+      and every rest: Int {
+        if section.breaks.is_rest(rest) and rest <= bar <= rest + 12 { result is not :lost }
       }
   }
 

@@ -46,3 +46,12 @@ pub fn Score.new(take pattern: Pattern, form: Form?, take parts: List<Part>) -> 
 
 // One pattern, over and over.
 pub fn Score.plain(take pattern: Pattern) -> Score { Score { pattern, parts: [], form: none } }
+
+// For each bar of a pass, whether it's a rest. It's empty if none is.
+pub fn Score.rests(self) -> List<Bool> {
+  rests = List.filled_by(@form else 0, at => {
+    @parts.any(each => each.pattern is none and each.bars.first <= at + 1 <= each.bars.last)
+  })
+
+  if rests.has(true) { rests } else { [] }
+}

@@ -39,11 +39,16 @@ pub type Section {
   matched_until: Int = 0,           // the time of the latest strike that has been given a place
 }
   claim @jump is none or @old_delay is not none
-  // Only UNBREAK takes a bar out of a planned break.
+  // Only UNBREAK takes a bar out of a planned break, and only a new score takes one out of a rest.
   claim every method except [cancel_breaks] {
     every bar: Int {
-      if (old @breaks).covers(bar) { @breaks.covers(bar) }
+      if (old @breaks.planned).any(each => each.first <= bar <= each.last) {
+        @breaks.planned.any(each => each.first <= bar <= each.last)
+      }
     }
+  }
+  claim every method except [change_score] {
+    every bar: Int { @breaks.is_rest(bar) == (old @breaks).is_rest(bar) }
   }
   // **The mark** never goes back, until a START forgets every strike.
   claim every method except [start_again] { @matched_until >= old @matched_until }
@@ -58,7 +63,9 @@ pub fn Section.start_again(edit self) {
   self = Section { ..Section.new(@score, @breaks, 1), locator: @locator }
 }
 
-pub fn Section.change_score(edit self, take score: Score, first_bar: Int) {
+// At `time` the section is in `bar`, which may be behind the parade's `first_bar`.
+pub fn Section.change_score(edit self, take score: Score, first_bar: Int, bar: Int, time: Int) {
+  @breaks.set_rests(score.rests(), bar, time)
   self = Section {
     ..Section.new(score, @breaks, first_bar),
     locator: @locator,
@@ -134,11 +141,18 @@ pub fn Section.footing(self, bar: Int, has_beat: Bool) -> Footing {
     if each.first <= bar <= each.last + 12 { result is not :lost }
   }
 
-  claim (result is :on_break) == @breaks.planned.any(each => each.first <= bar <= each.last)
+  // **Rests.** The same goes for a rest, in any pass.
+  claim every rest: Int {
+    if @breaks.is_rest(rest) and rest <= bar <= rest + 12 { result is not :lost }
+  }
+
+  claim (result is :on_break)
+    == (@breaks.is_rest(bar) or @breaks.planned.any(each => each.first <= bar <= each.last))
 
   // A break doesn't hide a later loss.
   claim if not has_beat
       and bar > @last_good_bar + 16
+      and (every each in bar - 16..=bar { not @breaks.is_rest(each) })
       and (@breaks.planned + @breaks.taken).all(each => each.first > bar or each.last < bar - 16) {
     result is :lost
   }

@@ -80,7 +80,7 @@ fn Avenue.go_to(edit self, position: F64) {
     for strike in @coming[..due] { @parade.count(@parade.hear(strike, @now)) }
 
     @coming.remove_range(0, due)
-    _ = @seen.push_unique(@state("caixa"))
+    if @parade.sections.has("caixa") { _ = @seen.push_unique(@state("caixa")) }
   }
 }
 
@@ -1400,4 +1400,140 @@ test "a truck's line names just the stale positions that it rests on, and is oth
   }
 
   expect avenue.ask("DELAYS")[2] == "truck spare delay=0 no_position"
+}
+
+// ## The song's form
+
+// What the drummers have learned, which is read from the director's lines without the server's
+// help.
+data Song { form: Int = 1, patterns: Map<Name, Text> = Map(), parts: List<Passage> = [] }
+
+data Passage { name: Text, first: Int, last: Int, rhythm: Text }
+
+fn learn(plan: Str) -> Song {
+  var song = Song {}
+  for line in plan.lines() {
+    match line.words().list() {
+      ["FORM", bars] => song.form = number(bars)
+      ["SECTION", name, rhythm] => song.patterns[Name.of(name) else panic("a bad name")] = rhythm
+      ["PART", name, first, last, rhythm] =>
+        song.parts.insert(0, Passage { name, first: number(first), last: number(last), rhythm })
+      else => {}
+    }
+  }
+
+  song
+}
+
+fn number(word: Str) -> Int { word.to_int() else panic("it isn't a number") }
+
+// One bar of what a section is written to play.
+fn Song.marks(self, name: Name, bar: Int) -> Text {
+  at = (bar - 1) % @form + 1
+  own = Passage { name, first: 1, last: @form, rhythm: @patterns[name] }
+  due = @parts.first_where(it => (it.name == name or it.name == "*") and it.first <= at <= it.last)
+    else own
+  bars = due.rhythm.split('|').list()
+  bars[(at - due.first) % bars.size]
+}
+
+// A parade that has been sent the plan and started, and whose first section is the lead.
+data Show { avenue: Avenue, song: Song }
+
+fn staged(plan: Str) -> Show {
+  fresh = parade.new()
+  var avenue = Avenue { parade: shared_state.current(fresh) }
+  avenue.say("{plan}\nSTART {band.start} 120")
+  Show { avenue, song: learn(plan) }
+}
+
+// Has a section play these bars as they're written. `late` is given each stroke's position.
+fn Show.play(edit self, name: Name, first: Int, last: Int, late: fn(F64) -> F64, x: F64 = 0.0) {
+  for bar in first..=last {
+    marks = @song.marks(name, bar)
+    for step in 0..marks.size {
+      if marks[step] != 'x' { continue }
+      position = F64(bar) + F64(step) / F64(marks.size)
+      time = nearest(time_at(position) + late(position))
+      @avenue.coming.push(Strike {
+        section: name,
+        sensor: "a",
+        time,
+        position: Position { x, y: 0.0 },
+      })
+    }
+  }
+
+  @avenue.coming.sort_by(strike => strike.time)
+}
+
+fn Show.play_all(edit self, last: Int, late: fn(F64) -> F64) {
+  for name in @song.patterns.keys() { @play(name, 1, last, at => late(at)) }
+}
+
+// A section's state in the middle of a bar.
+fn Show.state_in(edit self, name: Name, bar: Int) -> Text {
+  @avenue.go_to(F64(bar) + 0.5)
+  @avenue.state(name)
+}
+
+const with_chocalho =
+  "SECTION lead x...x..x\nSECTION chocalho xxxxxxxx\nFORM 32\nPART chocalho 1 16 rest"
+
+test "a rest is a planned break in every pass, which UNBREAK leaves alone" {
+  var show = staged(with_chocalho)
+  show.play_all(70, _ => 0.0)
+  for bar in List.filled_by(70, at => 1 + at) + List.filled_by(16, at => 4801 + at) {
+    state = show.state_in("chocalho", bar)
+    if bar == 40 { show.avenue.say("UNBREAK chocalho") }
+    expect state != "lost" and (state == "on_break") == ((bar - 1) % 32 < 16)
+    if bar is 32 | 64 { expect state == "in_time" }
+  }
+}
+
+test "a rest that's taken out of the plan stays excused as far as it had gone" {
+  var show = staged(with_chocalho)
+  show.play("lead", 1, 62, _ => 0.0)
+  show.play("chocalho", 1, 32, _ => 0.0)
+  expect show.state_in("chocalho", 45) == "on_break"
+  show.avenue.say(each("UNPART chocalho", "FORM none", "PART chocalho 1 16 x.", "FORM 100"))
+  for bar in 46..=57 { expect show.state_in("chocalho", bar) == "finding" }
+
+  for bar in 58..=62 { expect show.state_in("chocalho", bar) == "lost" }
+}
+
+type Revision =
+  | waits(Bars)
+  | form(Bars)
+  | rests(first: Bars, more: Bars)
+  | unpart
+  | unbreak
+  | resend
+
+test "whatever is sent, a silent section is never lost within 12 bars of a rest" (
+  revisions: [Revision; 12],
+) {
+  var show = staged("SECTION lead x\nSECTION caixa xxxx\nFORM 40"), bar = 1, last_rest = -99
+  var lines: List<Text> = ["SECTION caixa xxxx", "FORM 40"]
+  for revision in revisions {
+    command = match revision {
+      :waits(_) | :unbreak => "UNBREAK *"
+      :form(more) => "FORM {29 + more}"
+      :rests(first, more) => "PART caixa {1 + first} {1 + first + more} rest"
+      :unpart => "UNPART *"
+      :resend => "SECTION caixa xxxx"
+    }
+
+    show.avenue.say(command) catch Misfit(:overlap) { continue }
+    lines.push(command)
+    if revision is :unpart { lines.retain(line => not line.starts_with("PART")) }
+    song = learn(lines.join("\n"))
+    for step in 0..=(if revision is :waits(bars) { 2 * bars } else { 0 }) {
+      if step > 0 { bar += 1 }
+      state = show.state_in("caixa", bar)
+      expect (state == "on_break") == (song.marks("caixa", bar) == "rest")
+      if state == "on_break" { last_rest = bar }
+      if bar <= last_rest + 12 { expect state != "lost" }
+    }
+  }
 }
