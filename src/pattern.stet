@@ -50,6 +50,8 @@ pub fn Pattern.slot_of(self, place: Int) -> Int { (place - @steps_per_bar).floor
 
 pub fn Pattern.is_struck(self, place: Int) -> Bool { @strokes[@slot_of(place)] }
 
+pub fn Pattern.strikes_at(self, step: Int) -> Bool { @strokes[step] }
+
 pub fn Pattern.bar_of(self, place: Int) -> Int { place.floor_div(@steps_per_bar) }
 
 // Where a place is on a Grid.
@@ -86,6 +88,11 @@ pub fn Pattern.is_displaced(self, sounded: [Bool]) -> Bool {
 // Moves what's kept for each slot to the one that's `steps` further round.
 pub fn rotated<T: Copy>(slots: [T], steps: Int) -> List<T> {
   List.filled_by(slots.size, slot => slots[(slot - steps).floor_mod(slots.size)])
+}
+
+// Its first bar is 0.
+pub fn Pattern.is_silent_in(self, bar: Int) -> Bool {
+  not @strokes[bar * @steps_per_bar..(bar + 1) * @steps_per_bar].has(true)
 }
 
 pub fn Pattern.silent_bars(self) -> Int {

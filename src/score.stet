@@ -1,5 +1,9 @@
 // What one section is written to play: its SECTION pattern, and its parts in the song's form.
+//
+// A "place" is a point of the whole parade at which a step may fall. Bars count from 1, so bar b
+// begins at place b * places_per_bar. Places that share a "slot" are swung alike.
 import ./breaks { Break }
+import ./grid { nearest }
 import ./pattern { Pattern }
 
 const max_parts = 64
@@ -24,10 +28,17 @@ pub fn with_part(parts: [Part], added: Part) -> List<Part> fails Misfit {
   (others + [added]).sorted_by(each => each.bars.first)
 }
 
+// Which bar of which pattern is due. A rest has the pattern that comes after it.
+data Measure { pattern: Int, bar: Int, is_rest: Bool = false }
+
 pub type Score {
   pub readonly pattern: Pattern,
   pub readonly parts: List<Part>,  // in order of bar
-  form: Form?,                     // none if it makes no difference to this section
+  pub readonly has_form: Bool,     // It's false if the form makes no difference to this section.
+  pub readonly places_per_bar: Int,
+  patterns: List<Pattern>,  // those that are ever due
+  measures: List<Measure>,  // for each bar of a pass, or else of the pattern
+  points: List<Int>,        // the places in a bar that any of them has a step at
 }
 
 pub fn Score.new(take pattern: Pattern, form: Form?, take parts: List<Part>) -> Score fails Misfit {
@@ -41,17 +52,165 @@ pub fn Score.new(take pattern: Pattern, form: Form?, take parts: List<Part>) -> 
     return Score.plain(pattern)
   }
 
-  Score { pattern, parts, form }
+  own = Part { bars: Break { first: 1, last: length }, pattern }
+  var patterns = List<Pattern>(), played = List<Measure?>()
+  for bar in 1..=length {
+    due = parts.first_where(each => each.bars.first <= bar <= each.bars.last) else own
+    played.push(due.pattern.map(rhythm => {
+      _ = patterns.push_unique(rhythm)
+      at = patterns.find(rhythm) else panic("it was just added")
+      Measure { pattern: at, bar: (bar - due.bars.first) % rhythm.bars }
+    }))
+  }
+
+  if patterns.is_empty() { patterns.push(pattern) }
+  var measures = List<Measure>(), next = 0  // The first pattern to be due follows a closing rest.
+  for measure in played.reversed() {
+    next = measure?.pattern else next
+    measures.push(measure else Measure { pattern: next, bar: 0, is_rest: true })
+  }
+
+  Score.of(pattern, parts, has_form: true, patterns, measures.reversed())
 }
 
 // One pattern, over and over.
-pub fn Score.plain(take pattern: Pattern) -> Score { Score { pattern, parts: [], form: none } }
+pub fn Score.plain(pattern: Pattern) -> Score {
+  measures = List.filled_by(pattern.bars, bar => Measure { pattern: 0, bar })
+  Score.of(pattern, [], has_form: false, [pattern], measures)
+}
+
+fn Score.of(
+  take pattern: Pattern,
+  take parts: List<Part>,
+  has_form: Bool,
+  take patterns: List<Pattern>,
+  take measures: List<Measure>,
+) -> Score {
+  var places_per_bar = 1, points = List<Int>()
+  for each in patterns {
+    places_per_bar *= each.steps_per_bar / each.steps_per_bar.gcd(places_per_bar)
+  }
+
+  for each in patterns {
+    for point in 0..places_per_bar by places_per_bar / each.steps_per_bar {
+      _ = points.push_unique(point)
+    }
+  }
+
+  Score { pattern, parts, has_form, places_per_bar, patterns, measures, points }
+}
+
+// ## Bars
+
+fn Score.measure(self, bar: Int) -> Measure { @measures[(bar - 1).floor_mod(@measures.size)] }
+
+// The pattern that's due in a bar, or after a rest.
+pub fn Score.pattern_at(self, bar: Int) -> read Pattern { @patterns[@measure(bar).pattern] }
+
+pub fn Score.is_rest(self, bar: Int) -> Bool { @measure(bar).is_rest }
 
 // For each bar of a pass, whether it's a rest. It's empty if none is.
 pub fn Score.rests(self) -> List<Bool> {
-  rests = List.filled_by(@form else 0, at => {
-    @parts.any(each => each.pattern is none and each.bars.first <= at + 1 <= each.bars.last)
-  })
-
+  rests = @measures.map(measure => measure.is_rest)
   if rests.has(true) { rests } else { [] }
+}
+
+// The bar in which the cycle of the pattern that `bar` is in began.
+pub fn Score.cycle_start(self, bar: Int) -> Int { bar - @measure(bar).bar }
+
+// Whether one pattern runs on through these bars, with no rest and without starting over early.
+pub fn Score.is_unchanged(self, first: Int, last: Int) -> Bool {
+  Measure { pattern, bar: offset, .. } = @measure(first)
+  for bar in first..=last {
+    due = Measure { pattern, bar: (offset + bar - first) % @patterns[pattern].bars }
+    if @measure(bar) != due { return false }
+  }
+
+  true
+}
+
+// How many of the bars up to this one are written with no stroke, though they aren't rests. With a
+// form, that's the latest four and any silence that they're the end of.
+pub fn Score.silent_bars(self, bar: Int) -> Int {
+  if not @has_form { return @pattern.silent_bars() }
+  var silent = 0
+  for back in 0..@measures.size {
+    Measure { pattern, bar: at, is_rest } = @measure(bar - back)
+    if is_rest { continue }
+    if @patterns[pattern].is_silent_in(at) { silent += 1 } else if back >= 3 { break }
+  }
+
+  silent
+}
+
+// ## Places
+
+pub fn Score.bar_of(self, place: Int) -> Int { place.floor_div(@places_per_bar) }
+
+// Where a place is on a Grid.
+pub fn Score.position_of(self, place: Int) -> F64 { F64(place) / F64(@places_per_bar) }
+
+// How many places there are to a step of the pattern that's due in a bar.
+pub fn Score.step_in(self, bar: Int) -> Int { @places_per_bar / @pattern_at(bar).steps_per_bar }
+
+pub fn Score.nearest_step(self, position: F64) -> Int {
+  steps = @pattern_at(nearest(position.floor())).steps_per_bar
+  nearest(position * F64(steps)) * (@places_per_bar / steps)
+}
+
+// Which step of its pattern's cycle a place is, if it's one at all.
+pub fn Score.step_of(self, place: Int) -> Int? {
+  bar = @bar_of(place)
+  Measure { pattern, bar: at, is_rest } = @measure(bar)
+  steps = @patterns[pattern].steps_per_bar
+  share = (place - bar * @places_per_bar) * steps
+  if is_rest or share % @places_per_bar != 0 { return none }
+  at * steps + share / @places_per_bar
+}
+
+pub fn Score.is_struck(self, place: Int) -> Bool {
+  @step_of(place) is some(step) and @pattern_at(@bar_of(place)).strikes_at(step)
+}
+
+// The struck places from `first` through `last`, in order.
+pub fn Score.strokes(self, first: Int, last: Int) -> List<Int> {
+  var places = List<Int>()
+  for bar in @bar_of(first)..=@bar_of(last) {
+    Measure { pattern, bar: at, is_rest } = @measure(bar)
+    if is_rest { continue }
+    steps = @patterns[pattern].steps_per_bar
+    length = @places_per_bar / steps
+    for step in 0..steps {
+      place = bar * @places_per_bar + step * length
+      if first <= place <= last and @patterns[pattern].strikes_at(at * steps + step) {
+        places.push(place)
+      }
+    }
+  }
+
+  places
+}
+
+// The struck places within so many `steps` of the one that's nearest to a position.
+pub fn Score.strokes_around(self, position: F64, steps: Int) -> List<Int> {
+  (middle, span) = (@nearest_step(position), steps * @step_in(nearest(position.floor())))
+  @strokes(middle - span, middle + span)
+}
+
+// With one pattern, each of its steps has a slot. With more, each point of the bar has.
+pub fn Score.slots(self) -> Size {
+  if @patterns is [only] { only.slots() } else { @points.size }
+}
+
+pub fn Score.slot_of(self, place: Int) -> Int? {
+  if @patterns.size == 1 { @step_of(place) } else { @points.find(place.floor_mod(@places_per_bar)) }
+}
+
+// The slot of each step of the pattern that's due in a bar.
+pub fn Score.slots_in(self, bar: Int) -> List<Int> {
+  length = @step_in(bar)
+  List.filled_by(@pattern_at(bar).slots(), step => {
+    if @patterns.size == 1 { return step }
+    @points.find(step * length % @places_per_bar) else panic("every step is at a point")
+  })
 }
