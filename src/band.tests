@@ -36,7 +36,7 @@ pub data Played { place: Int, time: Int }
 
 pub fn Drummer.pattern(self) -> Pattern { pattern.parse(@rhythm) else panic("a bad rhythm") }
 
-pub fn Drummer.score(self) -> Score { Score.plain(@pattern()) }
+pub fn Drummer.score(self) -> Frozen<Score> { Frozen.of(Score.plain(@pattern())) }
 
 // Plays from bar `first` through bar `last`. `time_at` gives the time of each position.
 pub fn Drummer.play(self, first: Int, last: Int, time_at: fn(F64) -> F64) -> List<Played> {

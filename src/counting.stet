@@ -24,9 +24,10 @@ fn Parade.notice_entry(edit self, due: Grid, time: Int, was_searched: Bool) {
   if due_in <= @counted_from { return }
   if not was_searched and (@entry is not none or lead.last_good_bar >= due_in) { return }
 
-  bars_read = if was_searched { search.bars_needed(lead.pattern) } else { 0 }
+  pattern = lead.pattern_at(found_in)
+  bars_read = if was_searched { search.bars_needed(pattern) } else { 0 }
   first = beat.position_at(time) - F64(bars_read)
-  poll = Poll.new(lead.pattern, beat.time_at(first) - due.time_at(first) > search.tie)
+  poll = Poll.new(pattern, beat.time_at(first) - due.time_at(first) > search.tie)
   @entry = Entry {
     due_in,
     since: max(due_in, found_in - bars_read),
@@ -36,16 +37,19 @@ fn Parade.notice_entry(edit self, due: Grid, time: Int, was_searched: Bool) {
   }
 }
 
+// A section's pattern as the lead came in.
+fn Entry.pattern_of(self, section: Section) -> read Pattern { section.pattern_at(@found_in) }
+
 // Whether some count of the lead's would sound different to this section.
-fn Parade.could_tell(self, name: Name) -> Bool {
-  lead = @lead_section().pattern
-  @sections.at(name).pattern.whole_repeats_in(lead, lead.repeat()) is none
+fn Parade.could_tell(self, entry: Entry, name: Name) -> Bool {
+  lead = entry.pattern_of(@lead_section())
+  entry.pattern_of(@sections.at(name)).whole_repeats_in(lead, lead.repeat()) is none
 }
 
 // Whether a section's reading of this bar has to wait, since it may be miscounted, or the lead may.
 fn Parade.awaits_count(self, name: Name, bar: Int) -> Bool {
   entry = @entry else return false
-  bar >= entry.due_in and (not entry.poll.has_heard(name) or @could_tell(name))
+  bar >= entry.due_in and (not entry.poll.has_heard(name) or @could_tell(entry, name))
 }
 
 // Takes the votes of those that have come in. The count is decided when there's nobody left to wait
@@ -108,11 +112,11 @@ fn Entry.is_before(self, section: Section) -> Bool {
 fn Parade.is_awaited(self, entry: Entry, name: Name, bar: Int) -> Bool {
   section = @sections.at(name)
   last = max(entry.since + together_bars, entry.found_in)
-    + search.bars_needed(section.pattern)
+    + search.bars_needed(entry.pattern_of(section))
     + spare_bars
   bar <= last
     and not entry.is_before(section)
-    and (@could_tell(name) or section.beat_at(entry.polled_at) is not none)
+    and (@could_tell(entry, name) or section.beat_at(entry.polled_at) is not none)
 }
 
 // Call it once the lead is in. Returns whether the section has now been heard.
@@ -120,7 +124,7 @@ fn Parade.take_vote(self, edit entry: Entry, name: Name) -> Bool {
   if entry.poll.has_heard(name) { return true }
   section = @sections.at(name)
   if not @is_in(entry, name) { return false }
-  if not @could_tell(name) or entry.is_before(section) {
+  if not @could_tell(entry, name) or entry.is_before(section) {
     entry.poll.abstain(name)
     return true
   }
@@ -141,20 +145,20 @@ data Move { steps: Int, miss: Int }
 // beat. It moves along if that sounds the same, and otherwise goes where a search would put it.
 fn Parade.move_of(self, entry: Entry, name: Name, steps: Int) -> Move? {
   (lead, section) = (@lead_section(), @sections.at(name))
-  counted = (try lead.beat_at(entry.polled_at)).recounted(lead.pattern.position_of(steps))
+  (lead_pattern, pattern) = (entry.pattern_of(lead), entry.pattern_of(section))
+  counted = (try lead.beat_at(entry.polled_at)).recounted(lead_pattern.length_of(steps))
   beat = try section.beat_at(entry.polled_at)
   delay = try @sound_delay(name)
-  max_feel = section.max_feel(lead, counted)
+  max_feel = section.max_feel(lead, counted, entry.found_in)
 
   position = beat.position_at(entry.polled_at) - 1.5  // A Grid is truest among its strikes.
   late = (counted.position_at(grid.nearest(beat.time_at(position))) - position) * counted.bar_length
-  repeat = section.pattern.position_of(section.pattern.repeat()) * counted.bar_length
+  repeat = pattern.length_of(pattern.repeat()) * counted.bar_length
   by_eye = if section.kept() is none { ByEye { offset: 0, max_feel } } else { none }
   expected = Expected { grid: counted, kind: :live, offsets: section.places(delay), by_eye }
-  repeats =
-    section.pattern.whole_repeats_in(lead.pattern, steps) else expected.repeats_in(late, repeat)
+  repeats = pattern.whole_repeats_in(lead_pattern, steps) else expected.repeats_in(late, repeat)
   Move {
-    steps: repeats * section.pattern.repeat(),
+    steps: repeats * pattern.repeat(),
     miss: section.judge.miss(grid.nearest(late - F64(repeats) * repeat), delay, max_feel),
   }
 }
@@ -166,8 +170,10 @@ fn Parade.decide_count(edit self) {
   if steps == 0 { return }
   moves = @sections.keys().filter_map(name => (name, try @move_of(entry, name, steps)))
   if moves.is_empty() { return }  // The lead has lost its beat.
-  for (name, move) in moves { @sections.at_to_edit(name).recount(move.steps, entry.since) }
+  for (name, move) in moves {
+    @sections.at_to_edit(name).recount(move.steps, entry.found_in, entry.since)
+  }
 
-  bars = @lead_section().pattern.position_of(steps)
+  bars = entry.pattern_of(@lead_section()).length_of(steps)
   if edit @run is some(run) { run.pulse = run.pulse.recounted(bars) }
 }

@@ -45,7 +45,7 @@ fn Parade.judge_lateness(edit self, run: Run, name: Name, spot: Spot) {
   lead = @lead_section()
   played = lead.downbeat_of(spot.bar) else return
   delay = @sound_delay(name) else panic("sections that have played have positions")
-  max_feel = @sections.at(name).max_feel(lead, run.pulse)
+  max_feel = @sections.at(name).max_feel(lead, run.pulse, spot.bar)
   edit section = @sections.at_to_edit(name)
   lateness = spot.time - played
   if section.drop_slipped_beat(spot.bar, lateness, delay) { return }
@@ -67,7 +67,7 @@ pub fn Parade.trend(self, name: Name, bar: Int) -> Trend? {
   played_in = max(trend.bar, (try @run).pulse.bar_at(try section.downbeat_of(trend.bar)))
 
   // Patterns with silent bars are read later, and less often.
-  silent = section.pattern.silent_bars() + @lead_section().pattern.silent_bars()
+  silent = section.score.silent_bars(bar) + @lead_section().score.silent_bars(bar)
   if bar - played_in <= verdict_bars + 2 * silent { trend } else { none }
 }
 
@@ -83,14 +83,14 @@ fn Parade.update_origin(edit self, bar: Int) {
 }
 
 // Call it while the old lead is still the lead.
-fn Parade.judge_afresh(edit self, new_lead: Name) {
+fn Parade.judge_afresh(edit self, new_lead: Name, now: Int) {
   @decide_count()
   run = @run else return
   delay = @sections.at(new_lead).followed_delay() else @sound_delay(new_lead) else 0
   place = @sections.at(new_lead).kept() else delay
   @origin = none
   for name in @sections.keys() {
-    max_feel = @sections.at(name).max_feel(@sections.at(new_lead), run.pulse)
+    max_feel = @sections.at(name).max_feel(@sections.at(new_lead), run.pulse, run.pulse.bar_at(now))
     @sections.at_to_edit(name).judge_afresh(place, delay, max_feel)
   }
 }

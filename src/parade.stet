@@ -82,14 +82,17 @@ pub fn Parade.set_section(edit self, name: Name, pattern: Pattern, now: Int) {
 
   if @trucks.has(name) { fail Refusal.name_taken }
   if @sections.size() >= max_sections { fail Refusal.full }
-  @sections.put(name, Section.new(Score.new(pattern, @form, []), Breaks.new(), @first_bar(now)))
+  @sections.put(
+    name,
+    Section.new(Frozen.of(Score.new(pattern, @form, [])), Breaks.new(), @first_bar(now)),
+  )
   if @lead is none { @lead = name }
 }
 
 // The section's beat is found afresh.
 fn Parade.change_score(edit self, name: Name, take written: Score, now: Int) {
   (first_bar, bar) = (@first_bar(now), @bar_reached(name, now))
-  if @lead == name { @judge_afresh(name) }
+  if @lead == name { @judge_afresh(name, now) }
   @sections.at_to_edit(name).change_score(written, first_bar, bar, now)
 }
 
@@ -120,7 +123,7 @@ pub fn Parade.clear_parts(edit self, name: Name?, now: Int) {
 fn Parade.set_parts(edit self, name: Name, take parts: List<Part>, now: Int) {
   before = @sections.at(name).score
   after = Score.new(before.pattern, @form, parts)
-  if after != before { @change_score(name, after, now) }
+  if after != before.value { @change_score(name, after, now) }
 }
 
 pub fn Parade.add_truck(edit self, name: Name) {
@@ -145,9 +148,9 @@ pub fn Parade.remove(edit self, name: Name) {
   @sensors.retain((key, _) => key.0 != name)
 }
 
-pub fn Parade.set_lead(edit self, name: Name) {
+pub fn Parade.set_lead(edit self, name: Name, now: Int) {
   if not @sections.has(name) { fail Refusal.unknown_name }
-  if @lead != name { @judge_afresh(name) }
+  if @lead != name { @judge_afresh(name, now) }
   @lead = name
 }
 
@@ -267,7 +270,7 @@ fn Parade.search(edit self, run: Run, strike: Strike) -> Fate {
   var expected = Expected { grid: run.pulse, kind: if is_live { :live } else { :coasting } }
   var lateness = 0
   if @lead != name and @sound_delay(name) is some(delay) {
-    max_feel = @sections.at(name).max_feel(@lead_section(), run.pulse)
+    max_feel = @sections.at(name).max_feel(@lead_section(), run.pulse, run.pulse.bar_at(time))
     edit section = @sections.at_to_edit(name)
     section.notice_delay(delay)
     lateness = section.judge.expected_lateness(delay)

@@ -52,7 +52,7 @@ fn Parade.play(
     for sensor in 0..wing.sensors {
       drummer = Drummer { ..wing.drummer, seed: wing.drummer.seed * 100 + sensor }
       for played in drummer.play(first, last, at => lead_at(at) + wing.lateness_at(at)) {
-        bar = drummer.pattern().bar_of(played.place)
+        bar = drummer.score().bar_of(played.place)
         if @sections.at(wing.name).breaks.covers(bar) { continue }
         position = Position { x: wing.x_at(F64(bar)), y: 0.0 }
         strikes.push(Strike {
@@ -233,7 +233,7 @@ test "a new lead is the one that the others are judged against" {
   wings[2].by_eye = true
   var parade = lined_up(wings)
   _ = parade.play(wings, 1, 20, steady)
-  parade.set_lead("tamborim")
+  parade.set_lead("tamborim", grid.nearest(steady(21.0)))
   wings[0].pushes_from = 30
   expect parade.play(wings, 21, 50, steady) == [("surdo", :rushing)]
 }
@@ -283,7 +283,7 @@ test "whatever is played and planned, no strike is taken twice" (mishaps: [Misha
       :plan_break(bars) => parade.add_break(none, Break { first: 12 + bars, last: 12 + 2 * bars })
       :change_pattern(rhythm) =>
         parade.set_section("caixa", human(band.rhythms[rhythm], 1).pattern(), now)
-      :change_lead(is_surdo) => parade.set_lead(if is_surdo { "surdo" } else { "caixa" })
+      :change_lead(is_surdo) => parade.set_lead(if is_surdo { "surdo" } else { "caixa" }, now)
       :change_tempo(pace) => parade.set_tempo(14_000.0 / F64(pace), now)
     }
   }

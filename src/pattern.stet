@@ -1,9 +1,7 @@
 // A section's repeating rhythm, written as bars of equal steps, such as "x..x..x.|x.x.x...".
-//
-// A "place" is one step of the whole parade. Bars count from 1, so bar b begins at place
-// b * steps_per_bar. A "slot" is a step of the pattern, which comes round again in each cycle.
+// A "slot" is a step of the pattern, which comes round again in each cycle.
 
-const max_bars = 4
+pub const max_bars = 4
 const max_steps_per_bar = 16
 
 pub type Pattern {
@@ -46,16 +44,10 @@ pub fn Pattern.notation(self) -> Text {
 
 pub fn Pattern.slots(self) -> Size { @strokes.size }
 
-pub fn Pattern.slot_of(self, place: Int) -> Int { (place - @steps_per_bar).floor_mod(@slots()) }
+pub fn Pattern.is_struck(self, slot: Int) -> Bool { @strokes[slot] }
 
-pub fn Pattern.is_struck(self, place: Int) -> Bool { @strokes[@slot_of(place)] }
-
-pub fn Pattern.strikes_at(self, step: Int) -> Bool { @strokes[step] }
-
-pub fn Pattern.bar_of(self, place: Int) -> Int { place.floor_div(@steps_per_bar) }
-
-// Where a place is on a Grid.
-pub fn Pattern.position_of(self, place: Int) -> F64 { F64(place) / F64(@steps_per_bar) }
+// How many bars these steps last.
+pub fn Pattern.length_of(self, steps: Int) -> F64 { F64(steps) / F64(@steps_per_bar) }
 
 pub fn Pattern.strokes_per_cycle(self) -> Int { @strokes.count(is_struck => is_struck) }
 
@@ -86,7 +78,7 @@ pub fn Pattern.is_displaced(self, sounded: [Bool]) -> Bool {
 }
 
 // Moves what's kept for each slot to the one that's `steps` further round.
-pub fn rotated<T: Copy>(slots: [T], steps: Int) -> List<T> {
+fn rotated<T: Copy>(slots: [T], steps: Int) -> List<T> {
   List.filled_by(slots.size, slot => slots[(slot - steps).floor_mod(slots.size)])
 }
 
@@ -113,5 +105,5 @@ pub fn Pattern.reach(self) -> F64 {
     previous = slot
   }
 
-  min(@position_of(shortest_gap) / 3.0, 0.1)
+  min(@length_of(shortest_gap) / 3.0, 0.1)
 }

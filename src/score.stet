@@ -7,6 +7,7 @@ import ./grid { nearest }
 import ./pattern { Pattern }
 
 const max_parts = 64
+const max_short_rest = 2  // A beat is carried, and can be found, across this many bars.
 
 // The song's length in bars. It repeats from bar 1, and each time through is a pass.
 pub type Form = Int where 1 <= it <= 1000
@@ -115,6 +116,17 @@ pub fn Score.rests(self) -> List<Bool> {
   if rests.has(true) { rests } else { [] }
 }
 
+// The bar after the latest rest of over two bars, if that's among so many `bars` up to `last`.
+pub fn Score.back_from_long_rest(self, last: Int, bars: Int) -> Int? {
+  var resting = 0
+  for bar in reverse last - bars..last + 1 {
+    resting = if @is_rest(bar) { resting + 1 } else { 0 }
+    if resting > max_short_rest { return bar + resting }
+  }
+
+  none
+}
+
 // The bar in which the cycle of the pattern that `bar` is in began.
 pub fn Score.cycle_start(self, bar: Int) -> Int { bar - @measure(bar).bar }
 
@@ -169,7 +181,18 @@ pub fn Score.step_of(self, place: Int) -> Int? {
 }
 
 pub fn Score.is_struck(self, place: Int) -> Bool {
-  @step_of(place) is some(step) and @pattern_at(@bar_of(place)).strikes_at(step)
+  @step_of(place) is some(step) and @pattern_at(@bar_of(place)).is_struck(step)
+}
+
+// The stroke that's played at a position, if swing can have put one there.
+pub fn Score.stroke_at(self, position: F64) -> Int? {
+  // The next bar's steps may be longer, and so its downbeat may come earlier.
+  for place in [@nearest_step(position), nearest(position.ceil()) * @places_per_bar] {
+    is_near = (position - @position_of(place)).abs() <= @pattern_at(@bar_of(place)).max_swing()
+    if is_near and @is_struck(place) { return place }
+  }
+
+  none
 }
 
 // The struck places from `first` through `last`, in order.
@@ -182,7 +205,7 @@ pub fn Score.strokes(self, first: Int, last: Int) -> List<Int> {
     length = @places_per_bar / steps
     for step in 0..steps {
       place = bar * @places_per_bar + step * length
-      if first <= place <= last and @patterns[pattern].strikes_at(at * steps + step) {
+      if first <= place <= last and @patterns[pattern].is_struck(at * steps + step) {
         places.push(place)
       }
     }

@@ -3,13 +3,17 @@
 // Two strikes that are a whole number of cycles apart are the same stroke, so the time between them
 // gives the tempo whatever the swing. The search tries each earlier strike as the newest one's
 // twin, and each stroke as the one that they both played, and keeps the reading that fits best.
+// In a form, the stroke four bars before may be another one, so both ends are tried for swing.
 import ./grid { Grid, nearest }
 import ./pattern { Pattern }
+import ./score { Score }
 import ./sensor { is_rising }
 import ./track { Hit, Track }
 
+pub const max_span_bars = 32  // enough for eight single bars with two bars' rest after each
+const max_bars_out = 2  // how far from where it's expected a section is looked for, in a form
 const tempo_range = 0.1  // how far the tempo may be from what's expected
-pub const tie = 1.5      // Fits are equal within this many milliseconds, since times are rounded.
+pub const tie = 1.5  // Fits are equal within this many milliseconds, since times are rounded.
 
 // Where the beat should be. A `:live` Grid is being played now, so it's truest at the latest
 // strike. A `:coasting` one is truest at the earliest, before a difference in tempo has added up.
@@ -27,8 +31,20 @@ pub type ExpectedKind = live | coasting
 // put there if it's within `max_feel` of that, and further than that from the other offsets.
 pub data ByEye { offset: Int, max_feel: Int }
 
+// The places of two twins, and how many strokes are `due` from one to the other, counting both.
+data Span { first: Int, last: Int, due: Int, has_rest: Bool = false }
+
+fn Span.bars(self, score: Score) -> F64 { score.position_of(@last - @first) }
+
 // One way to read the strikes. `misses` counts the stray strikes and the empty places.
-data Reading { grid: Grid, swing: List<F64?>, hits: List<Hit>, misses: Int, scatter: F64 }
+data Reading {
+  span: Span,
+  grid: Grid,
+  swing: List<F64?>,
+  hits: List<Hit>,
+  misses: Int,
+  scatter: F64,
+}
 
 // How many bars a search needs: whole cycles, at least two of them and at least four bars.
 pub fn bars_needed(pattern: Pattern) -> Int { max(2 * pattern.bars, 4) }
@@ -36,11 +52,6 @@ pub fn bars_needed(pattern: Pattern) -> Int { max(2 * pattern.bars, 4) }
 // Whether a bar's length is well within the range that a search around `beat` tries.
 pub fn is_close(bar_length: F64, beat: Grid) -> Bool {
   (bar_length / beat.bar_length - 1.0).abs() <= tempo_range / 2.0
-}
-
-// From one twin to the other, counting both.
-fn strokes_due(pattern: Pattern) -> Int {
-  pattern.strokes_per_cycle() * bars_needed(pattern) / pattern.bars + 1
 }
 
 // Each hit is one of the strikes at `times`, and no two are the same one.
@@ -53,51 +64,55 @@ pub spec fn places_once(hits: [Hit], times: [Int]) -> Bool {
 
 // `times` are in order. A pattern sounds the same a cycle later, and sometimes a step later, so of
 // the readings that fit equally well this takes the one that's nearest to `expected`.
-pub fn find_beat(pattern: Pattern, times: [Int], expected: Expected) -> Track? {
+pub fn find_beat(score: Frozen<Score>, times: [Int], expected: Expected) -> Track? {
   claim if result is some(track) and is_rising(times) { places_once(track.hits, times) }
 
   newest = try times.last()
-  bars = bars_needed(pattern)
-  readings = read_from(times, pattern, times, expected, strokes_due(pattern) / 4)
-  best = try readings.min_by(reading => (reading.misses, reading.distance_from(pattern, expected)))
+  spans = if score.has_form { spans_to(score, newest, expected) } else { [] }
+  readings = read_from(times, spans, score, times, expected, strokes_per_miss: 4)
+  best = try readings.min_by(reading => (reading.misses, reading.distance_from(score, expected)))
 
   // Wait if the best isn't good enough. The next best may be the same pattern in the wrong place.
-  if not best.is_convincing(pattern) { return none }
+  if not best.is_convincing(score) { return none }
 
   // A flawed reading has to wait until the slowest tempo has had its chance too.
   has_tried_all =
-    F64(newest - times[0]) >= F64(bars) * expected.grid.bar_length * (1.0 + tempo_range)
+    F64(newest - times[0]) >= best.span.bars(score) * expected.grid.bar_length * (1.0 + tempo_range)
   if best.misses > 0 and not has_tried_all { return none }
-  if best.has_rival(pattern, times, expected) { return none }
-  Track.new(pattern, best.grid, best.swing, best.hits, best.grid.bar_at(newest))
+  if best.has_rival(spans, score, times, expected) { return none }
+  Track.new(score, best.grid, best.swing, best.hits, best.grid.bar_at(newest))
 }
 
-// Tries each of `twins` as the time when the newest strike's stroke was played before.
+// Tries each of `twins` as the first of a span that ends with the newest strike. With a form,
+// that's one of `spans`.
 fn read_from(
   twins: [Int],
-  pattern: Pattern,
+  spans: [Span],
+  score: Score,
   times: [Int],
   expected: Expected,
-  allowed_misses: Int,
+  strokes_per_miss: Int,
 ) -> List<Reading> {
   claim if is_rising(times) {
     every reading in result { places_once(reading.hits, times) }
   }
 
   newest = times[times.size - 1]
-  var readings = List<Reading>(), max_misses = allowed_misses
+  var readings = List<Reading>(), least_misses = Int.max_value()
   for twin in twins {
-    bar_length = F64(newest - twin) / F64(bars_needed(pattern))
-    if (bar_length / expected.grid.bar_length - 1.0).abs() > tempo_range { continue }
+    tried = if score.has_form {
+      spans.filter(span => expected.allows(newest - twin, span.bars(score)))
+    } else {
+      spans_from(score, twin, newest, expected)
+    }
 
-    since = times[times.partition_point(time => time < twin)..]
-    for first_place in strokes_near(pattern, twin, expected) {
-      // The twins have a swing of their own, which may be early or late.
-      for lean in [0.0, -0.6, 0.6] {
-        position = pattern.position_of(first_place) + lean * pattern.max_swing()
-        guess = Grid.through(position, F64(twin), bar_length)
-        reading = read_strikes(pattern, since, guess, max_misses) else continue
-        max_misses = reading.misses  // There's no use in fitting a worse one.
+    for span in tried {
+      since = times[times.partition_point(time => time < twin)..]
+      for guess in span.guesses(score, twin, newest) {
+        // There's no use in fitting a worse one than the best so far.
+        max_misses = min(least_misses, span.due / strokes_per_miss)
+        reading = read_strikes(score, since, span, guess, max_misses) else continue
+        least_misses = reading.misses
         readings.push(reading)
       }
     }
@@ -106,31 +121,101 @@ fn read_from(
   readings
 }
 
+// Whether so many `bars` could take this many milliseconds.
+fn Expected.allows(self, length: Int, bars: F64) -> Bool {
+  (F64(length) / bars / @grid.bar_length - 1.0).abs() <= tempo_range
+}
+
+// The twins have a swing of their own, which may be early or late.
+fn Span.guesses(self, score: Score, twin: Int, newest: Int) -> List<Grid> {
+  (first_leans, last_leans) = (leans_at(score, @first), leans_at(score, @last))
+  is_same_stroke = score.slot_of(@first) == score.slot_of(@last)
+  var guesses = List<Grid>()
+  for lean in first_leans {
+    for last_lean in if is_same_stroke { [lean][..] } else { last_leans[..] } {
+      bar_length = F64(newest - twin) / (@bars(score) + (last_lean - lean))
+      guesses.push(Grid.through(score.position_of(@first) + lean, F64(twin), bar_length))
+    }
+  }
+
+  guesses
+}
+
+fn leans_at(score: Score, place: Int) -> [F64; 3] {
+  most = score.pattern_at(score.bar_of(place)).max_swing()
+  [0.0, -0.6 * most, 0.6 * most]
+}
+
 // If the true twin was lost on the way, the true tempo hasn't been tried, and eleven even strokes
 // can pass for a cycle of ten with a stray. So this tries the tempos that are whole strokes away.
-fn Reading.has_rival(self, pattern: Pattern, times: [Int], expected: Expected) -> Bool {
-  strokes = pattern.strokes_per_cycle()
-  span = F64(bars_needed(pattern)) * @grid.bar_length
+fn Reading.has_rival(self, spans: [Span], score: Score, times: [Int], expected: Expected) -> Bool {
+  strokes = score.pattern_at(score.bar_of(@span.last)).strokes_per_cycle()
+  length = @span.bars(score) * @grid.bar_length
+  as_long = spans.filter(span => span.last - span.first == @span.last - @span.first)
   for played in 1..=2 * strokes {
     if played == strokes { continue }
-    twin = times[times.size - 1] - nearest(span * F64(strokes) / F64(played))
+    twin = times[times.size - 1] - nearest(length * F64(strokes) / F64(played))
 
     // Lost strikes may leave the true tempo too thin to be taken, but it needs less swing to fit.
-    rivals = read_from([twin], pattern, times, expected, strokes_due(pattern) / 2)
+    rivals = read_from([twin], as_long, score, times, expected, strokes_per_miss: 2)
     if rivals.any(rival => rival.roughness() < @roughness()) { return true }
   }
 
   false
 }
 
-// The struck places within half a cycle of each place where a strike is expected.
-fn strokes_near(pattern: Pattern, time: Int, expected: Expected) -> Set<Int> {
+// With no form, a span is whole cycles, and may begin within half a cycle of where it's expected.
+fn spans_from(score: Score, twin: Int, newest: Int, expected: Expected) -> List<Span> {
+  bars = bars_needed(score.pattern)
+  if not expected.allows(newest - twin, F64(bars)) { return [] }
+  due = score.pattern.strokes_per_cycle() * bars / score.pattern.bars + 1
+  strokes_near(score, twin, expected, _ => score.pattern.slots() / 2)
+    .map(first => Span { first, last: first + bars * score.places_per_bar, due })
+}
+
+// In a form, each stroke that the newest strike may be has a span of its own.
+fn spans_to(score: Score, newest: Int, expected: Expected) -> List<Span> {
+  strokes_near(score, newest, expected, pattern => max_bars_out * pattern.steps_per_bar)
+    .filter_map(last => span_to(score, last))
+}
+
+// It goes back as many played bars as a search needs, and further if too few of their strokes come
+// twice to show the tempo. It may cross a short rest.
+fn span_to(score: Score, last: Int) -> Span? {
+  (last_bar, bar_size) = (score.bar_of(last), score.places_per_bar)
+  var bars_left = bars_needed(score.pattern_at(last_bar)), has_rest = false
+  for back in 1..=max_span_bars {
+    bar = last_bar - back
+    if score.is_rest(bar) {
+      if score.back_from_long_rest(last_bar, back) is not none { return none }
+      has_rest = true
+      continue
+    }
+
+    bars_left -= 1
+    if bars_left > 0 { continue }
+    latest = if bars_left == 0 { last - back * bar_size } else { (bar + 1) * bar_size - 1 }
+    first = score.strokes(bar * bar_size, latest).last() else continue
+    slots = score.strokes(first, last).map(place => score.slot_of(place))
+    if slots.size - Set.of(slots).size >= 2 {
+      return Span { first, last, due: slots.size, has_rest }
+    }
+  }
+
+  none
+}
+
+// The struck places within so many `steps` of each place where a strike is expected.
+fn strokes_near(
+  score: Score,
+  time: Int,
+  expected: Expected,
+  steps: fn(Pattern) -> Int,
+) -> Set<Int> {
   var places = Set<Int>()
   for offset in expected.all_offsets() {
-    step = nearest(expected.grid.position_at(time - offset) * F64(pattern.steps_per_bar))
-    for place in step - pattern.slots() / 2..=step + pattern.slots() / 2 {
-      if pattern.is_struck(place) { _ = places.add(place) }
-    }
+    pattern = score.pattern_at(expected.grid.bar_at(time - offset))
+    places.extend(score.strokes_around(expected.grid.position_at(time - offset), steps(pattern)))
   }
 
   places
@@ -145,15 +230,24 @@ fn Reading.sweep(self) -> F64 {
 // About how widely its hits are spread around the straight steps, in milliseconds.
 fn Reading.roughness(self) -> F64 { @sweep() * @grid.bar_length + 2.0 * @scatter }
 
-fn Reading.is_convincing(self, pattern: Pattern) -> Bool {
+// Of the patterns that it has read, the one that allows the most decides.
+fn Reading.is_convincing(self, score: Score) -> Bool {
   // Even strokes at another tempo, such as seven to the bar, would pass for a swing that sweeps
   // through nearly a whole step.
-  @sweep() <= 1.5 * pattern.max_swing() and @scatter <= pattern.reach() * @grid.bar_length / 2.0
+  bars = @bars_played(score)
+  bars.any(bar => @sweep() <= 1.5 * score.pattern_at(bar).max_swing())
+    and bars.any(bar => @scatter <= score.pattern_at(bar).reach() * @grid.bar_length / 2.0)
 }
 
-fn Reading.distance_from(self, pattern: Pattern, expected: Expected) -> F64 {
+fn Reading.bars_played(self, score: Score) -> List<Int> {
+  var bars = @hits.map(hit => score.bar_of(hit.place))
+  bars.dedup()
+  bars
+}
+
+fn Reading.distance_from(self, score: Score, expected: Expected) -> F64 {
   hit = if expected.kind is :live { @hits[@hits.size - 1] } else { @hits[0] }
-  position = pattern.position_of(hit.place)
+  position = score.position_of(hit.place)
   expected.distance_of(@grid.time_at(position) - expected.grid.time_at(position))
 }
 
@@ -184,30 +278,30 @@ fn Expected.distance_of(self, late: F64) -> F64 {
 }
 
 // Gives each strike to the nearest step of `guess`, and returns none if too many of them miss.
-fn read_strikes(pattern: Pattern, times: [Int], guess: Grid, max_misses: Int) -> Reading? {
+fn read_strikes(score: Score, times: [Int], span: Span, guess: Grid, max_misses: Int) -> Reading? {
   claim if result is some(reading) and is_rising(times) { places_once(reading.hits, times) }
 
-  due = strokes_due(pattern)
-  if (times.size - due).abs() > max_misses { return none }
+  due = span.due
+  if due - times.size > max_misses or (times.size - due > max_misses and not span.has_rest) {
+    return none
+  }
 
   var hits = List<Hit>(), strays = 0
   for at, time in times {
     invariant if is_rising(times) { places_once(hits, times[..at]) }
 
     position = guess.position_at(time)
-    place = nearest(position * F64(pattern.steps_per_bar))
-    is_near = (position - pattern.position_of(place)).abs() <= pattern.max_swing()
-    if is_near and pattern.is_struck(place) and hits.last()?.place != place {
+    if score.stroke_at(position) is some(place) and hits.last()?.place != place {
       hits.push(Hit { place, strikes: 1, total_time: time })
-    } else {
+    } else if not (span.has_rest and score.is_rest(guess.bar_at(time))) {
       strays += 1
     }
 
-    // Even if all the remaining strikes match, each stray leaves one more place empty.
-    if 2 * strays + due - times.size > max_misses { return none }
+    // Even if all the remaining strikes match, some places may be left empty.
+    if strays + due - hits.size - (times.size - 1 - at) > max_misses { return none }
   }
 
-  fit(pattern, hits, misses: strays + due - hits.size)
+  fit(score, span, hits, misses: strays + due - hits.size)
 }
 
 // The sums of one stroke's hits.
@@ -216,14 +310,14 @@ data Stroke { hits: F64 = 0.0, positions: F64 = 0.0, times: F64 = 0.0 }
 // Fits parallel lines, one for each stroke. Their slope is the tempo, the middle of them is the
 // beat, and a line's distance from the middle is that stroke's swing. `scatter` is the standard
 // deviation of the hits from their lines, in milliseconds.
-fn fit(pattern: Pattern, hits: [Hit], misses: Int) -> Reading? {
+fn fit(score: Score, span: Span, hits: [Hit], misses: Int) -> Reading? {
   claim if result is some(reading) { reading.hits == hits }
 
-  var strokes = List.filled(pattern.slots(), Stroke {})
+  var strokes = List.filled(score.slots(), Stroke {})
   for hit in hits {
-    edit stroke = strokes[pattern.slot_of(hit.place)]
+    edit stroke = strokes[score.slot_of(hit.place) else panic("a stroke has a slot")]
     stroke.hits += 1.0
-    stroke.positions += pattern.position_of(hit.place)
+    stroke.positions += score.position_of(hit.place)
     stroke.times += hit.time()
   }
 
@@ -232,9 +326,9 @@ fn fit(pattern: Pattern, hits: [Hit], misses: Int) -> Reading? {
   if spare_hits < 1 { return none }
 
   points = hits.map(hit => {
-    stroke = strokes[pattern.slot_of(hit.place)]
+    stroke = strokes[score.slot_of(hit.place) else panic("a stroke has a slot")]
     (
-      pattern.position_of(hit.place) - stroke.positions / stroke.hits,
+      score.position_of(hit.place) - stroke.positions / stroke.hits,
       hit.time() - stroke.times / stroke.hits,
     )
   })
@@ -245,7 +339,7 @@ fn fit(pattern: Pattern, hits: [Hit], misses: Int) -> Reading? {
   origin = heard.sum(stroke => stroke.origin(bar_length)) / F64(heard.size)
   grid = Grid { origin, bar_length }
   if not grid.is_playable() { return none }
-  Reading { grid, swing: strokes.map(stroke => stroke.swing(grid)), hits, misses, scatter }
+  Reading { span, grid, swing: strokes.map(stroke => stroke.swing(grid)), hits, misses, scatter }
 }
 
 fn Stroke.origin(self, bar_length: F64) -> F64 { (@times - @positions * bar_length) / @hits }

@@ -6,7 +6,9 @@ const planned = Expected { grid: Grid.through(1.0, F64(band.start), band.bar_ms)
 // Searches after each strike, as the server does, and returns the first beat that's found.
 fn first_found(pattern: Pattern, times: [Int]) -> Track? {
   for count in 1..=times.size {
-    if find_beat(pattern, times[..count], planned) is some(found) { return found }
+    if find_beat(Frozen.of(Score.plain(pattern)), times[..count], planned) is some(found) {
+      return found
+    }
   }
 
   none
@@ -45,7 +47,7 @@ test "a pattern with a shape of its own is placed right when it's far from where
 test "an even pattern is placed by where a live beat is now, though its tempo reads a little off" {
   drummer = Drummer { rhythm: band.caixa }
   live = Expected { grid: Grid.through(5.0, steady(5.0), band.bar_ms * 1.02), kind: :live }
-  found = find_beat(drummer.pattern(), drummer.times(5, steady)[..33], live) else panic("no beat")
+  found = find_beat(drummer.score(), drummer.times(5, steady)[..33], live) else panic("no beat")
   expect (found.grid.time_at(5.0) - steady(5.0)).abs() < 2.0
 }
 
@@ -84,7 +86,7 @@ fn expect_true_tempos(drummer: Drummer) -> Int {
   times = drummer.times(14, steady)
   var finds = 0
   for count in 1..=times.size {
-    found = find_beat(drummer.pattern(), times[..count], planned) else continue
+    found = find_beat(drummer.score(), times[..count], planned) else continue
     expect (found.grid.tempo() - 140.0).abs() < 2.0
     finds += 1
   }

@@ -20,8 +20,7 @@ const grace_bars = 8  // how long a section may go without the beat, beyond what
 pub type Footing = playing | on_break | finding | lost
 
 pub type Section {
-  pub readonly score: Score,
-  pub readonly pattern: Pattern,
+  pub readonly score: Frozen<Score>,
   pub readonly breaks: Breaks = Breaks.new(),
   pub readonly downbeats: List<Downbeat> = [],  // of the latest good bars, in order
   pub locator: Locator = Locator.new(),
@@ -54,8 +53,8 @@ pub type Section {
   claim every method except [start_again] { @matched_until >= old @matched_until }
 
 // A section that's due to play from `first_bar` on.
-pub fn Section.new(take score: Score, take breaks: Breaks, first_bar: Int) -> Section {
-  Section { pattern: score.pattern, score, breaks, last_good_bar: first_bar - 1 }
+pub fn Section.new(take score: Frozen<Score>, take breaks: Breaks, first_bar: Int) -> Section {
+  Section { score, breaks, last_good_bar: first_bar - 1 }
 }
 
 pub fn Section.start_again(edit self) {
@@ -67,15 +66,17 @@ pub fn Section.start_again(edit self) {
 pub fn Section.change_score(edit self, take score: Score, first_bar: Int, bar: Int, time: Int) {
   @breaks.set_rests(score.rests(), bar, time)
   self = Section {
-    ..Section.new(score, @breaks, first_bar),
+    ..Section.new(Frozen.of(score), @breaks, first_bar),
     locator: @locator,
     matched_until: @matched_until,
   }
 }
 
+pub fn Section.pattern_at(self, bar: Int) -> read Pattern { @score.pattern_at(bar) }
+
 // The most that its swing and the lead's can put between their beats, in milliseconds.
-pub fn Section.max_feel(self, lead: Section, beat: Grid) -> Int {
-  grid.nearest((lead.pattern.max_swing() + @pattern.max_swing()) * beat.bar_length)
+pub fn Section.max_feel(self, lead: Section, beat: Grid, bar: Int) -> Int {
+  grid.nearest((lead.pattern_at(bar).max_swing() + @pattern_at(bar).max_swing()) * beat.bar_length)
 }
 
 // How long after the lead it plays when it's in time.
@@ -126,7 +127,7 @@ pub fn Section.beat_at(self, time: Int) -> Grid? {
 
 // Whether a search that began when the section was last due to come in could still be going on.
 pub fn Section.is_coming_in(self, bar: Int) -> Bool {
-  not @breaks.covers(bar) and @bars_missed(bar) <= search.bars_needed(@pattern) + 3
+  not @breaks.covers(bar) and @bars_missed(bar) <= search.bars_needed(@pattern_at(bar)) + 3
 }
 
 // How long it has been due to play without a good bar.
@@ -159,7 +160,11 @@ pub fn Section.footing(self, bar: Int, has_beat: Bool) -> Footing {
 
   if @breaks.covers(bar) { return :on_break }
   if has_beat { return :playing }
-  if @bars_missed(bar) > search.bars_needed(@pattern) + grace_bars { :lost } else { :finding }
+  if @bars_missed(bar) > search.bars_needed(@pattern_at(bar)) + grace_bars {
+    :lost
+  } else {
+    :finding
+  }
 }
 
 // Takes a strike if the section has the beat. If it returns none, call `search` instead.
@@ -224,20 +229,22 @@ pub fn Section.search(
     every each in given {
       every pause in old @breaks.planned + old @breaks.taken {
         expected.grid.bar_at(each) < pause.first
-          or (old self).early_grid(expected.grid).bar_at(each) > pause.last
+          or (old self).early_bar(expected.grid, each) > pause.last
       }
     }
   }
 
   // What's played in a break isn't the pattern. The first stroke after it may come a little early.
-  (first, last) = @breaks.stretch_at(expected.grid.bar_at(time))
-  early = @early_grid(expected.grid)
+  // The search itself skips what's played in a short rest.
+  bar = expected.grid.bar_at(time)
+  (after_break, last) = @breaks.between_breaks(bar)
+  first = max(after_break, @score.back_from_long_rest(bar, 2 * search.max_span_bars) else 0)
   usable = times.filter(
     each => each > @matched_until
-      and early.bar_at(each) >= first
+      and @early_bar(expected.grid, each) >= first
       and expected.grid.bar_at(each) <= last
   )
-  found = search.find_beat(@pattern, usable, expected) else return false
+  found = search.find_beat(@score, usable, expected) else return false
   @track = found
   if edit @jump is some(jump) { jump.forget_places() }
   @is_provisional = is_provisional
@@ -248,12 +255,13 @@ pub fn Section.search(
 // Whether a strike is in a break, going by `beat`, and too soon to be the first stroke after it.
 pub fn Section.is_in_break(self, beat: Grid, time: Int) -> Bool {
   @breaks.covers_strike(beat.bar_at(time), time)
-    and @breaks.covers_strike(@early_grid(beat).bar_at(time), time)
+    and @breaks.covers_strike(@early_bar(beat, time), time)
 }
 
-// A beat, as early as swing may put it.
-fn Section.early_grid(self, beat: Grid) -> Grid {
-  Grid { ..beat, origin: beat.time_at(-@pattern.max_swing()) }
+// The bar that a strike is for, if it came as early as swing may put the next downbeat.
+fn Section.early_bar(self, beat: Grid, time: Int) -> Int {
+  swing = @pattern_at(beat.bar_at(time) + 1).max_swing()
+  Grid { ..beat, origin: beat.time_at(-swing) }.bar_at(time)
 }
 
 // An even pattern that was placed without the lead may be out by whole steps, which would look like
@@ -276,7 +284,7 @@ pub fn Section.drop_slipped_beat(edit self, bar: Int, lateness: Int, delay: Int)
   }
 
   ahead = @judge.trend?.ahead else 0
-  step = track.grid.bar_length * @pattern.position_of(1)
+  step = track.grid.bar_length * @pattern_at(bar).length_of(1)
   var as_tracked = F64.infinity(), at_any_step = F64.infinity()
   for place in in_time + in_time.map(each => each - ahead) {
     off = F64(lateness - place)
@@ -316,10 +324,12 @@ pub fn Section.was_found_since(self, bar: Int) -> Bool {
 }
 
 // Counts what it has played from bar `since` on as `steps` further on, and forgets the bars before.
-pub fn Section.recount(edit self, steps: Int, since: Int) {
+// They're steps of the pattern in bar `due_in`.
+pub fn Section.recount(edit self, steps: Int, due_in: Int, since: Int) {
   edit track = @track else return
-  bars = track.recount(steps)
-  later = grid.nearest((F64(bars) - @pattern.position_of(steps)) * track.grid.bar_length)
+  places = steps * @score.step_in(due_in)
+  bars = track.recount(places, due_in)
+  later = grid.nearest((F64(bars) - @score.position_of(places)) * track.grid.bar_length)
   @downbeats = @downbeats
     .filter(each => each.bar >= since)
     .map(each => Downbeat { bar: each.bar + bars, time: each.time + later })
@@ -331,11 +341,12 @@ pub fn Section.recount(edit self, steps: Int, since: Int) {
 // should be, this counts it that many over, and returns how many milliseconds later that makes it.
 pub fn Section.recount_at_rest(edit self, bar: Int) -> Int? {
   trend = try @judge.trend
-  steps = @pattern.repeat()
-  if trend.bar != bar or steps >= @pattern.steps_per_bar { return none }
-  repeat = @pattern.position_of(steps) * (try @track).grid.bar_length
+  due = @score.pattern_at(bar)
+  steps = due.repeat()
+  if trend.bar != bar or steps >= due.steps_per_bar { return none }
+  repeat = due.length_of(steps) * (try @track).grid.bar_length
   repeats = try @rest.read(trend.ahead, repeat)
-  @recount(-repeats * steps, bar)
+  @recount(-repeats * steps, bar, since: bar)
   if edit @jump is some(jump) { jump.forget_places() }
   grid.nearest(F64(repeats) * repeat)
 }

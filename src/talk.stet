@@ -74,7 +74,7 @@ fn apply(edit parade: Parade, change: Change, now: Int) {
     :truck(name) => parade.add_truck(name)
     :air(celsius) => parade.set_air(celsius)
     :remove(name) => parade.remove(name)
-    :lead(name) => parade.set_lead(name)
+    :lead(name) => parade.set_lead(name, now)
     :add_break(name, added) => parade.add_break(name, added)
     :clear_breaks(name) => parade.clear_breaks(name, now)
     :form(form) => parade.set_form(form, now)

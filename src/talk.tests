@@ -68,7 +68,7 @@ fn Avenue.play(
 }
 
 fn Avenue.play_caixa(edit self, first: Int, last: Int, late: fn(F64) -> F64) {
-  rhythm = @parade.sections.at("caixa").pattern.notation()
+  rhythm = @parade.sections.at("caixa").score.pattern.notation()
   @play("caixa", Drummer { rhythm }, first, last, 85.0, late)
 }
 
@@ -1001,7 +1001,7 @@ fn bateria(lead: Str) -> Avenue {
 
 fn Avenue.play_exactly(edit self, names: [Name], first: Int, last: Int, late: fn(F64) -> F64) {
   for name in names {
-    rhythm = @parade.sections.at(name).pattern.notation()
+    rhythm = @parade.sections.at(name).score.pattern.notation()
     @play(name, Drummer { rhythm }, first, last, 0.0, at => late(at))
   }
 }
@@ -1078,7 +1078,7 @@ fn check_entry(lead: Str, agogo: Str, pause: Int, late: Int, manner: Drummer) {
   first = if pause == 0 { 1 } else { 17 + pause }
   if pause > 0 { avenue.say("BREAK * 17 {first - 1}") }
   for at, name in avenue.parade.sections.keys() {
-    rhythm = avenue.parade.sections.at(name).pattern.notation()
+    rhythm = avenue.parade.sections.at(name).score.pattern.notation()
     drummer = Drummer { ..manner, rhythm, seed: 4 * manner.seed + at }
     x = if name == "agogo" { 30.0 } else { 0.0 }
     if pause > 0 { avenue.play(name, drummer, 1, 16, x, _ => travel(0.0, x)) }
@@ -1119,7 +1119,7 @@ test "a far section that's halfway between two of its places votes from the one 
   var avenue = bateria("x...x...")
   avenue.say("REMOVE back")
   for (name, x) in [("surdo", 0.0), ("caixa", 28.0), ("agogo", 224.0), ("tamborim", 170.0)] {
-    rhythm = avenue.parade.sections.at(name).pattern.notation()
+    rhythm = avenue.parade.sections.at(name).score.pattern.notation()
     avenue.play(name, Drummer { rhythm }, 1, 30, x, _ => travel(0.0, x) - 503.0)
   }
 
@@ -1536,4 +1536,94 @@ test "whatever is sent, a silent section is never lost within 12 bars of a rest"
       if bar <= last_rest + 12 { expect state != "lost" }
     }
   }
+}
+
+const refrain =
+  "SECTION lead x...x..x\nSECTION tamborim x..x..x.|x.x.x...\nFORM 32\nPART tamborim 17 32 xxxxxxxx"
+
+// Expects a section's state and `ahead` in the middle of a bar. Figures may be 3 ms out.
+fn Show.expect_verdict(edit self, name: Name, bar: Int, state: Str, ahead: Int) {
+  expect (bar, @state_in(name, bar)) == (bar, state)
+  expect (@avenue.figure("STATUS", "section {name} ", "ahead") - ahead).abs() <= 3
+}
+
+// How late a stroke is, if steps 3 and 7 of eight come 30 ms early, and steps 4 and 8 come 35.
+fn swung(position: F64) -> F64 {
+  eighths = 8.0 * position
+  if eighths != eighths.floor() { 0.0 } else { [0.0, 0.0, -30.0, -35.0][nearest(eighths) % 4] }
+}
+
+test "a section that plays what's written is in time through every change" {
+  set_time_limit(120s)
+  (is_far, has_more, is_swung) = each(
+    (false, false, false),
+    (true, false, false),
+    (false, true, false),
+    (false, false, true),
+    (true, true, true),
+  )
+  more = if has_more { "\nPART lead 21 28 x.x.x.x.\nPART tamborim 13 16 xxxxxx" } else { "" }
+  (x, late) = if is_far { (100.0, 289.0) } else { (0.0, 0.0) }
+  var show = staged(refrain + more)
+  show.play("lead", 1, 200, at => if is_swung { swung(at) } else { 0.0 })
+  show.play("tamborim", 1, 200, at => late + if is_swung { swung(at) } else { 0.0 }, x)
+  for bar in 16..=200 {
+    show.expect_verdict("tamborim", bar, "in_time", 0)
+    expect show.avenue.state("lead") == "in_time"
+    heading = show.avenue.ask("STATUS")[0]
+    if bar == 37 {
+      expect heading == "parade bar=37 planned=120 pass=2 form_bar=5"
+    }
+
+    if bar == 64 { expect heading.ends_with(" pass=2 form_bar=32") }
+  }
+}
+
+test "a rush carries on through the changes, until the section is back with the lead" {
+  var show = staged(refrain + each("", "\nPART lead 21 28 x.x.x.x."))
+  is_gradual = each(false, true)
+  show.play("lead", 1, 200, _ => 0.0)
+  show.play("tamborim", 1, 96, at => {
+    if is_gradual { -60.0 * ramp(at, 38.0, 44.0) } else { -creep(at, 38, 10, 60) }
+  })
+
+  show.play("tamborim", 97, 200, _ => 0.0)
+  var origins = Set<(Int, Text)>()
+  for bar in 50..=96 {
+    show.expect_verdict("tamborim", bar, "rushing", 60)
+    since_bar = show.avenue.figure("STATUS", "section tamborim ", "since_bar")
+    _ = origins.add((since_bar, show.avenue.line("STATUS", "began tamborim ")))
+  }
+
+  expect origins.size == 1
+  for bar in 113..=200 { show.expect_verdict("tamborim", bar, "in_time", 0) }
+}
+
+test "a beat is found and kept where no pattern lasts four bars" {
+  var show = staged("""
+    SECTION lead x...x..x
+    SECTION agogo x.xx.x..|x.x..x..
+    FORM 9
+    PART agogo 4 6 x..x..x.|x.x.x...
+    PART agogo 7 7 xxxxxx
+    PART agogo 8 8 rest
+    """)
+  show.play_all(100, _ => 0.0)
+  for bar in 1..28 { expect show.state_in("agogo", bar) != "lost" }
+
+  for bar in 28..=100 {
+    if bar % 9 == 8 {
+      expect show.state_in("agogo", bar) == "on_break"
+    } else {
+      show.expect_verdict("agogo", bar, "in_time", 0)
+    }
+  }
+}
+
+test "a BREAK overrides a part" {
+  var show = staged("{refrain}\nBREAK tamborim 49 56")
+  show.play_all(88, _ => 0.0)
+  for bar in 49..=56 { expect show.state_in("tamborim", bar) == "on_break" }
+
+  for bar in 81..=88 { expect show.state_in("tamborim", bar) == "in_time" }
 }

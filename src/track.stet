@@ -2,7 +2,8 @@
 // is fitted to the latest places with their swing taken out, so swing doesn't move the beat.
 import ./breaks { Breaks }
 import ./grid { Grid, nearest }
-import ./pattern { Pattern, rotated }
+import ./pattern
+import ./score { Score }
 
 // The fit is short enough to follow a change of tempo, and long enough to smooth out human timing.
 const fitted_bars = 3
@@ -31,12 +32,12 @@ fn Tally.is_good(self) -> Bool { @matched >= 3 * @strays }
 fn Tally.is_rough(self) -> Bool { @matched < 16 * @strays }
 
 pub type Track {
-  pattern: Pattern,
+  score: Frozen<Score>,
   pub readonly grid: Grid,
   swing: List<F64?>,  // for each slot, how late it's played in bars, or none until it's been heard
   pub readonly hits: List<Hit>,
   open_bars: Map<Int, Tally> = Map(),  // the bars whose strikes may still be on their way
-  sounded_in: List<Int?>,  // for each slot, the latest bar in which a strike was nearest to it
+  sounded: List<Int> = [],             // the recent steps that a strike was nearest to
   has_slipped: Bool = false,
   closed_through: Int,
   last_good_bar: Int,
@@ -46,23 +47,14 @@ pub type Track {
 }
 
 // Begins to follow a beat that was found in `bar`.
-pub fn Track.new(pattern: Pattern, grid: Grid, swing: [F64?], hits: [Hit], bar: Int) -> Track {
-  sounded_in = List<Int?>.filled(pattern.slots(), none)
-  Track {
-    pattern,
-    grid,
-    swing,
-    hits,
-    sounded_in,
-    closed_through: bar - 1,
-    last_good_bar: bar,
-    found_in: bar,
-  }
+pub fn Track.new(score: Frozen<Score>, grid: Grid, swing: [F64?], hits: [Hit], bar: Int) -> Track {
+  Track { score, grid, swing, hits, closed_through: bar - 1, last_good_bar: bar, found_in: bar }
 }
 
 pub fn Track.is_trusted_at(self, time: Int) -> Bool {
   if @has_slipped { return false }
-  earliest = @grid.bar_at(time) - coasting_bars - @pattern.silent_bars()
+  latest = @grid.bar_at(time)
+  earliest = latest - coasting_bars - @score.silent_bars(latest)
   @last_good_bar >= earliest or @open_bars.any((bar, tally) => bar >= earliest and tally.is_good())
 }
 
@@ -71,7 +63,7 @@ pub fn Track.is_trusted_at(self, time: Int) -> Bool {
 pub fn Track.comeback(self, bar: Int) -> Comeback {
   if @found_in >= bar { return :sure }
   if @last_rough_bar is some(rough) and rough >= bar { return :fumbled }
-  if @last_good_bar >= bar + @pattern.bars - 1 { :sure } else { :unsure }
+  if @last_good_bar >= bar + @score.pattern_at(bar).bars - 1 { :sure } else { :unsure }
 }
 
 pub fn Track.add(edit self, time: Int, breaks: Breaks) -> Match {
@@ -86,15 +78,14 @@ pub fn Track.add(edit self, time: Int, breaks: Breaks) -> Match {
   // **Breaks.** A strike in a break changes nothing, unless it's for a stroke in a bar outside it.
   claim (result is :in_break) == breaks.covers_strike((old self).bar_struck(time), time)
   claim if result is :in_break { identical(self, old self) }
-  claim if result is :matched(place) { not breaks.covers(@pattern.bar_of(place)) }
+  claim if result is :matched(place) { not breaks.covers(@score.bar_of(place)) }
 
   place = @place_of(time)
-  bar = if place is some(found) { @pattern.bar_of(found) } else { @grid.bar_at(time) }
+  bar = if place is some(found) { @score.bar_of(found) } else { @grid.bar_at(time) }
   if breaks.covers_strike(bar, time) { return :in_break }
   if bar <= @closed_through { return :late }
 
-  step = place else @nearest_step(time)
-  @sounded_in[@pattern.slot_of(step)] = @pattern.bar_of(step)
+  _ = @sounded.push_unique(place else @score.nearest_step(@grid.position_at(time)))
 
   edit tally = @open_bars.get_or_insert(bar, Tally {})
   matched = place else {
@@ -111,23 +102,20 @@ pub fn Track.add(edit self, time: Int, breaks: Breaks) -> Match {
 
 // The bar of the stroke that a strike is within reach of, or else the bar that it falls in.
 pub spec fn Track.bar_struck(self, time: Int) -> Int {
-  @place_of(time).map(place => place.floor_div(@pattern.steps_per_bar)) else @grid.bar_at(time)
+  @place_of(time).map(place => place.floor_div(@score.places_per_bar)) else @grid.bar_at(time)
 }
 
-fn Track.nearest_step(self, time: Int) -> Int {
-  nearest(@grid.position_at(time) * F64(@pattern.steps_per_bar))
-}
+// How late a place is played, in bars, if that's known.
+fn Track.swing_at(self, place: Int) -> F64? { @swing[try @score.slot_of(place)] }
 
 // The nearest place that's struck, if it's within reach.
 fn Track.place_of(self, time: Int) -> Int? {
   position = @grid.position_at(time)
-  step = @nearest_step(time)
   var best: Int? = none, least_error = F64.infinity()
-  for place in step - 2..=step + 2 {
-    if not @pattern.is_struck(place) { continue }
-    swing = @swing[@pattern.slot_of(place)]
-    error = (position - @pattern.position_of(place) - (swing else 0.0)).abs()
-    reach = if swing is none { @pattern.max_swing() } else { @pattern.reach() }
+  for place in @score.strokes_around(position, 2) {
+    (pattern, swing) = (@score.pattern_at(@score.bar_of(place)), @swing_at(place))
+    error = (position - @score.position_of(place) - (swing else 0.0)).abs()
+    reach = if swing is none { pattern.max_swing() } else { pattern.reach() }
     if error <= reach and error < least_error {
       best = place
       least_error = error
@@ -138,23 +126,20 @@ fn Track.place_of(self, time: Int) -> Int? {
 }
 
 // How late a strike is for its nearest stroke, in milliseconds, if the section's beat were `beat`.
+// Where no stroke is due for half a cycle either way, it's taken to be that far out.
 pub fn Track.error_at(self, beat: Grid, time: Int) -> F64 {
   position = beat.position_at(time)
-  step = nearest(position * F64(@pattern.steps_per_bar))
-  span = @pattern.slots() / 2 + 1
-  var least = F64.infinity()
-  for place in step - span..=step + span {
-    if not @pattern.is_struck(place) { continue }
-    error = position - @pattern.position_of(place) - (@swing[@pattern.slot_of(place)] else 0.0)
-    if error.abs() < least.abs() { least = error }
-  }
-
-  least * beat.bar_length
+  pattern = @score.pattern_at(beat.bar_at(time))
+  span = pattern.slots() / 2 + 1
+  errors = @score.strokes_around(position, span)
+    .map(place => position - @score.position_of(place) - (@swing_at(place) else 0.0))
+  (errors.min_by(error => error.abs()) else pattern.length_of(span)) * beat.bar_length
 }
 
 // Whether it's on the same step as `beat`.
 pub fn Track.is_placed_at(self, beat: Grid, time: Int) -> Bool {
-  (@grid.position_at(time) - beat.position_at(time)).abs() * F64(@pattern.steps_per_bar) < 0.5
+  steps = @score.pattern_at(@grid.bar_at(time)).steps_per_bar
+  (@grid.position_at(time) - beat.position_at(time)).abs() * F64(steps) < 0.5
 }
 
 pub spec fn strikes_at(hits: [Hit], place: Int) -> Int {
@@ -175,20 +160,20 @@ pub fn count_strike(edit hits: List<Hit>, place: Int, time: Int) {
   }
 }
 
-// Counts all that has been played as `steps` further on, which is a whole number of the pattern's
-// repeats. Returns how many bars that is, to the nearest.
-pub fn Track.recount(edit self, steps: Int) -> Int {
+// Counts all that has been played as `places` further on, which is a whole number of repeats of the
+// pattern in bar `due_in`. Returns how many bars that is, to the nearest.
+pub fn Track.recount(edit self, places: Int, due_in: Int) -> Int {
   // **One place.** The strikes at each place move together, and none is left behind or added.
   claim every place: Int {
-    strikes_at(@hits, place + steps) == strikes_at(old @hits, place)
+    strikes_at(@hits, place + places) == strikes_at(old @hits, place)
   }
 
-  bars = nearest(@pattern.position_of(steps))
-  @grid = @grid.recounted(@pattern.position_of(steps))
-  @swing = rotated(@swing, steps)
-  @hits = @hits.map(hit => Hit { ..hit, place: hit.place + steps })
+  bars = nearest(@score.position_of(places))
+  @grid = @grid.recounted(@score.position_of(places))
+  @swing = @moved_swing(places / @score.step_in(due_in), due_in)
+  @hits = @hits.map(hit => Hit { ..hit, place: hit.place + places })
   @open_bars = Map.of_pairs(@open_bars.map((bar, tally) => (bar + bars, tally)))
-  @sounded_in = rotated(@sounded_in, steps).map(latest => latest.map(bar => bar + bars))
+  @sounded = @sounded.map(place => place + places)
   @closed_through += bars
   @last_good_bar += bars
   @last_rough_bar = @last_rough_bar.map(bar => bar + bars)
@@ -197,28 +182,40 @@ pub fn Track.recount(edit self, steps: Int) -> Int {
   bars
 }
 
+// The swing, with that of each stroke of one bar's pattern moved to the stroke `steps` further on.
+fn Track.moved_swing(self, steps: Int, bar: Int) -> List<F64?> {
+  slots = @score.slots_in(bar)
+  var swing = @swing
+  for step, slot in slots {
+    if not @score.pattern_at(bar).is_struck(step) { continue }
+    swing[slots[(step + steps).floor_mod(slots.size)]] = @swing[slot]
+  }
+
+  swing
+}
+
 // A stroke that wasn't heard while the beat was being found gets its swing from its first strike.
 fn Track.learn_new_stroke(edit self, place: Int, time: Int) {
-  slot = @pattern.slot_of(place)
+  slot = @score.slot_of(place) else panic("a stroke has a slot")
   if @swing[slot] is none {
-    @swing[slot] = @grid.position_at(time) - @pattern.position_of(place)
+    @swing[slot] = @grid.position_at(time) - @score.position_of(place)
   }
 }
 
-fn Track.swung_position(self, place: Int) -> F64 {
-  swing = @swing[@pattern.slot_of(place)] else panic("a place that was hit has its swing")
-  @pattern.position_of(place) + swing
+// It's none for a hit that a corrected count has moved over a change, to where nothing is played.
+fn Track.swung_position(self, place: Int) -> F64? {
+  @score.position_of(place) + try @swing_at(place)
 }
 
 // Forgets the older hits, and draws the least-squares line through the rest.
 fn Track.refit(edit self) {
   @hits.sort_by(hit => hit.place)
   newest = @hits[@hits.size - 1].place
-  window = (fitted_bars + @pattern.silent_bars()) * @pattern.steps_per_bar
+  window = (fitted_bars + @score.silent_bars(@score.bar_of(newest))) * @score.places_per_bar
   kept = max(@hits.count(hit => hit.place > newest - window), min_fitted_places)
   if @hits.size > kept { @hits.remove_range(0, @hits.size - kept) }
 
-  points = @hits.map(hit => (@swung_position(hit.place), hit.time()))
+  points = @hits.filter_map(hit => (try @swung_position(hit.place), hit.time()))
   position = points.sum(point => point.0) / F64(points.size)
   time = points.sum(point => point.1) / F64(points.size)
   bar_length = points.sum(((x, y)) => (x - position) * (y - time))
@@ -238,36 +235,54 @@ pub fn Track.close_bars(edit self, time: Int) -> List<Downbeat> {
     if not tally.is_good() { continue }
 
     // A nearly even pattern still has good bars when it's whole steps out.
-    if @pattern.is_displaced(@sounded_since(bar - @pattern.bars + 1)) {
+    if @is_displaced_in(bar) {
       @has_slipped = true
       break
     }
 
-    if bar > @last_good_bar + 1 + @pattern.silent_bars() { @resumed_in = bar }
+    if bar > @last_good_bar + 1 + @score.silent_bars(bar) { @resumed_in = bar }
     @last_good_bar = max(@last_good_bar, bar)
     @learn_swing(bar)
     downbeats.push(Downbeat { bar, time: nearest(@grid.time_at(F64(bar))) })
   }
 
+  @sounded.retain(place => @score.bar_of(place) > @closed_through - pattern.max_bars)
   downbeats
 }
 
-// For each slot, whether it has had a strike in this bar or a later one.
-fn Track.sounded_since(self, first: Int) -> List<Bool> {
-  @sounded_in.map(latest => latest is some(bar) and bar >= first)
+// Whether the steps that have sounded, since a cycle before the end of this bar, spell its pattern
+// some steps away.
+fn Track.is_displaced_in(self, bar: Int) -> Bool {
+  due = @score.pattern_at(bar)
+  first = bar - due.bars + 1
+  if not @score.is_unchanged(first, bar) { return false }
+  var sounded = List.filled(due.slots(), false)
+  for place in @sounded {
+    sounded_in = @score.bar_of(place)
+    if sounded_in < first or not @score.is_unchanged(first, sounded_in) { continue }
+    sounded[@score.step_of(place) else continue] = true
+  }
+
+  due.is_displaced(sounded)
 }
 
-// Moves each stroke's swing toward how it was played in this bar. The total swing is kept the same,
-// or a section that rushed could have that learned as swing.
+// Moves each stroke's swing toward how it was played in this bar. The pattern's total swing is kept
+// the same, or a section that rushed could have that learned as swing.
 fn Track.learn_swing(edit self, bar: Int) {
-  heard = F64(@swing.count(swing => swing is not none))
+  var heard = List<Int>()
+  for step, slot in @score.slots_in(bar) {
+    if @score.pattern_at(bar).is_struck(step) and @swing[slot] is not none {
+      _ = heard.push_unique(slot)
+    }
+  }
+
   for hit in @hits {
-    if @pattern.bar_of(hit.place) != bar { continue }
-    error = (hit.time() - @grid.time_at(@swung_position(hit.place))) / @grid.bar_length
-    change = error / swing_memory
-    for slot in 0..@swing.size {
-      own = if slot == @pattern.slot_of(hit.place) { change } else { 0.0 }
-      @swing[slot] = @swing[slot].map(swing => swing + own - change / heard)
+    if @score.bar_of(hit.place) != bar or not @score.is_struck(hit.place) { continue }
+    position = @swung_position(hit.place) else continue
+    change = (hit.time() - @grid.time_at(position)) / @grid.bar_length / swing_memory
+    for slot in heard {
+      own = if slot == @score.slot_of(hit.place) { change } else { 0.0 }
+      @swing[slot] = @swing[slot].map(swing => swing + own - change / F64(heard.size))
     }
   }
 }

@@ -11,7 +11,7 @@ fn following(drummer: Drummer) -> Track {
 
   hits =
     drummer.play(1, 8, steady).map(it => Hit { place: it.place, strikes: 1, total_time: it.time })
-  Track.new(rhythm, Grid.through(1.0, F64(band.start), band.bar_ms), swing, hits, 8)
+  Track.new(drummer.score(), Grid.through(1.0, F64(band.start), band.bar_ms), swing, hits, 8)
 }
 
 fn Track.hear(edit self, time: Int) -> Match {
