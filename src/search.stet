@@ -70,7 +70,9 @@ pub fn find_beat(score: Frozen<Score>, times: [Int], expected: Expected) -> Trac
   newest = try times.last()
   spans = if score.has_form { spans_to(score, newest, expected) } else { [] }
   readings = read_from(times, spans, score, times, expected, strokes_per_miss: 4)
-  best = try readings.min_by(reading => (reading.misses, reading.distance_from(score, expected)))
+  best = try readings.min_by(
+    reading => (reading.misses, expected.distance_of(reading.lateness(score, expected)))
+  )
 
   // Wait if the best isn't good enough. The next best may be the same pattern in the wrong place.
   if not best.is_convincing(score) { return none }
@@ -80,6 +82,7 @@ pub fn find_beat(score: Frozen<Score>, times: [Int], expected: Expected) -> Trac
     F64(newest - times[0]) >= best.span.bars(score) * expected.grid.bar_length * (1.0 + tempo_range)
   if best.misses > 0 and not has_tried_all { return none }
   if best.has_rival(spans, score, times, expected) { return none }
+  if score.has_form and best.could_be_nearer(score, times, expected) { return none }
   Track.new(score, best.grid, best.swing, best.hits, best.grid.bar_at(newest))
 }
 
@@ -164,6 +167,46 @@ fn Reading.has_rival(self, spans: [Span], score: Score, times: [Int], expected: 
   false
 }
 
+// A form may fit best whole repeats of a pattern away, only because that puts a change that wasn't
+// played out of sight, or a lost strike in a gap. So the strikes have to fit there plainly better
+// than at the nearest repeat, and than that pattern does with no change at all.
+fn Reading.could_be_nearer(self, score: Score, times: [Int], expected: Expected) -> Bool {
+  // Two spans give a change that comes often the chance to show twice.
+  earliest = nearest(@grid.time_at(score.position_of(2 * @span.first - @span.last)))
+  heard = times[times.partition_point(time => time < earliest)..]
+  doubtful = misses_on(score, @grid, heard) + 1
+  @bars_played(score).any(bar => {
+    pattern = score.pattern_at(bar)
+    repeat = pattern.length_of(pattern.repeat())
+    bars = F64(@repeats_out(score, expected, repeat)) * repeat
+    if bars == 0.0 { return false }
+    unchanged = @grid.recounted(F64(1 - score.cycle_start(bar)))
+    misses_on(score, @grid.recounted(bars), heard) <= doubtful
+      or misses_on(Score.plain(pattern), unchanged, heard) <= doubtful
+  })
+}
+
+// How many repeats of this many bars later it is than it need be, going by where it's expected.
+fn Reading.repeats_out(self, score: Score, expected: Expected, repeat: F64) -> Int {
+  (late, length) = (@lateness(score, expected), repeat * @grid.bar_length)
+  repeats = expected.repeats_in(late, length)
+  is_nearer = expected.distance_of(late - F64(repeats) * length) < expected.distance_of(late) - tie
+  if is_nearer { repeats } else { 0 }
+}
+
+// The stray strikes and the empty places, if the section's beat were `beat`.
+fn misses_on(score: Score, beat: Grid, times: [Int]) -> Int {
+  var hit = Set<Int>(), strays = 0
+  for time in times {
+    is_hit = score.stroke_at(beat.position_at(time)) is some(place) and hit.add(place)
+    if not is_hit and not score.is_rest(beat.bar_at(time)) { strays += 1 }
+  }
+
+  first = score.nearest_step(beat.position_at(times[0]))
+  last = score.nearest_step(beat.position_at(times[times.size - 1]))
+  strays + score.strokes(first, last).count(place => not hit.has(place))
+}
+
 // With no form, a span is whole cycles, and may begin within half a cycle of where it's expected.
 fn spans_from(score: Score, twin: Int, newest: Int, expected: Expected) -> List<Span> {
   bars = bars_needed(score.pattern)
@@ -245,10 +288,11 @@ fn Reading.bars_played(self, score: Score) -> List<Int> {
   bars
 }
 
-fn Reading.distance_from(self, score: Score, expected: Expected) -> F64 {
+// How long after the expected Grid it is, in milliseconds.
+fn Reading.lateness(self, score: Score, expected: Expected) -> F64 {
   hit = if expected.kind is :live { @hits[@hits.size - 1] } else { @hits[0] }
   position = score.position_of(hit.place)
-  expected.distance_of(@grid.time_at(position) - expected.grid.time_at(position))
+  @grid.time_at(position) - expected.grid.time_at(position)
 }
 
 // A beat that's `late` milliseconds after the Grid is as good any number of repeats earlier. This

@@ -1627,3 +1627,54 @@ test "a BREAK overrides a part" {
 
   for bar in 81..=88 { expect show.state_in("tamborim", bar) == "in_time" }
 }
+
+// ## Missing a change
+
+// Has a section play these bars in some other rhythm than what's written.
+fn Show.misplay(edit self, name: Name, rhythm: Str, first: Int, last: Int) {
+  @avenue.play(name, Drummer { rhythm }, first, last, 0.0, _ => 0.0)
+}
+
+test "a section that misses a change has to be found again, and isn't blamed" {
+  (rhythm, first, last) = each(
+    ("xxxxxxxx", 33, 48),
+    ("xxxxxxxx", 33, 36),
+    ("x..x..x.|x.x.x...", 17, 32),
+    ("xxxxxxxx", 1, 16),
+  )
+  var show = staged(refrain)
+  show.play("lead", 1, 100, _ => 0.0)
+  show.play("tamborim", 1, first - 1, _ => 0.0)
+  show.misplay("tamborim", rhythm, first, last)
+  show.play("tamborim", last + 1, 100, _ => 0.0)
+  for bar in 1..64 {
+    state = show.state_in("tamborim", bar)
+    expect state is not "rushing" | "dragging"
+    if bar == 40 and last == 48 { expect state == "finding" }
+  }
+
+  for bar in 64..=100 { show.expect_verdict("tamborim", bar, "in_time", 0) }
+}
+
+test "a lost strike doesn't make a change seem to come early" {
+  var show =
+    staged("SECTION lead x...x..x\nSECTION caixa xxxxxxxx\nFORM 32\nPART caixa 11 32 x.x.x.x.")
+  show.play("lead", 1, 30, _ => 0.0)
+  first = each(7..=10)
+  show.avenue.say("BREAK caixa 1 {first - 1}")
+  show.play("caixa", first, 30, _ => 0.0)
+  show.avenue.coming.retain(it => it.section == "lead" or it.time != nearest(time_at(10.875)))
+  show.expect_verdict("caixa", 30, "in_time", 0)
+  expect not show.avenue.was_blamed()
+}
+
+test "a section that's further out than its pattern can show is placed by its changes" {
+  var show = staged(
+    "SECTION lead x...x..x\nSECTION caixa xxxxxxxx\nFORM 3\nPART caixa 3 3 {each("rest", "x...x...")}"
+  )
+  show.play("lead", 1, 40, _ => 0.0)
+  show.play("caixa", 1, 40, _ => -375.0)
+  show.avenue.go_to(40.2)
+  expect show.avenue.state("caixa") == "rushing"
+  expect (show.avenue.figure("HEARS caixa", "section lead ", "lands") - 375).abs() <= 3
+}
