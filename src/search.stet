@@ -63,13 +63,21 @@ pub spec fn places_once(hits: [Hit], times: [Int]) -> Bool {
 }
 
 // `times` are in order. A pattern sounds the same a cycle later, and sometimes a step later, so of
-// the readings that fit equally well this takes the one that's nearest to `expected`.
-pub fn find_beat(score: Frozen<Score>, times: [Int], expected: Expected) -> Track? {
+// the readings that fit equally well this takes the one that's nearest to `expected`. It keeps to
+// any swing that's `known`.
+pub fn find_beat(
+  score: Frozen<Score>,
+  times: [Int],
+  expected: Expected,
+  known: [F64?] = [],
+) -> Track? {
   claim if result is some(track) and is_rising(times) { places_once(track.hits, times) }
 
   newest = try times.last()
   spans = if score.has_form { spans_to(score, newest, expected) } else { [] }
-  readings = read_from(times, spans, score, times, expected, strokes_per_miss: 4)
+  var readings = read_from(times, spans, score, times, expected, strokes_per_miss: 4)
+  for edit reading in readings { reading.align(known) }
+
   best = try readings.min_by(
     reading => (reading.misses, expected.distance_of(reading.lateness(score, expected)))
   )
@@ -83,7 +91,22 @@ pub fn find_beat(score: Frozen<Score>, times: [Int], expected: Expected) -> Trac
   if best.misses > 0 and not has_tried_all { return none }
   if best.has_rival(spans, score, times, expected) { return none }
   if score.has_form and best.could_be_nearer(score, times, expected) { return none }
-  Track.new(score, best.grid, best.swing, best.hits, best.grid.bar_at(newest))
+  swing = List.filled_by(best.swing.size, slot => best.swing[slot] else (try known.get(slot)))
+  Track.new(score, best.grid, swing, best.hits, best.grid.bar_at(newest))
+}
+
+// The middle of its strokes is somewhere else in each pattern. So this puts the beat where the
+// strokes that have been heard before have the swing that they had then.
+fn Reading.align(edit self, known: [F64?]) {
+  var gaps = List<F64>()
+  for slot, each in known {
+    if (@swing[slot], each) is (some(now), some(before)) { gaps.push(now - before) }
+  }
+
+  if gaps.is_empty() { return }
+  gap = gaps.sum() / F64(gaps.size)
+  @grid = @grid.recounted(-gap)
+  @swing = @swing.map(each => each.map(swing => swing - gap))
 }
 
 // Tries each of `twins` as the first of a span that ends with the newest strike. With a form,

@@ -27,6 +27,7 @@ pub type Section {
   pub judge: Judge = Judge.new(),
   pub turns: Turns = Turns.new(),
   track: Track? = none,
+  swing: List<F64?> = [],  // In a form, this outlasts the Track that learned it.
   delay: Int? = none,      // of its sound, when that was last worked out
   old_delay: Int? = none,  // before its latest jump
   jump: Jump? = none,
@@ -181,6 +182,7 @@ pub fn Section.follow(edit self, time: Int) -> Fate? {
     @last_good_bar = max(@last_good_bar, downbeat.bar)
     @downbeats.retain(earlier => downbeat.bar - remembered_downbeats < earlier.bar < downbeat.bar)
     @downbeats.push(downbeat)
+    if @score.has_form { @swing = track.known_swing() }
   }
 
   if not track.is_trusted_at(time) {
@@ -220,12 +222,12 @@ pub fn Section.search(
   }
 
   // **No second place.** A search never reads a strike that's already been given a place.
-  claim before search.find_beat(_, given, _) {
+  claim before search.find_beat(_, given, _, _) {
     every each in given { each > old @matched_until }
   }
 
   // **Breaks.** Nor does it read one from a break, canceled or not, up to half a step from its end.
-  claim before search.find_beat(_, given, _) {
+  claim before search.find_beat(_, given, _, _) {
     every each in given {
       every pause in old @breaks.planned + old @breaks.taken {
         expected.grid.bar_at(each) < pause.first
@@ -244,7 +246,7 @@ pub fn Section.search(
       and @early_bar(expected.grid, each) >= first
       and expected.grid.bar_at(each) <= last
   )
-  found = search.find_beat(@score, usable, expected) else return false
+  found = search.find_beat(@score, usable, expected, @swing) else return false
   @track = found
   if edit @jump is some(jump) { jump.forget_places() }
   @is_provisional = is_provisional

@@ -1678,3 +1678,50 @@ test "a section that's further out than its pattern can show is placed by its ch
   expect show.avenue.state("caixa") == "rushing"
   expect (show.avenue.figure("HEARS caixa", "section lead ", "lands") - 375).abs() <= 3
 }
+
+// ## Swing at a change
+
+const long_refrain =
+  "SECTION lead x...x..x\nSECTION tamborim x..x..x.|x.x.x...\nFORM 64\nPART tamborim 33 64 xxxxxxxx"
+
+test "a rush goes on into a part that hasn't been played before" {
+  var show = staged(long_refrain)
+  show.play("lead", 1, 200, _ => 0.0)
+  show.play("tamborim", 1, 200, at => -creep(at, 18, 10, 50))
+  for bar in 30..=200 { show.expect_verdict("tamborim", bar, "rushing", 50) }
+}
+
+test "a slip into a part that hasn't been played before isn't taken for its swing" {
+  (own, most) = (each("x..x..x.|x.x.x...", "x...x...", "x......."), each(50, 25, 35))
+  var show = staged("{long_refrain}\nSECTION tamborim {own}")
+  show.play("lead", 1, 200, _ => 0.0)
+  show.play("tamborim", 1, 200, at => if at < 33.0 { -creep(at, 18, 10, most) } else { 0.0 })
+  for bar in 49..=200 { show.expect_verdict("tamborim", bar, "in_time", 0) }
+}
+
+test "a point that hasn't been struck before takes its swing from how it's first played" {
+  var show = staged(
+    "{refrain}\nSECTION tamborim x...x...\nPART tamborim 17 32 {each("..x...x.", "x.x.x.x.")}"
+  )
+  late = each(-55.0, 55.0)
+  show.play("lead", 1, 100, _ => 0.0)
+  show.play("tamborim", 1, 100, at => if (2.0 * at).floor() == 2.0 * at { 0.0 } else { late })
+  for bar in 16..=100 { show.expect_verdict("tamborim", bar, "in_time", 0) }
+}
+
+test "a beat that's found afresh in another pattern is measured as it was before" {
+  who = each("lead", "tamborim")
+  var show = staged("""
+    SECTION lead x...x...
+    SECTION tamborim x...x...
+    FORM 48
+    PART {who} 17 24 rest
+    PART {who} 25 48 x.xx..xx
+    """)
+  show.play_all(150, at => swung(at))
+  for bar in 16..=150 {
+    if show.state_in("tamborim", bar) == "in_time" or bar % 48 is 0 | 16 {
+      show.expect_verdict("tamborim", bar, "in_time", 0)
+    }
+  }
+}

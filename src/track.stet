@@ -11,6 +11,7 @@ const min_fitted_places = 4
 
 const coasting_bars = 3   // how long a Grid is trusted after its last good bar
 const swing_memory = 8.0  // in cycles of the pattern
+const trial_bars = 4      // how many bars a new stroke's swing is first averaged over, in a form
 
 // The strikes that matched one place, which several drummers may play.
 pub data Hit { place: Int, strikes: Int, total_time: Int }
@@ -35,6 +36,7 @@ pub type Track {
   score: Frozen<Score>,
   pub readonly grid: Grid,
   swing: List<F64?>,  // for each slot, how late it's played in bars, or none until it's been heard
+  on_trial: Map<Int, Int> = Map(),  // the slots that are new, with how many good bars each has had
   pub readonly hits: List<Hit>,
   open_bars: Map<Int, Tally> = Map(),  // the bars whose strikes may still be on their way
   sounded: List<Int> = [],             // the recent steps that a strike was nearest to
@@ -87,13 +89,15 @@ pub fn Track.add(edit self, time: Int, breaks: Breaks) -> Match {
 
   _ = @sounded.push_unique(place else @score.nearest_step(@grid.position_at(time)))
 
+  is_evidence = place is some(found) and not @is_untried(found)
   edit tally = @open_bars.get_or_insert(bar, Tally {})
   matched = place else {
     tally.strays += 1
     return :stray
   }
 
-  tally.matched += 1
+  if is_evidence { tally.matched += 1 }
+
   count_strike(edit @hits, matched, time)
   @learn_new_stroke(matched, time)
   @refit()
@@ -197,9 +201,26 @@ fn Track.moved_swing(self, steps: Int, bar: Int) -> List<F64?> {
 // A stroke that wasn't heard while the beat was being found gets its swing from its first strike.
 fn Track.learn_new_stroke(edit self, place: Int, time: Int) {
   slot = @score.slot_of(place) else panic("a stroke has a slot")
-  if @swing[slot] is none {
-    @swing[slot] = @grid.position_at(time) - @score.position_of(place)
+  if @swing[slot] is not none { return }
+  @swing[slot] = @grid.position_at(time) - @score.position_of(place)
+  if @score.has_form { @on_trial[slot] = 0 }
+}
+
+// A new stroke fits wherever it's played, so only the others can show a slip at a change.
+fn Track.is_untried(self, place: Int) -> Bool {
+  @score.has_form
+    and @score.slot_of(place) is some(slot)
+    and (@swing[slot] is none or @on_trial.get(slot) == 0)
+}
+
+// What it has learned of each slot's swing from good bars.
+pub fn Track.known_swing(self) -> List<F64?> {
+  var known = @swing
+  for slot, bars in @on_trial {
+    if bars == 0 { known[slot] = none }
   }
+
+  known
 }
 
 // It's none for a hit that a corrected count has moved over a change, to where nothing is played.
@@ -232,7 +253,11 @@ pub fn Track.close_bars(edit self, time: Int) -> List<Downbeat> {
     if bar > @closed_through { break }
     tally = @open_bars.swap_remove(bar) else panic("its key was just listed")
     if tally.is_rough() { @last_rough_bar = bar }
-    if not tally.is_good() { continue }
+    if not tally.is_good() {
+      @swing = @known_swing()
+      @on_trial.retain((_, bars) => bars > 0)
+      continue
+    }
 
     // A nearly even pattern still has good bars when it's whole steps out.
     if @is_displaced_in(bar) {
@@ -266,23 +291,45 @@ fn Track.is_displaced_in(self, bar: Int) -> Bool {
   due.is_displaced(sounded)
 }
 
+// Each slot that was struck in a bar, and how late it was for its swing, in bars.
+fn Track.errors_in(self, bar: Int) -> List<(Int, F64)> {
+  @hits.filter_map(hit => {
+    if @score.bar_of(hit.place) != bar or not @score.is_struck(hit.place) { return none }
+    error = (hit.time() - @grid.time_at(try @swung_position(hit.place))) / @grid.bar_length
+    (try @score.slot_of(hit.place), error)
+  })
+}
+
 // Moves each stroke's swing toward how it was played in this bar. The pattern's total swing is kept
 // the same, or a section that rushed could have that learned as swing.
 fn Track.learn_swing(edit self, bar: Int) {
   var heard = List<Int>()
   for step, slot in @score.slots_in(bar) {
-    if @score.pattern_at(bar).is_struck(step) and @swing[slot] is not none {
-      _ = heard.push_unique(slot)
+    is_settled = @swing[slot] is not none and not @on_trial.has(slot)
+    if is_settled and @score.pattern_at(bar).is_struck(step) { _ = heard.push_unique(slot) }
+  }
+
+  errors = @errors_in(bar)
+  for (struck, error) in errors {
+    if @on_trial.has(struck) { continue }
+    change = error / swing_memory
+    for slot in heard {
+      own = if slot == struck { change } else { 0.0 }
+      @swing[slot] = @swing[slot].map(swing => swing + own - change / F64(heard.size))
     }
   }
 
-  for hit in @hits {
-    if @score.bar_of(hit.place) != bar or not @score.is_struck(hit.place) { continue }
-    position = @swung_position(hit.place) else continue
-    change = (hit.time() - @grid.time_at(position)) / @grid.bar_length / swing_memory
-    for slot in heard {
-      own = if slot == @score.slot_of(hit.place) { change } else { 0.0 }
-      @swing[slot] = @swing[slot].map(swing => swing + own - change / F64(heard.size))
-    }
+  if not @on_trial.is_empty() { @try_new_strokes(errors) }
+}
+
+// A new stroke is measured against the settled ones of its bar, so that their slip isn't its swing.
+fn Track.try_new_strokes(edit self, errors: [(Int, F64)]) {
+  settled = errors.filter(((slot, _)) => not @on_trial.has(slot))
+  basis = if settled.is_empty() { errors } else { settled[..] }
+  for (slot, error) in errors {
+    bars = 1 + (@on_trial.get(slot) else continue)
+    change = (error - basis.sum(each => each.1) / F64(basis.size)) / F64(bars)
+    @swing[slot] = @swing[slot].map(swing => swing + change)
+    if bars < trial_bars { @on_trial[slot] = bars } else { @on_trial.swap_remove(slot) }
   }
 }
