@@ -46,8 +46,8 @@ fn Parade.judge_lateness(edit self, run: Run, name: Name, spot: Spot) {
   played = lead.downbeat_of(spot.bar) else return
   delay = @sound_delay(name) else panic("sections that have played have positions")
   max_feel = @sections.at(name).max_feel(lead, run.pulse, spot.bar)
+  lateness = spot.time - played - @anchor_beats(run, name, spot.bar, spot.time - played, delay)
   edit section = @sections.at_to_edit(name)
-  lateness = spot.time - played
   if section.drop_slipped_beat(spot.bar, lateness, delay) { return }
   section.compare(lateness, delay, max_feel, spot)
   if section.recount_at_rest(spot.bar) is some(later) {
@@ -56,6 +56,27 @@ fn Parade.judge_lateness(edit self, run: Run, name: Name, spot: Spot) {
       bar: section.judge.read_through,
     })
   }
+}
+
+// When a section or the lead is found on points that it hasn't struck before, its swing there is
+// taken to be whatever leaves the section where it was. Returns how much `lateness` that takes
+// away.
+fn Parade.anchor_beats(
+  edit self,
+  run: Run,
+  name: Name,
+  bar: Int,
+  lateness: Int,
+  delay: Int,
+) -> Int {
+  lead = @lead else panic("a parade with sections has a lead")
+  adrift = [name, lead].filter(each => @sections.at(each).is_adrift_in(bar))
+  first = adrift.first() else return 0
+  most = grid.nearest(@sections.at(first).pattern_at(bar).max_swing() * run.pulse.bar_length)
+  swing = @sections.at(name).unexplained(lateness, delay, most)
+  @sections.at_to_edit(first).anchor(if first == name { -swing } else { swing })
+  if adrift.size > 1 { @sections.at_to_edit(lead).anchor(0) }
+  swing
 }
 
 // A section's trend, unless it's too old to say anything about `bar`.

@@ -91,18 +91,30 @@ pub fn find_beat(
   if best.misses > 0 and not has_tried_all { return none }
   if best.has_rival(spans, score, times, expected) { return none }
   if score.has_form and best.could_be_nearer(score, times, expected) { return none }
-  swing = List.filled_by(best.swing.size, slot => best.swing[slot] else (try known.get(slot)))
-  Track.new(score, best.grid, swing, best.hits, best.grid.bar_at(newest))
+  var found = Track.new(score, best.grid, best.swing, best.hits, best.grid.bar_at(newest))
+  if best.gaps_from(known).is_empty() {
+    found.is_adrift = known.any(swing => swing is not none)
+  } else {
+    found.anchor(0, known)
+  }
+
+  found
 }
 
-// The middle of its strokes is somewhere else in each pattern. So this puts the beat where the
-// strokes that have been heard before have the swing that they had then.
-fn Reading.align(edit self, known: [F64?]) {
+// For each stroke that has been heard before, how much later it's swung than it was then.
+fn Reading.gaps_from(self, known: [F64?]) -> List<F64> {
   var gaps = List<F64>()
   for slot, each in known {
     if (@swing[slot], each) is (some(now), some(before)) { gaps.push(now - before) }
   }
 
+  gaps
+}
+
+// The middle of its strokes is somewhere else in each pattern. So this puts the beat where the
+// strokes that have been heard before have the swing that they had then.
+fn Reading.align(edit self, known: [F64?]) {
+  gaps = @gaps_from(known)
   if gaps.is_empty() { return }
   gap = gaps.sum() / F64(gaps.size)
   @grid = @grid.recounted(-gap)

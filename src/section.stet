@@ -182,7 +182,7 @@ pub fn Section.follow(edit self, time: Int) -> Fate? {
     @last_good_bar = max(@last_good_bar, downbeat.bar)
     @downbeats.retain(earlier => downbeat.bar - remembered_downbeats < earlier.bar < downbeat.bar)
     @downbeats.push(downbeat)
-    if @score.has_form { @swing = track.known_swing() }
+    if @score.has_form and not track.is_adrift { @swing = track.known_swing() }
   }
 
   if not track.is_trusted_at(time) {
@@ -307,6 +307,31 @@ pub fn Section.downbeat_of(self, bar: Int) -> Int? {
   gap = after.bar - before.bar
   if gap > max_downbeat_gap { return none }
   before.time + (after.time - before.time) * (bar - before.bar) / gap
+}
+
+// ## Coming in on new points
+
+// Whether its beat in this bar comes from strokes that can't be set beside any that it played
+// before.
+pub fn Section.is_adrift_in(self, bar: Int) -> Bool {
+  @track is some(track) and track.is_adrift and bar >= track.found_in
+}
+
+// How far this `lateness` is from where it was last read, if that could be swing of up to `most`.
+pub fn Section.unexplained(self, lateness: Int, delay: Int, most: Int) -> Int {
+  trend = @judge.trend else return 0
+  change = @places(delay).map(place => lateness - place + trend.ahead).min_by(each => each.abs())
+    else panic("it has a place")
+  if change.abs() <= most { change } else { 0 }
+}
+
+// Takes the beat that it has had since it was found adrift to be `late` milliseconds later.
+pub fn Section.anchor(edit self, late: Int) {
+  edit track = @track else return
+  track.anchor(late, @swing)
+  for edit downbeat in @downbeats {
+    if downbeat.bar >= track.found_in { downbeat.time += late }
+  }
 }
 
 // ## Correcting its count

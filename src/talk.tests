@@ -1725,3 +1725,25 @@ test "a beat that's found afresh in another pattern is measured as it was before
     }
   }
 }
+
+test "so it is if that pattern has no point in common with those before" {
+  who = each("lead", "tamborim")
+  (swing, rush) = (each(-50.0, 45.0), each(0, 60))
+  var show = staged("""
+    SECTION lead x...x...
+    SECTION tamborim x...x...
+    FORM 64
+    PART {who} 33 40 rest
+    PART {who} 41 64 ..x...x.
+    """)
+  show.play("lead", 1, 150, at => if (2.0 * at).floor() == 2.0 * at { 0.0 } else { swing })
+  show.play("tamborim", 1, 150, at => {
+    (if (2.0 * at).floor() == 2.0 * at { 0.0 } else { swing }) - creep(at, 14, 10, rush)
+  })
+
+  for bar in 30..=150 {
+    if show.state_in("tamborim", bar) is "in_time" | "rushing" | "dragging" or bar % 64 is 0 | 16 {
+      show.expect_verdict("tamborim", bar, if rush > 0 { "rushing" } else { "in_time" }, rush)
+    }
+  }
+}

@@ -41,6 +41,7 @@ pub type Track {
   open_bars: Map<Int, Tally> = Map(),  // the bars whose strikes may still be on their way
   sounded: List<Int> = [],             // the recent steps that a strike was nearest to
   has_slipped: Bool = false,
+  pub is_adrift: Bool = false,  // None of its strokes is one whose swing was known before.
   closed_through: Int,
   last_good_bar: Int,
   last_rough_bar: Int? = none,
@@ -211,6 +212,18 @@ fn Track.is_untried(self, place: Int) -> Bool {
   @score.has_form
     and @score.slot_of(place) is some(slot)
     and (@swing[slot] is none or @on_trial.get(slot) == 0)
+}
+
+// Takes the beat of an adrift Track to be `late` milliseconds later, and its strokes to be swung
+// that much earlier. It can then be set beside the swing that was `known`.
+pub fn Track.anchor(edit self, late: Int, known: [F64?]) {
+  bars = F64(late) / @grid.bar_length
+  @grid = @grid.later_by(late)
+  for slot, each in known {
+    @swing[slot] = @swing[slot].map(swing => swing - bars) else each
+  }
+
+  @is_adrift = false
 }
 
 // What it has learned of each slot's swing from good bars.
