@@ -49,8 +49,9 @@ fn Parade.judge_lateness(edit self, run: Run, name: Name, spot: Spot) {
   lateness = spot.time - played - @anchor_beats(run, name, spot.bar, spot.time - played, delay)
   edit section = @sections.at_to_edit(name)
   if section.drop_slipped_beat(spot.bar, lateness, delay) { return }
+  before = section.judge.trend
   section.compare(lateness, delay, max_feel, spot)
-  if section.recount_at_rest(spot.bar) is some(later) {
+  if section.recount_at_rest(spot.bar, before) is some(later) {
     section.compare(lateness + later, delay, max_feel, Spot {
       ..spot,
       bar: section.judge.read_through,

@@ -1,6 +1,6 @@
 // One section of the parade: its plan, and whether it has the beat.
 import ./breaks { Break, Breaks }
-import ./drift { Judge, Spot, is_between, is_within }
+import ./drift { Judge, Spot, Trend, is_between, is_within }
 import ./fate { Fate }
 import ./grid { Grid }
 import ./jump { Jump }
@@ -364,18 +364,32 @@ pub fn Section.recount(edit self, steps: Int, due_in: Int, since: Int) {
   @judge.recount(bars)
 }
 
-// Call it after the reading of `bar`. If the section has come to rest whole repeats from where it
-// should be, this counts it that many over, and returns how many milliseconds later that makes it.
-pub fn Section.recount_at_rest(edit self, bar: Int) -> Int? {
+// Call it after the reading of `bar`, with the trend from `before` that. If the section has come to
+// rest whole repeats from where it should be, this counts it that many over, and returns how many
+// milliseconds later that makes it.
+pub fn Section.recount_at_rest(edit self, bar: Int, before: Trend?) -> Int? {
   trend = try @judge.trend
-  due = @score.pattern_at(bar)
-  steps = due.repeat()
-  if trend.bar != bar or steps >= due.steps_per_bar { return none }
-  repeat = due.length_of(steps) * (try @track).grid.bar_length
+  if trend.bar != bar { return none }
+  repeat = try @repeat_within(bar)
+  if before is some(last) and @pattern_at(last.bar) != @pattern_at(bar) {
+    @rest.change_pattern(last.ahead, @repeat_within(last.bar), repeat)
+  }
+
   repeats = try @rest.read(trend.ahead, repeat)
-  @recount(-repeats * steps, bar, since: bar)
+  @recount(-repeats * @pattern_at(bar).repeat(), bar, since: bar)
   if edit @jump is some(jump) { jump.forget_places() }
   grid.nearest(F64(repeats) * repeat)
+}
+
+// How many milliseconds a repeat of a bar's pattern lasts, if that's less than the bar.
+fn Section.repeat_within(self, bar: Int) -> F64? {
+  due = @pattern_at(bar)
+  steps = due.repeat()
+  if steps >= due.steps_per_bar {
+    none
+  } else {
+    due.length_of(steps) * (try @track).grid.bar_length
+  }
 }
 
 // ## A jump in the delay of its sound

@@ -1747,3 +1747,36 @@ test "so it is if that pattern has no point in common with those before" {
     }
   }
 }
+
+// ## Whole repeats, in a form
+
+test "a rush of a whole step isn't cleared by a part in which it sounds like playing in time" {
+  most = each(125, 110)
+  var show = staged(long_refrain)
+  show.play("lead", 1, 140, _ => 0.0)
+  show.play("tamborim", 1, 140, at => -F64(most) * ramp(at, 12.0, 24.0))
+  for bar in 30..=140 { show.expect_verdict("tamborim", bar, "rushing", most) }
+}
+
+test "a section that snaps back in an even part is counted over there" {
+  var show = staged(long_refrain)
+  (first, back) = each((12.0, 40.0), (34.0, 46.0), (12.0, 33.0))
+  show.play("lead", 1, 140, _ => 0.0)
+  show.play("tamborim", 1, 140, at => if at < back {
+    -100.0 * ramp(at, first, first + 9.0)
+  } else {
+    0.0
+  })
+
+  for bar in nearest(back) + 16..=140 { show.expect_verdict("tamborim", bar, "in_time", 0) }
+}
+
+test "so is one whose even parts are too short to rest in" {
+  other = each("xxxxxxxxxxxxxxxx", "x..x..x.", "rest")
+  var show = staged("SECTION lead x...x..x\nSECTION caixa xxxxxxxx\nFORM 6\nPART caixa 5 6 {other}")
+  show.play("lead", 1, 90, _ => 0.0)
+  show.play("caixa", 1, 90, at => if at < 44.0 { -100.0 * ramp(at, 24.0, 38.0) } else { 0.0 })
+  for bar in 64..=90 {
+    if show.state_in("caixa", bar) != "on_break" { show.expect_verdict("caixa", bar, "in_time", 0) }
+  }
+}
