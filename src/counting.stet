@@ -37,13 +37,25 @@ fn Parade.notice_entry(edit self, due: Grid, time: Int, was_searched: Bool) {
   }
 }
 
-// A section's pattern as the lead came in.
-fn Entry.pattern_of(self, section: Section) -> read Pattern { section.pattern_at(@found_in) }
+// The bar whose pattern a section votes and is moved by.
+fn Parade.voting_bar(self, entry: Entry, name: Name) -> Int {
+  if @lead == name { entry.found_in } else { @sections.at(name).placed_in() else entry.found_in }
+}
+
+fn Parade.voting_pattern(self, entry: Entry, name: Name) -> read Pattern {
+  @sections.at(name).pattern_at(@voting_bar(entry, name))
+}
 
 // Whether some count of the lead's would sound different to this section.
 fn Parade.could_tell(self, entry: Entry, name: Name) -> Bool {
-  lead = entry.pattern_of(@lead_section())
-  entry.pattern_of(@sections.at(name)).whole_repeats_in(lead, lead.repeat()) is none
+  (lead, section) = (@lead_section().pattern_at(entry.found_in), @sections.at(name))
+  has_changes = if section.placed_in() is none {
+    not section.score.is_unchanged(entry.since, entry.since + 2 * together_bars)
+  } else {
+    @lead != name and section.is_pinned_since(entry.since)
+  }
+
+  has_changes or @voting_pattern(entry, name).whole_repeats_in(lead, lead.repeat()) is none
 }
 
 // Whether a section's reading of this bar has to wait, since it may be miscounted, or the lead may.
@@ -112,7 +124,7 @@ fn Entry.is_before(self, section: Section) -> Bool {
 fn Parade.is_awaited(self, entry: Entry, name: Name, bar: Int) -> Bool {
   section = @sections.at(name)
   last = max(entry.since + together_bars, entry.found_in)
-    + search.bars_needed(entry.pattern_of(section))
+    + search.bars_needed(@voting_pattern(entry, name))
     + spare_bars
   bar <= last
     and not entry.is_before(section)
@@ -143,9 +155,10 @@ data Move { steps: Int, miss: Int }
 
 // What becomes of a section if the lead is counted `steps` further on, provided that both have a
 // beat. It moves along if that sounds the same, and otherwise goes where a search would put it.
+// One that was placed by the changes in its score stays there.
 fn Parade.move_of(self, entry: Entry, name: Name, steps: Int) -> Move? {
   (lead, section) = (@lead_section(), @sections.at(name))
-  (lead_pattern, pattern) = (entry.pattern_of(lead), entry.pattern_of(section))
+  (lead_pattern, pattern) = (lead.pattern_at(entry.found_in), @voting_pattern(entry, name))
   counted = (try lead.beat_at(entry.polled_at)).recounted(lead_pattern.length_of(steps))
   beat = try section.beat_at(entry.polled_at)
   delay = try @sound_delay(name)
@@ -156,7 +169,12 @@ fn Parade.move_of(self, entry: Entry, name: Name, steps: Int) -> Move? {
   repeat = pattern.length_of(pattern.repeat()) * counted.bar_length
   by_eye = if section.kept() is none { ByEye { offset: 0, max_feel } } else { none }
   expected = Expected { grid: counted, kind: :live, offsets: section.places(delay), by_eye }
-  repeats = pattern.whole_repeats_in(lead_pattern, steps) else expected.repeats_in(late, repeat)
+  repeats = if @lead != name and section.is_pinned_since(entry.since) {
+    0
+  } else {
+    pattern.whole_repeats_in(lead_pattern, steps) else expected.repeats_in(late, repeat)
+  }
+
   Move {
     steps: repeats * pattern.repeat(),
     miss: section.judge.miss(grid.nearest(late - F64(repeats) * repeat), delay, max_feel),
@@ -171,9 +189,10 @@ fn Parade.decide_count(edit self) {
   moves = @sections.keys().filter_map(name => (name, try @move_of(entry, name, steps)))
   if moves.is_empty() { return }  // The lead has lost its beat.
   for (name, move) in moves {
-    @sections.at_to_edit(name).recount(move.steps, entry.found_in, entry.since)
+    due_in = @voting_bar(entry, name)
+    @sections.at_to_edit(name).recount(move.steps, due_in, entry.since)
   }
 
-  bars = entry.pattern_of(@lead_section()).length_of(steps)
+  bars = @lead_section().pattern_at(entry.found_in).length_of(steps)
   if edit @run is some(run) { run.pulse = run.pulse.recounted(bars) }
 }

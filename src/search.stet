@@ -92,6 +92,7 @@ pub fn find_beat(
   if best.has_rival(spans, score, times, expected) { return none }
   if score.has_form and best.could_be_nearer(score, times, expected) { return none }
   var found = Track.new(score, best.grid, best.swing, best.hits, best.grid.bar_at(newest))
+  found.is_pinned = score.has_form and best.is_pinned(score, times)
   if best.gaps_from(known).is_empty() {
     found.is_adrift = known.any(swing => swing is not none)
   } else {
@@ -206,9 +207,7 @@ fn Reading.has_rival(self, spans: [Span], score: Score, times: [Int], expected: 
 // played out of sight, or a lost strike in a gap. So the strikes have to fit there plainly better
 // than at the nearest repeat, and than that pattern does with no change at all.
 fn Reading.could_be_nearer(self, score: Score, times: [Int], expected: Expected) -> Bool {
-  // Two spans give a change that comes often the chance to show twice.
-  earliest = nearest(@grid.time_at(score.position_of(2 * @span.first - @span.last)))
-  heard = times[times.partition_point(time => time < earliest)..]
+  heard = times[@evidence_from(score, times)..]
   doubtful = misses_on(score, @grid, heard) + 1
   @bars_played(score).any(bar => {
     pattern = score.pattern_at(bar)
@@ -219,6 +218,23 @@ fn Reading.could_be_nearer(self, score: Score, times: [Int], expected: Expected)
     misses_on(score, @grid.recounted(bars), heard) <= doubtful
       or misses_on(Score.plain(pattern), unchanged, heard) <= doubtful
   })
+}
+
+// Whether the strikes fit plainly worse a repeat earlier and later, for each pattern that it has
+// read.
+fn Reading.is_pinned(self, score: Score, times: [Int]) -> Bool {
+  heard = times[@evidence_from(score, times)..]
+  doubtful = misses_on(score, @grid, heard) + 1
+  @bars_played(score).all(bar => {
+    repeat = score.pattern_at(bar).length_of(score.pattern_at(bar).repeat())
+    [repeat, -repeat].all(bars => misses_on(score, @grid.recounted(bars), heard) > doubtful)
+  })
+}
+
+// The first of the strikes in the last two spans, which give a change the chance to show twice.
+fn Reading.evidence_from(self, score: Score, times: [Int]) -> Size {
+  earliest = nearest(@grid.time_at(score.position_of(2 * @span.first - @span.last)))
+  times.partition_point(time => time < earliest)
 }
 
 // How many repeats of this many bars later it is than it need be, going by where it's expected.

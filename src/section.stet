@@ -350,6 +350,13 @@ pub fn Section.was_found_since(self, bar: Int) -> Bool {
   @track is some(track) and track.found_in >= bar
 }
 
+// The latest bar that its beat is known to fit, whose pattern says where else it would.
+pub fn Section.placed_in(self) -> Int? { @track?.last_good_bar }
+
+pub fn Section.is_pinned_since(self, bar: Int) -> Bool {
+  @was_found_since(bar) and @track?.is_pinned == true
+}
+
 // Counts what it has played from bar `since` on as `steps` further on, and forgets the bars before.
 // They're steps of the pattern in bar `due_in`.
 pub fn Section.recount(edit self, steps: Int, due_in: Int, since: Int) {

@@ -1780,3 +1780,43 @@ test "so is one whose even parts are too short to rest in" {
     if show.state_in("caixa", bar) != "on_break" { show.expect_verdict("caixa", bar, "in_time", 0) }
   }
 }
+
+// ## The lead's count, in a form
+
+// Everyone plays until bar `last`, and is `late` milliseconds later in each pass than in the one
+// before. Expects nobody to be blamed, and the bars to be counted as they count them in bar
+// `check`.
+fn Show.expect_together(edit self, last: Int, check: Int, first_late: Int, late: Int) {
+  form = @song.form
+  @play_all(last, at => F64(first_late + late * ((nearest(at.floor()) - 1) / form)))
+  for bar in 1..=last {
+    @avenue.go_unblamed_to(F64(bar) + 0.5 + F64(first_late + late * ((bar - 1) / form)) / 1000.0)
+    if bar != check { continue }
+    expect @avenue.states().all(state => state == "in_time")
+    expect @avenue.ask("STATUS")[0]
+      == "parade bar={bar} planned=120 pass={(bar - 1) / form + 1} form_bar={(bar - 1) % form + 1}"
+  }
+}
+
+test "the sections vote on the count after every rest, and the form follows it" {
+  var show = staged("""
+    SECTION lead x...x...
+    SECTION tamborim x..x..x.|x.x.x...
+    SECTION agogo x.xx.x..
+    FORM 32
+    PART tamborim 17 28 xxxxxxxx
+    PART * 29 32 rest
+    """)
+  show.expect_together(200, 88, 0, 300)
+}
+
+test "a section whose changes show where it is has a vote, though its pattern has none" {
+  var show = staged("""
+    SECTION lead x...x...
+    SECTION caixa xxxxxxxx
+    FORM 32
+    PART caixa 2 3 x..x..x.
+    PART * 29 32 rest
+    """)
+  show.expect_together(100, 88, 0, each(300, 600, -300))
+}

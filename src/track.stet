@@ -41,9 +41,10 @@ pub type Track {
   open_bars: Map<Int, Tally> = Map(),  // the bars whose strikes may still be on their way
   sounded: List<Int> = [],             // the recent steps that a strike was nearest to
   has_slipped: Bool = false,
+  pub is_pinned: Bool = false,  // It was found across changes, which fit at no other repeat.
   pub is_adrift: Bool = false,  // None of its strokes is one whose swing was known before.
   closed_through: Int,
-  last_good_bar: Int,
+  pub readonly last_good_bar: Int,
   last_rough_bar: Int? = none,
   pub readonly found_in: Int,
   pub readonly resumed_in: Int? = none,  // its first good bar after the latest gap
