@@ -164,6 +164,9 @@ fn Parade.move_of(self, entry: Entry, name: Name, steps: Int) -> Move? {
   delay = try @sound_delay(name)
   max_feel = section.max_feel(lead, counted, entry.found_in)
 
+  // A step that's taken for feel now would get the section blamed when the lead's pattern changes.
+  doubt = if lead.score.has_changes() { max_feel / 2 } else { max_feel }
+
   position = beat.position_at(entry.polled_at) - 1.5  // A Grid is truest among its strikes.
   late = (counted.position_at(grid.nearest(beat.time_at(position))) - position) * counted.bar_length
   repeat = pattern.length_of(pattern.repeat()) * counted.bar_length
@@ -177,13 +180,14 @@ fn Parade.move_of(self, entry: Entry, name: Name, steps: Int) -> Move? {
 
   Move {
     steps: repeats * pattern.repeat(),
-    miss: section.judge.miss(grid.nearest(late - F64(repeats) * repeat), delay, max_feel),
+    miss: section.judge.miss(grid.nearest(late - F64(repeats) * repeat), delay, doubt),
   }
 }
 
 // Moves the lead to the place that's winning, and the others and the parade's count along with it.
 fn Parade.decide_count(edit self) {
   entry = @entry.take() else return
+  @decided = entry
   steps = entry.poll.places[entry.poll.winner()].steps
   if steps == 0 { return }
   moves = @sections.keys().filter_map(name => (name, try @move_of(entry, name, steps)))
@@ -195,4 +199,56 @@ fn Parade.decide_count(edit self) {
 
   bars = @lead_section().pattern_at(entry.found_in).length_of(steps)
   if edit @run is some(run) { run.pulse = run.pulse.recounted(bars) }
+}
+
+// ## A change that shows the count to be wrong
+
+// The latest entry, if it's so recent that a change in `bar` may be the first of its kind since.
+fn Parade.untested_entry(self, bar: Int) -> read Entry? {
+  entry = try @decided
+  if bar <= entry.due_in + (try @form) + search.max_span_bars { entry } else { none }
+}
+
+// Call it when a section has been found. If it came in with the lead, and has been put out of time
+// by a change, the sections vote again among the places that they couldn't tell apart before.
+fn Parade.reopen_count(edit self, name: Name, time: Int) {
+  section = @sections.at(name)
+  bar = section.placed_in() else panic("it has just been found")
+  earlier = @untested_entry(bar) else return
+  if @entry is not none
+      or not earlier.poll.has_heard(name)
+      or section.score.is_unchanged(section.last_good_bar - 1, bar)
+      or section.judge.trend?.verdict is some(:rushing | :dragging)
+      or @lead_section().pattern_at(bar) != @lead_section().pattern_at(earlier.found_in) {
+    return
+  }
+
+  since = bar - search.bars_needed(section.pattern_at(bar))
+  entry = Entry {
+    due_in: since,
+    since,
+    found_in: bar,
+    poll: earlier.poll.runoff(),
+    polled_at: time,
+  }
+
+  misses = entry.poll.places.filter_map(place => @move_of(entry, name, place.steps)?.miss)
+  if misses is [first, ..] and first > drift.tolerance and misses.any(it => it <= drift.tolerance) {
+    @entry = entry
+  }
+}
+
+// Call it when the lead has been found. If a change in its own score has shown that it was counted
+// wrong, so were those that couldn't tell, and they have to be found again.
+fn Parade.drop_miscounted_beats(edit self, run: Run, time: Int) {
+  lead = @lead_section()
+  beat = lead.beat_at(time) else return
+  bar = beat.bar_at(time)
+  earlier = @untested_entry(bar) else return
+  before = lead.pattern_at(earlier.found_in)
+  moved = (beat.position_at(time) - run.pulse.position_at(time)).abs()
+  if lead.pattern_at(bar) == before or moved <= before.max_swing() { return }
+  for name in @sections.keys() {
+    if @lead != name { @sections.at_to_edit(name).drop_beat(bar - together_bars) }
+  }
 }

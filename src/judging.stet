@@ -107,6 +107,7 @@ fn Parade.update_origin(edit self, bar: Int) {
 // Call it while the old lead is still the lead.
 fn Parade.judge_afresh(edit self, new_lead: Name, now: Int) {
   @decide_count()
+  @decided = none
   run = @run else return
   delay = @sections.at(new_lead).followed_delay() else @sound_delay(new_lead) else 0
   place = @sections.at(new_lead).kept() else delay

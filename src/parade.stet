@@ -61,7 +61,8 @@ pub type Parade {
   pub readonly counts: Map<Fate, Int> = Map(),
   sensors: Table<(Name, Name), Sensor> = Table(),  // by section and sensor
   entry: Entry? = none,
-  counted_from: Int = 0,  // the latest `due_in` of an Entry that has been decided
+  decided: Entry? = none,  // the latest, until there's a new lead or a new score for it
+  counted_from: Int = 0,   // the latest `due_in` of an Entry that has been decided
 }
 
 fn Parade.visit_tables(edit self, edit visitor: Visitor) {
@@ -190,6 +191,7 @@ pub fn Parade.start(edit self, start: Int, tempo: Tempo, now: Int) {
 
   @origin = none
   @entry = none
+  @decided = none
   @counted_from = 0
   @counts.clear()
   @sensors.retain((_, _) => false)
@@ -297,7 +299,9 @@ fn Parade.search(edit self, run: Run, strike: Strike) -> Fate {
   }
 
   if is_found and @entry is some(entry) { @sections.at_to_edit(name).forget_bars(entry.due_in) }
+  if is_found and @lead != name { @reopen_count(name, time) }
   if is_found and @lead == name {
+    @drop_miscounted_beats(run, time)
     @notice_entry(expected.grid, time, was_searched: true)
     has_leapt = @lead_section().beat_at(time) is some(beat)
       and not search.is_close(beat.bar_length, run.pulse)

@@ -58,3 +58,12 @@ pub fn Poll.winner(self) -> Int {
 
   best
 }
+
+// A new poll among the places that the voters couldn't tell from the winner, counted from there.
+pub fn Poll.runoff(self) -> Poll {
+  won = @places[@winner()]
+  others = @places
+    .filter(place => place.in_time == won.in_time and place.steps != won.steps)
+    .map(place => Place { steps: place.steps - won.steps })
+  Poll { places: [Place { steps: 0 }] + others.sorted_by(place => place.steps.abs()) }
+}

@@ -108,6 +108,8 @@ fn Score.measure(self, bar: Int) -> Measure { @measures[(bar - 1).floor_mod(@mea
 // The pattern that's due in a bar, or after a rest.
 pub fn Score.pattern_at(self, bar: Int) -> read Pattern { @patterns[@measure(bar).pattern] }
 
+pub fn Score.has_changes(self) -> Bool { @patterns.size > 1 }
+
 pub fn Score.is_rest(self, bar: Int) -> Bool { @measure(bar).is_rest }
 
 // For each bar of a pass, whether it's a rest. It's empty if none is.

@@ -1820,3 +1820,46 @@ test "a section whose changes show where it is has a vote, though its pattern ha
     """)
   show.expect_together(100, 88, 0, each(300, 600, -300))
 }
+
+test "a count that nobody could correct at first gets nobody blamed when a change shows it" {
+  who = each("lead", "caixa", "*")
+  (own, later, late) = each(
+    ("x...x...", "x.xx.x..", 300),
+    ("x...x...", "x..x..x.|x.x.x...", -300),
+    ("x...x..x", "x..x..x.|x.x.x...", 700),
+  )
+  var show = staged("""
+    SECTION lead {own}
+    SECTION caixa xxxxxxxx
+    SECTION ganza x.x.x.x.
+    FORM 48
+    PART {who} {each(9, 17)} 44 {later}
+    PART * 45 48 rest
+    """)
+  show.expect_together(140, 136, late, late)
+}
+
+test "nor does one that's a step out at the start, when an even lead changes its pattern" {
+  var show = staged("""
+    SECTION lead xxxxxxxx
+    SECTION agogo x.xx.x..
+    FORM 32
+    PART lead 17 32 x...x..x
+    """)
+  show.expect_together(70, 64, each(70, -70, 200), 0)
+}
+
+test "a section that slips at a change is blamed if the count has been settled" {
+  var show = staged("""
+    SECTION lead x...x...
+    SECTION caixa xxxxxxxx
+    SECTION agogo x.xx.x..
+    FORM 64
+    PART caixa 21 64 x..x..x.|x.x.x...
+    PART agogo 17 64 xxxxxxxx
+    """)
+  show.play("lead", 1, 50, _ => 0.0)
+  show.play("agogo", 1, 50, _ => 0.0)
+  show.play("caixa", 1, 50, at => if at < 21.0 { 0.0 } else { 500.0 })
+  show.expect_verdict("caixa", 50, "dragging", -500)
+}
