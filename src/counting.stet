@@ -52,7 +52,7 @@ fn Parade.could_tell(self, entry: Entry, name: Name) -> Bool {
   has_changes = if section.placed_in() is none {
     not section.score.is_unchanged(entry.since, entry.since + 2 * together_bars)
   } else {
-    @lead != name and section.is_pinned_since(entry.since)
+    @lead != name and section.counts_since(entry.since) is not none
   }
 
   has_changes or @voting_pattern(entry, name).whole_repeats_in(lead, lead.repeat()) is none
@@ -150,12 +150,12 @@ fn Parade.take_vote(self, edit entry: Entry, name: Name) -> Bool {
   true
 }
 
-// A section is counted `steps` of its own further on, and is then `miss` from being in time.
-data Move { steps: Int, miss: Int }
+// A section is counted `places` of its own further on, and is then `miss` from being in time.
+data Move { places: Int, miss: Int }
 
 // What becomes of a section if the lead is counted `steps` further on, provided that both have a
 // beat. It moves along if that sounds the same, and otherwise goes where a search would put it.
-// One that was placed by the changes in its score stays there.
+// One that was found across a change can only go where that fitted too.
 fn Parade.move_of(self, entry: Entry, name: Name, steps: Int) -> Move? {
   (lead, section) = (@lead_section(), @sections.at(name))
   (lead_pattern, pattern) = (lead.pattern_at(entry.found_in), @voting_pattern(entry, name))
@@ -172,16 +172,17 @@ fn Parade.move_of(self, entry: Entry, name: Name, steps: Int) -> Move? {
   repeat = pattern.length_of(pattern.repeat()) * counted.bar_length
   by_eye = if section.kept() is none { ByEye { offset: 0, max_feel } } else { none }
   expected = Expected { grid: counted, kind: :live, offsets: section.places(delay), by_eye }
-  repeats = if @lead != name and section.is_pinned_since(entry.since) {
-    0
+  places = if @lead != name and section.counts_since(entry.since) is some(counts) {
+    counts.min_by(
+      each => expected.distance_of(late - section.score.position_of(each) * counted.bar_length)
+    ) else panic("it fits where it is")
   } else {
-    pattern.whole_repeats_in(lead_pattern, steps) else expected.repeats_in(late, repeat)
+    repeats = pattern.whole_repeats_in(lead_pattern, steps) else expected.repeats_in(late, repeat)
+    repeats * pattern.repeat() * section.score.step_in(@voting_bar(entry, name))
   }
 
-  Move {
-    steps: repeats * pattern.repeat(),
-    miss: section.judge.miss(grid.nearest(late - F64(repeats) * repeat), delay, doubt),
-  }
+  moved = grid.nearest(late - section.score.position_of(places) * counted.bar_length)
+  Move { places, miss: section.judge.miss(moved, delay, doubt) }
 }
 
 // Moves the lead to the place that's winning, and the others and the parade's count along with it.
@@ -194,7 +195,7 @@ fn Parade.decide_count(edit self) {
   if moves.is_empty() { return }  // The lead has lost its beat.
   for (name, move) in moves {
     due_in = @voting_bar(entry, name)
-    @sections.at_to_edit(name).recount(move.steps, due_in, entry.since)
+    @sections.at_to_edit(name).recount(move.places, due_in, entry.since)
   }
 
   bars = @lead_section().pattern_at(entry.found_in).length_of(steps)

@@ -291,6 +291,8 @@ fn Parade.search(edit self, run: Run, strike: Strike) -> Fate {
 
   if not @sections.at_to_edit(name).turns.grant(strike.sensor, time) { return :searched }
 
+  expected.is_count_unsure =
+    @sections.at(name).last_good_bar < @lead_section().breaks.stretch_at(bar).0
   times = @sensors.at((name, strike.sensor)).times
   var is_found = @sections.at_to_edit(name).search(time, times, expected, is_lead_out)
   if not is_found and not is_live and run.is_off_tempo() {

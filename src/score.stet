@@ -58,7 +58,7 @@ pub fn Score.new(take pattern: Pattern, form: Form?, take parts: List<Part>) -> 
   for bar in 1..=length {
     due = parts.first_where(each => each.bars.first <= bar <= each.bars.last) else own
     played.push(due.pattern.map(rhythm => {
-      _ = patterns.push_unique(rhythm)
+      patterns.push_unique(rhythm)
       at = patterns.find(rhythm) else panic("it was just added")
       Measure { pattern: at, bar: (bar - due.bars.first) % rhythm.bars }
     }))
@@ -94,7 +94,7 @@ fn Score.of(
 
   for each in patterns {
     for point in 0..places_per_bar by places_per_bar / each.steps_per_bar {
-      _ = points.push_unique(point)
+      points.push_unique(point)
     }
   }
 
@@ -110,6 +110,11 @@ pub fn Score.pattern_at(self, bar: Int) -> read Pattern { @patterns[@measure(bar
 
 pub fn Score.has_changes(self) -> Bool { @patterns.size > 1 }
 
+// The most that the pattern with the shortest steps may be swung, in bars.
+pub fn Score.least_swing(self) -> F64 {
+  (@patterns.max_by(each => each.steps_per_bar) else panic("it has a pattern")).max_swing()
+}
+
 pub fn Score.is_rest(self, bar: Int) -> Bool { @measure(bar).is_rest }
 
 // For each bar of a pass, whether it's a rest. It's empty if none is.
@@ -120,6 +125,7 @@ pub fn Score.rests(self) -> List<Bool> {
 
 // The bar after the latest rest of over two bars, if that's among so many `bars` up to `last`.
 pub fn Score.back_from_long_rest(self, last: Int, bars: Int) -> Int? {
+  if not @has_form { return none }
   var resting = 0
   for bar in reverse last - bars..last + 1 {
     resting = if @is_rest(bar) { resting + 1 } else { 0 }
@@ -238,4 +244,14 @@ pub fn Score.slots_in(self, bar: Int) -> List<Int> {
     if @patterns.size == 1 { return step }
     @points.find(step * length % @places_per_bar) else panic("every step is at a point")
   })
+}
+
+// Those of them that are struck.
+pub fn Score.struck_slots(self, bar: Int) -> List<Int> {
+  var struck = List<Int>()
+  for step, slot in @slots_in(bar) {
+    if @pattern_at(bar).is_struck(step) { struck.push_unique(slot) }
+  }
+
+  struck
 }

@@ -12,6 +12,7 @@ import ./track { Hit, Track }
 
 pub const max_span_bars = 32  // enough for eight single bars with two bars' rest after each
 const max_bars_out = 2  // how far from where it's expected a section is looked for, in a form
+const miss_cost = 25.0  // how many milliseconds of roughness are as bad as a miss
 const tempo_range = 0.1  // how far the tempo may be from what's expected
 pub const tie = 1.5  // Fits are equal within this many milliseconds, since times are rounded.
 
@@ -23,6 +24,7 @@ pub data Expected {
   kind: ExpectedKind,
   offsets: List<Int> = [0],
   by_eye: ByEye? = none,
+  is_count_unsure: Bool = false,  // The Grid may be whole bars out, which only a form can show.
 }
 
 pub type ExpectedKind = live | coasting
@@ -76,6 +78,7 @@ pub fn find_beat(
   newest = try times.last()
   spans = if score.has_form { spans_to(score, newest, expected) } else { [] }
   var readings = read_from(times, spans, score, times, expected, strokes_per_miss: 4)
+  if score.has_changes() { keep_smoothest(edit readings) }
   for edit reading in readings { reading.align(known) }
 
   best = try readings.min_by(
@@ -85,14 +88,34 @@ pub fn find_beat(
   // Wait if the best isn't good enough. The next best may be the same pattern in the wrong place.
   if not best.is_convincing(score) { return none }
 
-  // A flawed reading has to wait until the slowest tempo has had its chance too.
+  // A flawed reading has to wait until the slowest tempo has had its chance too. So does one across
+  // a change, unless it's the nearest, since few strokes may come twice to show that it's flawed.
+  is_unchanged = score.is_unchanged(score.bar_of(best.span.first), score.bar_of(best.span.last))
+  distance = best.span.distance_from(score, newest, expected)
+  nearer = spans.filter(span => span.distance_from(score, newest, expected) < distance)
+  longest = (nearer + [best.span]).max_by(span => span.last - span.first) else panic("it has one")
   has_tried_all =
-    F64(newest - times[0]) >= best.span.bars(score) * expected.grid.bar_length * (1.0 + tempo_range)
-  if best.misses > 0 and not has_tried_all { return none }
+    F64(newest - times[0]) >= longest.bars(score) * expected.grid.bar_length * (1.0 + tempo_range)
+  if not has_tried_all and (best.misses > 0 or not (is_unchanged or nearer.is_empty())) {
+    return none
+  }
+
   if best.has_rival(spans, score, times, expected) { return none }
-  if score.has_form and best.could_be_nearer(score, times, expected) { return none }
+
+  // A form may fit best whole repeats away, only because that puts a lost strike in a gap, or a
+  // missed change out of sight. Two spans give a change that comes often the chance to show twice.
+  var other_counts: List<Int>? = none
+  if score.has_form {
+    earliest = nearest(best.grid.time_at(score.position_of(2 * best.span.first - best.span.last)))
+    heard = times[times.partition_point(time => time < earliest)..]
+    others = best.other_counts(score, heard)
+    doubts = others + best.unchanged_counts(score, heard, expected)
+    if doubts.any(places => best.is_nearer_by(places, score, expected)) { return none }
+    if not is_unchanged { other_counts = others }
+  }
+
   var found = Track.new(score, best.grid, best.swing, best.hits, best.grid.bar_at(newest))
-  found.is_pinned = score.has_form and best.is_pinned(score, times)
+  found.other_counts = other_counts
   if best.gaps_from(known).is_empty() {
     found.is_adrift = known.any(swing => swing is not none)
   } else {
@@ -101,6 +124,19 @@ pub fn find_beat(
 
   found
 }
+
+fn Span.distance_from(self, score: Score, newest: Int, expected: Expected) -> F64 {
+  expected.distance_of(F64(newest) - expected.grid.time_at(score.position_of(@last)))
+}
+
+// Across changes, few strokes may come twice, so a reading in the wrong place can avoid a miss by
+// taking more swing. This keeps those that need about the least of both.
+fn keep_smoothest(edit readings: List<Reading>) {
+  least = readings.min_by(reading => reading.cost())?.cost() else return
+  readings.retain(reading => reading.cost() < least + miss_cost)
+}
+
+fn Reading.cost(self) -> F64 { @roughness() + miss_cost * F64(@misses) }
 
 // For each stroke that has been heard before, how much later it's swung than it was then.
 fn Reading.gaps_from(self, known: [F64?]) -> List<F64> {
@@ -148,10 +184,10 @@ fn read_from(
     for span in tried {
       since = times[times.partition_point(time => time < twin)..]
       for guess in span.guesses(score, twin, newest) {
-        // There's no use in fitting a worse one than the best so far.
+        // There's no use in fitting a much worse one than the best so far.
         max_misses = min(least_misses, span.due / strokes_per_miss)
         reading = read_strikes(score, since, span, guess, max_misses) else continue
-        least_misses = reading.misses
+        least_misses = min(least_misses, reading.misses + if score.has_changes() { 2 } else { 0 })
         readings.push(reading)
       }
     }
@@ -203,53 +239,51 @@ fn Reading.has_rival(self, spans: [Span], score: Score, times: [Int], expected: 
   false
 }
 
-// A form may fit best whole repeats of a pattern away, only because that puts a change that wasn't
-// played out of sight, or a lost strike in a gap. So the strikes have to fit there plainly better
-// than at the nearest repeat, and than that pattern does with no change at all.
-fn Reading.could_be_nearer(self, score: Score, times: [Int], expected: Expected) -> Bool {
-  heard = times[@evidence_from(score, times)..]
-  doubtful = misses_on(score, @grid, heard) + 1
-  @bars_played(score).any(bar => {
+// The other counts at which the strikes fit nearly as well, as places further on. They're whole
+// bars, or whole repeats of the patterns that it has read.
+fn Reading.other_counts(self, score: Score, heard: [Int]) -> List<Int> {
+  furthest = max_bars_out * score.places_per_bar
+  var shifts = Set<Int>()
+  repeats = @bars_played(score).map(bar => score.pattern_at(bar).repeat() * score.step_in(bar))
+  for repeat in repeats + [score.places_per_bar] {
+    for shift in repeat..=furthest by repeat { shifts.extend([shift, -shift]) }
+  }
+
+  doubtful = misses_on(score, @grid, heard, score.least_swing()) + 1
+  shifts.keys().filter(shift => {
+    misses_on(score, @grid.recounted(score.position_of(shift)), heard, score.least_swing())
+      <= doubtful
+  })
+}
+
+// The same, for a section that has missed the changes and kept to one of those patterns.
+fn Reading.unchanged_counts(self, score: Score, heard: [Int], expected: Expected) -> List<Int> {
+  doubtful = misses_on(score, @grid, heard, score.least_swing()) + 1
+  @bars_played(score).filter_map(bar => {
     pattern = score.pattern_at(bar)
-    repeat = pattern.length_of(pattern.repeat())
-    bars = F64(@repeats_out(score, expected, repeat)) * repeat
-    if bars == 0.0 { return false }
-    unchanged = @grid.recounted(F64(1 - score.cycle_start(bar)))
-    misses_on(score, @grid.recounted(bars), heard) <= doubtful
-      or misses_on(Score.plain(pattern), unchanged, heard) <= doubtful
+    beat = @grid.recounted(F64(1 - score.cycle_start(bar)))
+    if misses_on(Score.plain(pattern), beat, heard, score.least_swing()) > doubtful { return none }
+    repeat = pattern.length_of(pattern.repeat()) * @grid.bar_length
+    expected.repeats_in(@lateness(score, expected), repeat) * pattern.repeat() * score.step_in(bar)
   })
 }
 
-// Whether the strikes fit plainly worse a repeat earlier and later, for each pattern that it has
-// read.
-fn Reading.is_pinned(self, score: Score, times: [Int]) -> Bool {
-  heard = times[@evidence_from(score, times)..]
-  doubtful = misses_on(score, @grid, heard) + 1
-  @bars_played(score).all(bar => {
-    repeat = score.pattern_at(bar).length_of(score.pattern_at(bar).repeat())
-    [repeat, -repeat].all(bars => misses_on(score, @grid.recounted(bars), heard) > doubtful)
-  })
+// Whether counting it so many `places` further on would put it nearer to where it's expected.
+fn Reading.is_nearer_by(self, places: Int, score: Score, expected: Expected) -> Bool {
+  late = @lateness(score, expected)
+  moved = late - score.position_of(places) * @grid.bar_length
+  expected.distance_of(moved) < expected.distance_of(late) - tie
 }
 
-// The first of the strikes in the last two spans, which give a change the chance to show twice.
-fn Reading.evidence_from(self, score: Score, times: [Int]) -> Size {
-  earliest = nearest(@grid.time_at(score.position_of(2 * @span.first - @span.last)))
-  times.partition_point(time => time < earliest)
-}
-
-// How many repeats of this many bars later it is than it need be, going by where it's expected.
-fn Reading.repeats_out(self, score: Score, expected: Expected, repeat: F64) -> Int {
-  (late, length) = (@lateness(score, expected), repeat * @grid.bar_length)
-  repeats = expected.repeats_in(late, length)
-  is_nearer = expected.distance_of(late - F64(repeats) * length) < expected.distance_of(late) - tie
-  if is_nearer { repeats } else { 0 }
-}
-
-// The stray strikes and the empty places, if the section's beat were `beat`.
-fn misses_on(score: Score, beat: Grid, times: [Int]) -> Int {
+// The stray strikes and the empty places, if the section's beat were `beat`. A strike has to be
+// within `margin` bars of its stroke.
+fn misses_on(score: Score, beat: Grid, times: [Int], margin: F64) -> Int {
   var hit = Set<Int>(), strays = 0
   for time in times {
-    is_hit = score.stroke_at(beat.position_at(time)) is some(place) and hit.add(place)
+    position = beat.position_at(time)
+    is_hit = score.stroke_at(position) is some(place)
+      and (position - score.position_of(place)).abs() <= margin
+      and hit.add(place)
     if not is_hit and not score.is_rest(beat.bar_at(time)) { strays += 1 }
   }
 
@@ -269,15 +303,29 @@ fn spans_from(score: Score, twin: Int, newest: Int, expected: Expected) -> List<
 
 // In a form, each stroke that the newest strike may be has a span of its own.
 fn spans_to(score: Score, newest: Int, expected: Expected) -> List<Span> {
-  strokes_near(score, newest, expected, pattern => max_bars_out * pattern.steps_per_bar)
-    .filter_map(last => span_to(score, last))
+  lasts = strokes_near(score, newest, expected, pattern => {
+    if expected.is_count_unsure {
+      max_bars_out * pattern.steps_per_bar
+    } else {
+      pattern.slots() / 2 + 1
+    }
+  })
+
+  spans = lasts.filter_map(last => span_to(score, last))
+  if not score.has_changes() { return spans }
+
+  // If its twin was lost on the way, it could be outdone by a flawed reading of other patterns.
+  spans + spans.filter_map(span => {
+    first = try score.strokes(span.first - score.places_per_bar, span.first - 1).last()
+    Span { ..span, first, due: span.due + 1 }
+  })
 }
 
-// It goes back as many played bars as a search needs, and further if too few of their strokes come
-// twice to show the tempo. It may cross a short rest.
+// It goes back four bars with a stroke in them, or two cycles if each step has its own swing. It
+// goes further if too few strokes come twice to show the tempo, and may cross a short rest.
 fn span_to(score: Score, last: Int) -> Span? {
   (last_bar, bar_size) = (score.bar_of(last), score.places_per_bar)
-  var bars_left = bars_needed(score.pattern_at(last_bar)), has_rest = false
+  var played = 0, sounded = 0, has_rest = false
   for back in 1..=max_span_bars {
     bar = last_bar - back
     if score.is_rest(bar) {
@@ -286,10 +334,19 @@ fn span_to(score: Score, last: Int) -> Span? {
       continue
     }
 
-    bars_left -= 1
-    if bars_left > 0 { continue }
-    latest = if bars_left == 0 { last - back * bar_size } else { (bar + 1) * bar_size - 1 }
-    first = score.strokes(bar * bar_size, latest).last() else continue
+    strokes = score.strokes(bar * bar_size, (bar + 1) * bar_size - 1)
+    played += 1
+    if not strokes.is_empty() { sounded += 1 }
+    is_enough = if score.has_changes() {
+      sounded >= 4 or played >= 8
+    } else {
+      played >= bars_needed(score.pattern_at(bar))
+    }
+
+    if not is_enough { continue }
+    first = strokes.last_where(place => place <= last - back * bar_size)
+      else strokes.first()
+      else continue
     slots = score.strokes(first, last).map(place => score.slot_of(place))
     if slots.size - Set.of(slots).size >= 2 {
       return Span { first, last, due: slots.size, has_rest }
@@ -316,20 +373,24 @@ fn strokes_near(
 }
 
 // How far apart the earliest stroke's swing and the latest's are, in bars.
-fn Reading.sweep(self) -> F64 {
-  swings = @swing.filter_map(each => each).sorted_by(each => each)
+fn sweep_of(swing: [F64?]) -> F64 {
+  swings = swing.filter_map(each => each).sorted_by(each => each)
   swings[swings.size - 1] - swings[0]
 }
 
 // About how widely its hits are spread around the straight steps, in milliseconds.
-fn Reading.roughness(self) -> F64 { @sweep() * @grid.bar_length + 2.0 * @scatter }
+fn Reading.roughness(self) -> F64 { sweep_of(@swing) * @grid.bar_length + 2.0 * @scatter }
 
-// Of the patterns that it has read, the one that allows the most decides.
+// Each pattern's own strokes have to keep within its swing, and all of them within the widest.
 fn Reading.is_convincing(self, score: Score) -> Bool {
   // Even strokes at another tempo, such as seven to the bar, would pass for a swing that sweeps
   // through nearly a whole step.
   bars = @bars_played(score)
-  bars.any(bar => @sweep() <= 1.5 * score.pattern_at(bar).max_swing())
+  bars.all(
+    bar => sweep_of(score.struck_slots(bar).map(slot => @swing[slot]))
+      <= 1.5 * score.pattern_at(bar).max_swing()
+  )
+    and bars.any(bar => sweep_of(@swing) <= 1.5 * score.pattern_at(bar).max_swing())
     and bars.any(bar => @scatter <= score.pattern_at(bar).reach() * @grid.bar_length / 2.0)
 }
 
@@ -359,7 +420,7 @@ fn Expected.all_offsets(self) -> List<Int> {
   if @by_eye is some(by_eye) { @offsets + [by_eye.offset] } else { @offsets }
 }
 
-fn Expected.distance_of(self, late: F64) -> F64 {
+pub fn Expected.distance_of(self, late: F64) -> F64 {
   var least = F64.infinity()
   for at, offset in @offsets {
     least = min(least, (late - F64(offset)).abs() + if at == 0 { 0.0 } else { tie })
@@ -386,7 +447,9 @@ fn read_strikes(score: Score, times: [Int], span: Span, guess: Grid, max_misses:
     invariant if is_rising(times) { places_once(hits, times[..at]) }
 
     position = guess.position_at(time)
-    if score.stroke_at(position) is some(place) and hits.last()?.place != place {
+    if score.stroke_at(position) is some(place)
+        and span.first <= place <= span.last
+        and hits.last()?.place != place {
       hits.push(Hit { place, strikes: 1, total_time: time })
     } else if not (span.has_rest and score.is_rest(guess.bar_at(time))) {
       strays += 1

@@ -128,7 +128,17 @@ pub fn Section.beat_at(self, time: Int) -> Grid? {
 
 // Whether a search that began when the section was last due to come in could still be going on.
 pub fn Section.is_coming_in(self, bar: Int) -> Bool {
-  not @breaks.covers(bar) and @bars_missed(bar) <= search.bars_needed(@pattern_at(bar)) + 3
+  // A search goes on across short rests, and they make it longer.
+  first = max(@searched_from(bar), @last_good_bar + 1)
+  rests = [1, 2, 3, 4].count(later => @score.is_rest(first + later))
+  is_out = @breaks.covers(bar) and (not @score.is_rest(bar) or @searched_from(bar) > bar)
+  not is_out and bar - first < search.bars_needed(@pattern_at(bar)) + 3 + rests
+}
+
+// The bar after the latest break, or rest of over two bars, that has begun by this one.
+fn Section.searched_from(self, bar: Int) -> Int {
+  rested = @score.back_from_long_rest(bar, 2 * search.max_span_bars) else 0
+  max(@breaks.between_breaks(bar).0, rested)
 }
 
 // How long it has been due to play without a good bar.
@@ -239,8 +249,7 @@ pub fn Section.search(
   // What's played in a break isn't the pattern. The first stroke after it may come a little early.
   // The search itself skips what's played in a short rest.
   bar = expected.grid.bar_at(time)
-  (after_break, last) = @breaks.between_breaks(bar)
-  first = max(after_break, @score.back_from_long_rest(bar, 2 * search.max_span_bars) else 0)
+  (first, last) = (@searched_from(bar), @breaks.between_breaks(bar).1)
   usable = times.filter(
     each => each > @matched_until
       and @early_bar(expected.grid, each) >= first
@@ -278,6 +287,9 @@ pub fn Section.drop_slipped_beat(edit self, bar: Int, lateness: Int, delay: Int)
   track = @track else return false
   resumed_in = track.resumed_in else return false
   if not (@judge.read_through < resumed_in <= bar) { return false }
+
+  // Until it has a verdict, nothing says where it was but the changes that it was found across.
+  if @judge.trend is none and track.other_counts is not none { return false }
 
   // It may have come back in time, or with the drift that it had.
   in_time = @places(delay)
@@ -353,15 +365,16 @@ pub fn Section.was_found_since(self, bar: Int) -> Bool {
 // The latest bar that its beat is known to fit, whose pattern says where else it would.
 pub fn Section.placed_in(self) -> Int? { @track?.last_good_bar }
 
-pub fn Section.is_pinned_since(self, bar: Int) -> Bool {
-  @was_found_since(bar) and @track?.is_pinned == true
+// If it has been found since this bar, and across a change, the counts that fitted.
+pub fn Section.counts_since(self, bar: Int) -> List<Int>? {
+  if not @was_found_since(bar) { return none }
+  List.filled(1, 0) + try (try @track).other_counts
 }
 
-// Counts what it has played from bar `since` on as `steps` further on, and forgets the bars before.
-// They're steps of the pattern in bar `due_in`.
-pub fn Section.recount(edit self, steps: Int, due_in: Int, since: Int) {
+// Counts what it has played from bar `since` on as `places` further on, and forgets the bars
+// before. `due_in` is a bar of the pattern that it was miscounted in.
+pub fn Section.recount(edit self, places: Int, due_in: Int, since: Int) {
   edit track = @track else return
-  places = steps * @score.step_in(due_in)
   bars = track.recount(places, due_in)
   later = grid.nearest((F64(bars) - @score.position_of(places)) * track.grid.bar_length)
   @downbeats = @downbeats
@@ -383,7 +396,7 @@ pub fn Section.recount_at_rest(edit self, bar: Int, before: Trend?) -> Int? {
   }
 
   repeats = try @rest.read(trend.ahead, repeat)
-  @recount(-repeats * @pattern_at(bar).repeat(), bar, since: bar)
+  @recount(-repeats * @pattern_at(bar).repeat() * @score.step_in(bar), bar, since: bar)
   if edit @jump is some(jump) { jump.forget_places() }
   grid.nearest(F64(repeats) * repeat)
 }

@@ -1,5 +1,6 @@
 // Parades as the director and the crew see them, at 120 beats a minute, so that a bar is a second.
 // The lead is at 0,0. The caixas are at 85,0, and hear the truck at 65,0 after 58 ms.
+import random
 import ./band { Drummer, ramp }
 import ./grid { nearest }
 import ./parade { Name, Strike }
@@ -1673,10 +1674,10 @@ test "a section that's further out than its pattern can show is placed by its ch
     "SECTION lead x...x..x\nSECTION caixa xxxxxxxx\nFORM 3\nPART caixa 3 3 {each("rest", "x...x...")}"
   )
   show.play("lead", 1, 40, _ => 0.0)
-  show.play("caixa", 1, 40, _ => -375.0)
+  show.play("caixa", 1, 40, _ => -330.0)
   show.avenue.go_to(40.2)
   expect show.avenue.state("caixa") == "rushing"
-  expect (show.avenue.figure("HEARS caixa", "section lead ", "lands") - 375).abs() <= 3
+  expect (show.avenue.figure("HEARS caixa", "section lead ", "lands") - 330).abs() <= 3
 }
 
 // ## Swing at a change
@@ -1862,4 +1863,105 @@ test "a section that slips at a change is blamed if the count has been settled" 
   show.play("agogo", 1, 50, _ => 0.0)
   show.play("caixa", 1, 50, at => if at < 21.0 { 0.0 } else { 500.0 })
   show.expect_verdict("caixa", 50, "dragging", -500)
+}
+
+// ## Any arrangement
+
+const voices: List<Text> = [
+  band.surdo,
+  band.caixa,
+  "x..x..x.|x.x.x...",
+  "x.xx.x..",
+  "x.x.x.x.",
+  "x...x...",
+  "..x...x.",
+  "xxxxxx",
+  "x.xx.x.xx.x.",
+]
+
+type Voice = Int where 0 <= it < 9
+type Span = Int where 1 <= it <= 6
+type Gap = Int where 0 <= it <= 2
+
+// Writes a section's parts one after another from bar 1, and returns the bar after the last.
+fn write_parts(edit plan: Text, name: Str, parts: [(Voice, Span)]) -> Int {
+  var bar = 1
+  for (voice, bars) in parts {
+    plan.add("\nPART {name} {bar} {bar + bars - 1} {voices[voice]}")
+    bar += bars
+  }
+
+  bar
+}
+
+test "no written change gets a section blamed, or clears a rush that goes on" (
+  own: (Voice, Voice),
+  lead_parts: [(Voice, Span); 3],
+  parts: [(Voice, Span); 4],
+  rest: Gap,
+  is_swung: Bool,
+  is_rushing: Bool,
+) {
+  set_time_limit(120s)
+  var written = ""
+  end = write_parts(edit written, "tamborim", parts)
+  if rest > 0 { written.add("\nPART tamborim {end} {end + rest - 1} rest") }
+  form = max(end + rest, write_parts(edit written, "lead", lead_parts))
+  var show =
+    staged("SECTION lead {voices[own.0]}\nSECTION tamborim {voices[own.1]}\nFORM {form}{written}")
+  rush = if is_rushing { 56 } else { 0 }
+  show.play("lead", 1, 90, at => if is_swung { swung(at) } else { 0.0 })
+  show.play("tamborim", 1, 90, at => {
+    289.0 + (if is_swung { swung(at) } else { 0.0 }) - F64(rush) * ramp(at, 30.0, 44.0)
+  }, 100.0)
+
+  show.avenue.go_unblamed_to(30.0)
+  var onsets = Set<Int>()
+  for bar in 50..=88 {
+    state = show.state_in("tamborim", bar)
+    expect show.avenue.state("lead") == "in_time"
+    expect (state == "on_break") == (show.song.marks("tamborim", bar) == "rest")
+    if state == "on_break" { continue }
+    expect state == if is_rushing { "rushing" } else { "in_time" }
+    expect (show.avenue.figure("STATUS", "section tamborim ", "ahead") - rush).abs()
+      <= if is_rushing { 10 } else { 3 }
+    if is_rushing {
+      _ = onsets.add(show.avenue.figure("STATUS", "section tamborim ", "since_bar"))
+    }
+  }
+
+  expect onsets.size <= 1
+}
+
+test "a parade is found though everyone rests every few bars, and plays as humans do" {
+  set_time_limit(120s)
+  (form, rests) = each((2, 1), (3, 2), (4, 1), (5, 2))
+  var show = staged("""
+    SECTION lead x...x..x
+    SECTION caixa xxxxxxxx
+    SECTION tamborim x..x..x.|x.x.x...
+    FORM {form}
+    PART * {form - rests + 1} {form} rest
+    """)
+  var rng = random.new(each(0..4))
+  show.play_all(92, at => swung(at) + 3.0 * rng.normal())
+  show.avenue.go_unblamed_to(60.0)
+  for bar in 60..=90 {
+    expect show.state_in("lead", bar)
+      == if (bar - 1) % form < form - rests { "in_time" } else { "on_break" }
+    expect show.avenue.states().all(state => state == show.avenue.state("lead"))
+  }
+}
+
+test "each strike is taken once, however the parts meet" (parts: [(Voice, Span); 4]) {
+  var written = ""
+  form = write_parts(edit written, "caixa", parts)
+  var show = staged("SECTION lead x...x..x\nSECTION caixa x\nFORM {form}{written}")
+  show.play_all(30, at => swung(at))
+  strikes = copy show.avenue.coming
+  show.avenue.go_to(31.0)
+  expect show.avenue.parade.counts.keys().sorted_by(fate => fate.name) == [:matched, :searched]
+  for strike in strikes {
+    expect show.avenue.parade.hear(strike, show.avenue.now) == :repeated
+  }
 }

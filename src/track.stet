@@ -41,7 +41,8 @@ pub type Track {
   open_bars: Map<Int, Tally> = Map(),  // the bars whose strikes may still be on their way
   sounded: List<Int> = [],             // the recent steps that a strike was nearest to
   has_slipped: Bool = false,
-  pub is_pinned: Bool = false,  // It was found across changes, which fit at no other repeat.
+  // If it was found across a change, how many places further on that fitted too.
+  pub other_counts: List<Int>? = none,
   pub is_adrift: Bool = false,  // None of its strokes is one whose swing was known before.
   closed_through: Int,
   pub readonly last_good_bar: Int,
@@ -89,7 +90,7 @@ pub fn Track.add(edit self, time: Int, breaks: Breaks) -> Match {
   if breaks.covers_strike(bar, time) { return :in_break }
   if bar <= @closed_through { return :late }
 
-  _ = @sounded.push_unique(place else @score.nearest_step(@grid.position_at(time)))
+  @sounded.push_unique(place else @score.nearest_step(@grid.position_at(time)))
 
   is_evidence = place is some(found) and not @is_untried(found)
   edit tally = @open_bars.get_or_insert(bar, Tally {})
@@ -166,8 +167,8 @@ pub fn count_strike(edit hits: List<Hit>, place: Int, time: Int) {
   }
 }
 
-// Counts all that has been played as `places` further on, which is a whole number of repeats of the
-// pattern in bar `due_in`. Returns how many bars that is, to the nearest.
+// Counts all that has been played as `places` further on, and moves the swing of the
+// pattern in bar `due_in` to suit. Returns how many bars that is, to the nearest.
 pub fn Track.recount(edit self, places: Int, due_in: Int) -> Int {
   // **One place.** The strikes at each place move together, and none is left behind or added.
   claim every place: Int {
@@ -176,10 +177,11 @@ pub fn Track.recount(edit self, places: Int, due_in: Int) -> Int {
 
   bars = nearest(@score.position_of(places))
   @grid = @grid.recounted(@score.position_of(places))
-  @swing = @moved_swing(places / @score.step_in(due_in), due_in)
+  @swing = @moved_swing(places, due_in)
   @hits = @hits.map(hit => Hit { ..hit, place: hit.place + places })
   @open_bars = Map.of_pairs(@open_bars.map((bar, tally) => (bar + bars, tally)))
   @sounded = @sounded.map(place => place + places)
+  @other_counts = none
   @closed_through += bars
   @last_good_bar += bars
   @last_rough_bar = @last_rough_bar.map(bar => bar + bars)
@@ -188,9 +190,10 @@ pub fn Track.recount(edit self, places: Int, due_in: Int) -> Int {
   bars
 }
 
-// The swing, with that of each stroke of one bar's pattern moved to the stroke `steps` further on.
-fn Track.moved_swing(self, steps: Int, bar: Int) -> List<F64?> {
-  slots = @score.slots_in(bar)
+// The swing, with that of each stroke of one bar's pattern moved to the stroke `places` further on.
+fn Track.moved_swing(self, places: Int, bar: Int) -> List<F64?> {
+  if places % (@score.pattern_at(bar).repeat() * @score.step_in(bar)) != 0 { return @swing }
+  (slots, steps) = (@score.slots_in(bar), places / @score.step_in(bar))
   var swing = @swing
   for step, slot in slots {
     if not @score.pattern_at(bar).is_struck(step) { continue }
@@ -242,11 +245,18 @@ fn Track.swung_position(self, place: Int) -> F64? {
   @score.position_of(place) + try @swing_at(place)
 }
 
+// A bar or two between rests is too little to show the tempo, so the fit goes back over the first.
+fn Track.rests_to_bridge(self, bar: Int) -> Int {
+  if not @score.is_rest(bar + 1) and not @score.is_rest(bar + 2) { return 0 }
+  [1, 2, 3].count(back => @score.is_rest(bar - back))
+}
+
 // Forgets the older hits, and draws the least-squares line through the rest.
 fn Track.refit(edit self) {
   @hits.sort_by(hit => hit.place)
   newest = @hits[@hits.size - 1].place
-  window = (fitted_bars + @score.silent_bars(@score.bar_of(newest))) * @score.places_per_bar
+  bar = @score.bar_of(newest)
+  window = (fitted_bars + @score.silent_bars(bar) + @rests_to_bridge(bar)) * @score.places_per_bar
   kept = max(@hits.count(hit => hit.place > newest - window), min_fitted_places)
   if @hits.size > kept { @hits.remove_range(0, @hits.size - kept) }
 
@@ -318,9 +328,10 @@ fn Track.errors_in(self, bar: Int) -> List<(Int, F64)> {
 // the same, or a section that rushed could have that learned as swing.
 fn Track.learn_swing(edit self, bar: Int) {
   var heard = List<Int>()
-  for step, slot in @score.slots_in(bar) {
-    is_settled = @swing[slot] is not none and not @on_trial.has(slot)
-    if is_settled and @score.pattern_at(bar).is_struck(step) { _ = heard.push_unique(slot) }
+  for each in bar - 1..=bar + 1 {
+    for slot in @score.struck_slots(each) {
+      if @swing[slot] is not none and not @on_trial.has(slot) { heard.push_unique(slot) }
+    }
   }
 
   errors = @errors_in(bar)
