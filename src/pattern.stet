@@ -3,6 +3,7 @@
 
 pub const max_bars = 4
 const max_steps_per_bar = 16
+pub const widest_swing = 0.5 / 3.0  // the most that any pattern's `max_swing` is
 
 pub type Pattern {
   pub readonly bars: Int,
@@ -88,7 +89,12 @@ pub fn Pattern.is_silent_in(self, bar: Int) -> Bool {
 }
 
 pub fn Pattern.silent_bars(self) -> Int {
-  @strokes.chunks(@steps_per_bar).list().count(bar => not bar.has(true))
+  var silent = 0
+  for bar in 0..@bars {
+    if @is_silent_in(bar) { silent += 1 }
+  }
+
+  silent
 }
 
 // How far swing may move a stroke, in bars. Any further than half a step, and it's another step.

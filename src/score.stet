@@ -106,7 +106,9 @@ fn Score.of(
 fn Score.measure(self, bar: Int) -> Measure { @measures[(bar - 1).floor_mod(@measures.size)] }
 
 // The pattern that's due in a bar, or after a rest.
-pub fn Score.pattern_at(self, bar: Int) -> read Pattern { @patterns[@measure(bar).pattern] }
+pub fn Score.pattern_at(self, bar: Int) -> read Pattern {
+  @patterns[if @has_changes() { @measure(bar).pattern } else { 0 }]
+}
 
 pub fn Score.has_changes(self) -> Bool { @patterns.size > 1 }
 
@@ -115,7 +117,7 @@ pub fn Score.least_swing(self) -> F64 {
   (@patterns.max_by(each => each.steps_per_bar) else panic("it has a pattern")).max_swing()
 }
 
-pub fn Score.is_rest(self, bar: Int) -> Bool { @measure(bar).is_rest }
+pub fn Score.is_rest(self, bar: Int) -> Bool { @has_form and @measure(bar).is_rest }
 
 // For each bar of a pass, whether it's a rest. It's empty if none is.
 pub fn Score.rests(self) -> List<Bool> {
@@ -140,6 +142,7 @@ pub fn Score.cycle_start(self, bar: Int) -> Int { bar - @measure(bar).bar }
 
 // Whether one pattern runs on through these bars, with no rest and without starting over early.
 pub fn Score.is_unchanged(self, first: Int, last: Int) -> Bool {
+  if not @has_form { return true }
   Measure { pattern, bar: offset, .. } = @measure(first)
   for bar in first..=last {
     due = Measure { pattern, bar: (offset + bar - first) % @patterns[pattern].bars }
@@ -180,6 +183,7 @@ pub fn Score.nearest_step(self, position: F64) -> Int {
 
 // Which step of its pattern's cycle a place is, if it's one at all.
 pub fn Score.step_of(self, place: Int) -> Int? {
+  if not @has_form { return (place - @places_per_bar).floor_mod(@pattern.slots()) }
   bar = @bar_of(place)
   Measure { pattern, bar: at, is_rest } = @measure(bar)
   steps = @patterns[pattern].steps_per_bar
@@ -192,15 +196,33 @@ pub fn Score.is_struck(self, place: Int) -> Bool {
   @step_of(place) is some(step) and @pattern_at(@bar_of(place)).is_struck(step)
 }
 
-// The stroke that's played at a position, if swing can have put one there.
-pub fn Score.stroke_at(self, position: F64) -> Int? {
-  // The next bar's steps may be longer, and so its downbeat may come earlier.
-  for place in [@nearest_step(position), nearest(position.ceil()) * @places_per_bar] {
-    is_near = (position - @position_of(place)).abs() <= @pattern_at(@bar_of(place)).max_swing()
-    if is_near and @is_struck(place) { return place }
-  }
+// The stroke that's played at a position, if swing can have put one there. A search spends most of
+// its time here.
+pub inline fn Score.stroke_at(self, position: F64) -> Int? {
+  if @has_form { return @written_stroke_at(position) }
+  place = nearest(position * F64(@places_per_bar))
+  is_near = (position - @position_of(place)).abs() <= @pattern.max_swing()
+  slot = (place - @places_per_bar).floor_mod(@pattern.slots())
+  if is_near and @pattern.is_struck(slot) { place } else { none }
+}
 
-  none
+fn Score.written_stroke_at(self, position: F64) -> Int? {
+  bar = nearest(position.floor())
+  into = position - F64(bar)
+  if @stroke_in(bar, into) is some(place) { return place }
+
+  // The next bar's steps may be longer, and so its downbeat may come earlier.
+  if 1.0 - into > pattern.widest_swing { none } else { @stroke_in(bar + 1, into - 1.0) }
+}
+
+// The stroke of a bar that swing can have put this far `into` it.
+inline fn Score.stroke_in(self, bar: Int, into: F64) -> Int? {
+  Measure { pattern: at, bar: offset, is_rest } = @measure(bar)
+  (due, steps) = (@patterns[at], @patterns[at].steps_per_bar)
+  step = nearest(max(into, 0.0) * F64(steps))
+  if is_rest or step == steps or not due.is_struck(offset * steps + step) { return none }
+  if (into - due.length_of(step)).abs() > due.max_swing() { return none }
+  bar * @places_per_bar + step * @places_per_bar / steps
 }
 
 // The struck places from `first` through `last`, in order.

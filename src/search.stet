@@ -38,6 +38,11 @@ data Span { first: Int, last: Int, due: Int, has_rest: Bool = false }
 
 fn Span.bars(self, score: Score) -> F64 { score.position_of(@last - @first) }
 
+// If there are so many `strikes` in it. Those in a rest don't count.
+fn Span.least_misses(self, strikes: Int) -> Int {
+  if @has_rest { @due - strikes } else { (@due - strikes).abs() }
+}
+
 // One way to read the strikes. `misses` counts the stray strikes and the empty places.
 data Reading {
   span: Span,
@@ -181,8 +186,10 @@ fn read_from(
       spans_from(score, twin, newest, expected)
     }
 
+    if tried.is_empty() { continue }
+    since = times[times.partition_point(time => time < twin)..]
     for span in tried {
-      since = times[times.partition_point(time => time < twin)..]
+      if span.least_misses(since.size) > min(least_misses, span.due / strokes_per_miss) { continue }
       for guess in span.guesses(score, twin, newest) {
         // There's no use in fitting a much worse one than the best so far.
         max_misses = min(least_misses, span.due / strokes_per_miss)
@@ -201,24 +208,20 @@ fn Expected.allows(self, length: Int, bars: F64) -> Bool {
   (F64(length) / bars / @grid.bar_length - 1.0).abs() <= tempo_range
 }
 
-// The twins have a swing of their own, which may be early or late.
+// The twins have a swing of their own, which may be early or late. If they're different strokes,
+// one may be each.
 fn Span.guesses(self, score: Score, twin: Int, newest: Int) -> List<Grid> {
-  (first_leans, last_leans) = (leans_at(score, @first), leans_at(score, @last))
+  most = min(swing_limit(score, @first), swing_limit(score, @last))
   is_same_stroke = score.slot_of(@first) == score.slot_of(@last)
-  var guesses = List<Grid>()
-  for lean in first_leans {
-    for last_lean in if is_same_stroke { [lean][..] } else { last_leans[..] } {
-      bar_length = F64(newest - twin) / (@bars(score) + (last_lean - lean))
-      guesses.push(Grid.through(score.position_of(@first) + lean, F64(twin), bar_length))
-    }
-  }
-
-  guesses
+  leans = [(0.0, 0.0), (-0.6, -0.6), (0.6, 0.6), (-0.6, 0.6), (0.6, -0.6)]
+  leans[..if is_same_stroke { 3 } else { 5 }].map(((first, last)) => {
+    bar_length = F64(newest - twin) / (@bars(score) + (last - first) * most)
+    Grid.through(score.position_of(@first) + first * most, F64(twin), bar_length)
+  })
 }
 
-fn leans_at(score: Score, place: Int) -> [F64; 3] {
-  most = score.pattern_at(score.bar_of(place)).max_swing()
-  [0.0, -0.6 * most, 0.6 * most]
+fn swing_limit(score: Score, place: Int) -> F64 {
+  score.pattern_at(score.bar_of(place)).max_swing()
 }
 
 // If the true twin was lost on the way, the true tempo hasn't been tried, and eleven even strokes
@@ -314,8 +317,9 @@ fn spans_to(score: Score, newest: Int, expected: Expected) -> List<Span> {
   spans = lasts.filter_map(last => span_to(score, last))
   if not score.has_changes() { return spans }
 
-  // If its twin was lost on the way, it could be outdone by a flawed reading of other patterns.
+  // If its twin was lost on the way, a likely one could be outdone by a flawed reading elsewhere.
   spans + spans.filter_map(span => {
+    if span.distance_from(score, newest, expected) > expected.grid.bar_length / 4.0 { return none }
     first = try score.strokes(span.first - score.places_per_bar, span.first - 1).last()
     Span { ..span, first, due: span.due + 1 }
   })
@@ -438,10 +442,6 @@ fn read_strikes(score: Score, times: [Int], span: Span, guess: Grid, max_misses:
   claim if result is some(reading) and is_rising(times) { places_once(reading.hits, times) }
 
   due = span.due
-  if due - times.size > max_misses or (times.size - due > max_misses and not span.has_rest) {
-    return none
-  }
-
   var hits = List<Hit>(), strays = 0
   for at, time in times {
     invariant if is_rising(times) { places_once(hits, times[..at]) }

@@ -315,36 +315,37 @@ fn Track.is_displaced_in(self, bar: Int) -> Bool {
   due.is_displaced(sounded)
 }
 
-// Each slot that was struck in a bar, and how late it was for its swing, in bars.
-fn Track.errors_in(self, bar: Int) -> List<(Int, F64)> {
-  @hits.filter_map(hit => {
-    if @score.bar_of(hit.place) != bar or not @score.is_struck(hit.place) { return none }
-    error = (hit.time() - @grid.time_at(try @swung_position(hit.place))) / @grid.bar_length
-    (try @score.slot_of(hit.place), error)
-  })
+// If a hit is in this bar, its slot and how late it was for its swing, in bars.
+fn Track.error_of(self, hit: Hit, bar: Int) -> (Int, F64)? {
+  if @score.bar_of(hit.place) != bar or not @score.is_struck(hit.place) { return none }
+  error = (hit.time() - @grid.time_at(try @swung_position(hit.place))) / @grid.bar_length
+  (try @score.slot_of(hit.place), error)
 }
 
-// Moves each stroke's swing toward how it was played in this bar. The pattern's total swing is kept
-// the same, or a section that rushed could have that learned as swing.
+// Moves each stroke's swing toward how it was played in this bar. The total swing of the bars
+// around it is kept the same, or a section that rushed could have that learned as swing.
 fn Track.learn_swing(edit self, bar: Int) {
   var heard = List<Int>()
-  for each in bar - 1..=bar + 1 {
+  around = if @score.has_changes() { 1 } else { 0 }
+  for each in bar - around..=bar + around {
     for slot in @score.struck_slots(each) {
       if @swing[slot] is not none and not @on_trial.has(slot) { heard.push_unique(slot) }
     }
   }
 
-  errors = @errors_in(bar)
-  for (struck, error) in errors {
-    if @on_trial.has(struck) { continue }
+  if not @on_trial.is_empty() {
+    @try_new_strokes(@hits.filter_map(hit => @error_of(hit, bar)))
+  }
+
+  for hit in @hits {
+    (struck, error) = @error_of(hit, bar) else continue
+    if not heard.has(struck) { continue }
     change = error / swing_memory
     for slot in heard {
       own = if slot == struck { change } else { 0.0 }
       @swing[slot] = @swing[slot].map(swing => swing + own - change / F64(heard.size))
     }
   }
-
-  if not @on_trial.is_empty() { @try_new_strokes(errors) }
 }
 
 // A new stroke is measured against the settled ones of its bar, so that their slip isn't its swing.

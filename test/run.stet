@@ -1,6 +1,7 @@
 // Plays the largest parade through the built server, over real sockets: 64 sections of 64 sensors,
 // and 64 trucks. One section rushes, and eight stumble all the time, which
 // keeps them searching. It begins with a backlog, and the server has to catch up with the clock.
+// It's then played again with a form, in which each section has 64 parts of one bar.
 import codec
 import exec
 import net
@@ -19,9 +20,14 @@ const max_bars = 120
 const rusher = 5
 const first_confused = 56
 const longest_pattern = "x.xxx.xxx.xxx.xx|xx.xx.xxx.xxx.xx|x.xxx.xxx.xxxx.x|xxx.xx.xx.xx.xxx"
+const parts = 64
 
 fn main() {
   port = settings.port("PORT") else panic("PORT isn't set")
+  for has_form in [false, true] { play_parade(port, has_form) }
+}
+
+fn play_parade(port: net.Port, has_form: Bool) {
   server = start_server(port)
   socket = net.connect("127.0.0.1", port)
   var director = listener.wrap_outgoing(socket.id(), 30s)
@@ -29,14 +35,15 @@ fn main() {
 
   command(edit director, "AUTH {token}")
   start = Clock.now().ms() - 1000 * backlog_bars
-  plan(edit director, udp, start)
+  plan(edit director, udp, start, has_form)
 
   began = Clock.monotonic()
   var sent = sections, bar = 1
   while start + 1000 * bar <= Clock.now().ms() {
     if bar > max_bars { panic("the server never caught up with the parade") }
     for section in 0..sections {
-      sent += play_bar(edit director, udp, start, section, bar, sent)
+      steps = if section >= first_confused { 12 } else if has_form { steps_in(bar) } else { 8 }
+      sent += play_bar(edit director, udp, start, section, bar, steps, sent)
     }
 
     bar += 1
@@ -44,7 +51,7 @@ fn main() {
 
   Log.line("{sent} reports in {Clock.monotonic() - began}")
   check_answers(edit director)
-  check_largest_plan(edit director)
+  check_largest_plan(edit director, has_form)
   if exec.stop(server, :term, 10s) is not :exited(0) { panic("the server didn't stop cleanly") }
 }
 
@@ -63,7 +70,7 @@ fn start_server(port: net.Port) -> exec.Child {
 }
 
 // Each section has a truck beside it.
-fn plan(edit director: listener.Connection, udp: net.Socket, start: Int) {
+fn plan(edit director: listener.Connection, udp: net.Socket, start: Int, has_form: Bool) {
   var positions = ""
   for section in 0..sections {
     rhythm = if section >= first_confused { longest_pattern } else { "xxxxxxxx" }
@@ -72,9 +79,25 @@ fn plan(edit director: listener.Connection, udp: net.Socket, start: Int) {
     positions.add("AT t{section} {start} {10 * section} 1\n")
   }
 
+  if has_form { write_parts(edit director) }
   command(edit director, "START {start} 120")
   send(udp, positions)
 }
+
+fn write_parts(edit director: listener.Connection) {
+  command(edit director, "FORM {parts}")
+  longest = longest_pattern.split('|').list()
+  for bar in 1..=parts {
+    command(edit director, "PART * {bar} {bar} {"x".repeat(steps_in(bar))}")
+    rhythm = List.filled_by(4, at => longest[(bar + at) % 4]).join("|")
+    for section in first_confused..sections {
+      command(edit director, "PART s{section} {bar} {bar} {rhythm}")
+    }
+  }
+}
+
+// Of a part, which has a stroke on every step.
+fn steps_in(bar: Int) -> Int { [8, 10, 6, 8][bar % 4] }
 
 // Returns how many strikes it sent. It waits for the server to count them, so none are dropped.
 fn play_bar(
@@ -83,9 +106,9 @@ fn play_bar(
   start: Int,
   section: Int,
   bar: Int,
+  steps: Int,
   sent_before: Int,
 ) -> Int {
-  steps = if section >= first_confused { 12 } else { 8 }
   gained = if section == rusher { 15 * max(bar - 12, 0) } else { 0 }
   var rng = random.stream(section, bar)
   for step in 0..steps {
@@ -119,8 +142,8 @@ fn check_answers(edit director: listener.Connection) {
   }
 }
 
-// Every section but the lead gets the longest name, and all get the most breaks.
-fn check_largest_plan(edit director: listener.Connection) {
+// Every section but the lead gets the longest name, and all get the most breaks and parts.
+fn check_largest_plan(edit director: listener.Connection, has_form: Bool) {
   for section in 1..sections {
     command(edit director, "REMOVE s{section}")
     command(edit director, "SECTION {section.zero_pad(32)} {longest_pattern}")
@@ -128,7 +151,15 @@ fn check_largest_plan(edit director: listener.Connection) {
 
   for bar in 999_001..=1_000_000 { command(edit director, "BREAK * {bar} {bar}") }
 
-  if ask(edit director, "PLAN").size != 1003 * sections + 3 { panic("the plan is incomplete") }
+  if has_form {
+    command(edit director, "FORM 1000")
+    for bar in 1..=parts {
+      command(edit director, "PART * {bar} {bar} {longest_pattern}")
+    }
+  }
+
+  lines = 1003 * sections + 3 + if has_form { parts * sections + 1 } else { 0 }
+  if ask(edit director, "PLAN").size != lines { panic("the plan is incomplete") }
 }
 
 fn send(udp: net.Socket, body: Str) {
