@@ -1965,3 +1965,80 @@ test "each strike is taken once, however the parts meet" (parts: [(Voice, Span);
     expect show.avenue.parade.hear(strike, show.avenue.now) == :repeated
   }
 }
+
+// ## The form beside the director's other commands
+
+test "a command that changes a section's score finds it afresh, and leaves the others alone" {
+  (command, afresh) = each(
+    ("PART tamborim 1 2 x...x...", "tamborim"),
+    ("FORM 64", "tamborim"),
+    ("UNPART *", "tamborim"),
+    ("PART lead 1 2 rest", "lead"),
+    ("FORM 32\nPART tamborim 17 32 xxxxxxxx\nUNPART lead", "nobody"),
+  )
+  var show = staged("{refrain}\nSECTION agogo x.xx.x..")
+  show.play_all(45, _ => 0.0)
+  show.avenue.go_to(44.5)
+  show.avenue.say(command)
+  for name in ["agogo", "lead", "tamborim"] {
+    unchanged = if afresh == "lead" { "playing" } else { "in_time" }
+    expect show.avenue.state(name) == if afresh == name { "finding" } else { unchanged }
+  }
+}
+
+test "a section may stay or move onto a new sound, wherever the jump comes in the form" {
+  set_time_limit(120s)
+  (jump, moved) = each((188, 0), (188, 188), (90, 90))
+  bar = 34 + 2 * each(0..16)
+  var show = staged("{refrain}\nTRUCK back")
+  show.avenue.put("back", 65.0)
+  show.play("lead", 1, bar + 40, _ => 0.0)
+  show.play("tamborim", 1, bar + 40, at => F64(if at < F64(bar) { 58 } else { 58 + moved }), 85.0)
+  show.avenue.go_unblamed_to(F64(bar))
+  show.avenue.say("DELAY back {jump}")
+  show.avenue.go_unblamed_to(F64(bar + 16))
+  for later in bar + 16..bar + 40 {
+    show.expect_verdict("tamborim", later, "in_time", 0)
+    expect (show.avenue.figure("HEARS tamborim", "truck back ", "lands") - jump + moved).abs() <= 3
+  }
+}
+
+test "a parade that leaps to a new tempo is found there, whatever part it has reached" {
+  from = F64(each(40, 46, 50, 62))
+  var show = staged("{refrain}\nPART lead 21 28 x.x.x.x.")
+  show.play_all(100, at => retimed(at, from, 140))
+  show.avenue.go_to(from - 0.5)
+  show.avenue.say("TEMPO 140")
+  show.avenue.go_to(99.5 + retimed(99.5, from, 140) / 1000.0)
+  expect show.avenue.states() == ["in_time", "in_time"]
+  expect show.avenue.figure("STATUS", "parade ", "bar") == 99
+}
+
+test "after a long rest, a section has a verdict in its eighth bar, or its tenth at first" {
+  var show = staged(with_chocalho)
+  show.play_all(64, _ => 0.0)
+  for bar in 17..=64 {
+    is_judged = show.state_in("chocalho", bar) == "in_time"
+    expect (bar, is_judged) == (bar, 26 <= bar <= 32 or bar >= 56)
+  }
+}
+
+test "whatever is played in a rest does the section no harm" {
+  length = each(1, 2, 3, 8)
+  var show = staged("{refrain}\nPART tamborim 3 {2 + length} rest")
+  show.play_all(96, _ => 0.0)
+  solo = each("xxxxxxxx", "xxxxx", "x..x..x.|x.x.x...")
+  for pass in 0..3 {
+    show.misplay("tamborim", solo, 32 * pass + 3, 32 * pass + 2 + length)
+  }
+
+  show.avenue.go_unblamed_to(96.0)
+  show.expect_verdict("tamborim", 96, "in_time", 0)
+}
+
+test "a server that's sent the plan has the same form" {
+  var show = staged("{refrain}\nPART * 3 4 rest\nBREAK tamborim 5 6")
+  show.avenue.go_to(35.5)
+  again = show.avenue.restarted()
+  expect again.ask("PLAN") == show.avenue.ask("PLAN") and again.states() == ["on_break", "on_break"]
+}
