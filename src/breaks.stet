@@ -66,6 +66,23 @@ pub fn Breaks.cancel(edit self, bar: Int, time: Int) {
 
 // Changes the rests at `time`, which is in `bar`.
 pub fn Breaks.set_rests(edit self, take rests: List<Bool>, bar: Int, time: Int) {
+  claim @rests == rests and @planned == old @planned
+
+  // **The past stands.** If a rest has gone by, it or a later one stays excused.
+  claim every rest: Int {
+    if rest <= bar and (old self).is_rest(rest) {
+      @is_rest(rest) or @taken.any(each => each.first <= bar and rest <= each.last)
+    }
+  }
+
+  // So does all that was excused before, and no bar but one of a rest that has gone by is added.
+  claim every each: Int {
+    (if spans(old @taken, each) { spans(@taken, each) })
+      and if spans(@taken, each) {
+        spans(old @taken, each) or (each <= bar and (old self).is_rest(each))
+      }
+  }
+
   if rests == @rests { return }
   if @latest_rest(0, bar) is some(last) {
     var first = last
@@ -89,7 +106,9 @@ fn keep(edit breaks: List<Break>, added: Break) {
   breaks.push(added)
 }
 
-fn spans(breaks: [Break], bar: Int) -> Bool { breaks.any(each => each.first <= bar <= each.last) }
+pub fn spans(breaks: [Break], bar: Int) -> Bool {
+  breaks.any(each => each.first <= bar <= each.last)
+}
 
 pub fn Breaks.is_rest(self, bar: Int) -> Bool {
   bar >= 1 and not @rests.is_empty() and @rests[(bar - 1) % @rests.size]

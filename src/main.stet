@@ -21,6 +21,10 @@ claim never uses Judge.compare except [Section.compare]
 claim never uses Judge.skip except [Section.compare]
 claim never uses Judge.settle_early except [Section.compare]
 
+// Only the director's commands have a section judged afresh, so no change in the song does.
+claim never uses Section.judge_afresh except [talk.apply]
+claim never uses Section.change_score except [talk.apply]
+
 // A strike is only given a place by the two functions that keep up the mark.
 claim never uses count_strike except [Track.add]
 claim never uses Track.add except [Section.follow]

@@ -14,7 +14,11 @@ pub type Form = Int where 1 <= it <= 1000
 
 pub fn pass_of(form: Form, bar: Int) -> Int { (bar - 1).floor_div(form) + 1 }
 
-pub fn bar_in_pass(form: Form, bar: Int) -> Int { (bar - 1).floor_mod(form) + 1 }
+pub fn bar_in_pass(form: Form, bar: Int) -> Int {
+  claim 1 <= result <= form and (pass_of(form, bar) - 1) * form + result == bar
+
+  (bar - 1).floor_mod(form) + 1
+}
 
 // What's played in some bars of each pass. With no pattern, it's a rest.
 pub data Part { bars: Break, pattern: Pattern? }
@@ -23,6 +27,19 @@ pub type Misfit = no_form | bad_bars | overlap | full
 
 // Returns the parts with one more, which replaces any that has the same bars.
 pub fn with_part(parts: [Part], added: Part) -> List<Part> fails Misfit {
+  // **Parts.** One is refused just if it shares some of another's bars, or there would be over 64.
+  claim fails
+    == (parts.any(
+      each => each.bars != added.bars
+        and each.bars.first <= added.bars.last
+        and added.bars.first <= each.bars.last
+    ) or parts.count(each => each.bars != added.bars) >= 64)
+  claim if succeeds {
+    result.size <= 64 and every each: Part {
+      result.has(each) == (each == added or (parts.has(each) and each.bars != added.bars))
+    }
+  }
+
   others = parts.filter(each => each.bars != added.bars)
   if others.any(each => each.bars.overlaps(added.bars)) { fail :overlap }
   if others.size >= max_parts { fail :full }
@@ -40,7 +57,7 @@ pub type Score {
   patterns: List<Pattern>,  // those that are ever due
   measures: List<Measure>,  // for each bar of a pass, or else of the pattern
   points: List<Int>,        // the places in a bar that any of them has a step at
-}
+} where not measures.is_empty() and measures.all(each => 0 <= each.pattern < patterns.size)
 
 pub fn Score.new(take pattern: Pattern, form: Form?, take parts: List<Part>) -> Score fails Misfit {
   length = form else {

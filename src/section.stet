@@ -50,6 +50,12 @@ pub type Section {
   claim every method except [change_score] {
     every bar: Int { @breaks.is_rest(bar) == (old @breaks).is_rest(bar) }
   }
+  // Nothing but a START ends the excuse for a break or a rest that has gone by and been canceled.
+  claim every method except [start_again] {
+    every bar: Int {
+      if breaks.spans(old @breaks.taken, bar) { breaks.spans(@breaks.taken, bar) }
+    }
+  }
   // **The mark** never goes back, until a START forgets every strike.
   claim every method except [start_again] { @matched_until >= old @matched_until }
 
@@ -65,6 +71,15 @@ pub fn Section.start_again(edit self) {
 
 // At `time` the section is in `bar`, which may be behind the parade's `first_bar`.
 pub fn Section.change_score(edit self, take score: Score, first_bar: Int, bar: Int, time: Int) {
+  // **Rests.** It's not lost for twelve bars after a rest that it has had, whatever replaces that.
+  claim every rest: Int {
+    every later: Int {
+      if (old @breaks).is_rest(rest) and rest <= bar <= later <= rest + 12 {
+        @footing(later, false) is not :lost
+      }
+    }
+  }
+
   @breaks.set_rests(score.rests(), bar, time)
   self = Section {
     ..Section.new(Frozen.of(score), @breaks, first_bar),
@@ -184,6 +199,9 @@ pub fn Section.follow(edit self, time: Int) -> Fate? {
   claim Track.add.calls.size <= 1
   claim if Track.add returned :matched(_) { result == :matched and time <= @matched_until }
 
+  // **Changes.** Whatever bar it has reached, its feel and its verdict carry on.
+  claim identical(@judge, old @judge)
+
   // The Track is told of all of the section's breaks.
   claim before Track.add(_, struck, breaks) { struck == time and breaks == old @breaks }
 
@@ -230,6 +248,9 @@ pub fn Section.search(
   } else {
     identical(self, old self)
   }
+
+  // Nor does finding it again, in whatever pattern, touch its feel or its verdict.
+  claim identical(@judge, old @judge)
 
   // **No second place.** A search never reads a strike that's already been given a place.
   claim before search.find_beat(_, given, _, _) {
