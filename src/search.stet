@@ -4,6 +4,8 @@
 // gives the tempo whatever the swing. The search tries each earlier strike as the newest one's
 // twin, and each stroke as the one that they both played, and keeps the reading that fits best.
 // In a form, the stroke four bars before may be another one, so both ends are tried for swing.
+part changes
+
 import ./grid { Grid, nearest }
 import ./pattern { Pattern }
 import ./score { Score }
@@ -11,8 +13,6 @@ import ./sensor { is_rising }
 import ./track { Hit, Track }
 
 pub const max_span_bars = 32  // enough for eight single bars with two bars' rest after each
-const max_bars_out = 2  // how far from where it's expected a section is looked for, in a form
-const miss_cost = 25.0  // how many milliseconds of roughness are as bad as a miss
 const tempo_range = 0.1  // how far the tempo may be from what's expected
 pub const tie = 1.5  // Fits are equal within this many milliseconds, since times are rounded.
 
@@ -93,34 +93,12 @@ pub fn find_beat(
   // Wait if the best isn't good enough. The next best may be the same pattern in the wrong place.
   if not best.is_convincing(score) { return none }
 
-  // A flawed reading has to wait until the slowest tempo has had its chance too. So does one across
-  // a change, unless it's the nearest, since few strokes may come twice to show that it's flawed.
-  is_unchanged = score.is_unchanged(score.bar_of(best.span.first), score.bar_of(best.span.last))
-  distance = best.span.distance_from(score, newest, expected)
-  nearer = spans.filter(span => span.distance_from(score, newest, expected) < distance)
-  longest = (nearer + [best.span]).max_by(span => span.last - span.first) else panic("it has one")
-  has_tried_all =
-    F64(newest - times[0]) >= longest.bars(score) * expected.grid.bar_length * (1.0 + tempo_range)
-  if not has_tried_all and (best.misses > 0 or not (is_unchanged or nearer.is_empty())) {
-    return none
-  }
-
+  if not best.has_waited(spans, score, times, expected) { return none }
   if best.has_rival(spans, score, times, expected) { return none }
 
-  // A form may fit best whole repeats away, only because that puts a lost strike in a gap, or a
-  // missed change out of sight. Two spans give a change that comes often the chance to show twice.
-  var other_counts: List<Int>? = none
-  if score.has_form {
-    earliest = nearest(best.grid.time_at(score.position_of(2 * best.span.first - best.span.last)))
-    heard = times[times.partition_point(time => time < earliest)..]
-    others = best.other_counts(score, heard)
-    doubts = others + best.unchanged_counts(score, heard, expected)
-    if doubts.any(places => best.is_nearer_by(places, score, expected)) { return none }
-    if not is_unchanged { other_counts = others }
-  }
-
+  others = if score.has_form { try best.other_counts(score, times, expected) } else { [] }
   var found = Track.new(score, best.grid, best.swing, best.hits, best.grid.bar_at(newest))
-  found.other_counts = other_counts
+  if not best.is_unchanged(score) { found.other_counts = others }
   if best.gaps_from(known).is_empty() {
     found.is_adrift = known.any(swing => swing is not none)
   } else {
@@ -130,37 +108,23 @@ pub fn find_beat(
   found
 }
 
+// A flawed reading has to wait until the slowest tempo has had its chance too. So does one across a
+// change, unless it's the nearest, since few strokes may come twice to show that it's flawed.
+fn Reading.has_waited(self, spans: [Span], score: Score, times: [Int], expected: Expected) -> Bool {
+  newest = times[times.size - 1]
+  distance = @span.distance_from(score, newest, expected)
+  nearer = spans.filter(span => span.distance_from(score, newest, expected) < distance)
+  if @misses == 0 and (@is_unchanged(score) or nearer.is_empty()) { return true }
+  longest = (nearer + [@span]).max_by(span => span.last - span.first) else panic("it has one")
+  F64(newest - times[0]) >= longest.bars(score) * expected.grid.bar_length * (1.0 + tempo_range)
+}
+
+fn Reading.is_unchanged(self, score: Score) -> Bool {
+  score.is_unchanged(score.bar_of(@span.first), score.bar_of(@span.last))
+}
+
 fn Span.distance_from(self, score: Score, newest: Int, expected: Expected) -> F64 {
   expected.distance_of(F64(newest) - expected.grid.time_at(score.position_of(@last)))
-}
-
-// Across changes, few strokes may come twice, so a reading in the wrong place can avoid a miss by
-// taking more swing. This keeps those that need about the least of both.
-fn keep_smoothest(edit readings: List<Reading>) {
-  least = readings.min_by(reading => reading.cost())?.cost() else return
-  readings.retain(reading => reading.cost() < least + miss_cost)
-}
-
-fn Reading.cost(self) -> F64 { @roughness() + miss_cost * F64(@misses) }
-
-// For each stroke that has been heard before, how much later it's swung than it was then.
-fn Reading.gaps_from(self, known: [F64?]) -> List<F64> {
-  var gaps = List<F64>()
-  for slot, each in known {
-    if (@swing[slot], each) is (some(now), some(before)) { gaps.push(now - before) }
-  }
-
-  gaps
-}
-
-// The middle of its strokes is somewhere else in each pattern. So this puts the beat where the
-// strokes that have been heard before have the swing that they had then.
-fn Reading.align(edit self, known: [F64?]) {
-  gaps = @gaps_from(known)
-  if gaps.is_empty() { return }
-  gap = gaps.sum() / F64(gaps.size)
-  @grid = @grid.recounted(-gap)
-  @swing = @swing.map(each => each.map(swing => swing - gap))
 }
 
 // Tries each of `twins` as the first of a span that ends with the newest strike. With a form,
@@ -242,59 +206,6 @@ fn Reading.has_rival(self, spans: [Span], score: Score, times: [Int], expected: 
   false
 }
 
-// The other counts at which the strikes fit nearly as well, as places further on. They're whole
-// bars, or whole repeats of the patterns that it has read.
-fn Reading.other_counts(self, score: Score, heard: [Int]) -> List<Int> {
-  furthest = max_bars_out * score.places_per_bar
-  var shifts = Set<Int>()
-  repeats = @bars_played(score).map(bar => score.pattern_at(bar).repeat() * score.step_in(bar))
-  for repeat in repeats + [score.places_per_bar] {
-    for shift in repeat..=furthest by repeat { shifts.extend([shift, -shift]) }
-  }
-
-  doubtful = misses_on(score, @grid, heard, score.least_swing()) + 1
-  shifts.keys().filter(shift => {
-    misses_on(score, @grid.recounted(score.position_of(shift)), heard, score.least_swing())
-      <= doubtful
-  })
-}
-
-// The same, for a section that has missed the changes and kept to one of those patterns.
-fn Reading.unchanged_counts(self, score: Score, heard: [Int], expected: Expected) -> List<Int> {
-  doubtful = misses_on(score, @grid, heard, score.least_swing()) + 1
-  @bars_played(score).filter_map(bar => {
-    pattern = score.pattern_at(bar)
-    beat = @grid.recounted(F64(1 - score.cycle_start(bar)))
-    if misses_on(Score.plain(pattern), beat, heard, score.least_swing()) > doubtful { return none }
-    repeat = pattern.length_of(pattern.repeat()) * @grid.bar_length
-    expected.repeats_in(@lateness(score, expected), repeat) * pattern.repeat() * score.step_in(bar)
-  })
-}
-
-// Whether counting it so many `places` further on would put it nearer to where it's expected.
-fn Reading.is_nearer_by(self, places: Int, score: Score, expected: Expected) -> Bool {
-  late = @lateness(score, expected)
-  moved = late - score.position_of(places) * @grid.bar_length
-  expected.distance_of(moved) < expected.distance_of(late) - tie
-}
-
-// The stray strikes and the empty places, if the section's beat were `beat`. A strike has to be
-// within `margin` bars of its stroke.
-fn misses_on(score: Score, beat: Grid, times: [Int], margin: F64) -> Int {
-  var hit = Set<Int>(), strays = 0
-  for time in times {
-    position = beat.position_at(time)
-    is_hit = score.stroke_at(position) is some(place)
-      and (position - score.position_of(place)).abs() <= margin
-      and hit.add(place)
-    if not is_hit and not score.is_rest(beat.bar_at(time)) { strays += 1 }
-  }
-
-  first = score.nearest_step(beat.position_at(times[0]))
-  last = score.nearest_step(beat.position_at(times[times.size - 1]))
-  strays + score.strokes(first, last).count(place => not hit.has(place))
-}
-
 // With no form, a span is whole cycles, and may begin within half a cycle of where it's expected.
 fn spans_from(score: Score, twin: Int, newest: Int, expected: Expected) -> List<Span> {
   bars = bars_needed(score.pattern)
@@ -302,62 +213,6 @@ fn spans_from(score: Score, twin: Int, newest: Int, expected: Expected) -> List<
   due = score.pattern.strokes_per_cycle() * bars / score.pattern.bars + 1
   strokes_near(score, twin, expected, _ => score.pattern.slots() / 2)
     .map(first => Span { first, last: first + bars * score.places_per_bar, due })
-}
-
-// In a form, each stroke that the newest strike may be has a span of its own.
-fn spans_to(score: Score, newest: Int, expected: Expected) -> List<Span> {
-  lasts = strokes_near(score, newest, expected, pattern => {
-    if expected.is_count_unsure {
-      max_bars_out * pattern.steps_per_bar
-    } else {
-      pattern.slots() / 2 + 1
-    }
-  })
-
-  spans = lasts.filter_map(last => span_to(score, last))
-  if not score.has_changes() { return spans }
-
-  // If its twin was lost on the way, a likely one could be outdone by a flawed reading elsewhere.
-  spans + spans.filter_map(span => {
-    if span.distance_from(score, newest, expected) > expected.grid.bar_length / 4.0 { return none }
-    first = try score.strokes(span.first - score.places_per_bar, span.first - 1).last()
-    Span { ..span, first, due: span.due + 1 }
-  })
-}
-
-// It goes back four bars with a stroke in them, or two cycles if each step has its own swing. It
-// goes further if too few strokes come twice to show the tempo, and may cross a short rest.
-fn span_to(score: Score, last: Int) -> Span? {
-  (last_bar, bar_size) = (score.bar_of(last), score.places_per_bar)
-  var played = 0, sounded = 0, has_rest = false
-  for back in 1..=max_span_bars {
-    bar = last_bar - back
-    if score.is_rest(bar) {
-      if score.back_from_long_rest(last_bar, back) is not none { return none }
-      has_rest = true
-      continue
-    }
-
-    strokes = score.strokes(bar * bar_size, (bar + 1) * bar_size - 1)
-    played += 1
-    if not strokes.is_empty() { sounded += 1 }
-    is_enough = if score.has_changes() {
-      sounded >= 4 or played >= 8
-    } else {
-      played >= bars_needed(score.pattern_at(bar))
-    }
-
-    if not is_enough { continue }
-    first = strokes.last_where(place => place <= last - back * bar_size)
-      else strokes.first()
-      else continue
-    slots = score.strokes(first, last).map(place => score.slot_of(place))
-    if slots.size - Set.of(slots).size >= 2 {
-      return Span { first, last, due: slots.size, has_rest }
-    }
-  }
-
-  none
 }
 
 // The struck places within so many `steps` of each place where a strike is expected.
