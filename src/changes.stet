@@ -99,12 +99,16 @@ fn Reading.align(edit self, known: [F64?]) {
 // fit best whole repeats away, only because that puts a lost strike in a gap, or a missed change
 // out of sight.
 fn Reading.other_counts(self, score: Score, times: [Int], expected: Expected) -> List<Int>? {
-  // Two spans give a change that comes often the chance to show twice.
-  earliest = nearest(@grid.time_at(score.position_of(2 * @span.first - @span.last)))
-  heard = times[times.partition_point(time => time < earliest)..]
+  heard = times[@evidence_from(score, times)..]
   others = @fitting_counts(score, heard)
   doubts = others + @unchanged_counts(score, heard, expected)
   if doubts.any(places => @is_nearer_by(places, score, expected)) { none } else { others }
+}
+
+// The first strike in the last two spans, which give a frequent change the chance to show twice.
+fn Reading.evidence_from(self, score: Score, times: [Int]) -> Size {
+  earliest = nearest(@grid.time_at(score.position_of(2 * @span.first - @span.last)))
+  times.partition_point(time => time < earliest)
 }
 
 // The counts at which the strikes fit nearly as well, as places further on. They're whole

@@ -98,7 +98,13 @@ pub fn find_beat(
 
   others = if score.has_form { try best.other_counts(score, times, expected) } else { [] }
   var found = Track.new(score, best.grid, best.swing, best.hits, best.grid.bar_at(newest))
-  if not best.is_unchanged(score) { found.other_counts = others }
+  if not score.is_unchanged(
+    best.grid.bar_at(times[best.evidence_from(score, times)]),
+    found.found_in,
+  ) {
+    found.other_counts = others
+  }
+
   if best.gaps_from(known).is_empty() {
     found.is_adrift = known.any(swing => swing is not none)
   } else {

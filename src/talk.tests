@@ -1822,6 +1822,17 @@ test "a section whose changes show where it is has a vote, though its pattern ha
   show.expect_together(100, 88, 0, each(300, 600, -300))
 }
 
+test "so has one whose only change came just before the bars that it was found in" {
+  var show = staged("""
+    SECTION lead x...x...
+    SECTION agogo x.xx.x..|x.x..x..
+    SECTION cuica x...x..x
+    FORM 13
+    PART agogo 2 13 x..xx..x
+    """)
+  show.expect_together(30, 30, -551, 0)
+}
+
 test "a count that nobody could correct at first gets nobody blamed when a change shows it" {
   who = each("lead", "caixa", "*")
   (own, later, late) = each(
