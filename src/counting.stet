@@ -14,6 +14,11 @@ data Entry {
   polled_at: Int,
 }
 
+// The bar whose pattern the lead was found in. Its last strike may have been a change's first.
+fn Entry.lead_bar(self) -> Int { middle_bar(@since, @found_in) }
+
+fn middle_bar(first: Int, last: Int) -> Int { (first + last) / 2 }
+
 // Call it when the lead has been found by a search around `due`, or a strike of its has been
 // followed.
 fn Parade.notice_entry(edit self, due: Grid, time: Int, was_searched: Bool) {
@@ -24,22 +29,17 @@ fn Parade.notice_entry(edit self, due: Grid, time: Int, was_searched: Bool) {
   if due_in <= @counted_from { return }
   if not was_searched and (@entry is not none or lead.last_good_bar >= due_in) { return }
 
-  pattern = lead.pattern_at(found_in)
-  bars_read = if was_searched { search.bars_needed(pattern) } else { 0 }
+  bars_read = if was_searched { search.bars_needed(lead.pattern_at(found_in)) } else { 0 }
+  since = max(due_in, found_in - bars_read)
+  pattern = lead.pattern_at(middle_bar(since, found_in))
   first = beat.position_at(time) - F64(bars_read)
   poll = Poll.new(pattern, beat.time_at(first) - due.time_at(first) > search.tie)
-  @entry = Entry {
-    due_in,
-    since: max(due_in, found_in - bars_read),
-    found_in,
-    poll,
-    polled_at: time,
-  }
+  @entry = Entry { due_in, since, found_in, poll, polled_at: time }
 }
 
 // The bar whose pattern a section votes and is moved by.
 fn Parade.voting_bar(self, entry: Entry, name: Name) -> Int {
-  if @lead == name { entry.found_in } else { @sections.at(name).placed_in() else entry.found_in }
+  if @lead == name { entry.lead_bar() } else { @sections.at(name).placed_in() else entry.found_in }
 }
 
 fn Parade.voting_pattern(self, entry: Entry, name: Name) -> read Pattern {
@@ -48,7 +48,7 @@ fn Parade.voting_pattern(self, entry: Entry, name: Name) -> read Pattern {
 
 // Whether some count of the lead's would sound different to this section.
 fn Parade.could_tell(self, entry: Entry, name: Name) -> Bool {
-  (lead, section) = (@lead_section().pattern_at(entry.found_in), @sections.at(name))
+  (lead, section) = (@lead_section().pattern_at(entry.lead_bar()), @sections.at(name))
   has_changes = if section.placed_in() is none {
     not section.score.is_unchanged(entry.since, entry.since + 2 * together_bars)
   } else {
@@ -158,7 +158,7 @@ data Move { places: Int, miss: Int }
 // One that was found across a change can only go where that fitted too.
 fn Parade.move_of(self, entry: Entry, name: Name, steps: Int) -> Move? {
   (lead, section) = (@lead_section(), @sections.at(name))
-  (lead_pattern, pattern) = (lead.pattern_at(entry.found_in), @voting_pattern(entry, name))
+  (lead_pattern, pattern) = (lead.pattern_at(entry.lead_bar()), @voting_pattern(entry, name))
   counted = (try lead.beat_at(entry.polled_at)).recounted(lead_pattern.length_of(steps))
   beat = try section.beat_at(entry.polled_at)
   delay = try @sound_delay(name)
@@ -198,7 +198,7 @@ fn Parade.decide_count(edit self) {
     @sections.at_to_edit(name).recount(move.places, due_in, entry.since)
   }
 
-  bars = @lead_section().pattern_at(entry.found_in).length_of(steps)
+  bars = @lead_section().pattern_at(entry.lead_bar()).length_of(steps)
   if edit @run is some(run) { run.pulse = run.pulse.recounted(bars) }
 }
 
@@ -219,8 +219,7 @@ fn Parade.reopen_count(edit self, name: Name, time: Int) {
   if @entry is not none
       or not earlier.poll.has_heard(name)
       or section.score.is_unchanged(section.last_good_bar - 1, bar)
-      or section.judge.trend?.verdict is some(:rushing | :dragging)
-      or @lead_section().pattern_at(bar) != @lead_section().pattern_at(earlier.found_in) {
+      or section.judge.trend?.verdict is some(:rushing | :dragging) {
     return
   }
 
@@ -233,6 +232,8 @@ fn Parade.reopen_count(edit self, name: Name, time: Int) {
     polled_at: time,
   }
 
+  lead = @lead_section()
+  if lead.pattern_at(entry.lead_bar()) != lead.pattern_at(earlier.lead_bar()) { return }
   misses = entry.poll.places.filter_map(place => @move_of(entry, name, place.steps)?.miss)
   if misses is [first, ..] and first > drift.tolerance and misses.any(it => it <= drift.tolerance) {
     @entry = entry
@@ -246,7 +247,7 @@ fn Parade.drop_miscounted_beats(edit self, run: Run, time: Int) {
   beat = lead.beat_at(time) else return
   bar = beat.bar_at(time)
   earlier = @untested_entry(bar) else return
-  before = lead.pattern_at(earlier.found_in)
+  before = lead.pattern_at(earlier.lead_bar())
   moved = (beat.position_at(time) - run.pulse.position_at(time)).abs()
   if lead.pattern_at(bar) == before or moved <= before.max_swing() { return }
   for name in @sections.keys() {

@@ -1833,6 +1833,16 @@ test "so has one whose only change came just before the bars that it was found i
   show.expect_together(30, 30, -551, 0)
 }
 
+test "a lead that's found just as it reaches a change is counted by the pattern before" {
+  var show = staged("""
+    SECTION lead x..x..x.|x.x.x...
+    SECTION agogo x.xx.x..
+    FORM 5
+    PART lead 2 5 x.x.x.x.
+    """)
+  show.expect_together(30, 30, 25 * each(-24..=24), 0)
+}
+
 test "a count that nobody could correct at first gets nobody blamed when a change shows it" {
   who = each("lead", "caixa", "*")
   (own, later, late) = each(
