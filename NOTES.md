@@ -1,7 +1,8 @@
 # Notes
 
 ## Open questions about the spec
-None.
+- **Should an even part clear a drift that has stopped at a whole step?** The rule for resting at a repeat, going by the pattern that's due, says so, and rule 9 says not. Rule 9 wins: a rush of 125 ms that a shaped pattern showed stays a rush through `xxxxxxxx`. The cost is that a section that snaps back by just that much in the even part stays blamed until its next shaped one.
+- **May the count be corrected in two more cases, to keep rule 9?** It is now, though the vote is otherwise held once, and a small miscount at the start is left. A change may show what no section could tell when the lead came in, and they then vote again. And if the lead has more than one pattern, only half as much is put down to feel, so a section that sits 100 ms behind an even lead may move the count.
 
 ## Rules that must always hold
 1. Our steady swing is never reported as drift.
@@ -54,10 +55,14 @@ None.
 - Sensors that are new when 4,096 are known are refused, until a START or a REMOVE makes room. That includes their positions, and those heard before the downbeat count too.
 
 ## The song's form
-- The form repeats from the parade's bar 1, and follows its count of bars, also when that's corrected. A part counts from its first bar, and the SECTION pattern from the top of the pass.
-- A section reaches each change by its own beat. Its beat, its feel and its drift carry on, and so do everyone's when the lead reaches one.
-- A section swings a point of the bar the same way in all its patterns. A point that it hasn't struck before takes its swing from how it's first played.
-- A beat is found across parts of any length, and across rests of one or two bars.
-- A rest follows every rule of a planned break, but UNBREAK leaves it alone. A BREAK overrides any part.
-- A rule that depends on a pattern goes by the one that's due. Missing a change is playing a wrong pattern.
-- FORM, PART and UNPART treat the sections that they change as SECTION does.
+- FORM, PART and UNPART leave a section alone if they don't change what it's written to play. So does a FORM that its only pattern comes round with, or a PART that it already has. Changing the lead's parts has everyone judged afresh.
+- A PART that's both outside the form and overlapping is `bad_bars`. With `*`, it's refused for everyone if it's refused for one.
+- When a section's rests are changed, the latest one stays excused as far as it had gone, like a canceled break.
+- A rule that depends on a pattern goes by the one that's due, and in a rest by the one that comes next.
+- A section with just one pattern, even with rests, has a swing for each of its steps, as with no form. With more, it has one for each point of the bar.
+- A new point's swing is averaged over its first four good bars, against the known points of those bars. If there are none, the section is taken to be where it was, with any drift that it had, provided that's within half a step. That goes for coming in on new points after a rest too.
+- With more than one pattern, a beat is found from four bars that have a stroke, or more if few points come twice. Two rests that meet count as one. A search never crosses a BREAK.
+- A section is only placed whole repeats from where it's expected if its changes plainly show that, and if it isn't just keeping to one pattern. It's looked for within half a cycle, or within two bars when the lead has just come in.
+- A drift that an earlier pattern showed to be real isn't counted over while it stays within 10 ms of what it was at the change.
+- A section that's found across a change votes for the counts that its strikes fit. If a change within a pass or so puts a section that was in time whole repeats out, the sections vote again, among the places that tied. If the lead's own change shows it to be miscounted, everyone is found afresh.
+- If the lead has more than one pattern, a section with no feel yet counts as in time in a vote with half of what swing could explain.

@@ -79,13 +79,16 @@ Send `AUTH token`, and then one command on each line. The reply is `OK` or `ERR 
 | `REMOVE name` | Removes a truck, or a section other than the lead |
 | `BREAK name first last` | The section leaves its pattern for these bars. `*` is every section that there is now |
 | `UNBREAK name` | Cancels its breaks, or with `*` everyone's. One that has begun ends in this bar, and the bars that have gone by stay excused |
+| `FORM bars` | The song's length, from 1 to 1,000 bars. `FORM none` removes it and every part |
+| `PART name first last pattern` | The section, or with `*` every one that there is now, plays this in those bars of each pass. `rest` in place of a pattern makes them a planned break |
+| `UNPART name` | Removes its parts, or with `*` everyone's |
 | `AIR celsius` | Sets the speed of sound. At first it's 25 |
 | `START time tempo` | Gives the downbeat of bar 1, or `now`, and 40 to 240 beats a minute. It forgets what was played before |
 | `TEMPO tempo` | Changes the tempo that the director wants |
 
 | Anyone's command | Meaning |
 |-|-|
-| `STATUS` | Each section's state, and where a rush `began` |
+| `STATUS` | Each section's state, and where a rush `began`. With a form, the first line ends like `pass=2 form_bar=5` |
 | `HEARS section` | Its `cue`, and for each other section and truck, how long the `sound` takes and how long after its own beat that one `lands` |
 | `DELAYS` | For each truck, the worst `echo` between it and the lead among the sections that follow it, the delay to `suggest`, and the `echo_then`. The line may end with `stale` |
 | `DELAY truck ms` | Records the delay that the crew has set on a truck |
@@ -98,11 +101,29 @@ Send `AUTH token`, and then one command on each line. The reply is `OK` or `ERR 
 | `playing` | It has the beat, but no recent verdict, as in its first bars or while the lead is out |
 | `finding` | It's due to play, and its beat is being looked for |
 | `lost` | That has gone on for 12 bars, or up to 16 with a long pattern |
-| `on_break` | It's in a planned break |
+| `on_break` | It's in a planned break or a rest |
 
 A position is stale when the time in its latest report is over 10 seconds before the server's clock. It's still used, but a truck's line in DELAYS then ends with the stale ones among that truck, the lead and the truck's followers, as in `stale=back,caixa`. So does a `no_listeners` line, but not a `no_position` one. A fresh report clears the mark, so a section on a break should send AT.
 
-There's room for 64 sections, 64 trucks, 4,096 sensors and 1,000 breaks in each section.
+There's room for 64 sections, 64 trucks, 4,096 sensors, and 1,000 breaks and 64 parts in each section.
+
+### The song's form
+    SECTION tamborim x..x..x.|x.x.x...
+    FORM 32
+    PART tamborim 17 28 xxxxxxxx
+    PART * 29 32 rest
+
+The song repeats from the parade's bar 1, and each time through is a pass. A part counts from its `first` bar, is cut off after its `last`, and may have any number of steps that a pattern may. In other bars a section plays its SECTION pattern, counted from the top of the pass. A part with the same bars as another replaces it. A command is refused with `no_form`, `overlap`, `full`, or `bad_bars` for a bad length or a part that would lie outside the form, and then changes nothing.
+
+SECTION and START keep the parts, and PLAN lists them. After START, FORM, PART and UNPART take effect at once, and a section that they change is found and judged afresh, as after SECTION.
+
+A section that plays what's written keeps its beat and its verdict through each change, and so does everyone when the lead reaches one. One that misses a change is playing a wrong pattern. A rest follows every rule of a planned break, but UNBREAK leaves it alone. BREAK goes by the parade's bars, and overrides any part.
+
+A beat is found across parts as short as one bar, and across rests of one or two. **After a longer rest, a section has to play for eight or nine bars to get a verdict,** or 12 with a pattern of four bars. It takes up to four more the first time, when its feel is learned. One that plays less than that between long rests may never get one.
+
+**Strikes can't tell a new pattern's swing from a slip at the change.** So a section is taken to swing a point of the bar the same way in all its patterns, and a point that it hasn't struck before takes its swing from how it's first played. If it swings one pattern differently, that reads as a slip. If it slips by up to half a step just as it first plays a pattern whose points are all new, that's learned as swing, and `ahead` is that far out in that pattern from then on. Sending its SECTION again learns it all afresh.
+
+**The form follows the parade's count of bars, also when that's corrected, so drummers who skip or repeat bars are then out of the form.** They're playing the wrong patterns, and resting in the wrong bars. That also goes for a rest that's held over half a bar too long, if no pattern can tell. A START at the top of the song puts it right.
 
 ### When the sound's delay jumps
 A DELAY, a change of cue or anything else may make a section's `sound` jump. The section is then in time on the new sound, and where it was. A pattern that repeats within the bar sounds the same a repeat later, so the section is taken to be at whichever of the two its strikes fit better, and on a tie the new sound. That's settled within 12 bars of the change, or of its coming back from a break, and it may be `finding` for some of them. It can take longer if the section waits more than two bars to move, or has a pattern of over two bars. Once it has sat on the new sound for 12 bars, it's measured from there.
@@ -114,17 +135,17 @@ A section that eases over by up to about 20 ms a bar is followed all the way. A 
 **When the jump is close to a whole number of steps, the two places can't be told apart,** so `lands` may be out by whole steps, and a later drift may be misread. Close is within 5 ms for exact playing, and about 20 ms for human playing, for a quick ease, or for swung playing before its feel is learned. At 120 beats a minute, a step of `xxxxxxxx` is 125 ms.
 
 ### When a section snaps back in time
-A pattern that repeats within the bar sounds the same a repeat later, so a section that snaps back from a drift may seem to be whole repeats out. Once its `ahead` has stayed within 20 ms of the same whole number of repeats for eight bars, it's counted that many repeats over. It's then `in_time`, and `lands` and any later drift are measured from there. That shows within 16 bars of its getting there. A drift that passes through sooner keeps its verdict.
+A pattern that repeats within the bar sounds the same a repeat later, so a section that snaps back from a drift may seem to be whole repeats out. Once its `ahead` has stayed within 20 ms of the same whole number of repeats for eight bars, it's counted that many repeats over. It's then `in_time`, and `lands` and any later drift are measured from there. That shows within 16 bars of its getting there. A drift that passes through sooner keeps its verdict, and so does one that an earlier part showed to be real.
 
 **So a real drift that stops at a whole repeat is called in time.** At 120 beats a minute, that's 125 ms for `xxxxxxxx` and 250 for `x.x.x.x.`. So is one that's slow enough to spend eight bars there, which is 5 ms a bar or less.
 
 ### When the lead comes in
-At the start and after a break, the lead's pattern also fits any whole number of its repeats earlier or later. It's put at the place that leaves the most other sections in time, and on a tie the nearest. The sections that come in with it, or within four bars, decide that once, within 20 bars. Until then they may be `finding` or `playing`. The parade's count of bars follows the choice, so nobody is blamed when everyone comes back late together, or START is a little off.
+At the start and after a break, the lead's pattern also fits any whole number of its repeats earlier or later. It's put at the place that leaves the most other sections in time, and on a tie the nearest. The sections that come in with it, or within four bars, decide that once, within 20 bars, unless a change in the form later shows what none of them could tell. Until then they may be `finding` or `playing`. The parade's count of bars follows the choice, so nobody is blamed when everyone comes back late together, or START is a little off.
 
 **If most of the sections that could tell come in wrong by the same amount, they're believed.** That may be a single section. One can tell if it doesn't sound the same a repeat of the lead's later, so `xxxxxxxx` can't with a lead of `x...x...`. At the start nobody has a feel yet, so a count that leaves them all where sound and swing could put them stands, and `lands` may be out by the lead's repeats.
 
 ## How it works
-**search.stet** finds a section's beat and swing, and **track.stet** then matches strikes and follows the tempo. **acoustics.stet** works out when the lead's sound reaches each section. **judging.stet** sets each finished bar beside the lead's, and **drift.stet** gives the verdict. After a jump in the delay, **jump.stet** checks that a section is being tracked at the right place, and **rest.stet** notices one that has come to rest whole repeats out. **counting.stet** has the others correct the lead's count, by a vote that **poll.stet** keeps. **parade.stet** holds the state, which **datagrams.stet** and **talk.stet** change.
+**score.stet** says which stroke of which pattern is due where. **search.stet** finds a section's beat and swing, with **changes.stet** for a form, and **track.stet** then matches strikes and follows the tempo. **acoustics.stet** works out when the lead's sound reaches each section. **judging.stet** sets each finished bar beside the lead's, and **drift.stet** gives the verdict. After a jump in the delay, **jump.stet** checks that a section is being tracked at the right place, and **rest.stet** notices one that has come to rest whole repeats out. **counting.stet** has the others correct the lead's count, by a vote that **poll.stet** keeps. **parade.stet** holds the state, which **datagrams.stet** and **talk.stet** change.
 
 ## How sure it is
 These are proved. A *reading* is how long after the lead's downbeat a section's came, in one bar.
@@ -132,7 +153,9 @@ These are proved. A *reading* is how long after the lead's downbeat a section's 
 - **Sound.** Once its feel is learned, a section is in time anywhere from the place that it keeps to the sound. `ahead` is exactly how far it's outside those, and over 40 ms is rushing or dragging. However short the delay gets, it excuses no playing before the lead beyond what swing explains, except in a section that a change of lead left there. The place that it keeps moves only toward the sound, and only to within 20 ms of as far as it has followed, and each verdict that finds it right on the sound counts toward the ten that put it there. `ahead` and that movement leave out one case: a section that a jump finds on the sound from before it may be measured from there. That case is only tested, and so are working out the sound's delay, carrying a section's place over to a new lead, and putting its strikes at the right step and bar, which takes in counting it over when it has rested whole repeats out.
 - **Waiting for a verdict.** Of the readings that a section gets, it only skips some after a jump. At most 12 go by between verdicts, or 15 before the first, however many jumps there are. That a section has its beat, and so gets readings, that they wait no more than 20 bars for the lead's count, and that STATUS shows its verdict, are only tested.
 - **Breaks.** A section is never lost in a bar of a planned break, or in the 12 bars after it. Its bars are counted by its own beat, or else by the parade's, as late as it should play. That still holds for the bars that had gone by when a break was canceled, and canceling excuses no others. While it has the beat, a strike in a break is given no place and doesn't count as a stray. A search reads none from a break either, but for the last half step, where the next stroke may come early. Turning a time into a bar, finding the beat again, and keeping the parade's count are only tested.
-- **One place.** A sensor admits a strike only once, and only an admitted strike is followed, once, or counts toward a position. Counting it at a place counts it at no other, and a search gives each strike one place at most. Both move the section's mark past the strikes that they place. A search reads only strikes after that mark, and only START moves it back. Correcting a count moves the strikes at each place together, and neither adds one nor leaves one behind. That a sensor's record lasts until a START or a REMOVE is only tested.
+- **Rests.** A section is never lost in a rest, or in the 12 bars after it, in any pass. That still holds for a rest that has gone by when its parts or the form are changed, and UNBREAK changes no rest. While it has the beat, a strike in a rest is given no place. Working out which bars the parts make rests, and a search's skipping what's played in them, are only tested.
+- **Changes of pattern.** Only a director's command has a section judged afresh, and neither following a strike nor finding the beat touches its feel or its verdict. So what's proved of readings holds across every change. That the readings themselves don't move at a change is only tested. A part that lies within the form is refused just if it shares some of another's bars or would be the 65th, and displaces only one with the same bars. Checking that it lies within the form is only tested.
+- **One place.** At a change as anywhere else, a sensor admits a strike only once, and only an admitted strike is followed, once, or counts toward a position. Counting it at a place counts it at no other, and a search gives each strike one place at most. Both move the section's mark past the strikes that they place. A search reads only strikes after that mark, and only START moves it back. Correcting a count moves the strikes at each place together, and neither adds one nor leaves one behind. That a sensor's record lasts until a START or a REMOVE is only tested.
 - **The lead's count.** No place has more votes than the one that wins, and each one that's listed before it does worse. Listing the places from the nearest, working out who votes for which, and moving the parade there are only tested.
 - **Delays.** A suggested delay is never negative, and no other delay leaves a shorter echo, given the travel times. No truck is nearer to a section than its cue, which is the lead unless a truck is nearer, and a truck's followers are just those whose cue it is. A report keeps a position fresh until 10 seconds after its time and no longer, in whatever order reports come. The travel times, and putting these together in the reply to DELAYS with its `stale`, are only tested.
 - **Access.** A connection has the role that its token is named for, and only the director's requests reach the code that carries out the director's commands. A report is recorded only if its datagram's first line passed as the HMAC of all the rest, and every such datagram is read. Stet's libraries do the comparing of tokens and HMACs, which is only tested here, as is reading the secrets at startup.
@@ -145,5 +168,8 @@ The rest is only tested, mostly on simulated parades with swing, human timing, a
 - From 120 beats a minute, a parade that leapt to a TEMPO of 75 to 200 was found there, though a section could get a false verdict on the way. A leap to about half the tempo is only seen after a break of four bars.
 - After a jump of up to 400 ms, with 6 ms of error, up to 0.4% of the sections that stayed, leapt or eased over got a false verdict, and up to about 4% ended with `lands` out. With exact playing, up to 0.2% got one.
 - Of the sections that drifted away from the new sound just after a jump, 0.3% were missed if they went 80 ms in eight bars, and a quarter if they went 60 ms in two.
+- In 48,000 random arrangements, played exactly, nobody was blamed. With samba swing, 5 ms of error and 3% of strikes lost, about one in 3,000 got a false verdict. A steady rush was misread in up to 0.3%, among frequent short rests. Such rests also leave gaps between verdicts, most of all beside a pattern with silent bars.
+- When such an arrangement started, or came back from a rest, up to 600 ms late or early as one, up to 0.8% got a false verdict, and about 1% were `lost` for a while. Most of the false verdicts mixed triplets with even steps, where a miscount passes for feel until a change shows it.
+- A section that missed a change was blamed in up to 2%, since a wrong pattern may sound like the right one played early or late.
 
-test/run.stet plays the largest parade through the built server, which is 35,000 strikes a second. On one core it took over 200,000 a second, in 25 MB.
+test/run.stet plays the largest parade through the built server, which is 35,000 strikes a second, with no form and then with 64 parts in each section. On one core it took over 200,000 a second either way, in 28 MB.

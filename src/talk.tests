@@ -1479,7 +1479,7 @@ fn Show.state_in(edit self, name: Name, bar: Int) -> Text {
 }
 
 const with_chocalho =
-  "SECTION lead x...x..x\nSECTION chocalho xxxxxxxx\nFORM 32\nPART chocalho 1 16 rest"
+  "{refrain}\nSECTION chocalho xxxxxxxx\nPART chocalho 1 16 rest\nBREAK tamborim 49 56"
 
 test "a rest is a planned break in every pass, which UNBREAK leaves alone" {
   var show = staged(with_chocalho)
@@ -1495,6 +1495,7 @@ test "a rest is a planned break in every pass, which UNBREAK leaves alone" {
 test "a rest that's taken out of the plan stays excused as far as it had gone" {
   var show = staged(with_chocalho)
   show.play("lead", 1, 62, _ => 0.0)
+  show.play("tamborim", 1, 62, _ => 0.0)
   show.play("chocalho", 1, 32, _ => 0.0)
   expect show.state_in("chocalho", 45) == "on_break"
   show.avenue.say(each("UNPART chocalho", "FORM none", "PART chocalho 1 16 x.", "FORM 100"))
@@ -1622,7 +1623,7 @@ test "a beat is found and kept where no pattern lasts four bars" {
 }
 
 test "a BREAK overrides a part" {
-  var show = staged("{refrain}\nBREAK tamborim 49 56")
+  var show = staged(with_chocalho)
   show.play_all(88, _ => 0.0)
   for bar in 49..=56 { expect show.state_in("tamborim", bar) == "on_break" }
 
