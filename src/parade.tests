@@ -257,6 +257,8 @@ type Mishap =
   | change_pattern(Choice)
   | change_lead(Bool)
   | change_tempo(Pace)
+  | write_part(is_surdo: Bool, first: Bars, length: Bars, rhythm: Choice?)
+  | drop_form
 
 test "whatever is played and planned, no strike is taken twice" (mishaps: [Mishap; 8]) {
   set_time_limit(120s)
@@ -285,6 +287,20 @@ test "whatever is played and planned, no strike is taken twice" (mishaps: [Misha
         parade.set_section("caixa", human(band.rhythms[rhythm], 1).pattern(), now)
       :change_lead(is_surdo) => parade.set_lead(if is_surdo { "surdo" } else { "caixa" }, now)
       :change_tempo(pace) => parade.set_tempo(14_000.0 / F64(pace), now)
+      :write_part(is_surdo, first, length, rhythm) => {
+        parade.set_form(12, now)
+        added = Part {
+          bars: Break { first, last: min(first + length - 1, 12) },
+          pattern: rhythm.map(it => human(band.rhythms[it], 1).pattern()),
+        }
+
+        parade.add_part(
+          if is_surdo { "surdo" } else { "caixa" },
+          added,
+          now,
+        ) catch Misfit(:overlap) {}
+      }
+      :drop_form => parade.set_form(none, now)
     }
   }
 
