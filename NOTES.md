@@ -1,8 +1,7 @@
 # Notes
 
 ## Open questions about the spec
-- **Should an even part clear a drift that has stopped at a whole step?** The rule for resting at a repeat, going by the pattern that's due, says so, and rule 9 says not. Rule 9 wins: a rush of 125 ms that a shaped pattern showed stays a rush through `xxxxxxxx`. The cost is that a section that snaps back by just that much in the even part stays blamed until its next shaped one.
-- **May the count be corrected in two more cases, to keep rule 9?** It is now, though the vote is otherwise held once, and a small miscount at the start is left. A change may show what no section could tell when the lead came in, and they then vote again. And if the lead has more than one pattern, only half as much is put down to feel, so a section that sits 100 ms behind an even lead may move the count.
+None.
 
 ## Rules that must always hold
 1. Our steady swing is never reported as drift.
@@ -19,6 +18,8 @@
 7. Sections that come back from a break together, and play in time with each other, aren't blamed. The lead is one of them, since all are judged against it.
 8. No delay is suggested from a stale position without saying so.
 9. A written change of pattern never gets us blamed, and never clears a drift that goes on.
+10. GOTO never moves the parade's count of bars, or the bars of a BREAK.
+11. PLAN, sent to a fresh server, brings it to the same bar of the song.
 
 ## Other rules
 - The director picks a lead section, whose sound the trucks carry. The others are judged against the lead, and the lead against the director's tempo.
@@ -43,7 +44,7 @@
 - A section that plays a whole cycle of its pattern some steps from where it's being followed has its beat found afresh, even if most of its strokes still fit.
 - Patterns count from bar 1, and go on counting through breaks. Whatever is played in a break is ignored, but the first stroke after it may come up to half a step early. After more than two bars of break, the beat is found afresh. So it is after a shorter break or a stumble, if the section then fits better at another step, going by its place and the drift that it had.
 - When the lead comes in, at the start or after a break of any length, it's put at whichever of its repeats leaves the most other sections in time. On a tie it's the one that leaves the most within 20 ms, and then the nearest. A section that has no feel yet is in time wherever sound and swing explain. The others, and the parade's count of bars, move with the lead. A stumble isn't a break, so the lead is then put at the nearest place.
-- The others only correct the lead when it comes in. If a parade with an even lead leaps as one with no break, the shaped sections are blamed until they next come back from a break with it.
+- The others only correct the lead when it comes in, or when a change in the form shows what none of them could tell then. If a parade with an even lead leaps as one with no break, the shaped sections are blamed until they next come back from a break with it.
 - At the start, a count that's out by less than sound and swing explain isn't corrected. Nobody is blamed, but `lands` may be a step out.
 - A section comes in with the lead if it's due within four bars of it. One that played on through the lead's break counts too, unless it's already drifting. Those that could tell the places apart get no verdict until they've all been heard. A silent one is waited for until 11 bars after the lead came in, or up to 19 with long patterns. The lead's next break, a new lead or a new pattern for it ends the wait.
 - When the lead is back from a short break, it and those that are back with it are found afresh if over one in 17 of a bar's strikes stray in their first cycle. A reading of the lead's `gain` across a break is left out if it differs by over 20 ms from the last, since a late return isn't a change of tempo.
@@ -63,6 +64,13 @@
 - A new point's swing is averaged over its first four good bars, against the known points of those bars. If there are none, the section is taken to be where it was, with any drift that it had, provided that's within half a step. That goes for coming in on new points after a rest too.
 - With more than one pattern, a beat is found from four bars that have a stroke, or more if few points come twice. Two rests that meet count as one. A search never crosses a BREAK.
 - A section is only placed whole repeats from where it's expected if its changes plainly show that, and if it isn't just keeping to one pattern. It's looked for within half a cycle, or within two bars when the lead has just come in.
-- A drift that an earlier pattern showed to be real isn't counted over while it stays within 10 ms of what it was at the change.
+- An even part doesn't clear a drift that has stopped at a whole step. One that an earlier pattern showed to be real isn't counted over while it stays within 10 ms of what it was at the change. So a section that snaps back by just that much in an even part stays blamed until its next shaped one.
 - A section that's found across a change votes for the counts that its strikes fit. If a change within a pass or so puts a section that was in time whole repeats out, the sections vote again, among the places that tied. If the lead's own change shows it to be miscounted, everyone is found afresh.
-- If the lead has more than one pattern, a section with no feel yet counts as in time in a vote with half of what swing could explain.
+- If the lead has more than one pattern, a section with no feel yet counts as in time in a vote with half of what swing could explain. So one that sits 100 ms behind an even lead may move the count at the start.
+
+## GOTO
+- It changes no bar before the parade's next. Those keep the patterns and the rests that they had, even if it names one of them, so a rest that has gone by stays excused.
+- Before the downbeat of a START, the next bar is bar 1.
+- With neither a START nor a form, it's `not_started`.
+- A second GOTO in the same bar replaces the first. PLAN lists only the latest.
+- SECTION, PART and UNPART keep it, and a new section follows it. A FORM that ends it leaves a section alone if that doesn't change what the section is due to play.
