@@ -5,6 +5,7 @@
 import ./breaks { Break }
 import ./grid { nearest }
 import ./pattern { Pattern }
+import ./route { Route }
 
 const max_parts = 64
 const max_short_rest = 2  // A beat is carried, and can be found, across this many bars.
@@ -54,9 +55,11 @@ pub type Score {
   pub readonly parts: List<Part>,  // in order of bar
   pub readonly has_form: Bool,     // It's false if the form makes no difference to this section.
   pub readonly places_per_bar: Int,
+  pub readonly route: Route = Route.new(),  // It's empty if no GOTO makes a difference either.
+  is_plain: Bool,  // It's one pattern that comes round with the form, if there is one.
   patterns: List<Pattern>,  // those that are ever due
   measures: List<Measure>,  // for each bar of a pass, or else of the pattern
-  points: List<Int>,        // the places in a bar that any of them has a step at
+  points: List<Int>,  // the places in a bar that any of them has a step at
 } where not measures.is_empty() and measures.all(each => 0 <= each.pattern < patterns.size)
 
 pub fn Score.new(take pattern: Pattern, form: Form?, take parts: List<Part>) -> Score fails Misfit {
@@ -115,12 +118,35 @@ fn Score.of(
     }
   }
 
-  Score { pattern, parts, has_form, places_per_bar, patterns, measures, points }
+  Score {
+    pattern,
+    parts,
+    has_form,
+    places_per_bar,
+    is_plain: not has_form,
+    patterns,
+    measures,
+    points,
+  }
+}
+
+// The same score, taken by another route through the song. Its places and slots are the same.
+pub fn Score.along(self, route: Route) -> Score {
+  has_form = not @is_plain or route.gotos.any(each => @is_moved_by(each.skipped()))
+  Score { ..self, has_form, route: if has_form { route } else { Route.new() } }
+}
+
+// Whether skipping so many bars of the song can change what's due.
+fn Score.is_moved_by(self, skipped: Int) -> Bool {
+  if not @is_plain { return skipped % @measures.size != 0 }
+  skipped * @pattern.steps_per_bar % @pattern.repeat() != 0
 }
 
 // ## Bars
 
-fn Score.measure(self, bar: Int) -> Measure { @measures[(bar - 1).floor_mod(@measures.size)] }
+fn Score.measure(self, bar: Int) -> Measure {
+  @measures[@route.bar_in_pass(@measures.size, bar) - 1]
+}
 
 // The pattern that's due in a bar, or after a rest.
 pub fn Score.pattern_at(self, bar: Int) -> read Pattern {

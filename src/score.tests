@@ -75,3 +75,23 @@ test "a score's strokes are those of its parts, one after another" (parts: [(Cho
     place => score.is_struck(place) and score.nearest_step(score.position_of(place)) == place
   )
 }
+
+fn one_goto(bar: Int, form_bar: Int) -> Route {
+  var taken = Route.new()
+  taken.add(route.Goto { bar, form_bar, from: bar })
+  taken
+}
+
+test "after a GOTO the song goes on as written, and the bars before it are as they were" {
+  moved = agogo().along(one_goto(12, 7))
+  expect List.filled_by(7, at => moved.marks(10 + at))
+    == ["x.xx.x..", "x.x..x..", "xxxxxx", "rest", "x.xx.x..", "x.xx.x..", "x.x..x.."]
+}
+
+test "a pattern that comes round with the form still counts from the top of the pass" {
+  plain = Score.new(rhythm("x.|xx"), 32, [])
+  moved = plain.along(one_goto(41, 8))
+  expect [39, 40, 41, 42].map(bar => moved.marks(bar)) == ["x.", "xx", "xx", "x."]
+  expect not moved.is_unchanged(40, 41) and moved.is_unchanged(41, 99)
+  expect moved.along(Route.new()) == plain and plain.along(one_goto(41, 7)) == plain
+}

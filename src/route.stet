@@ -1,0 +1,33 @@
+// Which bar of the song each of the parade's bars is. The song repeats from bar 1, and each time
+// through is a pass, until a GOTO says otherwise.
+
+// The parade's `bar` is the song's `form_bar`. That takes effect in the parade's bar `from`.
+pub data Goto { bar: Int, form_bar: Int, from: Int }
+
+// How many bars further on the song is than the parade's count.
+pub fn Goto.skipped(self) -> Int { @form_bar - @bar }
+
+// The earlier GOTOs are kept for the bars that have gone by, which a section may still be playing.
+// There's at most one for each bar, so they can't pile up faster than bars go by.
+pub type Route { pub readonly gotos: List<Goto> = [] }
+
+pub fn Route.new() -> Route { Route {} }
+
+pub fn Route.add(edit self, added: Goto) {
+  @gotos.retain(each => each.from < added.from)
+  @gotos.push(added)
+}
+
+pub fn Route.skipped_at(self, bar: Int) -> Int {
+  @gotos.last_where(each => each.from <= bar)?.skipped() else 0
+}
+
+// Which bar of a song of this `length` is due in one of the parade's.
+pub fn Route.bar_in_pass(self, length: Int, bar: Int) -> Int {
+  (bar + @skipped_at(bar) - 1).floor_mod(length) + 1
+}
+
+// The passes that have gone by are counted to the nearest, with a half going up.
+pub fn pass_of(length: Int, bar: Int, form_bar: Int) -> Int {
+  max((2 * (bar - form_bar) + length).floor_div(2 * length) + 1, 1)
+}
