@@ -1,5 +1,6 @@
 // The bars in which a section plans not to play its pattern: its breaks, which go by the parade's
 // bars, and its rests, which come round in each pass of the song.
+import ./route { Goto, Route }
 
 const max_breaks = 1000
 
@@ -13,7 +14,8 @@ pub fn Break.overlaps(self, other: Break) -> Bool { @first <= other.last and oth
 
 pub type Breaks {
   pub readonly planned: List<Break> = [],
-  rests: List<Bool> = [],                // for each bar of a pass, or empty if there are none
+  rests: List<Bool> = [],  // for each bar of a pass, or empty if there are none
+  route: Route = Route.new(),
   pub readonly taken: List<Break> = [],  // as much of each canceled break or rest as had gone by
   canceled_at: Int = 0,                  // the time of the latest cancellation
 }
@@ -21,7 +23,10 @@ pub type Breaks {
 pub fn Breaks.new() -> Breaks { Breaks {} }
 
 // For a parade that starts again.
-pub fn Breaks.forget_taken(edit self) { @taken.clear() }
+pub fn Breaks.start_again(edit self) {
+  @taken.clear()
+  @route = Route.new()
+}
 
 // Returns false if there's no room for it.
 pub fn Breaks.add(edit self, added: Break) -> Bool {
@@ -65,8 +70,8 @@ pub fn Breaks.cancel(edit self, bar: Int, time: Int) {
 }
 
 // Changes the rests at `time`, which is in `bar`.
-pub fn Breaks.set_rests(edit self, take rests: List<Bool>, bar: Int, time: Int) {
-  claim @rests == rests and @planned == old @planned
+pub fn Breaks.set_rests(edit self, take rests: List<Bool>, take route: Route, bar: Int, time: Int) {
+  claim @rests == rests and @route == route and @planned == old @planned
 
   // **The past stands.** If a rest has gone by, it or a later one stays excused.
   claim every rest: Int {
@@ -83,16 +88,27 @@ pub fn Breaks.set_rests(edit self, take rests: List<Bool>, bar: Int, time: Int) 
       }
   }
 
-  if rests == @rests { return }
-  if @latest_rest(0, bar) is some(last) {
-    var first = last
-    while last - first < @rests.size and @is_rest(first - 1) { first -= 1 }
-
-    keep(edit @taken, Break { first, last })
-    @canceled_at = time
-  }
-
+  if rests == @rests and route == @route { return }
+  @keep_latest_rest(0, bar, time)
   @rests = rests
+  @route = route
+}
+
+// Moves the rests at `time`, which is in `bar`. A section that's ahead of the parade may already be
+// in one that this takes away.
+pub fn Breaks.go_to(edit self, goto: Goto, bar: Int, time: Int) {
+  @keep_latest_rest(goto.from - 1, bar, time)
+  @route.add(goto)
+}
+
+// Keeps the latest rest that's after `since` excused, as far as it has gone by `bar`.
+fn Breaks.keep_latest_rest(edit self, since: Int, bar: Int, time: Int) {
+  last = @latest_rest(since, bar) else return
+  var first = last
+  while last - first < @rests.size and @is_rest(first - 1) { first -= 1 }
+
+  keep(edit @taken, Break { first, last })
+  @canceled_at = time
 }
 
 // No break that's kept includes another, so they can't pile up faster than bars go by.
@@ -111,7 +127,7 @@ pub fn spans(breaks: [Break], bar: Int) -> Bool {
 }
 
 pub fn Breaks.is_rest(self, bar: Int) -> Bool {
-  bar >= 1 and not @rests.is_empty() and @rests[(bar - 1) % @rests.size]
+  bar >= 1 and not @rests.is_empty() and @rests[@route.bar_in_pass(@rests.size, bar) - 1]
 }
 
 pub fn Breaks.covers(self, bar: Int) -> Bool { spans(@planned, bar) or @is_rest(bar) }
@@ -169,9 +185,10 @@ pub fn Breaks.stretch_at(self, bar: Int) -> (Int, Int) {
   var (first, last) = @between_breaks(bar)
   if @rests.is_empty() { return (first, last) }
 
-  // Whatever the form has comes round within a pass.
+  // Whatever the form has comes round within a pass of the latest GOTO.
+  round_by = max(bar, @route.gotos.last()?.from else bar) + @rests.size
   var next = bar
-  while next <= bar + @rests.size and @is_rest(next) { next += 1 }
+  while next <= round_by and @is_rest(next) { next += 1 }
 
   first = max(first, (@latest_rest(0, next - 1) else 0) + 1)
   while next < last and not @is_rest(next + 1) { next += 1 }

@@ -48,6 +48,7 @@ claim never uses Parade.clear_breaks except [talk.apply]
 claim never uses Parade.set_form except [talk.apply]
 claim never uses Parade.add_part except [talk.apply]
 claim never uses Parade.clear_parts except [talk.apply]
+claim never uses Parade.go_to except [talk.apply]
 claim never uses Parade.start except [talk.apply]
 claim never uses Parade.set_tempo except [talk.apply]
 

@@ -178,6 +178,32 @@ test "SECTION and START keep the parts, and STATUS says where the song has got t
   })
 }
 
+test "a GOTO that doesn't fit is refused, and changes nothing" {
+  with_server(() => {
+    direct(["SECTION lead x...x..x", "SECTION tamborim x..x..x.|x.x.x...", "FORM 32"])
+    expect send("director", "GOTO next 1\n") == "ERR not_started\n"
+    direct(["START {Clock.now().ms() - 39_000} 120", "FORM none"])
+    expect send("director", "GOTO next 1\n") == "ERR no_form\n"
+
+    direct(["FORM 32", "PART tamborim 17 32 xxxxxxxx"])
+    refused = ["next 0", "next 33", "0 1", "42 1", "soon 1", "1 next", "{Int.max_value()} 1"]
+    expect send("director", refused.map(bars => "GOTO {bars}\n").join(""))
+      == "ERR bad_bars\n".repeat(refused.size)
+    expect send("crew", "GOTO next 1\n") == "ERR forbidden\n"
+    wait(1s)
+    expect ask("STATUS")[0] == "parade bar=41 planned=120 pass=2 form_bar=9"
+  })
+}
+
+test "a GOTO before the downbeat says where the song begins" {
+  with_server(() => {
+    direct(["SECTION surdo x.", "FORM 8", "START {Clock.now().ms() + 9500} 120"])
+    expect send("director", "GOTO 2 5\nGOTO {each("next", "1")} 5\n") == "ERR bad_bars\nOK\n"
+    wait(10s)
+    expect ask("STATUS")[0] == "parade bar=1 planned=120 pass=1 form_bar=5"
+  })
+}
+
 test "when several clients ask for a section's last part at once, one gets it" {
   with_server(() => {
     direct(["SECTION surdo x.", "FORM 1000"])

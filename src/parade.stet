@@ -11,6 +11,7 @@ import ./grid { Grid, Tempo }
 import ./pattern { Pattern }
 import ./poll { Poll }
 import ./position { Locator, Position }
+import ./route { Goto, Route }
 import ./score { Form, Misfit, Part, Score }
 import ./search { ByEye, Expected }
 import ./section { Footing, Section }
@@ -50,12 +51,16 @@ pub fn Run.start_as_of(self, now: Int) -> Int {
   grid.nearest(planned.time_at(1.0))
 }
 
+// Before the downbeat, it's bar 1.
+pub fn Run.next_bar(self, now: Int) -> Int { max(@pulse.bar_at(now) + 1, 1) }
+
 pub type Parade {
   pub readonly sections: Table<Name, Section> = Table(),
   pub readonly trucks: Table<Name, Truck> = Table(),
   pub readonly air: Celsius = 25.0,
   pub readonly lead: Name? = none,  // none only while there are no sections
   pub readonly form: Form? = none,
+  pub readonly route: Route = Route.new(),
   pub readonly run: Run? = none,
   pub readonly origin: Origin? = none,
   pub readonly counts: Map<Fate, Int> = Map(),
@@ -78,16 +83,17 @@ pub fn new() -> SharedState<Parade> { shared_state.new(Parade {}, Parade.visit_t
 // A section that's already there keeps its breaks and its parts.
 pub fn Parade.set_section(edit self, name: Name, pattern: Pattern, now: Int) {
   if @sections.has(name) {
-    return @change_score(name, Score.new(pattern, @form, @sections.at(name).score.parts), now)
+    return @change_score(name, @score_of(pattern, @sections.at(name).score.parts), now)
   }
 
   if @trucks.has(name) { fail Refusal.name_taken }
   if @sections.size() >= max_sections { fail Refusal.full }
-  @sections.put(
-    name,
-    Section.new(Frozen.of(Score.new(pattern, @form, [])), Breaks.new(), @first_bar(now)),
-  )
+  @sections.put(name, Section.new(Frozen.of(@score_of(pattern, [])), Breaks.new(), @first_bar(now)))
   if @lead is none { @lead = name }
+}
+
+fn Parade.score_of(self, take pattern: Pattern, take parts: List<Part>) -> Score {
+  Score.new(pattern, @form, parts).along(@route)
 }
 
 // The section's beat is found afresh.
@@ -101,6 +107,7 @@ fn Parade.change_score(edit self, name: Name, take written: Score, now: Int) {
 fn Parade.first_bar(self, now: Int) -> Int { max(@run?.pulse.bar_at(now) else 1, 1) }
 
 pub fn Parade.set_form(edit self, form: Form?, now: Int) {
+  if form != @form { @route = Route.new() }
   @form = form
   for name in @sections.keys() {
     @set_parts(name, if form is none { [] } else { @sections.at(name).score.parts }, now)
@@ -123,8 +130,23 @@ pub fn Parade.clear_parts(edit self, name: Name?, now: Int) {
 // Leaves the section alone if that doesn't change what it's written to play.
 fn Parade.set_parts(edit self, name: Name, take parts: List<Part>, now: Int) {
   before = @sections.at(name).score
-  after = Score.new(before.pattern, @form, parts)
-  if after != before.value { @change_score(name, after, now) }
+  after = @score_of(before.pattern, parts)
+  if not before.is_same_from(after, @bar_reached(name, now)) { @change_score(name, after, now) }
+}
+
+// With no `bar`, it's the next.
+pub fn Parade.go_to(edit self, bar: Int?, form_bar: Int, now: Int) {
+  run = @run else fail Refusal.not_started
+  form = @form else fail Misfit.no_form
+  next = run.next_bar(now)
+  goto = Goto { bar: bar else next, form_bar, from: next }
+  if not (1 <= goto.bar <= next and 1 <= form_bar <= form) { fail Misfit.bad_bars }
+
+  @route.add(goto)
+  for name in @sections.keys() {
+    reached = @bar_of(run, name, now)
+    @sections.at_to_edit(name).go_to(@route, reached, now)
+  }
 }
 
 pub fn Parade.add_truck(edit self, name: Name) {
@@ -189,6 +211,7 @@ pub fn Parade.start(edit self, start: Int, tempo: Tempo, now: Int) {
     pulse: Grid.through(1.0, F64(start), grid.bar_length_at(tempo)),
   }
 
+  @route = Route.new()
   @origin = none
   @entry = none
   @decided = none

@@ -19,7 +19,8 @@ pub type Change =
   | form(Form?)
   | add_part(Name?, Part)
   | clear_parts(Name?)
-  | start(Int?, Tempo)  // none stands for now
+  | go_to(bar: Int?, form_bar: Int)  // none stands for the next
+  | start(Int?, Tempo)               // none stands for now
   | tempo(Tempo)
 
 pub type Query = plan | status | hears(Name) | delays | counts
@@ -51,6 +52,8 @@ pub fn parse(line: Str) -> Request fails Mistake {
     ["PART", name, first, last, rhythm] =>
       :change(:add_part(parse_name_or_all(name), parse_part(first, last, rhythm)))
     ["UNPART", name] => :change(:clear_parts(parse_name_or_all(name)))
+    ["GOTO", "next", form_bar] => :change(:go_to(none, parse_bar(form_bar)))
+    ["GOTO", bar, form_bar] => :change(:go_to(parse_bar(bar), parse_bar(form_bar)))
     ["START", "now", tempo] => :change(:start(none, parse_tempo(tempo)))
     ["START", time, tempo] => :change(:start(time.to_int() else fail :bad_time, parse_tempo(tempo)))
     ["TEMPO", tempo] => :change(:tempo(parse_tempo(tempo)))
@@ -70,6 +73,8 @@ fn parse_name(word: Str) -> Name fails Mistake { Name.of(word) else fail :bad_na
 fn parse_name_or_all(word: Str) -> Name? fails Mistake {
   if word == "*" { none } else { parse_name(word) }
 }
+
+fn parse_bar(word: Str) -> Int fails Mistake { word.to_int() else fail :bad_bars }
 
 fn parse_break(first_word: Str, last_word: Str) -> Break? {
   first = try BarNumber.of(try first_word.to_int())

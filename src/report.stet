@@ -5,7 +5,7 @@ import ./grid { Grid, nearest }
 import ./parade { Name, Parade, Refusal }
 import ./position { Position }
 import ./protocol { Query }
-import ./score
+import ./route
 
 pub fn answer(parade: Parade, query: Query, now: Int) -> List<Text> {
   match query {
@@ -49,7 +49,8 @@ fn status(parade: Parade, now: Int) -> List<Text> {
   bar = run.pulse.bar_at(now)
   var lines: List<Text> = ["parade bar={bar} planned={run.tempo}"], is_anyone_rushing = false
   if parade.form is some(form) {
-    lines[0].add(" pass={score.pass_of(form, bar)} form_bar={score.bar_in_pass(form, bar)}")
+    form_bar = parade.route.bar_in_pass(form, bar)
+    lines[0].add(" pass={route.pass_of(form, bar, form_bar)} form_bar={form_bar}")
   }
 
   for name in parade.sections.keys().sorted() {

@@ -24,6 +24,12 @@ pub fn Route.skipped_at(self, bar: Int) -> Int {
 
 // Which bar of a song of this `length` is due in one of the parade's.
 pub fn Route.bar_in_pass(self, length: Int, bar: Int) -> Int {
+  require length >= 1
+  claim 1 <= result <= length
+  claim if @gotos.is_empty() and bar >= 1 {
+    (pass_of(length, bar, result) - 1) * length + result == bar
+  }
+
   (bar + @skipped_at(bar) - 1).floor_mod(length) + 1
 }
 

@@ -10,16 +10,7 @@ import ./route { Route }
 const max_parts = 64
 const max_short_rest = 2  // A beat is carried, and can be found, across this many bars.
 
-// The song's length in bars. It repeats from bar 1, and each time through is a pass.
-pub type Form = Int where 1 <= it <= 1000
-
-pub fn pass_of(form: Form, bar: Int) -> Int { (bar - 1).floor_div(form) + 1 }
-
-pub fn bar_in_pass(form: Form, bar: Int) -> Int {
-  claim 1 <= result <= form and (pass_of(form, bar) - 1) * form + result == bar
-
-  (bar - 1).floor_mod(form) + 1
-}
+pub type Form = Int where 1 <= it <= 1000  // the song's length in bars
 
 // What's played in some bars of each pass. With no pattern, it's a rest.
 pub data Part { bars: Break, pattern: Pattern? }
@@ -133,7 +124,14 @@ fn Score.of(
 // The same score, taken by another route through the song. Its places and slots are the same.
 pub fn Score.along(self, route: Route) -> Score {
   has_form = not @is_plain or route.gotos.any(each => @is_moved_by(each.skipped()))
-  Score { ..self, has_form, route: if has_form { route } else { Route.new() } }
+  Score { ..copy self, has_form, route: if has_form { route } else { Route.new() } }
+}
+
+// Whether another score is the same from `bar` on, whatever route each has come by.
+pub fn Score.is_same_from(self, other: Score, bar: Int) -> Bool {
+  turns = (@route.gotos + other.route.gotos).map(each => max(each.from, bar))
+  other.along(@route) == self
+    and not turns.any(at => @is_moved_by(@route.skipped_at(at) - other.route.skipped_at(at)))
 }
 
 // Whether skipping so many bars of the song can change what's due.

@@ -7,6 +7,7 @@ import ./jump { Jump }
 import ./pattern { Pattern }
 import ./position { Locator }
 import ./rest { Rest }
+import ./route { Route }
 import ./score { Score }
 import ./search { Expected }
 import ./sensor { is_rising }
@@ -39,7 +40,8 @@ pub type Section {
   matched_until: Int = 0,           // the time of the latest strike that has been given a place
 }
   claim @jump is none or @old_delay is not none
-  // Only UNBREAK takes a bar out of a planned break, and only a new score takes one out of a rest.
+  // Only UNBREAK takes a bar out of a planned break, and only a new score or a new route through
+  // the song takes one out of a rest.
   claim every method except [cancel_breaks] {
     every bar: Int {
       if (old @breaks.planned).any(each => each.first <= bar <= each.last) {
@@ -47,7 +49,7 @@ pub type Section {
       }
     }
   }
-  claim every method except [change_score] {
+  claim every method except [change_score, go_to, start_again] {
     every bar: Int { @breaks.is_rest(bar) == (old @breaks).is_rest(bar) }
   }
   // Nothing but a START ends the excuse for a break or a rest that has gone by and been canceled.
@@ -65,8 +67,11 @@ pub fn Section.new(take score: Frozen<Score>, take breaks: Breaks, first_bar: In
 }
 
 pub fn Section.start_again(edit self) {
-  @breaks.forget_taken()
-  self = Section { ..Section.new(@score, @breaks, 1), locator: @locator }
+  @breaks.start_again()
+  self = Section {
+    ..Section.new(Frozen.of(@score.along(Route.new())), @breaks, 1),
+    locator: @locator,
+  }
 }
 
 // At `time` the section is in `bar`, which may be behind the parade's `first_bar`.
@@ -80,12 +85,20 @@ pub fn Section.change_score(edit self, take score: Score, first_bar: Int, bar: I
     }
   }
 
-  @breaks.set_rests(score.rests(), bar, time)
+  @breaks.set_rests(score.rests(), score.route, bar, time)
   self = Section {
     ..Section.new(Frozen.of(score), @breaks, first_bar),
     locator: @locator,
     matched_until: @matched_until,
   }
+}
+
+// Follows the latest GOTO of the parade's `route`. At `time` the section is in `bar`.
+pub fn Section.go_to(edit self, route: Route, bar: Int, time: Int) {
+  goto = route.gotos.last() else panic("it has just been sent")
+  @breaks.go_to(goto, bar, time)
+  @score = Frozen.of(@score.along(route))
+  if edit @track is some(track) { track.go_to(@score) }
 }
 
 pub fn Section.pattern_at(self, bar: Int) -> read Pattern { @score.pattern_at(bar) }

@@ -80,6 +80,7 @@ fn apply(edit parade: Parade, change: Change, now: Int) {
     :form(form) => parade.set_form(form, now)
     :add_part(name, added) => parade.add_part(name, added, now)
     :clear_parts(name) => parade.clear_parts(name, now)
+    :go_to(bar, form_bar) => parade.go_to(bar, form_bar, now)
     :start(time, tempo) => parade.start(time else now, tempo, now)
     :tempo(tempo) => parade.set_tempo(tempo, now)
   }

@@ -1407,7 +1407,12 @@ test "a truck's line names just the stale positions that it rests on, and is oth
 
 // What the drummers have learned, which is read from the director's lines without the server's
 // help.
-data Song { form: Int = 1, patterns: Map<Name, Text> = Map(), parts: List<Passage> = [] }
+data Song {
+  form: Int = 1,
+  patterns: Map<Name, Text> = Map(),
+  parts: List<Passage> = [],
+  calls: Map<Int, Int> = Map(),  // the bar of the song that the mestre calls for in some bars
+}
 
 data Passage { name: Text, first: Int, last: Int, rhythm: Text }
 
@@ -1428,9 +1433,14 @@ fn learn(plan: Str) -> Song {
 
 fn number(word: Str) -> Int { word.to_int() else panic("it isn't a number") }
 
+fn Song.form_bar(self, bar: Int) -> Int {
+  called = @calls.keys().filter(each => each <= bar).max() else return (bar - 1) % @form + 1
+  (@calls[called] - 1 + bar - called) % @form + 1
+}
+
 // One bar of what a section is written to play.
 fn Song.marks(self, name: Name, bar: Int) -> Text {
-  at = (bar - 1) % @form + 1
+  at = @form_bar(bar)
   own = Passage { name, first: 1, last: @form, rhythm: @patterns[name] }
   due = @parts.first_where(it => (it.name == name or it.name == "*") and it.first <= at <= it.last)
     else own
@@ -2063,4 +2073,137 @@ test "a server that's sent the plan has the same form" {
   show.avenue.go_to(35.5)
   again = show.avenue.restarted()
   expect again.ask("PLAN") == show.avenue.ask("PLAN") and again.states() == ["on_break", "on_break"]
+}
+
+// ## GOTO
+
+// The director sends a command in the middle of a bar.
+fn Show.say_in(edit self, bar: Int, command: Str) {
+  @avenue.go_to(F64(bar) + 0.5)
+  @avenue.say(command)
+}
+
+fn Show.heading_in(edit self, bar: Int) -> Text {
+  @avenue.go_to(F64(bar) + 0.5)
+  @avenue.ask("STATUS")[0]
+}
+
+// The drummers play the song's last eight bars again, from bar 65.
+fn with_encore(late: fn(F64) -> F64, x: F64 = 0.0) -> Show {
+  var show = staged(refrain)
+  show.song.calls[65] = 25
+  show.play("lead", 1, 150, _ => 0.0)
+  show.play("tamborim", 1, 150, late, x)
+  show
+}
+
+test "a section keeps its beat and its verdict when the mestre repeats the refrain" {
+  (x, late) = each((0.0, 0.0), (100.0, 289.0))
+  var show = with_encore(_ => late, x)
+  for bar in 16..=150 {
+    if bar == 64 { show.say_in(bar, "GOTO next 25") }
+    show.expect_verdict("tamborim", bar, "in_time", 0)
+    heading = show.heading_in(bar)
+    if bar == 64 { expect heading.ends_with(" pass=2 form_bar=32") }
+    if bar == 65 {
+      expect heading == "parade bar=65 planned=120 pass=2 form_bar=25"
+    }
+
+    if bar == 73 { expect heading.ends_with(" pass=3 form_bar=1") }
+  }
+}
+
+test "a rush carries on through a GOTO" {
+  var show = with_encore(at => -creep(at, 38, 10, 60))
+  var origins = Set<(Int, Text)>()
+  for bar in 50..=150 {
+    if bar == 64 { show.say_in(bar, "GOTO next 25") }
+    show.expect_verdict("tamborim", bar, "rushing", 60)
+    since_bar = show.avenue.figure("STATUS", "section tamborim ", "since_bar")
+    _ = origins.add((since_bar, show.avenue.line("STATUS", "began tamborim ")))
+  }
+
+  expect origins.size == 1
+}
+
+const no_part = "SECTION lead x...x..x\nSECTION tamborim x..x..x.|x.x.x...\nFORM 32"
+
+test "a GOTO takes in a SECTION pattern of two bars" {
+  var show = staged(no_part)
+  show.song.calls[41] = 8
+  expect [40, 41, 42].map(bar => show.song.marks("tamborim", bar))
+    == ["x.x.x...", "x.x.x...", "x..x..x."]
+  show.play_all(100, _ => 0.0)
+  for bar in 16..=100 {
+    if bar == 40 { show.say_in(bar, "GOTO next 8") }
+    show.expect_verdict("tamborim", bar, "in_time", 0)
+  }
+
+  expect show.avenue.line("COUNTS", "stray") == "stray 0"
+}
+
+test "a GOTO moves the rests, and not a BREAK" {
+  var show =
+    staged("{refrain}\nSECTION chocalho xxxxxxxx\nPART chocalho 25 32 rest\nBREAK tamborim 29 30")
+  show.song.calls[17] = 25
+  show.play_all(56, _ => 0.0)
+  for bar in 1..=56 {
+    if bar == 16 { show.say_in(bar, "GOTO next 25") }
+    expect (show.state_in("chocalho", bar) == "on_break") == (bar is 17..=24 | 49..=56)
+    expect (show.avenue.state("tamborim") == "on_break") == (bar is 29 | 30)
+    if bar == 48 { expect show.avenue.state("chocalho") == "in_time" }
+  }
+}
+
+test "a section that's bars behind, or ahead, reaches a GOTO by its own beat" {
+  (x, late, sent_at) = each((900.0, 2600.0, 40.5), (100.0, 289.0, 40.1), (0.0, -50.0, 40.99))
+  var show = staged("{refrain}\nPART tamborim 11 12 rest")
+  show.song.calls[41] = each(8, 11, 20)
+  show.play("lead", 1, 70, _ => 0.0)
+  show.play("tamborim", 1, 70, _ => late, x)
+  show.avenue.go_to(sent_at)
+  show.avenue.say("GOTO next {show.song.calls[41]}")
+  for bar in 41..=66 {
+    is_resting = show.song.marks("tamborim", bar - nearest(late / 1000.0)) == "rest"
+    expect (bar, show.state_in("tamborim", bar))
+      == (bar, if is_resting { "on_break" } else { "in_time" })
+  }
+}
+
+test "a GOTO outlasts a change of score, and a new section follows it" {
+  var show = staged("{refrain}\nSECTION agogo x.xx.x..|x.x..x..\nPART agogo 9 10 rest")
+  show.song.calls[21] = 4
+  show.play_all(70, _ => 0.0)
+  show.say_in(20, "GOTO next 4")
+  show.say_in(30, "REMOVE agogo\nSECTION agogo x.xx.x..|x.x..x..\nPART agogo 9 10 rest")
+  show.say_in(
+    31,
+    each("SECTION tamborim x..x..x.|x.x.x...", "UNPART *\n{refrain}\nPART agogo 9 10 rest"),
+  )
+  for bar in 48..=70 {
+    expect show.state_in("agogo", bar) == if bar is 58 | 59 { "on_break" } else { "in_time" }
+    show.expect_verdict("tamborim", bar, "in_time", 0)
+  }
+}
+
+test "a FORM that ends a GOTO finds afresh just the sections that it changes" {
+  (gotos, state) = each(([7][..], "in_time"), ([8][..], "finding"), ([8, 1][..], "in_time"))
+  var show = staged(no_part)
+  for at, form_bar in gotos { show.song.calls[21 + 10 * at] = form_bar }
+
+  show.play_all(45, _ => 0.0)
+  for at, form_bar in gotos { show.say_in(20 + 10 * at, "GOTO next {form_bar}") }
+
+  show.say_in(44, each("FORM 40", "FORM none"))
+  expect show.avenue.states() == ["in_time", state]
+}
+
+test "a rest that a section has begun ahead of the parade stays excused if a GOTO takes it away" {
+  var show = staged("{no_part}\nPART tamborim 21 28 rest")
+  show.play("lead", 1, 40, _ => 0.0)
+  show.play("tamborim", 1, 20, _ => -50.0)
+  show.avenue.go_to(20.98)
+  expect show.avenue.state("tamborim") == "on_break"
+  show.avenue.say("GOTO next 1")
+  expect [25, 33, 34].map(bar => show.state_in("tamborim", bar)) == ["finding", "finding", "lost"]
 }

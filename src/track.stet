@@ -56,6 +56,9 @@ pub fn Track.new(score: Frozen<Score>, grid: Grid, swing: [F64?], hits: [Hit], b
   Track { score, grid, swing, hits, closed_through: bar - 1, last_good_bar: bar, found_in: bar }
 }
 
+// Goes on by its score as a GOTO has left it, which has the same places and slots.
+pub fn Track.go_to(edit self, take score: Frozen<Score>) { @score = score }
+
 pub fn Track.is_trusted_at(self, time: Int) -> Bool {
   if @has_slipped { return false }
   latest = @grid.bar_at(time)
