@@ -45,6 +45,11 @@ pub data Run {
   pulse: Grid,  // the parade's count of bars, as the lead plays it
 }
 
+pub fn Run.new(start: Int, tempo: Tempo) -> Run {
+  pulse = Grid.through(1.0, F64(start), grid.bar_length_at(tempo))
+  Run { start, tempo, tempo_since: start, pulse }
+}
+
 // When bar 1 would have begun, for the director's tempo to reach the bar that the parade is in.
 pub fn Run.start_as_of(self, now: Int) -> Int {
   planned = Grid.through(@pulse.position_at(now), F64(now), grid.bar_length_at(@tempo))
@@ -204,13 +209,7 @@ fn Parade.sections_named(self, name: Name?) -> List<Name> {
 // Keeps the plan, and forgets all that has been played.
 pub fn Parade.start(edit self, start: Int, tempo: Tempo, now: Int) {
   if not (now - max_start_distance <= start <= now + max_start_distance) { fail Refusal.bad_time }
-  @run = Run {
-    start,
-    tempo,
-    tempo_since: start,
-    pulse: Grid.through(1.0, F64(start), grid.bar_length_at(tempo)),
-  }
-
+  @run = Run.new(start, tempo)
   @route = Route.new()
   @origin = none
   @entry = none

@@ -2,7 +2,7 @@
 import ./drift { Trend }
 import ./fate { Fate }
 import ./grid { Grid, nearest }
-import ./parade { Name, Parade, Refusal }
+import ./parade { Name, Parade, Refusal, Run }
 import ./position { Position }
 import ./protocol { Query }
 import ./route
@@ -39,7 +39,16 @@ fn plan(parade: Parade, now: Int) -> List<Text> {
 
   lines.push("AIR {parade.air}")
   if parade.lead is some(lead) { lines.push("LEAD {lead}") }
-  if parade.run is some(run) { lines.push("START {run.start_as_of(now)} {run.tempo}") }
+  run = parade.run else return lines
+  rerun = Run.new(run.start_as_of(now), run.tempo)
+  lines.push("START {rerun.start} {rerun.tempo}")
+
+  // If the count has been put back since a GOTO, its bar may be beyond the next.
+  if (parade.route.gotos.last(), parade.form) is (some(latest), some(form)) {
+    goto = latest.said_by(rerun.next_bar(now), form)
+    lines.push("GOTO {goto.bar} {goto.form_bar}")
+  }
+
   lines
 }
 

@@ -7,6 +7,12 @@ pub data Goto { bar: Int, form_bar: Int, from: Int }
 // How many bars further on the song is than the parade's count.
 pub fn Goto.skipped(self) -> Int { @form_bar - @bar }
 
+// The same, said of a bar that's no later than `last`, in a song of this `length`.
+pub fn Goto.said_by(self, last: Int, length: Int) -> Goto {
+  bar = min(@bar, last)
+  Goto { ..self, bar, form_bar: (bar + @skipped() - 1).floor_mod(length) + 1 }
+}
+
 // The earlier GOTOs are kept for the bars that have gone by, which a section may still be playing.
 // There's at most one for each bar, so they can't pile up faster than bars go by.
 pub type Route { pub readonly gotos: List<Goto> = [] }

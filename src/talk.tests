@@ -2207,3 +2207,83 @@ test "a rest that a section has begun ahead of the parade stays excused if a GOT
   show.avenue.say("GOTO next 1")
   expect [25, 33, 34].map(bar => show.state_in("tamborim", bar)) == ["finding", "finding", "lost"]
 }
+
+// ## GOTO, and setting a parade up again
+
+fn Avenue.gotos(self) -> List<Text> { @ask("PLAN").filter(line => line.starts_with("GOTO ")) }
+
+test "the plan has the GOTO, until a START or a form of another length" {
+  var show = with_encore(_ => 0.0)
+  show.say_in(64, "GOTO next 25")
+  show.avenue.go_to(80.5)
+  expect show.avenue.ask("PLAN").last_items(2) == ["START {band.start} 120", "GOTO 65 25"]
+
+  var again = show.avenue.restarted()
+  if each(false, true) { show.avenue.say("FORM 32") }
+  again.go_to(82.5)
+  expect show.heading_in(82) == "parade bar=82 planned=120 pass=3 form_bar=10"
+  expect again.ask("STATUS")[0] == show.heading_in(82) and show.avenue.gotos() == ["GOTO 65 25"]
+
+  (command, heading) = each(
+    ("FORM 40", "bar=82 planned=120 pass=3 form_bar=2"),
+    ("START now 120", "bar=1 planned=120 pass=1 form_bar=1"),
+    ("FORM none\nFORM 32", "bar=82 planned=120 pass=3 form_bar=18"),
+  )
+  show.avenue.say(command)
+  expect show.avenue.ask("STATUS")[0] == "parade {heading}" and show.avenue.gotos() == []
+}
+
+test "after a START, the sections play and rest as if there had been no GOTO" {
+  var show = staged("{no_part}\nSECTION chocalho xxxxxxxx\nPART chocalho 25 32 rest")
+  show.avenue.say("GOTO 1 8\nSTART {band.start} 120")
+  show.play_all(32, _ => 0.0)
+  for bar in 16..=32 {
+    show.expect_verdict("tamborim", bar, "in_time", 0)
+    expect show.avenue.state("chocalho") == if bar < 25 { "in_time" } else { "on_break" }
+  }
+}
+
+test "the plan is still accepted when the count has been put back since a GOTO" {
+  var show = staged("SECTION lead ......xx\nFORM 32")
+  show.play("lead", 1, 10, _ => 400.0)
+  show.avenue.go_to(6.05)
+  show.avenue.say("GOTO next 1")
+  expect show.avenue.gotos() == ["GOTO 7 1"]
+
+  show.avenue.go_to(6.3)
+  expect show.avenue.figure("STATUS", "parade ", "bar") == 5
+  expect show.avenue.gotos() == ["GOTO 6 32"]
+  var again = show.avenue.restarted()
+  again.go_to(8.5)
+  expect again.ask("STATUS")[0] == show.heading_in(8)
+}
+
+type Call = goto(back: Bars?, form_bar: Bars) | tempo(Beats) | length(Bars) | silence
+
+test "whatever was called, a server that's sent the plan comes to the same bar of the song" (
+  push: Push,
+  calls: [(Share, Call); 6],
+) {
+  var avenue = avenue(0), position = 1.0
+  avenue.say("FORM 15")
+  avenue.play_both(1, 40, at => -F64(push) * (at - 1.0))
+  for (wait, call) in calls {
+    position += F64(wait) / 125.0
+    avenue.go_to(position)
+    next = avenue.figure("STATUS", "parade ", "bar") + 1
+    match call {
+      :goto(back, form_bar) => avenue.say("GOTO {max(next - (back else 0), 1)} {1 + form_bar}")
+      :tempo(beats) => avenue.say("TEMPO {beats}")
+      :length(more) => avenue.say("FORM {15 + more % 2}")
+      :silence => avenue.coming.clear()
+    }
+
+    // Both are asked in the middle of a later bar, with nothing more played.
+    var again = avenue.restarted(), left = copy avenue
+    expect again.ask("PLAN") == avenue.ask("PLAN")
+    (some(run), some(rerun)) = (left.parade.run, again.parade.run) else panic("they've started")
+    left.now = nearest(run.pulse.time_at(F64(next) + 1.5))
+    again.now = nearest(rerun.pulse.time_at(F64(next) + 1.5))
+    expect again.ask("STATUS")[0] == left.ask("STATUS")[0]
+  }
+}
