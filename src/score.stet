@@ -5,7 +5,7 @@
 import ./breaks { Break }
 import ./grid { nearest }
 import ./pattern { Pattern }
-import ./route { Route }
+import ./route { Goto, Route }
 
 const max_parts = 64
 const max_short_rest = 2  // A beat is carried, and can be found, across this many bars.
@@ -132,6 +132,20 @@ pub fn Score.is_same_from(self, other: Score, bar: Int) -> Bool {
   turns = (@route.gotos + other.route.gotos).map(each => max(each.from, bar))
   other.along(@route) == self
     and not turns.any(at => @is_moved_by(@route.skipped_at(at) - other.route.skipped_at(at)))
+}
+
+// Of the bars from `since` until a GOTO takes effect, the first and last in which something else
+// would have been due by it.
+pub fn Score.misread_bars(self, goto: Goto, since: Int) -> Break? {
+  var misread: Break? = none
+  for bar in since..goto.from {
+    told = @measures[(bar + goto.skipped() - 1).floor_mod(@measures.size)]
+    if @is_moved_by(goto.skipped() - @route.skipped_at(bar)) and told != @measure(bar) {
+      misread = Break { first: misread?.first else bar, last: bar }
+    }
+  }
+
+  misread
 }
 
 // Whether skipping so many bars of the song can change what's due.

@@ -37,6 +37,7 @@ pub type Section {
   former_feel: Int = 0,             // and its feel then
   is_provisional: Bool = false,     // The beat was found with no lead to place it by.
   pub readonly last_good_bar: Int,  // or the bar before it was first due to play
+  out_of_form_until: Int = 0,       // the latest bar that a GOTO has since said was another
   matched_until: Int = 0,           // the time of the latest strike that has been given a place
 }
   claim @jump is none or @old_delay is not none
@@ -97,8 +98,30 @@ pub fn Section.change_score(edit self, take score: Score, first_bar: Int, bar: I
 pub fn Section.go_to(edit self, route: Route, bar: Int, time: Int) {
   goto = route.gotos.last() else panic("it has just been sent")
   @breaks.go_to(goto, bar, time)
+  since = min(goto.bar, @astray_since(bar) else goto.bar)
+  misread = @score.misread_bars(goto, max(since, goto.from - 2 * search.max_span_bars))
   @score = Frozen.of(@score.along(route))
-  if edit @track is some(track) { track.go_to(@score) }
+  if edit @track is some(track) { track.go_to(@score, goto.from, time) }
+
+  bars = misread else return
+  @out_of_form_until = bars.last
+  beat = @beat_before(bars.first) else return
+  if edit @track is some(track) and track.is_trusted_at(time) { track.pass_over(bars, beat) }
+}
+
+// If it has strayed from its score by this bar, where that began. It may have left the form there,
+// whatever bar a GOTO names. One that has yet to come in can't have strayed.
+fn Section.astray_since(self, bar: Int) -> Int? {
+  if @last_good_bar < @searched_from(bar) { return none }
+  if @track is some(track) { track.rough_since() } else { @last_good_bar + 1 }
+}
+
+// The beat that it was being followed at just before a bar. A downbeat is timed when the next bar
+// has been played too.
+fn Section.beat_before(self, bar: Int) -> Grid? {
+  if @was_found_since(bar - 3) { return none }
+  (earlier, later) = (try @downbeat_of(bar - 4), try @downbeat_of(bar - 2))
+  Grid.through(F64(bar - 2), F64(later), F64(later - earlier) / 2.0)
 }
 
 pub fn Section.pattern_at(self, bar: Int) -> read Pattern { @score.pattern_at(bar) }
@@ -163,10 +186,11 @@ pub fn Section.is_coming_in(self, bar: Int) -> Bool {
   not is_out and bar - first < search.bars_needed(@pattern_at(bar)) + 3 + rests
 }
 
-// The bar after the latest break, or rest of over two bars, that has begun by this one.
+// The bar after the latest break, or rest of over two bars, that has begun by this one. What was
+// played out of the form would only mislead a search, so it's after that too.
 fn Section.searched_from(self, bar: Int) -> Int {
   rested = @score.back_from_long_rest(bar, 2 * search.max_span_bars) else 0
-  max(@breaks.between_breaks(bar).0, rested)
+  max(@breaks.between_breaks(bar).0, max(rested, @out_of_form_until + 1))
 }
 
 // How long it has been due to play without a good bar.

@@ -2287,3 +2287,68 @@ test "whatever was called, a server that's sent the plan comes to the same bar o
     expect again.ask("STATUS")[0] == left.ask("STATUS")[0]
   }
 }
+
+// ## A GOTO that comes late
+
+test "a section that has been out of the form is found in what's now due" {
+  var show = staged(refrain)
+  show.song.calls[41] = 17
+  show.play_all(150, _ => 0.0)
+  show.say_in(62, "GOTO 41 17")
+  expect show.heading_in(62) == "parade bar=62 planned=120 pass=2 form_bar=30"
+  expect show.heading_in(63) == "parade bar=63 planned=120 pass=3 form_bar=7"
+  show.avenue.go_unblamed_to(80.0)
+  for bar in 80..=150 { show.expect_verdict("tamborim", bar, "in_time", 0) }
+}
+
+test "a section that still has the beat keeps it, and its verdict, whatever it was taken to play" {
+  set_time_limit(120s)
+  (who, rush) = each(("lead", 0), ("tamborim", 0), ("tamborim", 60))
+  (own, other) =
+    each(("x..x..x.|x.x.x...", "xxxxxxxx"), ("..x...x.", "xxxxxx"), ("xxxxxx", "x.xx.x.xx.x."))
+  var show = staged("{no_part}\nSECTION {who} {own}\nPART {who} 17 32 {other}")
+  show.song.calls[41] = 18
+  show.play("lead", 1, 70, _ => 0.0)
+  show.play("tamborim", 1, 70, at => -creep(at, 14, 10, rush))
+  sent_in = each(41..=43)
+  for bar in 30..=70 {
+    if bar == sent_in {
+      show.say_in(bar, each("GOTO 41 18", "GOTO next {sent_in - 22}"))
+    }
+
+    expect show.state_in("tamborim", bar) == if rush > 0 { "rushing" } else { "in_time" }
+    expect show.avenue.state("lead") == "in_time"
+  }
+
+  show.expect_verdict("tamborim", 70, if rush > 0 { "rushing" } else { "in_time" }, rush)
+}
+
+test "what a section played out of the form doesn't get it placed a bar out" {
+  var show = staged("{no_part}\nSECTION lead x.xx.x..|x.x..x..")
+  show.song.calls[41] = 18
+  show.play_all(70, _ => 0.0)
+  sent_in = each(44, 45)  // before it could have been found again
+  show.say_in(sent_in, each("GOTO 41 18", "GOTO next {sent_in - 22}"))
+  for bar in sent_in..60 {
+    expect show.state_in("tamborim", bar) is not "rushing" | "dragging"
+  }
+
+  show.expect_verdict("tamborim", 60, "in_time", 0)
+  expect show.heading_in(60) == "parade bar=60 planned=120 pass=3 form_bar=5"
+}
+
+test "GOTO after GOTO doesn't keep a section from being found, or a silent one from being lost" {
+  var show = staged(refrain)
+  for bar in 21..=70 by 3 { show.song.calls[bar] = 2 }
+
+  show.play("lead", 1, 70, _ => 0.0)
+  show.play("tamborim", 1, 24, _ => 0.0)
+  show.play("tamborim", 45, 70, _ => 0.0)
+  for bar in 20..=70 {
+    if show.song.calls.has(bar + 1) { show.say_in(bar, "GOTO next 2") }
+    state = show.state_in("tamborim", bar)
+    if bar is 30..=34 { expect state == "finding" }
+    if bar is 35..=44 { expect state == "lost" }
+    if bar >= 55 { expect state == "in_time" }
+  }
+}

@@ -1,6 +1,6 @@
 // Follows one section's beat once it has been found. Each strike is matched to a place, and a Grid
 // is fitted to the latest places with their swing taken out, so swing doesn't move the beat.
-import ./breaks { Breaks }
+import ./breaks { Break, Breaks }
 import ./grid { Grid, nearest }
 import ./pattern
 import ./score { Score }
@@ -47,6 +47,8 @@ pub type Track {
   closed_through: Int,
   pub readonly last_good_bar: Int,
   last_rough_bar: Int? = none,
+  spared_until: Int = 0,  // A GOTO has it trusted through this bar.
+  passed_over: Break? = none,
   pub readonly found_in: Int,
   pub readonly resumed_in: Int? = none,  // its first good bar after the latest gap
 }
@@ -56,14 +58,39 @@ pub fn Track.new(score: Frozen<Score>, grid: Grid, swing: [F64?], hits: [Hit], b
   Track { score, grid, swing, hits, closed_through: bar - 1, last_good_bar: bar, found_in: bar }
 }
 
-// Goes on by its score as a GOTO has left it, which has the same places and slots.
-pub fn Track.go_to(edit self, take score: Frozen<Score>) { @score = score }
+// Goes on by its score as a GOTO at `time` has left it, which has the same places and slots. The
+// section may have been out of the form, so a beat that it still has lasts into bar `from`. That's
+// only done once between good bars.
+pub fn Track.go_to(edit self, take score: Frozen<Score>, from: Int, time: Int) {
+  if score.has_form and @is_trusted_at(time) and @spared_until <= @last_good_bar + coasting_bars {
+    @spared_until = from
+  }
+
+  @score = score
+}
+
+// The first of its latest bars in which strikes went astray.
+pub fn Track.rough_since(self) -> Int? {
+  if @last_rough_bar == @closed_through { return @last_rough_bar }
+  @open_bars.filter_map((bar, tally) => if tally.is_rough() { bar } else { none }).min()
+}
+
+// Takes nothing from these bars, in which it has been matching the wrong pattern, and goes back to
+// the `beat` that it had before them. That's only worth it if it can coast over them.
+pub fn Track.pass_over(edit self, bars: Break, beat: Grid) {
+  if bars.last - bars.first >= coasting_bars { return }
+  @passed_over = bars
+  @grid = beat
+  @hits.retain(hit => @score.bar_of(hit.place) < bars.first)
+  @open_bars.retain((bar, _) => bar < bars.first)
+}
 
 pub fn Track.is_trusted_at(self, time: Int) -> Bool {
   if @has_slipped { return false }
   latest = @grid.bar_at(time)
   earliest = latest - coasting_bars - @score.silent_bars(latest)
-  @last_good_bar >= earliest or @open_bars.any((bar, tally) => bar >= earliest and tally.is_good())
+  max(@last_good_bar, @spared_until - coasting_bars) >= earliest
+    or @open_bars.any((bar, tally) => bar >= earliest and tally.is_good())
 }
 
 // How it has done since a break that ended before `bar`. If it coasted over the break, it has to
@@ -92,6 +119,7 @@ pub fn Track.add(edit self, time: Int, breaks: Breaks) -> Match {
   bar = if place is some(found) { @score.bar_of(found) } else { @grid.bar_at(time) }
   if breaks.covers_strike(bar, time) { return :in_break }
   if bar <= @closed_through { return :late }
+  if @passed_over is some(bars) and bars.first <= bar <= bars.last { return :stray }
 
   @sounded.push_unique(place else @score.nearest_step(@grid.position_at(time)))
 
@@ -256,6 +284,7 @@ fn Track.rests_to_bridge(self, bar: Int) -> Int {
 
 // Forgets the older hits, and draws the least-squares line through the rest.
 fn Track.refit(edit self) {
+  if @passed_over is not none and @hits.size < min_fitted_places { return }
   @hits.sort_by(hit => hit.place)
   newest = @hits[@hits.size - 1].place
   bar = @score.bar_of(newest)
