@@ -147,6 +147,10 @@ fn Reading.is_nearer_by(self, places: Int, score: Score, expected: Expected) -> 
   expected.distance_of(moved) < expected.distance_of(late) - tie
 }
 
+fn Reading.is_whole_bars_out(self, score: Score, expected: Expected) -> Bool {
+  grid.is_whole_bars(expected.distance_of(@lateness(score, expected)) / @grid.bar_length)
+}
+
 // The stray strikes and the empty places, if the section's beat were `beat`. A strike has to be
 // within `margin` bars of its stroke.
 fn misses_on(score: Score, beat: Grid, times: [Int], margin: F64) -> Int {

@@ -199,7 +199,7 @@ fn Parade.decide_count(edit self) {
   }
 
   bars = @lead_section().pattern_at(entry.lead_bar()).length_of(steps)
-  if edit @run is some(run) { run.pulse = run.pulse.recounted(bars) }
+  if edit @run is some(run) { run.move_pulse(run.pulse.recounted(bars), entry.polled_at) }
 }
 
 // ## A change that shows the count to be wrong
@@ -207,7 +207,15 @@ fn Parade.decide_count(edit self) {
 // The latest entry, if it's so recent that a change in `bar` may be the first of its kind since.
 fn Parade.untested_entry(self, bar: Int) -> read Entry? {
   entry = try @decided
-  if bar <= entry.due_in + (try @form) + search.max_span_bars { entry } else { none }
+  wait = (try @form) + search.max_span_bars
+
+  // A GOTO may put the change off.
+  var since = entry.due_in
+  for goto in @route.gotos {
+    if since < goto.from <= since + wait { since = goto.from }
+  }
+
+  if bar <= since + wait { entry } else { none }
 }
 
 // Call it when a section has been found. If it came in with the lead, and has been put out of time
@@ -253,4 +261,50 @@ fn Parade.drop_miscounted_beats(edit self, run: Run, time: Int) {
   for name in @sections.keys() {
     if @lead != name { @sections.at_to_edit(name).drop_beat(bar - together_bars) }
   }
+}
+
+// ## Keeping the count through a GOTO
+
+// A GOTO that's a bar out sounds just like a count that is. So the count is held from a GOTO until
+// the lead next breaks or comes in. This is the GOTO that holds it in a bar.
+fn Parade.holding_goto(self, bar: Int) -> Goto? {
+  goto = try @route.gotos.last()
+  lead = @lead_section()
+  is_coming_in = @entry is not none or lead.last_good_bar < lead.breaks.stretch_at(bar).0
+  if is_coming_in or @counted_from >= goto.from { none } else { goto }
+}
+
+// Nobody is then placed whole bars out. If the count has slipped since the bar that the GOTO names,
+// the lead may still be found at the count that it had.
+fn Parade.hold_count(self, run: Run, name: Name, bar: Int, edit expected: Expected) {
+  goto = @holding_goto(bar) else return
+  expected.is_count_held = true
+  slipped = run.slips.filter(slip => slip.bar >= goto.bar).sum(slip => slip.bars)
+  if @lead == name and slipped != 0 {
+    expected.offsets.push(grid.nearest(F64(slipped) * run.pulse.bar_length))
+  }
+}
+
+// Nor is the count carried by a section that has been found since the lead was lost, and is over
+// half a step from it.
+fn Parade.may_be_misplaced(self, run: Run, name: Name, time: Int) -> Bool {
+  (section, bar) = (@sections.at(name), run.pulse.bar_at(time))
+  @holding_goto(bar) is not none
+    and section.was_found_since(@lead_section().last_good_bar)
+    and @bars_ahead(name, @expected_beat(run, name), time).abs()
+      > section.pattern_at(bar).max_swing()
+}
+
+// A section that was found while it was out of the form may have been put whole bars out, which an
+// even part wouldn't show.
+fn Parade.drop_misplaced_beat(edit self, run: Run, name: Name, goto: Goto, now: Int) {
+  if @sections.at(name).was_found_since(goto.bar)
+      and grid.is_whole_bars(@bars_ahead(name, @expected_beat(run, name), now)) {
+    @sections.at_to_edit(name).drop_beat(goto.bar)
+  }
+}
+
+// How far a section's beat is ahead of another. It's 0 if it has none.
+fn Parade.bars_ahead(self, name: Name, other: Grid, time: Int) -> F64 {
+  (@sections.at(name).beat_at(time) else other).position_at(time) - other.position_at(time)
 }

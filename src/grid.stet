@@ -36,6 +36,9 @@ pub fn Grid.recounted(self, bars: F64) -> Grid { Grid { ..self, origin: @time_at
 // Whether drummers could be playing this. It allows for straying well outside a planned Tempo.
 pub fn Grid.is_playable(self) -> Bool { 30.0 <= @tempo() <= 300.0 }
 
+// Whether a distance is within a quarter of a bar of one or more whole ones.
+pub fn is_whole_bars(bars: F64) -> Bool { bars.abs() > 0.5 and (bars - bars.round()).abs() <= 0.25 }
+
 pub fn nearest(number: F64) -> Int {
   number.round().to_int() else panic("times and tempos are checked as they come in")
 }

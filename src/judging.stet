@@ -129,8 +129,9 @@ fn Parade.keep_pulse(edit self, run: Run, name: Name, time: Int) {
     if @lead_section().beat_at(time) is not none { return }
     if @may_have_leapt(run, run.pulse.bar_at(time)) { return }
     if section.judge.trend is some(trend) and trend.verdict is not :in_time { return }
+    if @may_be_misplaced(run, name, time) { return }
     section.kept() else @sound_delay(name) else 0
   }
 
-  if edit @run is some(kept) { kept.pulse = beat.later_by(-lateness) }
+  if edit @run is some(kept) { kept.move_pulse(beat.later_by(-lateness), time) }
 }

@@ -43,7 +43,11 @@ pub data Run {
   tempo: Tempo,  // what the director wants
   tempo_since: Int,
   pulse: Grid,  // the parade's count of bars, as the lead plays it
+  slips: List<Slip> = [],
 }
+
+// In `bar`, the count was moved on by so many whole `bars`.
+pub data Slip { bar: Int, bars: Int }
 
 pub fn Run.new(start: Int, tempo: Tempo) -> Run {
   pulse = Grid.through(1.0, F64(start), grid.bar_length_at(tempo))
@@ -54,6 +58,12 @@ pub fn Run.new(start: Int, tempo: Tempo) -> Run {
 pub fn Run.start_as_of(self, now: Int) -> Int {
   planned = Grid.through(@pulse.position_at(now), F64(now), grid.bar_length_at(@tempo))
   grid.nearest(planned.time_at(1.0))
+}
+
+fn Run.move_pulse(edit self, pulse: Grid, time: Int) {
+  bars = grid.nearest(pulse.position_at(time) - @pulse.position_at(time))
+  if bars != 0 { @slips.push(Slip { bar: @pulse.bar_at(time), bars }) }
+  @pulse = pulse
 }
 
 // Before the downbeat, it's bar 1.
@@ -151,6 +161,7 @@ pub fn Parade.go_to(edit self, bar: Int?, form_bar: Int, now: Int) {
   for name in @sections.keys() {
     reached = @bar_of(run, name, now)
     @sections.at_to_edit(name).go_to(@route, reached, now)
+    @drop_misplaced_beat(run, name, goto, now)
   }
 }
 
@@ -315,6 +326,7 @@ fn Parade.search(edit self, run: Run, strike: Strike) -> Fate {
 
   expected.is_count_unsure =
     @sections.at(name).last_good_bar < @lead_section().breaks.stretch_at(bar).0
+  @hold_count(run, name, bar, edit expected)
   times = @sensors.at((name, strike.sensor)).times
   var is_found = @sections.at_to_edit(name).search(time, times, expected, is_lead_out)
   if not is_found and not is_live and run.is_off_tempo() {
@@ -329,8 +341,11 @@ fn Parade.search(edit self, run: Run, strike: Strike) -> Fate {
     @notice_entry(expected.grid, time, was_searched: true)
     has_leapt = @lead_section().beat_at(time) is some(beat)
       and not search.is_close(beat.bar_length, run.pulse)
+    is_put_back = expected.is_count_held and grid.is_whole_bars(@bars_ahead(name, run.pulse, time))
     for other in @sections.keys() {
-      if other != name { @sections.at_to_edit(other).drop_doubtful_beat(has_leapt) }
+      if other != name {
+        @sections.at_to_edit(other).drop_doubtful_beat(has_leapt or is_put_back)
+      }
     }
   }
 

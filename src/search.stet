@@ -25,6 +25,7 @@ pub data Expected {
   offsets: List<Int> = [0],
   by_eye: ByEye? = none,
   is_count_unsure: Bool = false,  // The Grid may be whole bars out, which only a form can show.
+  is_count_held: Bool = false,    // A beat that's whole bars out is only out of the form.
 }
 
 pub type ExpectedKind = live | coasting
@@ -92,6 +93,7 @@ pub fn find_beat(
 
   // Wait if the best isn't good enough. The next best may be the same pattern in the wrong place.
   if not best.is_convincing(score) { return none }
+  if expected.is_count_held and best.is_whole_bars_out(score, expected) { return none }
 
   if not best.has_waited(spans, score, times, expected) { return none }
   if best.has_rival(spans, score, times, expected) { return none }

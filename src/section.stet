@@ -334,9 +334,10 @@ fn Section.early_bar(self, beat: Grid, time: Int) -> Int {
 }
 
 // An even pattern that was placed without the lead may be out by whole steps, which would look like
-// drift. So may one that was followed through a leap in tempo. It's found again once the lead is.
-pub fn Section.drop_doubtful_beat(edit self, has_tempo_leapt: Bool) {
-  if @is_provisional or has_tempo_leapt { @track = none }
+// drift. So may one that was followed through a leap in the lead's tempo or its count. It's found
+// again once the lead is.
+pub fn Section.drop_doubtful_beat(edit self, has_lead_leapt: Bool) {
+  if @is_provisional or has_lead_leapt { @track = none }
 }
 
 // An even pattern that comes back from a gap a little off its old beat is tracked whole steps out.

@@ -2352,3 +2352,83 @@ test "GOTO after GOTO doesn't keep a section from being found, or a silent one f
     if bar >= 55 { expect state == "in_time" }
   }
 }
+
+// ## Keeping the count through a GOTO
+
+test "a GOTO that's a bar out doesn't move the count or a BREAK, and the next puts it right" {
+  plan = each(
+    "{refrain}\nSECTION lead x.xx.x..|x.x..x..",
+    "{no_part}\nSECTION lead x.xx.x..|x.x..x..",
+    "{no_part}\nSECTION tamborim xxxxxxxx\nPART tamborim 20 32 x..x..x.|x.x.x...",
+  )
+  var show = staged("{plan}\nSECTION agogo x...x..x\nBREAK agogo 45 46")
+  show.song.calls[13] = 19
+  show.play_all(80, _ => 0.0)
+  show.say_in(12, "GOTO next {each(18, 20)}")
+  for bar in 13..=80 {
+    if bar == 50 { show.say_in(bar, "GOTO 13 19") }
+    show.avenue.go_to(F64(bar) + 0.5)
+    expect show.avenue.figure("STATUS", "parade ", "bar") == bar
+    expect (show.avenue.state("agogo") == "on_break") == (bar is 45 | 46)
+    expect show.avenue.state("agogo") is not "rushing" | "dragging" | "lost"
+  }
+
+  expect show.avenue.states().all(state => state == "in_time")
+}
+
+test "if a cut has made the count slip, the lead is found at the count that it had" {
+  var show =
+    staged("{refrain}\nSECTION lead x.xx.x..|x.x..x..\nSECTION agogo x...x..x\nSECTION caixa xxxx")
+  show.song.calls[41] = 18
+  show.play_all(110, _ => 0.0)
+  show.avenue.go_to(62.5)
+  expect show.avenue.figure("STATUS", "parade ", "bar") != 62
+
+  show.avenue.say("GOTO 41 18")
+  for bar in 80..=110 {
+    expect show.heading_in(bar).ends_with(" form_bar={show.song.form_bar(bar)}")
+    expect show.avenue.figure("STATUS", "parade ", "bar") == bar
+    expect show.avenue.states().all(state => state == "in_time")
+  }
+}
+
+test "a section that a cut has left a bar out is found again, though it's now in an even part" {
+  var show = staged(refrain)
+  show.song.calls[33] = 2
+  show.play_all(80, _ => 0.0)
+  expect show.state_in("tamborim", 44) is "rushing" | "dragging"
+  show.avenue.say("GOTO 33 2")
+  for bar in 53..=80 { show.expect_verdict("tamborim", bar, "in_time", 0) }
+}
+
+test "one that has dragged until it's a bar late keeps that verdict" {
+  var show = staged(refrain)
+  show.song.calls[121] = 4
+  show.play("lead", 1, 150, _ => 0.0)
+  show.play("tamborim", 1, 150, at => 1000.0 * ramp(at, 12.0, 112.0))
+  show.say_in(120, "GOTO next 4")
+  for bar in 121..=150 { show.expect_verdict("tamborim", bar, "dragging", -1000) }
+}
+
+test "after a GOTO, the sections still vote on the count when the lead comes in" {
+  var show = staged("{refrain}\nPART tamborim 17 32 x..x..x.|x.x.x...\nPART * 9 12 rest")
+  show.song.calls[31] = 5
+  late = each(700.0, -700.0)
+  show.play_all(60, at => if at < 39.0 { 0.0 } else { late })
+  show.say_in(30, "GOTO next 5")
+  show.avenue.go_unblamed_to(60.5 + late / 1000.0)
+  expect show.avenue.states() == ["in_time", "in_time"]
+  expect show.avenue.ask("STATUS")[0] == "parade bar=60 planned=120 pass=3 form_bar=2"
+}
+
+test "a change that GOTOs have put off may still show that the count was wrong" {
+  var show =
+    staged("SECTION lead x...x...\nSECTION caixa xxxxxxxx\nFORM 32\nPART caixa 17 32 x.xx.x..")
+  for bar in 17..=81 by 16 { show.song.calls[bar] = 1 }
+
+  show.play_all(112, _ => 300.0)
+  for bar in 16..=80 by 16 { show.say_in(bar, "GOTO next 1") }
+
+  show.avenue.go_unblamed_to(112.8)
+  expect show.avenue.states() == ["in_time", "in_time"]
+}
