@@ -204,6 +204,23 @@ test "a GOTO before the downbeat says where the song begins" {
   })
 }
 
+test "when several clients send a GOTO at once, STATUS and PLAN agree on the one that stands" {
+  with_server(() => {
+    direct(["SECTION surdo x.|xx", "FORM 8"])
+    for i in 0..3 { _ = send("d{i}", "AUTH {director_token}\n") }
+
+    _ = start_bars_ago(3)
+    replies = simulate(only: [], () => tasks.map_index(3, i => send("d{i}", "GOTO 1 {2 + i}\n")))
+    expect replies == ["OK\n", "OK\n", "OK\n"]
+
+    wait(1s)
+    [goto] =
+      ask("PLAN").filter(line => line.starts_with("GOTO 1 ")) else panic("it should have one")
+    form_bar = goto.words().last()?.to_int() else panic("it isn't a number")
+    expect ask("STATUS")[0] == "parade bar=5 planned=120 pass=1 form_bar={form_bar + 4}"
+  })
+}
+
 test "when several clients ask for a section's last part at once, one gets it" {
   with_server(() => {
     direct(["SECTION surdo x.", "FORM 1000"])

@@ -259,6 +259,7 @@ type Mishap =
   | change_tempo(Pace)
   | write_part(is_surdo: Bool, first: Bars, length: Bars, rhythm: Choice?)
   | drop_form
+  | go_to(bar: Bars?, form_bar: Bars)
 
 test "whatever is played and planned, no strike is taken twice" (mishaps: [Mishap; 8]) {
   set_time_limit(120s)
@@ -301,6 +302,10 @@ test "whatever is played and planned, no strike is taken twice" (mishaps: [Misha
         ) catch Misfit(:overlap) {}
       }
       :drop_form => parade.set_form(none, now)
+      :go_to(bar, form_bar) => {
+        parade.set_form(12, now)
+        parade.go_to(bar, form_bar, now) catch Misfit(:bad_bars) {}
+      }
     }
   }
 

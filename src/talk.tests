@@ -2432,3 +2432,69 @@ test "a change that GOTOs have put off may still show that the count was wrong" 
   show.avenue.go_unblamed_to(112.8)
   expect show.avenue.states() == ["in_time", "in_time"]
 }
+
+// ## Any route through the song
+
+test "no GOTO gets a section blamed, clears a rush that goes on or moves the count" (
+  own: (Voice, Voice),
+  lead_parts: [(Voice, Span); 2],
+  parts: [(Voice, Span); 3],
+  calls: [(Bars, Share); 4],
+  is_swung: Bool,
+  is_rushing: Bool,
+) {
+  set_time_limit(120s)
+  var written = ""
+  form =
+    max(write_parts(edit written, "tamborim", parts), write_parts(edit written, "lead", lead_parts))
+  var show =
+    staged("SECTION lead {voices[own.0]}\nSECTION tamborim {voices[own.1]}\nFORM {form}{written}")
+  var called_in = 47
+  for (wait, share) in calls {
+    called_in += 1 + wait
+    show.song.calls[called_in] = 1 + share % form
+  }
+
+  rush = if is_rushing { 56 } else { 0 }
+  last = called_in + 12
+  show.play("lead", 1, last + 1, at => if is_swung { swung(at) } else { 0.0 })
+  show.play("tamborim", 1, last + 1, at => {
+    289.0 + (if is_swung { swung(at) } else { 0.0 }) - F64(rush) * ramp(at, 28.0, 42.0)
+  }, 100.0)
+
+  var onsets = Set<Int>()
+  for bar in 47..=last {
+    if show.song.calls.get(bar + 1) is some(form_bar) { show.say_in(bar, "GOTO next {form_bar}") }
+    form_bar = show.song.form_bar(bar)
+    pass = max(1 + nearest((F64(bar - form_bar) / F64(form) + 0.5).floor()), 1)
+    expect show.heading_in(bar) == "parade bar={bar} planned=120 pass={pass} form_bar={form_bar}"
+    expect show.avenue.states() == ["in_time", if is_rushing { "rushing" } else { "in_time" }]
+    expect (show.avenue.figure("STATUS", "section tamborim ", "ahead") - rush).abs()
+      <= if is_rushing { 10 } else { 3 }
+    if is_rushing {
+      _ = onsets.add(show.avenue.figure("STATUS", "section tamborim ", "since_bar"))
+    }
+  }
+
+  expect onsets.size <= 1
+}
+
+test "whatever GOTOs are sent, a silent section is lost just when it has been due for 12 bars" (
+  calls: [(Bars, Bars?, Bars); 10],
+) {
+  var show =
+    staged("SECTION lead x\nSECTION caixa xxxx\nFORM 30\nPART caixa 3 5 rest\nBREAK caixa 40 41")
+  var bar = 1, last_excused = 0
+  for (wait, back, half) in calls {
+    named = max(bar + 1 - (back else 0), 1)
+    show.say_in(bar, "GOTO {named} {1 + 2 * half}")
+    show.song.calls[bar + 1] = (2 * half + bar + 1 - named) % 30 + 1
+    for step in 0..=2 * wait {
+      if step > 0 { bar += 1 }
+      is_excused = show.song.marks("caixa", bar) == "rest" or bar is 40 | 41
+      if is_excused { last_excused = bar }
+      due = if bar - last_excused > 12 { "lost" } else { "finding" }
+      expect show.state_in("caixa", bar) == if is_excused { "on_break" } else { due }
+    }
+  }
+}
