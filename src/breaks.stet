@@ -97,12 +97,47 @@ pub fn Breaks.set_rests(edit self, take rests: List<Bool>, take route: Route, ba
 // Moves the rests at `time`, which is in `bar`. A section that's ahead of the parade may already be
 // in one that this takes away.
 pub fn Breaks.go_to(edit self, goto: Goto, bar: Int, time: Int) {
+  claim @planned == old @planned
+
+  // **The past stands.** The bars before it keep their rests, and if a rest has gone by, it or a
+  // later one stays excused.
+  claim every each: Int {
+    if each < goto.from { @is_rest(each) == (old self).is_rest(each) }
+  }
+
+  claim every rest: Int {
+    if rest <= bar and (old self).is_rest(rest) {
+      @is_rest(rest) or @taken.any(each => each.first <= bar and rest <= each.last)
+    }
+  }
+
+  claim every each: Int {
+    (if spans(old @taken, each) { spans(@taken, each) })
+      and if spans(@taken, each) {
+        spans(old @taken, each) or (each <= bar and (old self).is_rest(each))
+      }
+  }
+
   @keep_latest_rest(goto.from - 1, bar, time)
   @route.add(goto)
 }
 
 // Keeps the latest rest that's after `since` excused, as far as it has gone by `bar`.
 fn Breaks.keep_latest_rest(edit self, since: Int, bar: Int, time: Int) {
+  claim @planned == old @planned and @rests == old @rests and identical(@route, old @route)
+  claim every rest: Int {
+    if since < rest <= bar and (old self).is_rest(rest) {
+      @taken.any(each => each.first <= bar and rest <= each.last)
+    }
+  }
+
+  claim every each: Int {
+    (if spans(old @taken, each) { spans(@taken, each) })
+      and if spans(@taken, each) {
+        spans(old @taken, each) or (each <= bar and (old self).is_rest(each))
+      }
+  }
+
   last = @latest_rest(since, bar) else return
   var first = last
   while last - first < @rests.size and @is_rest(first - 1) { first -= 1 }

@@ -25,6 +25,9 @@ claim never uses Judge.settle_early except [Section.compare]
 claim never uses Section.judge_afresh except [talk.apply]
 claim never uses Section.change_score except [talk.apply]
 
+// Only a GOTO takes a section by another route.
+claim never uses Section.go_to except [Parade.go_to]
+
 // A strike is only given a place by the two functions that keep up the mark.
 claim never uses count_strike except [Track.add]
 claim never uses Track.add except [Section.follow]

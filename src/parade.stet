@@ -151,6 +151,21 @@ fn Parade.set_parts(edit self, name: Name, take parts: List<Part>, now: Int) {
 
 // With no `bar`, it's the next.
 pub fn Parade.go_to(edit self, bar: Int?, form_bar: Int, now: Int) {
+  // **The count.** A GOTO leaves it alone, and takes effect in the next bar.
+  claim identical(@run, old @run) and @form == old @form
+  claim if succeeds {
+    @run is some(run)
+      and @route.gotos.last()
+        == Goto { bar: bar else run.next_bar(now), form_bar, from: run.next_bar(now) }
+  }
+
+  // It's refused just if there's no START or no form, or a bar is out of range.
+  claim succeeds
+    == ((old @run, old @form) is (some(run), some(form))
+      and 1 <= form_bar <= form
+      and 1 <= (bar else 1) <= run.next_bar(now))
+  claim if fails { identical(self, old self) }
+
   run = @run else fail Refusal.not_started
   form = @form else fail Misfit.no_form
   next = run.next_bar(now)

@@ -9,6 +9,14 @@ pub fn Goto.skipped(self) -> Int { @form_bar - @bar }
 
 // The same, said of a bar that's no later than `last`, in a song of this `length`.
 pub fn Goto.said_by(self, last: Int, length: Int) -> Goto {
+  require length >= 1
+
+  // **The plan.** It's a GOTO that's accepted in the bar before `last`, and means the same.
+  claim result.bar <= last and 1 <= result.form_bar <= length
+  claim if @bar >= 1 and last >= 1 { result.bar >= 1 }
+  claim (result.skipped() - @skipped()) % length == 0
+  claim if @bar <= last and 1 <= @form_bar <= length { result == self }
+
   bar = min(@bar, last)
   Goto { ..self, bar, form_bar: (bar + @skipped() - 1).floor_mod(length) + 1 }
 }
@@ -20,6 +28,14 @@ pub type Route { pub readonly gotos: List<Goto> = [] }
 pub fn Route.new() -> Route { Route {} }
 
 pub fn Route.add(edit self, added: Goto) {
+  // **GOTO.** It changes no bar before it takes effect, and from there it's all that counts.
+  claim every bar: Int {
+    @skipped_at(bar)
+      == if bar < added.from { (old self).skipped_at(bar) } else { added.form_bar - added.bar }
+  }
+
+  claim @gotos.last() == added
+
   @gotos.retain(each => each.from < added.from)
   @gotos.push(added)
 }
@@ -31,7 +47,7 @@ pub fn Route.skipped_at(self, bar: Int) -> Int {
 // Which bar of a song of this `length` is due in one of the parade's.
 pub fn Route.bar_in_pass(self, length: Int, bar: Int) -> Int {
   require length >= 1
-  claim 1 <= result <= length
+  claim 1 <= result <= length and (bar + @skipped_at(bar) - result) % length == 0
   claim if @gotos.is_empty() and bar >= 1 {
     (pass_of(length, bar, result) - 1) * length + result == bar
   }
@@ -41,5 +57,9 @@ pub fn Route.bar_in_pass(self, length: Int, bar: Int) -> Int {
 
 // The passes that have gone by are counted to the nearest, with a half going up.
 pub fn pass_of(length: Int, bar: Int, form_bar: Int) -> Int {
+  require length >= 1
+  claim result >= 1 and 2 * (bar - form_bar - (result - 1) * length) < length
+  claim result == 1 or 2 * (bar - form_bar - (result - 1) * length) >= -length
+
   max((2 * (bar - form_bar) + length).floor_div(2 * length) + 1, 1)
 }

@@ -96,14 +96,28 @@ pub fn Section.change_score(edit self, take score: Score, first_bar: Int, bar: I
 
 // Follows the latest GOTO of the parade's `route`. At `time` the section is in `bar`.
 pub fn Section.go_to(edit self, route: Route, bar: Int, time: Int) {
+  // **GOTO.** It moves no BREAK, and leaves the section its feel and its verdict.
+  claim @breaks.planned == old @breaks.planned and identical(@judge, old @judge)
+
+  // **Rests.** One that it has had is still a rest, or it or a later one is kept as a canceled
+  // break. Either way, `footing` doesn't call it lost for twelve bars.
+  claim every rest: Int {
+    if (old @breaks).is_rest(rest) and rest <= bar {
+      @breaks.is_rest(rest) or @breaks.taken.any(each => each.first <= bar and rest <= each.last)
+    }
+  }
+
   goto = route.gotos.last() else panic("it has just been sent")
-  @breaks.go_to(goto, bar, time)
   since = min(goto.bar, @astray_since(bar) else goto.bar)
   misread = @score.misread_bars(goto, max(since, goto.from - 2 * search.max_span_bars))
   @score = Frozen.of(@score.along(route))
   if edit @track is some(track) { track.go_to(@score, goto.from, time) }
+  if misread is some(bars) { @pass_over(bars, time) }
+  @breaks.go_to(goto, bar, time)
+}
 
-  bars = misread else return
+// Takes nothing from these bars, which were played out of the form.
+fn Section.pass_over(edit self, bars: Break, time: Int) {
   @out_of_form_until = bars.last
   beat = @beat_before(bars.first) else return
   if edit @track is some(track) and track.is_trusted_at(time) { track.pass_over(bars, beat) }
