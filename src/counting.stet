@@ -289,8 +289,8 @@ fn Parade.hold_count(self, run: Run, name: Name, bar: Int, edit expected: Expect
 // half a step from it.
 fn Parade.may_be_misplaced(self, run: Run, name: Name, time: Int) -> Bool {
   (section, bar) = (@sections.at(name), run.pulse.bar_at(time))
-  @holding_goto(bar) is not none
-    and section.was_found_since(@lead_section().last_good_bar)
+  section.was_found_since(@lead_section().last_good_bar)
+    and @holding_goto(bar) is not none
     and @bars_ahead(name, @expected_beat(run, name), time).abs()
       > section.pattern_at(bar).max_swing()
 }

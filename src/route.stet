@@ -24,6 +24,9 @@ pub fn Goto.said_by(self, last: Int, length: Int) -> Goto {
 // The earlier GOTOs are kept for the bars that have gone by, which a section may still be playing.
 // There's at most one for each bar, so they can't pile up faster than bars go by.
 pub type Route { pub readonly gotos: List<Goto> = [] }
+  claim every later in 0..@gotos.size {
+    every earlier in 0..later { @gotos[earlier].from < @gotos[later].from }
+  }
 
 pub fn Route.new() -> Route { Route {} }
 
@@ -36,12 +39,13 @@ pub fn Route.add(edit self, added: Goto) {
 
   claim @gotos.last() == added
 
-  @gotos.retain(each => each.from < added.from)
+  @gotos.truncate(@gotos.partition_point(each => each.from < added.from))
   @gotos.push(added)
 }
 
 pub fn Route.skipped_at(self, bar: Int) -> Int {
-  @gotos.last_where(each => each.from <= bar)?.skipped() else 0
+  in_effect = @gotos.partition_point(each => each.from <= bar)
+  if in_effect == 0 { 0 } else { @gotos[in_effect - 1].skipped() }
 }
 
 // Which bar of a song of this `length` is due in one of the parade's.

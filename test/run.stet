@@ -1,7 +1,8 @@
 // Plays the largest parade through the built server, over real sockets: 64 sections of 64 sensors,
 // and 64 trucks. One section rushes, and eight stumble all the time, which
 // keeps them searching. It begins with a backlog, and the server has to catch up with the clock.
-// It's then played again with a form, in which each section has 64 parts of one bar.
+// It's then played again with a form, in which each section has 64 parts of one bar, and a
+// third time with a GOTO in each bar.
 import codec
 import exec
 import net
@@ -24,10 +25,12 @@ const parts = 64
 
 fn main() {
   port = settings.port("PORT") else panic("PORT isn't set")
-  for has_form in [false, true] { play_parade(port, has_form) }
+  for (has_form, has_gotos) in [(false, false), (true, false), (true, true)] {
+    play_parade(port, has_form, has_gotos)
+  }
 }
 
-fn play_parade(port: net.Port, has_form: Bool) {
+fn play_parade(port: net.Port, has_form: Bool, has_gotos: Bool) {
   server = start_server(port)
   socket = net.connect("127.0.0.1", port)
   var director = listener.wrap_outgoing(socket.id(), 30s)
@@ -46,12 +49,17 @@ fn play_parade(port: net.Port, has_form: Bool) {
       sent += play_bar(edit director, udp, start, section, bar, steps, sent)
     }
 
+    // The parts come round every four bars, so the drummers needn't know of this.
+    if has_gotos {
+      command(edit director, "GOTO {bar} {(5 * bar - 1) % parts + 1}")
+    }
+
     bar += 1
   }
 
   Log.line("{sent} reports in {Clock.monotonic() - began}")
   check_answers(edit director)
-  check_largest_plan(edit director, has_form)
+  check_largest_plan(edit director, has_form, has_gotos)
   if exec.stop(server, :term, 10s) is not :exited(0) { panic("the server didn't stop cleanly") }
 }
 
@@ -143,7 +151,7 @@ fn check_answers(edit director: listener.Connection) {
 }
 
 // Every section but the lead gets the longest name, and all get the most breaks and parts.
-fn check_largest_plan(edit director: listener.Connection, has_form: Bool) {
+fn check_largest_plan(edit director: listener.Connection, has_form: Bool, has_gotos: Bool) {
   for section in 1..sections {
     command(edit director, "REMOVE s{section}")
     command(edit director, "SECTION {section.zero_pad(32)} {longest_pattern}")
@@ -158,7 +166,12 @@ fn check_largest_plan(edit director: listener.Connection, has_form: Bool) {
     }
   }
 
-  lines = 1003 * sections + 3 + if has_form { parts * sections + 1 } else { 0 }
+  var lines = 1003 * sections + 3 + if has_form { parts * sections + 1 } else { 0 }
+  if has_gotos {
+    command(edit director, "GOTO 1 1000")
+    lines += 1
+  }
+
   if ask(edit director, "PLAN").size != lines { panic("the plan is incomplete") }
 }
 
