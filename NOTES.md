@@ -1,7 +1,9 @@
 # Notes
 
 ## Open questions about the spec
-None.
+- **May a late GOTO let a slipped count go back?** A cut can make the count slip before any GOTO is sent, as when the lead has a two-bar pattern. If the GOTO names a bar from before the slip, the lead may be found at the count that it had, so the count and the BREAKs go back to where they belong. That bends rule 10, though it's the lead's playing that moves them. Otherwise a true GOTO would leave the lead `lost`.
+- **Should the sections still correct the count after a GOTO?** They do when the lead comes in, to keep rules 7 and 9. A GOTO that's a bar out sounds just like coming in a bar late, so a wrong one that's left in force can move the count there.
+- **Should a late GOTO excuse a rest that only it shows to have been one?** It doesn't, since it takes effect from the next bar. A section that was `lost` for such a rest stays so until it's found.
 
 ## Rules that must always hold
 1. Our steady swing is never reported as drift.
@@ -72,5 +74,12 @@ None.
 - It changes no bar before the parade's next. Those keep the patterns and the rests that they had, even if it names one of them, so a rest that has gone by stays excused.
 - Before the downbeat of a START, the next bar is bar 1.
 - With neither a START nor a form, it's `not_started`.
-- A second GOTO in the same bar replaces the first. PLAN lists only the latest.
+- PLAN lists only the latest, even before that takes effect.
 - SECTION, PART and UNPART keep it, and a new section follows it. A FORM that ends it leaves a section alone if that doesn't change what the section is due to play.
+- If the count has been put back so far that a GOTO's bar is beyond the next, PLAN gives the same GOTO for the next bar.
+- A fresh server that's sent the plan is at the same bar of the song from its next bar.
+- What a section played out of the form isn't held against it. That's from the bar that the GOTO names, or from where the section strayed if that's sooner. A search reads none of it. A beat that it still has lasts into the next bar, and if it strayed for up to three bars, it goes on from the beat that it had before them, and the rest of their strikes count as `stray`.
+- A GOTO doesn't restart the 12 bars after which a section is `lost`.
+- A section that has been found since the bar that a GOTO names, and is whole bars from where it should be, is found afresh. Within a quarter of a bar counts as whole.
+- From a GOTO until the lead next breaks or comes in, nobody is found whole bars from where they're expected, so a section that leaps by a bar is `finding` or `lost`. Nor does one that's found while the lead is lost move the count by over half a step. If the lead is found at the count that it had before a slip, everyone is found afresh.
+- The pass or so in which a change may have the sections vote again is counted from any GOTO that comes within it.

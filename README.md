@@ -82,6 +82,7 @@ Send `AUTH token`, and then one command on each line. The reply is `OK` or `ERR 
 | `FORM bars` | The song's length, from 1 to 1,000 bars. `FORM none` removes it and every part |
 | `PART name first last pattern` | The section, or with `*` every one that there is now, plays this in those bars of each pass. `rest` in place of a pattern makes them a planned break |
 | `UNPART name` | Removes its parts, or with `*` everyone's |
+| `GOTO bar form_bar` | The parade's `bar`, or the `next`, is that bar of the song |
 | `AIR celsius` | Sets the speed of sound. At first it's 25 |
 | `START time tempo` | Gives the downbeat of bar 1, or `now`, and 40 to 240 beats a minute. It forgets what was played before |
 | `TEMPO tempo` | Changes the tempo that the director wants |
@@ -92,7 +93,7 @@ Send `AUTH token`, and then one command on each line. The reply is `OK` or `ERR 
 | `HEARS section` | Its `cue`, and for each other section and truck, how long the `sound` takes and how long after its own beat that one `lands` |
 | `DELAYS` | For each truck, the worst `echo` between it and the lead among the sections that follow it, the delay to `suggest`, and the `echo_then`. The line may end with `stale` |
 | `DELAY truck ms` | Records the delay that the crew has set on a truck |
-| `PLAN` | The commands that would set this parade up again. The time in its START is moved to keep the present count of bars, as after a TEMPO |
+| `PLAN` | The commands that would set this parade up again. The time in its START is moved to keep the present count of bars, as after a TEMPO. Any GOTO comes right after it |
 | `COUNTS` | What became of the sensors' reports (src/fate.stet) |
 
 | A section's state | Meaning |
@@ -123,7 +124,19 @@ A beat is found across parts as short as one bar, and across rests of one or two
 
 **Strikes can't tell a new pattern's swing from a slip at the change.** So a section is taken to swing a point of the bar the same way in all its patterns, and a point that it hasn't struck before takes its swing from how it's first played. If it swings one pattern differently, that reads as a slip. If it slips by up to half a step just as it first plays a pattern whose points are all new, that's learned as swing, and `ahead` is that far out in that pattern from then on. Sending its SECTION again learns it all afresh.
 
-**The form follows the parade's count of bars, also when that's corrected, so drummers who skip or repeat bars are then out of the form.** They're playing the wrong patterns, and resting in the wrong bars. That also goes for a rest that's held over half a bar too long, if no pattern can tell. A START at the top of the song puts it right.
+**The form follows the parade's count of bars, also when that's corrected, so drummers who skip or repeat bars are then out of the form.** They're playing the wrong patterns, and resting in the wrong bars. That also goes for a rest that's held over half a bar too long, if no pattern can tell. A GOTO puts it right.
+
+### When the song is cut or repeated
+    GOTO next 25
+    GOTO 41 17
+
+The first says that the next bar is bar 25 of the song, and the second that the parade's bar 41 was its bar 17. The bar may be one that has gone by, the present one or the next. Either way it takes effect from the parade's next bar, which each section reaches by its own beat, and from there the song goes on as written. A section that has the beat, and plays what's now due, keeps its beat and its verdict. The count of bars and the BREAKs stay where they are.
+
+STATUS's `form_bar` follows it, and `pass` is 1 plus (`bar` − `form_bar`) ÷ the form's length, to the nearest, with a half going up, and never below 1. It lasts until another GOTO, a START, or a FORM that changes the length or removes it. It's refused with `not_started`, `no_form`, or `bad_bars` for a `form_bar` outside the form or a `bar` below 1 or beyond the next, and then changes nothing.
+
+**Send it within three bars if you can, and if it's late, name the bar where the drummers left the form.** Until then they're playing wrong patterns, which may get a section blamed or make the count slip, most of all if the lead has parts, rests or a pattern of several bars. Naming the bar has a section that was put whole bars out found again, and lets such a lead be found at the count that it had. With `next`, that section stays blamed until its next change, and the count stays as it is. If STATUS's `bar` has slipped and stays so, use `next`.
+
+A GOTO that's a bar out leaves the sections that can tell `finding` or `lost`, until the right one is sent. **Left in force, a wrong one can still mislead the count,** as any wrong pattern for the lead can, and the sections still vote on the count when the lead comes in.
 
 ### When the sound's delay jumps
 A DELAY, a change of cue or anything else may make a section's `sound` jump. The section is then in time on the new sound, and where it was. A pattern that repeats within the bar sounds the same a repeat later, so the section is taken to be at whichever of the two its strikes fit better, and on a tie the new sound. That's settled within 12 bars of the change, or of its coming back from a break, and it may be `finding` for some of them. It can take longer if the section waits more than two bars to move, or has a pattern of over two bars. Once it has sat on the new sound for 12 bars, it's measured from there.
@@ -145,7 +158,7 @@ At the start and after a break, the lead's pattern also fits any whole number of
 **If most of the sections that could tell come in wrong by the same amount, they're believed.** That may be a single section. One can tell if it doesn't sound the same a repeat of the lead's later, so `xxxxxxxx` can't with a lead of `x...x...`. At the start nobody has a feel yet, so a count that leaves them all where sound and swing could put them stands, and `lands` may be out by the lead's repeats.
 
 ## How it works
-**score.stet** says which stroke of which pattern is due where. **search.stet** finds a section's beat and swing, with **changes.stet** for a form, and **track.stet** then matches strikes and follows the tempo. **acoustics.stet** works out when the lead's sound reaches each section. **judging.stet** sets each finished bar beside the lead's, and **drift.stet** gives the verdict. After a jump in the delay, **jump.stet** checks that a section is being tracked at the right place, and **rest.stet** notices one that has come to rest whole repeats out. **counting.stet** has the others correct the lead's count, by a vote that **poll.stet** keeps. **parade.stet** holds the state, which **datagrams.stet** and **talk.stet** change.
+**route.stet** says which bar of the song is due, and **score.stet** says which stroke of which pattern is due where. **search.stet** finds a section's beat and swing, with **changes.stet** for a form, and **track.stet** then matches strikes and follows the tempo. **acoustics.stet** works out when the lead's sound reaches each section. **judging.stet** sets each finished bar beside the lead's, and **drift.stet** gives the verdict. After a jump in the delay, **jump.stet** checks that a section is being tracked at the right place, and **rest.stet** notices one that has come to rest whole repeats out. **counting.stet** has the others correct the lead's count, by a vote that **poll.stet** keeps. **parade.stet** holds the state, which **datagrams.stet** and **talk.stet** change.
 
 ## How sure it is
 These are proved. A *reading* is how long after the lead's downbeat a section's came, in one bar.
@@ -153,8 +166,9 @@ These are proved. A *reading* is how long after the lead's downbeat a section's 
 - **Sound.** Once its feel is learned, a section is in time anywhere from the place that it keeps to the sound. `ahead` is exactly how far it's outside those, and over 40 ms is rushing or dragging. However short the delay gets, it excuses no playing before the lead beyond what swing explains, except in a section that a change of lead left there. The place that it keeps moves only toward the sound, and only to within 20 ms of as far as it has followed, and each verdict that finds it right on the sound counts toward the ten that put it there. `ahead` and that movement leave out one case: a section that a jump finds on the sound from before it may be measured from there. That case is only tested, and so are working out the sound's delay, carrying a section's place over to a new lead, and putting its strikes at the right step and bar, which takes in counting it over when it has rested whole repeats out.
 - **Waiting for a verdict.** Of the readings that a section gets, it only skips some after a jump. At most 12 go by between verdicts, or 15 before the first, however many jumps there are. That a section has its beat, and so gets readings, that they wait no more than 20 bars for the lead's count, and that STATUS shows its verdict, are only tested.
 - **Breaks.** A section is never lost in a bar of a planned break, or in the 12 bars after it. Its bars are counted by its own beat, or else by the parade's, as late as it should play. That still holds for the bars that had gone by when a break was canceled, and canceling excuses no others. While it has the beat, a strike in a break is given no place and doesn't count as a stray. A search reads none from a break either, but for the last half step, where the next stroke may come early. Turning a time into a bar, finding the beat again, and keeping the parade's count are only tested.
-- **Rests.** A section is never lost in a rest, or in the 12 bars after it, in any pass. That still holds for a rest that has gone by when its parts or the form are changed, and UNBREAK changes no rest. While it has the beat, a strike in a rest is given no place. Working out which bars the parts make rests, and a search's skipping what's played in them, are only tested.
+- **Rests.** A section is never lost in a rest, or in the 12 bars after it, in any pass. That still holds for a rest that has gone by when its parts or the form are changed or a GOTO is sent, and UNBREAK changes no rest. While it has the beat, a strike in a rest is given no place. Working out which bars the parts make rests, and a search's skipping what's played in them, are only tested.
 - **Changes of pattern.** Only a director's command has a section judged afresh, and neither following a strike nor finding the beat touches its feel or its verdict. So what's proved of readings holds across every change. That the readings themselves don't move at a change is only tested. A part that lies within the form is refused just if it shares some of another's bars or would be the 65th, and displaces only one with the same bars. Checking that it lies within the form is only tested.
+- **GOTO.** The command leaves the parade's count of bars, and each section's BREAKs, feel and verdict, as they were. It's refused just for the reasons above, and then changes nothing. It changes the song's bar and the rests in no bar before the next, and from there the song's bar goes by it alone. `pass` is rounded as above. The GOTO that's worked out for PLAN means the same bar of the song, and has bars that are in range for a given next bar. That sections keep their beats, that later playing doesn't move the count, that a START or a FORM ends it, and putting STATUS and PLAN together are only tested.
 - **One place.** At a change as anywhere else, a sensor admits a strike only once, and only an admitted strike is followed, once, or counts toward a position. Counting it at a place counts it at no other, and a search gives each strike one place at most. Both move the section's mark past the strikes that they place. A search reads only strikes after that mark, and only START moves it back. Correcting a count moves the strikes at each place together, and neither adds one nor leaves one behind. That a sensor's record lasts until a START or a REMOVE is only tested.
 - **The lead's count.** No place has more votes than the one that wins, and each one that's listed before it does worse. Listing the places from the nearest, working out who votes for which, and moving the parade there are only tested.
 - **Delays.** A suggested delay is never negative, and no other delay leaves a shorter echo, given the travel times. No truck is nearer to a section than its cue, which is the lead unless a truck is nearer, and a truck's followers are just those whose cue it is. A report keeps a position fresh until 10 seconds after its time and no longer, in whatever order reports come. The travel times, and putting these together in the reply to DELAYS with its `stale`, are only tested.
@@ -171,5 +185,7 @@ The rest is only tested, mostly on simulated parades with swing, human timing, a
 - In 48,000 random arrangements, played exactly, nobody was blamed. With samba swing, 5 ms of error and 3% of strikes lost, about one in 3,000 got a false verdict. A steady rush was misread in up to 0.3%, among frequent short rests. Such rests also leave gaps between verdicts, most of all beside a pattern with silent bars.
 - When such an arrangement started, or came back from a rest, up to 600 ms late or early as one, up to 0.8% got a false verdict, and about 1% were `lost` for a while. Most of the false verdicts mixed triplets with even steps, where a miscount passes for feel until a change shows it.
 - A section that missed a change was blamed in up to 2%, since a wrong pattern may sound like the right one played early or late.
+- In 20,000 random arrangements with a GOTO that came on time, half of them with samba swing and 4 ms of error, nobody was blamed and the count never moved. When it named a bar and came up to three bars late, fewer than one in 1,000 got a false verdict. Twenty bars late, the count had already slipped in 8%, and about 1% were still wrong 40 bars on, or 2.5% with `next`.
+- A GOTO that nobody followed, left for 20 bars, got someone blamed in 6%. It moved the count in 1.4%, or in 5% with rests.
 
-test/run.stet plays the largest parade through the built server, which is 35,000 strikes a second, with no form and then with 64 parts in each section. On one core it took over 200,000 a second either way, in 28 MB.
+test/run.stet plays the largest parade through the built server, which is 35,000 strikes a second, with no form and then with 64 parts in each section. On one core it took over 200,000 a second either way, in 28 MB. It's then played with a GOTO in each bar, at about the same speed.
