@@ -159,6 +159,21 @@ pub fn Parade.go_to(edit self, bar: Int?, form_bar: Int, now: Int) {
         == Goto { bar: bar else run.next_bar(now), form_bar, from: run.next_bar(now) }
   }
 
+  claim if succeeds and @run is some(run) {
+    every each: Int {
+      @route.skipped_at(each)
+        == if each < run.next_bar(now) {
+          (old @route).skipped_at(each)
+        } else {
+          form_bar - (bar else run.next_bar(now))
+        }
+    }
+  }
+
+  // Nobody is judged afresh, and no BREAK is added or canceled.
+  claim Section.judge_afresh never called and Section.change_score never called
+  claim Section.add_break never called and Section.cancel_breaks never called
+
   // It's refused just if there's no START or no form, or a bar is out of range.
   claim succeeds
     == ((old @run, old @form) is (some(run), some(form))

@@ -425,6 +425,8 @@ pub fn Section.comeback(self, bar: Int) -> Comeback { @track?.comeback(bar) else
 
 // Gives up the beat, and the bars that it gave from `since` on.
 pub fn Section.drop_beat(edit self, since: Int) {
+  claim identical(@judge, old @judge) and identical(@breaks, old @breaks)
+
   @track = none
   @forget_bars(since)
 }
