@@ -161,18 +161,25 @@ At the start and after a break, the lead's pattern also fits any whole number of
 **route.stet** says which bar of the song is due, and **score.stet** says which stroke of which pattern is due where. **search.stet** finds a section's beat and swing, with **changes.stet** for a form, and **track.stet** then matches strikes and follows the tempo. **acoustics.stet** works out when the lead's sound reaches each section. **judging.stet** sets each finished bar beside the lead's, and **drift.stet** gives the verdict. After a jump in the delay, **jump.stet** checks that a section is being tracked at the right place, and **rest.stet** notices one that has come to rest whole repeats out. **counting.stet** has the others correct the lead's count, by a vote that **poll.stet** keeps. **parade.stet** holds the state, which **datagrams.stet** and **talk.stet** change.
 
 ## How sure it is
-These are proved. A *reading* is how long after the lead's downbeat a section's came, in one bar.
-- **Swing.** However the sound's delay changes, a section is never said to drift if its readings stay within 20 ms of one distance from the sound, or within 5 ms of one distance from the lead. The readings that its feel is learned from have to be ones that sound and swing explain, and for a section that follows the sound, no nearer to a sound from before a jump. The lead begins to drift just when a `gain` that's read passes 40 ms either way. Taking swing out of strikes to get those readings and that gain is only tested, as is leaving out a gain across a break.
-- **Sound.** Once its feel is learned, a section is in time anywhere from the place that it keeps to the sound. `ahead` is exactly how far it's outside those, and over 40 ms is rushing or dragging. However short the delay gets, it excuses no playing before the lead beyond what swing explains, except in a section that a change of lead left there. The place that it keeps moves only toward the sound, and only to within 20 ms of as far as it has followed, and each verdict that finds it right on the sound counts toward the ten that put it there. `ahead` and that movement leave out one case: a section that a jump finds on the sound from before it may be measured from there. That case is only tested, and so are working out the sound's delay, carrying a section's place over to a new lead, and putting its strikes at the right step and bar, which takes in counting it over when it has rested whole repeats out.
-- **Waiting for a verdict.** Of the readings that a section gets, it only skips some after a jump. At most 12 go by between verdicts, or 15 before the first, however many jumps there are. That a section has its beat, and so gets readings, that they wait no more than 20 bars for the lead's count, and that STATUS shows its verdict, are only tested.
-- **Breaks.** A section is never lost in a bar of a planned break, or in the 12 bars after it. Its bars are counted by its own beat, or else by the parade's, as late as it should play. That still holds for the bars that had gone by when a break was canceled, and canceling excuses no others. While it has the beat, a strike in a break is given no place and doesn't count as a stray. A search reads none from a break either, but for the last half step, where the next stroke may come early. Turning a time into a bar, finding the beat again, and keeping the parade's count are only tested.
-- **Rests.** A section is never lost in a rest, or in the 12 bars after it, in any pass. That still holds for a rest that has gone by when its parts or the form are changed or a GOTO is sent, and UNBREAK changes no rest. While it has the beat, a strike in a rest is given no place. Working out which bars the parts make rests, and a search's skipping what's played in them, are only tested.
-- **Changes of pattern.** Only a director's command has a section judged afresh, and neither following a strike nor finding the beat touches its feel or its verdict. So what's proved of readings holds across every change. That the readings themselves don't move at a change is only tested. A part that lies within the form is refused just if it shares some of another's bars or would be the 65th, and displaces only one with the same bars. Checking that it lies within the form is only tested.
-- **GOTO.** The command leaves the parade's count of bars, and each section's BREAKs, feel and verdict, as they were. It's refused just for the reasons above, and then changes nothing. It changes the song's bar and the rests in no bar before the next, and from there the song's bar goes by it alone. `pass` is rounded as above. The GOTO that's worked out for PLAN means the same bar of the song, and has bars that are in range for a given next bar. That sections keep their beats, that later playing doesn't move the count, that a START or a FORM ends it, and putting STATUS and PLAN together are only tested.
-- **One place.** At a change as anywhere else, a sensor admits a strike only once, and only an admitted strike is followed, once, or counts toward a position. Counting it at a place counts it at no other, and a search gives each strike one place at most. Both move the section's mark past the strikes that they place. A search reads only strikes after that mark, and only START moves it back. Correcting a count moves the strikes at each place together, and neither adds one nor leaves one behind. That a sensor's record lasts until a START or a REMOVE is only tested.
-- **The lead's count.** No place has more votes than the one that wins, and each one that's listed before it does worse. Listing the places from the nearest, working out who votes for which, and moving the parade there are only tested.
-- **Delays.** A suggested delay is never negative, and no other delay leaves a shorter echo, given the travel times. No truck is nearer to a section than its cue, which is the lead unless a truck is nearer, and a truck's followers are just those whose cue it is. A report keeps a position fresh until 10 seconds after its time and no longer, in whatever order reports come. The travel times, and putting these together in the reply to DELAYS with its `stale`, are only tested.
-- **Access.** A connection has the role that its token is named for, and only the director's requests reach the code that carries out the director's commands. A report is recorded only if its datagram's first line passed as the HMAC of all the rest, and every such datagram is read. Stet's libraries do the comparing of tokens and HMACs, which is only tested here, as is reading the secrets at startup.
+**The proofs don't show that a verdict is right.** They start from *readings*. A reading is the server's estimate of how long after the lead's downbeat a section's came, in one bar. Making readings is only tested: that's finding and following the beat, taking out swing, and putting each strike at the right step and bar. So are keeping the parade's count of bars, working out the sound's delay, and putting the replies together. REVIEWS.md has cases in which a reading or the count goes wrong.
+
+These are proved. A section's *feel* is how long after the sound it plays, as learned from its first three readings. Its *place* is how long after the lead it has been playing in time.
+- **Swing.** However the sound's delay changes, a section is never said to drift if its readings stay within 20 ms of one distance from the sound, or within 5 ms of one distance from the lead. Its first three have to be ones that sound and swing explain. If it follows the sound, they also have to be no nearer to a sound from before a jump.
+- **Sound.** Once its feel is learned, a section is in time anywhere from its place to the sound. `ahead` is exactly how far it's outside those, and over 40 ms is rushing or dragging. Its place moves only toward the sound. It keeps within 20 ms of as far as the section has followed, and gets there within ten verdicts in a row that find it right on the sound. Two cases are only tested: a section that a jump finds on the sound from before it may be measured from there, and a place is carried over to a new lead.
+- **Playing before the lead.** However short the delay gets, it excuses no playing before the lead beyond what swing could explain, except in a section that a change of lead left there. That allowance is wide. It's half a step of each of their patterns, or 125 ms if both have eight steps at 120 beats a minute, so a section that's that early from the start may be called in time.
+- **The lead's tempo.** The lead begins to drift just when a `gain` that's read passes 40 ms either way. Which gains are read is only tested, and a lead that rests every few bars may get no verdict.
+- **Waiting for a verdict.** A section other than the lead skips readings only after a jump. At most 12 go by between verdicts, or 15 before the first, however many jumps there are. That it gets readings at all, and that they wait no more than 20 bars for the lead's count, are only tested.
+- **Breaks and rests.** A section is never `lost` in a planned break or a rest, or in the 12 bars after it. Its bars are counted by its own beat, or else by the parade's, as late as it should play. The bars that have gone by stay excused after an UNBREAK, a GOTO, or a change of parts or form. UNBREAK excuses no other bars, and changes no rest. Working out which bars the parts make rests is only tested.
+- **Playing in a break.** While a section has the beat, a strike in a break or a rest isn't matched, and doesn't count as a stray. A search for the beat reads none from a break either, but for the last half step, where the next stroke may come early. That a search skips rests is only tested.
+- **Changes of pattern.** Only a director's command has a section judged afresh. Following its strikes and finding its beat leave its feel and its verdict alone, so the rules above hold across every change. That the readings themselves don't move at a change is only tested.
+- **Parts.** A part that lies within the form is refused just if it partly overlaps another or would be the 65th, and replaces only one with the same bars. Checking that it lies within the form is only tested.
+- **GOTO.** It's refused just for the reasons above, and then changes nothing. It changes the song's bar and the rests in no bar before the next, and from there the song's bar goes by it alone. `pass` is rounded as above, and the GOTO that's worked out for PLAN means the same bar of the song. That a START or a FORM ends it is only tested.
+- **GOTO and the count.** At the moment that it's sent, a GOTO changes no BREAK, feel or verdict, and leaves the count of bars alone. **That they stay right afterwards isn't proved.** It may move or drop a section's beat, and the next strikes can then change a verdict or the count. Sending the same GOTO twice has done both.
+- **Each strike matches once.** A sensor's strike is taken only once, however often it's sent, and a repeat doesn't count toward a position. It's matched to one stroke at most, whether the beat is being followed or searched for, and no later search reads it again until a START. Correcting a count moves the matched strikes together, and neither adds one nor leaves one behind. That a sensor's strikes are remembered until a START or a REMOVE is only tested.
+- **The lead's count.** No count has more votes than the one that wins, and each one that's listed before it does worse. Listing them from the nearest, working out who votes for which, and moving the parade there are only tested.
+- **Delays.** A suggested delay is never negative, and no other delay leaves a shorter echo, given the travel times. A section's cue is the nearest of the lead and the trucks, and a truck's followers are just those whose cue it is.
+- **Stale positions.** A report keeps a position fresh until 10 seconds after its time and no longer, in whatever order reports come. Picking out the reports that count, by dropping repeats and old ones, is only tested.
+- **Access.** A connection has the role that its token is named for, and only the director can have the director's commands carried out. A report is recorded only if its datagram's first line is the HMAC of all the rest, and every such datagram that's received is read. Stet's libraries compare the tokens and HMACs, which is only tested here, as is reading the secrets at startup.
 
 The rest is only tested, mostly on simulated parades with swing, human timing, and lost and reordered datagrams. It hasn't heard real drums. In those simulations:
 - Patterns of eight steps a bar held up to 12 ms of timing error (as a standard deviation), and those of sixteen up to 8 ms. Looser playing gets gaps and an occasional false verdict.
