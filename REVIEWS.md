@@ -43,3 +43,44 @@ README.md or NOTES.md allows each of these, or doesn't rule it out, but they cou
 - **A GOTO that's a bar out moves the count at the next rest.** Take a lead of `x.xx.x..|x.x..x..`, the usual tamborim with no part, `FORM 32` and `PART * 29 32 rest`. The drummers go to the song's bar 5 in bar 21, after `GOTO next 6`. From bar 53 on, the count is a bar short, and soon everyone is `in_time`.
 - **A new DELAY clears a drift toward it.** A section that's dragging by 90 ms is `in_time ahead=0` from the bar after its truck gets `DELAY back 188`, though it hasn't moved.
 - **A restarted server calls everyone `lost` at first.** After a START that puts the parade in bar 74, as PLAN's does, sections that play well are `lost` for four bars, and not `finding`.
+
+## 2027-01-09, at 696ac28
+A second review of the same code, which looks where the first didn't. Four more bugs. Each bug and gap below was seen on the built server in real time, with the defaults given above. "To the end" is to bar 98.
+
+### What was tried
+- On the built server: the cases below, and the largest parade with 64 trucks, with 1,000 breaks in each section, and with a runaway section while the lead is silent. None took over 0.4 s of CPU a bar, or lost a strike. A PLAN with the longest names and patterns, of 3.9 MB, was answered too.
+- On an uncommitted copy with a simulated clock: about 7,600 parades, with uneven swing, gradual changes of tempo, walking, 3 m of noise in positions, sensors that start late, single sections' breaks, REMOVE and AIR. Also a few with sensors that report every three seconds, or with a wrong LEAD, TEMPO or DELAY that's then corrected. DELAYS matched a brute-force answer on 1,000 layouts. Nothing panicked.
+- Seen only on that copy, and not followed up: 14 of 800 parades that changed tempo by 6 or 12 within 4 to 20 bars, with no TEMPO, got a false verdict or a wrong count. Those that I looked at had a pattern with silent bars, or a lead of sixteen even steps. One of 800 with uneven swing left such an even section `lost`. And 23 of 800 with late sensors were miscounted, which looks like the gap above on a lead that sits out the opening.
+
+### Bugs, worst first
+**5. If one section rushes during the lead's break, the sections that kept time can be blamed in its place.**
+- Input: `SECTION surdo xxxxxxxx`, `SECTION caixa x.xx.x..`, `SECTION agogo x...x..x`, `SECTION tamborim x...x..x` and `BREAK surdo 33 48`. From bar 33 caixa gains evenly, until it's 100 ms early at bar 48, and stays there. The other two keep exact time, and the lead comes back exactly on time.
+- Right answer: caixa is `rushing ahead=100` and the others are `in_time`, as they are with no break. By NOTES.md the lead is put where most sections are in time, and those that played on count too. Here two of the three are in time at its true place.
+- What it did: from bar 55 to the end, caixa is `in_time ahead=-25`, agogo and tamborim are `dragging ahead=-125`, and there's no `began`.
+- With a lead of `x...x...` and a rush of 300 ms, caixa is `dragging ahead=-200`, the other two are `dragging ahead=-500`, and the count is half a bar too high.
+- With a lead of `x...x..x` and a rush that reaches 600 ms at bar 53, caixa is `dragging ahead=-400`, the other two are `dragging ahead=-1000`, and the count is a bar too high. That also happens with no BREAK, if the lead's sensor is out for those bars.
+- On the simulated copy, with an even lead, samba swing, 4 ms of error, three sections in time and one that drifts by 70 to 200 ms, 69 of 400 such parades ended wrong. With no break, none of 400 did.
+
+**6. If the server learns of a truck or its delay late, a section that follows the suggested delay is blamed from then on.**
+- Input: `SECTION surdo x...x..x`, `SECTION caixa x.xx.x..` at 85,0, and `TRUCK back` at 65,0, whose first AT comes in bar 12 and then once a bar. Caixa plays on the truck's sound all along, 58 ms after the lead. In bar 39 DELAYS has `suggest=188`, and in bar 40 the crew sends `DELAY back 188`. From bar 41 caixa plays on the new sound, 246 ms after the lead.
+- Right answer: `in_time ahead=0`, as it is if the truck reports from the start. By README.md a section is in time on the new sound after a DELAY, and by rule 5 nobody is blamed for a change in it.
+- What it did: from bar 48 to the end, it's `dragging sound=246 ahead=-188`, though it plays exactly `sound` after the lead. Until the DELAY it was `in_time sound=58 ahead=0`, so nothing warned of it.
+- A DELAY that's recorded late does it too. The truck reports from the start, and is set to 300 ms, so caixa plays 358 ms after the lead. `DELAY back 300` is only sent in bar 20, and caixa is `in_time ahead=0` from bar 21. In bar 50 comes the suggested `DELAY back 188`, and caixa follows it. From bar 61 to the end it's `rushing ahead=94`, with `began caixa bar=58`.
+
+**7. Steady swing is reported as drift after a large change of tempo.**
+- Input: `SECTION surdo x...x..x` and `SECTION agogo .x.x`, at a tempo of 140. Agogo plays a triplet shuffle, with each stroke always a third of a step late. Both slow down evenly to 80 from bar 30 to bar 60, where the director sends `TEMPO 80`.
+- Right answer: agogo is `in_time`, as it is with no swing. SPEC.md and rule 1 say that steady swing is never drift, and NOTES.md measures swing in steps and allows half of one.
+- What it did: it's `dragging` from bar 58, and has `ahead=-54` from bar 65 to the end. Going from 90 to 150 leaves it `rushing ahead=44`.
+
+**8. If the only section that plays through the lead's break was already rushing, the count doesn't follow its tempo.**
+- Input: `SECTION surdo x...x..x`, `SECTION caixa x.xx.x..` and `BREAK surdo 33 64`. From bar 15 to bar 22 caixa gains 70 ms, and keeps that. From bar 32 to bar 50 the tempo rises evenly to 126, and the lead comes back at that tempo, 70 ms after caixa.
+- Right answer: bar 98 has `bar=98`, and caixa is `rushing ahead=70`. It sounded every bar and never lost its beat. The count is right if it wasn't rushing.
+- What it did: from bar 52 the count is a bar short, so the lead is still `on_break` in bar 65. From bar 72 to the end, caixa is `rushing ahead=1022`.
+
+### Gaps for the owner to decide
+- **`began` can move from the section that pulled to the one that followed.** The lead plays at 120.8 against a planned 120, which is `in_time gain=27`. Caixa rushes by 80 ms, and STATUS has `began caixa bar=33`. When the lead gives way and rises to 122.8 over bars 45 to 50, that becomes `began surdo bar=9`.
+- **A PART for the lead clears everyone's drift, and then blames the cure.** With `FORM 32`, a section is `rushing` at 100 ms when `PART surdo 29 32 x...x...` is sent in bar 40. It's `in_time ahead=0` from bar 49. When it goes back in time in bar 60, it's `dragging ahead=-100` from bar 69 to the end. NOTES.md has everyone judged afresh, but rule 9 says that a written change never clears a drift.
+- **A section that starts by eye may never go by ear.** One at 100,0 plays with the lead until bar 30, and eases onto the sound by bar 60. It ends `dragging sound=289 ahead=-289`.
+- **An unplanned stop leaves a two-bar pattern blamed.** A lead of `x...x..x` and the usual tamborim, with no form, both stop for bar 41, and start again together from the top. Tamborim is `dragging ahead=-1000` from bar 49 to the end. NOTES.md warns of this only for an even lead.
+- **One faulty sensor takes out its section.** Beside three good sensors on `x.xx.x..`, a fourth fires about 17 times a second from bar 31. The section is `finding`, `playing` or `lost` from bar 34 to the end, and its rush of 70 ms is never reported. No reply names the sensor, and no command shuts it out.
+- **Repeating the TEMPO hides the lead's rush.** The parade plays at 124, and the director sends `TEMPO 120`, which is already the plan, every four bars from bar 30 to bar 66. The lead is `playing`, with no `gain` or `began`, in bars 35 to 72.
