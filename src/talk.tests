@@ -5,6 +5,7 @@ import ./band { Drummer, ramp }
 import ./grid { nearest }
 import ./parade { Name, Strike }
 import ./position { Position }
+import ./breaks
 
 // `coming` has the strikes that are yet to be played, and `seen` each state that the caixas had.
 data Avenue {
@@ -2497,4 +2498,101 @@ test "whatever GOTOs are sent, a silent section is lost just when it has been du
       expect show.state_in("caixa", bar) == if is_excused { "on_break" } else { due }
     }
   }
+}
+
+// ## While the lead is out
+
+// A tempo that goes evenly `from` one `to` another, between the downbeats of two bars.
+data Pace { from: F64 = 120.0, to: F64 = 120.0, first: F64 = 30.0, last: F64 = 60.0 }
+
+// How much later a position comes than it would at 120.
+fn Pace.late(self, position: F64) -> F64 {
+  reached = @from + (@to - @from) * ramp(position, @first, @last)
+  changing = if @to == @from {
+    (position.clamp(@first, @last) - @first) / @from
+  } else {
+    (reached / @from).ln() * (@last - @first) / (@to - @from)
+  }
+
+  steady = (min(position, @first) - 1.0) / @from + max(position - @last, 0.0) / @to
+  120_000.0 * (steady + changing) - 1000.0 * (position - 1.0)
+}
+
+// A parade of 99 bars, whose first section is the lead.
+data Outing { avenue: Avenue, pace: Pace, manner: Drummer }
+
+const exactly = Drummer { rhythm: "x" }
+
+fn humanly(seed: Int) -> Drummer {
+  Drummer { ..exactly, swing: band.samba_swing, jitter: 4.0, seed }
+}
+
+fn outing(plan: Str, pace: Pace = Pace {}, manner: Drummer = exactly) -> Outing {
+  var avenue = staged(plan).avenue
+  avenue.say("START {band.start} {pace.from}")
+  Outing { avenue, pace, manner }
+}
+
+// Has a section play every bar that's outside its breaks.
+fn Outing.play(edit self, name: Name, x: F64, late: fn(F64) -> F64) {
+  @manner.seed += 1000
+  section = copy @avenue.parade.sections.at(name)
+  drummer = Drummer { ..@manner, rhythm: section.score.pattern.notation() }
+  var first = 1
+  for pause in section.breaks.planned + [breaks.Break { first: 100, last: 100 }] {
+    @avenue.play(name, drummer, first, pause.first - 1, x, at => @pace.late(at) + late(at))
+    first = pause.last + 1
+  }
+}
+
+fn Outing.time_at(self, position: F64) -> Int { nearest(time_at(position) + @pace.late(position)) }
+
+// The section's sensor sends nothing in these bars.
+fn Outing.mute(edit self, name: Name, first: Int, last: Int) {
+  (from, to) = (@time_at(F64(first)), @time_at(F64(last + 1)))
+  @avenue.coming.retain(strike => strike.section != name or not (from <= strike.time < to))
+}
+
+// Goes to the middle of a bar.
+fn Outing.go_to(edit self, bar: Int) {
+  @avenue.go_to(F64(bar) + 0.5 + @pace.late(F64(bar) + 0.5) / 1000.0)
+}
+
+// Expects the right count in every bar from `first` to 98, and these sections to be so far `ahead`.
+// `began` has to name one that's rushing.
+fn Outing.expect_from(edit self, first: Int, aheads: [(Str, Int)]) {
+  slack = if @manner.jitter > 0.0 { 20 } else { 3 }
+  for bar in first..=98 {
+    @go_to(bar)
+    expect @avenue.figure("STATUS", "parade ", "bar") == bar
+    for (name, ahead) in aheads {
+      state = if ahead > 40 { "rushing" } else if ahead < -40 { "dragging" } else { "in_time" }
+      expect "{bar} {name} {@avenue.state(name)}" == "{bar} {name} {state}"
+      expect (@avenue.figure("STATUS", "section {name} ", "ahead") - ahead).abs() <= slack
+    }
+
+    began = @avenue.ask("STATUS").first_where(line => line.starts_with("began "))
+    expect began?.words().get(1) == aheads.first_where(each => each.1 > 40)?.0
+  }
+}
+
+test "a section that rushes while the lead is out is named, and those that kept time aren't" {
+  (lead, x, late, rush, until, has_break) = each(
+    ("x...x...", 20.0, 58.0, 300, 48.0, true),
+    (band.caixa, 0.0, 1.0, 100, 48.0, true),
+    (band.surdo, 20.0, 58.0, 600, 53.0, false),
+  )
+  var out = outing("""
+    SECTION surdo {lead}
+    SECTION caixa x.xx.x..
+    SECTION agogo x...x..x
+    SECTION tamborim x...x..x
+    """)
+  if has_break { out.avenue.say("BREAK surdo 33 48") }
+  out.play("surdo", 0.0, _ => 0.0)
+  out.mute("surdo", 33, 48)
+  out.play("caixa", 0.0, at => -F64(rush) * ramp(at, 33.0, until))
+  out.play("agogo", x, _ => late)
+  out.play("tamborim", x, _ => late)
+  out.expect_from(75, [("caixa", rush), ("agogo", 0), ("tamborim", 0)])
 }
