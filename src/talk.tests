@@ -13,6 +13,7 @@ data Avenue {
   now: Int = band.start,
   coming: List<Strike> = [],
   seen: List<Text> = [],
+  lags: Map<Name, Int> = Map(),  // how long some sections' strikes take to arrive
 }
 
 fn time_at(position: F64) -> F64 { F64(band.start) + 1000.0 * (position - 1.0) }
@@ -74,11 +75,21 @@ fn Avenue.play_caixa(edit self, first: Int, last: Int, late: fn(F64) -> F64) {
   @play("caixa", Drummer { rhythm }, first, last, 85.0, late)
 }
 
+fn arrival(strike: Strike, lags: Map<Name, Int>) -> Int {
+  strike.time + (lags.get(strike.section) else 0)
+}
+
+// Call it once all the playing has been given.
+fn Avenue.hold_back(edit self, name: Name, lag: Int) {
+  @lags[name] = lag
+  @coming.sort_by(strike => arrival(strike, @lags))
+}
+
 fn Avenue.go_to(edit self, position: F64) {
   until = nearest(time_at(position))
   while @now < until {
     @now = min(@now + 500, until)
-    due = @coming.partition_point(strike => strike.time < @now)
+    due = @coming.partition_point(strike => arrival(strike, @lags) < @now)
     for strike in @coming[..due] { @parade.count(@parade.hear(strike, @now)) }
 
     @coming.remove_range(0, due)
@@ -2595,4 +2606,70 @@ test "a section that rushes while the lead is out is named, and those that kept 
   out.play("agogo", x, _ => late)
   out.play("tamborim", x, _ => late)
   out.expect_from(75, [("caixa", rush), ("agogo", 0), ("tamborim", 0)])
+}
+
+type Near = Int where 0 <= it <= 60  // meters from the lead
+type Gain = Int where 70 <= it <= 600
+type Absence = Int where 4 <= it <= 24
+type Quickening = Int where -4 <= it <= 4
+
+// Four sections stand at these places and play these voices. The lead is out from bar 33.
+data Lineup {
+  lead: Voice,
+  others: [(Voice, Near); 3],
+  absence: Absence,
+  is_planned: Bool,
+  quickening: Quickening,  // what the tempo gains while it's out
+  seed: u8?,               // for human timing
+}
+
+// The lead has played, and the followers haven't.
+fn Lineup.outing(self) -> Outing {
+  var plan = "SECTION surdo {voices[@lead]}"
+  for at, name in followers { plan.add("\nSECTION {name} {voices[@others[at].0]}") }
+
+  last = 32 + @absence
+  if @is_planned { plan.add("\nBREAK surdo 33 {last}") }
+  pace = Pace { to: 120.0 + F64(@quickening * @absence) / 24.0, first: 33.0, last: F64(last) }
+  var out = outing(plan, pace, @seed.map(seed => humanly(Int(seed))) else exactly)
+  out.play("surdo", 0.0, _ => 0.0)
+  out.mute("surdo", 33, last)
+  out
+}
+
+// The lead would be blamed for the tempo that the parade has come to.
+fn Outing.call_tempo_in(edit self, bar: Int) {
+  @go_to(bar)
+  @avenue.say("TEMPO {@pace.to}")
+}
+
+type Follower = Int where 0 <= it < 3
+
+test "whoever drifts while the lead is out is named, and the count holds, whatever arrives first" (
+  lineup: Lineup,
+  drifter: Follower,
+  gain: Gain,
+  is_rush: Bool,
+  lags: [Share; 3],
+) {
+  set_time_limit(120s)
+
+  var out = lineup.outing(), aheads = List<(Str, Int)>()
+
+  // This is README's limit: a drift that rests at whole repeats within the bar is called in time.
+  pattern = Drummer { rhythm: voices[lineup.others[drifter].0] }.pattern()
+  repeat = nearest(pattern.length_of(pattern.repeat()) * 120_000.0 / out.pace.to)
+  if pattern.repeat() < pattern.steps_per_bar and (gain + 35) % repeat <= 70 { return }
+  for at, name in followers {
+    x = F64(lineup.others[at].1)
+    ahead = if at != drifter { 0 } else if is_rush { gain } else { -gain }
+    until = 33.0 + F64(max(lineup.absence, gain / 20))
+    out.play(name, x, position => travel(0.0, x) - F64(ahead) * ramp(position, 33.0, until))
+    aheads.push((name, ahead))
+  }
+
+  for at, name in followers { out.avenue.hold_back(name, lags[at]) }
+
+  out.call_tempo_in(68)
+  out.expect_from(80, aheads)
 }
