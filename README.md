@@ -157,8 +157,13 @@ At the start and after a break, the lead's pattern also fits any whole number of
 
 **If most of the sections that could tell come in wrong by the same amount, they're believed.** That may be a single section. One can tell if it doesn't sound the same a repeat of the lead's later, so `xxxxxxxx` can't with a lead of `x...x...`. At the start nobody has a feel yet, so a count that leaves them all where sound and swing could put them stands, and `lands` may be out by the lead's repeats.
 
+### While the lead is out
+During the lead's break, or while its sensors are silent, nobody gets a verdict, and the bars are counted by what most of the others play. One that drifts meanwhile is named when the lead is back.
+
+**If those that play on are evenly split, the side that the lead comes back with kept time.** If it fits both, because they're within 20 ms of a whole number of its repeats apart, it's the side that's nearer to the lead's old beat. That may be the wrong one if the tempo has changed. A section that plays on alone is always believed, and so are most of them if they drift together.
+
 ## How it works
-**route.stet** says which bar of the song is due, and **score.stet** says which stroke of which pattern is due where. **search.stet** finds a section's beat and swing, with **changes.stet** for a form, and **track.stet** then matches strikes and follows the tempo. **acoustics.stet** works out when the lead's sound reaches each section. **judging.stet** sets each finished bar beside the lead's, and **drift.stet** gives the verdict. After a jump in the delay, **jump.stet** checks that a section is being tracked at the right place, and **rest.stet** notices one that has come to rest whole repeats out. **counting.stet** has the others correct the lead's count, by a vote that **poll.stet** keeps. **parade.stet** holds the state, which **datagrams.stet** and **talk.stet** change.
+**route.stet** says which bar of the song is due, and **score.stet** says which stroke of which pattern is due where. **search.stet** finds a section's beat and swing, with **changes.stet** for a form, and **track.stet** then matches strikes and follows the tempo. **acoustics.stet** works out when the lead's sound reaches each section. **judging.stet** sets each finished bar beside the lead's, and **drift.stet** gives the verdict. After a jump in the delay, **jump.stet** checks that a section is being tracked at the right place, and **rest.stet** notices one that has come to rest whole repeats out. **counting.stet** has the others correct the lead's count, by a vote that **poll.stet** keeps, and **carriers.stet** says where its beat is while it's out. **parade.stet** holds the state, which **datagrams.stet** and **talk.stet** change.
 
 ## How sure it is
 **The proofs don't show that a verdict is right.** They start from *readings*. A reading is the server's estimate of how long after the lead's downbeat a section's came, in one bar. Making readings is only tested: that's finding and following the beat, taking out swing, and putting each strike at the right step and bar. So are keeping the parade's count of bars, working out the sound's delay, and putting the replies together. REVIEWS.md has cases in which a reading or the count goes wrong.

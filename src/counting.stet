@@ -34,7 +34,18 @@ fn Parade.notice_entry(edit self, due: Grid, time: Int, was_searched: Bool) {
   pattern = lead.pattern_at(middle_bar(since, found_in))
   first = beat.position_at(time) - F64(bars_read)
   poll = Poll.new(pattern, beat.time_at(first) - due.time_at(first) > search.tie)
-  @entry = Entry { due_in, since, found_in, poll, polled_at: time }
+  var entry = Entry { due_in, since, found_in, poll, polled_at: time }
+
+  // One that was found in the break is about to be found afresh, and would then seem to have come
+  // in with the lead. So it votes now.
+  for name in @sections.keys() {
+    section = @sections.at(name)
+    if section.is_provisional and section.kept() is not none and entry.has_played_on(section) {
+      _ = @take_vote(edit entry, name)
+    }
+  }
+
+  @entry = entry
 }
 
 // The bar whose pattern a section votes and is moved by.
@@ -94,6 +105,10 @@ fn Entry.due_bar(self, section: Section) -> Int? {
   if due_in >= @due_in { due_in } else { none }
 }
 
+fn Entry.has_played_on(self, section: Section) -> Bool {
+  @due_bar(section) is none and not section.was_found_since(@since)
+}
+
 // A beat that's carried over a short break may half fit a parade that comes back somewhere else.
 fn Parade.drop_fumbled_beats(edit self, entry: Entry) {
   for name in @sections.keys() {
@@ -145,8 +160,7 @@ fn Parade.take_vote(self, edit entry: Entry, name: Name) -> Bool {
     (@move_of(entry, name, place.steps) else panic("it and the lead are in")).miss
   })
 
-  came_in = entry.due_bar(section) is not none or section.was_found_since(entry.since)
-  entry.poll.vote(name, misses, came_in)
+  entry.poll.vote(name, misses, came_in: not entry.has_played_on(section))
   true
 }
 

@@ -5,6 +5,7 @@ part counting, judging
 import shared_state { SharedState, Table, Visitor }
 import ./acoustics { Celsius, Delay, Soundscape, Source }
 import ./breaks { Break, Breaks }
+import ./carriers { Carrier }
 import ./drift { Spot, Trend }
 import ./fate { Fate }
 import ./grid { Grid, Tempo }
@@ -42,7 +43,9 @@ pub data Run {
   start: Int,    // the downbeat of bar 1
   tempo: Tempo,  // what the director wants
   tempo_since: Int,
-  pulse: Grid,  // the parade's count of bars, as the lead plays it
+  pulse: Grid,          // the parade's count of bars, as the lead plays it
+  lead_beat: Grid,      // the pulse, as the lead or a TEMPO last set it
+  carried_at: Int = 0,  // when the others were last asked for it
   slips: List<Slip> = [],
 }
 
@@ -51,7 +54,7 @@ pub data Slip { bar: Int, bars: Int }
 
 pub fn Run.new(start: Int, tempo: Tempo) -> Run {
   pulse = Grid.through(1.0, F64(start), grid.bar_length_at(tempo))
-  Run { start, tempo, tempo_since: start, pulse }
+  Run { start, tempo, tempo_since: start, pulse, lead_beat: pulse }
 }
 
 // When bar 1 would have begun, for the director's tempo to reach the bar that the parade is in.
@@ -271,6 +274,7 @@ pub fn Parade.set_tempo(edit self, tempo: Tempo, now: Int) {
   run.tempo = tempo
   run.tempo_since = from
   run.pulse = Grid.through(run.pulse.position_at(from), F64(from), grid.bar_length_at(tempo))
+  run.lead_beat = run.pulse
 }
 
 // ## Playing
@@ -356,6 +360,7 @@ fn Parade.search(edit self, run: Run, strike: Strike) -> Fate {
 
   expected.is_count_unsure =
     @sections.at(name).last_good_bar < @lead_section().breaks.stretch_at(bar).0
+  if @lead == name { @expect_carried_beats(run, time, edit expected) }
   @hold_count(run, name, bar, edit expected)
   times = @sensors.at((name, strike.sensor)).times
   var is_found = @sections.at_to_edit(name).search(time, times, expected, is_lead_out)

@@ -23,6 +23,7 @@ pub data Expected {
   grid: Grid,
   kind: ExpectedKind,
   offsets: List<Int> = [0],
+  margin: F64 = tie,  // how much better another offset has to fit than the first
   by_eye: ByEye? = none,
   is_count_unsure: Bool = false,  // The Grid may be whole bars out, which only a form can show.
   is_count_held: Bool = false,    // A beat that's whole bars out is only out of the form.
@@ -290,7 +291,7 @@ fn Expected.all_offsets(self) -> List<Int> {
 pub fn Expected.distance_of(self, late: F64) -> F64 {
   var least = F64.infinity()
   for at, offset in @offsets {
-    least = min(least, (late - F64(offset)).abs() + if at == 0 { 0.0 } else { tie })
+    least = min(least, (late - F64(offset)).abs() + if at == 0 { 0.0 } else { @margin })
   }
 
   if @by_eye is some(by_eye) and (late - F64(by_eye.offset)).abs() <= F64(by_eye.max_feel) {

@@ -33,12 +33,12 @@ pub type Section {
   old_delay: Int? = none,  // before its latest jump
   jump: Jump? = none,
   rest: Rest = Rest.new(),
-  former_place: Int? = none,        // the lateness that it kept before it was judged afresh
-  former_feel: Int = 0,             // and its feel then
-  is_provisional: Bool = false,     // The beat was found with no lead to place it by.
+  former_place: Int? = none,  // the lateness that it kept before it was judged afresh
+  former_feel: Int = 0,  // and its feel then
+  pub readonly is_provisional: Bool = false,  // The beat was found with no lead to place it by.
   pub readonly last_good_bar: Int,  // or the bar before it was first due to play
-  out_of_form_until: Int = 0,       // the latest bar that a GOTO has since said was another
-  matched_until: Int = 0,           // the time of the latest strike that has been given a place
+  out_of_form_until: Int = 0,  // the latest bar that a GOTO has since said was another
+  matched_until: Int = 0,  // the time of the latest strike that has been given a place
 }
   claim @jump is none or @old_delay is not none
   // Only UNBREAK takes a bar out of a planned break, and only a new score or a new route through

@@ -2673,3 +2673,43 @@ test "whoever drifts while the lead is out is named, and the count holds, whatev
   out.call_tempo_in(68)
   out.expect_from(80, aheads)
 }
+
+test "when those that play on are evenly split, the lead's return says which kept time" {
+  // The tempo falls, so the one that rushes is the nearer to the lead's old beat.
+  (lead, rush) = each(("x...x...", 300), (band.caixa, 190))
+  var out = outing(
+    "SECTION surdo {lead}\nSECTION caixa x.xx.x..\nSECTION agogo x...x..x\nBREAK surdo 33 48",
+    Pace { to: each(120.0, 116.0), first: 33.0, last: 48.0 },
+  )
+  out.play("surdo", 0.0, _ => 0.0)
+  out.play("caixa", 0.0, at => -F64(rush) * ramp(at, 33.0, 48.0))
+  out.play("agogo", 0.0, _ => 0.0)
+  out.call_tempo_in(60)
+  out.expect_from(75, [("caixa", rush), ("agogo", 0)])
+}
+
+test "if it fits both, the one that's nearer to the lead's own beat kept time" {
+  ahead = each(500, -500)
+  var out = outing(
+    "SECTION surdo x...x...\nSECTION caixa x.xx.x..\nSECTION agogo x...x..x\nBREAK surdo 33 56"
+  )
+  out.play("surdo", 0.0, _ => 0.0)
+  out.play("caixa", 0.0, at => -F64(ahead) * ramp(at, 33.0, 56.0))
+  out.play("agogo", 0.0, _ => 0.0)
+  out.expect_from(75, [("caixa", ahead), ("agogo", 0)])
+}
+
+test "a section that leaps in the lead's break isn't believed, though it alone could tell" {
+  var out = outing("""
+    SECTION surdo x...x...
+    SECTION caixa x...x..x
+    SECTION agogo xxxxxxxx
+    SECTION tamborim x.x.x.x.
+    BREAK surdo 33 56
+    """)
+  out.play("surdo", 0.0, _ => 0.0)
+  out.play("caixa", 0.0, at => if at < 37.0 { 0.0 } else { 490.0 })
+  for name in ["agogo", "tamborim"] { out.play(name, 0.0, _ => 0.0) }
+
+  out.expect_from(75, [("caixa", -490), ("agogo", 0), ("tamborim", 0)])
+}
