@@ -2713,3 +2713,40 @@ test "a section that leaps in the lead's break isn't believed, though it alone c
 
   out.expect_from(75, [("caixa", -490), ("agogo", 0), ("tamborim", 0)])
 }
+
+// ## A change of sound while the lead is out
+
+// The section's strikes say that it goes evenly `from` one place `to` another in these bars.
+fn Outing.walk(edit self, name: Name, from: F64, to: F64, first: Int, last: Int) {
+  (leaves, arrives) = (F64(@time_at(F64(first))), F64(@time_at(F64(last + 1))))
+  for edit strike in @avenue.coming {
+    if strike.section != name { continue }
+    strike.position.x = from + (to - from) * ramp(F64(strike.time), leaves, arrives)
+  }
+}
+
+fn Outing.say_in(edit self, bar: Int, command: Str) {
+  @go_to(bar)
+  @avenue.say(command)
+}
+
+test "a section that follows a DELAY just before the lead's break isn't blamed" {
+  var out = outing("SECTION surdo x...x...\nSECTION caixa x...x..x\nTRUCK back\nBREAK surdo 41 44")
+  out.avenue.put("back", 65.0)
+  out.play("surdo", 0.0, _ => 0.0)
+  out.play("caixa", 85.0, at => if at < 39.0 { 58.0 } else { 338.0 })
+  out.say_in(38, "DELAY back 280")
+  out.expect_from(75, [("caixa", 0)])
+}
+
+test "nor is one that walks in the lead's break, or one that stands by" {
+  var out = outing(
+    "SECTION surdo xxxxxxxx\nSECTION caixa x...x..x\nSECTION agogo ....x...\nBREAK surdo 41 56",
+    Pace { from: 140.0, to: 140.0 },
+  )
+  out.play("surdo", 0.0, _ => 0.0)
+  out.play("caixa", 40.0, at => travel(0.0, 40.0 - 20.0 * ramp(at, 41.0, 57.0)))
+  out.walk("caixa", 40.0, 20.0, 41, 56)
+  out.play("agogo", 20.0, _ => 58.0)
+  out.expect_from(75, [("caixa", 0), ("agogo", 0)])
+}
