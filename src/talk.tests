@@ -2750,3 +2750,49 @@ test "nor is one that walks in the lead's break, or one that stands by" {
   out.play("agogo", 20.0, _ => 58.0)
   out.expect_from(75, [("caixa", 0), ("agogo", 0)])
 }
+
+// What a section does. The first three stand by a truck whose delay changes.
+type Conduct = stays | leaps | eases | unaffected | walks(is_away: Bool, is_by_ear: Bool)
+
+type Soon = Int where -4 <= it <= 12  // bars after the lead goes out
+
+test "whatever happens to their sound around the lead's break, those that keep time are in time" (
+  lineup: Lineup,
+  conducts: [Conduct?; 3],
+  settings: (Setting, Setting),
+  soon: Soon,
+) {
+  set_time_limit(120s)
+
+  // README has the limits for an outage, a change of tempo and human timing.
+  var out = Lineup { ..lineup, is_planned: true, quickening: 0, seed: none }.outing()
+  var aheads = List<(Str, Int)>()
+  out.avenue.say("TRUCK back\nDELAY back {settings.0}")
+  out.avenue.put("back", -65.0)
+  (late, jump) = (F64(58 + settings.0), F64(settings.1 - settings.0))
+  last = 32 + lineup.absence
+  bar = min(33 + soon, last)
+  for index, name in followers {
+    x = F64(lineup.others[index].1)
+    match conducts[index] else continue {
+      :stays => out.play(name, -85.0, _ => late)
+      :leaps => out.play(name, -85.0, at => if at < F64(bar) { late } else { late + jump })
+      :eases => {
+        arrives = F64(bar + 4) + jump.abs() / 20.0
+        out.play(name, -85.0, at => late + jump * ramp(at, F64(bar), arrives))
+      }
+      :unaffected => out.play(name, x, _ => travel(0.0, x))
+      :walks(is_away, is_by_ear) => {
+        to = if is_away { x + F64(20 + lineup.absence) } else { max(x - F64(lineup.absence), 0.0) }
+        followed = if is_by_ear { to - x } else { 0.0 }
+        out.play(name, x, at => travel(0.0, x + followed * ramp(at, 33.0, F64(last + 1))))
+        out.walk(name, x, to, 33, last)
+      }
+    }
+
+    aheads.push((name, 0))
+  }
+
+  out.say_in(bar - 1, "DELAY back {settings.1}")
+  out.expect_from(80, aheads)
+}
