@@ -22,7 +22,7 @@
 9. A written change of pattern never gets us blamed, and never clears a drift that goes on.
 10. GOTO never moves the parade's count of bars, or the bars of a BREAK.
 11. PLAN, sent to a fresh server, brings it to the same bar of the song.
-12. When most of us keep time through the lead's break, those who did aren't blamed for another section's drift.
+12. When most of us keep time through the lead's break, those who did aren't blamed for another section's drift, or for a change in anyone's sound.
 
 ## Other rules
 - The director picks a lead section, whose sound the trucks carry. The others are judged against the lead, and the lead against the director's tempo.
@@ -49,9 +49,10 @@
 - When the lead comes in, at the start or after a break of any length, it's put at whichever of its repeats leaves the most other sections in time. On a tie it's the one that leaves the most within 20 ms, and then the nearest. A section that has no feel yet is in time wherever sound and swing explain. The others, and the parade's count of bars, move with the lead. A stumble isn't a break, so the lead is then put at the nearest place.
 - The others only correct the lead when it comes in, or when a change in the form shows what none of them could tell then. If a parade with an even lead leaps as one with no break, the shaped sections are blamed until they next come back from a break with it.
 - At the start, a count that's out by less than sound and swing explain isn't corrected. Nobody is blamed, but `lands` may be a step out.
-- A section comes in with the lead if it's due within four bars of it. One that played on through the lead's break counts too, unless it's already drifting, and so does one that lost its beat and was found again in the break. Those that could tell the places apart get no verdict until they've all been heard. A silent one is waited for until 11 bars after the lead came in, or up to 19 with long patterns. The lead's next break, a new lead or a new pattern for it ends the wait.
+- A section comes in with the lead if it's due within four bars of it. One that played on through the lead's break, or was found again in it, counts too unless it's already drifting, but never for another place over the nearest. Those that could tell the places apart get no verdict until they've all been heard. A silent one is waited for until 11 bars after the lead came in, or up to 19 with long patterns. The lead's next break, a new lead or a new pattern for it ends the wait.
 - When the lead is back from a short break, it and those that are back with it are found afresh if over one in 17 of a bar's strikes stray in their first cycle. A reading of the lead's `gain` across a break is left out if it differs by over 20 ms from the last, since a late return isn't a change of tempo.
 - While the lead is out, bars are counted by the sections that are playing and weren't drifting. It's the beat that most of them are within 40 ms of, then within 20, and then the nearest to where the lead's own would have gone on. A TEMPO takes the place of the lead's own.
+- A section whose sound has changed counts there for its old place and for the new sound, and for the lead's own beat if that puts it between them. If it has moved by its first reading after the lead is back, and is within 20 ms of whole repeats from the new sound, it's found afresh.
 - The lead is then looked for at that beat, and at any other that has as many of them, or at least half. Another has to fit it better by 20 ms.
 - While nobody plays, bars are counted at the tempo last played, or at a TEMPO sent since. When the lead is found at a tempo over 5% from that, every section is found afresh.
 - UNBREAK takes effect at once, in the middle of a bar. The bars of a break that have gone by, up to the one that the section is in, stay excused until the next START, even if the BREAK was sent late.

@@ -162,6 +162,8 @@ During the lead's break, or while its sensors are silent, nobody gets a verdict,
 
 **If those that play on are evenly split, the side that the lead comes back with kept time.** If it fits both, because they're within 20 ms of a whole number of its repeats apart, it's the side that's nearer to the lead's old beat. That may be the wrong one if the tempo has changed. A section that plays on alone is always believed, and so are most of them if they drift together.
 
+A section whose sound changes meanwhile, or just before, may stay or move onto it, and the lead's return says which it did. **If the tempo changes too, easing over sounds just like that change,** so a lead that repeats within the bar may be put whole repeats out.
+
 ## How it works
 **route.stet** says which bar of the song is due, and **score.stet** says which stroke of which pattern is due where. **search.stet** finds a section's beat and swing, with **changes.stet** for a form, and **track.stet** then matches strikes and follows the tempo. **acoustics.stet** works out when the lead's sound reaches each section. **judging.stet** sets each finished bar beside the lead's, and **drift.stet** gives the verdict. After a jump in the delay, **jump.stet** checks that a section is being tracked at the right place, and **rest.stet** notices one that has come to rest whole repeats out. **counting.stet** has the others correct the lead's count, by a vote that **poll.stet** keeps, and **carriers.stet** says where its beat is while it's out. **parade.stet** holds the state, which **datagrams.stet** and **talk.stet** change.
 

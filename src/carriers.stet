@@ -3,15 +3,24 @@
 import ./drift { slight, tolerance }
 import ./grid { Grid }
 
-// A section that plays to this `beat`, and has `kept` so many milliseconds after the lead.
-pub data Carrier { beat: Grid, kept: Int }
+// A section that plays to this `beat`. If it's in time, it's so many milliseconds after the lead as
+// it has `kept`, or as put it `on_sound`, or it's easing from one to the other. If it has leapt
+// there, it may still be tracked whole repeats away, which is `after_leap`.
+pub data Carrier { beat: Grid, kept: Int, on_sound: Int, after_leap: Int }
 
 // A beat for the lead, which is `late` milliseconds after its own last one would have been.
 data Guess { beat: Grid, late: F64 }
 
-fn Carrier.guess(self, last_beat: Grid, position: F64) -> Guess {
-  beat = @beat.later_by(-@kept)
-  Guess { beat, late: beat.time_at(position) - last_beat.time_at(position) }
+// Easing sounds just like a change of tempo, so it's only allowed for if the tempo has held.
+fn Carrier.guesses(self, last_beat: Grid, position: F64) -> List<Guess> {
+  var guesses = List<Guess>()
+  for lateness in [@kept, @on_sound, @after_leap] {
+    beat = @beat.later_by(-lateness)
+    guesses.push(Guess { beat, late: beat.time_at(position) - last_beat.time_at(position) })
+  }
+
+  if guesses[0].late * guesses[1].late < 0.0 { guesses.push(Guess { beat: last_beat, late: 0.0 }) }
+  guesses
 }
 
 fn Guess.is_near(self, other: Guess, margin: Int) -> Bool {
@@ -21,8 +30,9 @@ fn Guess.is_near(self, other: Guess, margin: Int) -> Bool {
 // Where the lead's beat may be, as of a `position`. The first has the most carriers behind it, and
 // on a tie is the nearest to the lead's `last_beat`. Any other has as many, or at least half.
 pub fn likely_beats(carriers: [Carrier], last_beat: Grid, position: F64) -> List<Grid> {
-  all = carriers.map(carrier => carrier.guess(last_beat, position))
+  all = carriers.map(carrier => carrier.guesses(last_beat, position))
   ranked = all
+    .flat_map(own => own)
     .map(guess => (guess, backers(all, guess, tolerance), backers(all, guess, slight)))
     .sorted_by(((guess, in_time, steady)) => (-in_time, -steady, guess.late.abs()))
   var likely = List<Guess>()
@@ -34,6 +44,6 @@ pub fn likely_beats(carriers: [Carrier], last_beat: Grid, position: F64) -> List
   likely.map(guess => guess.beat)
 }
 
-fn backers(all: [Guess], guess: Guess, margin: Int) -> Int {
-  all.count(other => other.is_near(guess, margin))
+fn backers(all: [List<Guess>], guess: Guess, margin: Int) -> Int {
+  all.count(own => own.any(other => other.is_near(guess, margin)))
 }

@@ -50,6 +50,7 @@ fn Parade.judge_lateness(edit self, run: Run, name: Name, spot: Spot) {
   lateness = spot.time - played - @anchor_beats(run, name, spot.bar, spot.time - played, delay)
   edit section = @sections.at_to_edit(name)
   if section.drop_slipped_beat(spot.bar, lateness, delay) { return }
+  if section.drop_unwatched_leap(spot.bar, lateness, delay) { return }
   before = section.judge.trend
   section.compare(lateness, delay, max_feel, spot)
   if section.recount_at_rest(spot.bar, before) is some(later) {
@@ -148,7 +149,7 @@ fn Parade.carried_beats(self, run: Run, time: Int) -> List<Grid> {
       return none
     }
 
-    Carrier { beat, kept: section.kept() else @sound_delay(name) else 0 }
+    section.carrier(beat, @sound_delay(name) else 0, time)
   })
 
   position = run.pulse.position_at(time) - 1.5  // A Grid is truest among its strikes.

@@ -5,7 +5,7 @@ part counting, judging
 import shared_state { SharedState, Table, Visitor }
 import ./acoustics { Celsius, Delay, Soundscape, Source }
 import ./breaks { Break, Breaks }
-import ./carriers { Carrier }
+import ./carriers
 import ./drift { Spot, Trend }
 import ./fate { Fate }
 import ./grid { Grid, Tempo }

@@ -31,12 +31,14 @@ pub fn Poll.has_heard(self, name: Str) -> Bool { @voters.has(name) }
 pub fn Poll.abstain(edit self, name: Str) { @voters.add(name) }
 
 // `misses` says how far from being in time each place would leave the section, in milliseconds. One
-// that didn't come in with the lead has no vote against a count that has it drifting.
+// that didn't come in with the lead has had its say as a carrier, and likes no place better than
+// the first.
 pub fn Poll.vote(edit self, name: Str, misses: [Int], came_in: Bool) {
   require misses.size == @places.size
 
-  if not @voters.add(name) or (not came_in and misses[0] > tolerance) { return }
-  for at, miss in misses {
+  if not @voters.add(name) { return }
+  least = if came_in { 0 } else { misses[0] }
+  for at, miss in misses.map(each => max(each, least)) {
     if miss <= tolerance { @places[at].in_time += 1 }
     if miss <= slight { @places[at].steady += 1 }
   }

@@ -33,3 +33,10 @@ test "a place where a section is barely in time counts, but loses a tie" {
   poll.back("tamborim", [12], miss: 20)
   expect poll.chosen() == 12
 }
+
+test "a section that played on never moves the count, even if it would be steadier elsewhere" {
+  var poll = opened(true)
+  miss = each(0, 30, 100)
+  poll.vote("agogo", poll.places.map(place => if place.steps == 0 { miss } else { 0 }), false)
+  expect poll.chosen() == 0
+}

@@ -1,5 +1,6 @@
 // One section of the parade: its plan, and whether it has the beat.
 import ./breaks { Break, Breaks }
+import ./carriers { Carrier }
 import ./drift { Judge, Spot, Trend, is_between, is_within }
 import ./fate { Fate }
 import ./grid { Grid }
@@ -487,6 +488,12 @@ fn Section.repeat_within(self, bar: Int) -> F64? {
   }
 }
 
+// The nearest to `distance` that a whole number of such repeats lasts. It's 0 if there are none.
+fn Section.whole_repeats_near(self, distance: Int, bar: Int) -> Int {
+  repeat = @repeat_within(bar) else return 0
+  grid.nearest((F64(distance) / repeat).round() * repeat)
+}
+
 // ## A jump in the delay of its sound
 
 pub fn Section.notice_delay(edit self, delay: Int) {
@@ -508,6 +515,13 @@ pub fn Section.places(self, delay: Int) -> List<Int> {
   [sound, kept, old_sound, sound - jump.ahead, kept - jump.ahead]
 }
 
+// What it says of the lead's beat, if its own is `beat` at this time.
+pub fn Section.carrier(self, beat: Grid, delay: Int, time: Int) -> Carrier {
+  (kept, on_sound) = (@kept() else delay, @on_sound(delay))
+  unseen = @whole_repeats_near(on_sound - kept, beat.bar_at(time))
+  Carrier { beat, kept, on_sound, after_leap: on_sound - unseen }
+}
+
 // Gives up the beat if the section has leapt onto a new sound without it, so that it's found again.
 pub fn Section.check_place(edit self, time: Int, lead: Grid) {
   edit jump = @jump else return
@@ -519,6 +533,21 @@ pub fn Section.check_place(edit self, time: Int, lead: Grid) {
   jump.try_strike(time, track, lead)
   if jump.placing is :misplaced { @track = none }
   if jump.is_over() { @jump = none }
+}
+
+// A leap that's made while the lead is out isn't watched. If the first reading since has moved, and
+// is whole repeats from a new sound, this gives up the beat and returns true.
+pub fn Section.drop_unwatched_leap(edit self, bar: Int, lateness: Int, delay: Int) -> Bool {
+  @notice_delay(delay)
+  if @jump is none or bar <= @judge.read_through + max_downbeat_gap { return false }
+  before = (@kept() else return false) - (@judge.trend?.ahead else 0)
+  off = lateness - @on_sound(delay)
+  unseen = @whole_repeats_near(off, bar)
+  has_leapt = (lateness - before).abs() > drift.slight
+    and unseen != 0
+    and (off - unseen).abs() <= drift.slight
+  if has_leapt { @drop_beat(bar) }
+  has_leapt
 }
 
 // Takes a reading against the lead, unless the section may not be where it's being tracked.

@@ -2796,3 +2796,35 @@ test "whatever happens to their sound around the lead's break, those that keep t
   out.say_in(bar - 1, "DELAY back {settings.1}")
   out.expect_from(80, aheads)
 }
+
+test "if the tempo changes too, the lead's return says whether a section followed its sound" {
+  (moved, has_break) = (each(0.0, 190.0), each(true, false))
+  var out = outing("SECTION surdo {band.caixa}\nSECTION caixa x...x..x\nTRUCK back", Pace {
+    to: each(117.0, 124.0),
+    first: 33.0,
+    last: 48.0,
+  })
+
+  if has_break { out.avenue.say("BREAK surdo 33 48") }
+  out.avenue.put("back", 65.0)
+  out.play("surdo", 0.0, _ => 0.0)
+  out.mute("surdo", 33, 48)
+  out.play("caixa", 85.0, at => 58.0 + moved * ramp(at, 35.0, 45.0))
+  out.say_in(34, "DELAY back 190")
+  out.call_tempo_in(60)
+  out.expect_from(75, [("caixa", 0)])
+  expect (out.avenue.figure("HEARS caixa", "truck back ", "lands") - nearest(190.0 - moved)).abs()
+    <= 3
+}
+
+test "a swung pattern that leaps by nearly a repeat while the lead is out is found on the sound" {
+  var out = outing(
+    "SECTION surdo x...x..x\nSECTION caixa x.x.x.x.\nTRUCK back\nBREAK surdo 33 48",
+    manner: humanly(each(0..8)),
+  )
+  out.avenue.put("back", 65.0)
+  out.play("surdo", 0.0, _ => 0.0)
+  out.play("caixa", 85.0, at => if at < 35.9 { 58.0 } else { 265.0 })
+  out.say_in(35, "DELAY back 207")
+  out.expect_from(65, [("caixa", 0)])
+}
