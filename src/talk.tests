@@ -2828,3 +2828,34 @@ test "a swung pattern that leaps by nearly a repeat while the lead is out is fou
   out.say_in(35, "DELAY back 207")
   out.expect_from(65, [("caixa", 0)])
 }
+
+// ## A sound that the server hears of late
+
+const with_truck = "SECTION surdo x...x..x\nSECTION caixa x.xx.x..\nTRUCK back"
+
+test "a section may follow the suggested delay of a truck that first reported late" {
+  rush = each(0, 80)
+  var out = outing(with_truck)
+  out.play("surdo", 0.0, _ => 0.0)
+  out.play(
+    "caixa",
+    85.0,
+    at => (if at < 41.0 { 58.0 } else { 246.0 }) - F64(rush) * ramp(at, 70.0, 78.0),
+  )
+  out.go_to(12)
+  out.avenue.put("back", 65.0)
+  out.go_to(40)
+  expect out.avenue.figure("DELAYS", "truck back ", "suggest") == 188
+  out.avenue.say("DELAY back 188")
+  out.expect_from(if rush > 0 { 88 } else { 75 }, [("caixa", rush)])
+}
+
+test "so it may if the truck's earlier delay was recorded late" {
+  var out = outing(with_truck)
+  out.avenue.put("back", 65.0)
+  out.play("surdo", 0.0, _ => 0.0)
+  out.play("caixa", 85.0, at => if at < 51.0 { 358.0 } else { 246.0 })
+  out.say_in(20, "DELAY back 300")
+  out.say_in(50, "DELAY back 188")
+  out.expect_from(75, [("caixa", 0)])
+}
