@@ -2529,8 +2529,8 @@ fn Pace.late(self, position: F64) -> F64 {
   120_000.0 * (steady + changing) - 1000.0 * (position - 1.0)
 }
 
-// A parade of 99 bars, whose first section is the lead.
-data Outing { avenue: Avenue, pace: Pace, manner: Drummer }
+// A parade of 99 bars, whose first section is the lead. `ahead` may leave so much `unseen`.
+data Outing { avenue: Avenue, pace: Pace, manner: Drummer, unseen: Int = 0 }
 
 const exactly = Drummer { rhythm: "x" }
 
@@ -2572,7 +2572,7 @@ fn Outing.go_to(edit self, bar: Int) {
 // Expects the right count in every bar from `first` to 98, and these sections to be so far `ahead`.
 // `began` has to name one that's rushing.
 fn Outing.expect_from(edit self, first: Int, aheads: [(Str, Int)]) {
-  slack = if @manner.jitter > 0.0 { 20 } else { 3 }
+  slack = @unseen + if @manner.jitter > 0.0 { 20 } else { 3 }
   for bar in first..=98 {
     @go_to(bar)
     expect @avenue.figure("STATUS", "parade ", "bar") == bar
@@ -2858,4 +2858,82 @@ test "so it may if the truck's earlier delay was recorded late" {
   out.say_in(20, "DELAY back 300")
   out.say_in(50, "DELAY back 188")
   out.expect_from(75, [("caixa", 0)])
+}
+
+type Soonest = Int where 2 <= it <= 25  // a bar
+type Wait = Int where 0 <= it <= 25     // bars
+type Reach = Int where 30 <= it <= 150  // meters from the lead to a truck
+
+// A truck is `set` to some delay from the start, and the caixas stand 20 meters behind it.
+data Hearsay {
+  rhythm: Text,
+  reach: Reach,
+  set: Int,
+  reports_in: Soonest?,  // none if it's known from the start
+  recorded_in: Soonest?,
+  wait: Wait,  // from then until it's given the suggested delay
+  seed: u8?,
+}
+
+// The caixas play on the sound all along, and then drift `ahead`.
+fn Hearsay.check(self, ahead: Int) {
+  var out = outing(
+    "SECTION surdo x...x..x\nSECTION caixa {@rhythm}\nTRUCK back",
+    manner: @seed.map(seed => humanly(Int(seed))) else exactly,
+  )
+  out.unseen = 20  // Within that counts as on the sound.
+  x = F64(@reach)
+  suggested = nearest(travel(0.0, x))
+  sent_in = max(max(@reports_in else 1, @recorded_in else 1) + @wait, 14)  // It has a feel by then.
+  out.play("surdo", 0.0, _ => 0.0)
+  out.play("caixa", x + 20.0, at => {
+    delay = if at < F64(sent_in) + 0.95 { @set } else { suggested }
+    F64(58 + delay) - F64(ahead) * ramp(at, 76.0, 84.0)
+  })
+
+  for bar in 1..=sent_in {
+    out.go_to(bar)
+    if bar >= (@reports_in else 1) { out.avenue.put("back", x) }
+    if bar == (@recorded_in else 1) { out.avenue.say("DELAY back {@set}") }
+  }
+
+  out.avenue.say("DELAY back {suggested}")
+  out.go_to(75)
+  expect out.avenue.state("caixa") == "in_time"
+  out.expect_from(90, [("caixa", ahead)])
+}
+
+// Those that don't repeat within the bar.
+const shaped: List<Text> = [band.surdo, "x..x..x.|x.x.x...", "x.xx.x..", "x.xx.x.xx.x."]
+
+type Shape = Int where 0 <= it < 4
+
+test "however late the server hears of a sound, a section is measured from it once it follows" (
+  shape: Shape,
+  truck: (Reach, Setting),
+  heard_in: (Soonest?, Soonest?),
+  wait: Wait,
+  seed: u8?,
+  is_rush: Bool,
+) {
+  set_time_limit(120s)
+  (reach, set) = truck
+  (reports_in, recorded_in) = heard_in
+  hearsay = Hearsay { rhythm: shaped[shape], reach, set, reports_in, recorded_in, wait, seed }
+  hearsay.check(if is_rush { 80 } else { -80 })
+}
+
+test "so is one that was put whole repeats out by the sound that the server knew of" {
+  (rhythm, set) = each((band.caixa, 300), ("x.x.x.x.", 300), ("x...x...", 330), ("x.xx.x..", 700))
+  hearsay = Hearsay {
+    rhythm,
+    reach: 65,
+    set,
+    reports_in: none,
+    recorded_in: 20,
+    wait: each(0, 20),
+    seed: none,
+  }
+
+  hearsay.check(each(80, -80))
 }
