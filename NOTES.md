@@ -34,6 +34,8 @@
 - Its first three bars beside the lead set its feel, so a steady offset isn't drift, unless it's earlier than the lead plays or later than it's heard by more than swing explains. Sending its SECTION again learns the feel afresh. A new lead, or a new pattern for the lead, does that for everyone.
 - A new lead counts as a jump, so a section is in time on its sound and where it was, even if that's ahead of the new lead. The feel that it had says which of the two it's on.
 - When the sound's delay changes, a section may follow it or keep its place, and is in time anywhere between the two, even if it was drifting before. Once it has sat on the new sound for 12 bars, it's measured from there alone. Within 20 ms counts as on the sound, or for a section that hasn't moved by more than that, within a third of the change.
+- A jump may be the server hearing late of a sound. If a section's place is then one that swing explains on the new sound, give or take whole repeats of its pattern, its feel is learned again from there. That's at once if it never fitted the old sound, and it's found afresh if whole repeats had put it out of time.
+- If it did fit, the new feel has to be smaller and over 20 ms from the old, and the section has to stay put for the jump's 12 bars, or until the next jump. It's then in time by either feel, until it follows a sound by one of them.
 - A shorter delay never excuses playing before the lead by more than swing explains. For a section that came in with the lead and well ahead of its sound, that's its own swing.
 - A jump is a change of over 20 ms in a section's `sound` from one bar to the next, and changes within three bars count as one jump. For 12 bars of playing beside the lead, a section that leaps and then stays level is moved to the place that fits better. That takes 7 to 10 bars from the leap, or 4 more with a pattern of four bars. So is one that has eased over too fast to be followed, once it has sat on the new sound for three bars. A later leap is only placed if it costs the section its beat.
 - A quick drift just after a jump is taken for a move onto the new sound if it fits better there. That goes for any pattern that repeats within the bar.

@@ -147,6 +147,11 @@ A section that eases over by up to about 20 ms a bar is followed all the way. A 
 
 **When the jump is close to a whole number of steps, the two places can't be told apart,** so `lands` may be out by whole steps, and a later drift may be misread. Close is within 5 ms for exact playing, and about 20 ms for human playing, for a quick ease, or for swung playing before its feel is learned. At 120 beats a minute, a step of `xxxxxxxx` is 125 ms.
 
+### When the server hears late of a sound
+A truck may first report after the start, or its DELAY be recorded late. A section that has been playing to that sound all along then has its feel learned again, so it may follow the next delay, and is measured from there. An error of up to 20 ms stays in its feel.
+
+**A section that keeps its place through a real jump sounds just the same, so it's given whichever feel is smaller, and keeps the other until it next follows a sound.** One with a large steady offset, which the wrong sound happened to cancel, is left with the wrong feel. Sending its SECTION again learns it afresh.
+
 ### When a section snaps back in time
 A pattern that repeats within the bar sounds the same a repeat later, so a section that snaps back from a drift may seem to be whole repeats out. Once its `ahead` has stayed within 20 ms of the same whole number of repeats for eight bars, it's counted that many repeats over. It's then `in_time`, and `lands` and any later drift are measured from there. That shows within 16 bars of its getting there. A drift that passes through sooner keeps its verdict, and so does one that an earlier part showed to be real.
 

@@ -1,6 +1,7 @@
 // Decides whether a section is rushing or dragging, from one reading for each bar.
 // Amounts are milliseconds. "Lateness" is how long after the lead a section plays its downbeat, and
 // "delay" is how long the lead's sound takes to reach it.
+import ./grid { nearest }
 import ./position { Position }
 
 pub const tolerance = 40  // about where two strikes begin to sound like two
@@ -53,7 +54,12 @@ pub data Stance {
   soonest: Int,             // No sound, however near, brings it sooner than this.
   has_moved: Bool = false,  // since it last settled, and by more than wobble
   bars_on_sound: Int = 0,
+  excess: Int = 0,          // how much later it came in than any feel explains
+  other_feel: Int? = none,  // what its feel may be instead, until it next follows a sound
 }
+
+// Whether it came in where the sound and its swing could put it.
+pub fn Stance.fitted_sound(self) -> Bool { not @is_by_eye and @excess == 0 }
 
 // Where it plays if it follows a sound with this delay.
 pub fn Stance.on_sound(self, delay: Int) -> Int { max(@feel + delay, @soonest) }
@@ -83,7 +89,20 @@ fn Stance.learn(first: Reading, second: Reading, third: Reading, max_feel: Int) 
 
   // One that plays with the lead has shown its swing, so none of the rest is allowed for.
   is_with_lead = is_by_eye and kept <= max_feel
-  Stance { feel, kept, is_by_eye, soonest: if is_with_lead { min(kept, 0) } else { soonest } }
+  Stance {
+    feel,
+    kept,
+    is_by_eye,
+    soonest: if is_with_lead { min(kept, 0) } else { soonest },
+    excess: if feel == total / 3 { 0 } else { third.lateness - kept },
+  }
+}
+
+// How far a `lateness` is from being in time, and from the sound.
+fn Stance.misses(self, lateness: Int, delay: Int) -> (Int, Int) {
+  by_ear = @on_sound(delay)
+  excused = lateness.clamp(min(@kept, by_ear), max(@kept, by_ear))
+  ((lateness - excused).abs(), (lateness - by_ear).abs())
 }
 
 // Returns how far ahead the section is, after allowing for as much as sound can explain.
@@ -103,6 +122,7 @@ fn Stance.read(edit self, lateness: Int, delay: Int, bars: Int) -> Int {
 }
 
 fn Stance.settle(edit self, delay: Int) {
+  if @has_moved or (@kept - @on_sound(delay)).abs() > slight { @other_feel = none }
   self = Stance { ..self, kept: @on_sound(delay), has_moved: false, bars_on_sound: 0 }
 }
 
@@ -290,6 +310,36 @@ pub fn Judge.settle_early(edit self, lateness: Int, delay: Int) {
   edit stance = @stance else return
   has_moved = stance.has_moved or (lateness - stance.kept).abs() > slight
   if has_moved and (lateness - stance.on_sound(delay)).abs() <= slight { stance.settle(delay) }
+}
+
+// Learns the feel again, if the section's place fits this `delay` better than the one that it was
+// learned against, give or take whole `repeat`s. Returns how many milliseconds those come to.
+pub fn Judge.relearn_feel(edit self, delay: Int, max_feel: Int, repeat: F64) -> Int? {
+  edit stance = try @stance
+  is_as_it_came = ((@trend?.ahead else -stance.excess) + stance.excess).abs() <= slight
+  place = stance.kept + if is_as_it_came { stance.excess } else { 0 }
+  unseen = nearest((F64(place - delay) / repeat).round() * repeat)
+  feel = place - delay - unseen
+  if feel.abs() > max_feel { return none }
+
+  // The first feel may have been right, and the section just keeping its place.
+  if stance.fitted_sound() {
+    is_better = feel.abs() < stance.feel.abs() and (feel - stance.feel).abs() > slight
+    if stance.has_moved or not is_better { return none }
+    stance.other_feel = stance.other_feel else stance.feel
+  }
+
+  stance = Stance { ..stance, feel, is_by_eye: false, excess: 0 }
+  unseen
+}
+
+// Call it before a reading. A section with two feels goes by the one that explains its moving.
+pub fn Judge.choose_feel(edit self, lateness: Int, delay: Int) {
+  edit stance = @stance else return
+  other = Stance { ..stance, feel: stance.other_feel else return, other_feel: stance.feel }
+  if not stance.has_moved and (lateness - stance.kept).abs() <= slight { return }
+  (own, others) = (stance.misses(lateness, delay), other.misses(lateness, delay))
+  if own.1 > slight and (others.0 < own.0 or others.1 <= slight) { stance = other }
 }
 
 // The lateness to count a section's bars by while it has no beat. Halfway between the two that are

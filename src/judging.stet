@@ -51,6 +51,8 @@ fn Parade.judge_lateness(edit self, run: Run, name: Name, spot: Spot) {
   edit section = @sections.at_to_edit(name)
   if section.drop_slipped_beat(spot.bar, lateness, delay) { return }
   if section.drop_unwatched_leap(spot.bar, lateness, delay) { return }
+  section.weigh_feel(delay, max_feel, run.pulse, spot.bar)
+  section.judge.choose_feel(lateness, delay)
   before = section.judge.trend
   section.compare(lateness, delay, max_feel, spot)
   if section.recount_at_rest(spot.bar, before) is some(later) {
@@ -58,6 +60,18 @@ fn Parade.judge_lateness(edit self, run: Run, name: Name, spot: Spot) {
       ..spot,
       bar: section.judge.read_through,
     })
+  }
+}
+
+// The crew may record a delay and at once set another, so that no reading sees the one `before`.
+fn Parade.weigh_new_delay(edit self, name: Name, before: Int) {
+  run = @run else return
+  after = @sound_delay(name) else panic("it had a sound before")
+  if after == before { return }
+  bar = @sections.at(name).last_good_bar
+  max_feel = @sections.at(name).max_feel(@lead_section(), run.pulse, bar)
+  for delay in [before, after] {
+    @sections.at_to_edit(name).weigh_feel(delay, max_feel, run.pulse, bar)
   }
 }
 

@@ -206,8 +206,10 @@ pub fn Parade.add_truck(edit self, name: Name) {
 }
 
 pub fn Parade.set_delay(edit self, name: Name, delay: Delay) {
-  edit truck = @trucks.get_to_edit(name) else fail Refusal.unknown_name
-  truck.delay = delay
+  if not @trucks.has(name) { fail Refusal.unknown_name }
+  heard = @sections.keys().filter_map(each => (each, try @sound_delay(each)))
+  @trucks.at_to_edit(name).delay = delay
+  for (each, before) in heard { @weigh_new_delay(each, before) }
 }
 
 pub fn Parade.set_air(edit self, air: Celsius) { @air = air }

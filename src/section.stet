@@ -33,6 +33,8 @@ pub type Section {
   delay: Int? = none,      // of its sound, when that was last worked out
   old_delay: Int? = none,  // before its latest jump
   jump: Jump? = none,
+  weighed_delay: Int? = none,      // the latest that its feel was set beside
+  is_feel_in_doubt: Bool = false,  // That has jumped, and the feel is still to be tried on it.
   rest: Rest = Rest.new(),
   former_place: Int? = none,  // the lateness that it kept before it was judged afresh
   former_feel: Int = 0,  // and its feel then
@@ -180,6 +182,8 @@ pub fn Section.judge_afresh(edit self, lead_place: Int, lead_delay: Int, max_fee
   @judge = Judge.new()
   @rest = Rest.new()
   @old_delay = none
+  @weighed_delay = none
+  @is_feel_in_doubt = false
   @jump = none
 }
 
@@ -502,6 +506,29 @@ pub fn Section.notice_delay(edit self, delay: Int) {
   ahead = @judge.trend?.ahead else 0
   @old_delay = before
   @jump = Jump.new(if ahead.abs() > drift.slight { ahead } else { 0 })
+}
+
+// A jump may only be the server hearing late of a sound that the section has always played to, and
+// its feel is then wrong. If that fitted the old sound, the section is first given time to follow,
+// until the jump is over or another comes.
+pub fn Section.weigh_feel(edit self, delay: Int, max_feel: Int, beat: Grid, bar: Int) {
+  before = replace(edit @weighed_delay, delay) else delay
+  has_jumped = (delay - before).abs() > drift.slight
+  if has_jumped or @jump is none { @relearn_feel(before, max_feel, beat, bar) }
+  if has_jumped or (@judge.stance is none and @jump is not none) { @is_feel_in_doubt = true }
+  if @judge.stance?.fitted_sound() == false { @relearn_feel(delay, max_feel, beat, bar) }
+}
+
+fn Section.relearn_feel(edit self, delay: Int, max_feel: Int, beat: Grid, bar: Int) {
+  excess = @judge.stance?.excess else return
+  if not replace(edit @is_feel_in_doubt, false) { return }
+  due = @pattern_at(bar)
+  repeat = due.length_of(due.repeat()) * beat.bar_length
+  unseen = @judge.relearn_feel(delay, max_feel, repeat) else return
+  @delay = delay  // The next jump is from this sound, even if no reading has seen it.
+
+  // One that was put whole repeats out, and so out of time, has to be found afresh.
+  if excess != 0 and unseen != 0 { @drop_beat(bar) }
 }
 
 // How long after the lead a search may find it: on the sound, which comes first, or where it was.

@@ -2937,3 +2937,28 @@ test "so is one that was put whole repeats out by the sound that the server knew
 
   hearsay.check(each(80, -80))
 }
+
+test "a section with a steady offset may sit through one jump, and follow the next or come late" {
+  // After the first, it's right where a section with no offset would be.
+  (second, moved) = each((160, 100.0), (60, 60.0))
+  var out = outing(with_truck)
+  out.avenue.put("back", 65.0)
+  out.play("surdo", 0.0, _ => 0.0)
+  late = each(moved, F64(second))
+  out.play("caixa", 85.0, at => 118.0 + late * ramp(at, 51.0, 57.0) - 80.0 * ramp(at, 76.0, 84.0))
+  out.say_in(20, "DELAY back 60")
+  out.say_in(50, "DELAY back {second}")
+  out.go_to(75)
+  expect not out.avenue.was_blamed()
+  out.expect_from(90, [("caixa", 80)])
+}
+
+test "a wrong DELAY that's put right hides no rush" {
+  var out = outing(with_truck)
+  out.avenue.put("back", 65.0)
+  out.play("surdo", 0.0, _ => 0.0)
+  out.play("caixa", 85.0, at => 58.0 - 80.0 * ramp(at, 50.0, 58.0))
+  out.say_in(20, "DELAY back 80")
+  out.say_in(each(20, 24, 48), "DELAY back 0")
+  out.expect_from(75, [("caixa", 80)])
+}
