@@ -2962,3 +2962,27 @@ test "a wrong DELAY that's put right hides no rush" {
   out.say_in(each(20, 24, 48), "DELAY back 0")
   out.expect_from(75, [("caixa", 80)])
 }
+
+// ## Swing through a change of tempo
+
+const shuffle = Drummer { rhythm: "x", swing: [1.0 / 3.0] }
+
+test "a steady offset is in time through a change of tempo, and a rush after it isn't" {
+  (from, to, manner, late, rush) = each(
+    (140.0, 80.0, shuffle, 0.0, 0.0),
+    (90.0, 150.0, shuffle, 0.0, 0.0),
+    (140.0, 80.0, exactly, 71.0, 0.0),
+    (140.0, 80.0, shuffle, 0.0, 150.0),
+  )
+  var out = outing("SECTION surdo x...x..x\nSECTION agogo .x.x", Pace { from, to })
+  out.play("surdo", 0.0, _ => 0.0)
+  out.manner = manner
+  out.play("agogo", 0.0, at => late - rush * ramp(at, 70.0, 80.0))
+  for bar in 16..=(if rush > 0.0 { 70 } else { 98 }) {
+    out.go_to(bar)
+    if bar == 60 { out.call_tempo_in(bar) }
+    expect (bar, out.avenue.state("agogo")) == (bar, "in_time")
+  }
+
+  if rush > 0.0 { out.expect_from(88, [("agogo", nearest(rush))]) }
+}
