@@ -2986,3 +2986,58 @@ test "a steady offset is in time through a change of tempo, and a rush after it 
 
   if rush > 0.0 { out.expect_from(88, [("agogo", nearest(rush))]) }
 }
+
+type Lean = Int where -35 <= it <= 35    // percent of a step
+type Called = Int where 80 <= it <= 150  // A wider change in 30 bars is too quick to be followed.
+
+// One of the two leans by a share of its step, or by as many milliseconds as that is at first.
+data Leaning { rhythm: Text, lean: Lean, is_lead: Bool, is_share: Bool }
+
+fn Leaning.check(self, pace: Pace, meters: Int, is_by_eye: Bool, ahead: Int) {
+  (lead, own) = if @is_lead { (@rhythm[..], band.surdo) } else { (band.surdo, @rhythm[..]) }
+  var out = outing("SECTION surdo {lead}\nSECTION agogo {own}", pace)
+  steps = F64(@lean) / 100.0
+  ms = Drummer { rhythm: @rhythm }.pattern().length_of(1) * steps * 120_000.0 / pace.from
+
+  // This is README's limit: swing that puts a section right on its sound is taken to be that sound.
+  swing = if @is_lead { -ms } else { ms }
+  if is_by_eye and (swing - travel(0.0, F64(meters))).abs() <= 4.0 { return }
+  for name, is_leaning in Map<Name, Bool>.of_pairs([("surdo", @is_lead), ("agogo", not @is_lead)]) {
+    out.manner.swing = [if is_leaning and @is_share { steps } else { 0.0 }]
+    late = if is_leaning and not @is_share { ms } else { 0.0 }
+    if name == "surdo" {
+      out.play(name, 0.0, _ => late)
+    } else {
+      sound = if is_by_eye { 0.0 } else { travel(0.0, F64(meters)) }
+      out.play(name, F64(meters), at => late + sound - F64(ahead) * ramp(at, 78.0, 86.0))
+    }
+  }
+
+  for bar in 16..=78 {
+    out.go_to(bar)
+    if bar == 60 { out.call_tempo_in(bar) }
+    expect (bar, out.avenue.state("agogo")) == (bar, "in_time")
+  }
+
+  out.unseen = 5  // as much as a tempo that's too near to be a new one can add
+  out.expect_from(92, [("agogo", ahead)])
+}
+
+const leaners: List<Text> = [".x.x", "x.x", "x...x...", "x.xx.x.."]
+
+test "whatever the tempo does, a steady offset isn't drift, and a later drift is read in full" (
+  leaning: (Shape, Lean, Bool, Bool),
+  tempos: (Called, Called),
+  meters: Near,
+  is_by_eye: Bool,
+  is_rush: Bool,
+) {
+  set_time_limit(120s)
+  (shape, lean, is_lead, is_share) = leaning
+  Leaning { rhythm: leaners[shape], lean, is_lead, is_share }.check(
+    Pace { from: F64(tempos.0), to: F64(tempos.1) },
+    meters,
+    is_by_eye,
+    if is_rush { 60 } else { -60 },
+  )
+}
