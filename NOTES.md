@@ -6,7 +6,7 @@
 - **Should a late GOTO excuse a rest that only it shows to have been one?** It doesn't, since it takes effect from the next bar. A section that was `lost` for such a rest stays so until it's found.
 
 ## Rules that must always hold
-1. Our steady swing is never reported as drift.
+1. Our steady swing is never reported as drift, whatever the tempo does.
 2. A planned break, or a rest in the song's form, never counts as losing the beat, whatever the director sends afterwards.
 3. Each strike matches at most one place in the pattern, however often the network delivers it, and even when a count is corrected or the pattern changes.
 4. A suggested loudspeaker delay is never negative.
@@ -15,6 +15,7 @@
    - a quick drift just after a jump, if our pattern repeats within the bar and fits the new sound better
    - a drift that rests for eight bars at a whole number of such a pattern's repeats
    - a drift of over half a repeat that we come back from a break with, which may be read from a nearer repeat
+   - a drift during a change of tempo, as far as our swing could have stretched that way
    - coming in with the lead, when most of the sections that could tell are wrong by the same amount.
 6. Only the director changes the plan, and only our own sensors report strikes.
 7. Sections that come back from a break together, and play in time with each other, aren't blamed. The lead is one of them, since all are judged against it.
@@ -32,6 +33,7 @@
 - A section follows the nearest of the lead and the trucks. Its position is the average of its last two seconds of reports, each counted once. If they stop, it stays where it was, and is stale after 10 seconds. Only DELAYS says so.
 - A truck's line doesn't name another truck that's stale, though where that one was last seen decides which sections follow each. Its own line is marked.
 - Its first three bars beside the lead set its feel, so a steady offset isn't drift, unless it's earlier than the lead plays or later than it's heard by more than swing explains. Sending its SECTION again learns the feel afresh. A new lead, or a new pattern for the lead, does that for everyone.
+- At another tempo, a section is in time anywhere from its feel as it was to the same share of a bar. That goes for its distance from the lead too, if swing could explain that and it's over 2 ms from the sound. Once it has sat in time and on its sound for ten bars, at a steady tempo that's 3% or more from the old, its feel is where it sat.
 - A new lead counts as a jump, so a section is in time on its sound and where it was, even if that's ahead of the new lead. The feel that it had says which of the two it's on.
 - When the sound's delay changes, a section may follow it or keep its place, and is in time anywhere between the two, even if it was drifting before. Once it has sat on the new sound for 12 bars, it's measured from there alone. Within 20 ms counts as on the sound, or for a section that hasn't moved by more than that, within a third of the change.
 - A jump may be the server hearing late of a sound. If a section's place is then one that swing explains on the new sound, give or take whole repeats of its pattern, its feel is learned again from there. That's at once if it never fitted the old sound, and it's found afresh if whole repeats had put it out of time.

@@ -152,6 +152,11 @@ A truck may first report after the start, or its DELAY be recorded late. A secti
 
 **A section that keeps its place through a real jump sounds just the same, so it's given whichever feel is smaller, and keeps the other until it next follows a sound.** One with a large steady offset, which the wrong sound happened to cancel, is left with the wrong feel. Sending its SECTION again learns it afresh.
 
+### When the tempo changes
+A section's steady offset may keep its share of a step, or its length in milliseconds, and it's in time anywhere between the two. After ten bars at a new tempo, it's measured from where it has sat. **A drift during the change is taken for swing as far as swing could have stretched that way.**
+
+Only the gap between a section and the lead can be heard, so offsets that cancel each other aren't allowed for. That's a lead that swings beside a section that's late by a fixed time, or a section that watches the conductor and whose swing puts it within 2 ms of its sound. A large change of tempo can get either blamed.
+
 ### When a section snaps back in time
 A pattern that repeats within the bar sounds the same a repeat later, so a section that snaps back from a drift may seem to be whole repeats out. Once its `ahead` has stayed within 20 ms of the same whole number of repeats for eight bars, it's counted that many repeats over. It's then `in_time`, and `lands` and any later drift are measured from there. That shows within 16 bars of its getting there. A drift that passes through sooner keeps its verdict, and so does one that an earlier part showed to be real.
 
@@ -170,7 +175,7 @@ During the lead's break, or while its sensors are silent, nobody gets a verdict,
 A section whose sound changes meanwhile, or just before, may stay or move onto it, and the lead's return says which it did. **If the tempo changes too, easing over sounds just like that change,** so a lead that repeats within the bar may be put whole repeats out.
 
 ## How it works
-**route.stet** says which bar of the song is due, and **score.stet** says which stroke of which pattern is due where. **search.stet** finds a section's beat and swing, with **changes.stet** for a form, and **track.stet** then matches strikes and follows the tempo. **acoustics.stet** works out when the lead's sound reaches each section. **judging.stet** sets each finished bar beside the lead's, and **drift.stet** gives the verdict. After a jump in the delay, **jump.stet** checks that a section is being tracked at the right place, and **rest.stet** notices one that has come to rest whole repeats out. **counting.stet** has the others correct the lead's count, by a vote that **poll.stet** keeps, and **carriers.stet** says where its beat is while it's out. **parade.stet** holds the state, which **datagrams.stet** and **talk.stet** change.
+**route.stet** says which bar of the song is due, and **score.stet** says which stroke of which pattern is due where. **search.stet** finds a section's beat and swing, with **changes.stet** for a form, and **track.stet** then matches strikes and follows the tempo. **acoustics.stet** works out when the lead's sound reaches each section. **judging.stet** sets each finished bar beside the lead's, and **drift.stet** gives the verdict. After a jump in the delay, **jump.stet** checks that a section is being tracked at the right place, **rest.stet** notices one that has come to rest whole repeats out, and **stretch.stet** allows for swing at a new tempo. **counting.stet** has the others correct the lead's count, by a vote that **poll.stet** keeps, and **carriers.stet** says where its beat is while it's out. **parade.stet** holds the state, which **datagrams.stet** and **talk.stet** change.
 
 ## How sure it is
 **The proofs don't show that a verdict is right.** They start from *readings*. A reading is the server's estimate of how long after the lead's downbeat a section's came, in one bar. Making readings is only tested: that's finding and following the beat, taking out swing, and putting each strike at the right step and bar. So are keeping the parade's count of bars, working out the sound's delay, and putting the replies together. REVIEWS.md has cases in which a reading or the count goes wrong.

@@ -196,7 +196,8 @@ fn Parade.move_of(self, entry: Entry, name: Name, steps: Int) -> Move? {
   }
 
   moved = grid.nearest(late - section.score.position_of(places) * counted.bar_length)
-  Move { places, miss: section.judge.miss(moved, delay, doubt) }
+  unswung = moved - section.stretched(moved, delay, max_feel, counted)
+  Move { places, miss: section.judge.miss(unswung, delay, doubt) }
 }
 
 // Moves the lead to the place that's winning, and the others and the parade's count along with it.

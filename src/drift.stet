@@ -342,6 +342,16 @@ pub fn Judge.choose_feel(edit self, lateness: Int, delay: Int) {
   if own.1 > slight and (others.0 < own.0 or others.1 <= slight) { stance = other }
 }
 
+// For when a new tempo has made the section's swing so much later.
+pub fn Judge.shift_feel(edit self, shift: Int, max_feel: Int) {
+  edit stance = @stance else return
+  stance.feel += shift
+  stance.other_feel = stance.other_feel.map(feel => feel + shift)
+  swing = if stance.is_by_eye { stance.kept + shift } else { stance.feel }
+  stance.soonest = min(stance.soonest, max(swing, -max_feel))
+  stance.kept = max(stance.kept + shift, stance.soonest)
+}
+
 // The lateness to count a section's bars by while it has no beat. Halfway between the two that are
 // in time is near enough to either.
 pub fn Judge.expected_lateness(self, delay: Int) -> Int {

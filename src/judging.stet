@@ -47,7 +47,10 @@ fn Parade.judge_lateness(edit self, run: Run, name: Name, spot: Spot) {
   played = lead.downbeat_of(spot.bar) else return
   delay = @sound_delay(name) else panic("sections that have played have positions")
   max_feel = @sections.at(name).max_feel(lead, run.pulse, spot.bar)
-  lateness = spot.time - played - @anchor_beats(run, name, spot.bar, spot.time - played, delay)
+  beat = lead.beat_at(spot.time) else run.pulse  // A TEMPO moves the pulse before it's played.
+  shift = @sections.at(name).stretched(spot.time - played, delay, max_feel, beat)
+  unswung = spot.time - played - shift
+  lateness = unswung - @anchor_beats(run, name, spot.bar, unswung, delay)
   edit section = @sections.at_to_edit(name)
   if section.drop_slipped_beat(spot.bar, lateness, delay) { return }
   if section.drop_unwatched_leap(spot.bar, lateness, delay) { return }
@@ -61,6 +64,8 @@ fn Parade.judge_lateness(edit self, run: Run, name: Name, spot: Spot) {
       bar: section.judge.read_through,
     })
   }
+
+  section.settle_stretch(shift, delay, max_feel, beat)
 }
 
 // The crew may record a delay and at once set another, so that no reading sees the one `before`.

@@ -12,6 +12,7 @@ import ./route { Route }
 import ./score { Score }
 import ./search { Expected }
 import ./sensor { is_rising }
+import ./stretch { Stretch }
 import ./track { Comeback, Downbeat, Track }
 import ./turns { Turns }
 
@@ -35,6 +36,7 @@ pub type Section {
   jump: Jump? = none,
   weighed_delay: Int? = none,      // the latest that its feel was set beside
   is_feel_in_doubt: Bool = false,  // That has jumped, and the feel is still to be tried on it.
+  stretch: Stretch? = none,
   rest: Rest = Rest.new(),
   former_place: Int? = none,  // the lateness that it kept before it was judged afresh
   former_feel: Int = 0,  // and its feel then
@@ -496,6 +498,28 @@ fn Section.repeat_within(self, bar: Int) -> F64? {
 fn Section.whole_repeats_near(self, distance: Int, bar: Int) -> Int {
   repeat = @repeat_within(bar) else return 0
   grid.nearest((F64(distance) / repeat).round() * repeat)
+}
+
+// ## A change of tempo
+
+// How much of a `lateness` may be its swing, stretched since its feel was learned.
+pub fn Section.stretched(self, lateness: Int, delay: Int, max_feel: Int, beat: Grid) -> Int {
+  (some(stretch), some(stance)) = (@stretch, @judge.stance) else return 0
+  stretch.shift(stance, lateness, delay, beat.bar_length, max_feel)
+}
+
+// Call it after a reading that had this `shift` taken out.
+pub fn Section.settle_stretch(edit self, shift: Int, delay: Int, max_feel: Int, beat: Grid) {
+  (some(stance), some(trend)) = (@judge.stance, @judge.trend) else {
+    @stretch = Stretch.new(beat.bar_length)
+    return
+  }
+
+  // One that's off its sound may be on its way there.
+  is_sitting = max(trend.ahead.abs(), (stance.kept - stance.on_sound(delay)).abs()) <= drift.slight
+  edit stretch = @stretch else panic("it has been read before")
+  settled = stretch.read(if is_sitting { shift } else { none }, beat.bar_length) else return
+  @judge.shift_feel(settled, max_feel)
 }
 
 // ## A jump in the delay of its sound

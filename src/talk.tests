@@ -3041,3 +3041,19 @@ test "whatever the tempo does, a steady offset isn't drift, and a later drift is
     if is_rush { 60 } else { -60 },
   )
 }
+
+test "so it is when the parade comes back from a break at a new tempo, even behind an even lead" {
+  (from, to) = each((140.0, 80.0), (90.0, 150.0))
+  var out = outing(
+    "SECTION surdo {each(band.surdo, band.caixa)}\nSECTION agogo .x.x\nBREAK * 31 38",
+    Pace { from, to, first: 31.0, last: 31.001 },
+  )
+  out.play("surdo", 0.0, _ => 0.0)
+  out.manner = shuffle
+  out.play("agogo", 0.0, _ => 0.0)
+  out.go_to(30)
+  out.avenue.go_to(F64(out.time_at(31.0) - band.start) / 1000.0 + 1.0)
+  out.avenue.say("TEMPO {to}")
+  out.expect_from(52, [("agogo", 0)])
+  expect out.avenue.figure("HEARS agogo", "section surdo ", "lands") == nearest(-10_000.0 / to)
+}
