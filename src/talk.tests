@@ -3057,3 +3057,34 @@ test "so it is when the parade comes back from a break at a new tempo, even behi
   out.expect_from(52, [("agogo", 0)])
   expect out.avenue.figure("HEARS agogo", "section surdo ", "lands") == nearest(-10_000.0 / to)
 }
+
+// ## Sending a GOTO again
+
+// The drummers cut to the song's bar 17 in bar 41, and then speed up.
+fn with_quickened_cut(again: Str) {
+  pace = Pace { to: 128.0, first: 42.0, last: 46.0 }
+  var show = staged("{no_part}\nPART lead 1 16 x.x.x.x.")
+  show.song.calls[41] = 17
+  show.play_all(99, at => pace.late(at))
+  var out = Outing { avenue: show.avenue, pace, manner: exactly }
+  out.say_in(41, "GOTO 41 17")
+  out.say_in(42, "TEMPO 128")
+  out.say_in(50, again)
+  out.expect_from(50, [("tamborim", 0)])
+  expect out.avenue.ask("STATUS")[0] == "parade bar=98 planned=128 pass=4 form_bar=10"
+}
+
+test "a GOTO that's sent again doesn't move the count" { with_quickened_cut("GOTO 41 17") }
+
+test "nor does it hide a rush" {
+  var show = staged(refrain)
+  show.song.calls[41] = 18
+  show.play("lead", 1, 99, _ => 0.0)
+  show.play("tamborim", 1, 99, at => -creep(at, 42, 20, 100))
+  for bar in [41, 47] { show.say_in(bar, "GOTO 41 18") }
+
+  for bar in 54..=98 {
+    show.expect_verdict("tamborim", bar, "rushing", 100)
+    expect show.avenue.figure("STATUS", "section tamborim ", "since_bar") == 44
+  }
+}
