@@ -154,6 +154,9 @@ fn Parade.set_parts(edit self, name: Name, take parts: List<Part>, now: Int) {
 
 // With no `bar`, it's the next.
 pub fn Parade.go_to(edit self, bar: Int?, form_bar: Int, now: Int) {
+  // **Sending it again.** The one that's in force is accepted, and changes nothing at all.
+  claim if (old self).is_in_force(bar, form_bar, now) { succeeds and identical(self, old self) }
+
   // **The count.** A GOTO leaves it alone, and takes effect in the next bar.
   claim identical(@run, old @run) and @form == old @form
   claim if succeeds {
@@ -196,6 +199,12 @@ pub fn Parade.go_to(edit self, bar: Int?, form_bar: Int, now: Int) {
     @sections.at_to_edit(name).go_to(@route, reached, now)
     @drop_misplaced_beat(run, name, goto, now)
   }
+}
+
+spec fn Parade.is_in_force(self, bar: Int?, form_bar: Int, now: Int) -> Bool {
+  (@run, @form, @route.gotos.last()) is (some(run), some(_), some(latest))
+    and latest.bar == (bar else run.next_bar(now))
+    and latest.form_bar == form_bar
 }
 
 pub fn Parade.add_truck(edit self, name: Name) {

@@ -3061,7 +3061,7 @@ test "so it is when the parade comes back from a break at a new tempo, even behi
 // ## Sending a GOTO again
 
 // The drummers cut to the song's bar 17 in bar 41, and then speed up.
-fn with_quickened_cut(again: Str) {
+fn with_quickened_cut(bar: Int, again: Str) {
   pace = Pace { to: 128.0, first: 42.0, last: 46.0 }
   var show = staged("{no_part}\nPART lead 1 16 x.x.x.x.")
   show.song.calls[41] = 17
@@ -3069,12 +3069,12 @@ fn with_quickened_cut(again: Str) {
   var out = Outing { avenue: show.avenue, pace, manner: exactly }
   out.say_in(41, "GOTO 41 17")
   out.say_in(42, "TEMPO 128")
-  out.say_in(50, again)
-  out.expect_from(50, [("tamborim", 0)])
+  out.say_in(bar, again)
+  out.expect_from(max(bar, 50), [("tamborim", 0)])
   expect out.avenue.ask("STATUS")[0] == "parade bar=98 planned=128 pass=4 form_bar=10"
 }
 
-test "a GOTO that's sent again doesn't move the count" { with_quickened_cut("GOTO 41 17") }
+test "a GOTO that's sent again doesn't move the count" { with_quickened_cut(50, "GOTO 41 17") }
 
 test "nor does it hide a rush" {
   var show = staged(refrain)
@@ -3087,4 +3087,9 @@ test "nor does it hide a rush" {
     show.expect_verdict("tamborim", bar, "rushing", 100)
     expect show.avenue.figure("STATUS", "section tamborim ", "since_bar") == 44
   }
+}
+
+test "nor does it matter when it's said again, or of which bar" {
+  (bar, named) = (each(42..=60), each(39..=43))
+  with_quickened_cut(bar, "GOTO {named} {named - 24}")
 }
