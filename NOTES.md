@@ -1,9 +1,7 @@
 # Notes
 
 ## Open questions about the spec
-- **May a late GOTO let a slipped count go back?** A cut can make the count slip before any GOTO is sent, as when the lead has a two-bar pattern. If the GOTO names a bar from before the slip, the lead may be found at the count that it had, so the count and the BREAKs go back to where they belong. That bends rule 10, though it's the lead's playing that moves them. Otherwise a true GOTO would leave the lead `lost`.
-- **Should the sections still correct the count after a GOTO?** They do when the lead comes in, to keep rules 7 and 9. A GOTO that's a bar out sounds just like coming in a bar late, so a wrong one that's left in force can move the count there.
-- **Should a late GOTO excuse a rest that only it shows to have been one?** It doesn't, since it takes effect from the next bar. A section that was `lost` for such a rest stays so until it's found.
+None.
 
 ## Rules that must always hold
 1. Our steady swing is never reported as drift, whatever the tempo does.
@@ -21,9 +19,10 @@
 7. Sections that come back from a break together, and play in time with each other, aren't blamed. The lead is one of them, since all are judged against it.
 8. No delay is suggested from a stale position without saying so.
 9. A written change of pattern never gets us blamed, and never clears a drift that goes on.
-10. GOTO never moves the parade's count of bars, or the bars of a BREAK.
+10. The GOTO command never moves the parade's count of bars, or the bars of a BREAK. What's played afterwards may still correct the count.
 11. PLAN, sent to a fresh server, brings it to the same bar of the song.
 12. When most of us keep time through the lead's break, those who did aren't blamed for another section's drift, or for a change in anyone's sound.
+13. Sending the GOTO that's in force again changes nothing.
 
 ## Other rules
 - The director picks a lead section, whose sound the trucks carry. The others are judged against the lead, and the lead against the director's tempo.
@@ -80,13 +79,17 @@
 
 ## GOTO
 - It changes no bar before the parade's next. Those keep the patterns and the rests that they had, even if it names one of them, so a rest that has gone by stays excused.
+- A late one doesn't excuse a rest that only it shows to have been one. A section that was `lost` for such a rest stays so until it's found.
+- If it names a bar from before the count slipped, the lead may be found at the count that it had, so the count and the BREAKs go back to where they belong.
+- The sections still correct the count when the lead comes in after it. One that's a bar out sounds just like coming in a bar late, so a wrong one that's left in force can move the count there.
+- `next` stands for the bar that it means when it's sent, so it only repeats the GOTO in force while that's the same bar. A repeat is accepted even if the count has been put back so far that its bar is beyond the next.
 - Before the downbeat of a START, the next bar is bar 1.
 - With neither a START nor a form, it's `not_started`.
 - PLAN lists only the latest, even before that takes effect.
 - SECTION, PART and UNPART keep it, and a new section follows it. A FORM that ends it leaves a section alone if that doesn't change what the section is due to play.
 - If the count has been put back so far that a GOTO's bar is beyond the next, PLAN gives the same GOTO for the next bar.
 - A fresh server that's sent the plan is at the same bar of the song from its next bar.
-- What a section played out of the form isn't held against it. That's from the bar that the GOTO names, or from where the section strayed if that's sooner. A search reads none of it. A beat that it still has lasts into the next bar, and if it strayed for up to three bars, it goes on from the beat that it had before them, and the rest of their strikes count as `stray`.
+- What a section played out of the form isn't held against it. That's from the bar that the GOTO names, or from where the section strayed if that's sooner. A search reads none of it. A beat that it still has lasts into the next bar, and if it strayed for up to three bars, it goes on from the beat that it had before them, and the rest of their strikes count as `stray`. That's unless its beat has since been fitted to later bars alone.
 - A GOTO doesn't restart the 12 bars after which a section is `lost`.
 - A section that has been found since the bar that a GOTO names, and is whole bars from where it should be, is found afresh. Within a quarter of a bar counts as whole.
 - From a GOTO until the lead next breaks or comes in, nobody is found whole bars from where they're expected, so a section that leaps by a bar is `finding` or `lost`. Nor does one that's found while the lead is lost move the count by over half a step. If the lead is found at the count that it had before a slip, everyone is found afresh.

@@ -132,7 +132,7 @@ A beat is found across parts as short as one bar, and across rests of one or two
 
 The first says that the next bar is bar 25 of the song, and the second that the parade's bar 41 was its bar 17. The bar may be one that has gone by, the present one or the next. Either way it takes effect from the parade's next bar, which each section reaches by its own beat, and from there the song goes on as written. A section that has the beat, and plays what's now due, keeps its beat and its verdict. The count of bars and the BREAKs stay where they are.
 
-STATUS's `form_bar` follows it, and `pass` is 1 plus (`bar` − `form_bar`) ÷ the form's length, to the nearest, with a half going up, and never below 1. It lasts until another GOTO, a START, or a FORM that changes the length or removes it. It's refused with `not_started`, `no_form`, or `bad_bars` for a `form_bar` outside the form or a `bar` below 1 or beyond the next, and then changes nothing.
+STATUS's `form_bar` follows it, and `pass` is 1 plus (`bar` − `form_bar`) ÷ the form's length, to the nearest, with a half going up, and never below 1. It lasts until another GOTO, a START, or a FORM that changes the length or removes it. It's refused with `not_started`, `no_form`, or `bad_bars` for a `form_bar` outside the form or a `bar` below 1 or beyond the next, and then changes nothing. It's safe to send again: one with the same two bars as the latest, while that lasts, is `OK` and changes nothing.
 
 **Send it within three bars if you can, and if it's late, name the bar where the drummers left the form.** Until then they're playing wrong patterns, which may get a section blamed or make the count slip, most of all if the lead has parts, rests or a pattern of several bars. Naming the bar has a section that was put whole bars out found again, and lets such a lead be found at the count that it had. With `next`, that section stays blamed until its next change, and the count stays as it is. If STATUS's `bar` has slipped and stays so, use `next`.
 

@@ -159,13 +159,13 @@ pub fn Parade.go_to(edit self, bar: Int?, form_bar: Int, now: Int) {
 
   // **The count.** A GOTO leaves it alone, and takes effect in the next bar.
   claim identical(@run, old @run) and @form == old @form
-  claim if succeeds {
+  claim if succeeds and not (old self).is_in_force(bar, form_bar, now) {
     @run is some(run)
       and @route.gotos.last()
         == Goto { bar: bar else run.next_bar(now), form_bar, from: run.next_bar(now) }
   }
 
-  claim if succeeds and @run is some(run) {
+  claim if succeeds and not (old self).is_in_force(bar, form_bar, now) and @run is some(run) {
     every each: Int {
       @route.skipped_at(each)
         == if each < run.next_bar(now) {
@@ -180,17 +180,24 @@ pub fn Parade.go_to(edit self, bar: Int?, form_bar: Int, now: Int) {
   claim Section.judge_afresh never called and Section.change_score never called
   claim Section.add_break never called and Section.cancel_breaks never called
 
-  // It's refused just if there's no START or no form, or a bar is out of range.
-  claim succeeds
-    == ((old @run, old @form) is (some(run), some(form))
-      and 1 <= form_bar <= form
-      and 1 <= (bar else 1) <= run.next_bar(now))
+  // A new one is refused just if there's no START or no form, or a bar is out of range.
+  claim if not (old self).is_in_force(bar, form_bar, now) {
+    succeeds
+      == ((old @run, old @form) is (some(run), some(form))
+        and 1 <= form_bar <= form
+        and 1 <= (bar else 1) <= run.next_bar(now))
+  }
+
   claim if fails { identical(self, old self) }
 
   run = @run else fail Refusal.not_started
   form = @form else fail Misfit.no_form
   next = run.next_bar(now)
   goto = Goto { bar: bar else next, form_bar, from: next }
+  if @route.gotos.last() is some(latest) and (latest.bar, latest.form_bar) == (goto.bar, form_bar) {
+    return
+  }
+
   if not (1 <= goto.bar <= next and 1 <= form_bar <= form) { fail Misfit.bad_bars }
 
   @route.add(goto)

@@ -3080,7 +3080,7 @@ test "nor does it hide a rush" {
   var show = staged(refrain)
   show.song.calls[41] = 18
   show.play("lead", 1, 99, _ => 0.0)
-  show.play("tamborim", 1, 99, at => -creep(at, 42, 20, 100))
+  show.play("tamborim", 1, 99, at => -100.0 * ramp(at, 42.0, 47.0))
   for bar in [41, 47] { show.say_in(bar, "GOTO 41 18") }
 
   for bar in 54..=98 {
@@ -3092,4 +3092,15 @@ test "nor does it hide a rush" {
 test "nor does it matter when it's said again, or of which bar" {
   (bar, named) = (each(42..=60), each(39..=43))
   with_quickened_cut(bar, "GOTO {named} {named - 24}")
+}
+
+test "a GOTO is the same if it's sent as `next`, and is accepted though the count has been put back" {
+  var show = staged("SECTION lead ......xx\nFORM 32")
+  show.play("lead", 1, 10, _ => 400.0)
+  show.avenue.go_to(6.05)
+  show.avenue.say("GOTO next 1")
+  show.avenue.go_to(6.3)
+  expect show.avenue.figure("STATUS", "parade ", "bar") == 5
+  show.avenue.say("GOTO 7 1")
+  expect show.avenue.parade.route.gotos.map(goto => (goto.bar, goto.from)) == [(7, 7)]
 }

@@ -76,9 +76,11 @@ pub fn Track.rough_since(self) -> Int? {
 }
 
 // Takes nothing from these bars, in which it has been matching the wrong pattern, and goes back to
-// the `beat` that it had before them. That's only worth it if it can coast over them.
+// the `beat` that it had before them. That's only worth it if it can coast over them, and hasn't
+// already left them behind.
 pub fn Track.pass_over(edit self, bars: Break, beat: Grid) {
   if bars.last - bars.first >= coasting_bars { return }
+  if @hits.first() is some(oldest) and @score.bar_of(oldest.place) > bars.last { return }
   @passed_over = bars
   @grid = beat
   @hits.retain(hit => @score.bar_of(hit.place) < bars.first)
