@@ -172,7 +172,11 @@ pub spec fn Judge.has_stayed(self, lateness: Int) -> Bool {
 
 // True of a judge that has no place in time before `soonest`, even if sound takes no time at all.
 spec fn Judge.excuses_nothing_before(self, soonest: Int) -> Bool {
-  if @stance is some(stance) { stance.nearest_in_time(soonest - 1, 0) >= soonest } else { true }
+  if @stance is some(stance) {
+    stance.nearest_in_time(soonest - 1, 0) >= soonest and stance.soonest >= soonest
+  } else {
+    true
+  }
 }
 
 pub spec fn is_within(amount: Int, margin: Int, other: Int) -> Bool {
@@ -315,6 +319,20 @@ pub fn Judge.settle_early(edit self, lateness: Int, delay: Int) {
 // Learns the feel again, if the section's place fits this `delay` better than the one that it was
 // learned against, give or take whole `repeat`s. Returns how many milliseconds those come to.
 pub fn Judge.relearn_feel(edit self, delay: Int, max_feel: Int, repeat: F64) -> Int? {
+  // **Keeping its place.** It moves no place, and excuses no more playing before the lead.
+  claim every place: Int {
+    if (old self).has_stayed(place) { @has_stayed(place) }
+  }
+
+  claim every soonest: Int {
+    if (old self).excuses_nothing_before(soonest) { @excuses_nothing_before(soonest) }
+  }
+
+  // **Steady swing.** A feel that fitted its sound isn't lost, unless it has another to go back to.
+  claim if old @stance is some(before) and before.fitted_sound() and before.other_feel is none {
+    @stance is some(after) and (after.feel == before.feel or after.other_feel == before.feel)
+  }
+
   edit stance = try @stance
   is_as_it_came = ((@trend?.ahead else -stance.excess) + stance.excess).abs() <= slight
   place = stance.kept + if is_as_it_came { stance.excess } else { 0 }
@@ -335,6 +353,25 @@ pub fn Judge.relearn_feel(edit self, delay: Int, max_feel: Int, repeat: F64) -> 
 
 // Call it before a reading. A section with two feels goes by the one that explains its moving.
 pub fn Judge.choose_feel(edit self, lateness: Int, delay: Int) {
+  claim if old @stance?.other_feel is none { identical(self, old self) }
+  claim every place: Int {
+    if (old self).has_stayed(place) { @has_stayed(place) }
+  }
+
+  claim every soonest: Int {
+    if (old self).excuses_nothing_before(soonest) { @excuses_nothing_before(soonest) }
+  }
+
+  // **Two feels.** A section that's within 20 ms of the sound by either is as near to being in
+  // time.
+  claim if old @stance is some(before)
+      and before.other_feel is some(other)
+      and [before.feel, other].any(
+        feel => is_within(lateness, 20, max(feel + delay, before.soonest))
+      ) {
+    @stance is some(after) and is_within(lateness, 20, after.nearest_in_time(lateness, delay))
+  }
+
   edit stance = @stance else return
   other = Stance { ..stance, feel: stance.other_feel else return, other_feel: stance.feel }
   if not stance.has_moved and (lateness - stance.kept).abs() <= slight { return }
@@ -344,6 +381,13 @@ pub fn Judge.choose_feel(edit self, lateness: Int, delay: Int) {
 
 // For when a new tempo has made the section's swing so much later.
 pub fn Judge.shift_feel(edit self, shift: Int, max_feel: Int) {
+  // **Never before the lead,** by more than swing explains at that tempo or did at an earlier one.
+  claim every soonest: Int {
+    if (old self).excuses_nothing_before(soonest) {
+      @excuses_nothing_before(min(soonest, -max_feel))
+    }
+  }
+
   edit stance = @stance else return
   stance.feel += shift
   stance.other_feel = stance.other_feel.map(feel => feel + shift)
