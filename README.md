@@ -150,7 +150,7 @@ A section that eases over by up to about 20 ms a bar is followed all the way. A 
 ### When the server hears late of a sound
 A truck may first report after the start, or its DELAY be recorded late. A section that has been playing to that sound all along then has its feel learned again, so it may follow the next delay, and is measured from there. An error of up to 20 ms stays in its feel.
 
-**A section that keeps its place through a real jump sounds just the same, so it's given whichever feel is smaller, and keeps the other until it next follows a sound.** One with a large steady offset, which the wrong sound happened to cancel, is left with the wrong feel. Sending its SECTION again learns it afresh.
+**A section that keeps its place through a real jump sounds just the same, so it's given whichever feel is smaller, and keeps the other until it next follows a sound.** One with a large steady offset, which the wrong sound happened to cancel, is left with the wrong feel. One with such an offset and an even pattern, which sits through a real jump and leaps at the next, may be placed by the wrong one. Sending its SECTION again learns it afresh.
 
 ### When the tempo changes
 A section's steady offset may keep its share of a step, or its length in milliseconds, and it's in time anywhere between the two. After ten bars at a new tempo, it's measured from where it has sat. **A drift during the change is taken for swing as far as swing could have stretched that way.**

@@ -54,12 +54,10 @@ pub data Stance {
   soonest: Int,             // No sound, however near, brings it sooner than this.
   has_moved: Bool = false,  // since it last settled, and by more than wobble
   bars_on_sound: Int = 0,
+  fitted_sound: Bool,       // It came in where the sound and its swing could put it.
   excess: Int = 0,          // how much later it came in than any feel explains
   other_feel: Int? = none,  // what its feel may be instead, until it next follows a sound
 }
-
-// Whether it came in where the sound and its swing could put it.
-pub fn Stance.fitted_sound(self) -> Bool { not @is_by_eye and @excess == 0 }
 
 // Where it plays if it follows a sound with this delay.
 pub fn Stance.on_sound(self, delay: Int) -> Int { max(@feel + delay, @soonest) }
@@ -94,6 +92,7 @@ fn Stance.learn(first: Reading, second: Reading, third: Reading, max_feel: Int) 
     kept,
     is_by_eye,
     soonest: if is_with_lead { min(kept, 0) } else { soonest },
+    fitted_sound: not is_by_eye and (total / 3).abs() <= max_feel,
     excess: if feel == total / 3 { 0 } else { third.lateness - kept },
   }
 }
@@ -329,7 +328,7 @@ pub fn Judge.relearn_feel(edit self, delay: Int, max_feel: Int, repeat: F64) -> 
   }
 
   // **Steady swing.** A feel that fitted its sound isn't lost, unless it has another to go back to.
-  claim if old @stance is some(before) and before.fitted_sound() and before.other_feel is none {
+  claim if old @stance is some(before) and before.fitted_sound and before.other_feel is none {
     @stance is some(after) and (after.feel == before.feel or after.other_feel == before.feel)
   }
 
@@ -341,13 +340,13 @@ pub fn Judge.relearn_feel(edit self, delay: Int, max_feel: Int, repeat: F64) -> 
   if feel.abs() > max_feel { return none }
 
   // The first feel may have been right, and the section just keeping its place.
-  if stance.fitted_sound() {
+  if stance.fitted_sound {
     is_better = feel.abs() < stance.feel.abs() and (feel - stance.feel).abs() > slight
     if stance.has_moved or not is_better { return none }
     stance.other_feel = stance.other_feel else stance.feel
   }
 
-  stance = Stance { ..stance, feel, is_by_eye: false, excess: 0 }
+  stance = Stance { ..stance, feel, is_by_eye: false, fitted_sound: true, excess: 0 }
   unseen
 }
 

@@ -540,19 +540,30 @@ pub fn Section.weigh_feel(edit self, delay: Int, max_feel: Int, beat: Grid, bar:
   has_jumped = (delay - before).abs() > drift.slight
   if has_jumped or @jump is none { @relearn_feel(before, max_feel, beat, bar) }
   if has_jumped or (@judge.stance is none and @jump is not none) { @is_feel_in_doubt = true }
-  if @judge.stance?.fitted_sound() == false { @relearn_feel(delay, max_feel, beat, bar) }
+  if @judge.stance?.fitted_sound == false { @relearn_feel(delay, max_feel, beat, bar) }
 }
 
 fn Section.relearn_feel(edit self, delay: Int, max_feel: Int, beat: Grid, bar: Int) {
-  excess = @judge.stance?.excess else return
+  stance = @judge.stance else return
   if not replace(edit @is_feel_in_doubt, false) { return }
+  if stance.fitted_sound and not @is_still_at(stance.kept, beat) { return }
   due = @pattern_at(bar)
   repeat = due.length_of(due.repeat()) * beat.bar_length
   unseen = @judge.relearn_feel(delay, max_feel, repeat) else return
   @delay = delay  // The next jump is from this sound, even if no reading has seen it.
 
   // One that was put whole repeats out, and so out of time, has to be found afresh.
-  if excess != 0 and unseen != 0 { @drop_beat(bar) }
+  if stance.excess != 0 and unseen != 0 { @drop_beat(bar) }
+}
+
+// Whether it's playing at the place that it `kept`, with any drift that it had. Readings run too
+// far behind to show that it has just leapt.
+fn Section.is_still_at(self, kept: Int, lead: Grid) -> Bool {
+  track = @track else return false
+  position = F64(track.last_good_bar + 1)
+  lateness = grid.nearest(track.grid.time_at(position) - lead.time_at(position))
+  track.rough_since() is none
+    and (lateness - kept + (@judge.trend?.ahead else 0)).abs() <= drift.slight
 }
 
 // How long after the lead a search may find it: on the sound, which comes first, or where it was.

@@ -2953,6 +2953,17 @@ test "a section with a steady offset may sit through one jump, and follow the ne
   out.expect_from(90, [("caixa", 80)])
 }
 
+test "so it may follow one jump at once, and stay there through another that comes soon after" {
+  var out = outing(with_truck)
+  out.avenue.put("back", 65.0)
+  out.avenue.say("DELAY back 71")
+  out.play("surdo", 0.0, _ => 0.0)
+  out.play("caixa", 85.0, at => if at < 17.9 { 83.0 } else { 32.0 })
+  out.say_in(17, "DELAY back 20")
+  out.say_in(each(19..=24), "DELAY back 111")
+  out.expect_from(50, [("caixa", 0)])
+}
+
 test "a wrong DELAY that's put right hides no rush" {
   var out = outing(with_truck)
   out.avenue.put("back", 65.0)
