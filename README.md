@@ -178,20 +178,21 @@ A section whose sound changes meanwhile, or just before, may stay or move onto i
 **route.stet** says which bar of the song is due, and **score.stet** says which stroke of which pattern is due where. **search.stet** finds a section's beat and swing, with **changes.stet** for a form, and **track.stet** then matches strikes and follows the tempo. **acoustics.stet** works out when the lead's sound reaches each section. **judging.stet** sets each finished bar beside the lead's, and **drift.stet** gives the verdict. After a jump in the delay, **jump.stet** checks that a section is being tracked at the right place, **rest.stet** notices one that has come to rest whole repeats out, and **stretch.stet** allows for swing at a new tempo. **counting.stet** has the others correct the lead's count, by a vote that **poll.stet** keeps, and **carriers.stet** says where its beat is while it's out. **parade.stet** holds the state, which **datagrams.stet** and **talk.stet** change.
 
 ## How sure it is
-**The proofs don't show that a verdict is right.** They start from *readings*. A reading is the server's estimate of how long after the lead's downbeat a section's came, in one bar. Making readings is only tested: that's finding and following the beat, taking out swing, and putting each strike at the right step and bar. So are keeping the parade's count of bars, working out the sound's delay, and putting the replies together. REVIEWS.md has cases in which a reading or the count goes wrong.
+**The proofs don't show that a verdict is right.** They start from *readings*. A reading is the server's estimate of how long after the lead's downbeat a section's came, in one bar. Making readings is only tested: that's finding and following the beat, taking out swing and what a new tempo does to it, and putting each strike at the right step and bar. So are keeping the parade's count of bars, also while the lead is out, working out the sound's delay, and putting the replies together. REVIEWS.md has cases in which a reading or the count goes wrong.
 
-These are proved. A section's *feel* is how long after the sound it plays, as learned from its first three readings. Its *place* is how long after the lead it has been playing in time.
+These are proved. A section's *feel* is how long after the sound it plays, as learned from its first three readings. Its *place* is how long after the lead it has been playing in time. A feel may be learned again, after a jump or at a new tempo. When that happens, and what's learned, are only tested, so the first two rules are proved for as long as a section goes by one feel.
 - **Swing.** However the sound's delay changes, a section is never said to drift if its readings stay within 20 ms of one distance from the sound, or within 5 ms of one distance from the lead. Its first three have to be ones that sound and swing explain. If it follows the sound, they also have to be no nearer to a sound from before a jump.
 - **Sound.** Once its feel is learned, a section is in time anywhere from its place to the sound. `ahead` is exactly how far it's outside those, and over 40 ms is rushing or dragging. Its place moves only toward the sound. It keeps within 20 ms of as far as the section has followed, and gets there within ten verdicts in a row that find it right on the sound. Two cases are only tested: a section that a jump finds on the sound from before it may be measured from there, and a place is carried over to a new lead.
-- **Playing before the lead.** However short the delay gets, it excuses no playing before the lead beyond what swing could explain, except in a section that a change of lead left there. That allowance is wide. It's half a step of each of their patterns, or 125 ms if both have eight steps at 120 beats a minute, so a section that's that early from the start may be called in time.
+- **Learning a feel again.** After a jump, that never gets a section blamed for keeping within 5 ms of its place. If it had one feel, which fitted the old sound, it still has that one. With two, it's in time within 20 ms of the sound by either.
+- **Playing before the lead.** However short the delay gets, it excuses no playing before the lead beyond what swing could explain, except in a section that a change of lead left there. That allowance is wide. It's half a step of each of their patterns, or 125 ms if both have eight steps at 120 beats a minute, so a section that's that early from the start may be called in time. It grows if the feel is learned again at a slower tempo.
 - **The lead's tempo.** The lead begins to drift just when a `gain` that's read passes 40 ms either way. Which gains are read is only tested, and a lead that rests every few bars may get no verdict.
 - **Waiting for a verdict.** A section other than the lead skips readings only after a jump. At most 12 go by between verdicts, or 15 before the first, however many jumps there are. That it gets readings at all, and that they wait no more than 20 bars for the lead's count, are only tested.
 - **Breaks and rests.** A section is never `lost` in a planned break or a rest, or in the 12 bars after it. Its bars are counted by its own beat, or else by the parade's, as late as it should play. The bars that have gone by stay excused after an UNBREAK, a GOTO, or a change of parts or form. UNBREAK excuses no other bars, and changes no rest. Working out which bars the parts make rests is only tested.
 - **Playing in a break.** While a section has the beat, a strike in a break or a rest isn't matched, and doesn't count as a stray. A search for the beat reads none from a break either, but for the last half step, where the next stroke may come early. That a search skips rests is only tested.
 - **Changes of pattern.** Only a director's command has a section judged afresh. Following its strikes and finding its beat leave its feel and its verdict alone, so the rules above hold across every change. That the readings themselves don't move at a change is only tested.
 - **Parts.** A part that lies within the form is refused just if it partly overlaps another or would be the 65th, and replaces only one with the same bars. Checking that it lies within the form is only tested.
-- **GOTO.** It's refused just for the reasons above, and then changes nothing. It changes the song's bar and the rests in no bar before the next, and from there the song's bar goes by it alone. `pass` is rounded as above, and the GOTO that's worked out for PLAN means the same bar of the song. That a START or a FORM ends it is only tested.
-- **GOTO and the count.** At the moment that it's sent, a GOTO changes no BREAK, feel or verdict, and leaves the count of bars alone. **That they stay right afterwards isn't proved.** It may move or drop a section's beat, and the next strikes can then change a verdict or the count. Sending the same GOTO twice has done both.
+- **GOTO.** The one that's in force is accepted again, and changes nothing at all. Any other is refused just for the reasons above, and then changes nothing. It changes the song's bar and the rests in no bar before the next, and from there the song's bar goes by it alone. `pass` is rounded as above, and the GOTO that's worked out for PLAN means the same bar of the song. That a START or a FORM ends it is only tested.
+- **GOTO and the count.** At the moment that it's sent, a GOTO changes no BREAK, feel or verdict, and leaves the count of bars alone. **That they stay right afterwards isn't proved.** It may move or drop a section's beat, and the next strikes can then change a verdict or the count.
 - **Each strike matches once.** A sensor's strike is taken only once, however often it's sent, and a repeat doesn't count toward a position. It's matched to one stroke at most, whether the beat is being followed or searched for, and no later search reads it again until a START. Correcting a count moves the matched strikes together, and neither adds one nor leaves one behind. That a sensor's strikes are remembered until a START or a REMOVE is only tested.
 - **The lead's count.** No count has more votes than the one that wins, and each one that's listed before it does worse. Listing them from the nearest, working out who votes for which, and moving the parade there are only tested.
 - **Delays.** A suggested delay is never negative, and no other delay leaves a shorter echo, given the travel times. A section's cue is the nearest of the lead and the trucks, and a truck's followers are just those whose cue it is.
@@ -211,5 +212,9 @@ The rest is only tested, mostly on simulated parades with swing, human timing, a
 - A section that missed a change was blamed in up to 2%, since a wrong pattern may sound like the right one played early or late.
 - In 20,000 random arrangements with a GOTO that came on time, half of them with samba swing and 4 ms of error, nobody was blamed and the count never moved. When it named a bar and came up to three bars late, fewer than one in 1,000 got a false verdict. Twenty bars late, the count had already slipped in 8%, and about 1% were still wrong 40 bars on, or 2.5% with `next`.
 - A GOTO that nobody followed, left for 20 bars, got someone blamed in 6%. It moved the count in 1.4%, or in 5% with rests.
+- When one of three sections drifted by 70 to 600 ms while the lead was out, it was named and the count held in all of 24,000 parades, half of them with samba swing and 4 ms of error. When it was one of two, that held at a steady tempo, and failed in about 2% if the tempo changed too. A section that leaps by the lead's repeat just as the lead comes back may be believed, if no other pattern can tell.
+- When the sound changed around the lead's break, none of 110,000 exact parades at a steady tempo ended wrong, and about one in 10,000 did if the lead's sensor was out instead. With samba swing and 4 ms of error it was about 0.3%, and with a change of tempo about 1%, nearly all behind a lead that repeats within the bar.
+- When the server heard late of a truck or its delay, and the suggested delay was set from bar 14 on, none of 160,000 sections whose patterns don't repeat within the bar was misread by over 40 ms. About 1.5% of the others were, most of them swung.
+- Steady offsets of up to a third of a step stayed in time through changes between 80 and 150 beats a minute in 30 bars. A tempo that doubles or halves that quickly isn't followed, so sections are `finding` on the way.
 
 test/run.stet plays the largest parade through the built server, which is 35,000 strikes a second, with no form and then with 64 parts in each section. On one core it took over 200,000 a second either way, in 28 MB. It's then played with a GOTO in each bar, at about the same speed.

@@ -1,4 +1,5 @@
 # Reviews
+Bugs 1, 2, 5, 6 and 7 below have since been fixed.
 
 ## 2027-01-09, at dc9a698
 Four bugs. Each case below was seen on the built server, over UDP and TCP in real time.
