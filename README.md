@@ -212,7 +212,7 @@ The rest is only tested, mostly on simulated parades with swing, human timing, a
 - A section that missed a change was blamed in up to 2%, since a wrong pattern may sound like the right one played early or late.
 - In 20,000 random arrangements with a GOTO that came on time, half of them with samba swing and 4 ms of error, nobody was blamed and the count never moved. When it named a bar and came up to three bars late, fewer than one in 1,000 got a false verdict. Twenty bars late, the count had already slipped in 8%, and about 1% were still wrong 40 bars on, or 2.5% with `next`.
 - A GOTO that nobody followed, left for 20 bars, got someone blamed in 6%. It moved the count in 1.4%, or in 5% with rests.
-- When one of three sections drifted by 70 to 600 ms while the lead was out, it was named and the count held in all of 24,000 parades, half of them with samba swing and 4 ms of error. When it was one of two, that held at a steady tempo, and failed in about 2% if the tempo changed too. A section that leaps by the lead's repeat just as the lead comes back may be believed, if no other pattern can tell.
+- When one of three sections drifted by 70 to 600 ms while the lead was out, it was named and the count held in all of 24,000 parades, half of them with samba swing and 4 ms of error. That leaves out a drift that stops at whole repeats. When it was one of two, that held at a steady tempo, and failed in about 2% if the tempo changed too. A section that leaps by the lead's repeat just as the lead comes back may be believed, if no other pattern can tell.
 - When the sound changed around the lead's break, none of 110,000 exact parades at a steady tempo ended wrong, and about one in 10,000 did if the lead's sensor was out instead. With samba swing and 4 ms of error it was about 0.3%, and with a change of tempo about 1%, nearly all behind a lead that repeats within the bar.
 - When the server heard late of a truck or its delay, and the suggested delay was set from bar 14 on, none of 160,000 sections whose patterns don't repeat within the bar was misread by over 40 ms. About 1.5% of the others were, most of them swung.
 - Steady offsets of up to a third of a step stayed in time through changes between 80 and 150 beats a minute in 30 bars. A tempo that doubles or halves that quickly isn't followed, so sections are `finding` on the way.
