@@ -353,6 +353,38 @@ test "the crew sees what a section hears, and the delay that would take away its
   })
 }
 
+test "before a START, the crew can read what a section hears and set the trucks by it" {
+  with_server(() => {
+    direct(["SECTION surdo x...x..x", "SECTION caixa x.xx.x..", "TRUCK back"])
+    now = Clock.now().ms()
+    send_datagram(
+      "sensors",
+      signed("AT surdo {now} 0 0\nAT caixa {now} 60 80\nAT back {now} 60 50"),
+    )
+    direct(["AIR 35", "DELAY back 40"])
+    expect ask("HEARS caixa")
+      == ["cue back", "section surdo meters=100.0 sound=284", "truck back meters=30.0 sound=125"]
+    expect ask("DELAYS") == ["truck back delay=40 echo=159 suggest=199 echo_then=0"]
+    expect send("crew", "STATUS\n") == "ERR not_started\n"
+  })
+}
+
+test "a truck that's added again keeps its delay and its position, unless it was removed" {
+  with_server(() => {
+    direct(["SECTION surdo x...x..x", "TRUCK back", "DELAY back 120", "TRUCK back"])
+    expect ask("PLAN").has("DELAY back 120")
+
+    now = Clock.now().ms()
+    send_datagram("sensors", signed("AT surdo {now} 0 0\nAT back {now} 60 0"))
+    direct(["TRUCK back"])
+    expect ask("DELAYS") == ["truck back delay=120 no_listeners"]
+
+    direct(["REMOVE back", "TRUCK back"])
+    expect ask("DELAYS") == ["truck back delay=0 no_position"]
+    expect send("director", "SECTION back x\n") == "ERR name_taken\n"
+  })
+}
+
 test "the crew reads who is pulling ahead, and where it began" {
   with_server(() => {
     direct(["SECTION surdo x...x..x", "SECTION caixa xxxxxxxx", "SECTION agogo x.x..x..", "AIR 20"])
@@ -393,6 +425,38 @@ test "when several clients ask for the last place at once, one gets it" {
 
     replies = simulate(only: [], () => tasks.map_index(3, i => send("d{i}", "SECTION t{i} x\n")))
     expect replies.sorted() == ["ERR full\n", "ERR full\n", "OK\n"]
+  })
+}
+
+test "with no room for another truck or break, a repeat is accepted and a new one changes nothing" {
+  with_server(() => {
+    direct(each(["SECTION surdo x", "SECTION caixa x"], ["SECTION caixa x", "SECTION surdo x"]))
+    _ = send("director", List.filled_by(64, i => "TRUCK t{i}\n").join(""))
+    _ = send("director", List.filled_by(1000, i => "BREAK surdo {i + 1} {i + 1}\n").join(""))
+    expect send("director", "TRUCK t64\nTRUCK t0\nBREAK surdo 7 7\nBREAK * 2000 2001\n")
+      == "ERR full\nOK\nOK\nERR full\n"
+
+    planned = ask("PLAN")
+    expect ["TRUCK ", "BREAK surdo ", "BREAK caixa "].map(
+      start => planned.count(line => line.starts_with(start))
+    ) == [64, 1000, 0]
+  })
+}
+
+test "with no room for another sensor, its strikes are refused until a section is removed" {
+  with_server(() => {
+    direct(["SECTION surdo x", "SECTION caixa x", "START now 120"])
+    now = Clock.now().ms()
+    for lines in List.filled_by(4096, i => "STRIKE caixa s{i} {now} 0 0").chunks(128) {
+      send_datagram("sensors", signed(lines.join("\n")))
+    }
+
+    send_datagram("sensors", signed("STRIKE surdo a {now} 0 0"))
+    expect counts() == ["searched 4096", "full 1"]
+
+    direct(["REMOVE caixa"])
+    send_datagram("sensors", signed("STRIKE surdo a {now + 1000} 0 0"))
+    expect counts() == ["searched 4097", "full 1"]
   })
 }
 
