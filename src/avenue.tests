@@ -1,0 +1,233 @@
+// The rig for the tests of whole parades, which are in parades/, with a file for each subject.
+//
+// A test stages a plan, says what each section is going to play, and then advances the clock and
+// reads the server's answers. Time is given as a position in the drummers' own bars, so 3.5 is the
+// middle of bar 3, at any tempo. Places are meters along one line.
+import random
+import shared_state
+import ./band { Drummer, ramp }
+import ./grid { nearest }
+import ./parade { Name, Parade, Strike }
+import ./position { Position }
+import ./song { Song }
+import ./talk
+
+pub data Avenue {
+  parade: Parade,
+  pace: Pace = Pace {},
+  now: Int = band.start,
+  song: Song = Song {},
+  stands: Map<Name, F64> = Map(),
+  coming: List<Strike> = [],            // the strikes that are yet to reach the server
+  lags: Map<Name, Int> = Map(),         // how long some sections' strikes take to do that
+  seen: Map<Name, List<Text>> = Map(),  // each state that a section has had, in order
+}
+
+// The drummers' tempo, which goes evenly `from` one `to` another between the downbeats of two bars.
+// If those are the same bar, it leaps.
+pub data Pace { from: F64 = 120.0, to: F64 = 120.0, first: F64 = 30.0, last: F64 = 60.0 }
+
+pub fn Pace.time_at(self, position: F64) -> F64 {
+  changing = if @to == @from or @first == @last {
+    (position.clamp(@first, @last) - @first) / @from
+  } else {
+    reached = @from + (@to - @from) * ramp(position, @first, @last)
+    (reached / @from).ln() * (@last - @first) / (@to - @from)
+  }
+
+  steady = (min(position, @first) - 1.0) / @from + max(position - @last, 0.0) / @to
+  F64(band.start) + 120_000.0 * (steady + changing)
+}
+
+// How a section plays, with fields like a Drummer's. By default it's straight and exact.
+pub data Manner { swing: List<F64> = [0.0], jitter: F64 = 0.0, loss: F64 = 0.0, seed: Int = 1 }
+
+// ## Setting up
+
+// A fresh server that has been sent these lines. The first section is the lead.
+pub fn planned(plan: Str, now: Int = band.start) -> Avenue {
+  fresh = parade.new()
+  var avenue = Avenue { parade: shared_state.current(fresh), now }
+  avenue.say(plan)
+  avenue
+}
+
+// The same, with an exact START.
+pub fn staged(plan: Str, pace: Pace = Pace {}) -> Avenue {
+  Avenue { ..planned("{plan}\nSTART {band.start} {pace.from}"), pace }
+}
+
+// The lead, surdo, stands at 0 and plays until bar `last`. The caixas stand at 85, where they hear
+// the truck at 65 after 58 ms. They're silent until they're told to play.
+pub fn by_truck(
+  last: Int,
+  rhythm: Str = band.caixa,
+  truck_x: F64 = 65.0,
+  pace: Pace = Pace {},
+) -> Avenue {
+  var avenue = staged("SECTION surdo {band.surdo}\nSECTION caixa {rhythm}\nTRUCK back", pace)
+  avenue.report_at("back", truck_x)
+  avenue.stand("caixa", 85.0)
+  avenue.play("surdo", 1, last, _ => 0.0)
+  avenue
+}
+
+// ## Playing
+
+// Where a section stands for the playing that it's given from here on. At first it's at 0.
+pub fn Avenue.stand(edit self, name: Name, x: F64) { @stands[name] = x }
+
+// Has a section play these bars as they're written, even if it has a BREAK in them. `late` is given
+// each stroke's position, and returns how many milliseconds after the Pace it comes.
+pub fn Avenue.play(
+  edit self,
+  name: Name,
+  first: Int,
+  last: Int,
+  late: fn(F64) -> F64,
+  manner: Manner = Manner {},
+) {
+  bars = List.filled_by(last + 1 - first, at => @song.marks(name, first + at))
+  @strike(name, first, bars, late, manner)
+}
+
+// Has the lead and the caixas of `by_truck` play these bars in time with each other.
+pub fn Avenue.play_both(edit self, first: Int, last: Int, late: fn(F64) -> F64) {
+  @play("surdo", first, last, late)
+  @play("caixa", first, last, at => 58.0 + late(at))
+}
+
+// Has a section play these bars in some other rhythm than what's written.
+pub fn Avenue.misplay(
+  edit self,
+  name: Name,
+  rhythm: Str,
+  first: Int,
+  last: Int,
+  late: fn(F64) -> F64,
+) {
+  bars = List.filled_by(last + 1 - first, at => song.bar_of(rhythm, first + at))
+  @strike(name, first, bars, late, Manner {})
+}
+
+fn Avenue.strike(
+  edit self,
+  section: Name,
+  first: Int,
+  bars: [Text],
+  late: fn(F64) -> F64,
+  manner: Manner,
+) {
+  position = Position { x: @stands.get(section) else 0.0, y: 0.0 }
+  var rng = random.new(manner.seed * 1000 + first)
+  for index, marks in bars {
+    for step in 0..marks.size {
+      if marks[step] != 'x' or rng.chance(manner.loss) { continue }
+      steps = F64((first + index) * marks.size + step) + manner.swing[step % manner.swing.size]
+      at = steps / F64(marks.size)
+      time = nearest(@pace.time_at(at) + late(at) + manner.jitter * rng.normal())
+      @coming.push(Strike { section, sensor: "a", time, position })
+    }
+  }
+
+  @coming.sort_by(strike => arrival(strike, @lags))
+}
+
+fn arrival(strike: Strike, lags: Map<Name, Int>) -> Int {
+  strike.time + (lags.get(strike.section) else 0)
+}
+
+// Sends an AT for a truck or a section.
+pub fn Avenue.report_at(edit self, name: Name, x: F64) {
+  expect @parade.locate(name, @now, Position { x, y: 0.0 }, @now) == :located
+}
+
+// ## The clock
+
+pub fn Avenue.time_at(self, position: F64) -> Int { nearest(@pace.time_at(position)) }
+
+// Lets the server hear what's played until then, and notes everyone's state every half second.
+pub fn Avenue.advance_to(edit self, position: F64) {
+  until = @time_at(position)
+  while @now < until { @step_toward(until) }
+}
+
+pub fn Avenue.advance_to_middle(edit self, bar: Int) { @advance_to(F64(bar) + 0.5) }
+
+fn Avenue.step_toward(edit self, until: Int) {
+  @now = min(@now + 500, until)
+  due = @coming.partition_point(strike => arrival(strike, @lags) < @now)
+  for strike in @coming[..due] { @parade.count(@parade.hear(strike, @now)) }
+
+  @coming.remove_range(0, due)
+  states = @states()
+  for at, name in @parade.sections.keys().sorted() {
+    _ = @seen.get_or_insert(name, []).push_unique(states[at])
+  }
+}
+
+// ## Commands and queries
+
+pub fn Avenue.say(edit self, lines: Str) {
+  for line in lines.lines() {
+    talk.carry_out(edit @parade, line, @now)
+    @song.learn(line)
+  }
+}
+
+pub fn Avenue.say_in(edit self, bar: Int, lines: Str) {
+  @advance_to_middle(bar)
+  @say(lines)
+}
+
+pub fn Avenue.ask(self, query: Str) -> List<Text> { talk.answer(@parade, query, @now) }
+
+// The first line of the answer that begins this way.
+pub fn Avenue.line(self, query: Str, start: Str) -> Text {
+  @ask(query).first_where(line => line.starts_with(start)) else panic("there's no such line")
+}
+
+// The number in one of that line's fields, such as `ahead=12`.
+pub fn Avenue.figure(self, query: Str, start: Str, field: Str) -> Int {
+  word = @line(query, start).words().first_where(each => each.starts_with("{field}="))
+  word?.cut('=').1?.to_int() else panic("there's no such figure")
+}
+
+// The parade's count of bars.
+pub fn Avenue.bar(self) -> Int { @figure("STATUS", "parade ", "bar") }
+
+pub fn Avenue.ahead(self, name: Str) -> Int { @figure("STATUS", "section {name} ", "ahead") }
+
+pub fn Avenue.state(self, name: Str) -> Text { state_of(@line("STATUS", "section {name} ")) }
+
+// Each section's state, in order of name.
+pub fn Avenue.states(self) -> List<Text> {
+  @ask("STATUS").filter(line => line.starts_with("section ")).map(line => state_of(line))
+}
+
+fn state_of(line: Str) -> Text { line.words().get(2) else panic("it has no state") }
+
+// A section's state in the middle of a bar.
+pub fn Avenue.state_in(edit self, name: Str, bar: Int) -> Text {
+  @advance_to_middle(bar)
+  @state(name)
+}
+
+// ## Verdicts
+
+fn is_blame(state: Str) -> Bool { state is "rushing" | "dragging" | "lost" }
+
+pub fn Avenue.was_blamed(self, name: Name) -> Bool { @seen[name].any(state => is_blame(state)) }
+
+// Expects a section's state and `ahead` in the middle of a bar. The figure may be `slack` out.
+pub fn Avenue.expect_verdict(
+  edit self,
+  name: Str,
+  bar: Int,
+  state: Str,
+  ahead: Int,
+  slack: Int = 3,
+) {
+  expect "{bar} {name} {@state_in(name, bar)}" == "{bar} {name} {state}"
+  expect (@ahead(name) - ahead).abs() <= slack
+}

@@ -1,0 +1,18 @@
+// The ranges and rhythms that the generated parades of several subjects are drawn from.
+import ./band
+
+pub type Bars = Int where 0 <= it <= 14
+pub type Share = Int where 0 <= it <= 1000
+
+// Each with how often it repeats, in milliseconds at 120 beats a minute. Some are nearly the same a
+// step or two later.
+pub const repeating: List<(Text, Int)> = [
+  (band.caixa, 125),
+  ("x.x.x.x.", 250),
+  ("xxxxxxxxxx", 100),
+  ("x..xx..x", 500),
+  ("xxxxxxx.", 1000),
+  (band.tamborim, 2000),
+]
+
+pub type Rhythm = Int where 0 <= it < 6  // one of `repeating`
