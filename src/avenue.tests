@@ -42,6 +42,15 @@ pub fn Pace.time_at(self, position: F64) -> F64 {
 // How a section plays, with fields like a Drummer's. By default it's straight and exact.
 pub data Manner { swing: List<F64> = [0.0], jitter: F64 = 0.0, loss: F64 = 0.0, seed: Int = 1 }
 
+// A section's beat is the middle of its strokes, so this is how late its swing makes it, at 120.
+pub fn Manner.mean_swing(self, rhythm: Str) -> Int {
+  straight = Drummer { rhythm }.play(1, 4, at => Pace {}.time_at(at))
+  swung = Drummer { rhythm, swing: @swing }.play(1, 4, at => Pace {}.time_at(at))
+  (swung.sum(it => it.time) - straight.sum(it => it.time)) / straight.size
+}
+
+pub const samba = Manner { swing: band.samba_swing }
+
 // ## Setting up
 
 // A fresh server that has been sent these lines. The first section is the lead.
@@ -197,6 +206,12 @@ pub fn Avenue.figure(self, query: Str, start: Str, field: Str) -> Int {
 pub fn Avenue.bar(self) -> Int { @figure("STATUS", "parade ", "bar") }
 
 pub fn Avenue.ahead(self, name: Str) -> Int { @figure("STATUS", "section {name} ", "ahead") }
+
+// How long after its own beat a section hears that of another, or of a truck.
+pub fn Avenue.lands(self, name: Str, source: Name) -> Int {
+  kind = if @song.sheets.has(source) { "section" } else { "truck" }
+  @figure("HEARS {name}", "{kind} {source} ", "lands")
+}
 
 pub fn Avenue.state(self, name: Str) -> Text { state_of(@line("STATUS", "section {name} ")) }
 

@@ -2,6 +2,7 @@
 import ./band
 
 pub type Bars = Int where 0 <= it <= 14
+pub type Setting = Int where 0 <= it <= 400  // a truck's delay
 pub type Share = Int where 0 <= it <= 1000
 
 // Each with how often it repeats, in milliseconds at 120 beats a minute. Some are nearly the same a

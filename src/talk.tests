@@ -146,112 +146,7 @@ fn Avenue.expect_verdict(edit self, bar: Int, state: Str, ahead: Int) {
   expect (@figure("STATUS", "section caixa ", "ahead") - ahead).abs() <= 3
 }
 
-// The caixas play on the truck's sound for 20 bars, and it's then given the suggested delay.
-fn delayed(last: Int, rhythm: Str = band.caixa) -> Avenue {
-  var avenue = avenue(last, rhythm)
-  avenue.play_caixa(1, 20, _ => 58.0)
-  avenue.go_to(21.0)
-  expect avenue.figure("DELAYS", "truck back ", "suggest") == 188
-  avenue.say("DELAY back 188")
-  avenue
-}
-
-test "a section that has followed a new delay is measured from the new sound" {
-  var avenue = delayed(60, "x..xx..x")
-  avenue.play_caixa(21, 60, at => 246.0 - 55.0 * ramp(at, 41.0, 52.0))
-  avenue.expect_verdict(60, "rushing", 55)
-}
-
-// Expects how long after their own beat the caixas hear the truck's, in the middle of a bar.
-fn Avenue.expect_lands(edit self, bar: Int, lands: Int) {
-  @go_to(F64(bar) + 0.5)
-  expect (@figure("HEARS caixa", "truck back ", "lands") - lands).abs() <= 3
-}
-
 fn Avenue.was_blamed(self) -> Bool { @seen.any(state => state is "rushing" | "dragging" | "lost") }
-
-test "an even pattern that moves onto the new sound is found there" {
-  var avenue = delayed(200)
-  avenue.play_caixa(21, 200, _ => 246.0)
-  for bar in [33, 40, 200] {
-    avenue.expect_verdict(bar, "in_time", 0)
-    avenue.expect_lands(bar, 0)
-  }
-
-  expect not avenue.was_blamed()
-}
-
-test "a move of nearly two steps isn't taken for a small one" {
-  caixa = Drummer { rhythm: band.caixa }
-  var avenue = avenue(200, truck_x: 80.0)
-  avenue.play("caixa", caixa, 1, 200, 100.0, at => if at < 21.0 { 58.0 } else { 289.0 })
-  avenue.go_to(21.0)
-  expect avenue.figure("DELAYS", "truck back ", "suggest") == 231
-  avenue.say("DELAY back 231")
-  for bar in [33, 40, 200] {
-    avenue.expect_verdict(bar, "in_time", 0)
-    avenue.expect_lands(bar, 0)
-  }
-
-  expect not avenue.was_blamed()
-}
-
-test "a move onto the new sound doesn't hide dragging" {
-  var avenue = delayed(60)
-  avenue.play_caixa(21, 60, at => 246.0 + 80.0 * ramp(at, 41.0, 51.0))
-  avenue.expect_verdict(60, "dragging", -80)
-}
-
-test "a section may keep its place, and is then measured from there" {
-  var avenue = delayed(60)
-  avenue.play_caixa(21, 60, at => 58.0 - 80.0 * ramp(at, 41.0, 51.0))
-  avenue.seen.clear()
-  avenue.expect_lands(40, 188)
-  expect avenue.seen == ["in_time"]
-  avenue.expect_verdict(60, "rushing", 80)
-}
-
-test "after a break in which the delay changed, a section may come back at either place" {
-  (late, lands) = each((246.0, 0), (58.0, 188))
-  var avenue = delayed(44)
-  avenue.say("BREAK caixa 21 28")
-  avenue.play_caixa(29, 44, _ => late)
-  avenue.expect_lands(44, lands)
-  expect not avenue.was_blamed()
-}
-
-test "a section that eases over is followed all the way" {
-  var avenue = delayed(44)
-  avenue.play_caixa(21, 44, at => 58.0 + 188.0 * ramp(at, 21.0, 29.0))
-  avenue.seen.clear()
-  avenue.expect_lands(44, 0)
-  expect avenue.seen == ["in_time"]
-}
-
-test "a section that eases over in two bars at 140 beats a minute is found on the new sound" {
-  var avenue = avenue(0)
-  avenue.say("START {band.start} 140")
-  avenue.play(
-    "surdo",
-    Drummer { rhythm: band.surdo },
-    1,
-    70,
-    0.0,
-    at => band.steady(at) - time_at(at),
-  )
-  is_bar_by_bar = each(false, true)
-  avenue.play_caixa(1, 70, at => {
-    share = if is_bar_by_bar { ramp(at.floor(), 21.0, 24.0) } else { ramp(at, 21.0, 23.0) }
-    band.steady(at) - time_at(at) + 58.0 + 375.0 * share
-  })
-
-  // An Avenue counts seconds as bars, so these are bars 21, 36 and 60.
-  avenue.go_to(18.14)
-  avenue.say("DELAY back 375")
-  for second in [31, 52] { avenue.expect_lands(second, 0) }
-
-  expect avenue.state("caixa") == "in_time" and not avenue.was_blamed()
-}
 
 // Each with how often it repeats, in milliseconds. Some are nearly the same a step or two later.
 const repeating: List<(Text, Int)> = [
@@ -265,261 +160,11 @@ const repeating: List<(Text, Int)> = [
 
 type Rhythm = Int where 0 <= it < 6
 type Setting = Int where 0 <= it <= 400
-type Bar = Int where 10 <= it <= 14
-type Pause = Int where 0 <= it <= 3
-type Hurry = Int where 1 <= it <= 3
-
-type Response =
-  | stays
-  | leaps(after: Pause)
-  | hurries(after: Pause, bars: Hurry)
-  | eases(after: Pause)
-  | returns(after: Bars, has_followed: Bool)
-
-// The truck's delay goes from `before` to `after` as `bar` begins. Once that has had time to
-// settle, the caixas drift by 80 ms, away from the place that they didn't take.
-fn check_jump(
-  rhythm: Rhythm,
-  is_swung: Bool,
-  before: Int,
-  after: Int,
-  bar: Int,
-  response: Response,
-) {
-  (notation, period) = repeating[rhythm]
-  jump = after - before
-  has_followed = response is not :stays | :returns(_, false)
-  easing = max(8, jump.abs() / 20)
-  (leaves, arrives, settled) = match response {
-    :stays => (bar, bar, bar + 12)
-    :leaps(pause) => (bar + pause, bar + pause, bar + 12)
-    :hurries(pause, bars) => (bar + pause, bar + pause + bars, bar + pause + bars + 12)
-    :eases(pause) => (bar + pause, bar + pause + easing, bar + pause + easing + 4)
-    :returns(length, _) => (bar, bar, bar + length + 13)
-  }
-
-  // This is README's limit: a section that doesn't move at once may be taken to have.
-  slip = min(jump.floor_mod(period), (-jump).floor_mod(period))
-  if jump.abs() > period / 2 and slip <= 5 and (leaves > bar or not has_followed) { return }
-
-  // A search may catch the end of a hurry, which blurs the two places as human timing does.
-  if jump.abs() > period / 2 and slip <= 20 and response is :hurries(_, _) { return }
-
-  drift = if (jump > 0) == has_followed { 80 } else { -80 }
-  drifts = F64(settled + 12)
-  late = if has_followed { F64(jump) } else { 0.0 }
-  caixa = Drummer { rhythm: notation, swing: if is_swung { band.samba_swing } else { [0.0] } }
-  var avenue = avenue(settled + 28, notation)
-  avenue.say("DELAY back {before}")
-  if response is :returns(length, _) { avenue.say("BREAK caixa {bar} {bar + length}") }
-  avenue.play("caixa", caixa, 1, settled + 28, 85.0, at => {
-    share = ramp(at, F64(leaves) - 0.001, F64(arrives))
-    F64(58 + before) + late * share + F64(drift) * ramp(at, drifts, drifts + 10.0)
-  })
-
-  avenue.go_to(F64(bar))
-  avenue.say("DELAY back {after}")
-  avenue.expect_lands(settled, (if has_followed { 0 } else { jump }) - mean_swing(caixa))
-  avenue.expect_verdict(settled + 11, "in_time", 0)
-  expect not avenue.was_blamed()
-  avenue.expect_verdict(settled + 27, if drift > 0 { "dragging" } else { "rushing" }, -drift)
-}
 
 // A section's beat is the middle of its strokes, so this is how late its swing makes it.
 fn mean_swing(drummer: Drummer) -> Int {
   straight = Drummer { rhythm: drummer.rhythm }.play(1, 4, time_at)
   (drummer.play(1, 4, time_at).sum(it => it.time) - straight.sum(it => it.time)) / straight.size
-}
-
-test "however a section answers a jump, it's read where it is, and so is its later drift" (
-  rhythm: Rhythm,
-  is_swung: Bool,
-  settings: (Setting, Setting),
-  bar: Bar,
-  response: Response,
-) {
-  set_time_limit(120s)
-  check_jump(rhythm, is_swung, settings.0, settings.1, bar, response)
-}
-
-test "a section that hurries over is read where it is, however far it goes" {
-  set_time_limit(120s)
-  far = 50 * each(2..=8) - 15
-  (before, after) = each((0, far), (far, 0))
-  check_jump(each(0, 1, 4), each(false, true), before, after, 12, :hurries(0, 2))
-}
-
-test "a section that hurries over by nearly whole steps isn't blamed, wherever it's placed" {
-  (caixa, jump) = each(
-    (Drummer { rhythm: band.caixa, swing: band.samba_swing }, 362),
-    (Drummer { rhythm: "xxxxxxxxxx" }, 396),
-  )
-  var avenue = avenue(50, caixa.rhythm)
-  avenue.play("caixa", caixa, 1, 50, 85.0, at => 58.0 + F64(jump) * ramp(at, 10.0, 13.0))
-  avenue.go_to(10.0)
-  avenue.say("DELAY back {jump}")
-  expect avenue.state_in(50) == "in_time" and not avenue.was_blamed()
-}
-
-test "a drift toward the new sound is reported once it's 40 ms past it" {
-  var avenue = delayed(100)
-  avenue.play_caixa(21, 100, at => 58.0 + 240.0 * ramp(at, 35.0, 95.0))
-  avenue.expect_verdict(80, "in_time", 0)
-  avenue.expect_verdict(100, "dragging", -52)
-}
-
-test "a section that was dragging is in time once it's between its old place and a new sound" {
-  var avenue = avenue(50, each(band.caixa, band.tamborim))
-  avenue.play_caixa(1, 50, at => 58.0 + 80.0 * ramp(at, 12.0, 22.0))
-  avenue.expect_verdict(29, "dragging", -80)
-  avenue.say("DELAY back 300")
-  avenue.expect_verdict(50, "in_time", 0)
-}
-
-test "a quick drift just after a jump is taken for a move, if the pattern fits better there" {
-  (rhythm, state, ahead) =
-    each((band.caixa, "in_time", 0), ("x.x.x.x.", "in_time", 0), (band.tamborim, "rushing", 62))
-  var avenue = delayed(50, rhythm)
-  avenue.play_caixa(21, 50, at => 58.0 - 62.0 * ramp(at, 21.0, 23.0))
-  avenue.expect_verdict(50, state, ahead)
-}
-
-test "a truck that draws near doesn't hide the rush of a section that watches the conductor" {
-  var avenue = avenue(90, band.tamborim, truck_x: -500.0)
-  avenue.play_caixa(1, 90, at => -180.0 * ramp(at, 50.0, 80.0))
-  avenue.go_to(21.0)
-  avenue.put("back", 65.0)
-  avenue.expect_verdict(90, "rushing", 180)
-}
-
-test "a jump is the same whatever causes it" {
-  cause = each("REMOVE back", "LEAD agogo", "AIR -40", "the truck moves", "the caixas move")
-  (x, moved_x, before, after) = match cause {
-    "REMOVE back" => (100.0, 100.0, 101.0, 289.0)
-    "LEAD agogo" => (-100.0, -100.0, 289.0, 58.0)
-    "AIR -40" => (-600.0, -600.0, 1733.0, 1960.0)
-    "the truck moves" => (85.0, 85.0, 58.0, 202.0)
-    else => (85.0, 165.0, 58.0, 289.0)
-  }
-
-  has_followed = each(true, false)
-  caixa = Drummer { rhythm: band.caixa }
-  var avenue = avenue(40)
-  avenue.say("SECTION agogo {band.surdo}")
-  avenue.play("agogo", Drummer { rhythm: band.surdo }, 1, 40, -80.0, _ => 0.0)
-  avenue.play("caixa", caixa, 1, 20, x, _ => before)
-  avenue.play("caixa", caixa, 21, 40, moved_x, _ => if has_followed { after } else { before })
-  avenue.go_to(21.0)
-  match cause {
-    "the truck moves" => avenue.put("back", 15.0)
-    "the caixas move" => {}
-    else => avenue.say(cause)
-  }
-
-  avenue.expect_verdict(35, "in_time", 0)
-  cue = avenue.line("HEARS caixa", "cue ").trim_prefix("cue ")
-  lands = avenue.figure(
-    "HEARS caixa",
-    if cue == "back" { "truck back " } else { "section {cue} " },
-    "lands",
-  )
-  expect (lands - if has_followed { 0 } else { nearest(after - before) }).abs() <= 3
-  expect not avenue.was_blamed()
-}
-
-test "a jump before the section's feel is learned doesn't get into its feel" {
-  check_jump(0, false, 0, each(188, 231), each(2..10), each(:stays, :leaps(0)))
-}
-
-test "a section that never moves isn't blamed for a jump while its feel is being learned" {
-  // One watches the conductor, and one sits behind the sound and so is nearer to the new one.
-  (late, before, after) = each((0.0, 250, 50), (118.0, 0, 100))
-  var avenue = avenue(40, band.tamborim)
-  avenue.say("DELAY back {before}")
-  avenue.play_caixa(1, 40, _ => late)
-  avenue.go_to(F64(each(5..13)))
-  avenue.say("DELAY back {after}")
-  avenue.expect_verdict(40, "in_time", 0)
-  expect not avenue.was_blamed()
-}
-
-test "a section that's still nearer the old sound after 12 bars learns its feel from there" {
-  var avenue = avenue(50, band.tamborim)
-  avenue.say("DELAY back 400")
-  avenue.play_caixa(1, 50, at => 458.0 - 150.0 * ramp(at, 3.0, 23.0))
-  avenue.go_to(7.0)
-  avenue.say("DELAY back 0")
-  expect avenue.state_in(50) == "in_time" and not avenue.was_blamed()
-}
-
-test "a delay that keeps jumping doesn't keep a rushing section from being read" {
-  var avenue = avenue(45, band.tamborim)
-  avenue.play_caixa(1, 45, at => 58.0 - 8.0 * at)
-  for bar in 6..42 by 4 {
-    avenue.go_to(F64(bar))
-    avenue.say("DELAY back {if bar % 8 == 6 { 30 } else { 0 }}")
-  }
-
-  expect avenue.state("caixa") == "rushing"
-}
-
-test "a section may ease over as soon as its beat has been found" {
-  check_jump(0, false, 0, each(146, 188), each(6..10), :eases(0))
-}
-
-test "a section that has only just followed one jump may stay there through the next" {
-  var avenue = delayed(50)
-  avenue.play_caixa(21, 50, _ => 246.0)
-  avenue.go_to(each(24.0, 26.0, 29.0))
-  avenue.say("DELAY back 0")
-  avenue.expect_verdict(45, "in_time", 0)
-  avenue.expect_lands(45, -188)
-  expect not avenue.was_blamed()
-}
-
-test "when the jump is a whole number of steps, the section is taken to be on the new sound" {
-  var avenue = avenue(33)
-  avenue.play_caixa(1, 33, _ => 58.0)
-  if each(false, true) { avenue.say("BREAK caixa 19 21") }
-  avenue.go_to(21.0)
-  avenue.say("DELAY back {each(125, 250, 1000)}")
-  avenue.expect_lands(33, 0)
-  expect not avenue.was_blamed()
-}
-
-test "a rush that begins at the jump isn't taken for a move, though it ends two steps from the sound" {
-  first = each(21.0, 23.0, 26.0)
-  var avenue = delayed(50)
-  avenue.play_caixa(21, 50, at => 58.0 - 62.0 * ramp(at, first, first + 8.0))
-  avenue.expect_verdict(50, "rushing", 62)
-}
-
-test "a section that's dragging when it moves with the sound is still dragging" {
-  var avenue = avenue(40)
-  avenue.play_caixa(1, 40, at => 80.0 * ramp(at, 10.0, 18.0) + if at < 21.0 { 58.0 } else { 246.0 })
-  avenue.go_to(21.0)
-  avenue.say("DELAY back 188")
-  avenue.expect_verdict(40, "dragging", -80)
-}
-
-test "human drummers are placed right after a jump, and aren't blamed" {
-  set_time_limit(120s)
-  swing = each([0.0], band.samba_swing)
-  caixa = Drummer { rhythm: band.caixa, swing, jitter: 6.0, loss: 0.03, seed: each(0..5) }
-  jump = each(30, 188, 220)
-  moved = each(0, jump)
-  var avenue = avenue(0)
-  avenue.play("surdo", Drummer { ..caixa, rhythm: band.surdo, swing: [0.0] }, 1, 60, 0.0, _ => 0.0)
-  avenue.play("caixa", caixa, 1, 60, 85.0, at => if at < 21.0 { 58.0 } else { F64(58 + moved) })
-  avenue.go_to(21.0)
-  avenue.say("DELAY back {jump}")
-  for bar in [33, 60] {
-    avenue.go_to(F64(bar) + 0.5)
-    lands = jump - moved - mean_swing(Drummer { rhythm: band.caixa, swing })
-    expect (avenue.figure("HEARS caixa", "truck back ", "lands") - lands).abs() <= 20
-  }
-
-  expect avenue.state("caixa") == "in_time" and not avenue.was_blamed()
 }
 
 // ## Watching the conductor
