@@ -51,6 +51,9 @@ pub fn Manner.mean_swing(self, rhythm: Str) -> Int {
 
 pub const samba = Manner { swing: band.samba_swing }
 
+// How many milliseconds sound takes to go from one place to another.
+pub fn travel(from: F64, to: F64) -> F64 { (to - from).abs() / 0.3461 }
+
 // ## Setting up
 
 // A fresh server that has been sent these lines. The first section is the lead.

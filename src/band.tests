@@ -1,5 +1,6 @@
 // Simulated drummers, for the tests of every module.
 import random
+import ./grid { nearest }
 import ./pattern { Pattern }
 import ./score { Score }
 
@@ -60,4 +61,9 @@ pub fn steady(position: F64) -> F64 { F64(start) + (position - 1.0) * bar_ms }
 // 0 before `from`, 1 after `to`, and rising evenly between them.
 pub fn ramp(position: F64, from: F64, to: F64) -> F64 {
   ((position - from) / (to - from)).clamp(0.0, 1.0)
+}
+
+// A drift that grows by `step` a bar from bar `first`, up to `most`.
+pub fn creep(position: F64, first: Int, step: Int, most: Int) -> F64 {
+  F64(min(step * max(nearest(position.floor()) - first + 1, 0), most))
 }

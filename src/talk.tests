@@ -161,132 +161,10 @@ const repeating: List<(Text, Int)> = [
 type Rhythm = Int where 0 <= it < 6
 type Setting = Int where 0 <= it <= 400
 
-// A section's beat is the middle of its strokes, so this is how late its swing makes it.
-fn mean_swing(drummer: Drummer) -> Int {
-  straight = Drummer { rhythm: drummer.rhythm }.play(1, 4, time_at)
-  (drummer.play(1, 4, time_at).sum(it => it.time) - straight.sum(it => it.time)) / straight.size
-}
-
-// ## Watching the conductor
-
-test "a far section that plays with the conductor isn't taken to be a bar late" {
-  (rhythm, x) = each(("x...x...", 100.0), (band.surdo, 200.0))
-  var avenue = avenue(30, rhythm)
-  avenue.say("REMOVE back")
-  avenue.play("caixa", Drummer { rhythm }, 1, 30, x, _ => 0.0)
-  avenue.expect_verdict(30, "in_time", 0)
-}
-
-type Distance = Int where 0 <= it <= 800
-
-test "at any distance, a section is in time with the conductor or the sound, and its rush shows" (
-  rhythm: Rhythm,
-  meters: Distance,
-  is_by_eye: Bool,
-  is_swung: Bool,
-) {
-  set_time_limit(120s)
-  caixa = Drummer {
-    rhythm: repeating[rhythm].0,
-    swing: if is_swung { band.samba_swing } else { [0.0] },
-  }
-
-  late = if is_by_eye { 0.0 } else { travel(0.0, F64(meters)) }
-  var avenue = avenue(45, caixa.rhythm)
-  avenue.say("REMOVE back")
-  avenue.play("caixa", caixa, 1, 45, F64(meters), at => late - 80.0 * ramp(at, 25.0, 35.0))
-  avenue.expect_verdict(24, "in_time", 0)
-  expect not avenue.was_blamed()
-  avenue.expect_verdict(44, "rushing", 80)
-}
-
 // ## A new lead
-
-test "the old lead isn't blamed for staying where it was, or for moving onto the new lead's sound" {
-  moved = each(0.0, 492.0)
-  var avenue = avenue(30, band.tamborim)
-  avenue.say("REMOVE back")
-  avenue.play("surdo", Drummer { rhythm: band.surdo }, 31, 60, 0.0, _ => moved)
-  avenue.play_caixa(1, 60, _ => 246.0)
-  avenue.go_to(31.0)
-  avenue.say("LEAD caixa")
-  for bar in 31..=60 {
-    avenue.go_to(F64(bar) + 0.5)
-    expect avenue.state("surdo") is "finding" | "playing" | "in_time"
-  }
-
-  expect avenue.state("surdo") == "in_time"
-}
-
-test "the lead may be handed to a section that's on a break, and then on again at once" {
-  var avenue = avenue(70, band.tamborim)
-  avenue.say("REMOVE back\nSECTION agogo {band.surdo}\nBREAK agogo 21 40")
-  avenue.play_caixa(1, 70, _ => 0.0)
-  for (first, last) in [(1, 20), (41, 70)] {
-    avenue.play("agogo", Drummer { rhythm: band.surdo }, first, last, -120.0, _ => 347.0)
-  }
-
-  avenue.go_to(25.0)
-  avenue.say(each("LEAD agogo", "LEAD caixa\nLEAD agogo"))
-  expect avenue.state_in(70) == "in_time" and not avenue.was_blamed()
-  expect avenue.state("surdo") == "in_time"
-}
-
-test "a new pattern for the lead doesn't excuse a section that's far ahead of it" {
-  var avenue = avenue(50, band.tamborim)
-  avenue.play_caixa(1, 50, _ => -200.0)
-  avenue.expect_verdict(20, "rushing", 75)
-  avenue.say("SECTION surdo {band.surdo}")
-  avenue.expect_verdict(50, "rushing", 75)
-}
-
-type Meters = Int where -120 <= it <= 120
-type Part = was_lead | listens(Meters) | watches(Meters)
 
 // How long sound takes to go from one place on the avenue to another.
 fn travel(from: F64, to: F64) -> F64 { (to - from).abs() / 0.3461 }
-
-test "wherever the new lead stands, a section may stay or move onto its sound, and drift shows" (
-  role: Part,
-  new_lead: Meters,
-  is_swung: (Bool, Bool),
-  has_followed: Bool,
-  is_lead_resent: Bool,
-) {
-  set_time_limit(120s)
-  (x, before) = match role {
-    :was_lead => (0.0, 0.0)
-    :listens(meters) => (F64(meters), travel(0.0, F64(meters)))
-    :watches(meters) => (F64(meters), 0.0)
-  }
-
-  lead_late = travel(0.0, F64(new_lead))
-  sound = lead_late + travel(F64(new_lead), x)
-  after = if has_followed and role is not :watches(_) { sound } else { before }
-  drift = if after == sound { 100.0 } else { -100.0 }
-  swings = [is_swung.0, is_swung.1].map(it => List.filled(1, if it { 0.25 } else { 0.0 }))
-  agogo = Drummer { rhythm: band.surdo, swing: swings[0] }
-  var avenue = avenue(85, band.tamborim)
-  avenue.say("REMOVE back\nSECTION agogo {band.surdo}")
-  if role is :was_lead { avenue.say("LEAD caixa") }
-  avenue.play("agogo", agogo, 1, 85, F64(new_lead), _ => lead_late)
-  avenue.play("caixa", Drummer { rhythm: band.tamborim, swing: swings[1] }, 1, 85, x, at => {
-    (if at < 21.0 { before } else { after }) + drift * ramp(at, 66.0, 76.0)
-  })
-
-  avenue.go_to(21.0)
-  avenue.say("LEAD agogo")
-  avenue.go_to(48.0)
-  if is_lead_resent { avenue.say("SECTION agogo {band.surdo}") }
-  expect avenue.state_in(65) == "in_time" and not avenue.was_blamed()
-
-  // A move while the feel is being learned may leave a little of itself in the feel, and so may a
-  // change in the sound that's too small to be a jump.
-  change = nearest(sound - travel(0.0, x))
-  slack = if after != before { 20 } else if change <= 22 { change } else { 0 }
-  expect avenue.figure("STATUS", "section caixa ", "ahead").abs() <= 3 + slack
-  expect avenue.state_in(84) == if drift > 0.0 { "dragging" } else { "rushing" }
-}
 
 // ## A new tempo
 
@@ -358,118 +236,9 @@ test "a parade that takes up any new tempo, soon after it's called, is found at 
 
 // ## Snapping back in time
 
-// The lead and the caixas stand together, and the caixas play `late` milliseconds after it.
-fn side_by_side(caixa: Drummer, last: Int, late: fn(F64) -> F64) -> Avenue {
-  var avenue = avenue(last, caixa.rhythm)
-  avenue.play("caixa", caixa, 1, last, 0.0, at => late(at))
-  avenue
-}
-
 // A drift that grows by `step` a bar from bar `first`, up to `most`.
 fn creep(position: F64, first: Int, step: Int, most: Int) -> F64 {
   F64(min(step * max(nearest(position.floor()) - first + 1, 0), most))
-}
-
-fn Avenue.expect_with_lead(edit self, bar: Int) {
-  @expect_verdict(bar, "in_time", 0)
-  expect not @ask("STATUS").any(line => line.starts_with("began "))
-  expect @figure("HEARS caixa", "section surdo ", "lands").abs() <= 3
-}
-
-test "caixas that rushed and then snapped back are in time" {
-  var avenue = side_by_side(Drummer { rhythm: band.caixa }, 200, at => {
-    if at < 41.0 { -creep(at, 21, 10, 100) } else { 0.0 }
-  })
-
-  avenue.expect_verdict(40, "rushing", 100)
-  for bar in [57, 200] { avenue.expect_with_lead(bar) }
-}
-
-test "once they've snapped back, a later drift is measured from there" {
-  var avenue = side_by_side(Drummer { rhythm: band.caixa }, 80, at => {
-    if at < 41.0 { -creep(at, 21, 10, 100) } else { -creep(at, 61, 8, 80) }
-  })
-
-  avenue.expect_verdict(80, "rushing", 80)
-  expect avenue.figure("STATUS", "section caixa ", "since_bar") > 61
-}
-
-test "a pattern that repeats every two steps may snap back from dragging" {
-  var avenue = side_by_side(Drummer { rhythm: "x.x.x.x." }, 57, at => {
-    if at < 41.0 { creep(at, 21, 20, 200) } else { 0.0 }
-  })
-
-  avenue.expect_with_lead(57)
-}
-
-test "a rush that passes through whole steps keeps its verdict" {
-  var avenue = side_by_side(Drummer { rhythm: band.caixa }, 60, at => -creep(at, 21, 8, 1000))
-  for bar in 32..=60 { expect avenue.state_in(bar) == "rushing" }
-}
-
-test "a rush that stops is still a rush, unless it stops at a whole step" {
-  (most, state, ahead) = each((80, "rushing", 80), (125, "in_time", 0))
-  var avenue = side_by_side(Drummer { rhythm: band.caixa }, 100, at => -creep(at, 21, 8, most))
-  avenue.expect_verdict(100, state, ahead)
-}
-
-test "a pattern that's only nearly even isn't left a step out when it snaps back" {
-  var avenue = side_by_side(Drummer { rhythm: "xxxxxxx." }, 57, at => {
-    if at < 41.0 { -creep(at, 21, 10, 100) } else { 0.0 }
-  })
-
-  avenue.expect_verdict(40, "rushing", 100)
-  avenue.expect_with_lead(57)
-}
-
-type Stray = Int where -260 <= it <= 260
-
-test "a section that snaps back from any drift is in time within 16 bars, and is then read there" (
-  rhythm: Rhythm,
-  drift: Stray,
-  is_human: Bool,
-  seed: u8,
-  then_rushes: Bool,
-) {
-  set_time_limit(120s)
-  exact = Drummer { rhythm: repeating[rhythm].0, seed: Int(seed) }
-  caixa = if is_human { Drummer { ..exact, swing: band.samba_swing, jitter: 4.0 } } else { exact }
-  later = if then_rushes { -65.0 } else { 65.0 }
-  var avenue = side_by_side(caixa, 80, at => {
-    if at < 41.0 { F64(drift) * ramp(at, 21.0, 37.0) } else { later * ramp(at, 61.0, 71.0) }
-  })
-
-  expect avenue.state_in(57) == "in_time"
-  lands = avenue.figure("HEARS caixa", "section surdo ", "lands")
-    + mean_swing(Drummer { ..caixa, jitter: 0.0 })
-  expect lands.abs() <= if is_human { 20 } else { 3 }
-  expect avenue.state_in(80) == if then_rushes { "rushing" } else { "dragging" }
-}
-
-type Creep = Int where 6 <= it <= 15
-
-test "a drift that never rests for eight bars is always reported, in any pattern" (
-  rhythm: Rhythm,
-  step: Creep,
-  is_rush: Bool,
-) {
-  set_time_limit(120s)
-  late = if is_rush { -F64(step) } else { F64(step) }
-  var avenue =
-    side_by_side(Drummer { rhythm: repeating[rhythm].0 }, 90, at => late * max(at - 21.0, 0.0))
-  avenue.go_to(32.0)
-  avenue.seen.clear()
-  avenue.go_to(90.0)
-  expect avenue.seen == [if is_rush { "rushing" } else { "dragging" }]
-}
-
-test "a pattern that doesn't repeat within the bar is still dragging when it rests a whole bar late" {
-  var avenue = side_by_side(
-    Drummer { rhythm: each("x", band.surdo) },
-    120,
-    at => 1000.0 * ramp(at, 20.0, 90.0),
-  )
-  avenue.expect_verdict(120, "dragging", -1000)
 }
 
 // ## The lead's count
@@ -690,44 +459,6 @@ test "when the count is corrected, each strike is still taken once" {
   avenue.go_to(52.0)
   expect avenue.parade.counts.keys().sorted_by(fate => fate.name) == [:matched, :searched]
   for strike in strikes { expect avenue.parade.hear(strike, avenue.now) == :repeated }
-}
-
-// ## Far behind
-
-test "a section that keeps to a slower tempo is still dragging when it's six bars behind" {
-  var avenue = avenue(180, band.tamborim)
-  avenue.play_caixa(1, 180, at => 58.0 + 40.0 * max(at - 20.0, 0.0))
-  expect avenue.state_in(180) == "dragging"
-}
-
-type Lag = Int where 0 <= it <= 12_000
-
-test "however late a section hears the lead, its rush is reported for as long as it plays" (
-  lag: Lag,
-  rhythm: Rhythm,
-) {
-  set_time_limit(120s)
-  var avenue = avenue(70, repeating[rhythm].0)
-  avenue.say("DELAY back {lag}")
-  avenue.play_caixa(1, 55, at => F64(58 + lag) - 70.0 * ramp(at, 20.0, 30.0))
-  avenue.go_to(45.0)
-  avenue.seen.clear()
-  avenue.go_to(55.0)
-  expect avenue.seen == ["rushing"] and avenue.line("STATUS", "began ").starts_with("began caixa ")
-}
-
-// ## A faulty sensor
-
-test "a sensor that fires twice for each stroke doesn't keep a good one from being searched" {
-  var avenue = avenue(30, each("x...x...", "....x..."))
-  for late in [55.0, 70.0] { avenue.play_caixa(1, 30, _ => late) }
-
-  for edit strike in avenue.coming {
-    if strike.section == "caixa" { strike.sensor = "faulty" }
-  }
-
-  avenue.play_caixa(1, 30, _ => 60.0)
-  expect avenue.state_in(30) == "in_time" and not avenue.was_blamed()
 }
 
 // ## Setting a parade up again
