@@ -39,6 +39,8 @@ pub fn Pace.time_at(self, position: F64) -> F64 {
   F64(band.start) + 120_000.0 * (steady + changing)
 }
 
+fn Pace.bar_length_at(self, bar: Int) -> F64 { @time_at(F64(bar + 1)) - @time_at(F64(bar)) }
+
 // How a section plays, with fields like a Drummer's. By default it's straight and exact.
 pub data Manner { swing: List<F64> = [0.0], jitter: F64 = 0.0, loss: F64 = 0.0, seed: Int = 1 }
 
@@ -101,6 +103,14 @@ pub fn Avenue.play(
 ) {
   bars = List.filled_by(last + 1 - first, at => @song.marks(name, first + at))
   @strike(name, first, bars, late, manner)
+}
+
+pub fn Avenue.play_each(edit self, names: [Name], first: Int, last: Int, late: fn(F64) -> F64) {
+  for name in names { @play(name, first, last, late) }
+}
+
+pub fn Avenue.play_all(edit self, last: Int, late: fn(F64) -> F64) {
+  @play_each(@song.sheets.keys(), 1, last, late)
 }
 
 // Has the lead and the caixas of `by_truck` play these bars in time with each other.
@@ -205,6 +215,9 @@ pub fn Avenue.figure(self, query: Str, start: Str, field: Str) -> Int {
   word?.cut('=').1?.to_int() else panic("there's no such figure")
 }
 
+// The first line of STATUS.
+pub fn Avenue.heading(self) -> Text { @ask("STATUS")[0] }
+
 // The parade's count of bars.
 pub fn Avenue.bar(self) -> Int { @figure("STATUS", "parade ", "bar") }
 
@@ -236,6 +249,23 @@ pub fn Avenue.state_in(edit self, name: Str, bar: Int) -> Text {
 fn is_blame(state: Str) -> Bool { state is "rushing" | "dragging" | "lost" }
 
 pub fn Avenue.was_blamed(self, name: Name) -> Bool { @seen[name].any(state => is_blame(state)) }
+
+// Advances the clock, and expects nobody to be blamed on the way.
+pub fn Avenue.advance_unblamed_to(edit self, position: F64) {
+  until = @time_at(position)
+  while @now < until {
+    @step_toward(until)
+    expect @ask("STATUS").filter(line => line.words().any(word => is_blame(word))) == []
+  }
+}
+
+// Expects everyone to be in time, and the count to be right, in the middle of a bar that's played
+// `late`. Nobody may be blamed on the way there.
+pub fn Avenue.expect_together(edit self, bar: Int, late: Int) {
+  @advance_unblamed_to(F64(bar) + 0.5 + F64(late) / @pace.bar_length_at(bar))
+  expect @states().all(state => state == "in_time")
+  expect @bar() == bar
+}
 
 // Expects a section's state and `ahead` in the middle of a bar. The figure may be `slack` out.
 pub fn Avenue.expect_verdict(

@@ -1,5 +1,9 @@
 // The ranges and rhythms that the generated parades of several subjects are drawn from.
 import ./band
+import ./parade { Name }
+
+// The sections beside the lead, in a parade of four.
+pub const followers: List<Name> = ["agogo", "caixa", "tamborim"]
 
 pub type Bars = Int where 0 <= it <= 14
 pub type Setting = Int where 0 <= it <= 400  // a truck's delay
