@@ -63,3 +63,8 @@ pub fn bar_of(rhythm: Str, bar: Int) -> Text {
   bars = rhythm.split('|').list()
   bars[(bar - 1) % bars.size]
 }
+
+// ## Plans that the tests of several subjects begin with
+
+pub const no_part = "SECTION lead x...x..x\nSECTION tamborim x..x..x.|x.x.x...\nFORM 32"
+pub const refrain = "{no_part}\nPART tamborim 17 32 xxxxxxxx"

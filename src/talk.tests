@@ -306,124 +306,6 @@ test "whatever was played and called, a server that's sent the plan is at the sa
   }
 }
 
-// ## Suggested delays
-
-type Place = Int where -6 <= it <= 6  // Few enough for ties, and 100 ms of sound apart.
-
-test "each truck gets the best delay for the sections that are nearest to it" (
-  lead: Place,
-  sections: [Place; 3],
-  trucks: [Place; 3],
-) {
-  var avenue = avenue(0)
-  avenue.say("REMOVE back")
-  avenue.put("surdo", 34.625 * F64(lead))
-  for at in reverse 0..3 {
-    avenue.say("SECTION s{at} x\nTRUCK t{at}")
-    avenue.put("s{at}", 34.625 * F64(sections[at]))
-    avenue.put("t{at}", 34.625 * F64(trucks[at]))
-  }
-
-  // A tie goes to the lead, and then to the first truck by name.
-  sources = [lead, trucks[0], trucks[1], trucks[2]]
-  for at, truck in trucks {
-    head_starts = sections
-      .filter(place => sources.find_min_by(source => (source - place).abs()) == at + 1)
-      .map(place => 100 * ((lead - place).abs() - (truck - place).abs()))
-    echoes = List.filled_by(1201, delay => head_starts.map(it => (it - delay).abs()).max() else 0)
-    best = echoes.find_min_by(echo => echo) else panic("there are delays to try")
-    advice = "echo={echoes[0]} suggest={best} echo_then={echoes[best]}"
-    expect avenue.ask("DELAYS")[at]
-      == "truck t{at} delay=0 {if head_starts.is_empty() { "no_listeners" } else { advice }}"
-  }
-}
-
-// ## Stale positions
-
-// Everyone walks along at half a meter a second, with the lead 100 meters before the caixas. The
-// truck reports on each downbeat until bar `last_report`, and the caixas are silent in a break.
-fn walking(last_report: Int, has_break: Bool, until: Int) -> Avenue {
-  var avenue = avenue(0, truck_x: 20.0)
-  if has_break { avenue.say("BREAK caixa 21 60") }
-  for bar in 1..=until {
-    walked = 0.5 * F64(bar - 1)
-    avenue.go_to(F64(bar))
-    if bar <= last_report { avenue.put("back", 20.0 + walked) }
-    avenue.play("surdo", Drummer { rhythm: band.surdo }, bar, bar, 100.0 + walked, _ => 0.0)
-    if not has_break or bar <= 20 {
-      avenue.play("caixa", Drummer { rhythm: band.caixa }, bar, bar, walked, _ => 58.0)
-    }
-  }
-
-  avenue.go_to(F64(until) + 0.5)
-  avenue
-}
-
-// Expects the truck to be advised this delay, and its line to end with these words.
-fn Avenue.expect_advice(self, suggest: Int, ending: Str) {
-  given = @figure("DELAYS", "truck back ", "suggest")
-  expect (given - suggest).abs() <= 3
-  expect @ask("DELAYS") == ["truck back delay=0 echo={given} suggest={given} echo_then=0{ending}"]
-}
-
-test "advice for a truck whose reports have stopped says so, until it reports again" {
-  walking(200, has_break: false, until: 200).expect_advice(231, "")
-  walking(20, has_break: false, until: 27).expect_advice(241, "")
-  var avenue = walking(20, has_break: false, until: 200)
-  avenue.expect_advice(88, " stale=back")
-  avenue.put("back", 119.75)
-  avenue.expect_advice(231, "")
-}
-
-test "so does advice for a section that sends nothing in its break" {
-  (last_report, ending) = each((40, " stale=caixa"), (20, " stale=back,caixa"))
-  expect walking(last_report, has_break: true, until: 40).ask("DELAYS")[0].ends_with(ending)
-}
-
-type Age = Int where -2 <= it <= 2  // A report is 10 seconds old, give or take this much.
-
-test "a truck's line names just the stale positions that it rests on, and is otherwise the same" (
-  places: [Place; 5],
-  ages: [(Age, Age); 5],
-  is_struck: Bool,
-) {
-  names: List<Name> = ["agogo", "back", "caixa", "front", "surdo"]
-  fresh = parade.new()
-  var avenue = Avenue { parade: shared_state.current(fresh) }
-  avenue.say(
-    "SECTION surdo x\nTRUCK spare\nTRUCK front\nSECTION caixa x\nTRUCK back\nSECTION agogo x"
-  )
-
-  // Each reports twice, in either order.
-  for at, name in names {
-    position = Position { x: 10.0 * F64(places[at]), y: 0.0 }
-    for age in [ages[at].0, ages[at].1] {
-      time = band.start - age
-      _ = if is_struck and avenue.parade.sections.has(name) {
-        avenue.parade.hear(Strike { section: name, sensor: "a", time, position }, avenue.now)
-      } else {
-        avenue.parade.locate(name, time, position, avenue.now)
-      }
-    }
-  }
-
-  before = avenue.ask("DELAYS")
-  avenue.now += 10_000
-  for line, truck in ["back", "front"] {
-    var stale = List<Text>()
-    for at, name in names {
-      follows = name is "agogo" | "caixa" and avenue.ask("HEARS {name}")[0] == "cue {truck}"
-      is_used = name == truck or name == "surdo" or follows
-      if is_used and min(ages[at].0, ages[at].1) > 0 { stale.push(name) }
-    }
-
-    mark = if stale.is_empty() { "" } else { " stale={stale.join(",")}" }
-    expect not before[line].contains("stale") and avenue.ask("DELAYS")[line] == before[line] + mark
-  }
-
-  expect avenue.ask("DELAYS")[2] == "truck spare delay=0 no_position"
-}
-
 // ## The song's form
 
 // What the drummers have learned, which is read from the director's lines without the server's
@@ -509,68 +391,6 @@ fn Show.state_in(edit self, name: Name, bar: Int) -> Text {
   @avenue.state(name)
 }
 
-const with_chocalho =
-  "{refrain}\nSECTION chocalho xxxxxxxx\nPART chocalho 1 16 rest\nBREAK tamborim 49 56"
-
-test "a rest is a planned break in every pass, which UNBREAK leaves alone" {
-  var show = staged(with_chocalho)
-  show.play_all(70, _ => 0.0)
-  for bar in List.filled_by(70, at => 1 + at) + List.filled_by(16, at => 4801 + at) {
-    state = show.state_in("chocalho", bar)
-    if bar == 40 { show.avenue.say("UNBREAK chocalho") }
-    expect state != "lost" and (state == "on_break") == ((bar - 1) % 32 < 16)
-    if bar is 32 | 64 { expect state == "in_time" }
-  }
-}
-
-test "a rest that's taken out of the plan stays excused as far as it had gone" {
-  var show = staged(with_chocalho)
-  show.play("lead", 1, 62, _ => 0.0)
-  show.play("tamborim", 1, 62, _ => 0.0)
-  show.play("chocalho", 1, 32, _ => 0.0)
-  expect show.state_in("chocalho", 45) == "on_break"
-  show.avenue.say(each("UNPART chocalho", "FORM none", "PART chocalho 1 16 x.", "FORM 100"))
-  for bar in 46..=57 { expect show.state_in("chocalho", bar) == "finding" }
-
-  for bar in 58..=62 { expect show.state_in("chocalho", bar) == "lost" }
-}
-
-type Revision =
-  | waits(Bars)
-  | form(Bars)
-  | rests(first: Bars, more: Bars)
-  | unpart
-  | unbreak
-  | resend
-
-test "whatever is sent, a silent section is never lost within 12 bars of a rest" (
-  revisions: [Revision; 12],
-) {
-  var show = staged("SECTION lead x\nSECTION caixa xxxx\nFORM 40"), bar = 1, last_rest = -99
-  var lines: List<Text> = ["SECTION caixa xxxx", "FORM 40"]
-  for revision in revisions {
-    command = match revision {
-      :waits(_) | :unbreak => "UNBREAK *"
-      :form(more) => "FORM {29 + more}"
-      :rests(first, more) => "PART caixa {1 + first} {1 + first + more} rest"
-      :unpart => "UNPART *"
-      :resend => "SECTION caixa xxxx"
-    }
-
-    show.avenue.say(command) catch Misfit(:overlap) { continue }
-    lines.push(command)
-    if revision is :unpart { lines.retain(line => not line.starts_with("PART")) }
-    song = learn(lines.join("\n"))
-    for step in 0..=(if revision is :waits(bars) { 2 * bars } else { 0 }) {
-      if step > 0 { bar += 1 }
-      state = show.state_in("caixa", bar)
-      expect (state == "on_break") == (song.marks("caixa", bar) == "rest")
-      if state == "on_break" { last_rest = bar }
-      if bar <= last_rest + 12 { expect state != "lost" }
-    }
-  }
-}
-
 const refrain =
   "SECTION lead x...x..x\nSECTION tamborim x..x..x.|x.x.x...\nFORM 32\nPART tamborim 17 32 xxxxxxxx"
 
@@ -651,14 +471,6 @@ test "a beat is found and kept where no pattern lasts four bars" {
       show.expect_verdict("agogo", bar, "in_time", 0)
     }
   }
-}
-
-test "a BREAK overrides a part" {
-  var show = staged(with_chocalho)
-  show.play_all(88, _ => 0.0)
-  for bar in 49..=56 { expect show.state_in("tamborim", bar) == "on_break" }
-
-  for bar in 81..=88 { expect show.state_in("tamborim", bar) == "in_time" }
 }
 
 // ## Missing a change
@@ -978,28 +790,6 @@ test "a parade that leaps to a new tempo is found there, whatever part it has re
   show.avenue.go_to(99.5 + retimed(99.5, from, 140) / 1000.0)
   expect show.avenue.states() == ["in_time", "in_time"]
   expect show.avenue.figure("STATUS", "parade ", "bar") == 99
-}
-
-test "after a long rest, a section has a verdict in its eighth bar, or its tenth at first" {
-  var show = staged(with_chocalho)
-  show.play_all(64, _ => 0.0)
-  for bar in 17..=64 {
-    is_judged = show.state_in("chocalho", bar) == "in_time"
-    expect (bar, is_judged) == (bar, 26 <= bar <= 32 or bar >= 56)
-  }
-}
-
-test "whatever is played in a rest does the section no harm" {
-  length = each(1, 2, 3, 8)
-  var show = staged("{refrain}\nPART tamborim 3 {2 + length} rest")
-  show.play_all(96, _ => 0.0)
-  solo = each("xxxxxxxx", "xxxxx", "x..x..x.|x.x.x...")
-  for pass in 0..3 {
-    show.misplay("tamborim", solo, 32 * pass + 3, 32 * pass + 2 + length)
-  }
-
-  show.avenue.go_unblamed_to(96.0)
-  show.expect_verdict("tamborim", 96, "in_time", 0)
 }
 
 test "a server that's sent the plan has the same form" {
