@@ -67,3 +67,9 @@ pub fn ramp(position: F64, from: F64, to: F64) -> F64 {
 pub fn creep(position: F64, first: Int, step: Int, most: Int) -> F64 {
   F64(min(step * max(nearest(position.floor()) - first + 1, 0), most))
 }
+
+// How late a stroke is, if steps 3 and 7 of eight come 30 ms early, and steps 4 and 8 come 35.
+pub fn swung(position: F64) -> F64 {
+  eighths = 8.0 * position
+  if eighths != eighths.floor() { 0.0 } else { [0.0, 0.0, -30.0, -35.0][nearest(eighths) % 4] }
+}

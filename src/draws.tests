@@ -21,3 +21,29 @@ pub const repeating: List<(Text, Int)> = [
 ]
 
 pub type Rhythm = Int where 0 <= it < 6  // one of `repeating`
+
+pub const voices: List<Text> = [
+  band.surdo,
+  band.caixa,
+  "x..x..x.|x.x.x...",
+  "x.xx.x..",
+  "x.x.x.x.",
+  "x...x...",
+  "..x...x.",
+  "xxxxxx",
+  "x.xx.x.xx.x.",
+]
+
+pub type Voice = Int where 0 <= it < 9  // one of `voices`
+pub type Span = Int where 1 <= it <= 6  // the length of a part
+
+// Writes a section's parts one after another from bar 1, and returns the bar after the last.
+pub fn write_parts(edit plan: Text, name: Str, parts: [(Voice, Span)]) -> Int {
+  var bar = 1
+  for (voice, bars) in parts {
+    plan.add("\nPART {name} {bar} {bar + bars - 1} {voices[voice]}")
+    bar += bars
+  }
+
+  bar
+}
