@@ -218,6 +218,11 @@ pub fn Avenue.figure(self, query: Str, start: Str, field: Str) -> Int {
 // The first line of STATUS.
 pub fn Avenue.heading(self) -> Text { @ask("STATUS")[0] }
 
+pub fn Avenue.heading_in(edit self, bar: Int) -> Text {
+  @advance_to_middle(bar)
+  @heading()
+}
+
 // The parade's count of bars.
 pub fn Avenue.bar(self) -> Int { @figure("STATUS", "parade ", "bar") }
 
@@ -278,4 +283,20 @@ pub fn Avenue.expect_verdict(
 ) {
   expect "{bar} {name} {@state_in(name, bar)}" == "{bar} {name} {state}"
   expect (@ahead(name) - ahead).abs() <= slack
+}
+
+// Expects the right count in every bar from `first` to 98, and these sections to be so far `ahead`.
+// `began` has to name one that's rushing.
+pub fn Avenue.expect_from(edit self, first: Int, aheads: [(Str, Int)], slack: Int = 3) {
+  for bar in first..=98 {
+    @advance_to_middle(bar)
+    expect @bar() == bar
+    for (name, ahead) in aheads {
+      state = if ahead > 40 { "rushing" } else if ahead < -40 { "dragging" } else { "in_time" }
+      @expect_verdict(name, bar, state, ahead, slack)
+    }
+
+    began = @ask("STATUS").first_where(line => line.starts_with("began "))
+    expect began?.words().get(1) == aheads.first_where(each => each.1 > 40)?.0
+  }
 }

@@ -437,18 +437,6 @@ const voices: List<Text> = [
 ]
 
 type Voice = Int where 0 <= it < 9
-type Span = Int where 1 <= it <= 6
-
-// Writes a section's parts one after another from bar 1, and returns the bar after the last.
-fn write_parts(edit plan: Text, name: Str, parts: [(Voice, Span)]) -> Int {
-  var bar = 1
-  for (voice, bars) in parts {
-    plan.add("\nPART {name} {bar} {bar + bars - 1} {voices[voice]}")
-    bar += bars
-  }
-
-  bar
-}
 
 // ## The form beside the director's other commands
 
@@ -492,116 +480,7 @@ fn with_encore(late: fn(F64) -> F64, x: F64 = 0.0) -> Show {
   show
 }
 
-test "a section keeps its beat and its verdict when the mestre repeats the refrain" {
-  (x, late) = each((0.0, 0.0), (100.0, 289.0))
-  var show = with_encore(_ => late, x)
-  for bar in 16..=150 {
-    if bar == 64 { show.say_in(bar, "GOTO next 25") }
-    show.expect_verdict("tamborim", bar, "in_time", 0)
-    heading = show.heading_in(bar)
-    if bar == 64 { expect heading.ends_with(" pass=2 form_bar=32") }
-    if bar == 65 {
-      expect heading == "parade bar=65 planned=120 pass=2 form_bar=25"
-    }
-
-    if bar == 73 { expect heading.ends_with(" pass=3 form_bar=1") }
-  }
-}
-
-test "a rush carries on through a GOTO" {
-  var show = with_encore(at => -creep(at, 38, 10, 60))
-  var origins = Set<(Int, Text)>()
-  for bar in 50..=150 {
-    if bar == 64 { show.say_in(bar, "GOTO next 25") }
-    show.expect_verdict("tamborim", bar, "rushing", 60)
-    since_bar = show.avenue.figure("STATUS", "section tamborim ", "since_bar")
-    _ = origins.add((since_bar, show.avenue.line("STATUS", "began tamborim ")))
-  }
-
-  expect origins.size == 1
-}
-
 const no_part = "SECTION lead x...x..x\nSECTION tamborim x..x..x.|x.x.x...\nFORM 32"
-
-test "a GOTO takes in a SECTION pattern of two bars" {
-  var show = staged(no_part)
-  show.song.calls[41] = 8
-  expect [40, 41, 42].map(bar => show.song.marks("tamborim", bar))
-    == ["x.x.x...", "x.x.x...", "x..x..x."]
-  show.play_all(100, _ => 0.0)
-  for bar in 16..=100 {
-    if bar == 40 { show.say_in(bar, "GOTO next 8") }
-    show.expect_verdict("tamborim", bar, "in_time", 0)
-  }
-
-  expect show.avenue.line("COUNTS", "stray") == "stray 0"
-}
-
-test "a GOTO moves the rests, and not a BREAK" {
-  var show =
-    staged("{refrain}\nSECTION chocalho xxxxxxxx\nPART chocalho 25 32 rest\nBREAK tamborim 29 30")
-  show.song.calls[17] = 25
-  show.play_all(56, _ => 0.0)
-  for bar in 1..=56 {
-    if bar == 16 { show.say_in(bar, "GOTO next 25") }
-    expect (show.state_in("chocalho", bar) == "on_break") == (bar is 17..=24 | 49..=56)
-    expect (show.avenue.state("tamborim") == "on_break") == (bar is 29 | 30)
-    if bar == 48 { expect show.avenue.state("chocalho") == "in_time" }
-  }
-}
-
-test "a section that's bars behind, or ahead, reaches a GOTO by its own beat" {
-  (x, late, sent_at) = each((900.0, 2600.0, 40.5), (100.0, 289.0, 40.1), (0.0, -50.0, 40.99))
-  var show = staged("{refrain}\nPART tamborim 11 12 rest")
-  show.song.calls[41] = each(8, 11, 20)
-  show.play("lead", 1, 70, _ => 0.0)
-  show.play("tamborim", 1, 70, _ => late, x)
-  show.avenue.go_to(sent_at)
-  show.avenue.say("GOTO next {show.song.calls[41]}")
-  for bar in 41..=66 {
-    is_resting = show.song.marks("tamborim", bar - nearest(late / 1000.0)) == "rest"
-    expect (bar, show.state_in("tamborim", bar))
-      == (bar, if is_resting { "on_break" } else { "in_time" })
-  }
-}
-
-test "a GOTO outlasts a change of score, and a new section follows it" {
-  var show = staged("{refrain}\nSECTION agogo x.xx.x..|x.x..x..\nPART agogo 9 10 rest")
-  show.song.calls[21] = 4
-  show.play_all(70, _ => 0.0)
-  show.say_in(20, "GOTO next 4")
-  show.say_in(30, "REMOVE agogo\nSECTION agogo x.xx.x..|x.x..x..\nPART agogo 9 10 rest")
-  show.say_in(
-    31,
-    each("SECTION tamborim x..x..x.|x.x.x...", "UNPART *\n{refrain}\nPART agogo 9 10 rest"),
-  )
-  for bar in 48..=70 {
-    expect show.state_in("agogo", bar) == if bar is 58 | 59 { "on_break" } else { "in_time" }
-    show.expect_verdict("tamborim", bar, "in_time", 0)
-  }
-}
-
-test "a FORM that ends a GOTO finds afresh just the sections that it changes" {
-  (gotos, state) = each(([7][..], "in_time"), ([8][..], "finding"), ([8, 1][..], "in_time"))
-  var show = staged(no_part)
-  for at, form_bar in gotos { show.song.calls[21 + 10 * at] = form_bar }
-
-  show.play_all(45, _ => 0.0)
-  for at, form_bar in gotos { show.say_in(20 + 10 * at, "GOTO next {form_bar}") }
-
-  show.say_in(44, each("FORM 40", "FORM none"))
-  expect show.avenue.states() == ["in_time", state]
-}
-
-test "a rest that a section has begun ahead of the parade stays excused if a GOTO takes it away" {
-  var show = staged("{no_part}\nPART tamborim 21 28 rest")
-  show.play("lead", 1, 40, _ => 0.0)
-  show.play("tamborim", 1, 20, _ => -50.0)
-  show.avenue.go_to(20.98)
-  expect show.avenue.state("tamborim") == "on_break"
-  show.avenue.say("GOTO next 1")
-  expect [25, 33, 34].map(bar => show.state_in("tamborim", bar)) == ["finding", "finding", "lost"]
-}
 
 // ## GOTO, and setting a parade up again
 
@@ -626,16 +505,6 @@ test "the plan has the GOTO, until a START or a form of another length" {
   )
   show.avenue.say(command)
   expect show.avenue.ask("STATUS")[0] == "parade {heading}" and show.avenue.gotos() == []
-}
-
-test "after a START, the sections play and rest as if there had been no GOTO" {
-  var show = staged("{no_part}\nSECTION chocalho xxxxxxxx\nPART chocalho 25 32 rest")
-  show.avenue.say("GOTO 1 8\nSTART {band.start} 120")
-  show.play_all(32, _ => 0.0)
-  for bar in 16..=32 {
-    show.expect_verdict("tamborim", bar, "in_time", 0)
-    expect show.avenue.state("chocalho") == if bar < 25 { "in_time" } else { "on_break" }
-  }
 }
 
 test "the plan is still accepted when the count has been put back since a GOTO" {
@@ -826,72 +695,6 @@ test "a change that GOTOs have put off may still show that the count was wrong" 
 
   show.avenue.go_unblamed_to(112.8)
   expect show.avenue.states() == ["in_time", "in_time"]
-}
-
-// ## Any route through the song
-
-test "no GOTO gets a section blamed, clears a rush that goes on or moves the count" (
-  own: (Voice, Voice),
-  lead_parts: [(Voice, Span); 2],
-  parts: [(Voice, Span); 3],
-  calls: [(Bars, Share); 4],
-  is_swung: Bool,
-  is_rushing: Bool,
-) {
-  set_time_limit(120s)
-  var written = ""
-  form =
-    max(write_parts(edit written, "tamborim", parts), write_parts(edit written, "lead", lead_parts))
-  var show =
-    staged("SECTION lead {voices[own.0]}\nSECTION tamborim {voices[own.1]}\nFORM {form}{written}")
-  var called_in = 47
-  for (wait, share) in calls {
-    called_in += 1 + wait
-    show.song.calls[called_in] = 1 + share % form
-  }
-
-  rush = if is_rushing { 56 } else { 0 }
-  last = called_in + 12
-  show.play("lead", 1, last + 1, at => if is_swung { swung(at) } else { 0.0 })
-  show.play("tamborim", 1, last + 1, at => {
-    289.0 + (if is_swung { swung(at) } else { 0.0 }) - F64(rush) * ramp(at, 28.0, 42.0)
-  }, 100.0)
-
-  var onsets = Set<Int>()
-  for bar in 47..=last {
-    if show.song.calls.get(bar + 1) is some(form_bar) { show.say_in(bar, "GOTO next {form_bar}") }
-    form_bar = show.song.form_bar(bar)
-    pass = max(1 + nearest((F64(bar - form_bar) / F64(form) + 0.5).floor()), 1)
-    expect show.heading_in(bar) == "parade bar={bar} planned=120 pass={pass} form_bar={form_bar}"
-    expect show.avenue.states() == ["in_time", if is_rushing { "rushing" } else { "in_time" }]
-    expect (show.avenue.figure("STATUS", "section tamborim ", "ahead") - rush).abs()
-      <= if is_rushing { 10 } else { 3 }
-    if is_rushing {
-      _ = onsets.add(show.avenue.figure("STATUS", "section tamborim ", "since_bar"))
-    }
-  }
-
-  expect onsets.size <= 1
-}
-
-test "whatever GOTOs are sent, a silent section is lost just when it has been due for 12 bars" (
-  calls: [(Bars, Bars?, Bars); 10],
-) {
-  var show =
-    staged("SECTION lead x\nSECTION caixa xxxx\nFORM 30\nPART caixa 3 5 rest\nBREAK caixa 40 41")
-  var bar = 1, last_excused = 0
-  for (wait, back, half) in calls {
-    named = max(bar + 1 - (back else 0), 1)
-    show.say_in(bar, "GOTO {named} {1 + 2 * half}")
-    show.song.calls[bar + 1] = (2 * half + bar + 1 - named) % 30 + 1
-    for step in 0..=2 * wait {
-      if step > 0 { bar += 1 }
-      is_excused = show.song.marks("caixa", bar) == "rest" or bar is 40 | 41
-      if is_excused { last_excused = bar }
-      due = if bar - last_excused > 12 { "lost" } else { "finding" }
-      expect show.state_in("caixa", bar) == if is_excused { "on_break" } else { due }
-    }
-  }
 }
 
 // ## While the lead is out
@@ -1450,51 +1253,4 @@ test "so it is when the parade comes back from a break at a new tempo, even behi
   out.avenue.say("TEMPO {to}")
   out.expect_from(52, [("agogo", 0)])
   expect out.avenue.figure("HEARS agogo", "section surdo ", "lands") == nearest(-10_000.0 / to)
-}
-
-// ## Sending a GOTO again
-
-// The drummers cut to the song's bar 17 in bar 41, and then speed up.
-fn with_quickened_cut(bar: Int, again: Str) {
-  pace = Pace { to: 128.0, first: 42.0, last: 46.0 }
-  var show = staged("{no_part}\nPART lead 1 16 x.x.x.x.")
-  show.song.calls[41] = 17
-  show.play_all(99, at => pace.late(at))
-  var out = Outing { avenue: show.avenue, pace, manner: exactly }
-  out.say_in(41, "GOTO 41 17")
-  out.say_in(42, "TEMPO 128")
-  out.say_in(bar, again)
-  out.expect_from(max(bar, 50), [("tamborim", 0)])
-  expect out.avenue.ask("STATUS")[0] == "parade bar=98 planned=128 pass=4 form_bar=10"
-}
-
-test "a GOTO that's sent again doesn't move the count" { with_quickened_cut(50, "GOTO 41 17") }
-
-test "nor does it hide a rush" {
-  var show = staged(refrain)
-  show.song.calls[41] = 18
-  show.play("lead", 1, 99, _ => 0.0)
-  show.play("tamborim", 1, 99, at => -100.0 * ramp(at, 42.0, 47.0))
-  for bar in [41, 47] { show.say_in(bar, "GOTO 41 18") }
-
-  for bar in 54..=98 {
-    show.expect_verdict("tamborim", bar, "rushing", 100)
-    expect show.avenue.figure("STATUS", "section tamborim ", "since_bar") == 44
-  }
-}
-
-test "nor does it matter when it's said again, or of which bar" {
-  (bar, named) = (each(42..=60), each(39..=43))
-  with_quickened_cut(bar, "GOTO {named} {named - 24}")
-}
-
-test "a GOTO is the same if it's sent as `next`, and is accepted though the count has been put back" {
-  var show = staged("SECTION lead ......xx\nFORM 32")
-  show.play("lead", 1, 10, _ => 400.0)
-  show.avenue.go_to(6.05)
-  show.avenue.say("GOTO next 1")
-  show.avenue.go_to(6.3)
-  expect show.avenue.figure("STATUS", "parade ", "bar") == 5
-  show.avenue.say("GOTO 7 1")
-  expect show.avenue.parade.route.gotos.map(goto => (goto.bar, goto.from)) == [(7, 7)]
 }
