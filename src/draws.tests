@@ -6,6 +6,7 @@ import ./parade { Name }
 pub const followers: List<Name> = ["agogo", "caixa", "tamborim"]
 
 pub type Bars = Int where 0 <= it <= 14
+pub type Beats = Int where 60 <= it <= 200   // a tempo
 pub type Setting = Int where 0 <= it <= 400  // a truck's delay
 pub type Share = Int where 0 <= it <= 1000
 

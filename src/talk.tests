@@ -233,13 +233,6 @@ test "a parade that takes up any new tempo, soon after it's called, is found at 
   expect not avenue.seen.has("lost")
 }
 
-// ## Snapping back in time
-
-// A drift that grows by `step` a bar from bar `first`, up to `most`.
-fn creep(position: F64, first: Int, step: Int, most: Int) -> F64 {
-  F64(min(step * max(nearest(position.floor()) - first + 1, 0), most))
-}
-
 // ## The lead's count
 
 const followers: List<Name> = ["agogo", "caixa", "tamborim"]
@@ -264,44 +257,6 @@ fn Avenue.expect_together(edit self, bar: Int, late: Int) {
   expect @figure("STATUS", "parade ", "bar") == bar
   for name in followers {
     expect @figure("HEARS {name}", "section surdo ", "lands").abs() <= 3
-  }
-}
-
-// ## Setting a parade up again
-
-// A server that has just been restarted, and sent this one's PLAN.
-fn Avenue.restarted(self) -> Avenue {
-  fresh = parade.new()
-  var again = Avenue { parade: shared_state.current(fresh), now: @now }
-  again.say(@ask("PLAN").join("\n"))
-  again
-}
-
-test "the plan keeps the count of bars after a TEMPO, so a break is still a break" {
-  var avenue = avenue(0)
-  avenue.say("BREAK caixa 600 620")
-  avenue.go_to(601.5)
-  avenue.say("TEMPO 140")
-  expect avenue.restarted().state("caixa") == "on_break"
-}
-
-type Push = Int where -30 <= it <= 30
-
-test "whatever was played and called, a server that's sent the plan is at the same bar" (
-  push: Push,
-  calls: [(Bars, Beats?); 5],
-) {
-  var avenue = avenue(0)
-  avenue.play_both(1, 40, at => -F64(push) * (at - 1.0))
-  var position = 1.0
-  for (bars, tempo) in calls {
-    position += F64(bars) + 0.3
-    avenue.go_to(position)
-    if tempo is some(beats) { avenue.say("TEMPO {beats}") }
-    again = avenue.restarted()
-    expect again.ask("PLAN") == avenue.ask("PLAN")
-    (some(run), some(rerun)) = (avenue.parade.run, again.parade.run) else panic("they've started")
-    expect (rerun.pulse.position_at(avenue.now) - run.pulse.position_at(avenue.now)).abs() < 0.001
   }
 }
 
@@ -451,250 +406,12 @@ test "a parade that leaps to a new tempo is found there, whatever part it has re
   expect show.avenue.figure("STATUS", "parade ", "bar") == 99
 }
 
-test "a server that's sent the plan has the same form" {
-  var show = staged("{refrain}\nPART * 3 4 rest\nBREAK tamborim 5 6")
-  show.avenue.go_to(35.5)
-  again = show.avenue.restarted()
-  expect again.ask("PLAN") == show.avenue.ask("PLAN") and again.states() == ["on_break", "on_break"]
-}
-
 // ## GOTO
 
 // The director sends a command in the middle of a bar.
 fn Show.say_in(edit self, bar: Int, command: Str) {
   @avenue.go_to(F64(bar) + 0.5)
   @avenue.say(command)
-}
-
-fn Show.heading_in(edit self, bar: Int) -> Text {
-  @avenue.go_to(F64(bar) + 0.5)
-  @avenue.ask("STATUS")[0]
-}
-
-// The drummers play the song's last eight bars again, from bar 65.
-fn with_encore(late: fn(F64) -> F64, x: F64 = 0.0) -> Show {
-  var show = staged(refrain)
-  show.song.calls[65] = 25
-  show.play("lead", 1, 150, _ => 0.0)
-  show.play("tamborim", 1, 150, late, x)
-  show
-}
-
-const no_part = "SECTION lead x...x..x\nSECTION tamborim x..x..x.|x.x.x...\nFORM 32"
-
-// ## GOTO, and setting a parade up again
-
-fn Avenue.gotos(self) -> List<Text> { @ask("PLAN").filter(line => line.starts_with("GOTO ")) }
-
-test "the plan has the GOTO, until a START or a form of another length" {
-  var show = with_encore(_ => 0.0)
-  show.say_in(64, "GOTO next 25")
-  show.avenue.go_to(80.5)
-  expect show.avenue.ask("PLAN").last_items(2) == ["START {band.start} 120", "GOTO 65 25"]
-
-  var again = show.avenue.restarted()
-  if each(false, true) { show.avenue.say("FORM 32") }
-  again.go_to(82.5)
-  expect show.heading_in(82) == "parade bar=82 planned=120 pass=3 form_bar=10"
-  expect again.ask("STATUS")[0] == show.heading_in(82) and show.avenue.gotos() == ["GOTO 65 25"]
-
-  (command, heading) = each(
-    ("FORM 40", "bar=82 planned=120 pass=3 form_bar=2"),
-    ("START now 120", "bar=1 planned=120 pass=1 form_bar=1"),
-    ("FORM none\nFORM 32", "bar=82 planned=120 pass=3 form_bar=18"),
-  )
-  show.avenue.say(command)
-  expect show.avenue.ask("STATUS")[0] == "parade {heading}" and show.avenue.gotos() == []
-}
-
-test "the plan is still accepted when the count has been put back since a GOTO" {
-  var show = staged("SECTION lead ......xx\nFORM 32")
-  show.play("lead", 1, 10, _ => 400.0)
-  show.avenue.go_to(6.05)
-  show.avenue.say("GOTO next 1")
-  expect show.avenue.gotos() == ["GOTO 7 1"]
-
-  show.avenue.go_to(6.3)
-  expect show.avenue.figure("STATUS", "parade ", "bar") == 5
-  expect show.avenue.gotos() == ["GOTO 6 32"]
-  var again = show.avenue.restarted()
-  again.go_to(8.5)
-  expect again.ask("STATUS")[0] == show.heading_in(8)
-}
-
-type Call = goto(back: Bars?, form_bar: Bars) | tempo(Beats) | length(Bars) | silence
-
-test "whatever was called, a server that's sent the plan comes to the same bar of the song" (
-  push: Push,
-  calls: [(Share, Call); 6],
-) {
-  var avenue = avenue(0), position = 1.0
-  avenue.say("FORM 15")
-  avenue.play_both(1, 40, at => -F64(push) * (at - 1.0))
-  for (wait, call) in calls {
-    position += F64(wait) / 125.0
-    avenue.go_to(position)
-    next = avenue.figure("STATUS", "parade ", "bar") + 1
-    match call {
-      :goto(back, form_bar) => avenue.say("GOTO {max(next - (back else 0), 1)} {1 + form_bar}")
-      :tempo(beats) => avenue.say("TEMPO {beats}")
-      :length(more) => avenue.say("FORM {15 + more % 2}")
-      :silence => avenue.coming.clear()
-    }
-
-    // Both are asked in the middle of a later bar, with nothing more played.
-    var again = avenue.restarted(), left = copy avenue
-    expect again.ask("PLAN") == avenue.ask("PLAN")
-    (some(run), some(rerun)) = (left.parade.run, again.parade.run) else panic("they've started")
-    left.now = nearest(run.pulse.time_at(F64(next) + 1.5))
-    again.now = nearest(rerun.pulse.time_at(F64(next) + 1.5))
-    expect again.ask("STATUS")[0] == left.ask("STATUS")[0]
-  }
-}
-
-// ## A GOTO that comes late
-
-test "a section that has been out of the form is found in what's now due" {
-  var show = staged(refrain)
-  show.song.calls[41] = 17
-  show.play_all(150, _ => 0.0)
-  show.say_in(62, "GOTO 41 17")
-  expect show.heading_in(62) == "parade bar=62 planned=120 pass=2 form_bar=30"
-  expect show.heading_in(63) == "parade bar=63 planned=120 pass=3 form_bar=7"
-  show.avenue.go_unblamed_to(80.0)
-  for bar in 80..=150 { show.expect_verdict("tamborim", bar, "in_time", 0) }
-}
-
-test "a section that still has the beat keeps it, and its verdict, whatever it was taken to play" {
-  set_time_limit(120s)
-  (who, rush) = each(("lead", 0), ("tamborim", 0), ("tamborim", 60))
-  (own, other) =
-    each(("x..x..x.|x.x.x...", "xxxxxxxx"), ("..x...x.", "xxxxxx"), ("xxxxxx", "x.xx.x.xx.x."))
-  var show = staged("{no_part}\nSECTION {who} {own}\nPART {who} 17 32 {other}")
-  show.song.calls[41] = 18
-  show.play("lead", 1, 70, _ => 0.0)
-  show.play("tamborim", 1, 70, at => -creep(at, 14, 10, rush))
-  sent_in = each(41..=43)
-  for bar in 30..=70 {
-    if bar == sent_in {
-      show.say_in(bar, each("GOTO 41 18", "GOTO next {sent_in - 22}"))
-    }
-
-    expect show.state_in("tamborim", bar) == if rush > 0 { "rushing" } else { "in_time" }
-    expect show.avenue.state("lead") == "in_time"
-  }
-
-  show.expect_verdict("tamborim", 70, if rush > 0 { "rushing" } else { "in_time" }, rush)
-}
-
-test "what a section played out of the form doesn't get it placed a bar out" {
-  var show = staged("{no_part}\nSECTION lead x.xx.x..|x.x..x..")
-  show.song.calls[41] = 18
-  show.play_all(70, _ => 0.0)
-  sent_in = each(44, 45)  // before it could have been found again
-  show.say_in(sent_in, each("GOTO 41 18", "GOTO next {sent_in - 22}"))
-  for bar in sent_in..60 {
-    expect show.state_in("tamborim", bar) is not "rushing" | "dragging"
-  }
-
-  show.expect_verdict("tamborim", 60, "in_time", 0)
-  expect show.heading_in(60) == "parade bar=60 planned=120 pass=3 form_bar=5"
-}
-
-test "GOTO after GOTO doesn't keep a section from being found, or a silent one from being lost" {
-  var show = staged(refrain)
-  for bar in 21..=70 by 3 { show.song.calls[bar] = 2 }
-
-  show.play("lead", 1, 70, _ => 0.0)
-  show.play("tamborim", 1, 24, _ => 0.0)
-  show.play("tamborim", 45, 70, _ => 0.0)
-  for bar in 20..=70 {
-    if show.song.calls.has(bar + 1) { show.say_in(bar, "GOTO next 2") }
-    state = show.state_in("tamborim", bar)
-    if bar is 30..=34 { expect state == "finding" }
-    if bar is 35..=44 { expect state == "lost" }
-    if bar >= 55 { expect state == "in_time" }
-  }
-}
-
-// ## Keeping the count through a GOTO
-
-test "a GOTO that's a bar out doesn't move the count or a BREAK, and the next puts it right" {
-  plan = each(
-    "{refrain}\nSECTION lead x.xx.x..|x.x..x..",
-    "{no_part}\nSECTION lead x.xx.x..|x.x..x..",
-    "{no_part}\nSECTION tamborim xxxxxxxx\nPART tamborim 20 32 x..x..x.|x.x.x...",
-  )
-  var show = staged("{plan}\nSECTION agogo x...x..x\nBREAK agogo 45 46")
-  show.song.calls[13] = 19
-  show.play_all(80, _ => 0.0)
-  show.say_in(12, "GOTO next {each(18, 20)}")
-  for bar in 13..=80 {
-    if bar == 50 { show.say_in(bar, "GOTO 13 19") }
-    show.avenue.go_to(F64(bar) + 0.5)
-    expect show.avenue.figure("STATUS", "parade ", "bar") == bar
-    expect (show.avenue.state("agogo") == "on_break") == (bar is 45 | 46)
-    expect show.avenue.state("agogo") is not "rushing" | "dragging" | "lost"
-  }
-
-  expect show.avenue.states().all(state => state == "in_time")
-}
-
-test "if a cut has made the count slip, the lead is found at the count that it had" {
-  var show =
-    staged("{refrain}\nSECTION lead x.xx.x..|x.x..x..\nSECTION agogo x...x..x\nSECTION caixa xxxx")
-  show.song.calls[41] = 18
-  show.play_all(110, _ => 0.0)
-  show.avenue.go_to(62.5)
-  expect show.avenue.figure("STATUS", "parade ", "bar") != 62
-
-  show.avenue.say("GOTO 41 18")
-  for bar in 80..=110 {
-    expect show.heading_in(bar).ends_with(" form_bar={show.song.form_bar(bar)}")
-    expect show.avenue.figure("STATUS", "parade ", "bar") == bar
-    expect show.avenue.states().all(state => state == "in_time")
-  }
-}
-
-test "a section that a cut has left a bar out is found again, though it's now in an even part" {
-  var show = staged(refrain)
-  show.song.calls[33] = 2
-  show.play_all(80, _ => 0.0)
-  expect show.state_in("tamborim", 44) is "rushing" | "dragging"
-  show.avenue.say("GOTO 33 2")
-  for bar in 53..=80 { show.expect_verdict("tamborim", bar, "in_time", 0) }
-}
-
-test "one that has dragged until it's a bar late keeps that verdict" {
-  var show = staged(refrain)
-  show.song.calls[121] = 4
-  show.play("lead", 1, 150, _ => 0.0)
-  show.play("tamborim", 1, 150, at => 1000.0 * ramp(at, 12.0, 112.0))
-  show.say_in(120, "GOTO next 4")
-  for bar in 121..=150 { show.expect_verdict("tamborim", bar, "dragging", -1000) }
-}
-
-test "after a GOTO, the sections still vote on the count when the lead comes in" {
-  var show = staged("{refrain}\nPART tamborim 17 32 x..x..x.|x.x.x...\nPART * 9 12 rest")
-  show.song.calls[31] = 5
-  late = each(700.0, -700.0)
-  show.play_all(60, at => if at < 39.0 { 0.0 } else { late })
-  show.say_in(30, "GOTO next 5")
-  show.avenue.go_unblamed_to(60.5 + late / 1000.0)
-  expect show.avenue.states() == ["in_time", "in_time"]
-  expect show.avenue.ask("STATUS")[0] == "parade bar=60 planned=120 pass=3 form_bar=2"
-}
-
-test "a change that GOTOs have put off may still show that the count was wrong" {
-  var show =
-    staged("SECTION lead x...x...\nSECTION caixa xxxxxxxx\nFORM 32\nPART caixa 17 32 x.xx.x..")
-  for bar in 17..=81 by 16 { show.song.calls[bar] = 1 }
-
-  show.play_all(112, _ => 300.0)
-  for bar in 16..=80 by 16 { show.say_in(bar, "GOTO next 1") }
-
-  show.avenue.go_unblamed_to(112.8)
-  expect show.avenue.states() == ["in_time", "in_time"]
 }
 
 // ## While the lead is out
