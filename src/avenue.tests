@@ -53,6 +53,16 @@ pub fn Manner.mean_swing(self, rhythm: Str) -> Int {
 
 pub const samba = Manner { swing: band.samba_swing }
 
+// With a seed, it's samba as humans play it, and each `player` errs in their own way.
+pub fn humanly(seed: u8?, player: Int) -> Manner {
+  Manner { ..samba, jitter: 4.0, seed: Int(seed else return Manner {}) + 1000 * (player + 1) }
+}
+
+// How far out a figure may be, for such playing.
+pub fn Manner.slack(self) -> Int {
+  if @jitter > 0.0 { 20 } else { 3 }
+}
+
 // How many milliseconds sound takes to go from one place to another.
 pub fn travel(from: F64, to: F64) -> F64 { (to - from).abs() / 0.3461 }
 
@@ -113,6 +123,20 @@ pub fn Avenue.play_all(edit self, last: Int, late: fn(F64) -> F64) {
   @play_each(@song.sheets.keys(), 1, last, late)
 }
 
+// Has a section play a parade of 99 bars, and sit out its BREAKs.
+pub fn Avenue.play_through(
+  edit self,
+  name: Name,
+  late: fn(F64) -> F64,
+  manner: Manner = Manner {},
+) {
+  var first = 1
+  for (leaves_in, out_until) in @song.sheets[name].breaks + [(100, 100)] {
+    @play(name, first, leaves_in - 1, late, manner)
+    first = out_until + 1
+  }
+}
+
 // Has the lead and the caixas of `by_truck` play these bars in time with each other.
 pub fn Avenue.play_both(edit self, first: Int, last: Int, late: fn(F64) -> F64) {
   @play("surdo", first, last, late)
@@ -152,6 +176,12 @@ fn Avenue.strike(
     }
   }
 
+  @coming.sort_by(strike => arrival(strike, @lags))
+}
+
+// The section's strikes take this many milliseconds to reach the server.
+pub fn Avenue.hold_back(edit self, name: Name, lag: Int) {
+  @lags[name] = lag
   @coming.sort_by(strike => arrival(strike, @lags))
 }
 
@@ -201,6 +231,9 @@ pub fn Avenue.say_in(edit self, bar: Int, lines: Str) {
   @advance_to_middle(bar)
   @say(lines)
 }
+
+// Calls the tempo that the parade has come to, or else the lead would be blamed for it.
+pub fn Avenue.call_tempo_in(edit self, bar: Int) { @say_in(bar, "TEMPO {@pace.to}") }
 
 pub fn Avenue.ask(self, query: Str) -> List<Text> { talk.answer(@parade, query, @now) }
 

@@ -7,6 +7,7 @@ pub const followers: List<Name> = ["agogo", "caixa", "tamborim"]
 
 pub type Bars = Int where 0 <= it <= 14
 pub type Beats = Int where 60 <= it <= 200   // a tempo
+pub type Near = Int where 0 <= it <= 60      // meters from the lead
 pub type Setting = Int where 0 <= it <= 400  // a truck's delay
 pub type Share = Int where 0 <= it <= 1000
 

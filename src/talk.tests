@@ -92,12 +92,6 @@ fn arrival(strike: Strike, lags: Map<Name, Int>) -> Int {
   strike.time + (lags.get(strike.section) else 0)
 }
 
-// Call it once all the playing has been given.
-fn Avenue.hold_back(edit self, name: Name, lag: Int) {
-  @lags[name] = lag
-  @coming.sort_by(strike => arrival(strike, @lags))
-}
-
 fn Avenue.go_to(edit self, position: F64) {
   until = nearest(time_at(position))
   while @now < until {
@@ -123,10 +117,6 @@ fn Avenue.state_in(edit self, bar: Int) -> Text {
   @go_to(F64(bar) + 0.5)
   @state("caixa")
 }
-
-// ## Playing in a break
-
-type Share = Int where 0 <= it <= 1000
 
 // ## Canceled breaks
 
@@ -354,12 +344,6 @@ fn Show.expect_verdict(edit self, name: Name, bar: Int, state: Str, ahead: Int) 
   expect (@avenue.figure("STATUS", "section {name} ", "ahead") - ahead).abs() <= 3
 }
 
-// How late a stroke is, if steps 3 and 7 of eight come 30 ms early, and steps 4 and 8 come 35.
-fn swung(position: F64) -> F64 {
-  eighths = 8.0 * position
-  if eighths != eighths.floor() { 0.0 } else { [0.0, 0.0, -30.0, -35.0][nearest(eighths) % 4] }
-}
-
 // ## The lead's count, in a form
 
 // Everyone plays until bar `last`, and is `late` milliseconds later in each pass than in the one
@@ -376,22 +360,6 @@ fn Show.expect_together(edit self, last: Int, check: Int, first_late: Int, late:
       == "parade bar={bar} planned=120 pass={(bar - 1) / form + 1} form_bar={(bar - 1) % form + 1}"
   }
 }
-
-// ## Any arrangement
-
-const voices: List<Text> = [
-  band.surdo,
-  band.caixa,
-  "x..x..x.|x.x.x...",
-  "x.xx.x..",
-  "x.x.x.x.",
-  "x...x...",
-  "..x...x.",
-  "xxxxxx",
-  "x.xx.x.xx.x.",
-]
-
-type Voice = Int where 0 <= it < 9
 
 // ## The form beside the director's other commands
 
@@ -461,12 +429,6 @@ fn Outing.play(edit self, name: Name, x: F64, late: fn(F64) -> F64) {
 
 fn Outing.time_at(self, position: F64) -> Int { nearest(time_at(position) + @pace.late(position)) }
 
-// The section's sensor sends nothing in these bars.
-fn Outing.mute(edit self, name: Name, first: Int, last: Int) {
-  (from, to) = (@time_at(F64(first)), @time_at(F64(last + 1)))
-  @avenue.coming.retain(strike => strike.section != name or not (from <= strike.time < to))
-}
-
 // Goes to the middle of a bar.
 fn Outing.go_to(edit self, bar: Int) {
   @avenue.go_to(F64(bar) + 0.5 + @pace.late(F64(bar) + 0.5) / 1000.0)
@@ -490,55 +452,7 @@ fn Outing.expect_from(edit self, first: Int, aheads: [(Str, Int)]) {
   }
 }
 
-test "a section that rushes while the lead is out is named, and those that kept time aren't" {
-  (lead, x, late, rush, until, has_break) = each(
-    ("x...x...", 20.0, 58.0, 300, 48.0, true),
-    (band.caixa, 0.0, 1.0, 100, 48.0, true),
-    (band.surdo, 20.0, 58.0, 600, 53.0, false),
-  )
-  var out = outing("""
-    SECTION surdo {lead}
-    SECTION caixa x.xx.x..
-    SECTION agogo x...x..x
-    SECTION tamborim x...x..x
-    """)
-  if has_break { out.avenue.say("BREAK surdo 33 48") }
-  out.play("surdo", 0.0, _ => 0.0)
-  out.mute("surdo", 33, 48)
-  out.play("caixa", 0.0, at => -F64(rush) * ramp(at, 33.0, until))
-  out.play("agogo", x, _ => late)
-  out.play("tamborim", x, _ => late)
-  out.expect_from(75, [("caixa", rush), ("agogo", 0), ("tamborim", 0)])
-}
-
 type Near = Int where 0 <= it <= 60  // meters from the lead
-type Gain = Int where 70 <= it <= 600
-type Absence = Int where 4 <= it <= 24
-type Quickening = Int where -4 <= it <= 4
-
-// Four sections stand at these places and play these voices. The lead is out from bar 33.
-data Lineup {
-  lead: Voice,
-  others: [(Voice, Near); 3],
-  absence: Absence,
-  is_planned: Bool,
-  quickening: Quickening,  // what the tempo gains while it's out
-  seed: u8?,               // for human timing
-}
-
-// The lead has played, and the followers haven't.
-fn Lineup.outing(self) -> Outing {
-  var plan = "SECTION surdo {voices[@lead]}"
-  for at, name in followers { plan.add("\nSECTION {name} {voices[@others[at].0]}") }
-
-  last = 32 + @absence
-  if @is_planned { plan.add("\nBREAK surdo 33 {last}") }
-  pace = Pace { to: 120.0 + F64(@quickening * @absence) / 24.0, first: 33.0, last: F64(last) }
-  var out = outing(plan, pace, @seed.map(seed => humanly(Int(seed))) else exactly)
-  out.play("surdo", 0.0, _ => 0.0)
-  out.mute("surdo", 33, last)
-  out
-}
 
 // The lead would be blamed for the tempo that the parade has come to.
 fn Outing.call_tempo_in(edit self, bar: Int) {
@@ -546,190 +460,11 @@ fn Outing.call_tempo_in(edit self, bar: Int) {
   @avenue.say("TEMPO {@pace.to}")
 }
 
-type Follower = Int where 0 <= it < 3
-
-test "whoever drifts while the lead is out is named, and the count holds, whatever arrives first" (
-  lineup: Lineup,
-  drifter: Follower,
-  gain: Gain,
-  is_rush: Bool,
-  lags: [Share; 3],
-) {
-  set_time_limit(120s)
-
-  var out = lineup.outing(), aheads = List<(Str, Int)>()
-
-  // This is README's limit: a drift that rests at whole repeats within the bar is called in time.
-  pattern = Drummer { rhythm: voices[lineup.others[drifter].0] }.pattern()
-  repeat = nearest(pattern.length_of(pattern.repeat()) * 120_000.0 / out.pace.to)
-  if pattern.repeat() < pattern.steps_per_bar and (gain + 35) % repeat <= 70 { return }
-  for at, name in followers {
-    x = F64(lineup.others[at].1)
-    ahead = if at != drifter { 0 } else if is_rush { gain } else { -gain }
-    until = 33.0 + F64(max(lineup.absence, gain / 20))
-    out.play(name, x, position => travel(0.0, x) - F64(ahead) * ramp(position, 33.0, until))
-    aheads.push((name, ahead))
-  }
-
-  for at, name in followers { out.avenue.hold_back(name, lags[at]) }
-
-  out.call_tempo_in(68)
-  out.expect_from(80, aheads)
-}
-
-test "when those that play on are evenly split, the lead's return says which kept time" {
-  // The tempo falls, so the one that rushes is the nearer to the lead's old beat.
-  (lead, rush) = each(("x...x...", 300), (band.caixa, 190))
-  var out = outing(
-    "SECTION surdo {lead}\nSECTION caixa x.xx.x..\nSECTION agogo x...x..x\nBREAK surdo 33 48",
-    Pace { to: each(120.0, 116.0), first: 33.0, last: 48.0 },
-  )
-  out.play("surdo", 0.0, _ => 0.0)
-  out.play("caixa", 0.0, at => -F64(rush) * ramp(at, 33.0, 48.0))
-  out.play("agogo", 0.0, _ => 0.0)
-  out.call_tempo_in(60)
-  out.expect_from(75, [("caixa", rush), ("agogo", 0)])
-}
-
-test "if it fits both, the one that's nearer to the lead's own beat kept time" {
-  ahead = each(500, -500)
-  var out = outing(
-    "SECTION surdo x...x...\nSECTION caixa x.xx.x..\nSECTION agogo x...x..x\nBREAK surdo 33 56"
-  )
-  out.play("surdo", 0.0, _ => 0.0)
-  out.play("caixa", 0.0, at => -F64(ahead) * ramp(at, 33.0, 56.0))
-  out.play("agogo", 0.0, _ => 0.0)
-  out.expect_from(75, [("caixa", ahead), ("agogo", 0)])
-}
-
-test "a section that leaps in the lead's break isn't believed, though it alone could tell" {
-  var out = outing("""
-    SECTION surdo x...x...
-    SECTION caixa x...x..x
-    SECTION agogo xxxxxxxx
-    SECTION tamborim x.x.x.x.
-    BREAK surdo 33 56
-    """)
-  out.play("surdo", 0.0, _ => 0.0)
-  out.play("caixa", 0.0, at => if at < 37.0 { 0.0 } else { 490.0 })
-  for name in ["agogo", "tamborim"] { out.play(name, 0.0, _ => 0.0) }
-
-  out.expect_from(75, [("caixa", -490), ("agogo", 0), ("tamborim", 0)])
-}
-
 // ## A change of sound while the lead is out
-
-// The section's strikes say that it goes evenly `from` one place `to` another in these bars.
-fn Outing.walk(edit self, name: Name, from: F64, to: F64, first: Int, last: Int) {
-  (leaves, arrives) = (F64(@time_at(F64(first))), F64(@time_at(F64(last + 1))))
-  for edit strike in @avenue.coming {
-    if strike.section != name { continue }
-    strike.position.x = from + (to - from) * ramp(F64(strike.time), leaves, arrives)
-  }
-}
 
 fn Outing.say_in(edit self, bar: Int, command: Str) {
   @go_to(bar)
   @avenue.say(command)
-}
-
-test "a section that follows a DELAY just before the lead's break isn't blamed" {
-  var out = outing("SECTION surdo x...x...\nSECTION caixa x...x..x\nTRUCK back\nBREAK surdo 41 44")
-  out.avenue.put("back", 65.0)
-  out.play("surdo", 0.0, _ => 0.0)
-  out.play("caixa", 85.0, at => if at < 39.0 { 58.0 } else { 338.0 })
-  out.say_in(38, "DELAY back 280")
-  out.expect_from(75, [("caixa", 0)])
-}
-
-test "nor is one that walks in the lead's break, or one that stands by" {
-  var out = outing(
-    "SECTION surdo xxxxxxxx\nSECTION caixa x...x..x\nSECTION agogo ....x...\nBREAK surdo 41 56",
-    Pace { from: 140.0, to: 140.0 },
-  )
-  out.play("surdo", 0.0, _ => 0.0)
-  out.play("caixa", 40.0, at => travel(0.0, 40.0 - 20.0 * ramp(at, 41.0, 57.0)))
-  out.walk("caixa", 40.0, 20.0, 41, 56)
-  out.play("agogo", 20.0, _ => 58.0)
-  out.expect_from(75, [("caixa", 0), ("agogo", 0)])
-}
-
-// What a section does. The first three stand by a truck whose delay changes.
-type Conduct = stays | leaps | eases | unaffected | walks(is_away: Bool, is_by_ear: Bool)
-
-type Soon = Int where -4 <= it <= 12  // bars after the lead goes out
-
-test "whatever happens to their sound around the lead's break, those that keep time are in time" (
-  lineup: Lineup,
-  conducts: [Conduct?; 3],
-  settings: (Setting, Setting),
-  soon: Soon,
-) {
-  set_time_limit(120s)
-
-  // README has the limits for an outage, a change of tempo and human timing.
-  var out = Lineup { ..lineup, is_planned: true, quickening: 0, seed: none }.outing()
-  var aheads = List<(Str, Int)>()
-  out.avenue.say("TRUCK back\nDELAY back {settings.0}")
-  out.avenue.put("back", -65.0)
-  (late, jump) = (F64(58 + settings.0), F64(settings.1 - settings.0))
-  last = 32 + lineup.absence
-  bar = min(33 + soon, last)
-  for index, name in followers {
-    x = F64(lineup.others[index].1)
-    match conducts[index] else continue {
-      :stays => out.play(name, -85.0, _ => late)
-      :leaps => out.play(name, -85.0, at => if at < F64(bar) { late } else { late + jump })
-      :eases => {
-        arrives = F64(bar + 4) + jump.abs() / 20.0
-        out.play(name, -85.0, at => late + jump * ramp(at, F64(bar), arrives))
-      }
-      :unaffected => out.play(name, x, _ => travel(0.0, x))
-      :walks(is_away, is_by_ear) => {
-        to = if is_away { x + F64(20 + lineup.absence) } else { max(x - F64(lineup.absence), 0.0) }
-        followed = if is_by_ear { to - x } else { 0.0 }
-        out.play(name, x, at => travel(0.0, x + followed * ramp(at, 33.0, F64(last + 1))))
-        out.walk(name, x, to, 33, last)
-      }
-    }
-
-    aheads.push((name, 0))
-  }
-
-  out.say_in(bar - 1, "DELAY back {settings.1}")
-  out.expect_from(80, aheads)
-}
-
-test "if the tempo changes too, the lead's return says whether a section followed its sound" {
-  (moved, has_break) = (each(0.0, 190.0), each(true, false))
-  var out = outing("SECTION surdo {band.caixa}\nSECTION caixa x...x..x\nTRUCK back", Pace {
-    to: each(117.0, 124.0),
-    first: 33.0,
-    last: 48.0,
-  })
-
-  if has_break { out.avenue.say("BREAK surdo 33 48") }
-  out.avenue.put("back", 65.0)
-  out.play("surdo", 0.0, _ => 0.0)
-  out.mute("surdo", 33, 48)
-  out.play("caixa", 85.0, at => 58.0 + moved * ramp(at, 35.0, 45.0))
-  out.say_in(34, "DELAY back 190")
-  out.call_tempo_in(60)
-  out.expect_from(75, [("caixa", 0)])
-  expect (out.avenue.figure("HEARS caixa", "truck back ", "lands") - nearest(190.0 - moved)).abs()
-    <= 3
-}
-
-test "a swung pattern that leaps by nearly a repeat while the lead is out is found on the sound" {
-  var out = outing(
-    "SECTION surdo x...x..x\nSECTION caixa x.x.x.x.\nTRUCK back\nBREAK surdo 33 48",
-    manner: humanly(each(0..8)),
-  )
-  out.avenue.put("back", 65.0)
-  out.play("surdo", 0.0, _ => 0.0)
-  out.play("caixa", 85.0, at => if at < 35.9 { 58.0 } else { 265.0 })
-  out.say_in(35, "DELAY back 207")
-  out.expect_from(65, [("caixa", 0)])
 }
 
 // ## A sound that the server hears of late
