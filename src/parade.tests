@@ -113,7 +113,7 @@ test "no steady swing is reported as drift, in any rhythm and at any distance" (
 
 type Beats = Int where 40 <= it <= 240
 
-test "nor is swing with human timing, at any tempo, for the lead or for the others" (
+test "swing with human timing isn't drift, at any tempo, for the lead or for the others" (
   rhythms: (Choice, Choice),
   swings: ([Percent; 4], [Percent; 4]),
   tempo: Beats,

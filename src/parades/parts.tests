@@ -214,7 +214,7 @@ test "a section that snaps back in an even part is counted over there" {
   for bar in nearest(back) + 16..=140 { avenue.expect_verdict("tamborim", bar, "in_time", 0) }
 }
 
-test "a section that snaps back is in time again, though its even parts last under eight bars" {
+test "a section that snaps back is in time again, though its even parts last only four bars" {
   other = each("xxxxxxxxxxxxxxxx", "x..x..x.", "rest")
   var avenue =
     staged("SECTION lead x...x..x\nSECTION caixa xxxxxxxx\nFORM 6\nPART caixa 5 6 {other}")
