@@ -34,6 +34,21 @@ test "a section that rushes while the lead is out is named, and those that kept 
   avenue.expect_from(75, [("caixa", rush), ("agogo", 0), ("tamborim", 0)])
 }
 
+test "when one section rushes and another drags while the lead is out, the third keeps the count" {
+  var avenue = staged("""
+    SECTION surdo x...x..x
+    SECTION caixa x.xx.x..
+    SECTION agogo x...x..x
+    SECTION tamborim x...x..x
+    BREAK surdo 33 48
+    """)
+  avenue.play_through("surdo", _ => 0.0)
+  avenue.play_through("caixa", at => -150.0 * ramp(at, 33.0, 48.0))
+  avenue.play_through("agogo", at => 150.0 * ramp(at, 33.0, 48.0))
+  avenue.play_through("tamborim", _ => 0.0)
+  avenue.expect_from(75, [("caixa", 150), ("agogo", -150), ("tamborim", 0)])
+}
+
 type Gain = Int where 70 <= it <= 600
 type Absence = Int where 4 <= it <= 24
 type Quickening = Int where -4 <= it <= 4
