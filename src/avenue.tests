@@ -209,7 +209,7 @@ pub fn Avenue.advance_to_middle(edit self, bar: Int) { @advance_to(F64(bar) + 0.
 fn Avenue.step_toward(edit self, until: Int) {
   @now = min(@now + 500, until)
   due = @coming.partition_point(strike => arrival(strike, @lags) < @now)
-  for strike in @coming[..due] { @parade.count(@parade.hear(strike, @now)) }
+  for strike in @coming[..due] { @parade.tally(@parade.hear(strike, @now)) }
 
   @coming.remove_range(0, due)
   states = @states()

@@ -19,7 +19,7 @@ fn spans_to(score: Score, newest: Int, expected: Expected) -> List<Span> {
   spans = lasts.filter_map(last => span_to(score, last))
   if not score.has_changes() { return spans }
 
-  // If its twin was lost on the way, a likely one could be outdone by a flawed reading elsewhere.
+  // If its twin was lost on the way, a likely one could be outdone by a flawed candidate elsewhere.
   spans + spans.filter_map(span => {
     if span.distance_from(score, newest, expected) > expected.grid.bar_length / 4.0 { return none }
     first = try score.strokes(span.first - score.places_per_bar, span.first - 1).last()
@@ -64,17 +64,17 @@ fn span_to(score: Score, last: Int) -> Span? {
 
 // ## Swing
 
-// Across changes, few strokes may come twice, so a reading in the wrong place can avoid a miss by
+// Across changes, few strokes may come twice, so a candidate in the wrong place can avoid a miss by
 // taking more swing. This keeps those that need about the least of both.
-fn keep_smoothest(edit readings: List<Reading>) {
-  least = readings.min_by(reading => reading.cost())?.cost() else return
-  readings.retain(reading => reading.cost() < least + miss_cost)
+fn keep_smoothest(edit candidates: List<Candidate>) {
+  least = candidates.min_by(candidate => candidate.cost())?.cost() else return
+  candidates.retain(candidate => candidate.cost() < least + miss_cost)
 }
 
-fn Reading.cost(self) -> F64 { @roughness() + miss_cost * F64(@misses) }
+fn Candidate.cost(self) -> F64 { @roughness() + miss_cost * F64(@misses) }
 
 // For each stroke that has been heard before, how much later it's swung than it was then.
-fn Reading.gaps_from(self, known: [F64?]) -> List<F64> {
+fn Candidate.gaps_from(self, known: [F64?]) -> List<F64> {
   var gaps = List<F64>()
   for slot, each in known {
     if (@swing[slot], each) is (some(now), some(before)) { gaps.push(now - before) }
@@ -85,7 +85,7 @@ fn Reading.gaps_from(self, known: [F64?]) -> List<F64> {
 
 // The middle of its strokes is somewhere else in each pattern. So this puts the beat where the
 // strokes that have been heard before have the swing that they had then.
-fn Reading.align(edit self, known: [F64?]) {
+fn Candidate.align(edit self, known: [F64?]) {
   gaps = @gaps_from(known)
   if gaps.is_empty() { return }
   gap = gaps.sum() / F64(gaps.size)
@@ -98,7 +98,7 @@ fn Reading.align(edit self, known: [F64?]) {
 // The other counts that fit, or none if one of them is nearer to where it's expected. A form may
 // fit best whole repeats away, only because that puts a lost strike in a gap, or a missed change
 // out of sight.
-fn Reading.other_counts(self, score: Score, times: [Int], expected: Expected) -> List<Int>? {
+fn Candidate.other_counts(self, score: Score, times: [Int], expected: Expected) -> List<Int>? {
   heard = times[@evidence_from(score, times)..]
   others = @fitting_counts(score, heard)
   doubts = others + @unchanged_counts(score, heard, expected)
@@ -106,14 +106,14 @@ fn Reading.other_counts(self, score: Score, times: [Int], expected: Expected) ->
 }
 
 // The first strike in the last two spans, which give a frequent change the chance to show twice.
-fn Reading.evidence_from(self, score: Score, times: [Int]) -> Size {
+fn Candidate.evidence_from(self, score: Score, times: [Int]) -> Size {
   earliest = nearest(@grid.time_at(score.position_of(2 * @span.first - @span.last)))
   times.partition_point(time => time < earliest)
 }
 
 // The counts at which the strikes fit nearly as well, as places further on. They're whole
 // bars, or whole repeats of the patterns that it has read.
-fn Reading.fitting_counts(self, score: Score, heard: [Int]) -> List<Int> {
+fn Candidate.fitting_counts(self, score: Score, heard: [Int]) -> List<Int> {
   furthest = max_bars_out * score.places_per_bar
   var shifts = Set<Int>()
   repeats = @bars_played(score).map(bar => score.pattern_at(bar).repeat() * score.step_in(bar))
@@ -129,7 +129,7 @@ fn Reading.fitting_counts(self, score: Score, heard: [Int]) -> List<Int> {
 }
 
 // The same, for a section that has missed the changes and kept to one of those patterns.
-fn Reading.unchanged_counts(self, score: Score, heard: [Int], expected: Expected) -> List<Int> {
+fn Candidate.unchanged_counts(self, score: Score, heard: [Int], expected: Expected) -> List<Int> {
   doubtful = misses_on(score, @grid, heard, score.least_swing()) + 1
   @bars_played(score).filter_map(bar => {
     pattern = score.pattern_at(bar)
@@ -141,13 +141,13 @@ fn Reading.unchanged_counts(self, score: Score, heard: [Int], expected: Expected
 }
 
 // Whether counting it so many `places` further on would put it nearer to where it's expected.
-fn Reading.is_nearer_by(self, places: Int, score: Score, expected: Expected) -> Bool {
+fn Candidate.is_nearer_by(self, places: Int, score: Score, expected: Expected) -> Bool {
   late = @lateness(score, expected)
   moved = late - score.position_of(places) * @grid.bar_length
   expected.distance_of(moved) < expected.distance_of(late) - tie
 }
 
-fn Reading.is_whole_bars_out(self, score: Score, expected: Expected) -> Bool {
+fn Candidate.is_whole_bars_out(self, score: Score, expected: Expected) -> Bool {
   grid.is_whole_bars(expected.distance_of(@lateness(score, expected)) / @grid.bar_length)
 }
 

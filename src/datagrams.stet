@@ -54,7 +54,7 @@ fn handle_datagram(datagram: [u8], key: keys.Key) {
 
   (signature, rest) = datagram.cut('\n')
   if rest is some(body) and is_signed(body, signature, key) { return record(body) }
-  shared_state.change(Shared, (parade, _) => parade.count(:unsigned))
+  shared_state.change(Shared, (parade, _) => parade.tally(:unsigned))
 }
 
 fn is_signed(body: [u8], signature: [u8], key: keys.Key) -> Bool {
@@ -73,7 +73,7 @@ fn record(body: [u8]) {
   shared_state.change(Shared, (parade, _) => {
     for line in text.lines() {
       fate = apply(edit parade, line, now) else :malformed
-      parade.count(fate)
+      parade.tally(fate)
     }
   })
 }

@@ -1,4 +1,4 @@
-// What can become of a sensor's report. Sensors get no reply, so the crew reads counts of these.
+// What can become of a sensor's report. Sensors get no reply, so the crew reads tallies of these.
 pub type Fate =
   | matched
   | stray  // It's near no stroke of the pattern.

@@ -58,7 +58,7 @@ fn Parade.judge_lateness(edit self, run: Run, name: Name, spot: Spot) {
   section.judge.choose_feel(lateness, delay)
   before = section.judge.trend
   section.compare(lateness, delay, max_feel, spot)
-  if section.recount_at_rest(spot.bar, before) is some(later) {
+  if section.recount_on_plateau(spot.bar, before) is some(later) {
     section.compare(lateness + later, delay, max_feel, Spot {
       ..spot,
       bar: section.judge.read_through,

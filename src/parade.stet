@@ -81,7 +81,7 @@ pub type Parade {
   pub readonly route: Route = Route.new(),
   pub readonly run: Run? = none,
   pub readonly origin: Origin? = none,
-  pub readonly counts: Map<Fate, Int> = Map(),
+  pub readonly tallies: Map<Fate, Int> = Map(),    // of the sensors' reports
   sensors: Table<(Name, Name), Sensor> = Table(),  // by section and sensor
   entry: Entry? = none,
   decided: Entry? = none,  // the latest, until there's a new lead or a new score for it
@@ -277,7 +277,7 @@ pub fn Parade.start(edit self, start: Int, tempo: Tempo, now: Int) {
   @entry = none
   @decided = none
   @counted_from = 0
-  @counts.clear()
+  @tallies.clear()
   @sensors.retain((_, _) => false)
   for name in @sections.keys() {
     edit section = @sections.at_to_edit(name)
@@ -297,7 +297,7 @@ pub fn Parade.set_tempo(edit self, tempo: Tempo, now: Int) {
 
 // ## Playing
 
-pub fn Parade.count(edit self, fate: Fate) { @counts.increment(fate) }
+pub fn Parade.tally(edit self, fate: Fate) { @tallies.increment(fate) }
 
 // Records where a section or a truck was at `time`.
 pub fn Parade.locate(edit self, name: Name, time: Int, position: Position, now: Int) -> Fate {

@@ -13,7 +13,7 @@ pub fn answer(parade: Parade, query: Query, now: Int) -> List<Text> {
     :status => status(parade, now)
     :hears(name) => hears(parade, name, now)
     :delays => delays(parade, now)
-    :counts => Fate.all.map(fate => "{fate.name} {parade.counts.get(fate) else 0}")
+    :counts => Fate.all.map(fate => "{fate.name} {parade.tallies.get(fate) else 0}")
   }
 }
 

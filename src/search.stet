@@ -2,7 +2,7 @@
 //
 // Two strikes that are a whole number of cycles apart are the same stroke, so the time between them
 // gives the tempo whatever the swing. The search tries each earlier strike as the newest one's
-// twin, and each stroke as the one that they both played, and keeps the reading that fits best.
+// twin, and each stroke as the one that they both played, and keeps the candidate that fits best.
 // In a form, the stroke four bars before may be another one, so both ends are tried for swing.
 part changes
 
@@ -45,8 +45,9 @@ fn Span.least_misses(self, strikes: Int) -> Int {
   if @has_rest { @due - strikes } else { (@due - strikes).abs() }
 }
 
-// One way to read the strikes. `misses` counts the stray strikes and the empty places.
-data Reading {
+// One beat that the strikes may have been played to. `misses` counts the stray strikes and the
+// empty places.
+data Candidate {
   span: Span,
   grid: Grid,
   swing: List<F64?>,
@@ -72,7 +73,7 @@ pub spec fn places_once(hits: [Hit], times: [Int]) -> Bool {
 }
 
 // `times` are in order. A pattern sounds the same a cycle later, and sometimes a step later, so of
-// the readings that fit equally well this takes the one that's nearest to `expected`. It keeps to
+// the candidates that fit equally well this takes the one that's nearest to `expected`. It keeps to
 // any swing that's `known`.
 pub fn find_beat(
   score: Frozen<Score>,
@@ -84,12 +85,12 @@ pub fn find_beat(
 
   newest = try times.last()
   spans = if score.has_form { spans_to(score, newest, expected) } else { [] }
-  var readings = read_from(times, spans, score, times, expected, strokes_per_miss: 4)
-  if score.has_changes() { keep_smoothest(edit readings) }
-  for edit reading in readings { reading.align(known) }
+  var candidates = candidates_from(times, spans, score, times, expected, strokes_per_miss: 4)
+  if score.has_changes() { keep_smoothest(edit candidates) }
+  for edit candidate in candidates { candidate.align(known) }
 
-  best = try readings.min_by(
-    reading => (reading.misses, expected.distance_of(reading.lateness(score, expected)))
+  best = try candidates.min_by(
+    candidate => (candidate.misses, expected.distance_of(candidate.lateness(score, expected)))
   )
 
   // Wait if the best isn't good enough. The next best may be the same pattern in the wrong place.
@@ -117,9 +118,15 @@ pub fn find_beat(
   found
 }
 
-// A flawed reading has to wait until the slowest tempo has had its chance too. So does one across a
-// change, unless it's the nearest, since few strokes may come twice to show that it's flawed.
-fn Reading.has_waited(self, spans: [Span], score: Score, times: [Int], expected: Expected) -> Bool {
+// A flawed candidate has to wait until the slowest tempo has had its chance too. So does one across
+// a change, unless it's the nearest, since few strokes may come twice to show that it's flawed.
+fn Candidate.has_waited(
+  self,
+  spans: [Span],
+  score: Score,
+  times: [Int],
+  expected: Expected,
+) -> Bool {
   newest = times[times.size - 1]
   distance = @span.distance_from(score, newest, expected)
   nearer = spans.filter(span => span.distance_from(score, newest, expected) < distance)
@@ -128,7 +135,7 @@ fn Reading.has_waited(self, spans: [Span], score: Score, times: [Int], expected:
   F64(newest - times[0]) >= longest.bars(score) * expected.grid.bar_length * (1.0 + tempo_range)
 }
 
-fn Reading.is_unchanged(self, score: Score) -> Bool {
+fn Candidate.is_unchanged(self, score: Score) -> Bool {
   score.is_unchanged(score.bar_of(@span.first), score.bar_of(@span.last))
 }
 
@@ -138,20 +145,20 @@ fn Span.distance_from(self, score: Score, newest: Int, expected: Expected) -> F6
 
 // Tries each of `twins` as the first of a span that ends with the newest strike. With a form,
 // that's one of `spans`.
-fn read_from(
+fn candidates_from(
   twins: [Int],
   spans: [Span],
   score: Score,
   times: [Int],
   expected: Expected,
   strokes_per_miss: Int,
-) -> List<Reading> {
+) -> List<Candidate> {
   claim if is_rising(times) {
-    every reading in result { places_once(reading.hits, times) }
+    every candidate in result { places_once(candidate.hits, times) }
   }
 
   newest = times[times.size - 1]
-  var readings = List<Reading>(), least_misses = Int.max_value()
+  var candidates = List<Candidate>(), least_misses = Int.max_value()
   for twin in twins {
     tried = if score.has_form {
       spans.filter(span => expected.allows(newest - twin, span.bars(score)))
@@ -166,14 +173,14 @@ fn read_from(
       for guess in span.guesses(score, twin, newest) {
         // There's no use in fitting a much worse one than the best so far.
         max_misses = min(least_misses, span.due / strokes_per_miss)
-        reading = read_strikes(score, since, span, guess, max_misses) else continue
-        least_misses = min(least_misses, reading.misses + if score.has_changes() { 2 } else { 0 })
-        readings.push(reading)
+        candidate = match_strikes(score, since, span, guess, max_misses) else continue
+        least_misses = min(least_misses, candidate.misses + if score.has_changes() { 2 } else { 0 })
+        candidates.push(candidate)
       }
     }
   }
 
-  readings
+  candidates
 }
 
 // Whether so many `bars` could take this many milliseconds.
@@ -199,7 +206,13 @@ fn swing_limit(score: Score, place: Int) -> F64 {
 
 // If the true twin was lost on the way, the true tempo hasn't been tried, and eleven even strokes
 // can pass for a cycle of ten with a stray. So this tries the tempos that are whole strokes away.
-fn Reading.has_rival(self, spans: [Span], score: Score, times: [Int], expected: Expected) -> Bool {
+fn Candidate.has_rival(
+  self,
+  spans: [Span],
+  score: Score,
+  times: [Int],
+  expected: Expected,
+) -> Bool {
   strokes = score.pattern_at(score.bar_of(@span.last)).strokes_per_cycle()
   length = @span.bars(score) * @grid.bar_length
   as_long = spans.filter(span => span.last - span.first == @span.last - @span.first)
@@ -208,7 +221,7 @@ fn Reading.has_rival(self, spans: [Span], score: Score, times: [Int], expected: 
     twin = times[times.size - 1] - nearest(length * F64(strokes) / F64(played))
 
     // Lost strikes may leave the true tempo too thin to be taken, but it needs less swing to fit.
-    rivals = read_from([twin], as_long, score, times, expected, strokes_per_miss: 2)
+    rivals = candidates_from([twin], as_long, score, times, expected, strokes_per_miss: 2)
     if rivals.any(rival => rival.roughness() < @roughness()) { return true }
   }
 
@@ -247,10 +260,10 @@ fn sweep_of(swing: [F64?]) -> F64 {
 }
 
 // About how widely its hits are spread around the straight steps, in milliseconds.
-fn Reading.roughness(self) -> F64 { sweep_of(@swing) * @grid.bar_length + 2.0 * @scatter }
+fn Candidate.roughness(self) -> F64 { sweep_of(@swing) * @grid.bar_length + 2.0 * @scatter }
 
 // Each pattern's own strokes have to keep within its swing, and all of them within the widest.
-fn Reading.is_convincing(self, score: Score) -> Bool {
+fn Candidate.is_convincing(self, score: Score) -> Bool {
   // Even strokes at another tempo, such as seven to the bar, would pass for a swing that sweeps
   // through nearly a whole step.
   bars = @bars_played(score)
@@ -262,14 +275,14 @@ fn Reading.is_convincing(self, score: Score) -> Bool {
     and bars.any(bar => @scatter <= score.pattern_at(bar).reach() * @grid.bar_length / 2.0)
 }
 
-fn Reading.bars_played(self, score: Score) -> List<Int> {
+fn Candidate.bars_played(self, score: Score) -> List<Int> {
   var bars = @hits.map(hit => score.bar_of(hit.place))
   bars.dedup()
   bars
 }
 
 // How long after the expected Grid it is, in milliseconds.
-fn Reading.lateness(self, score: Score, expected: Expected) -> F64 {
+fn Candidate.lateness(self, score: Score, expected: Expected) -> F64 {
   hit = if expected.kind is :live { @hits[@hits.size - 1] } else { @hits[0] }
   position = score.position_of(hit.place)
   @grid.time_at(position) - expected.grid.time_at(position)
@@ -302,8 +315,14 @@ pub fn Expected.distance_of(self, late: F64) -> F64 {
 }
 
 // Gives each strike to the nearest step of `guess`, and returns none if too many of them miss.
-fn read_strikes(score: Score, times: [Int], span: Span, guess: Grid, max_misses: Int) -> Reading? {
-  claim if result is some(reading) and is_rising(times) { places_once(reading.hits, times) }
+fn match_strikes(
+  score: Score,
+  times: [Int],
+  span: Span,
+  guess: Grid,
+  max_misses: Int,
+) -> Candidate? {
+  claim if result is some(candidate) and is_rising(times) { places_once(candidate.hits, times) }
 
   due = span.due
   var hits = List<Hit>(), strays = 0
@@ -332,8 +351,8 @@ data Stroke { hits: F64 = 0.0, positions: F64 = 0.0, times: F64 = 0.0 }
 // Fits parallel lines, one for each stroke. Their slope is the tempo, the middle of them is the
 // beat, and a line's distance from the middle is that stroke's swing. `scatter` is the standard
 // deviation of the hits from their lines, in milliseconds.
-fn fit(score: Score, span: Span, hits: [Hit], misses: Int) -> Reading? {
-  claim if result is some(reading) { reading.hits == hits }
+fn fit(score: Score, span: Span, hits: [Hit], misses: Int) -> Candidate? {
+  claim if result is some(candidate) { candidate.hits == hits }
 
   var strokes = List.filled(score.slots(), Stroke {})
   for hit in hits {
@@ -361,7 +380,7 @@ fn fit(score: Score, span: Span, hits: [Hit], misses: Int) -> Reading? {
   origin = heard.sum(stroke => stroke.origin(bar_length)) / F64(heard.size)
   grid = Grid { origin, bar_length }
   if not grid.is_playable() { return none }
-  Reading { span, grid, swing: strokes.map(stroke => stroke.swing(grid)), hits, misses, scatter }
+  Candidate { span, grid, swing: strokes.map(stroke => stroke.swing(grid)), hits, misses, scatter }
 }
 
 fn Stroke.origin(self, bar_length: F64) -> F64 { (@times - @positions * bar_length) / @hits }

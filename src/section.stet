@@ -6,8 +6,8 @@ import ./fate { Fate }
 import ./grid { Grid }
 import ./jump { Jump }
 import ./pattern { Pattern }
+import ./plateau { Plateau }
 import ./position { Locator }
-import ./rest { Rest }
 import ./route { Route }
 import ./score { Score }
 import ./search { Expected }
@@ -37,7 +37,7 @@ pub type Section {
   weighed_delay: Int? = none,      // the latest that its feel was set beside
   is_feel_in_doubt: Bool = false,  // That has jumped, and the feel is still to be tried on it.
   stretch: Stretch? = none,
-  rest: Rest = Rest.new(),
+  plateau: Plateau = Plateau.new(),
   former_place: Int? = none,  // the lateness that it kept before it was judged afresh
   former_feel: Int = 0,  // and its feel then
   pub readonly is_provisional: Bool = false,  // The beat was found with no lead to place it by.
@@ -182,7 +182,7 @@ pub fn Section.judge_afresh(edit self, lead_place: Int, lead_delay: Int, max_fee
 
   @downbeats.clear()
   @judge = Judge.new()
-  @rest = Rest.new()
+  @plateau = Plateau.new()
   @old_delay = none
   @weighed_delay = none
   @is_feel_in_doubt = false
@@ -466,18 +466,18 @@ pub fn Section.recount(edit self, places: Int, due_in: Int, since: Int) {
   @judge.recount(bars)
 }
 
-// Call it after the reading of `bar`, with the trend from `before` that. If the section has come to
-// rest whole repeats from where it should be, this counts it that many over, and returns how many
+// Call it after the reading of `bar`, with the trend from `before` that. If the section has leveled
+// off whole repeats from where it should be, this counts it that many over, and returns how many
 // milliseconds later that makes it.
-pub fn Section.recount_at_rest(edit self, bar: Int, before: Trend?) -> Int? {
+pub fn Section.recount_on_plateau(edit self, bar: Int, before: Trend?) -> Int? {
   trend = try @judge.trend
   if trend.bar != bar { return none }
   repeat = try @repeat_within(bar)
   if before is some(last) and @pattern_at(last.bar) != @pattern_at(bar) {
-    @rest.change_pattern(last.ahead, @repeat_within(last.bar), repeat)
+    @plateau.change_pattern(last.ahead, @repeat_within(last.bar), repeat)
   }
 
-  repeats = try @rest.read(trend.ahead, repeat)
+  repeats = try @plateau.read(trend.ahead, repeat)
   @recount(-repeats * @pattern_at(bar).repeat() * @score.step_in(bar), bar, since: bar)
   if edit @jump is some(jump) { jump.forget_places() }
   grid.nearest(F64(repeats) * repeat)

@@ -185,7 +185,7 @@ test "after a short break, a section is read where it comes back, however the pa
   avenue.play("caixa", back, 55, _ => F64(58 + shift - then_ahead))
   avenue.advance_to_middle(54)
 
-  // One that has rested within 20 ms of a repeat is measured from there.
+  // One that has stayed within 20 ms of a repeat is measured from there.
   past_repeat = then_ahead - then_ahead.sign() * repeating[rhythm].1
   shown = if past_repeat.abs() <= 20 { past_repeat } else { then_ahead }
   expect (avenue.ahead("caixa") - shown).abs() <= 3

@@ -185,7 +185,7 @@ test "when the count is corrected, each strike is still taken once" {
   strikes = copy avenue.coming
   avenue.expect_on_the_beat(50, 300)
   avenue.advance_to(52.0)
-  expect avenue.parade.counts.keys().sorted_by(fate => fate.name) == [:matched, :searched]
+  expect avenue.parade.tallies.keys().sorted_by(fate => fate.name) == [:matched, :searched]
   for strike in strikes { expect avenue.parade.hear(strike, avenue.now) == :repeated }
 }
 

@@ -90,7 +90,7 @@ test "whoever drifts while the lead is out is named, and the count holds, whatev
 
   var avenue = lineup.stage(), aheads = List<(Str, Int)>()
 
-  // This is README's limit: a drift that rests at whole repeats within the bar is called in time.
+  // This is README's limit: a drift that stops at whole repeats within the bar is called in time.
   pattern = Drummer { rhythm: voices[lineup.others[drifter].0] }.pattern()
   repeat = nearest(pattern.length_of(pattern.repeat()) * 120_000.0 / avenue.pace.to)
   if pattern.repeat() < pattern.steps_per_bar and (gain + 35) % repeat <= 70 { return }

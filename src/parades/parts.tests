@@ -297,7 +297,7 @@ test "each strike is taken once, however the parts meet" (parts: [(Voice, Span);
   avenue.play_all(30, at => swung(at))
   strikes = copy avenue.coming
   avenue.advance_to(31.0)
-  expect avenue.parade.counts.keys().sorted_by(fate => fate.name) == [:matched, :searched]
+  expect avenue.parade.tallies.keys().sorted_by(fate => fate.name) == [:matched, :searched]
   for strike in strikes { expect avenue.parade.hear(strike, avenue.now) == :repeated }
 }
 

@@ -93,7 +93,7 @@ test "a section that snaps back from any drift is in time within 16 bars, and is
 
 type Creep = Int where 6 <= it <= 15
 
-test "a drift that never rests for eight bars is always reported, in any pattern" (
+test "a drift that never stops for eight bars is always reported, in any pattern" (
   rhythm: Rhythm,
   step: Creep,
   is_rush: Bool,
@@ -107,7 +107,7 @@ test "a drift that never rests for eight bars is always reported, in any pattern
   expect avenue.seen["caixa"] == [if is_rush { "rushing" } else { "dragging" }]
 }
 
-test "a pattern that doesn't repeat within the bar is still dragging when it rests a whole bar late" {
+test "a pattern that doesn't repeat within the bar is still dragging when it stays a whole bar late" {
   var avenue = side_by_side(each("x", band.surdo), 120, at => 1000.0 * ramp(at, 20.0, 90.0))
   avenue.expect_verdict("caixa", 120, "dragging", -1000)
 }

@@ -1,7 +1,7 @@
 // What each of these readings gives, with a repeat of 125 ms.
 fn answers(readings: [Int]) -> List<Int?> {
-  var rest = Rest.new()
-  readings.map(ahead => rest.read(ahead, 125.0))
+  var plateau = Plateau.new()
+  readings.map(ahead => plateau.read(ahead, 125.0))
 }
 
 test "eight bars within 20 ms of one number of repeats count, and nothing less does" {
