@@ -1,23 +1,16 @@
 // The bars in which a section plans not to play its pattern: its breaks, which go by the parade's
 // bars, and its rests, which come round in each pass of the song.
+import ./bars { BarRange }
 import ./route { Goto, Route }
 
 const max_breaks = 1000
 
-pub type BarNumber = Int where 1 <= it <= 1_000_000
-
-pub data Break { first: Int, last: Int } where first <= last
-
-fn Break.includes(self, other: Break) -> Bool { @first <= other.first and other.last <= @last }
-
-pub fn Break.overlaps(self, other: Break) -> Bool { @first <= other.last and other.first <= @last }
-
 pub type Breaks {
-  pub readonly planned: List<Break> = [],
+  pub readonly planned: List<BarRange> = [],
   rests: List<Bool> = [],  // for each bar of a pass, or empty if there are none
   route: Route = Route.new(),
-  pub readonly taken: List<Break> = [],  // as much of each canceled break or rest as had gone by
-  canceled_at: Int = 0,                  // the time of the latest cancellation
+  pub readonly taken: List<BarRange> = [],  // as much of each canceled break or rest as had gone by
+  canceled_at: Int = 0,                     // the time of the latest cancellation
 }
 
 pub fn Breaks.new() -> Breaks { Breaks {} }
@@ -29,7 +22,7 @@ pub fn Breaks.start_again(edit self) {
 }
 
 // Returns false if there's no room for it.
-pub fn Breaks.add(edit self, added: Break) -> Bool {
+pub fn Breaks.add(edit self, added: BarRange) -> Bool {
   claim if old @planned.size < 1000 { result }
   claim every bar: Int {
     @covers(bar) == ((old self).covers(bar) or (result and added.first <= bar <= added.last))
@@ -62,7 +55,7 @@ pub fn Breaks.cancel(edit self, bar: Int, time: Int) {
 
   for each in replace(edit @planned, []) {
     if each.first <= bar {
-      keep(edit @taken, Break { ..each, last: min(each.last, bar) })
+      keep(edit @taken, BarRange { ..each, last: min(each.last, bar) })
     }
   }
 
@@ -142,12 +135,12 @@ fn Breaks.keep_latest_rest(edit self, since: Int, bar: Int, time: Int) {
   var first = last
   while last - first < @rests.size and @is_rest(first - 1) { first -= 1 }
 
-  keep(edit @taken, Break { first, last })
+  keep(edit @taken, BarRange { first, last })
   @canceled_at = time
 }
 
 // No break that's kept includes another, so they can't pile up faster than bars go by.
-fn keep(edit breaks: List<Break>, added: Break) {
+fn keep(edit breaks: List<BarRange>, added: BarRange) {
   claim every bar: Int {
     spans(breaks, bar) == (spans(old breaks, bar) or added.first <= bar <= added.last)
   }
@@ -157,7 +150,7 @@ fn keep(edit breaks: List<Break>, added: Break) {
   breaks.push(added)
 }
 
-pub fn spans(breaks: [Break], bar: Int) -> Bool {
+pub fn spans(breaks: [BarRange], bar: Int) -> Bool {
   breaks.any(each => each.first <= bar <= each.last)
 }
 

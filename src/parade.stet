@@ -4,7 +4,8 @@ part counting, judging
 
 import shared_state { SharedState, Table, Visitor }
 import ./acoustics { Celsius, Delay, Soundscape, Source }
-import ./breaks { Break, Breaks }
+import ./bars { BarRange }
+import ./breaks { Breaks }
 import ./carriers
 import ./drift { Spot, Trend }
 import ./fate { Fate }
@@ -245,7 +246,7 @@ pub fn Parade.set_lead(edit self, name: Name, now: Int) {
 }
 
 // With no name, it's a break for every section.
-pub fn Parade.add_break(edit self, name: Name?, added: Break) {
+pub fn Parade.add_break(edit self, name: Name?, added: BarRange) {
   for each in @sections_named(name) {
     if not @sections.at_to_edit(each).add_break(added) { fail Refusal.full }
   }

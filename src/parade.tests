@@ -206,8 +206,8 @@ test "a new tempo from the director isn't rushing" {
 test "after a long break for everyone, nobody is lost or drifting, whoever comes in first" {
   wings = bateria(each(0..3))
   var parade = lined_up(wings)
-  parade.add_break(none, Break { first: 21, last: 36 })
-  parade.add_break(each("surdo", "caixa"), Break { first: 37, last: 46 })
+  parade.add_break(none, BarRange { first: 21, last: 36 })
+  parade.add_break(each("surdo", "caixa"), BarRange { first: 37, last: 46 })
   late = each(-130.0, 0.0, 130.0)
   expect parade.play(wings, 1, 70, at => steady(at) + late * ramp(at, 25.0, 30.0)) == []
   expect wings.all(wing => parade.is_in_time(wing.name, 70))
@@ -222,7 +222,7 @@ fn surging(position: F64) -> F64 {
 test "the others keep the count while the lead sits out and the tempo wanders" {
   wings = bateria(1)
   var parade = lined_up(wings)
-  parade.add_break("surdo", Break { first: 21, last: 80 })
+  parade.add_break("surdo", BarRange { first: 21, last: 80 })
   expect parade.play(wings, 1, 110, surging) == []
   expect wings.all(wing => parade.is_in_time(wing.name, 110))
 }
@@ -241,7 +241,9 @@ test "a new lead is the one that the others are judged against" {
 test "a section isn't lost when breaks leave it too few bars to be found in" {
   wings = bateria(1)
   var parade = lined_up(wings)
-  for first in 20..80 by 7 { parade.add_break("caixa", Break { first, last: first + 3 }) }
+  for first in 20..80 by 7 {
+    parade.add_break("caixa", BarRange { first, last: first + 3 })
+  }
 
   expect parade.play(wings, 1, 95, steady) == []
   expect parade.is_in_time("caixa", 95)
@@ -283,7 +285,8 @@ test "whatever is played and planned, no strike is taken twice" (mishaps: [Misha
         now += 1000 + grid.nearest(F64(bars) * bar_ms)
       }
       :pause(bars) => now += 1000 * bars
-      :plan_break(bars) => parade.add_break(none, Break { first: 12 + bars, last: 12 + 2 * bars })
+      :plan_break(bars) =>
+        parade.add_break(none, BarRange { first: 12 + bars, last: 12 + 2 * bars })
       :change_pattern(rhythm) =>
         parade.set_section("caixa", human(band.rhythms[rhythm], 1).pattern(), now)
       :change_lead(is_surdo) => parade.set_lead(if is_surdo { "surdo" } else { "caixa" }, now)
@@ -291,7 +294,7 @@ test "whatever is played and planned, no strike is taken twice" (mishaps: [Misha
       :write_part(is_surdo, first, length, rhythm) => {
         parade.set_form(12, now)
         added = Part {
-          bars: Break { first, last: min(first + length - 1, 12) },
+          bars: BarRange { first, last: min(first + length - 1, 12) },
           pattern: rhythm.map(it => human(band.rhythms[it], 1).pattern()),
         }
 

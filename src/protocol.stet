@@ -1,6 +1,6 @@
 // Parses the lines that the director and the sound crew send. README.md describes them.
 import ./acoustics { Celsius, Delay }
-import ./breaks { BarNumber, Break }
+import ./bars { BarNumber, BarRange }
 import ./grid { Tempo }
 import ./parade { Name }
 import ./pattern { Pattern }
@@ -14,7 +14,7 @@ pub type Change =
   | air(Celsius)
   | remove(Name)
   | lead(Name)
-  | add_break(Name?, Break)  // none stands for every section
+  | add_break(Name?, BarRange)  // none stands for every section
   | clear_breaks(Name?)
   | form(Form?)
   | add_part(Name?, Part)
@@ -45,7 +45,7 @@ pub fn parse(line: Str) -> Request fails Mistake {
     ["REMOVE", name] => :change(:remove(parse_name(name)))
     ["LEAD", name] => :change(:lead(parse_name(name)))
     ["BREAK", name, first, last] =>
-      :change(:add_break(parse_name_or_all(name), parse_break(first, last) else fail :bad_bars))
+      :change(:add_break(parse_name_or_all(name), parse_range(first, last) else fail :bad_bars))
     ["UNBREAK", name] => :change(:clear_breaks(parse_name_or_all(name)))
     ["FORM", "none"] => :change(:form(none))
     ["FORM", bars] => :change(:form(Form.of(bars.to_int() else fail :bad_bars) else fail :bad_bars))
@@ -76,16 +76,16 @@ fn parse_name_or_all(word: Str) -> Name? fails Mistake {
 
 fn parse_bar(word: Str) -> Int fails Mistake { word.to_int() else fail :bad_bars }
 
-fn parse_break(first_word: Str, last_word: Str) -> Break? {
+fn parse_range(first_word: Str, last_word: Str) -> BarRange? {
   first = try BarNumber.of(try first_word.to_int())
   last = try BarNumber.of(try last_word.to_int())
-  if first <= last { Break { first, last } } else { none }
+  if first <= last { BarRange { first, last } } else { none }
 }
 
 fn parse_pattern(word: Str) -> Pattern fails Mistake { pattern.parse(word) else fail :bad_pattern }
 
 fn parse_part(first: Str, last: Str, rhythm: Str) -> Part fails Mistake {
-  bars = parse_break(first, last) else fail :bad_bars
+  bars = parse_range(first, last) else fail :bad_bars
   Part { bars, pattern: if rhythm == "rest" { none } else { parse_pattern(rhythm) } }
 }
 

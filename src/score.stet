@@ -2,7 +2,7 @@
 //
 // A "place" is a point of the whole parade at which a step may fall. Bars count from 1, so bar b
 // begins at place b * places_per_bar. Places that share a "slot" are swung alike.
-import ./breaks { Break }
+import ./bars { BarRange }
 import ./grid { nearest }
 import ./pattern { Pattern }
 import ./route { Goto, Route }
@@ -13,7 +13,7 @@ const max_short_rest = 2  // A beat is carried, and can be found, across this ma
 pub type Form = Int where 1 <= it <= 1000  // the song's length in bars
 
 // What's played in some bars of each pass. With no pattern, it's a rest.
-pub data Part { bars: Break, pattern: Pattern? }
+pub data Part { bars: BarRange, pattern: Pattern? }
 
 pub type Misfit = no_form | bad_bars | overlap | full
 
@@ -64,7 +64,7 @@ pub fn Score.new(take pattern: Pattern, form: Form?, take parts: List<Part>) -> 
     return Score.plain(pattern)
   }
 
-  own = Part { bars: Break { first: 1, last: length }, pattern }
+  own = Part { bars: BarRange { first: 1, last: length }, pattern }
   var patterns = List<Pattern>(), played = List<Measure?>()
   for bar in 1..=length {
     due = parts.first_where(each => each.bars.first <= bar <= each.bars.last) else own
@@ -136,12 +136,12 @@ pub fn Score.is_same_from(self, other: Score, bar: Int) -> Bool {
 
 // Of the bars from `since` until a GOTO takes effect, the first and last in which something else
 // would have been due by it.
-pub fn Score.misread_bars(self, goto: Goto, since: Int) -> Break? {
-  var misread: Break? = none
+pub fn Score.misread_bars(self, goto: Goto, since: Int) -> BarRange? {
+  var misread: BarRange? = none
   for bar in since..goto.from {
     told = @measures[(bar + goto.skipped() - 1).floor_mod(@measures.size)]
     if @is_moved_by(goto.skipped() - @route.skipped_at(bar)) and told != @measure(bar) {
-      misread = Break { first: misread?.first else bar, last: bar }
+      misread = BarRange { first: misread?.first else bar, last: bar }
     }
   }
 

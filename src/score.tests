@@ -3,7 +3,7 @@ import ./band
 fn rhythm(text: Str) -> Pattern { pattern.parse(text) else panic("a bad rhythm") }
 
 fn written(first: Int, last: Int, text: Str) -> Part {
-  Part { bars: Break { first, last }, pattern: pattern.parse(text) }
+  Part { bars: BarRange { first, last }, pattern: pattern.parse(text) }
 }
 
 // One bar, as it would be written in a pattern.

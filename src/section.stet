@@ -1,5 +1,6 @@
 // One section of the parade: its plan, and whether it has the beat.
-import ./breaks { Break, Breaks }
+import ./bars { BarRange }
+import ./breaks { Breaks }
 import ./carriers { Carrier }
 import ./drift { Judge, Spot, Trend, is_between, is_within }
 import ./fate { Fate }
@@ -122,7 +123,7 @@ pub fn Section.go_to(edit self, route: Route, bar: Int, time: Int) {
 }
 
 // Takes nothing from these bars, which were played out of the form.
-fn Section.pass_over(edit self, bars: Break, time: Int) {
+fn Section.pass_over(edit self, bars: BarRange, time: Int) {
   @out_of_form_until = bars.last
   beat = @beat_before(bars.first) else return
   if edit @track is some(track) and track.is_trusted_at(time) { track.pass_over(bars, beat) }
@@ -189,7 +190,7 @@ pub fn Section.judge_afresh(edit self, lead_place: Int, lead_delay: Int, max_fee
   @jump = none
 }
 
-pub fn Section.add_break(edit self, added: Break) -> Bool { @breaks.add(added) }
+pub fn Section.add_break(edit self, added: BarRange) -> Bool { @breaks.add(added) }
 
 pub fn Section.cancel_breaks(edit self, bar: Int, time: Int) { @breaks.cancel(bar, time) }
 

@@ -47,7 +47,7 @@ test "a planned break of any length is never a loss, whatever is played in it" {
   drummer = Drummer { rhythm: each(band.rhythms), swing: band.samba_swing, jitter: 4.0 }
   length = each(1, 2, 3, 8, 41)
   var rehearsal = rehearse(drummer)
-  _ = rehearsal.section.add_break(Break { first: 15, last: 14 + length })
+  _ = rehearsal.section.add_break(BarRange { first: 15, last: 14 + length })
   rehearsal.play(drummer, 14)
   rehearsal.play(each(silence, solo), length)
   rehearsal.play(drummer, 20, late: each(0.0, 70.0))
@@ -60,7 +60,7 @@ test "a planned break of any length is never a loss, whatever is played in it" {
 test "the beat is carried across a break of two bars" {
   drummer = Drummer { rhythm: each(band.surdo, band.caixa), jitter: 4.0 }
   var rehearsal = rehearse(drummer)
-  _ = rehearsal.section.add_break(Break { first: 9, last: 10 })
+  _ = rehearsal.section.add_break(BarRange { first: 9, last: 10 })
   rehearsal.play(drummer, 8)
   rehearsal.play(silence, 2)
   rehearsal.play(drummer, 6)

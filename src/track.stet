@@ -1,6 +1,7 @@
 // Follows one section's beat once it has been found. Each strike is matched to a place, and a Grid
 // is fitted to the latest places with their swing taken out, so swing doesn't move the beat.
-import ./breaks { Break, Breaks }
+import ./bars { BarRange }
+import ./breaks { Breaks }
 import ./grid { Grid, nearest }
 import ./pattern
 import ./score { Score }
@@ -48,7 +49,7 @@ pub type Track {
   pub readonly last_good_bar: Int,
   last_rough_bar: Int? = none,
   spared_until: Int = 0,  // A GOTO has it trusted through this bar.
-  passed_over: Break? = none,
+  passed_over: BarRange? = none,
   pub readonly found_in: Int,
   pub readonly resumed_in: Int? = none,  // its first good bar after the latest gap
 }
@@ -78,7 +79,7 @@ pub fn Track.rough_since(self) -> Int? {
 // Takes nothing from these bars, in which it has been matching the wrong pattern, and goes back to
 // the `beat` that it had before them. That's only worth it if it can coast over them, and hasn't
 // already left them behind.
-pub fn Track.pass_over(edit self, bars: Break, beat: Grid) {
+pub fn Track.pass_over(edit self, bars: BarRange, beat: Grid) {
   if bars.last - bars.first >= coasting_bars { return }
   if @hits.first() is some(oldest) and @score.bar_of(oldest.place) > bars.last { return }
   @passed_over = bars

@@ -1,5 +1,5 @@
 import ./band { Drummer, steady }
-import ./breaks { Break }
+import ./bars { BarRange }
 
 // A track that has followed the first eight bars, and knows the drummer's swing.
 fn following(drummer: Drummer) -> Track {
@@ -57,7 +57,7 @@ test "a strike may be overtaken, but not by two bars" {
 
 test "a break takes the strikes of its own bars, even at its edges" {
   var track = following(Drummer { rhythm: "x...x..." }), planned = Breaks.new()
-  _ = planned.add(Break { first: 9, last: 9 })
+  _ = planned.add(BarRange { first: 9, last: 9 })
   expect track.add(nearest(steady(9.0)) - 10, planned) == :in_break
   expect track.add(nearest(steady(9.3)), planned) == :in_break
   expect track.add(nearest(steady(10.0)) - 10, planned) == :matched(80)
