@@ -11,15 +11,22 @@ pub data Carrier { beat: Grid, kept: Int, on_sound: Int, after_leap: Int }
 // A beat for the lead, which is `late` milliseconds after its own last one would have been.
 data Guess { beat: Grid, late: F64 }
 
-// Easing sounds just like a change of tempo, so it's only allowed for if the tempo has held.
+fn Carrier.guess(self, lateness: Int, last_beat: Grid, position: F64) -> Guess {
+  beat = @beat.later_by(-lateness)
+  Guess { beat, late: beat.time_at(position) - last_beat.time_at(position) }
+}
+
 fn Carrier.guesses(self, last_beat: Grid, position: F64) -> List<Guess> {
-  var guesses = List<Guess>()
-  for lateness in [@kept, @on_sound, @after_leap] {
-    beat = @beat.later_by(-lateness)
-    guesses.push(Guess { beat, late: beat.time_at(position) - last_beat.time_at(position) })
+  if_kept = @guess(@kept, last_beat, position)
+  if_followed = @guess(@on_sound, last_beat, position)
+  var guesses: List<Guess> = [if_kept, if_followed, @guess(@after_leap, last_beat, position)]
+
+  // It may be easing from one to the other. That sounds just like a change of tempo, so it's only
+  // allowed for if the tempo has held, which puts the lead's last beat between the two.
+  if min(if_kept.late, if_followed.late) < 0.0 < max(if_kept.late, if_followed.late) {
+    guesses.push(Guess { beat: last_beat, late: 0.0 })
   }
 
-  if guesses[0].late * guesses[1].late < 0.0 { guesses.push(Guess { beat: last_beat, late: 0.0 }) }
   guesses
 }
 

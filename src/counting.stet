@@ -181,7 +181,7 @@ fn Parade.move_of(self, entry: Entry, name: Name, steps: Int) -> Move? {
   // A step that's taken for feel now would get the section blamed when the lead's pattern changes.
   doubt = if lead.score.has_changes() { max_feel / 2 } else { max_feel }
 
-  position = beat.position_at(entry.polled_at) - 1.5  // A Grid is truest among its strikes.
+  position = truest_position(beat, entry.polled_at)
   late = (counted.position_at(grid.nearest(beat.time_at(position))) - position) * counted.bar_length
   repeat = pattern.length_of(pattern.repeat()) * counted.bar_length
   by_eye = if section.kept() is none { ByEye { offset: 0, max_feel } } else { none }

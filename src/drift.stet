@@ -1,7 +1,7 @@
 // Decides whether a section is rushing or dragging, from one reading for each bar.
 // Amounts are milliseconds. "Lateness" is how long after the lead a section plays its downbeat, and
 // "delay" is how long the lead's sound takes to reach it.
-import ./grid { nearest }
+import ./grid { round_to_repeats }
 import ./position { Position }
 
 pub const tolerance = 40  // about where two strikes begin to sound like two
@@ -97,17 +97,29 @@ fn Stance.learn(first: Reading, second: Reading, third: Reading, max_feel: Int) 
   }
 }
 
-// How far a `lateness` is from being in time, and from the sound.
-fn Stance.misses(self, lateness: Int, delay: Int) -> (Int, Int) {
-  by_ear = @on_sound(delay)
-  excused = lateness.clamp(min(@kept, by_ear), max(@kept, by_ear))
-  ((lateness - excused).abs(), (lateness - by_ear).abs())
+fn clamp_between(amount: Int, one: Int, other: Int) -> Int {
+  amount.clamp(min(one, other), max(one, other))
+}
+
+// As much of a `lateness` as is in time, which is anywhere from the place that it keeps to the
+// sound.
+fn Stance.excused(self, lateness: Int, delay: Int) -> Int {
+  clamp_between(lateness, @kept, @on_sound(delay))
+}
+
+// How far a `lateness` is from being in time.
+fn Stance.miss(self, lateness: Int, delay: Int) -> Int {
+  (lateness - @excused(lateness, delay)).abs()
+}
+
+fn Stance.is_on_sound(self, lateness: Int, delay: Int) -> Bool {
+  (lateness - @on_sound(delay)).abs() <= slight
 }
 
 // Returns how far ahead the section is, after allowing for as much as sound can explain.
 fn Stance.read(edit self, lateness: Int, delay: Int, bars: Int) -> Int {
   by_ear = @on_sound(delay)
-  excused = lateness.clamp(min(@kept, by_ear), max(@kept, by_ear))
+  excused = @excused(lateness, delay)
 
   // Once it has followed the sound, going back is drift. Human wobble doesn't count as following.
   if (excused - @kept).abs() > slight { @has_moved = true }
@@ -282,13 +294,10 @@ pub fn Judge.skip(edit self, bar: Int) -> Bool {
 
 // How far from being in time a section would be if it went on playing at this `lateness`.
 pub fn Judge.miss(self, lateness: Int, delay: Int, max_feel: Int) -> Int {
-  (one, other) = if @stance is some(stance) {
-    (stance.kept, stance.on_sound(delay))
-  } else {
-    (-max_feel, delay + max_feel)
-  }
+  if @stance is some(stance) { return stance.miss(lateness, delay) }
 
-  (lateness - lateness.clamp(min(one, other), max(one, other))).abs()
+  // With no feel yet, it's in time wherever sound and swing could put it.
+  (lateness - clamp_between(lateness, -max_feel, delay + max_feel)).abs()
 }
 
 // For when the section's bars are counted as that many further on.
@@ -312,7 +321,7 @@ pub fn Judge.settle_early(edit self, lateness: Int, delay: Int) {
 
   edit stance = @stance else return
   has_moved = stance.has_moved or (lateness - stance.kept).abs() > slight
-  if has_moved and (lateness - stance.on_sound(delay)).abs() <= slight { stance.settle(delay) }
+  if has_moved and stance.is_on_sound(lateness, delay) { stance.settle(delay) }
 }
 
 // Learns the feel again, if the section's place fits this `delay` better than the one that it was
@@ -335,7 +344,7 @@ pub fn Judge.relearn_feel(edit self, delay: Int, max_feel: Int, repeat: F64) -> 
   edit stance = try @stance
   is_as_it_came = ((@trend?.ahead else -stance.excess) + stance.excess).abs() <= slight
   place = stance.kept + if is_as_it_came { stance.excess } else { 0 }
-  unseen = nearest((F64(place - delay) / repeat).round() * repeat)
+  unseen = round_to_repeats(place - delay, repeat)
   feel = place - delay - unseen
   if feel.abs() > max_feel { return none }
 
@@ -374,8 +383,9 @@ pub fn Judge.choose_feel(edit self, lateness: Int, delay: Int) {
   edit stance = @stance else return
   other = Stance { ..stance, feel: stance.other_feel else return, other_feel: stance.feel }
   if not stance.has_moved and (lateness - stance.kept).abs() <= slight { return }
-  (own, others) = (stance.misses(lateness, delay), other.misses(lateness, delay))
-  if own.1 > slight and (others.0 < own.0 or others.1 <= slight) { stance = other }
+  if stance.is_on_sound(lateness, delay) { return }
+  is_nearer = other.miss(lateness, delay) < stance.miss(lateness, delay)
+  if is_nearer or other.is_on_sound(lateness, delay) { stance = other }
 }
 
 // For when a new tempo has made the section's swing so much later.

@@ -39,6 +39,11 @@ pub fn Grid.is_playable(self) -> Bool { 30.0 <= @tempo() <= 300.0 }
 // Whether a distance is within a quarter of a bar of one or more whole ones.
 pub fn is_whole_bars(bars: F64) -> Bool { bars.abs() > 0.5 and (bars - bars.round()).abs() <= 0.25 }
 
+// The nearest to `distance` that a whole number of repeats lasts, all in milliseconds.
+pub fn round_to_repeats(distance: Int, repeat: F64) -> Int {
+  nearest((F64(distance) / repeat).round() * repeat)
+}
+
 pub fn nearest(number: F64) -> Int {
   number.round().to_int() else panic("times and tempos are checked as they come in")
 }

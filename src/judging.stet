@@ -171,8 +171,7 @@ fn Parade.carried_beats(self, run: Run, time: Int) -> List<Grid> {
     section.carrier(beat, @sound_delay(name) else 0, time)
   })
 
-  position = run.pulse.position_at(time) - 1.5  // A Grid is truest among its strikes.
-  carriers.likely_beats(playing, run.lead_beat, position)
+  carriers.likely_beats(playing, run.lead_beat, truest_position(run.pulse, time))
 }
 
 // If those that played on leave a doubt, the lead's own strikes settle it. It's looked for at each

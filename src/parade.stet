@@ -18,6 +18,7 @@ import ./score { Form, Misfit, Part, Score }
 import ./search { ByEye, Expected }
 import ./section { Footing, Section }
 import ./sensor { Sensor }
+import ./track { truest_position }
 
 const max_sections = 64
 const max_trucks = 64

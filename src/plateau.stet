@@ -2,7 +2,7 @@
 // back from a drift may be tracked whole repeats from where it is, and its strikes can't show that.
 // This notices when its drift has leveled off at such a place.
 import ./drift { slight }
-import ./grid { nearest }
+import ./grid { nearest, round_to_repeats }
 
 const plateau_bars = 8
 
@@ -28,8 +28,8 @@ pub fn Plateau.read(edit self, ahead: Int, repeat: F64) -> Int? {
 // For when a section that was last read `ahead` goes on to a pattern whose repeat is `after` long.
 // `before` is the old one's, if that repeats within the bar.
 pub fn Plateau.change_pattern(edit self, ahead: Int, before: F64?, after: F64) {
-  could_be_in_time = before is some(repeat)
-    and (ahead - nearest((F64(ahead) / repeat).round() * repeat)).abs() <= slight
+  could_be_in_time =
+    before is some(repeat) and (ahead - round_to_repeats(ahead, repeat)).abs() <= slight
   if not could_be_in_time { self = Plateau { carried: ahead } }
   @repeats = nearest(F64(ahead) / after)
 }

@@ -498,7 +498,7 @@ fn Section.repeat_within(self, bar: Int) -> F64? {
 // The nearest to `distance` that a whole number of such repeats lasts. It's 0 if there are none.
 fn Section.whole_repeats_near(self, distance: Int, bar: Int) -> Int {
   repeat = @repeat_within(bar) else return 0
-  grid.nearest((F64(distance) / repeat).round() * repeat)
+  grid.round_to_repeats(distance, repeat)
 }
 
 // ## A change of tempo

@@ -14,6 +14,12 @@ const coasting_bars = 3   // how long a Grid is trusted after its last good bar
 const swing_memory = 8.0  // in cycles of the pattern
 const trial_bars = 4      // how many bars a new stroke's swing is first averaged over, in a form
 
+// A Grid is truest in the middle of the strikes that it was fitted to, so that's where to compare
+// it with another. This is that position, for a beat that's being followed at `time`.
+pub fn truest_position(beat: Grid, time: Int) -> F64 {
+  beat.position_at(time) - F64(fitted_bars) / 2.0
+}
+
 // The strikes that matched one place, which several drummers may play.
 pub data Hit { place: Int, strikes: Int, total_time: Int }
 
