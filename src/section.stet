@@ -5,7 +5,6 @@ import ./carriers { Carrier }
 import ./drift { Judge, Spot, Trend, is_between, is_within }
 import ./fate { Fate }
 import ./grid { Grid }
-import ./jump { Jump }
 import ./pattern { Pattern }
 import ./plateau { Plateau }
 import ./position { Locator }
@@ -13,6 +12,7 @@ import ./route { Route }
 import ./score { Score }
 import ./search { Expected }
 import ./sensor { is_rising }
+import ./sound { SoundHistory }
 import ./stretch { Stretch }
 import ./track { Comeback, Downbeat, Track }
 import ./turns { Turns }
@@ -32,21 +32,14 @@ pub type Section {
   pub turns: Turns = Turns.new(),
   track: Track? = none,
   swing: List<F64?> = [],  // In a form, this outlasts the Track that learned it.
-  delay: Int? = none,      // of its sound, when that was last worked out
-  old_delay: Int? = none,  // before its latest jump
-  jump: Jump? = none,
-  weighed_delay: Int? = none,      // the latest that its feel was set beside
-  is_feel_in_doubt: Bool = false,  // That has jumped, and the feel is still to be tried on it.
+  sound: SoundHistory = SoundHistory.new(),
   stretch: Stretch? = none,
   plateau: Plateau = Plateau.new(),
-  former_place: Int? = none,  // the lateness that it kept before it was judged afresh
-  former_feel: Int = 0,  // and its feel then
   pub readonly is_provisional: Bool = false,  // The beat was found with no lead to place it by.
   pub readonly last_good_bar: Int,  // or the bar before it was first due to play
   out_of_form_until: Int = 0,  // the latest bar that a GOTO has since said was another
   matched_until: Int = 0,  // the time of the latest strike that has been given a place
 }
-  claim @jump is none or @old_delay is not none
   // Only UNBREAK takes a bar out of a planned break, and only a new score or a new route through
   // the song takes one out of a rest.
   claim every method except [cancel_breaks] {
@@ -152,42 +145,38 @@ pub fn Section.max_feel(self, lead: Section, beat: Grid, bar: Int) -> Int {
 }
 
 // How long after the lead it plays when it's in time.
-pub fn Section.kept(self) -> Int? { @judge.stance?.kept else @former_place }
+pub fn Section.kept(self) -> Int? { @judge.stance?.kept else @sound.former_place }
 
 // How long after the lead it plays if it follows a sound with this delay.
 fn Section.on_sound(self, delay: Int) -> Int {
-  @judge.stance?.on_sound(delay) else (@former_feel + delay)
+  @judge.stance?.on_sound(delay) else (@sound.former_feel + delay)
 }
 
 // The delay of the sound that it has been playing to, or where it plays if it doesn't go by ear.
 pub fn Section.followed_delay(self) -> Int? {
-  stance = @judge.stance else return (@old_delay else @delay else @former_place)
+  stance = @judge.stance else return (@sound.old_delay else @sound.delay else @sound.former_place)
   if stance.is_by_eye { stance.kept } else { stance.kept - stance.feel }
 }
 
 // What was learned of it was measured against the lead, as that played then. So were the new lead's
-// `lead_place` and `lead_delay`. The sound that it has followed becomes the one before a jump.
+// `lead_place` and `lead_delay`.
 pub fn Section.judge_afresh(edit self, lead_place: Int, lead_delay: Int, max_feel: Int) {
-  followed = @followed_delay()
-  @former_place = (@kept() else followed).map(place => place - lead_place)
-  @delay = followed.map(delay => delay - lead_delay)
-  @former_feel = 0
-  if (@former_place, @delay) is (some(place), some(delay)) {
-    if @judge.stance?.is_by_eye == true or place < delay - max_feel {
-      // One that doesn't go by that sound only needs an excuse if the change has put it ahead.
-      @delay = if place < -drift.slight and lead_place > drift.slight { place } else { none }
-    } else {
-      @former_feel = place - delay
-    }
-  }
-
-  @downbeats.clear()
+  @sound = @sound_under(lead_place, lead_delay, max_feel)
   @judge = Judge.new()
   @plateau = Plateau.new()
-  @old_delay = none
-  @weighed_delay = none
-  @is_feel_in_doubt = false
-  @jump = none
+  @downbeats.clear()
+}
+
+// Its place and the sound that it has followed, measured from a new lead.
+fn Section.sound_under(self, lead_place: Int, lead_delay: Int, max_feel: Int) -> SoundHistory {
+  followed = @followed_delay() else return SoundHistory.new()
+  (place, delay) = ((@kept() else followed) - lead_place, followed - lead_delay)
+  if @judge.stance?.is_by_eye == true or place < delay - max_feel {
+    // One that doesn't go by that sound only needs an excuse if the change has put it ahead.
+    SoundHistory.by_eye(place, needs_excuse: place < -drift.slight and lead_place > drift.slight)
+  } else {
+    SoundHistory.by_ear(place, delay)
+  }
 }
 
 pub fn Section.add_break(edit self, added: BarRange) -> Bool { @breaks.add(added) }
@@ -337,7 +326,7 @@ pub fn Section.search(
   )
   found = search.find_beat(@score, usable, expected, @swing) else return false
   @track = found
-  if edit @jump is some(jump) { jump.forget_places() }
+  @sound.forget_places()
   @is_provisional = is_provisional
   @matched_until = usable[usable.size - 1]
   true
@@ -480,7 +469,7 @@ pub fn Section.recount_on_plateau(edit self, bar: Int, before: Trend?) -> Int? {
 
   repeats = try @plateau.read(trend.ahead, repeat)
   @recount(-repeats * @pattern_at(bar).repeat() * @score.step_in(bar), bar, since: bar)
-  if edit @jump is some(jump) { jump.forget_places() }
+  @sound.forget_places()
   grid.nearest(F64(repeats) * repeat)
 }
 
@@ -526,32 +515,28 @@ pub fn Section.settle_stretch(edit self, shift: Int, delay: Int, max_feel: Int, 
 // ## A jump in the delay of its sound
 
 pub fn Section.notice_delay(edit self, delay: Int) {
-  before = replace(edit @delay, delay) else return
-  if (delay - before).abs() <= drift.slight or @jump?.is_recent() == true { return }
-  ahead = @judge.trend?.ahead else 0
-  @old_delay = before
-  @jump = Jump.new(if ahead.abs() > drift.slight { ahead } else { 0 })
+  @sound.notice(delay, @judge.trend?.ahead else 0)
 }
 
 // A jump may only be the server hearing late of a sound that the section has always played to, and
-// its feel is then wrong. If that fitted the old sound, the section is first given time to follow,
-// until the jump is over or another comes.
+// its feel is then wrong. If that never fitted the old sound, it's tried on the new one at once.
 pub fn Section.weigh_feel(edit self, delay: Int, max_feel: Int, beat: Grid, bar: Int) {
-  before = replace(edit @weighed_delay, delay) else delay
-  has_jumped = (delay - before).abs() > drift.slight
-  if has_jumped or @jump is none { @relearn_feel(before, max_feel, beat, bar) }
-  if has_jumped or (@judge.stance is none and @jump is not none) { @is_feel_in_doubt = true }
-  if @judge.stance?.fitted_sound == false { @relearn_feel(delay, max_feel, beat, bar) }
+  if @sound.weigh(delay, has_feel: @judge.stance is not none) is some(earlier) {
+    @relearn_feel(earlier, max_feel, beat, bar)
+  }
+
+  if @judge.stance?.fitted_sound == false and @sound.end_doubt() {
+    @relearn_feel(delay, max_feel, beat, bar)
+  }
 }
 
 fn Section.relearn_feel(edit self, delay: Int, max_feel: Int, beat: Grid, bar: Int) {
-  stance = @judge.stance else return
-  if not replace(edit @is_feel_in_doubt, false) { return }
+  stance = @judge.stance else panic("only a feel that has been learned is tried")
   if stance.fitted_sound and not @is_still_at(stance.kept, beat) { return }
   due = @pattern_at(bar)
   repeat = due.length_of(due.repeat()) * beat.bar_length
   unseen = @judge.relearn_feel(delay, max_feel, repeat) else return
-  @delay = delay  // The next jump is from this sound, even if no reading has seen it.
+  @sound.adopt(delay)
 
   // One that was put whole repeats out, and so out of time, has to be found afresh.
   if stance.excess != 0 and unseen != 0 { @drop_beat(bar) }
@@ -571,10 +556,10 @@ fn Section.is_still_at(self, kept: Int, lead: Grid) -> Bool {
 pub fn Section.places(self, delay: Int) -> List<Int> {
   sound = @on_sound(delay)
   kept = @kept() else delay
-  jump = @jump else return [sound, kept]
+  jump = @sound.jump else return [sound, kept]
 
   // It may have reached the old sound since it was last read, or have taken a drift along.
-  old_sound = @on_sound(@old_delay else delay)
+  old_sound = @on_sound(@sound.old_delay else delay)
   [sound, kept, old_sound, sound - jump.ahead, kept - jump.ahead]
 }
 
@@ -587,22 +572,20 @@ pub fn Section.carrier(self, beat: Grid, delay: Int, time: Int) -> Carrier {
 
 // Gives up the beat if the section has leapt onto a new sound without it, so that it's found again.
 pub fn Section.check_place(edit self, time: Int, lead: Grid) {
-  edit jump = @jump else return
+  if @sound.jump is none { return }
   track = @track else return
   if not track.is_trusted_at(time) or @breaks.covers_strike(track.grid.bar_at(time), time) {
     return
   }
 
-  jump.try_strike(time, track, lead)
-  if jump.placing is :misplaced { @track = none }
-  if jump.is_over() { @jump = none }
+  if @sound.try_strike(time, track, lead) { @track = none }
 }
 
 // A leap that's made while the lead is out isn't watched. If the first reading since has moved, and
 // is whole repeats from a new sound, this gives up the beat and returns true.
 pub fn Section.drop_unwatched_leap(edit self, bar: Int, lateness: Int, delay: Int) -> Bool {
   @notice_delay(delay)
-  if @jump is none or bar <= @judge.read_through + max_downbeat_gap { return false }
+  if @sound.jump is none or bar <= @judge.read_through + max_downbeat_gap { return false }
   before = (@kept() else return false) - (@judge.trend?.ahead else 0)
   off = lateness - @on_sound(delay)
   unseen = @whole_repeats_near(off, bar)
@@ -670,29 +653,26 @@ pub fn Section.compare(edit self, lateness: Int, delay: Int, max_feel: Int, spot
   }
 
   claim 0 <= @judge.wait() <= if @judge.stance is none { 15 } else { 12 }
-  claim if @jump is none { @judge.skipped <= old @judge.skipped }
+  claim if @sound.jump is none { @judge.skipped <= old @judge.skipped }
 
   @notice_delay(delay)
-  old_delay = @old_delay else delay
+  old_delay = @sound.old_delay else delay
   is_learning = @judge.stance is none
   new_sound = @on_sound(delay)
-  if edit @jump is some(jump) {
-    if jump.stayed is none { @judge.settle_early(lateness, old_delay) }
-    is_moving = not jump.is_still(lateness)
-    jump.set_places(lateness, new_sound)
-    if (jump.doubts(lateness) or (is_learning and is_moving)) and @judge.skip(spot.bar) { return }
-  }
+  if @sound.jump is some(jump) and jump.stayed is none { @judge.settle_early(lateness, old_delay) }
+  if @sound.try_reading(lateness, new_sound, is_learning) and @judge.skip(spot.bar) { return }
 
   // A feel is learned from the sound that the section is playing to.
-  heard = lateness - @former_feel
+  heard = lateness - @sound.former_feel
   is_on_old = is_learning and (heard - old_delay).abs() < (heard - delay).abs()
   @judge.compare(lateness, if is_on_old { old_delay } else { delay }, max_feel, spot)
 }
 
 // Whether it's nearer to the sound from before a jump, allowing for the feel that it used to have.
 spec fn Section.is_nearer_old_sound(self, lateness: Int, delay: Int) -> Bool {
-  @old_delay is some(old_delay)
-    and (lateness - @former_feel - old_delay).abs() < (lateness - @former_feel - delay).abs()
+  @sound.old_delay is some(old_delay)
+    and (lateness - @sound.former_feel - old_delay).abs()
+      < (lateness - @sound.former_feel - delay).abs()
 }
 
 spec fn Section.is_on_sound(self, lateness: Int, delay: Int, max_feel: Int) -> Bool {
@@ -701,15 +681,15 @@ spec fn Section.is_on_sound(self, lateness: Int, delay: Int, max_feel: Int) -> B
 
 // It's on the nearer sound, or between the lead and both of them.
 spec fn Section.can_explain(self, lateness: Int, delay: Int, max_feel: Int) -> Bool {
-  old_delay = @old_delay else delay
+  old_delay = @sound.old_delay else delay
   nearer = if @is_nearer_old_sound(lateness, delay) { old_delay } else { delay }
   -max_feel <= lateness <= min(delay, old_delay) or is_within(lateness, max_feel, nearer)
 }
 
 // Whether a jump that's being watched found it at `lateness`, and that was on the sound before it.
 spec fn Section.was_on_old_sound(self, lateness: Int) -> Bool {
-  @jump?.stayed == lateness
+  @sound.jump?.stayed == lateness
     and @judge.stance is some(stance)
-    and @old_delay is some(delay)
+    and @sound.old_delay is some(delay)
     and is_within(lateness, 20, stance.on_sound(delay))
 }
