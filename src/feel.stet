@@ -24,8 +24,43 @@ pub fn Section.followed_delay(self) -> Int? {
 
 // ## Readings
 
-// Takes a reading against the lead, unless the section may not be where it's being tracked.
-pub fn Section.compare(edit self, lateness: Int, delay: Int, max_feel: Int, spot: Spot) {
+// What a bar is set beside: the `delay` of the lead's sound, the most that swing can explain, the
+// parade's `pulse`, and the `beat` that the lead played. A TEMPO moves the pulse before it's
+// played.
+pub data Reference { delay: Int, max_feel: Int, pulse: Grid, beat: Grid }
+
+// Takes a reading against the lead. `shift` is what a new tempo has added to its swing, and has
+// already been taken out of `lateness`.
+pub fn Section.take_reading(edit self, lateness: Int, shift: Int, spot: Spot, lead: Reference) {
+  Reference { delay, max_feel, pulse, beat } = lead
+
+  // Nothing may be learned from a Track that's in the wrong place, so these checks come first. The
+  // second has to know of any new jump, and so do the steps after it.
+  if @drop_slipped_beat(spot.bar, lateness, delay) { return }
+  @notice_delay(delay)
+  if @drop_unwatched_leap(spot.bar, lateness, delay) { return }
+
+  // The verdict has to go by the right feel. Weighing may leave two to choose from.
+  @weigh_feel(delay, max_feel, pulse, spot.bar)
+  @judge.choose_feel(lateness, delay)
+  before = @judge.trend
+  @compare(lateness, delay, max_feel, spot)
+
+  // Only the verdict can show a plateau. The bar is then read again where it's now counted.
+  if @recount_on_plateau(spot.bar, before) is some(later) {
+    @compare(lateness + later, delay, max_feel, Spot { ..spot, bar: @judge.read_through })
+  }
+
+  // This needs the final verdict. It may also add `shift` to the feel, which would count it twice
+  // in any step that came after.
+  @settle_stretch(shift, delay, max_feel, beat)
+}
+
+// Takes a reading of the lead, which is what it has lately gained on the director's tempo.
+pub fn Section.take_gain(edit self, gain: Int, spot: Spot) { @judge.compare_tempo(gain, spot) }
+
+// Gives the verdict on a reading, unless the section may not be where it's being tracked.
+fn Section.compare(edit self, lateness: Int, delay: Int, max_feel: Int, spot: Spot) {
   require delay >= 0
 
   // **Steady swing.** A section that follows the sound with up to 20 ms of wobble is never blamed.
@@ -171,7 +206,7 @@ pub fn Section.stretched(self, lateness: Int, delay: Int, max_feel: Int, beat: G
 }
 
 // Call it after a reading that had this `shift` taken out.
-pub fn Section.settle_stretch(edit self, shift: Int, delay: Int, max_feel: Int, beat: Grid) {
+fn Section.settle_stretch(edit self, shift: Int, delay: Int, max_feel: Int, beat: Grid) {
   (some(stance), some(trend)) = (@judge.stance, @judge.trend) else {
     @stretch = Stretch.new(beat.bar_length)
     return

@@ -39,7 +39,7 @@ fn Parade.judge_tempo(edit self, run: Run, name: Name, spot: Spot) {
     return
   }
 
-  section.judge.compare_tempo(gain, spot)
+  section.take_gain(gain, spot)
 }
 
 fn Parade.judge_lateness(edit self, run: Run, name: Name, spot: Spot) {
@@ -47,25 +47,15 @@ fn Parade.judge_lateness(edit self, run: Run, name: Name, spot: Spot) {
   played = lead.downbeat_of(spot.bar) else return
   delay = @sound_delay(name) else panic("sections that have played have positions")
   max_feel = @sections.at(name).max_feel(lead, run.pulse, spot.bar)
-  beat = lead.beat_at(spot.time) else run.pulse  // A TEMPO moves the pulse before it's played.
+  beat = lead.beat_at(spot.time) else run.pulse
+  reference = Reference { delay, max_feel, pulse: run.pulse, beat }
+
+  // Swing is taken out first. What a new tempo has done to it comes before that of new points,
+  // which is taken to be whatever is left.
   shift = @sections.at(name).stretched(spot.time - played, delay, max_feel, beat)
   unswung = spot.time - played - shift
   lateness = unswung - @anchor_beats(run, name, spot.bar, unswung, delay)
-  edit section = @sections.at_to_edit(name)
-  if section.drop_slipped_beat(spot.bar, lateness, delay) { return }
-  if section.drop_unwatched_leap(spot.bar, lateness, delay) { return }
-  section.weigh_feel(delay, max_feel, run.pulse, spot.bar)
-  section.judge.choose_feel(lateness, delay)
-  before = section.judge.trend
-  section.compare(lateness, delay, max_feel, spot)
-  if section.recount_on_plateau(spot.bar, before) is some(later) {
-    section.compare(lateness + later, delay, max_feel, Spot {
-      ..spot,
-      bar: section.judge.read_through,
-    })
-  }
-
-  section.settle_stretch(shift, delay, max_feel, beat)
+  @sections.at_to_edit(name).take_reading(lateness, shift, spot, reference)
 }
 
 // The crew may record a delay and at once set another, so that no reading sees the one `before`.

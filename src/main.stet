@@ -21,6 +21,15 @@ claim never uses Judge.compare except [Section.compare]
 claim never uses Judge.skip except [Section.compare]
 claim never uses Judge.settle_early except [Section.compare]
 
+// A feel is first learned there too. Until the section is judged afresh, only these steps of a
+// reading or a DELAY change it.
+claim never uses Judge.relearn_feel except [Section.weigh_feel]
+claim never uses Judge.choose_feel except [Section.take_reading]
+claim never uses Judge.shift_feel except [Section.settle_stretch]
+claim never uses Section.weigh_feel except [Section.take_reading, Parade.weigh_new_delay]
+claim never uses Section.settle_stretch except [Section.take_reading]
+claim never uses Section.take_reading except [Parade.judge_lateness]
+
 // Only the director's commands have a section judged afresh, so no change in the song does.
 claim never uses Section.judge_afresh except [talk.apply]
 claim never uses Section.change_score except [talk.apply]

@@ -16,7 +16,7 @@ import ./position { Locator, Position }
 import ./route { Goto, Route }
 import ./score { Form, Misfit, Part, Score }
 import ./search { ByEye, Expected }
-import ./section { Footing, Section }
+import ./section { Footing, Reference, Section }
 import ./sensor { Sensor }
 import ./track { truest_position }
 

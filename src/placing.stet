@@ -33,8 +33,7 @@ pub fn Section.check_place(edit self, time: Int, lead: Grid) {
 
 // A leap that's made while the lead is out isn't watched. If the first reading since has moved, and
 // is whole repeats from a new sound, this gives up the beat and returns true.
-pub fn Section.drop_unwatched_leap(edit self, bar: Int, lateness: Int, delay: Int) -> Bool {
-  @notice_delay(delay)
+fn Section.drop_unwatched_leap(edit self, bar: Int, lateness: Int, delay: Int) -> Bool {
   if @sound.jump is none or bar <= @judge.read_through + max_downbeat_gap { return false }
   before = (@kept() else return false) - (@judge.trend?.ahead else 0)
   off = lateness - @on_sound(delay)
@@ -48,7 +47,7 @@ pub fn Section.drop_unwatched_leap(edit self, bar: Int, lateness: Int, delay: In
 
 // An even pattern that comes back from a gap a little off its old beat is tracked whole steps out.
 // If the first reading since fits better at another step, this gives up the beat and returns true.
-pub fn Section.drop_slipped_beat(edit self, bar: Int, lateness: Int, delay: Int) -> Bool {
+fn Section.drop_slipped_beat(edit self, bar: Int, lateness: Int, delay: Int) -> Bool {
   track = @track else return false
   resumed_in = track.resumed_in else return false
   if not (@judge.read_through < resumed_in <= bar) { return false }
@@ -79,7 +78,7 @@ pub fn Section.drop_slipped_beat(edit self, bar: Int, lateness: Int, delay: Int)
 // Call it after the reading of `bar`, with the trend from `before` that. If the section has leveled
 // off whole repeats from where it should be, this counts it that many over, and returns how many
 // milliseconds later that makes it.
-pub fn Section.recount_on_plateau(edit self, bar: Int, before: Trend?) -> Int? {
+fn Section.recount_on_plateau(edit self, bar: Int, before: Trend?) -> Int? {
   trend = try @judge.trend
   if trend.bar != bar { return none }
   repeat = try @repeat_within(bar)

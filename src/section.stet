@@ -30,7 +30,7 @@ pub type Section {
   pub readonly breaks: Breaks = Breaks.new(),
   pub readonly downbeats: List<Downbeat> = [],  // of the latest good bars, in order
   pub locator: Locator = Locator.new(),
-  pub judge: Judge = Judge.new(),
+  pub readonly judge: Judge = Judge.new(),
   pub turns: Turns = Turns.new(),
   track: Track? = none,
   swing: List<F64?> = [],  // In a form, this outlasts the Track that learned it.
