@@ -300,16 +300,6 @@ fn Parade.hold_count(self, run: Run, name: Name, bar: Int, edit expected: Expect
   }
 }
 
-// Nor is the count carried by a section that has been found since the lead was lost, and is over
-// half a step from it.
-fn Parade.may_be_misplaced(self, run: Run, name: Name, time: Int) -> Bool {
-  (section, bar) = (@sections.at(name), run.pulse.bar_at(time))
-  section.was_found_since(@lead_section().last_good_bar)
-    and @holding_goto(bar) is not none
-    and @bars_ahead(name, @expected_beat(run, name), time).abs()
-      > section.pattern_at(bar).max_swing()
-}
-
 // A section that was found while it was out of the form may have been put whole bars out, which an
 // even part wouldn't show.
 fn Parade.drop_misplaced_beat(edit self, run: Run, name: Name, goto: Goto, now: Int) {

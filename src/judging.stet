@@ -3,7 +3,6 @@ part of parade
 
 const tempo_bars = 4    // The lead's tempo is measured over this many bars.
 const verdict_bars = 6  // how long a verdict stands without a new reading
-const carry_gap = 250   // milliseconds between looks at those that play on without the lead
 
 // The section that began the present rush. It keeps that name even if the others catch up with it.
 pub data Origin { section: Name, spot: Spot }
@@ -127,51 +126,4 @@ fn Parade.judge_afresh(edit self, new_lead: Name, now: Int) {
     max_feel = @sections.at(name).max_feel(@sections.at(new_lead), run.pulse, run.pulse.bar_at(now))
     @sections.at_to_edit(name).judge_afresh(place, delay, max_feel)
   }
-}
-
-// The pulse is the lead's beat. While the lead is out, the others carry it.
-fn Parade.keep_pulse(edit self, run: Run, name: Name, time: Int) {
-  if @lead_section().beat_at(time) is some(beat) {
-    if @lead == name and edit @run is some(kept) {
-      kept.move_pulse(beat, time)
-      kept.lead_beat = beat
-    }
-  } else if time >= run.carried_at + carry_gap {
-    beats = @carried_beats(run, time)
-    if edit @run is some(kept) {
-      kept.move_pulse(beats.first() else run.pulse, time)
-      kept.carried_at = time
-    }
-  }
-}
-
-// Where the lead's beat may be, with the likeliest first, going by the sections that are playing
-// and weren't drifting. They don't carry it through a leap in tempo, where their Tracks may slip.
-fn Parade.carried_beats(self, run: Run, time: Int) -> List<Grid> {
-  if @may_have_leapt(run, run.pulse.bar_at(time)) { return [] }
-  playing = @sections.keys().filter_map(name => {
-    section = @sections.at(name)
-    beat = try section.beat_at(time)
-    if section.breaks.covers(beat.bar_at(time))
-        or section.judge.trend?.verdict is some(:rushing | :dragging)
-        or @may_be_misplaced(run, name, time) {
-      return none
-    }
-
-    section.carrier(beat, @sound_delay(name) else 0, time)
-  })
-
-  carriers.likely_beats(playing, run.lead_beat, truest_position(run.pulse, time))
-}
-
-// If those that played on leave a doubt, the lead's own strikes settle it. It's looked for at each
-// of their beats, as of the first bar that a search reads.
-fn Parade.expect_carried_beats(self, run: Run, time: Int, edit expected: Expected) {
-  bars = search.bars_needed(@lead_section().pattern_at(run.pulse.bar_at(time)))
-  first = run.pulse.position_at(time) - F64(bars)
-  for beat in @carried_beats(run, time) {
-    expected.offsets.push(grid.nearest(beat.time_at(first) - run.pulse.time_at(first)))
-  }
-
-  expected.margin = F64(drift.slight)
 }

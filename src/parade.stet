@@ -1,6 +1,6 @@
 // The state that every connection shares. A change runs on a draft, so one that's refused or panics
 // leaves the parade as it was. Times are Unix milliseconds.
-part counting, judging
+part counting, judging, pulse
 
 import shared_state { SharedState, Table, Visitor }
 import ./acoustics { Celsius, Delay, Soundscape, Source }
@@ -51,9 +51,6 @@ pub data Run {
   slips: List<Slip> = [],
 }
 
-// In `bar`, the count was moved on by so many whole `bars`.
-pub data Slip { bar: Int, bars: Int }
-
 pub fn Run.new(start: Int, tempo: Tempo) -> Run {
   pulse = Grid.through(1.0, F64(start), grid.bar_length_at(tempo))
   Run { start, tempo, tempo_since: start, pulse, lead_beat: pulse }
@@ -63,12 +60,6 @@ pub fn Run.new(start: Int, tempo: Tempo) -> Run {
 pub fn Run.start_as_of(self, now: Int) -> Int {
   planned = Grid.through(@pulse.position_at(now), F64(now), grid.bar_length_at(@tempo))
   grid.nearest(planned.time_at(1.0))
-}
-
-fn Run.move_pulse(edit self, pulse: Grid, time: Int) {
-  bars = grid.nearest(pulse.position_at(time) - @pulse.position_at(time))
-  if bars != 0 { @slips.push(Slip { bar: @pulse.bar_at(time), bars }) }
-  @pulse = pulse
 }
 
 // Before the downbeat, it's bar 1.
@@ -405,27 +396,6 @@ fn Parade.search(edit self, run: Run, strike: Strike) -> Fate {
   }
 
   :searched
-}
-
-// Whether the lead may have no beat because it has leapt to the director's tempo, which a search
-// around the pulse could miss.
-fn Parade.may_have_leapt(self, run: Run, bar: Int) -> Bool {
-  run.is_off_tempo() and @lead_section().footing(bar, false) is :finding
-}
-
-fn Run.is_off_tempo(self) -> Bool { not search.is_close(grid.bar_length_at(@tempo), @pulse) }
-
-// Where the beat is if the parade took up the director's tempo when this section was last heard or
-// came back from a break. If the others have been carrying the pulse, it's no sooner than they
-// were.
-fn Parade.called_beat(self, run: Run, name: Name, bar: Int) -> Grid {
-  var last_bar = bar - @sections.at(name).bars_missed(bar)
-  if not @may_have_leapt(run, bar) {
-    @sections.each((_, section) => { last_bar = max(last_bar, section.last_good_bar) })
-  }
-
-  from = F64(last_bar + 1)
-  Grid.through(from, run.pulse.time_at(from), grid.bar_length_at(run.tempo))
 }
 
 fn Parade.lead_section(self) -> read Section {
