@@ -1,6 +1,6 @@
 // The state that every connection shares. A change runs on a draft, so one that's refused or panics
 // leaves the parade as it was. Times are Unix milliseconds.
-part counting, judging, pulse
+part counting, finding, judging, pulse
 
 import shared_state { SharedState, Table, Visitor }
 import ./acoustics { Celsius, Delay, Soundscape, Source }
@@ -317,17 +317,18 @@ pub fn Parade.hear(edit self, strike: Strike, now: Int) -> Fate {
 
   key = (name, strike.sensor)
   if @sensors.size() >= max_sensors and not @sensors.has(key) { return :full }
-  is_new = @sensors.get_or_insert(key, Sensor.new()).admit(time)
-  if is_new {
-    @sections.at_to_edit(name).locator.report(time, strike.position)
+
+  // A repeat goes no further, but before the start it's tallied like any other strike.
+  if not @sensors.get_or_insert(key, Sensor.new()).admit(time) {
+    return if @run_at(time) is none { :not_started } else { :repeated }
   }
 
-  if is_new { @poll_sections(time) }
+  // A new one gives a position even before the start, so that the crew can set the trucks.
+  @sections.at_to_edit(name).locator.report(time, strike.position)
 
-  // The first stroke may come before the downbeat that the director gave.
-  run = @run else return :not_started
-  if F64(time) < F64(run.start) - grid.bar_length_at(run.tempo) { return :not_started }
-  if not is_new { return :repeated }
+  // The vote may move the pulse, so the run is only read after it.
+  @poll_sections(time)
+  run = @run_at(time) else return :not_started
 
   if @lead_section().beat_at(time) is some(lead) {
     @sections.at_to_edit(name).check_place(time, lead)
@@ -343,59 +344,10 @@ pub fn Parade.hear(edit self, strike: Strike, now: Int) -> Fate {
   fate
 }
 
-fn Parade.search(edit self, run: Run, strike: Strike) -> Fate {
-  Strike { section: name, time, .. } = strike
-  is_live = @lead_section().beat_at(time) is not none
-  is_lead_out = @lead != name and not is_live
-  var expected = Expected { grid: run.pulse, kind: if is_live { :live } else { :coasting } }
-  var lateness = 0
-  if @lead != name and @sound_delay(name) is some(delay) {
-    max_feel = @sections.at(name).max_feel(@lead_section(), run.pulse, run.pulse.bar_at(time))
-    edit section = @sections.at_to_edit(name)
-    section.notice_delay(delay)
-    lateness = section.judge.expected_lateness(delay)
-    expected.grid = run.pulse.later_by(lateness)
-    expected.offsets = section.places(delay).map(place => place - lateness)
-    if is_live and section.kept() is none {
-      expected.by_eye = ByEye { offset: -lateness, max_feel }
-    }
-  }
-
-  if @sections.at(name).is_in_break(expected.grid, time) { return :in_break }
-
-  // The others find their place from the lead's, so they wait for it when all come in together.
-  bar = expected.grid.bar_at(time)
-  if is_lead_out and @lead_section().is_coming_in(bar) { return :searched }
-
-  if not @sections.at_to_edit(name).turns.grant(strike.sensor, time) { return :searched }
-
-  expected.is_count_unsure =
-    @sections.at(name).last_good_bar < @lead_section().breaks.stretch_at(bar).0
-  if @lead == name { @expect_carried_beats(run, time, edit expected) }
-  @hold_count(run, name, bar, edit expected)
-  times = @sensors.at((name, strike.sensor)).times
-  var is_found = @sections.at_to_edit(name).search(time, times, expected, is_lead_out)
-  if not is_found and not is_live and run.is_off_tempo() {
-    expected.grid = @called_beat(run, name, bar).later_by(lateness)
-    is_found = @sections.at_to_edit(name).search(time, times, expected, is_lead_out)
-  }
-
-  if is_found and @entry is some(entry) { @sections.at_to_edit(name).forget_bars(entry.due_in) }
-  if is_found and @lead != name { @reopen_count(name, time) }
-  if is_found and @lead == name {
-    @drop_miscounted_beats(run, time)
-    @notice_entry(expected.grid, time, was_searched: true)
-    has_leapt = @lead_section().beat_at(time) is some(beat)
-      and not search.is_close(beat.bar_length, run.pulse)
-    is_put_back = expected.is_count_held and grid.is_whole_bars(@bars_ahead(name, run.pulse, time))
-    for other in @sections.keys() {
-      if other != name {
-        @sections.at_to_edit(other).drop_doubtful_beat(has_leapt or is_put_back)
-      }
-    }
-  }
-
-  :searched
+// The run that a strike is part of. The first stroke may come before the director's downbeat.
+fn Parade.run_at(self, time: Int) -> Run? {
+  run = try @run
+  if F64(time) < F64(run.start) - grid.bar_length_at(run.tempo) { none } else { run }
 }
 
 fn Parade.lead_section(self) -> read Section {
