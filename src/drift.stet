@@ -146,30 +146,22 @@ pub type Judge {
 }
   claim @stance is not none or @first_readings.size < 3
   claim 0 <= @skipped <= 12
+  claim if is_blameless(@trend) { is_within(@trend?.ahead else 0, 40, 0) }
 
 pub fn Judge.new() -> Judge {
-  claim every feel: Int { result.has_only_seen(feel) }
-  claim every middle: Int { result.has_followed(middle) and result.has_stayed(middle) }
+  // This is where the proofs of the rules on swing begin.
+  claim every middle: Int {
+    result.has_followed(middle, 0) and result.has_followed(middle, 20) and result.has_stayed(middle)
+  }
 
   Judge {}
 }
 
-// True of a judge whose section has always played `feel` after what it hears.
-pub spec fn Judge.has_only_seen(self, feel: Int) -> Bool {
-  @first_readings.all(each => each.lateness - each.delay == feel)
-    and (if @stance is some(stance) {
-      stance.feel == feel and stance.soonest <= feel
-    } else {
-      true
-    })
-    and (if @trend is some(trend) { trend.verdict is :in_time and trend.ahead == 0 } else { true })
-}
-
-// The same, for a section that may have wobbled by 20 ms either way.
-pub spec fn Judge.has_followed(self, feel: Int) -> Bool {
-  is_blameless(@trend) and match @stance {
-    some(stance) => is_within(stance.feel, 20, feel) and stance.soonest <= feel + 20
-    none => every each in @first_readings { is_within(each.lateness - each.delay, 20, feel) }
+// True of a judge whose section has always played within `wobble` of `feel` after what it hears.
+pub spec fn Judge.has_followed(self, feel: Int, wobble: Int) -> Bool {
+  is_blameless(@trend) and is_within(@trend?.ahead else 0, 2 * wobble, 0) and match @stance {
+    some(stance) => is_within(stance.feel, wobble, feel) and stance.soonest <= feel + wobble
+    none => every each in @first_readings { is_within(each.lateness - each.delay, wobble, feel) }
   }
 }
 
@@ -208,28 +200,6 @@ pub spec fn Judge.wait(self) -> Int {
 pub fn Judge.compare(edit self, lateness: Int, delay: Int, max_feel: Int, spot: Spot) {
   require max_feel >= 0 and (delay >= 0 or @stance is none)
 
-  // **Steady swing.** However the delay changes, a section that keeps its feel is always in time.
-  claim if (old self).has_only_seen(lateness - delay) and (lateness - delay).abs() <= max_feel {
-    @has_only_seen(lateness - delay)
-  }
-
-  // **Sound isn't blamed.** Keeping its lateness, or following the sound, is in time.
-  claim if old @stance is some(stance)
-      and (lateness == stance.kept or lateness == stance.on_sound(delay)) {
-    @trend?.verdict == :in_time
-  }
-
-  // **Sound hides nothing.** Being well ahead of both is rushing, and well behind both is dragging.
-  claim if old @stance is some(stance)
-      and lateness < min(stance.kept, stance.on_sound(delay)) - 40 {
-    @trend?.verdict == :rushing
-  }
-
-  claim if old @stance is some(stance)
-      and lateness > max(stance.kept, stance.on_sound(delay)) + 40 {
-    @trend?.verdict == :dragging
-  }
-
   // **Never before the lead.** Whatever the delay becomes, it doesn't excuse playing further ahead
   // of the lead than swing could when the feel was learned.
   claim if old @stance is none and delay >= 0 { @excuses_nothing_before(-max_feel) }
@@ -239,7 +209,7 @@ pub fn Judge.compare(edit self, lateness: Int, delay: Int, max_feel: Int, spot: 
     }
   }
 
-  // **What it keeps** moves only toward the sound, and to within 20 ms of as far as it has
+  // **Following the sound.** Its place moves toward it, to within 20 ms of as far as it has
   // followed.
   claim if old @stance is some(before) {
     @stance is some(after)
@@ -254,6 +224,29 @@ pub fn Judge.compare(edit self, lateness: Int, delay: Int, max_feel: Int, spot: 
       and spot.bar > old @read_through {
     @stance is some(after)
       and (after.kept == lateness or before.bars_on_sound < after.bars_on_sound < 10)
+  }
+
+  // The rest are steps of the proof of the rules on swing and sound, which Section.compare states.
+  // They also cover what those leave out, so none can be dropped.
+  // With no wobble, `ahead` is exactly 0.
+  claim if (old self).has_followed(lateness - delay, 0) and (lateness - delay).abs() <= max_feel {
+    @has_followed(lateness - delay, 0)
+  }
+
+  // These three hold for a section that a jump has just found on the old sound too.
+  claim if old @stance is some(stance)
+      and (lateness == stance.kept or lateness == stance.on_sound(delay)) {
+    @trend?.verdict == :in_time
+  }
+
+  claim if old @stance is some(stance)
+      and lateness < min(stance.kept, stance.on_sound(delay)) - 40 {
+    @trend?.verdict == :rushing
+  }
+
+  claim if old @stance is some(stance)
+      and lateness > max(stance.kept, stance.on_sound(delay)) + 40 {
+    @trend?.verdict == :dragging
   }
 
   bars = min(spot.bar - @read_through, max_unread_bars)
@@ -309,8 +302,9 @@ pub fn Judge.recount(edit self, bars: Int) {
 // A section that has just moved onto a sound has no time to sit there if that `delay` jumps again.
 // So it's settled at once.
 pub fn Judge.settle_early(edit self, lateness: Int, delay: Int) {
+  // These are steps of the proofs on swing and on playing before the lead.
   claim every feel: Int {
-    if (old self).has_only_seen(feel) { @has_only_seen(feel) }
+    if (old self).has_followed(feel, 0) { @has_followed(feel, 0) }
   }
 
   claim every soonest: Int {

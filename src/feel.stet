@@ -66,10 +66,10 @@ fn Section.compare(edit self, lateness: Int, delay: Int, max_feel: Int, spot: Sp
   // **Steady swing.** A section that follows the sound with up to 20 ms of wobble is never blamed.
   // - While its feel is being learned, it has to be no nearer to a sound from before a jump.
   claim every feel: Int {
-    if (old @judge).has_followed(feel)
+    if (old @judge).has_followed(feel, 20)
         and is_within(lateness - delay, 20, feel)
         and (old @judge.stance is not none or @is_on_sound(lateness, delay, max_feel)) {
-      @judge.has_followed(feel)
+      @judge.has_followed(feel, 20)
     }
   }
 
@@ -99,7 +99,8 @@ fn Section.compare(edit self, lateness: Int, delay: Int, max_feel: Int, spot: Sp
       and (trend.ahead >= -40 or trend.verdict is :dragging)
   }
 
-  // **What it keeps** moves only toward the sound, or onto the old one. Its feel never changes.
+  // **What it keeps** moves only toward the sound, or onto the old one. This call leaves its feel
+  // alone, though the other steps of `take_reading` may change it.
   claim if old @judge.stance is some(before) {
     @judge.stance is some(after)
       and (after.feel, after.soonest) == (before.feel, before.soonest)
