@@ -241,7 +241,7 @@ These are proved. A feel may be learned again, after a jump or at a new tempo. W
 - **Stale positions.** A report keeps a position fresh for just 10 seconds after its time, in whatever order reports come. Dropping repeats and old ones is only tested.
 - **Access.** A connection has the role that its token is named for, and only the director can have the director's commands carried out. A report is recorded only if its datagram's first line is the HMAC of the rest. Stet's libraries compare the tokens and HMACs, which is only tested here.
 
-Everything else is only tested, mostly on simulated parades with swing, human timing, and lost and reordered datagrams. A script also plays the largest parade, of 35,000 strikes a second, through the built server, which took over 200,000 a second on one core.
+Everything else is only tested, mostly on simulated parades with swing, human timing, and lost and reordered datagrams. A script also plays the largest parade, of 35,000 strikes a second, through the built server, which took about 200,000 a second on one core.
 
 ## Working on it
 `stet prove` proves the claims, and `stet test --scripts` runs the tests and that script. NOTES.md has the rules that aren't given here.
